@@ -1,0 +1,17 @@
+# Notes
+
+## Open questions
+- **Is a number without a `+` ever in standard form?** Here it isn't. `442079460123` goes through its origin's tables like any other digits, since it could be a local form.
+- **Do call records hold `*`, `#`, spaces or dashes?** The spec speaks only of digits, so such a number is set aside.
+- **How should an emergency or service number be billed?** It has no international form, so it's set aside unless a rule rewrites it to one.
+- **Should a loop stop the whole billing run?** Here it doesn't. The plan compiles, the loop is reported, and only the numbers that enter it are set aside.
+- **Are the limits wide enough?** The spec gives none. A dialed number has at most 32 digits, so that the search for unreachable rules can cover them all. A number gets at most 10,000 rewrites, because tables can be made to count for years without repeating.
+
+## What must always hold
+1. A number that's already in standard form comes back unchanged.
+2. Nobody is billed for a guessed destination. A number that's incomplete or matches no rule is set aside.
+3. Rewriting always stops.
+4. A loop is reported with the rules that form it, and nothing else is called a loop.
+5. The trail tells what really happened: following it from the dialed number gives the billed one.
+6. Compiled tables give the same answer as reading them from top to bottom.
+7. A rule is reported as unreachable exactly when no number from any origin can use it.
