@@ -1,0 +1,118 @@
+// Reads the words of one rule.
+
+import ./rule { Digits, Line, Next, Pattern, Rule, is_digits, max_digits }
+
+// The most digits in an international number, by ITU-T E.164.
+export const max_standard_digits = 15
+
+// Why a plan can't be compiled.
+pub data Mistake { line: Line, message: Text }
+
+Mistake is Shown {
+  fn text(self) -> Text { "line {@line}: {@message}" }
+}
+
+pub fn refuse(line: Line, message: Str) -> never fails Mistake { fail Mistake { line, message } }
+
+const name_bytes = ascii_set_where(c => c is 'a'..='z' | 'A'..='Z' | '0'..='9' | '_' | '-' | '.')
+
+pub fn read_name(line: Line, word: Str) -> Text fails Mistake {
+  if not word.bytes.all(byte => name_bytes.has(byte)) {
+    refuse(line, "a name has only letters, digits, '_', '-' and '.', unlike '{word}'")
+  }
+
+  word
+}
+
+fn read_digits(line: Line, word: Str) -> Digits fails Mistake {
+  if not 1 <= word.size <= max_digits or not is_digits(word) {
+    refuse(line, "expected 1 to {max_digits} digits, but found '{word}'")
+  }
+
+  word
+}
+
+type Count = Int where 1 <= it <= max_digits
+
+fn read_count(line: Line, word: Str) -> Count fails Mistake {
+  if word.to_u64() is some(count) and 1 <= count <= max_digits { return Int(count) }
+  refuse(line, "expected a count from 1 to {max_digits}, but found '{word}'")
+}
+
+// Reads `any`, `020` or `200-349`.
+fn read_range(line: Line, word: Str) -> (Digits, Digits) fails Mistake {
+  if word == "any" { return ("", "") }
+  (first, last) = word.cut('-')
+  (read_digits(line, first), read_digits(line, last else first))
+}
+
+// Reads `any`, `8`, `8-11` or `8+`.
+fn read_lengths(line: Line, word: Str) -> (Count, Count?) fails Mistake {
+  if word == "any" { return (1, none) }
+  if word.strip_suffix("+") is some(least) { return (read_count(line, least), none) }
+  (first, last) = word.cut('-')
+  (read_count(line, first), read_count(line, last else first))
+}
+
+fn read_pattern(line: Line, range: Str, lengths: Str) -> Pattern fails Mistake {
+  (low, high) = read_range(line, range)
+  if low.size != high.size {
+    refuse(line, "the ends of {range} need the same number of digits")
+  }
+
+  if low > high { refuse(line, "the range {range} runs backward") }
+
+  (least, longest) = read_lengths(line, lengths)
+  if longest is some(most) {
+    if least > most { refuse(line, "the lengths {lengths} run backward") }
+    if low.size > most { refuse(line, "{range} doesn't fit in a length of {lengths}") }
+  }
+
+  Pattern { low, high, shortest: max(least, low.size), longest }
+}
+
+const rule_form = "DIGITS LENGTH [strip COUNT] [add DIGITS] [type NAME] (to TABLE | done | reject)"
+
+// Reads a line of a `table` section.
+pub fn read_rule(line: Line, words: [Str], find_table: fn(Str) -> Size?) -> Rule fails Mistake {
+  [range, lengths, ..] = words else refuse(line, "expected {rule_form}")
+  pattern = read_pattern(line, range, lengths)
+
+  var rest = words[2..], strip: Size = 0, add: Digits = "", call_type: Text? = none
+  if rest is ["strip", count, ..] { (strip, rest) = (read_count(line, count), rest[2..]) }
+  if rest is ["add", digits, ..] { (add, rest) = (read_digits(line, digits), rest[2..]) }
+  if rest is ["type", name, ..] { (call_type, rest) = (read_name(line, name), rest[2..]) }
+  next: Next = match rest {
+    ["to", name] => :to(find_table(name) else refuse(line, "there's no table '{name}' here"))
+    ["done"] => :done
+    ["reject"] => :reject
+    else => refuse(line, "expected {rule_form}")
+  }
+
+  if strip > pattern.shortest {
+    refuse(line, "can't strip {strip} digits from a number that may have only {pattern.shortest}")
+  }
+
+  Rule { line, pattern, strip, add, call_type, next }
+}
+
+const destination_form = "DIGITS LENGTH (type NAME | reject)"
+
+// Reads a line of a `numbers` section, as a rule that changes no digits.
+pub fn read_destination(line: Line, words: [Str]) -> Rule fails Mistake {
+  [range, lengths, ..] = words else refuse(line, "expected {destination_form}")
+  pattern = read_pattern(line, range, lengths)
+  if pattern.low.is_empty() or pattern.low[0] == '0' {
+    refuse(line, "a standard number begins with a digit from 1 to 9")
+  }
+
+  if not pattern.is_too_long(max_standard_digits + 1) {
+    refuse(line, "a standard number has at most {max_standard_digits} digits")
+  }
+
+  match words[2..] {
+    ["type", name] => Rule { line, pattern, call_type: read_name(line, name), next: :done }
+    ["reject"] => Rule { line, pattern, next: :reject }
+    else => refuse(line, "expected {destination_form}")
+  }
+}
