@@ -1,3 +1,4 @@
 // Rewrites dialed numbers to one standard form, for a billing job in C.
 
+import ./core/index
 import ./core/syntax

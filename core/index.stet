@@ -1,0 +1,99 @@
+// Finds the first rule of a table that covers a number, in one step for each digit.
+
+import ./rule { Digits, Rule, max_digits }
+
+// A position in a table's list of rules.
+pub type Position = Size
+
+// A tree with a node for each prefix that the rules tell apart. The root is node 0.
+pub type Index { nodes: List<Node> }
+
+type Node {
+  // The node for each next digit. The root is nobody's child, so 0 means that there's none.
+  children: [Size; 10] = [0; 10],
+  // The rules whose range has every number with this prefix, in the table's order. A rule is left
+  // out if an earlier one here allows all of its lengths.
+  entries: List<Entry> = [],
+  // The first rule that's in any deeper node, and the greatest length that those allow.
+  deeper: Entry? = none,
+}
+
+type Entry { position: Position, longest: Int }
+
+pub fn Index.of(rules: [Rule]) -> Index {
+  var index = Index { nodes: [Node {}] }
+  for position, rule in rules {
+    entry = Entry { position, longest: rule.pattern.longest else Int.max_value() }
+    index.insert(0, rule.pattern.low.bytes, rule.pattern.high.bytes, entry)
+  }
+
+  index
+}
+
+fn Index.node(self, at: Size) -> edit Node { @nodes.get(at) else panic("nodes are never removed") }
+
+type Digit = Int where 0 <= it <= 9
+
+fn digit_value(byte: u8) -> Digit {
+  Int(byte.to_digit(10) else panic("only digits reach an index"))
+}
+
+const zeros: [u8; max_digits] = ['0'; max_digits]
+const nines: [u8; max_digits] = ['9'; max_digits]
+
+// Splits the range into whole prefixes below a node, so that 195-399 goes in 195 to 199, 2 and 3.
+fn Index.insert(edit self, at: Size, low: [u8], high: [u8], entry: Entry) {
+  require low.size == high.size, low.size <= max_digits
+  decreases low.size
+
+  edit node = @node(at)
+  if low == zeros[..low.size] and high == nines[..low.size] {
+    if node.entries.all(earlier => earlier.longest < entry.longest) { node.entries.push(entry) }
+    return
+  }
+
+  first = node.deeper else entry
+  node.deeper = Entry { position: first.position, longest: max(first.longest, entry.longest) }
+
+  rest = low.size - 1
+  for digit in digit_value(low[0])..=digit_value(high[0]) {
+    if @node(at).children[digit] == 0 {
+      @node(at).children[digit] = @nodes.size
+      @nodes.push(Node {})
+    }
+
+    from = if digit == digit_value(low[0]) { low[1..] } else { zeros[..rest] }
+    to = if digit == digit_value(high[0]) { high[1..] } else { nines[..rest] }
+    @insert(@node(at).children[digit], from, to, entry)
+  }
+}
+
+// What a number's first digits say about its rule: the first rule whose range has them, and the
+// node that they lead to, if they don't leave the tree.
+type Descent { first: Position?, end: Size? }
+
+fn Index.descend(self, prefix: [u8], length: Size) -> Descent {
+  var at: Size = 0, first = @node(0).first_for(length)
+  for byte in prefix {
+    at = @node(at).children[digit_value(byte)]
+    if at == 0 { return Descent { first, end: none } }
+    first = earlier(first, @node(at).first_for(length))
+  }
+
+  Descent { first, end: at }
+}
+
+fn Node.first_for(self, length: Size) -> Position? {
+  @entries.first_where(entry => length <= entry.longest)?.position
+}
+
+fn earlier(a: Position?, b: Position?) -> Position? { min(a else return b, b else return a) }
+
+// Returns the position of the first rule that covers the number.
+pub fn Index.find(self, number: Digits) -> Position? {
+  descent = @descend(number.bytes, number.size)
+  end = descent.end else return descent.first
+
+  // The number is the beginning of every deeper rule's digits, so those cover it too.
+  earlier(descent.first, @node(end).deeper?.position)
+}

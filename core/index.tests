@@ -1,0 +1,45 @@
+import ./rule { Pattern }
+
+// With few digits, ranges often overlap. These have both ends of the ten, and neighbors.
+table Key | digit: Str {
+  zero    | "0"
+  one     | "1"
+  two     | "2"
+  nine    | "9"
+}
+
+type Length = Int where 1 <= it <= 5
+type Sketch { ends: List<(Key, Key)>, longest: Length? }
+
+fn Sketch.rule(self) -> Rule {
+  ends = @ends.first_items(3)
+  a = ends.map(end => end.0.digit).join("")
+  b = ends.map(end => end.1.digit).join("")
+  shortest = max(a.size, 1)
+  longest = @longest.map(most => max(most, shortest))
+  (low, high) = if a <= b { (a, b) } else { (b, a) }
+  Rule { line: 1, pattern: Pattern { low, high, shortest, longest }, next: :done }
+}
+
+test "an index finds the rule that a search from the top finds" (sketches: List<Sketch>) {
+  rules = sketches.first_items(12).map(sketch => sketch.rule())
+  index = Index.of(rules)
+  var numbers: List<Text> = [""]
+  for _ in 0..=4 {
+    for number in numbers {
+      expect index.find(number) == rules.find_where(rule => rule.pattern.covers(number))
+    }
+
+    numbers = numbers.flat_map(number => ["0", "1", "2", "5", "9"].map(digit => "{number}{digit}"))
+  }
+}
+
+test "the widest range takes few nodes, and has exact ends" {
+  low = "0".repeat(31) + "1"
+  high = "9".repeat(31) + "8"
+  pattern = Pattern { low, high, shortest: 32, longest: 32 }
+  index = Index.of([Rule { line: 1, pattern, next: :done }])
+  expect index.nodes.size < 640
+  expect index.find(each(low, high, "5".repeat(32))) == 0
+  expect index.find(each("0".repeat(32), "9".repeat(32), "5".repeat(33))) is none
+}
