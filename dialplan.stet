@@ -1,4 +1,3 @@
 // Rewrites dialed numbers to one standard form, for a billing job in C.
 
-import ./core/index
-import ./core/syntax
+import ./core/compiler

@@ -1,0 +1,123 @@
+// Turns a plan's text into a Plan.
+
+import ./plan { Origin, Plan, Table, TableId, shared_numbers }
+import ./rule { Line, Rule }
+import ./syntax { Mistake, read_destination, read_name, read_rule, refuse }
+
+// Compiles a plan, or fails with a line that's wrong. README.md describes the text. A plan with
+// loops or unreachable rules still compiles.
+export fn compile(text: [u8]) -> Plan fails Mistake {
+  // Bytes that aren't UTF-8 do no harm in a comment, and no name or number may have them.
+  source = text.utf8_lossy()
+  lines = source.trim_prefix("\u{feff}").lines().map(line => words_of(line).join(" "))
+
+  // A rule may name a table that's further down, so the headings are all read first.
+  var outline = Outline {}
+  for at, line in lines { outline.read(at + 1, line) }
+  tables = outline.sections.map(section => outline.table(section))
+  origins = outline.origins.values().map(heading => outline.origin(heading))
+  Plan.new(tables, origins, lines)
+}
+
+fn words_of(line: Str) -> List<Str> { line.cut('#').0.words().list() }
+
+// What the headings declare, with the rules still unread.
+type Outline {
+  sections: List<Section> = [Section { scope: "", name: "numbers", is_numbers: true }],
+  // The sections that have a heading, by scope and name.
+  ids: Map<(Text, Text), TableId> = Map(),
+  switches: Set<Text> = Set(),
+  origins: Map<Text, OriginHeading> = Map(),
+  // The switch that's being read, or "" above the first one, where sections are shared.
+  scope: Text = "",
+  // That switch's `numbers`, and the section that the next rule belongs to.
+  numbers: TableId = shared_numbers,
+  open: TableId? = none,
+}
+
+type Section { scope: Text, name: Text, is_numbers: Bool, rules: List<(Line, Text)> = [] }
+type OriginHeading { line: Line, scope: Text, name: Text, start: Text, numbers: TableId }
+
+fn Outline.read(edit self, line: Line, text: Str) fails Mistake {
+  match text.words().list() {
+    [] => {}
+    ["switch", name] => @begin_switch(line, read_name(line, name))
+    ["numbers"] => @open_section(line, "numbers", @numbers)
+    ["table", name] => @begin_table(line, read_name(line, name))
+    ["origin", name, "to", start] => @add_origin(line, read_name(line, name), start)
+    ["switch", ..] => refuse(line, "expected switch NAME")
+    ["numbers", ..] => refuse(line, "expected nothing after numbers")
+    ["table", ..] => refuse(line, "expected table NAME")
+    ["origin", ..] => refuse(line, "expected origin NAME to TABLE")
+    else => {
+      id = @open else refuse(line, "a rule has to be under a table or numbers heading")
+      edit section = @sections.get(id) else panic("sections are never removed")
+      section.rules.push((line, text))
+    }
+  }
+}
+
+fn Outline.begin_switch(edit self, line: Line, name: Str) fails Mistake {
+  if not @switches.add(name) { refuse(line, "there's already a switch '{name}'") }
+  @scope = name
+  @numbers = @sections.size
+  @sections.push(Section { scope: name, name: "numbers", is_numbers: true })
+  @open = none
+}
+
+fn Outline.begin_table(edit self, line: Line, name: Str) fails Mistake {
+  if name == "numbers" { refuse(line, "a table can't be called 'numbers'") }
+  if @find_table("", name) is not none { refuse(line, "there's already a shared table '{name}'") }
+  @open_section(line, name, @sections.size)
+  @sections.push(Section { scope: @scope, name, is_numbers: false })
+}
+
+fn Outline.open_section(edit self, line: Line, name: Str, id: TableId) fails Mistake {
+  key: (Text, Text) = (@scope, name)
+  if @ids.has(key) {
+    refuse(line, "there's already a section '{full_name(@scope, name)}'")
+  }
+
+  @ids[key] = id
+  @open = id
+}
+
+fn Outline.add_origin(edit self, line: Line, name: Str, start: Str) fails Mistake {
+  if @scope.is_empty() { refuse(line, "an origin has to be under a switch heading") }
+  key = full_name(@scope, name)
+  if @origins.has(key) { refuse(line, "there's already an origin '{key}'") }
+  @origins[key] = OriginHeading { line, scope: @scope, name: key, start, numbers: @numbers }
+  @open = none
+}
+
+fn full_name(scope: Str, name: Str) -> Text {
+  if scope.is_empty() { name } else { "{scope}/{name}" }
+}
+
+// A switch sees its own tables and the shared ones. Only `done` leads to a `numbers` section.
+fn Outline.find_table(self, scope: Str, name: Str) -> TableId? {
+  if name == "numbers" { return none }
+  @ids.get((scope, name)) else @ids.get(("", name))
+}
+
+fn Outline.table(self, section: Section) -> Table fails Mistake {
+  var rules = List<Rule>()
+  for (line, text) in section.rules {
+    words = text.words().list()
+    rules.push(
+      if section.is_numbers {
+        read_destination(line, words)
+      } else {
+        read_rule(line, words, name => @find_table(section.scope, name))
+      }
+    )
+  }
+
+  Table.new(full_name(section.scope, section.name), rules)
+}
+
+fn Outline.origin(self, heading: OriginHeading) -> Origin fails Mistake {
+  start = @find_table(heading.scope, heading.start)
+    else refuse(heading.line, "there's no table '{heading.start}' here")
+  Origin { name: heading.name, start, numbers: heading.numbers }
+}

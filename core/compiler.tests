@@ -1,0 +1,78 @@
+const two_switches = """
+  numbers
+    44 12 type national
+  table trunk
+    0 11 strip 1 add 44 done  # Shared.
+  switch east
+    origin street to public
+    table public
+      any any to later
+    table later
+      1 4 type office to trunk
+  switch west
+    table public
+      0 any type national to trunk
+    origin street to public
+  """
+
+test "each switch has its own tables, and sees the shared ones" {
+  plan = compile(two_switches)
+  expect plan.tables.map(table => table.name) == [
+    "numbers", "trunk", "east/numbers", "east/public", "east/later", "west/numbers", "west/public",
+  ]
+
+  expect plan.origins.values() == [
+    Origin { name: "east/street", start: 3, numbers: 2 },
+    Origin { name: "west/street", start: 6, numbers: 5 },
+  ]
+
+  expect plan.table(3).rules[0].next == :to(4) and plan.table(6).rules[0].next == :to(1)
+}
+
+test "a plan lists its call types and shows its lines" {
+  plan = compile(two_switches)
+  expect plan.call_types() == ["national", "office"]
+  expect plan.line_text(4) == "0 11 strip 1 add 44 done"
+  expect plan.line_text(each(0, 15, Int.min_value())) is none
+}
+
+test "a byte order mark, tabs, CR LF and a comment in Latin-1 are accepted" {
+  plan = compile(concat(["\u{feff}table a\r\n\t1\t2\tdone # caf", [u8(0xe9)], "\r\n"]))
+  expect plan.line_text(2) == "1 2 done"
+}
+
+// A semicolon stands for the end of a line.
+fn mistake(text: Str) -> Text {
+  _ = compile(text.replace(";", "\n")) catch e { return "{e}" }
+  "none"
+}
+
+test mistake {
+  ""                                       => "none"
+  "1 2 done"                               => "line 1: a rule has to be under a table or numbers heading"
+  "table a; switch s; 1 2 done"            => "line 3: a rule has to be under a table or numbers heading"
+  "switch s; table a; origin o to a; 1 2 done" => "line 4: a rule has to be under a table or numbers heading"
+  "table a; origin o to a"                 => "line 2: an origin has to be under a switch heading"
+  "switch s; switch s"                     => "line 2: there's already a switch 's'"
+  "switch s; table a; table a"             => "line 3: there's already a section 's/a'"
+  "switch s; numbers; numbers"             => "line 3: there's already a section 's/numbers'"
+  "table a; switch s; table a"             => "line 3: there's already a shared table 'a'"
+  "switch s; origin o to a; origin o to a" => "line 3: there's already an origin 's/o'"
+  "switch s; origin o to a"                => "line 2: there's no table 'a' here"
+  "switch s; table a; switch t; origin o to a" => "line 4: there's no table 'a' here"
+  "table a; 1 2 to b; switch s; table b"   => "line 2: there's no table 'b' here"
+  "numbers; table a; 1 2 to numbers"       => "line 3: there's no table 'numbers' here"
+  "table numbers"                          => "line 1: a table can't be called 'numbers'"
+  "table"                                  => "line 1: expected table NAME"
+  "switch a b"                             => "line 1: expected switch NAME"
+  "numbers a"                              => "line 1: expected nothing after numbers"
+  "switch s; origin o a"                   => "line 2: expected origin NAME to TABLE"
+}
+
+test "a damaged plan compiles or names one of its lines" (at: u8, size: u8, noise: List<u8>) {
+  text = two_switches.bytes
+  damaged = concat([text.first_items(at), noise, text.last_items(size)])
+  _ = compile(damaged) catch e {
+    expect 1 <= e.line <= damaged.count(byte => byte == '\n') + 1
+  }
+}

@@ -1,0 +1,77 @@
+// The compiled tables of every switch.
+
+import ./index { Index }
+import ./rule { Digits, Line, Rule }
+
+// A position in the plan's list of tables.
+pub type TableId = Size
+
+// A `table` or `numbers` section. Other modules can't write its rules, so the index stays true.
+pub type Table {
+  pub readonly name: Text,
+  pub readonly rules: List<Rule>,
+  pub readonly index: Index,
+}
+
+pub fn Table.new(name: Str, take rules: List<Rule>) -> Table {
+  index = Index.of(rules)
+  Table { name, rules, index }
+}
+
+// Returns the first rule that the number matches, or would match if it were longer.
+pub fn Table.find(self, number: Digits) -> read Rule? {
+  position = try @index.find(number)
+  rule = @rules.get(position) else panic("the index was built from these rules")
+
+  // One comparison is cheap, and it means that a fault in the index can't misapply a rule.
+  if not rule.pattern.covers(number) { panic("the index gave a rule for other numbers") }
+  rule
+}
+
+// Where calls come from, such as an office's lines on one switch.
+pub data Origin {
+  name: Text,
+  // The table that its dialed numbers start in.
+  start: TableId,
+  // Its switch's own `numbers` section, which may be empty.
+  numbers: TableId,
+}
+
+// The `numbers` section that every switch shares.
+pub const shared_numbers: TableId = 0
+
+// The compiled tables of every switch. Nothing changes a plan, so threads may share one.
+pub type Plan {
+  pub readonly tables: List<Table>,
+  pub readonly origins: Map<List<u8>, Origin>,
+  // Each line of the plan's text, without its comment.
+  lines: List<Text>,
+}
+
+pub fn Plan.new(take tables: List<Table>, origins: [Origin], take lines: List<Text>) -> Plan {
+  Plan { tables, origins: Map.of(origins, origin => (copy origin.name.bytes, origin)), lines }
+}
+
+pub fn Plan.table(self, id: TableId) -> read Table {
+  @tables.get(id) else panic("a TableId comes from compiling this plan")
+}
+
+// Returns what's written on a line, such as one that a trail or a finding names, without its
+// comment. It's none if the plan has no such line.
+export fn Plan.line_text(self, line: Line) -> Str? {
+  if line < 1 { return none }
+  try @lines.get(line - 1)
+}
+
+// Returns each call type that the plan names, in alphabetical order, so that the caller can make
+// sure that it has a price for each.
+export fn Plan.call_types(self) -> List<Text> {
+  var names = Set<Text>()
+  for table in @tables {
+    for rule in table.rules {
+      if rule.call_type is some(name) { names.add(name) }
+    }
+  }
+
+  names.keys().sorted()
+}
