@@ -1,3 +1,61 @@
 // Rewrites dialed numbers to one standard form, for a billing job in C.
 
-import ./core/compiler
+import ./core/compiler { compile }
+import ./core/plan { Origin, Plan, shared_numbers }
+import ./core/rule { Digits, is_digits, max_digits }
+import ./core/walk { Reason, Step, Walk }
+
+// What billing needs to know: the number, as a + and its international digits, and the call type.
+pub data Call { number: Text, call_type: Text }
+
+// A number that's set aside has no destination and no call type.
+pub type Outcome = standard(Call) | set_aside(Reason)
+
+// The trail has each rule that was used, in order. For a standard number, the last of them is the
+// line of `numbers` that accepted it.
+pub data Answer { outcome: Outcome, trail: List<Step> }
+
+// Gives the standard form of a number that was dialed at an origin, such as "london/street".
+// Both may be any bytes at all, as they stand in a call record.
+export fn normalize(plan: Plan, origin: [u8], dialed: [u8]) -> Answer {
+  source = plan.origins.get(origin) else return set_aside(:unknown_origin, [])
+  after_plus = dialed.strip_prefix("+")
+  digits = as_digits(after_plus else dialed) else return set_aside(:not_a_number, [])
+  if digits.size > max_digits { return set_aside(:too_long, []) }
+  if after_plus is not none { return look_up(plan, source, digits, [], none) }
+
+  var walk = Walk { table: source.start, digits }
+  match walk.finish(plan) {
+    :done => look_up(plan, source, walk.digits, take walk.trail, take walk.call_type)
+    :stopped(reason) => set_aside(reason, take walk.trail)
+  }
+}
+
+fn as_digits(bytes: [u8]) -> Digits? { Digits.of(try bytes.utf8()) }
+
+fn set_aside(take reason: Reason, take trail: List<Step>) -> Answer {
+  Answer { outcome: :set_aside(reason), trail }
+}
+
+// Accepts international digits only if the switch's `numbers`, or else the shared ones, say that
+// they're a whole number.
+fn look_up(
+  plan: Plan,
+  origin: Origin,
+  digits: Digits,
+  take trail: List<Step>,
+  take call_type: Text?,
+) -> Answer {
+  is_own = plan.table(origin.numbers).find(digits) is not none
+  table = if is_own { origin.numbers } else { shared_numbers }
+  rule = plan.table(table).find(digits) else return set_aside(:no_rule(table), trail)
+  if digits.size < rule.pattern.shortest { return set_aside(:incomplete(rule.line), trail) }
+
+  trail.push(Step { table, line: rule.line, digits })
+  if rule.next is :reject { return set_aside(:rejected(rule.line), trail) }
+  listed_type = rule.call_type else panic("a line of `numbers` has a type unless it rejects")
+  Answer {
+    outcome: :standard(Call { number: "+{digits}", call_type: call_type else listed_type }),
+    trail,
+  }
+}

@@ -20,6 +20,8 @@ pub fn Table.new(name: Str, take rules: List<Rule>) -> Table {
 
 // Returns the first rule that the number matches, or would match if it were longer.
 pub fn Table.find(self, number: Digits) -> read Rule? {
+  from self
+
   position = try @index.find(number)
   rule = @rules.get(position) else panic("the index was built from these rules")
 
@@ -75,3 +77,7 @@ export fn Plan.call_types(self) -> List<Text> {
 
   names.keys().sorted()
 }
+
+// Returns the name of a table that a step or a reason gives, such as "london/public". It's none if
+// the plan has no such table.
+export fn Plan.table_name(self, table: TableId) -> Str? { (try @tables.get(table)).name }

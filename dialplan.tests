@@ -1,0 +1,85 @@
+const carrier: [u8] = embed "demo/carrier.plan"
+
+// Gives the outcome in a few words, with a rule's text in place of its line.
+fn outcome(origin: Str, dialed: Str) -> Text {
+  plan = compile(carrier)
+  match normalize(plan, origin, dialed).outcome {
+    :standard(call) => "{call.number} {call.call_type}"
+    :set_aside(:incomplete(line)) => "too short for {plan.line_text(line) else "?"}"
+    :set_aside(:rejected(line)) => "rejected by {plan.line_text(line) else "?"}"
+    :set_aside(:no_rule(table)) => "no rule in {plan.table_name(table) else "?"}"
+    :set_aside(reason) => "{reason}"
+  }
+}
+
+test "every way to dial a number gives one standard form and one type" {
+  dialed = each("79460123", "02079460123", "00442079460123", "128002079460123", "+442079460123")
+  expect outcome("london/street", dialed) == "+442079460123 local"
+}
+
+test outcome {
+  "leeds/street", "02079460123"         => "+442079460123 national"
+  "leeds/street", "4960123"             => "+441134960123 local"
+  "leeds/street", "1280128007700900123" => "+447700900123 mobile"
+  "leeds/street", "1550012025550123"    => "+12025550123 operator"
+  "london/acme", "349"                  => "+442079460349 internal"
+  "london/acme", "0"                    => "+442079460200 internal"
+  "london/acme", "979460123"            => "+442079460123 local"
+  "london/acme", "350"                  => "no rule in london/acme"
+  "london/acme", "9"                    => "too short for 999 3 reject"
+  "london/acme", "9999"                 => "rejected by 999 3 reject"
+  "london/street", "7946012"            => "too short for 2-9 8 add 4420 done"
+  "london/street", "794601234"          => "no rule in national"
+  "london/street", "0033123"            => "too short for 33 11 type international"
+  "london/street", "+44207946012"       => "too short for 4420 12 type local"
+  "london/street", "+4420794601234"     => "no rule in numbers"
+  "london/street", "07012345678"        => "rejected by 4470 12 reject"
+  "london/street", ""                   => "too short for 999 3 reject"
+  "london/street", "+"                  => "too short for 4420 12 type local"
+  "london/street", "020 7946 0123"      => "not_a_number"
+  "london/street", "++442079460123"     => "not_a_number"
+  "london/street", "1".repeat(32)       => "no rule in national"
+  "london/street", "1".repeat(33)       => "too_long"
+  "london", "+442079460123"             => "unknown_origin"
+}
+
+test "the trail has each rule, with its table and the digits that it left" {
+  plan = compile(carrier)
+  trail = normalize(plan, "london/acme", "9128002079460123").trail
+  expect trail.map(step => "{plan.table_name(step.table) else "?"}:{step.line} {step.digits}") == [
+    "london/acme:34 128002079460123",
+    "london/public:29 128002079460123",
+    "national:16 02079460123",
+    "national:15 442079460123",
+    "london/numbers:24 442079460123",
+  ]
+}
+
+// Compiles tables for the origin "s/o", which starts in table a. A semicolon ends a line, and the
+// first line is line 1. Every number of 3 digits from 100 up is whole.
+fn small_plan(tables: Str) -> Plan {
+  compile("{tables}; numbers; 1-9 3 type t; switch s; origin o to a".replace(";", "\n"))
+}
+
+test "a number that was cut short doesn't fall through to a later rule" {
+  plan = small_plan("table a; 1 5 strip 2 done; any 3 done")
+  expect normalize(plan, "s/o", "123").outcome == :set_aside(:incomplete(2))
+  expect normalize(plan, "s/o", "223").outcome is :standard(_)
+}
+
+test "the last rule that gives a type decides it" {
+  plan = small_plan("table a; any any type x to b; table b; any any type y to c; table c; 1 3 done")
+  expect normalize(plan, "s/o", "123").outcome == :standard(Call { number: "+123", call_type: "y" })
+}
+
+test "a number may have exactly the most rewrites, and no more" {
+  count = each(10_000, 10_001)
+  links = List.filled_by(count - 2, i => "table t{i}; any any to t{i + 1}").join(";")
+  plan = small_plan("table a; any any to t0; {links}; table t{count - 2}; any any done")
+  outcome = normalize(plan, "s/o", "123").outcome
+  expect if count == 10_000 {
+    outcome is :standard(_)
+  } else {
+    outcome == :set_aside(:too_many_steps)
+  }
+}
