@@ -83,3 +83,61 @@ test "a number may have exactly the most rewrites, and no more" {
     outcome == :set_aside(:too_many_steps)
   }
 }
+
+// Gives the lines of the loop that the number enters, from the lowest on, or none.
+fn loop_lines(tables: Str, dialed: Str) -> List<Int>? {
+  :set_aside(:looping(lines)) =
+    normalize(small_plan(tables), "s/o", dialed).outcome else return none
+  first = try lines.find_min_by(line => line)
+  lines[first..] + lines[..first]
+}
+
+test "a loop is reported in order, without the rules that lead to it" {
+  expect loop_lines("table a; any any to a", "1") == [2]
+  tables = "table a; 1 any to b; table b; 1 any to d; table c; 1 any to b; table d; 1 any to c"
+  expect loop_lines(tables, "1") == [4, 8, 6]
+}
+
+test "a loop is reported if the number changes on the way around" {
+  expect loop_lines("table a; 0 any strip 1 add 44 to a; 44 any strip 2 add 0 to a", "020")
+    == [2, 3]
+}
+
+test "a loop is reported if the number grows forever" {
+  expect loop_lines("table a; any any add 44 to a", "020") == [2]
+  expect loop_lines("table a; 1 any add 22 to a; 2 2+ strip 1 add 1 to a", "1") == [2, 3]
+  expect loop_lines("table a; any 32+ add {"7".repeat(32)} to a", "1".repeat(32)) == [2]
+}
+
+test "a rule may be used again if the number gets out in the end" {
+  // These pad the number, look up an alias twice, and grow past 32 digits before they shrink.
+  tables = each(
+    "table a; any 1-2 add 1 to a; any 3 done",
+    "table a; any any to b; table b; 1 1 strip 1 add 2 to a; 2 1 add 11 to a; any 3 done",
+    "table a; any 1-32 add 1 to a; any any add {"1".repeat(32)} to b; table b; any 3 done; 1 any strip 1 to b",
+  )
+
+  expect normalize(small_plan(tables), "s/o", "1").outcome is :standard(_)
+}
+
+test "a ring of 2,000 rules is reported whole" {
+  ring = List.filled_by(2000, i => "{1000 + i} 4 strip 4 add {1000 + (i + 1) % 2000} to a")
+  expect loop_lines("table a; {ring.join(";")}", "1500") == List.filled_by(2000, i => i + 2)
+}
+
+// Table a passes the number down 30 levels, and each level visits the next one twice. The digits
+// at the front say where to go on the way back, so it's billions of steps, and no loop.
+fn counting_tables() -> Text {
+  var levels = "table a; any any to t10", back = "table t40"
+  for i in 10..40 {
+    levels.add(";table t{i}; any any add 1{i} to t{i + 1}")
+    back.add(";1{i} any strip 3 add 2{i} to t{i + 1}; 2{i} any strip 3 to t40")
+  }
+
+  "{levels}; {back}; any any done"
+}
+
+test "tables that count for years are stopped, and not called a loop" {
+  answer = normalize(small_plan(counting_tables()), "s/o", "999")
+  expect answer.outcome == :set_aside(:too_many_steps) and answer.trail.size == 10_000
+}

@@ -1,7 +1,7 @@
 // Takes a number through the tables, one rule at a time.
 
 import ./plan { Plan, TableId }
-import ./rule { Digits, Line }
+import ./rule { Digits, Line, max_digits }
 
 // The most rewrites that one number gets. Real plans need a handful, but tables can be made to
 // count through every long number without repeating themselves.
@@ -24,7 +24,9 @@ pub type Reason =
   | no_rule(TableId)
   // The rule on this line says `reject`.
   | rejected(Line)
-  // It was still being rewritten after `max_steps` rules.
+  // The rules on these lines would pass it around forever, in this order.
+  | looping(List<Line>)
+  // It was still being rewritten after `max_steps` rules, with no loop found.
   | too_many_steps
 
 pub type End = done | stopped(Reason)
@@ -36,6 +38,8 @@ pub data Walk {
   trail: List<Step> = [],
   // The type from the latest rule that gave one.
   call_type: Text? = none,
+  // The step that later ones are compared with, to find a loop. None of them left fewer digits.
+  mark: Size = 0,
 }
 
 // Uses the current table's rule for the number. Returns none if that passes it to another table.
@@ -52,10 +56,37 @@ pub fn Walk.advance(edit self, plan: Plan) -> End? {
     :reject => :stopped(:rejected(rule.line))
     :to(table) => {
       @table = table
-      none
+      :stopped(:looping(try @find_loop()))
     }
   }
 }
+
+// Returns the lines of one lap, if the latest step shows that the number will go around forever.
+//
+// That's so if it repeats the marked step, and the number hasn't been shorter in between. The lap
+// then never uncovered a digit beyond those that a rule could see at its start, so the next lap
+// will do the same. Merely using a rule twice is no loop, since a prefix may be dialed twice.
+fn Walk.find_loop(edit self) -> List<Line>? {
+  now = @trail.size - 1
+  if now == @mark { return none }
+
+  marked = @trail[@mark]
+  latest = @trail[now]
+  is_shorter = latest.digits.size < marked.digits.size
+  looks_the_same = visible_part(latest.digits) == visible_part(marked.digits)
+  if latest.line == marked.line and looks_the_same and not is_shorter {
+    return @trail[@mark + 1..].map(step => step.line)
+  }
+
+  // As in Brent's algorithm, moving the mark at each power of two gets it into the loop, with time
+  // for whole laps. It then settles where the number is shortest.
+  if is_shorter or (now & (now - 1)) == 0 { @mark = now }
+  none
+}
+
+// All that a rule can tell about a number: its first digits, and whether it's longer than any
+// length that can be written. So a loop is found even if the number grows on each lap.
+fn visible_part(digits: Digits) -> [u8] { digits.bytes.first_items(max_digits + 1) }
 
 pub fn Walk.finish(edit self, plan: Plan) -> End {
   loop {
