@@ -1,5 +1,6 @@
 // Rewrites dialed numbers to one standard form, for a billing job in C.
 
+import ./core/audit
 import ./core/compiler { compile }
 import ./core/plan { Origin, Plan, shared_numbers }
 import ./core/rule { Digits, is_digits, max_digits }

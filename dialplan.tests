@@ -1,4 +1,4 @@
-const carrier: [u8] = embed "demo/carrier.plan"
+import ./helpers { carrier, counting_tables, small_plan }
 
 // Gives the outcome in a few words, with a rule's text in place of its line.
 fn outcome(origin: Str, dialed: Str) -> Text {
@@ -53,12 +53,6 @@ test "the trail has each rule, with its table and the digits that it left" {
     "national:15 442079460123",
     "london/numbers:24 442079460123",
   ]
-}
-
-// Compiles tables for the origin "s/o", which starts in table a. A semicolon ends a line, and the
-// first line is line 1. Every number of 3 digits from 100 up is whole.
-fn small_plan(tables: Str) -> Plan {
-  compile("{tables}; numbers; 1-9 3 type t; switch s; origin o to a".replace(";", "\n"))
 }
 
 test "a number that was cut short doesn't fall through to a later rule" {
@@ -123,18 +117,6 @@ test "a rule may be used again if the number gets out in the end" {
 test "a ring of 2,000 rules is reported whole" {
   ring = List.filled_by(2000, i => "{1000 + i} 4 strip 4 add {1000 + (i + 1) % 2000} to a")
   expect loop_lines("table a; {ring.join(";")}", "1500") == List.filled_by(2000, i => i + 2)
-}
-
-// Table a passes the number down 30 levels, and each level visits the next one twice. The digits
-// at the front say where to go on the way back, so it's billions of steps, and no loop.
-fn counting_tables() -> Text {
-  var levels = "table a; any any to t10", back = "table t40"
-  for i in 10..40 {
-    levels.add(";table t{i}; any any add 1{i} to t{i + 1}")
-    back.add(";1{i} any strip 3 add 2{i} to t{i + 1}; 2{i} any strip 3 to t40")
-  }
-
-  "{levels}; {back}; any any done"
 }
 
 test "tables that count for years are stopped, and not called a loop" {

@@ -5,7 +5,7 @@ import ./rule { Line, Rule }
 import ./syntax { Mistake, read_destination, read_name, read_rule, refuse }
 
 // Compiles a plan, or fails with a line that's wrong. README.md describes the text. A plan with
-// loops or unreachable rules still compiles.
+// loops or unreachable rules still compiles, and `check` reports them.
 export fn compile(text: [u8]) -> Plan fails Mistake {
   // Bytes that aren't UTF-8 do no harm in a comment, and no name or number may have them.
   source = text.utf8_lossy()

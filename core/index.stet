@@ -97,3 +97,14 @@ pub fn Index.find(self, number: Digits) -> Position? {
   // The number is the beginning of every deeper rule's digits, so those cover it too.
   earlier(descent.first, @node(end).deeper?.position)
 }
+
+// Tells whether the rule for a number of this length may depend on the digits after its prefix. If
+// so, it returns an id for that prefix. If not, `find` gives one answer for all such numbers.
+pub fn Index.fork(self, prefix: [u8], length: Size) -> Size? {
+  if prefix.size == length { return none }
+  descent = @descend(prefix, length)
+  end = try descent.end
+  deeper = try @node(end).deeper
+  is_settled = descent.first is some(first) and first < deeper.position
+  if is_settled or length > deeper.longest { none } else { end }
+}

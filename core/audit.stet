@@ -1,0 +1,159 @@
+// Finds a plan's loops and unreachable rules, by following every number that can be dialed.
+//
+// Numbers are followed in groups. A group is a number whose last digits are free to be anything,
+// with zeros standing in for them. It goes through the same Walk as a real call, until some table's
+// choice depends on a free digit, and there it splits in ten. A group can only split at a node of
+// that table's index, and needs to do so only once for each length, so the work grows with the size
+// of the plan and not with the count of numbers.
+
+import ./plan { Origin, Plan, Table, TableId, shared_numbers }
+import ./rule { Digits, Line, Rule, max_digits }
+import ./syntax { max_standard_digits }
+import ./walk { End, Walk }
+
+// A call that shows a finding, when it's given to `normalize`.
+pub data Example { origin: Text, dialed: Text }
+
+// The lines of rules that pass a number around forever, in the order that they do so.
+pub data Loop { lines: List<Line>, example: Example }
+
+// Why no number uses a rule.
+pub type Cause =
+  // No number gets to its table.
+  | unused_table
+  // The earlier rule on this line is found first for some of its numbers, and no others come.
+  | hidden_by(Line)
+  // Numbers get to its table, but none that it matches.
+  | never_sent
+
+pub data Unreachable { line: Line, cause: Cause }
+
+// What's wrong with a plan. All three lists are empty if nothing is.
+pub data Findings {
+  // One for each set of rules that forms a loop.
+  loops: List<Loop>,
+  // In the order of their lines.
+  unreachable: List<Unreachable>,
+  // A call that's given up after `max_steps` rules. Origins that share the cause may share one.
+  too_many_steps: List<Example>,
+}
+
+// Finds the loops that a call from some origin can enter, and the rules that no call can use.
+export fn check(plan: Plan) -> Findings {
+  var survey = Survey {}
+  for _, origin in plan.origins {
+    for length in 1..=max_digits { survey.explore(plan, origin, :dialed, length) }
+
+    // Whatever the tables give to `numbers` could also have come with a +.
+    for length in 1..=max_standard_digits { survey.explore(plan, origin, :standard, length) }
+  }
+
+  Findings {
+    loops: survey.loops.values(),
+    unreachable: survey.unreachable(plan),
+    too_many_steps: survey.too_many_steps.values(),
+  }
+}
+
+type Form = dialed | standard
+
+// The numbers that differ from `digits` only in their last `free` digits, as they enter a table.
+// Rules only edit a number's front, so those are the last digits of `dialed` too.
+type Group { table: TableId, digits: Digits, dialed: Digits, free: Size }
+
+fn Group.split(self) -> List<Group> {
+  List.filled_by(10, digit => Group {
+    table: @table,
+    digits: with_digit(@digits, @free, digit),
+    dialed: with_digit(@dialed, @free, digit),
+    free: @free - 1,
+  })
+}
+
+// Sets the first of the free digits.
+fn with_digit(digits: Digits, free: Size, digit: Int) -> Digits {
+  at = digits.size - free
+  "{digits[..at]}{digit}{digits[at + 1..]}"
+}
+
+type Survey {
+  // The table, prefix and count of free digits of each group that has been split.
+  forks: Set<(TableId, Size, Size)> = Set(),
+  entered: Set<TableId> = Set(),
+  used: Set<Line> = Set(),
+  // By the sorted lines, and by the origin's name.
+  loops: Map<List<Line>, Loop> = Map(),
+  too_many_steps: Map<Text, Example> = Map(),
+}
+
+// Follows every number of one length from an origin.
+fn Survey.explore(edit self, plan: Plan, origin: Origin, form: Form, length: Size) {
+  table = if form is :dialed { origin.start } else { origin.numbers }
+  zeros = "0".repeat(length)
+  var waiting: List<Group> = [Group { table, digits: zeros, dialed: zeros, free: length }]
+  loop {
+    var group = waiting.pop() else return
+    match @follow(plan, edit group) {
+      :fork(prefix) => {
+        if @forks.add((group.table, prefix, group.free)) {
+          waiting.append(group.split().reversed())
+        }
+      }
+      :end(:stopped(:no_rule(_))) if group.table == origin.numbers => {
+        waiting.push(Group { ..group, table: shared_numbers })
+      }
+      :end(:stopped(:looping(lines))) => {
+        example = Example { origin: origin.name, dialed: group.dialed }
+        _ = @loops.get_or_insert(Set.of(lines).keys().sorted(), Loop { lines, example })
+      }
+      :end(:stopped(:too_many_steps)) => {
+        example = Example { origin: origin.name, dialed: group.dialed }
+        _ = @too_many_steps.get_or_insert(origin.name, example)
+      }
+      :end(_) => {}
+    }
+  }
+}
+
+type Pause = fork(Size) | end(End)
+
+// Moves a group on for as long as all of its numbers go the same way.
+fn Survey.follow(edit self, plan: Plan, edit group: Group) -> Pause {
+  var walk = Walk { table: group.table, digits: group.digits }
+  loop {
+    table = plan.table(walk.table)
+    @entered.add(walk.table)
+    size = walk.digits.size
+    if table.index.fork(walk.digits.bytes[..size - group.free], size) is some(prefix) {
+      (group.table, group.digits) = (walk.table, walk.digits)
+      return :fork(prefix)
+    }
+
+    if table.find(walk.digits) is some(rule) and size >= rule.pattern.shortest {
+      @used.add(rule.line)
+      group.free = min(group.free, size - rule.strip)
+    }
+
+    if walk.advance(plan) is some(end) { return :end(end) }
+  }
+}
+
+fn Survey.unreachable(self, plan: Plan) -> List<Unreachable> {
+  var found = List<Unreachable>()
+  for id, table in plan.tables {
+    for rule in table.rules {
+      if @used.has(rule.line) { continue }
+      cause: Cause = if @entered.has(id) { cause_within(table, rule) } else { :unused_table }
+      found.push(Unreachable { line: rule.line, cause })
+    }
+  }
+
+  found.sorted_by(each => each.line)
+}
+
+// Tries the rule's least number, to see whether an earlier rule is in its way.
+fn cause_within(table: Table, rule: Rule) -> Cause {
+  least = rule.pattern.low.pad_end(rule.pattern.shortest, '0')
+  first = table.find(least) else panic("a rule covers its own least number")
+  if first.line == rule.line { :never_sent } else { :hidden_by(first.line) }
+}

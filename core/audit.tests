@@ -1,0 +1,62 @@
+import ../helpers { carrier, counting_tables, small_plan }
+import ./compiler { compile }
+
+test "the demo's plan has nothing wrong with it" {
+  expect check(compile(carrier)) == Findings { loops: [], unreachable: [], too_many_steps: [] }
+}
+
+fn unreachable(tables: Str) -> Text {
+  check(small_plan(tables)).unreachable.map(rule => "{rule.line} {rule.cause}").join(", ")
+}
+
+test "a rule is hidden by one earlier rule, or by several together" {
+  expect unreachable("table a; 1 any done; 12 any done") == "3 hidden_by(2)"
+  expect unreachable("table a; 10-14 any done; 15-19 any done; 1 2+ done") == "4 hidden_by(2)"
+  expect unreachable("table a; 10-14 any done; 16-19 any done; 1 2+ done") == ""
+}
+
+test "a rule for short numbers has to come before one for longer numbers" {
+  expect unreachable("table a; 2-9 8 done; 999 3 reject") == "3 hidden_by(2)"
+  expect unreachable("table a; 999 3 reject; 2-9 8 done") == ""
+}
+
+test "a rule is unreachable if no table passes on its digits or its length" {
+  tables = "table a; 0 5 strip 1 add 44 to b; table b; 445 6 done; 45 6 done; 44 7 done"
+  expect unreachable(tables) == "5 never_sent, 6 never_sent"
+}
+
+test "a rule may be reached only by the longest number, or by one that has grown" {
+  expect unreachable("table a; any 32 strip 31 to b; table b; 7 1 done") == ""
+  expect unreachable("table a; any 32 add 1 to b; table b; any 1-32 done; 17 any done")
+    == "4 never_sent"
+}
+
+test "tables that only lead to each other are unused, and no call can loop in them" {
+  plan = small_plan("table a; any any done; table b; any any to c; table c; any any to b")
+  expect check(plan).loops == []
+  expect check(plan).unreachable == [4, 6].map(line => Unreachable { line, cause: :unused_table })
+}
+
+test "a shared line of numbers is reached if any switch leaves it uncovered" {
+  text = "numbers; 44 5 type x; table a; switch s; origin o to a; numbers; 4 5 type y"
+  expect check(compile(text.replace(";", "\n"))).unreachable.map(rule => rule.line) == [2]
+  expect check(compile("{text}; switch t; origin o to a".replace(";", "\n"))).unreachable == []
+}
+
+test "a loop that only one number enters is found, with that number" {
+  plan = small_plan("table a; 9 any strip 1 to b; table b; 0123456789 10 add 9 to a")
+  [found] = check(plan).loops else panic("expected one loop")
+  expect found.lines.sorted() == [2, 4]
+  expect found.example == Example { origin: "s/o", dialed: "90123456789" }
+}
+
+test "each loop is reported once, however many numbers enter it" {
+  plan = small_plan("table a; 1 any to a; 2 any add 2 to a; 3 any strip 1 to a; any any done")
+  expect check(plan).loops.map(found => found.lines) == [[2], [3]]
+}
+
+test "tables that count for years are reported, and not as a loop" {
+  findings = check(small_plan(counting_tables()))
+  expect findings.loops == []
+  expect findings.too_many_steps == [Example { origin: "s/o", dialed: "0" }]
+}
