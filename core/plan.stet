@@ -80,4 +80,4 @@ export fn Plan.call_types(self) -> List<Text> {
 
 // Returns the name of a table that a step or a reason gives, such as "london/public". It's none if
 // the plan has no such table.
-export fn Plan.table_name(self, table: TableId) -> Str? { (try @tables.get(table)).name }
+export fn Plan.table_name(self, table: Int) -> Str? { (try @tables.get(table)).name }

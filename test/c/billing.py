@@ -1,0 +1,90 @@
+"""Runs the C billing job, whose path is the argument, and compares all that it writes."""
+import subprocess
+import sys
+import tempfile
+import unittest
+from pathlib import Path
+
+PROGRAM = sys.argv.pop(1)
+
+
+def billing(*args, records=b""):
+    done = subprocess.run([PROGRAM, *args], input=records, capture_output=True, timeout=60)
+    return done.returncode, done.stdout.decode("latin-1").splitlines(), done.stderr.decode()
+
+
+class Billing(unittest.TestCase):
+    def plan(self, text):
+        file = tempfile.NamedTemporaryFile()
+        self.addCleanup(file.close)
+        file.write(text)
+        file.flush()
+        return file.name
+
+    def test_prices_the_demo_calls(self):
+        self.assertEqual(billing("rate", "demo/carrier.plan", records=Path("demo/calls.csv").read_bytes()), (1, [
+            "london/street,79460123,90 -> +442079460123 local 4p [28:442079460123 24:442079460123]",
+            "london/street,+442079460123,90 -> +442079460123 local 4p [24:442079460123]",
+            "leeds/street,128002079460123,90 -> +442079460123 national 8p"
+            " [45:128002079460123 16:02079460123 15:442079460123 8:442079460123]",
+            "london/acme,205,30 -> +442079460205 internal 0p [33:442079460205 24:442079460205]",
+            "london/acme,90012025550123,61 -> +12025550123 international 50p"
+            " [34:0012025550123 29:0012025550123 14:12025550123 9:12025550123]",
+            "london/street,0207946,45 -> set aside: too short for line 15 [29:0207946]",
+            "london/acme,555,10 -> set aside: no rule in london/acme []",
+        ], ""))
+
+    def test_exits_with_zero_if_every_call_is_priced(self):
+        self.assertEqual(billing("rate", "demo/carrier.plan", records=b"\nleeds/street,+449000000000,4294967295\r\n"), (
+            0, ["leeds/street,+449000000000,4294967295 -> +449000000000 premium 5726623120p [7:449000000000]"], ""))
+
+    def test_damaged_records_are_set_aside_and_the_job_goes_on(self):
+        cases = [
+            (b"london/street,7946\xff123,1", "not a number []"),
+            (b"london/street,79460123\x005,1", "not a number []"),
+            (b"london/\xff,79460123,1", "unknown origin []"),
+            (b",,1", "unknown origin []"),
+            (b"london/street," + b"7" * 1_000_000 + b",1", "more than 32 digits []"),
+            (b"london/street,999,1", "rejected by line 27 [27:999]"),
+            (b"london/street,79460123", "expected ORIGIN,NUMBER,SECONDS"),
+            (b"london/street,79460123,", "expected ORIGIN,NUMBER,SECONDS"),
+            (b"london/street,79460123,-1", "expected ORIGIN,NUMBER,SECONDS"),
+            (b"london/street,79460123,4294967296", "expected ORIGIN,NUMBER,SECONDS"),
+        ]
+        self.assertEqual(billing("rate", "demo/carrier.plan", records=b"\n".join(record for record, _ in cases)), (
+            1, [f"{record.decode('latin-1')} -> set aside: {why}" for record, why in cases], ""))
+
+    def test_a_looping_call_is_set_aside_with_its_rules(self):
+        trail = " ".join(["10:445512345678 14:05512345678"] * 4)
+        self.assertEqual(billing("rate", "demo/faulty.plan", records=b"york/street,05512345678,1\n"), (
+            1, [f"york/street,05512345678,1 -> set aside: loop of lines 10 14 [{trail}]"], ""))
+
+    def test_checks_a_plan(self):
+        self.assertEqual(billing("check", "demo/carrier.plan"), (0, ["no loops or unreachable rules"], ""))
+        self.assertEqual(billing("check", "demo/faulty.plan"), (1, [
+            "loop, as when york/street dials 05500000000",
+            "  line 10: 0 11 strip 1 add 44 to routing",
+            "  line 14: 4455 12 strip 2 add 0 to public",
+            "unreachable, because line 10 is found first",
+            "  line 11: 0800 11 strip 1 add 44 type free done",
+            "unreachable, because no such number gets to its table",
+            "  line 16: 33 11 done",
+            "unreachable, because no number gets to its table",
+            "  line 19: any any done",
+        ], ""))
+
+    def test_a_mistake_in_the_plan_is_given_with_its_line(self):
+        path = self.plan(b"table a\n  0 11 to nowhere\n")
+        self.assertEqual(billing("check", path), (2, [], f"{path}:2: there's no table 'nowhere' here\n"))
+
+    def test_a_plan_that_cannot_be_read(self):
+        self.assertEqual(billing("check", "demo/none"), (2, [], "demo/none: No such file or directory\n"))
+        self.assertEqual(billing("check", "demo"), (2, [], "demo: Is a directory\n"))
+
+    def test_nothing_is_billed_if_a_price_is_missing(self):
+        path = self.plan(b"numbers\n 881 12 type satellite\n")
+        self.assertEqual(billing("rate", path, records=b"a,1,1\n"), (
+            2, [], "there's no price for the call type satellite\n"))
+
+
+unittest.main()
