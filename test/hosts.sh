@@ -15,3 +15,9 @@ caller() {
 # The sanitizers catch a result that's leaked, or freed twice.
 caller demo/billing.c dist/billing-checked -fsanitize=address,undefined -fno-sanitize-recover=all
 python3 -B test/c/billing.py dist/billing-checked
+
+caller test/c/threads.c dist/threads -fsanitize=address
+dist/threads
+
+caller demo/billing.c dist/billing
+python3 -B test/c/large.py dist/billing
