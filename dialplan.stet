@@ -2,9 +2,10 @@
 
 import ./core/audit
 import ./core/compiler { compile }
+import ./core/meaning { digits_after, is_lap, is_listed, is_route }
 import ./core/plan { Origin, Plan, shared_numbers }
 import ./core/rule { Digits, is_digits, max_digits }
-import ./core/walk { Reason, Step, Walk }
+import ./core/walk { Reason, Step, Walk, max_steps }
 
 // What billing needs to know: the number, as a + and its international digits, and the call type.
 pub data Call { number: Text, call_type: Text }
@@ -19,6 +20,40 @@ pub data Answer { outcome: Outcome, trail: List<Step> }
 // Gives the standard form of a number that was dialed at an origin, such as "london/street".
 // Both may be any bytes at all, as they stand in a call record.
 export fn normalize(plan: Plan, origin: [u8], dialed: [u8]) -> Answer {
+  // **Unchanged.** A number with a + is never rewritten, whatever the tables say.
+  claim if dialed.starts_with("+") {
+    every step in result.trail { step.digits.bytes == dialed[1..] }
+      and if result.outcome is :standard(call) { call.number.bytes == dialed }
+  }
+
+  // **No guess.** A billed number is one that the origin's switch lists as whole.
+  claim if result.outcome is :standard(call) {
+    plan.origins.get(origin) is some(source)
+      and result.trail.last() is some(last)
+      and (last.table == source.numbers or last.table == shared_numbers)
+      and is_listed(plan, last)
+      and call.number.bytes == ['+'] + last.digits.bytes
+  }
+
+  // **True trail.** The steps before that lead from the dialed digits to the billed ones.
+  claim if result.outcome is :standard(call) and not dialed.starts_with("+") {
+    rewrites = result.trail[..result.trail.size - 1]
+    plan.origins.get(origin) is some(source)
+      and is_route(plan, source.start, dialed, rewrites, :done)
+      and call.number.bytes == ['+'] + digits_after(dialed, rewrites)
+  }
+
+  // **Always stops.**
+  claim terminates
+  claim result.trail.size <= max_steps + 1
+
+  // **Real loop.** The number went through the reported rules, and came around again.
+  claim if result.outcome is :set_aside(:looping(lines)) {
+    plan.origins.get(origin) is some(source) and is_lap(result.trail, lines) and any table: Size {
+      is_route(plan, source.start, dialed, result.trail, :to(table))
+    }
+  }
+
   source = plan.origins.get(origin) else return set_aside(:unknown_origin, [])
   after_plus = dialed.strip_prefix("+")
   digits = as_digits(after_plus else dialed) else return set_aside(:not_a_number, [])

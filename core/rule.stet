@@ -40,6 +40,7 @@ pub data Rule {
 
 pub fn Rule.rewrite(self, number: Digits) -> Digits {
   require number.size >= @pattern.shortest
+  claim result.bytes == @add.bytes + number.bytes[@strip..]
 
   "{@add}{number[@strip..]}"
 }

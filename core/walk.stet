@@ -1,7 +1,8 @@
 // Takes a number through the tables, one rule at a time.
 
+import ./meaning { digits_after, is_lap, is_rewrite, is_route }
 import ./plan { Plan, TableId }
-import ./rule { Digits, Line, max_digits }
+import ./rule { Digits, Line, Next, max_digits }
 
 // The most rewrites that one number gets. Real plans need a handful, but tables can be made to
 // count through every long number without repeating themselves.
@@ -44,6 +45,19 @@ pub data Walk {
 
 // Uses the current table's rule for the number. Returns none if that passes it to another table.
 pub fn Walk.advance(edit self, plan: Plan) -> End? {
+  claim if result is :stopped(:too_many_steps | :no_rule(_) | :incomplete(_)) {
+    identical(self, old self)
+  } else {
+    @trail.size == old @trail.size + 1
+      and @trail.size <= max_steps
+      and @trail[..old @trail.size] == old @trail
+      and @trail[old @trail.size].table == old @table
+      and @trail[old @trail.size].digits == @digits
+      and is_rewrite(plan, old @digits.bytes, @trail[old @trail.size], @next(result))
+  }
+
+  claim if result is :stopped(:looping(lines)) { is_lap(@trail, lines) }
+
   if @trail.size >= max_steps { return :stopped(:too_many_steps) }
   rule = plan.table(@table).find(@digits) else return :stopped(:no_rule(@table))
   if @digits.size < rule.pattern.shortest { return :stopped(:incomplete(rule.line)) }
@@ -67,6 +81,9 @@ pub fn Walk.advance(edit self, plan: Plan) -> End? {
 // then never uncovered a digit beyond those that a rule could see at its start, so the next lap
 // will do the same. Merely using a rule twice is no loop, since a prefix may be dialed twice.
 fn Walk.find_loop(edit self) -> List<Line>? {
+  claim if result is some(lines) { is_lap(@trail, lines) }
+  claim identical(self, Walk { ..old self, mark: @mark })
+
   now = @trail.size - 1
   if now == @mark { return none }
 
@@ -88,8 +105,26 @@ fn Walk.find_loop(edit self) -> List<Line>? {
 // length that can be written. So a loop is found even if the number grows on each lap.
 fn visible_part(digits: Digits) -> [u8] { digits.bytes.first_items(max_digits + 1) }
 
+// Where the latest rule sent the number.
+pub spec fn Walk.next(self, end: End?) -> Next {
+  if end is :done { :done } else if end is :stopped(:rejected(_)) { :reject } else { :to(@table) }
+}
+
+// Takes a new walk to its end.
 pub fn Walk.finish(edit self, plan: Plan) -> End {
+  proved require @trail.is_empty()
+  claim terminates
+  claim @trail.size <= max_steps
+  claim is_route(plan, old @table, old @digits.bytes, @trail, @next(result))
+  claim @digits.bytes == digits_after(old @digits.bytes, @trail)
+  claim if result is :stopped(:looping(lines)) { is_lap(@trail, lines) }
+
   loop {
+    decreases max_steps - @trail.size
+    invariant @trail.size <= max_steps
+    invariant is_route(plan, old @table, old @digits.bytes, @trail, :to(@table))
+    invariant @digits.bytes == digits_after(old @digits.bytes, @trail)
+
     if @advance(plan) is some(end) { return end }
   }
 }

@@ -1,0 +1,55 @@
+// What rules and trails mean, in the terms that the claims use. None of this is compiled, and it
+// calls none of the code that it's about.
+
+import ./plan { Plan, TableId }
+import ./rule { Next, Pattern }
+import ./walk { Step }
+
+// The number is in the pattern's range, and has one of its lengths.
+pub spec fn matches(pattern: Pattern, number: [u8]) -> Bool {
+  number.size >= pattern.shortest
+    and number.size <= (pattern.longest else number.size)
+    and pattern.low.bytes <= number[..pattern.low.size] <= pattern.high.bytes
+}
+
+// The step names a rule of its table that matches `before`, makes the step's digits from it, and
+// sends them on to `next`.
+pub spec fn is_rewrite(plan: Plan, before: [u8], step: Step, next: Next) -> Bool {
+  step.table < plan.tables.size and any rule in plan.tables[step.table].rules {
+    rule.line == step.line
+      and matches(rule.pattern, before)
+      and step.digits.bytes == rule.add.bytes + before[rule.strip..]
+      and rule.next == next
+  }
+}
+
+pub spec fn digits_after(dialed: [u8], trail: [Step]) -> [u8] {
+  if trail.size == 0 { dialed } else { trail[trail.size - 1].digits.bytes }
+}
+
+// The trail is an unbroken chain of rewrites, from the dialed number in table `start` to `next`.
+pub spec fn is_route(plan: Plan, start: TableId, dialed: [u8], trail: [Step], next: Next) -> Bool {
+  last = trail.last() else return next == :to(start)
+  earlier = trail[..trail.size - 1]
+  is_route(plan, start, dialed, earlier, :to(last.table))
+    and is_rewrite(plan, digits_after(dialed, earlier), last, next)
+}
+
+// The step names a line of its table that accepts its digits as a whole number.
+pub spec fn is_listed(plan: Plan, step: Step) -> Bool {
+  step.table < plan.tables.size and any rule in plan.tables[step.table].rules {
+    rule.line == step.line and matches(rule.pattern, step.digits.bytes) and rule.next is not :reject
+  }
+}
+
+// The lines are those of the trail's last steps, and they lead from a use of the last rule back to
+// that rule, with a number that's no shorter, and is the same as far as its 33rd digit.
+pub spec fn is_lap(trail: [Step], lines: [Int]) -> Bool {
+  if not 1 <= lines.size < trail.size { return false }
+  before = trail[trail.size - lines.size - 1]
+  last = trail[trail.size - 1]
+  before.line == last.line
+    and before.digits.bytes.first_items(33) == last.digits.bytes.first_items(33)
+    and before.digits.size <= last.digits.size
+    and every i in 0..lines.size { lines[i] == trail[trail.size - lines.size + i].line }
+}
