@@ -1,5 +1,8 @@
 // Rewrites dialed numbers to one standard form, for a billing job in C.
 
+// A panic would end the billing job, so no index or sum may be left to a test at run time.
+must only panic explicitly
+
 import ./core/audit
 import ./core/compiler { compile }
 import ./core/meaning { digits_after, is_lap, is_listed, is_route }

@@ -60,9 +60,12 @@ type Form = dialed | standard
 // The numbers that differ from `digits` only in their last `free` digits, as they enter a table.
 // Rules only edit a number's front, so those are the last digits of `dialed` too.
 type Group { table: TableId, digits: Digits, dialed: Digits, free: Size }
+  where free <= digits.size, free <= dialed.size
 
 fn Group.split(self) -> List<Group> {
-  List.filled_by(10, digit => Group {
+  require @free > 0
+
+  "0123456789".bytes.map(digit => Group {
     table: @table,
     digits: with_digit(@digits, @free, digit),
     dialed: with_digit(@dialed, @free, digit),
@@ -71,9 +74,14 @@ fn Group.split(self) -> List<Group> {
 }
 
 // Sets the first of the free digits.
-fn with_digit(digits: Digits, free: Size, digit: Int) -> Digits {
+fn with_digit(digits: Digits, free: Size, digit: u8) -> Digits {
+  require 0 < free <= digits.size, digit is '0'..='9'
+  claim result.size == digits.size
+
   at = digits.size - free
-  "{digits[..at]}{digit}{digits[at + 1..]}"
+  var changed: Text = digits[..at]
+  changed.push(digit)
+  changed + digits[at + 1..]
 }
 
 type Survey {
@@ -92,8 +100,9 @@ fn Survey.explore(edit self, plan: Plan, origin: Origin, form: Form, length: Siz
   zeros = "0".repeat(length)
   var waiting: List<Group> = [Group { table, digits: zeros, dialed: zeros, free: length }]
   loop {
-    var group = waiting.pop() else return
-    match @follow(plan, edit group) {
+    entering = waiting.pop() else return
+    (group, pause) = @follow(plan, entering)
+    match pause {
       :fork(prefix) => {
         if @forks.add((group.table, prefix, group.free)) {
           waiting.append(group.split().reversed())
@@ -118,23 +127,26 @@ fn Survey.explore(edit self, plan: Plan, origin: Origin, form: Form, length: Siz
 type Pause = fork(Size) | end(End)
 
 // Moves a group on for as long as all of its numbers go the same way.
-fn Survey.follow(edit self, plan: Plan, edit group: Group) -> Pause {
-  var walk = Walk { table: group.table, digits: group.digits }
+fn Survey.follow(edit self, plan: Plan, group: Group) -> (Group, Pause) {
+  claim if result.1 is :fork(_) { result.0.free > 0 }
+
+  var walk = Walk { table: group.table, digits: group.digits }, free = group.free
   loop {
+    invariant free <= walk.digits.size and free <= group.free
+
     table = plan.table(walk.table)
     @entered.add(walk.table)
     size = walk.digits.size
-    if table.index.fork(walk.digits.bytes[..size - group.free], size) is some(prefix) {
-      (group.table, group.digits) = (walk.table, walk.digits)
-      return :fork(prefix)
+    if table.index.fork(walk.digits.bytes[..size - free], size) is some(prefix) {
+      return (Group { ..group, table: walk.table, digits: walk.digits, free }, :fork(prefix))
     }
 
     if table.find(walk.digits) is some(rule) and size >= rule.pattern.shortest {
       @used.add(rule.line)
-      group.free = min(group.free, size - rule.strip)
+      free = min(free, size - rule.strip)
     }
 
-    if walk.advance(plan) is some(end) { return :end(end) }
+    if walk.advance(plan) is some(end) { return (group, :end(end)) }
   }
 }
 

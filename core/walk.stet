@@ -41,7 +41,7 @@ pub data Walk {
   call_type: Text? = none,
   // The step that later ones are compared with, to find a loop. None of them left fewer digits.
   mark: Size = 0,
-}
+} where mark == 0 or mark < trail.size
 
 // Uses the current table's rule for the number. Returns none if that passes it to another table.
 pub fn Walk.advance(edit self, plan: Plan) -> End? {
@@ -81,6 +81,7 @@ pub fn Walk.advance(edit self, plan: Plan) -> End? {
 // then never uncovered a digit beyond those that a rule could see at its start, so the next lap
 // will do the same. Merely using a rule twice is no loop, since a prefix may be dialed twice.
 fn Walk.find_loop(edit self) -> List<Line>? {
+  require not @trail.is_empty()
   claim if result is some(lines) { is_lap(@trail, lines) }
   claim identical(self, Walk { ..old self, mark: @mark })
 
