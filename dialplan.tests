@@ -114,6 +114,25 @@ test "a rule may be used again if the number gets out in the end" {
   expect normalize(small_plan(tables), "s/o", "1").outcome is :standard(_)
 }
 
+test "a number that's padded to 33 digits isn't taken for one that grows forever" {
+  plan = small_plan("table a; any 1-32 add 1 to a; any 32+ strip 30 done")
+  expect normalize(plan, "s/o", "1".repeat(each(1..=32))).outcome is :standard(_)
+}
+
+test "a number isn't looping if it changes beneath digits that are added and stripped again" {
+  cover = "table a; any any add {"1".repeat(32)} to b; table b; any any add 1 to c"
+  uncover = "table c; any 32+ strip 32 to d; table d; any any strip 1 to e"
+  count_up = List.filled_by(9, digit => "{digit} 3 strip 1 add {digit + 1} to a").join(";")
+  plan = small_plan("{cover}; {uncover}; table e; {count_up}; 9 3 done")
+  expect normalize(plan, "s/o", "000").outcome == :standard(Call { number: "+900", call_type: "t" })
+}
+
+test "a ring of 200 tables that adds a digit on each lap is reported whole" {
+  ring = List.filled_by(199, i => "any any to t{i}; table t{i}").join(";")
+  expect loop_lines("table a; {ring}; any any add 1 to a", "2")
+    == List.filled_by(200, i => 2 * i + 2)
+}
+
 test "a ring of 2,000 rules is reported whole" {
   ring = List.filled_by(2000, i => "{1000 + i} 4 strip 4 add {1000 + (i + 1) % 2000} to a")
   expect loop_lines("table a; {ring.join(";")}", "1500") == List.filled_by(2000, i => i + 2)

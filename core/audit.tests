@@ -43,6 +43,11 @@ test "a shared line of numbers is reached if any switch leaves it uncovered" {
   expect check(compile("{text}; switch t; origin o to a".replace(";", "\n"))).unreachable == []
 }
 
+test "the shortest and longest standard numbers are reached" {
+  text = "numbers; 1 1 type x; 1 15 type x; table a; switch s; origin o to a"
+  expect check(compile(text.replace(";", "\n"))).unreachable == []
+}
+
 test "a loop that only one number enters is found, with that number" {
   plan = small_plan("table a; 9 any strip 1 to b; table b; 0123456789 10 add 9 to a")
   [found] = check(plan).loops else panic("expected one loop")

@@ -42,14 +42,20 @@ pub spec fn is_listed(plan: Plan, step: Step) -> Bool {
   }
 }
 
+// No step after this one left fewer digits than it did.
+pub spec fn is_shortest_from(trail: [Step], first: Int) -> Bool {
+  first >= 0
+    and every later in first..trail.size { trail[first].digits.size <= trail[later].digits.size }
+}
+
 // The lines are those of the trail's last steps, and they lead from a use of the last rule back to
-// that rule, with a number that's no shorter, and is the same as far as its 33rd digit.
+// that rule. The number is never shorter on the way, and ends the same as far as its 33rd digit.
 pub spec fn is_lap(trail: [Step], lines: [Int]) -> Bool {
   if not 1 <= lines.size < trail.size { return false }
   before = trail[trail.size - lines.size - 1]
   last = trail[trail.size - 1]
   before.line == last.line
     and before.digits.bytes.first_items(33) == last.digits.bytes.first_items(33)
-    and before.digits.size <= last.digits.size
+    and is_shortest_from(trail, trail.size - lines.size - 1)
     and every i in 0..lines.size { lines[i] == trail[trail.size - lines.size + i].line }
 }

@@ -1,6 +1,6 @@
 // Takes a number through the tables, one rule at a time.
 
-import ./meaning { digits_after, is_lap, is_rewrite, is_route }
+import ./meaning { digits_after, is_lap, is_rewrite, is_route, is_shortest_from }
 import ./plan { Plan, TableId }
 import ./rule { Digits, Line, Next, max_digits }
 
@@ -56,7 +56,13 @@ pub fn Walk.advance(edit self, plan: Plan) -> End? {
       and is_rewrite(plan, old @digits.bytes, @trail[old @trail.size], @next(result))
   }
 
-  claim if result is :stopped(:looping(lines)) { is_lap(@trail, lines) }
+  claim if old is_shortest_from(@trail, @mark) {
+    if result is :stopped(:looping(lines)) {
+      is_lap(@trail, lines)
+    } else if result is none {
+      is_shortest_from(@trail, @mark)
+    }
+  }
 
   if @trail.size >= max_steps { return :stopped(:too_many_steps) }
   rule = plan.table(@table).find(@digits) else return :stopped(:no_rule(@table))
@@ -82,7 +88,10 @@ pub fn Walk.advance(edit self, plan: Plan) -> End? {
 // will do the same. Merely using a rule twice is no loop, since a prefix may be dialed twice.
 fn Walk.find_loop(edit self) -> List<Line>? {
   require not @trail.is_empty()
-  claim if result is some(lines) { is_lap(@trail, lines) }
+  claim if is_shortest_from(@trail[..@trail.size - 1], old @mark) {
+    if result is some(lines) { is_lap(@trail, lines) } else { is_shortest_from(@trail, @mark) }
+  }
+
   claim identical(self, Walk { ..old self, mark: @mark })
 
   now = @trail.size - 1
@@ -122,7 +131,7 @@ pub fn Walk.finish(edit self, plan: Plan) -> End {
 
   loop {
     decreases max_steps - @trail.size
-    invariant @trail.size <= max_steps
+    invariant @trail.size <= max_steps and is_shortest_from(@trail, @mark)
     invariant is_route(plan, old @table, old @digits.bytes, @trail, :to(@table))
     invariant @digits.bytes == digits_after(old @digits.bytes, @trail)
 
