@@ -15,3 +15,18 @@
 5. The trail tells what really happened: following it from the dialed number gives the billed one.
 6. Compiled tables give the same answer as reading them from top to bottom.
 7. A rule is reported as unreachable exactly when no number from any origin can use it.
+
+## Other rules
+- A number with a `+` that `numbers` doesn't accept is set aside, since it may be cut short.
+- An empty number, or a lone `+`, is treated like any other that's too short.
+- The 32-digit limit is on what's dialed and on what a rule can name. A number may grow longer between tables.
+- Using a rule twice isn't a loop, as long as the number gets out in the end. A number that would grow forever is in one.
+- A loop's rules may be listed from any point on the lap, and the call's trail may have several laps.
+- A loop of more than about 2,000 rules, or 200 if the number grows, may be reported as too many steps instead.
+- The check counts steps afresh wherever it has to look at another digit, so it may miss a call that only passes 10,000 steps in total.
+- The check reports only loops that some origin can enter. The rules of any other loop are reported as unreachable.
+- A rule that numbers are only ever too short for counts as unreachable, though removing it would let them fall through to later rules.
+- Compiling stops at one mistake. Mistakes in headings are found before those in rules.
+- A rule can't strip more digits than its shortest number has.
+- A switch's table can't have a shared table's name, and a shared table can't pass a number to a switch's.
+- Names have ASCII letters, digits, `_`, `-` and `.`, and their case matters.
