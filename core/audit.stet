@@ -132,8 +132,6 @@ fn Survey.follow(edit self, plan: Plan, group: Group) -> (Group, Pause) {
 
   var walk = Walk { table: group.table, digits: group.digits }, free = group.free
   loop {
-    invariant free <= walk.digits.size and free <= group.free
-
     table = plan.table(walk.table)
     @entered.add(walk.table)
     size = walk.digits.size

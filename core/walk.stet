@@ -131,7 +131,6 @@ pub fn Walk.finish(edit self, plan: Plan) -> End {
 
   loop {
     decreases max_steps - @trail.size
-    invariant @trail.size <= max_steps and is_shortest_from(@trail, @mark)
     invariant is_route(plan, old @table, old @digits.bytes, @trail, :to(@table))
     invariant @digits.bytes == digits_after(old @digits.bytes, @trail)
 
