@@ -104,7 +104,7 @@ These hold for every compiled plan, origin and dialed number.
 - A billed number's trail is an unbroken chain from the dialed digits to the billed ones. Each step names a rule that matched, and has the digits that the rule makes.
 - Rewriting always stops, after at most 10,000 rules.
 - When a call is set aside for a loop, it really went through the reported rules in that order, and came back to the same rule with the same first 33 digits, without having got shorter.
-- No index or sum in the library is out of range.
+- No index or sum is out of range, apart from looking up a table, a rule or a node by its id, which is checked at run time.
 
 The proofs that a rule matched rest on a check at run time: each rule that a table's index finds is compared with the number, on every call. If that or one of the library's few other checks on itself ever failed, the call would abort.
 
@@ -115,4 +115,4 @@ The proofs that a rule matched rest on a check at run time: each rule that a tab
 - That every loop is noticed, and that a reported one would never end.
 - All that `dialplan_check` reports, and that it ends.
 
-Those are compared with a slow model, on random small plans and every number that they can tell apart (tests/model.tests). test/hosts.sh tests the C callers: with memory checks, on several threads, and with the large plan and a million calls.
+Besides examples, those are compared with a slow model, on random small plans and every number that they can tell apart (tests/model.tests). test/hosts.sh tests the C callers: with memory checks, on several threads, and with the large plan and a million calls.
