@@ -4,7 +4,33 @@
 import random { Rng }
 import ../core/audit { check }
 import ../core/compiler { compile }
+import ../core/plan { Plan }
 import ../dialplan { Answer, normalize }
+
+// Every number has to be tried, so a plan has either several digits or long numbers. It's written
+// with `digits` alone, its ranges have up to `widest` of them, and no number that has more than
+// `longest` gets past its first table. In the tables, all of that comes after the stem, which takes
+// ranges and numbers up to the limit of 32 digits.
+table Shape | digits: Str | widest: Int | longest: Int | stem: Str {
+  broad     | "0129"      | 2           | 4            | ""
+  deep      | "09"        | 5           | 6            | ""
+  long      | "09"        | 4           | 4            | "3141592653589793238462643383"
+}
+
+// 5 stands for all the digits that the plan doesn't use.
+fn Shape.all_numbers(self) -> List<Text> {
+  var all: List<Text> = [""], latest: List<Text> = [""]
+  for _ in 0..@longest {
+    latest = latest.flat_map(number => "{@digits}5".char_list().map(digit => "{number}{digit}"))
+    all.extend(latest)
+  }
+
+  all.flat_map(number => ["{@stem}{number}", "+{number}"])
+}
+
+fn Shape.random_digits(self, edit rng: Rng, count: Int) -> Text {
+  List.filled_by(count, _ => "{Char(@digits[rng.below(@digits.size)])}").join("")
+}
 
 // One rule. It goes to the section with the number `to`, or if that's none, it's done or rejects.
 type Row {
@@ -20,200 +46,269 @@ type Row {
   rejects: Bool = false,
 }
 
-// The sections are the shared numbers, the gate, three tables, and the switch's numbers.
-type Model { text: Text = "", sections: List<List<Row>> = [] }
+// Calls start in a gate, which is a table whose rules all limit the length.
+type Kind = numbers | gate | inner
+
+// The scope is "" for a shared section, and otherwise a switch's name and a slash.
+type Section { scope: Text, name: Text, kind: Kind, rows: List<Row> = [] }
+type Source { name: Text, start: Int, numbers: Int }
+
+type Model {
+  shape: Shape,
+  text: Text = "",
+  sections: List<Section> = [],
+  sources: List<Source> = [],
+}
 
 const shared = 0
-const gate = 1
-const own = 5
 
-// The gate lets no longer number in, and no line of `numbers` has one.
-const longest_dialed = 4
+// Every switch has the same names for its tables and origins.
+fn random_model(shape: Shape, seed: Int) -> Model {
+  var rng = random.new(seed), model = Model { shape }
+  model.add_scope(edit rng, "", ["entry", "trunk", "abroad"])
+  for switch in 0..rng.between(1, 3) {
+    model.text.add("switch s{switch}\n")
+    numbers = model.sections.size
+    scope = "s{switch}/"
+    model.add_scope(edit rng, scope, ["gate", "public", "office"])
 
-// Plans use only 0, 1, 2 and 9, so 5 stands for all the other digits.
-fn all_numbers() -> List<Text> {
-  var all: List<Text> = [""], latest: List<Text> = [""]
-  for _ in 0..longest_dialed {
-    latest = latest.flat_map(number => ["0", "1", "2", "5", "9"].map(digit => "{number}{digit}"))
-    all.extend(latest)
-  }
-
-  all
-}
-
-fn random_digits(edit rng: Rng, count: Int) -> Text {
-  List.filled_by(count, _ => ["0", "1", "2", "9"][rng.below(4)]).join("")
-}
-
-fn random_row(edit rng: Rng, line: Int, is_numbers: Bool) -> Row {
-  width = if is_numbers { rng.between(1, 2) } else { rng.below(3) }
-  var ends = List<Text>()
-  while ends.size < 2 {
-    end = random_digits(edit rng, width)
-    if not (is_numbers and end.starts_with("0")) { ends.push(end) }
-  }
-
-  ends.sort()
-  least = max(width, rng.between(1, 3))
-  most: Int? = if is_numbers or rng.chance(0.5) { rng.between(least, longest_dialed) } else { none }
-  row = Row { line, low: ends[0], high: ends[rng.below(2)], least, most }
-  if rng.chance(0.1) { return Row { ..row, rejects: true } }
-  if is_numbers { return Row { ..row, call_type: "listed{line}" } }
-  Row {
-    ..row,
-    strip: rng.below(least + 1),
-    add: random_digits(edit rng, rng.below(3)),
-    call_type: if rng.chance(0.3) { "given{line}" } else { none },
-    to: if rng.chance(0.7) { rng.between(gate + 1, own - 1) } else { none },
-  }
-}
-
-fn Row.written(self, is_numbers: Bool) -> Text {
-  var text = if @low.is_empty() { "any" } else { "{@low}-{@high}" }
-  text.add(if @most is some(most) { " {@least}-{most}" } else { " {@least}+" })
-  if @strip > 0 { text.add(" strip {@strip}") }
-  if not @add.is_empty() { text.add(" add {@add}") }
-  if @call_type is some(name) { text.add(" type {name}") }
-  if @to is some(to) { text.add(" to t{to}") }
-  if @rejects { text.add(" reject") }
-  if @to is none and not @rejects and not is_numbers { text.add(" done") }
-  text
-}
-
-fn random_model(seed: Int) -> Model {
-  var rng = random.new(seed), model = Model {}
-  for section in shared..=own {
-    is_numbers = section == shared or section == own
-    if section == own { model.text.add("switch s\norigin o to t{gate}\n") }
-    model.text.add(if is_numbers { "numbers\n" } else { "table t{section}\n" })
-    var rows = List<Row>()
-    for _ in 0..if section == gate { 1 } else { rng.below(6) } {
-      line = model.text.count("\n") + 1
-      row = if section == gate {
-        Row { line, low: "", high: "", least: 1, most: longest_dialed, to: gate + 1 }
-      } else {
-        random_row(edit rng, line, is_numbers)
-      }
-
-      model.text.add("{row.written(is_numbers)}\n")
-      rows.push(row)
+    // A switch after the first may have no origin at all.
+    for origin in 0..rng.between(if switch == 0 { 1 } else { 0 }, 2) {
+      start = if rng.chance(0.3) { shared + 1 } else { numbers + 1 }
+      model.text.add("origin o{origin} to {model.sections[start].name}\n")
+      model.sources.push(Source { name: "{scope}o{origin}", start, numbers })
     }
-
-    model.sections.push(rows)
   }
 
   model
 }
 
+// Adds a `numbers` section and some tables, of which the first is a gate.
+fn Model.add_scope(edit self, edit rng: Rng, scope: Str, tables: [Str]) {
+  first = @sections.size
+  @sections.push(Section { scope, name: "numbers", kind: :numbers })
+  for at, name in tables {
+    @sections.push(Section { scope, name, kind: if at == 0 { :gate } else { :inner } })
+  }
+
+  var targets = List<Int>()
+  for id, section in @sections {
+    if section.kind is :inner and (section.scope == "" or section.scope == scope) {
+      targets.push(id)
+    }
+  }
+
+  for id in first..@sections.size {
+    kind = @sections[id].kind
+    @text.add(if kind is :numbers { "numbers\n" } else { "table {@sections[id].name}\n" })
+    for _ in 0..if kind is :gate { rng.between(1, 3) } else { rng.below(6) } {
+      row = @shape.random_row(edit rng, @text.count("\n") + 1, kind, targets)
+      @text.add("{@written(row, kind)}\n")
+      @sections[id].rows.push(row)
+    }
+  }
+}
+
+fn Shape.random_row(self, edit rng: Rng, line: Int, kind: Kind, targets: [Int]) -> Row {
+  // Narrow ranges are the likelier, so that calls get through several tables.
+  width = rng.between(if kind is :numbers { 1 } else { 0 }, rng.between(1, @widest))
+  var ends = List<Text>()
+  while ends.size < 2 {
+    end = @random_digits(edit rng, width)
+    if not (kind is :numbers and end.starts_with("0")) { ends.push(end) }
+  }
+
+  ends.sort()
+  (low, high) = (ends[0], ends[rng.below(2)])
+  least = max(width, rng.between(1, 3))
+  most: Int? = if kind is not :inner or rng.chance(0.5) {
+    rng.between(least, @longest)
+  } else {
+    none
+  }
+
+  rejects = rng.chance(0.1)
+  if kind is :numbers {
+    call_type: Text? = if rejects { none } else { "listed{line}" }
+    return Row { line, low, high, least, most, call_type, rejects }
+  }
+
+  is_passed_on = not rejects and (kind is :gate or rng.chance(0.7))
+  Row {
+    line,
+    low: "{@stem}{low}",
+    high: "{@stem}{high}",
+    least: @stem.size + least,
+    most: most.map(length => @stem.size + length),
+    strip: @stem.size + rng.below(least + 1),
+    add: "{if is_passed_on { @stem } else { "" }}{@random_digits(edit rng, rng.below(3))}",
+    call_type: if rng.chance(0.3) { "given{line}" } else { none },
+    to: if is_passed_on { targets[rng.below(targets.size)] } else { none },
+    rejects,
+  }
+}
+
+fn Model.written(self, row: Row, kind: Kind) -> Text {
+  var text = if row.low.is_empty() { "any" } else { "{row.low}-{row.high}" }
+  text.add(if row.most is some(most) { " {row.least}-{most}" } else { " {row.least}+" })
+  if row.strip > 0 { text.add(" strip {row.strip}") }
+  if not row.add.is_empty() { text.add(" add {row.add}") }
+  if row.call_type is some(name) { text.add(" type {name}") }
+  if row.to is some(to) { text.add(" to {@sections[to].name}") }
+  if row.rejects { text.add(" reject") }
+  if row.to is none and not row.rejects and kind is not :numbers { text.add(" done") }
+  text
+}
+
 fn Row.matches(self, number: Str) -> Bool {
   if number.size < @least or number.size > (@most else number.size) { return false }
-  if @low.is_empty() { return true }
-  value(@low) <= value(number[..@low.size]) <= value(@high)
+  @low <= number[..@low.size] <= @high
 }
 
-fn value(digits: Str) -> Int { digits.to_int() else panic("not digits") }
-
-// Whether the number matches now, or after some more digits.
+// Whether the number matches now, or after some more digits. If any digits would do, then so would
+// zeros, or the rest of the range's low end.
 fn Row.could_match(self, number: Str) -> Bool {
   if number.size >= @least { return @matches(number) }
-  if number.size >= @low.size { return @matches(number.pad_end(@least, '0')) }
-  ["0", "1", "2", "9"].any(digit => @could_match("{number}{digit}"))
+  rest = @low[min(number.size, @low.size)..]
+  @matches(number.pad_end(@least, '0')) or @matches("{number}{rest}".pad_end(@least, '0'))
 }
 
-type Run { outcome: Text, trail: List<(Int, Text)> }
+// Each step of the trail has a table's name, a line and the digits that it left.
+type Run { outcome: Text, trail: List<(Text, Int, Text)> }
 
 // These plans are too small to end after this many rules, if they haven't ended before.
 const patience = 150
 
-fn Model.run(self, dialed: Str) -> Run {
+fn Model.run(self, source: Source, dialed: Str) -> Run {
   var number: Text = dialed.trim_prefix("+")
-  var section = if dialed.starts_with("+") { own } else { gate }
-  var trail = List<(Int, Text)>(), call_type: Text? = none
+  var at = if dialed.starts_with("+") { source.numbers } else { source.start }
+  var trail = List<(Text, Int, Text)>(), call_type: Text? = none
   while trail.size < patience {
-    found = @sections[section].first_where(row => row.could_match(number))
-    if found is none and section == own {
-      section = shared
+    section = @sections[at]
+    found = section.rows.first_where(row => row.could_match(number))
+    if found is none and at == source.numbers {
+      at = shared
       continue
     }
 
-    row = found else return Run { outcome: "no rule in {section}", trail }
+    name = "{section.scope}{section.name}"
+    row = found else return Run { outcome: "no rule in {name}", trail }
     if not row.matches(number) { return Run { outcome: "incomplete({row.line})", trail } }
     number = "{row.add}{number[row.strip..]}"
-    trail.push((row.line, number))
+    trail.push((name, row.line, number))
     if row.rejects { return Run { outcome: "rejected({row.line})", trail } }
-    if section == own or section == shared {
+    if section.kind is :numbers {
       return Run { outcome: "+{number} {call_type else row.call_type else "?"}", trail }
     }
 
     call_type = row.call_type else call_type
-    section = row.to else own
+    at = row.to else source.numbers
   }
 
-  Run { outcome: loop_name(trail.last_items(patience / 3).map(step => step.0)), trail }
+  Run { outcome: loop_name(trail.last_items(patience / 3).map(step => step.1)), trail }
 }
 
 fn loop_name(lines: [Int]) -> Text { "loop of {Set.of(lines).keys().sorted()}" }
 
-fn as_run(answer: Answer) -> Run {
+fn as_run(plan: Plan, answer: Answer) -> Run {
   outcome = match answer.outcome {
     :standard(call) => "{call.number} {call.call_type}"
-    :set_aside(:no_rule(table)) => "no rule in {table}"
+    :set_aside(:no_rule(table)) => "no rule in {plan.table_name(table) else "?"}"
     :set_aside(:looping(lines)) => loop_name(lines)
     :set_aside(reason) => "{reason}"
   }
 
-  Run { outcome, trail: answer.trail.map(step => (step.line, copy step.digits)) }
+  trail = answer.trail.map(step => {
+    ("{plan.table_name(step.table) else "?"}", step.line, "{step.digits}")
+  })
+
+  Run { outcome, trail }
 }
 
-// Returns the model's runs, once they've been compared with the library's.
-fn compare(seed: Int) -> List<Run> {
-  model = random_model(seed)
-  plan = compile(model.text)
-  var runs = List<Run>()
-  for dialed in all_numbers().flat_map(number => ["{number}", "+{number}"]) {
-    expected = model.run(dialed)
-    actual = as_run(normalize(plan, "s/o", dialed))
-    expect actual.outcome == expected.outcome
-    if expected.trail.size < patience {
-      expect actual.trail == expected.trail
-    } else {
-      expect actual.trail.first_items(patience) == expected.trail.first_items(actual.trail.size)
-    }
+// What the model's runs came to, over all of a plan's origins.
+type Tally {
+  used: Set<Int> = Set(),
+  loops: Set<Text> = Set(),
+  // The kinds of thing that happened, to show that the random plans are varied enough.
+  seen: Set<Text> = Set(),
+}
 
-    runs.push(expected)
+fn Tally.add(edit self, run: Run, is_first_origin: Bool) {
+  @seen.add(if run.outcome.starts_with("+") { "billed" } else { run.outcome.cut('(').0.cut(' ').0 })
+  for (table, line, _) in run.trail {
+    if @used.add(line) and not is_first_origin and not table.contains("/") and table != "numbers" {
+      @seen.add("shared rule for a later origin")
+    }
   }
 
-  findings = check(plan)
-  used = Set.of(runs.flat_map(run => run.trail.map(step => step.0)))
-  lines = model.sections.flat_map(rows => rows.map(row => row.line))
-  expect findings.unreachable.map(rule => rule.line) == lines.filter(line => not used.has(line))
+  if run.trail.get(patience - 1) is some((_, _, digits)) {
+    @seen.add(if digits.size > 40 { "growing" } else { "steady" })
+    if @loops.add(run.outcome) and not is_first_origin { @seen.add("loop for a later origin") }
+  }
+}
 
-  loops = Set.of(runs.map(run => run.outcome).filter(outcome => outcome.starts_with("loop")))
-  expect findings.loops.map(found => loop_name(found.lines)).sorted() == loops.keys().sorted()
+fn compare_calls(model: Model, plan: Plan) -> Tally {
+  var tally = Tally {}
+  numbers = model.shape.all_numbers()
+  for at, source in model.sources {
+    for dialed in numbers {
+      expected = model.run(source, dialed)
+      actual = as_run(plan, normalize(plan, source.name, dialed))
+      expect actual.outcome == expected.outcome
+      if expected.trail.size < patience {
+        expect actual.trail == expected.trail
+      } else {
+        expect actual.trail.first_items(patience) == expected.trail.first_items(actual.trail.size)
+      }
+
+      tally.add(expected, at == 0)
+    }
+  }
+
+  tally
+}
+
+// Compares every call and all that `check` finds, and returns the kinds of thing that happened.
+fn compare(shape: Shape, seed: Int) -> Set<Text> {
+  model = random_model(shape, seed)
+  plan = compile(model.text)
+  tally = compare_calls(model, plan)
+
+  findings = check(plan)
+  lines = model.sections.flat_map(section => section.rows.map(row => row.line))
+  expect findings.unreachable.map(rule => rule.line)
+    == lines.filter(line => not tally.used.has(line))
+
+  expect findings.loops.map(found => loop_name(found.lines)).sorted() == tally.loops.keys().sorted()
   for found in findings.loops {
-    expect as_run(normalize(plan, "s/o", found.example.dialed)).outcome == loop_name(found.lines)
+    answer = normalize(plan, found.example.origin, found.example.dialed)
+    expect as_run(plan, answer).outcome == loop_name(found.lines)
   }
 
   expect findings.too_many_steps == []
-  runs
+  tally.seen
 }
 
-test "the library agrees with the model on a random plan" (seed: Int) {
+test "the library agrees with the model on a random plan" (shape: Shape, seed: Int) {
   set_time_limit(300s)
-  _ = compare(seed)
+  _ = compare(shape, seed)
 }
 
-test "the random plans have every outcome, and loops that grow and that don't" {
-  set_time_limit(120s)
+test "the random plans of each shape have every outcome, and every kind of loop" {
+  set_time_limit(300s)
+  shape = each(Shape.all)
   var seen = Set<Text>()
-  for seed in 0..40 {
-    for run in compare(seed) {
-      seen.add(run.outcome[..1])
-      if run.trail.get(patience - 1) is some((_, digits)) {
-        seen.add(if digits.size > 32 { "growing" } else { "steady" })
-      }
-    }
-  }
+  for seed in 0..40 { seen.add_all(compare(shape, seed)) }
 
-  expect seen.keys().sorted() == ["+", "growing", "i", "l", "n", "r", "steady"]
+  expect seen.keys().sorted() == [
+    "billed",
+    "growing",
+    "incomplete",
+    "loop",
+    "loop for a later origin",
+    "no",
+    "rejected",
+    "shared rule for a later origin",
+    "steady",
+  ]
 }
