@@ -26,6 +26,7 @@
 - The check counts steps afresh wherever it has to look at another digit, so it may miss a call that only passes 10,000 steps in total.
 - The check reports only loops that some origin can enter. The rules of any other loop are reported as unreachable.
 - A rule that numbers are only ever too short for counts as unreachable, though removing it would let them fall through to later rules.
+- An unreachable rule's cause is about the numbers that really come. An earlier rule is named only if it takes one that the unreachable rule matches, and if several do, any of them may be named.
 - Compiling stops at one mistake. Mistakes in headings are found before those in rules.
 - A rule can't strip more digits than its shortest number has.
 - A switch's table can't have a shared table's name, and a shared table can't pass a number to a switch's.

@@ -6,8 +6,8 @@
 // that table's index, and needs to do so only once for each length, so the work grows with the size
 // of the plan and not with the count of numbers.
 
-import ./plan { Origin, Plan, Table, TableId, shared_numbers }
-import ./rule { Digits, Line, Rule, max_digits }
+import ./plan { Origin, Plan, TableId, shared_numbers }
+import ./rule { Digits, Line, Pattern, max_digits }
 import ./syntax { max_standard_digits }
 import ./walk { End, Walk }
 
@@ -21,7 +21,8 @@ pub data Loop { lines: List<Line>, example: Example }
 pub type Cause =
   // No number gets to its table.
   | unused_table
-  // The earlier rule on this line is found first for some of its numbers, and no others come.
+  // Numbers that it matches get to its table, but earlier rules are found for them all, such as the
+  // one on this line.
   | hidden_by(Line)
   // Numbers get to its table, but none that it matches.
   | never_sent
@@ -84,10 +85,13 @@ fn with_digit(digits: Digits, free: Size, digit: u8) -> Digits {
   changed + digits[at + 1..]
 }
 
+// The table, length and prefix of numbers that came to a table. Any digits may follow the prefix.
+type Arrival = (TableId, Size, Digits)
+
 type Survey {
   // The table, prefix and count of free digits of each group that has been split.
   forks: Set<(TableId, Size, Size)> = Set(),
-  entered: Set<TableId> = Set(),
+  arrivals: Set<Arrival> = Set(),
   used: Set<Line> = Set(),
   // By the sorted lines, and by the origin's name.
   loops: Map<List<Line>, Loop> = Map(),
@@ -98,6 +102,7 @@ type Survey {
 fn Survey.explore(edit self, plan: Plan, origin: Origin, form: Form, length: Size) {
   table = if form is :dialed { origin.start } else { origin.numbers }
   zeros = "0".repeat(length)
+  @arrive(plan, table, zeros, length)
   var waiting: List<Group> = [Group { table, digits: zeros, dialed: zeros, free: length }]
   loop {
     entering = waiting.pop() else return
@@ -109,6 +114,7 @@ fn Survey.explore(edit self, plan: Plan, origin: Origin, form: Form, length: Siz
         }
       }
       :end(:stopped(:no_rule(_))) if group.table == origin.numbers => {
+        @arrive(plan, shared_numbers, group.digits, group.free)
         waiting.push(Group { ..group, table: shared_numbers })
       }
       :end(:stopped(:looping(lines))) => {
@@ -133,7 +139,6 @@ fn Survey.follow(edit self, plan: Plan, group: Group) -> (Group, Pause) {
   var walk = Walk { table: group.table, digits: group.digits }, free = group.free
   loop {
     table = plan.table(walk.table)
-    @entered.add(walk.table)
     size = walk.digits.size
     if table.index.fork(walk.digits.bytes[..size - free], size) is some(prefix) {
       return (Group { ..group, table: walk.table, digits: walk.digits, free }, :fork(prefix))
@@ -145,15 +150,36 @@ fn Survey.follow(edit self, plan: Plan, group: Group) -> (Group, Pause) {
     }
 
     if walk.advance(plan) is some(end) { return (group, :end(end)) }
+    @arrive(plan, walk.table, walk.digits, free)
   }
 }
 
+// Keeps only what the table's rules can tell apart, so that there are few arrivals for each node of
+// its index.
+fn Survey.arrive(edit self, plan: Plan, table: TableId, digits: Digits, free: Size) {
+  require free <= digits.size
+
+  width = plan.table(table).index.digits_read(digits.bytes[..digits.size - free])
+  @arrivals.add((table, min(digits.size, max_digits + 1), digits[..width]))
+}
+
 fn Survey.unreachable(self, plan: Plan) -> List<Unreachable> {
+  in_order = @arrivals.keys().sorted()
+  entered = Set.of(in_order.map(arrival => arrival.0))
   var found = List<Unreachable>()
   for id, table in plan.tables {
     for rule in table.rules {
       if @used.has(rule.line) { continue }
-      cause: Cause = if @entered.has(id) { cause_within(table, rule) } else { :unused_table }
+      cause: Cause = if @arrival_for(id, rule.pattern, in_order) is some(number) {
+        :hidden_by(
+          (table.find(number) else panic("a rule covers the numbers that it matches")).line
+        )
+      } else if entered.has(id) {
+        :never_sent
+      } else {
+        :unused_table
+      }
+
       found.push(Unreachable { line: rule.line, cause })
     }
   }
@@ -161,9 +187,21 @@ fn Survey.unreachable(self, plan: Plan) -> List<Unreachable> {
   found.sorted_by(each => each.line)
 }
 
-// Tries the rule's least number, to see whether an earlier rule is in its way.
-fn cause_within(table: Table, rule: Rule) -> Cause {
-  least = rule.pattern.low.pad_end(rule.pattern.shortest, '0')
-  first = table.find(least) else panic("a rule covers its own least number")
-  if first.line == rule.line { :never_sent } else { :hidden_by(first.line) }
+// Returns a number that the pattern matches, and that stands for some that came to the table.
+fn Survey.arrival_for(self, table: TableId, pattern: Pattern, in_order: [Arrival]) -> Digits? {
+  low = pattern.low
+  for length in pattern.shortest..=(pattern.longest else max_digits + 1) {
+    // A prefix that meets the range either begins its low end, or sorts after that.
+    for width in 0..low.size {
+      if @arrivals.has((table, length, low[..width])) { return low.pad_end(length, '0') }
+    }
+
+    start: Arrival = (table, length, low)
+    (to, size, prefix) = in_order.get(in_order.partition_point(each => each < start)) else continue
+    if to == table and size == length and pattern.covers(prefix) {
+      return prefix.pad_end(length, '0')
+    }
+  }
+
+  none
 }

@@ -25,6 +25,18 @@ test "a rule is unreachable if no table passes on its digits or its length" {
   expect unreachable(tables) == "5 never_sent, 6 never_sent"
 }
 
+test "a rule is hidden if the numbers that come for it go to an earlier rule" {
+  // 100 would get to line 5, but only 150 to 159 come.
+  expect unreachable("table a; 15 3 to b; table b; 15 3 done; 1 3 done") == "5 hidden_by(4)"
+  expect unreachable("table a; 1 4 to b; table b; 1 4 done; 1 3-4 done") == "5 hidden_by(4)"
+}
+
+test "an earlier rule isn't blamed for numbers that never come" {
+  expect unreachable("table a; 2 3 to b; table b; 1-2 3 done; 1 3 done") == "5 never_sent"
+  expect unreachable("table a; 15 3 to b; table b; 10 3 done; 15 3 done; 1 3 done")
+    == "4 never_sent, 6 hidden_by(5)"
+}
+
 test "a rule may be reached only by the longest number, or by one that has grown" {
   expect unreachable("table a; any 32 strip 31 to b; table b; 7 1 done") == ""
   expect unreachable("table a; any 32 add 1 to b; table b; any 1-32 done; 17 any done")

@@ -108,3 +108,16 @@ pub fn Index.fork(self, prefix: [u8], length: Size) -> Size? {
   is_settled = descent.first is some(first) and first < deeper.position
   if is_settled or length > deeper.longest { none } else { end }
 }
+
+// Returns how many digits of a prefix can matter to any rule, including one that's hidden.
+pub fn Index.digits_read(self, prefix: [u8]) -> Size {
+  claim result <= prefix.size
+
+  var at: Size = 0
+  for depth, byte in prefix {
+    at = @node(at).children[digit_value(byte)]
+    if at == 0 { return depth + 1 }
+  }
+
+  prefix.size
+}

@@ -2,7 +2,7 @@
 // number that those can tell apart. The model uses none of the library's code.
 
 import random { Rng }
-import ../core/audit { check }
+import ../core/audit { Cause, check }
 import ../core/compiler { compile }
 import ../core/plan { Plan }
 import ../dialplan { Answer, normalize }
@@ -179,13 +179,17 @@ type Run { outcome: Text, trail: List<(Text, Int, Text)> }
 // These plans are too small to end after this many rules, if they haven't ended before.
 const patience = 150
 
-fn Model.run(self, source: Source, dialed: Str) -> Run {
+// The numbers that have come to a section, each with the line that was found for it.
+type Visits = Map<Text, Int?>
+
+fn Model.run(self, source: Source, dialed: Str, edit visits: List<Visits>) -> Run {
   var number: Text = dialed.trim_prefix("+")
   var at = if dialed.starts_with("+") { source.numbers } else { source.start }
   var trail = List<(Text, Int, Text)>(), call_type: Text? = none
   while trail.size < patience {
     section = @sections[at]
     found = section.rows.first_where(row => row.could_match(number))
+    visits[at][number] = found?.line
     if found is none and at == source.numbers {
       at = shared
       continue
@@ -227,6 +231,7 @@ fn as_run(plan: Plan, answer: Answer) -> Run {
 
 // What the model's runs came to, over all of a plan's origins.
 type Tally {
+  visits: List<Visits>,
   used: Set<Int> = Set(),
   loops: Set<Text> = Set(),
   // The kinds of thing that happened, to show that the random plans are varied enough.
@@ -248,11 +253,11 @@ fn Tally.add(edit self, run: Run, is_first_origin: Bool) {
 }
 
 fn compare_calls(model: Model, plan: Plan) -> Tally {
-  var tally = Tally {}
+  var tally = Tally { visits: model.sections.map(_ => Visits()) }
   numbers = model.shape.all_numbers()
   for at, source in model.sources {
     for dialed in numbers {
-      expected = model.run(source, dialed)
+      expected = model.run(source, dialed, edit tally.visits)
       actual = as_run(plan, normalize(plan, source.name, dialed))
       expect actual.outcome == expected.outcome
       if expected.trail.size < patience {
@@ -268,16 +273,31 @@ fn compare_calls(model: Model, plan: Plan) -> Tally {
   tally
 }
 
+// Each cause that's true of a rule that no call uses.
+fn true_causes(row: Row, visits: Visits) -> List<Cause> {
+  if visits.is_empty() { return [:unused_table] }
+  in_the_way = visits.filter_map((number, line) => if row.matches(number) { line } else { none })
+  if in_the_way.is_empty() { [:never_sent] } else { in_the_way.map(line => Cause.hidden_by(line)) }
+}
+
 // Compares every call and all that `check` finds, and returns the kinds of thing that happened.
 fn compare(shape: Shape, seed: Int) -> Set<Text> {
   model = random_model(shape, seed)
   plan = compile(model.text)
-  tally = compare_calls(model, plan)
+  var tally = compare_calls(model, plan)
 
   findings = check(plan)
   lines = model.sections.flat_map(section => section.rows.map(row => row.line))
   expect findings.unreachable.map(rule => rule.line)
     == lines.filter(line => not tally.used.has(line))
+
+  for id, section in model.sections {
+    for row in section.rows {
+      found = findings.unreachable.first_where(rule => rule.line == row.line) else continue
+      expect true_causes(row, tally.visits[id]).has(found.cause)
+      tally.seen.add("{found.cause}".cut('(').0)
+    }
+  }
 
   expect findings.loops.map(found => loop_name(found.lines)).sorted() == tally.loops.keys().sorted()
   for found in findings.loops {
@@ -294,7 +314,7 @@ test "the library agrees with the model on a random plan" (shape: Shape, seed: I
   _ = compare(shape, seed)
 }
 
-test "the random plans of each shape have every outcome, and every kind of loop" {
+test "the random plans of each shape have every outcome, cause and kind of loop" {
   set_time_limit(300s)
   shape = each(Shape.all)
   var seen = Set<Text>()
@@ -303,12 +323,15 @@ test "the random plans of each shape have every outcome, and every kind of loop"
   expect seen.keys().sorted() == [
     "billed",
     "growing",
+    "hidden_by",
     "incomplete",
     "loop",
     "loop for a later origin",
+    "never_sent",
     "no",
     "rejected",
     "shared rule for a later origin",
     "steady",
+    "unused_table",
   ]
 }
