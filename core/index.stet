@@ -1,12 +1,21 @@
 // Finds the first rule of a table that covers a number, in one step for each digit.
 
+part proofs/index
+
+import ./meaning { all_digits, begins_within, first_fit, fits }
 import ./rule { Digits, Rule, max_digits }
 
 // A position in a table's list of rules.
 pub type Position = Size
 
 // A tree with a node for each prefix that the rules tell apart. The root is node 0.
-pub type Index { nodes: List<Node> }
+pub type Index { nodes: List<Node>, pub readonly rules: ProofOnly<List<Rule>> = proof_only([]) }
+
+pub spec fn Index.is_valid(self) -> Bool {
+  opaque
+
+  is_sound(@nodes, @rules) and is_complete(@nodes, @rules)
+}
 
 type Node {
   // The node for each next digit. The root is nobody's child, so 0 means that there's none.
@@ -16,15 +25,26 @@ type Node {
   entries: List<Entry> = [],
   // The first rule that's in any deeper node, and the greatest length that those allow.
   deeper: Entry? = none,
+  // The digits that lead here from the root.
+  prefix: ProofOnly<List<u8>> = proof_only([]),
 }
 
 type Entry { position: Position, longest: Int }
 
 pub fn Index.of(rules: [Rule]) -> Index {
+  claim result.is_valid() and result.rules == rules
+
   var index = Index { nodes: [Node {}] }
   for position, rule in rules {
+    invariant index.rules == rules[..position]
+    invariant is_sound(index.nodes, index.rules) and is_complete(index.nodes, index.rules)
+
+    spec before = index
+    index.rules = proof_only(index.rules + [rule])
+    prove is_sound(index.nodes, index.rules) by { still_sound(index.nodes, before.rules, rule) }
     entry = Entry { position, longest: rule.pattern.longest else Int.max_value() }
     index.insert(0, rule.pattern.low.bytes, rule.pattern.high.bytes, entry)
+    proof still_complete(before.nodes, index.nodes, before.rules, rule)
   }
 
   index
@@ -43,29 +63,81 @@ const nines: [u8; max_digits] = ['9'; max_digits]
 
 // Splits the range into whole prefixes below a node, so that 195-399 goes in 195 to 199, 2 and 3.
 fn Index.insert(edit self, at: Size, low: [u8], high: [u8], entry: Entry) {
+  spec range = Range { low, high }
   require low.size == high.size, low.size <= max_digits
+  proved require is_sound(@nodes, @rules), at < @nodes.size, range.is_valid()
+  proved require is_rest_of_last(@rules, entry, @nodes[at].prefix, range)
+  claim @rules == old @rules and is_sound(@nodes, @rules) and keeps(@nodes, old @nodes)
+  claim holds(@nodes, at, range, entry.position, entry.longest)
   decreases low.size
 
-  edit node = @node(at)
   if low == zeros[..low.size] and high == nines[..low.size] {
-    if node.entries.all(earlier => earlier.longest < entry.longest) { node.entries.push(entry) }
+    prove range.is_whole()
+    @add_entry(at, entry)
     return
   }
 
-  first = node.deeper else entry
-  node.deeper = Entry { position: first.position, longest: max(first.longest, entry.longest) }
-
+  prove not range.is_whole()
+  @add_deeper(at, entry)
   rest = low.size - 1
-  for digit in digit_value(low[0])..=digit_value(high[0]) {
-    if @node(at).children[digit] == 0 {
-      @node(at).children[digit] = @nodes.size
-      @nodes.push(Node {})
-    }
+  for digit in digit_value(low[0])..digit_value(high[0]) + 1 {
+    invariant @rules == old @rules and is_sound(@nodes, @rules) and keeps(@nodes, old @nodes)
+    invariant @nodes[at].deeper is some(first) and first.position <= entry.position
+    invariant holds_below(@nodes, at, range, entry, digit)
 
+    spec before = @nodes
+    child = @child(at, digit)
+    spec linked = @nodes
     from = if digit == digit_value(low[0]) { low[1..] } else { zeros[..rest] }
     to = if digit == digit_value(high[0]) { high[1..] } else { nines[..rest] }
-    @insert(@node(at).children[digit], from, to, entry)
+    prove range.allows(digit)
+    prove from == range.after(digit).low
+    prove to == range.after(digit).high
+    proof rest_of_child(@rules, entry, @nodes[at].prefix, range, digit)
+    @insert(child, from, to, entry)
+    proof keeps_both(before, linked, @nodes)
+    proof keeps_both(old @nodes, before, @nodes)
+    proof still_holds_below(before, @nodes, at, range, entry, digit)
   }
+}
+
+fn Index.add_entry(edit self, at: Size, entry: Entry) {
+  proved require is_sound(@nodes, @rules), at < @nodes.size
+  proved require entry.position == @rules.size - 1, is_entry_at(@rules, entry, @nodes[at].prefix)
+  claim @rules == old @rules and is_sound(@nodes, @rules) and keeps(@nodes, old @nodes)
+  claim any each in @nodes[at].entries {
+    each.position <= entry.position and each.longest >= entry.longest
+  }
+
+  edit node = @node(at)
+  if node.entries.all(earlier => earlier.longest < entry.longest) { node.entries.push(entry) }
+}
+
+fn Index.add_deeper(edit self, at: Size, entry: Entry) {
+  proved require is_sound(@nodes, @rules), at < @nodes.size
+  proved require entry.position == @rules.size - 1
+  proved require is_deeper_than(@rules, entry.position, @nodes[at].prefix)
+  claim @rules == old @rules and is_sound(@nodes, @rules) and keeps(@nodes, old @nodes)
+  claim @nodes[at].deeper is some(first) and first.position <= entry.position
+
+  edit node = @node(at)
+  first = node.deeper else entry
+  node.deeper = Entry { position: first.position, longest: max(first.longest, entry.longest) }
+}
+
+// Returns a node's child for a digit, adding it if there's none yet.
+fn Index.child(edit self, at: Size, digit: Digit) -> Size {
+  proved require is_sound(@nodes, @rules), at < @nodes.size
+  claim @rules == old @rules and is_sound(@nodes, @rules) and keeps(@nodes, old @nodes)
+  claim result != 0 and result == @nodes[at].children[digit]
+  claim is_child(@nodes, result, @nodes[at].prefix, digit)
+
+  if @node(at).children[digit] == 0 {
+    @node(at).children[digit] = @nodes.size
+    @nodes.push(Node { prefix: proof_only(@nodes[at].prefix + [u8(digit + '0')]) })
+  }
+
+  @node(at).children[digit]
 }
 
 // What a number's first digits say about its rule: the first rule whose range has them, and the
@@ -73,8 +145,18 @@ fn Index.insert(edit self, at: Size, low: [u8], high: [u8], entry: Entry) {
 type Descent { first: Position?, end: Size? }
 
 fn Index.descend(self, prefix: [u8], length: Size) -> Descent {
+  spec found = found_from(@nodes, 0, prefix, length)
+  claim found
+    == if result.end is some(end) {
+      earlier(result.first, found_beyond(@nodes, end, [], length))
+    } else {
+      result.first
+    }
+
   var at: Size = 0, first = @node(0).first_for(length)
-  for byte in prefix {
+  for depth, byte in prefix {
+    invariant found == earlier(first, found_beyond(@nodes, at, prefix[depth..], length))
+
     at = @node(at).children[digit_value(byte)]
     if at == 0 { return Descent { first, end: none } }
     first = earlier(first, @node(at).first_for(length))
@@ -91,6 +173,10 @@ fn earlier(a: Position?, b: Position?) -> Position? { min(a else return b, b els
 
 // Returns the position of the first rule that covers the number.
 pub fn Index.find(self, number: Digits) -> Position? {
+  proved require @is_valid()
+  claim result == first_fit(@rules, number.bytes)
+
+  proof finds_the_first(@nodes, @rules, number)
   descent = @descend(number.bytes, number.size)
   end = descent.end else return descent.first
 

@@ -2,7 +2,7 @@
 // calls none of the code that it's about.
 
 import ./plan { Plan, TableId }
-import ./rule { Next, Pattern }
+import ./rule { Next, Pattern, Rule }
 import ./walk { Step }
 
 // The number is in the pattern's range, and has one of its lengths.
@@ -10,6 +10,27 @@ pub spec fn matches(pattern: Pattern, number: [u8]) -> Bool {
   number.size >= pattern.shortest
     and number.size <= (pattern.longest else number.size)
     and pattern.low.bytes <= number[..pattern.low.size] <= pattern.high.bytes
+}
+
+pub spec fn all_digits(bytes: [u8]) -> Bool {
+  every byte in bytes { '0' <= byte <= '9' }
+}
+
+// The number is between the ends of a range, as far as it and they both go.
+pub spec fn begins_within(low: [u8], high: [u8], number: [u8]) -> Bool {
+  width = min(low.size, number.size)
+  width <= high.size and low[..width] <= number[..width] <= high[..width]
+}
+
+// The number matches, or would match with more digits.
+pub spec fn fits(pattern: Pattern, number: [u8]) -> Bool {
+  number.size <= (pattern.longest else number.size)
+    and begins_within(pattern.low.bytes, pattern.high.bytes, number)
+}
+
+// The position of the rule that's found by reading a table from top to bottom.
+pub spec fn first_fit(rules: [Rule], number: [u8]) -> Int? {
+  rules.find_where(rule => fits(rule.pattern, number))
 }
 
 // The step names a rule of its table that matches `before`, makes the step's digits from it, and

@@ -1,6 +1,7 @@
 // The compiled tables of every switch.
 
 import ./index { Index }
+import ./meaning { first_fit }
 import ./rule { Digits, Line, Rule }
 
 // A position in the plan's list of tables.
@@ -12,6 +13,7 @@ pub type Table {
   pub readonly rules: List<Rule>,
   pub readonly index: Index,
 }
+  claim @index.is_valid() and @index.rules == @rules
 
 pub fn Table.new(name: Str, take rules: List<Rule>) -> Table {
   index = Index.of(rules)
@@ -22,12 +24,13 @@ pub fn Table.new(name: Str, take rules: List<Rule>) -> Table {
 pub fn Table.find(self, number: Digits) -> read Rule? {
   from self
 
-  position = try @index.find(number)
-  rule = @rules.get(position) else panic("the index was built from these rules")
+  claim if first_fit(@rules, number.bytes) is some(position) {
+    result == @rules[position]
+  } else {
+    result is none
+  }
 
-  // One comparison is cheap, and it means that a fault in the index can't misapply a rule.
-  if not rule.pattern.covers(number) { panic("the index gave a rule for other numbers") }
-  rule
+  @rules[try @index.find(number)]
 }
 
 // Where calls come from, such as an office's lines on one switch.

@@ -1,0 +1,398 @@
+// Why an index finds the rule that a search from the top would find.
+//
+// The tree is *sound* if it has a rule only under prefixes of that rule's range, and
+// it's *complete* if it has every rule under all of them. So what a search finds fits the number,
+// and it comes no later than any other rule that does.
+
+part of index
+
+// Ranges
+
+// The ends of a range, or what's left of them after a prefix.
+spec data Range { low: List<u8>, high: List<u8> }
+
+spec fn range_of(rule: Rule) -> Range {
+  Range { low: rule.pattern.low.bytes, high: rule.pattern.high.bytes }
+}
+
+spec fn Range.is_valid(self) -> Bool {
+  @low.size == @high.size and all_digits(@low) and all_digits(@high)
+}
+
+spec fn Range.is_whole(self) -> Bool {
+  (every byte in @low { byte == '0' }) and (every byte in @high { byte == '9' })
+}
+
+spec fn Range.allows(self, digit: Int) -> Bool {
+  @low.size > 0 and @high.size > 0 and @low[0] <= digit + '0' <= @high[0]
+}
+
+// What's left of the range after a digit that it allows.
+spec fn Range.after(self, digit: Int) -> Range {
+  if not @allows(digit) { return self }
+  Range {
+    low: if @low[0] == digit + '0' { @low[1..] } else { repeated_byte('0', @low.size - 1) },
+    high: if @high[0] == digit + '0' { @high[1..] } else { repeated_byte('9', @high.size - 1) },
+  }
+}
+
+// What's left of the range after a prefix, or none if that's outside it.
+spec fn Range.under(self, prefix: [u8]) -> Range? {
+  last = prefix.last() else return self
+  before = try @under(prefix[..prefix.size - 1])
+  if before.allows(last - '0') { before.after(last - '0') } else { none }
+}
+
+spec fn Range.has(self, number: [u8]) -> Bool { begins_within(@low, @high, number) }
+
+proof fn between_zeros_and_nines(digits: [u8]) {
+  require all_digits(digits)
+  claim repeated_byte('0', digits.size) <= digits <= repeated_byte('9', digits.size)
+
+  if digits.size > 0 {
+    between_zeros_and_nines(digits[1..])
+    prove repeated_byte('0', digits.size)[1..] == repeated_byte('0', digits.size - 1)
+    prove repeated_byte('9', digits.size)[1..] == repeated_byte('9', digits.size - 1)
+  }
+}
+
+proof fn whole_range_has(range: Range, number: [u8]) {
+  require range.is_valid(), range.is_whole(), all_digits(number)
+  claim range.has(number)
+
+  width = min(range.low.size, number.size)
+  between_zeros_and_nines(number[..width])
+  prove range.low[..width] == repeated_byte('0', width)
+  prove range.high[..width] == repeated_byte('9', width)
+}
+
+proof fn order_by_first(a: [u8], b: [u8]) {
+  require a.size > 0, b.size > 0
+  claim (a <= b) == (a[0] < b[0] or (a[0] == b[0] and a[1..] <= b[1..]))
+}
+
+proof fn one_digit(range: Range, number: [u8]) {
+  require range.is_valid(), range.low.size > 0, all_digits(number), number.size > 0
+
+  spec digit = number[0] - '0'
+  claim range.has(number) == (range.allows(digit) and range.after(digit).has(number[1..]))
+  claim range.after(digit).is_valid()
+
+  width = min(range.low.size, number.size)
+  order_by_first(range.low[..width], number[..width])
+  order_by_first(number[..width], range.high[..width])
+  between_zeros_and_nines(number[1..width])
+  prove number[..width][1..] == number[1..width]
+  prove number[1..][..width - 1] == number[1..width]
+  prove range.low[..width][1..] == range.low[1..][..width - 1]
+  prove range.high[..width][1..] == range.high[1..][..width - 1]
+  prove repeated_byte('0', range.low.size - 1)[..width - 1] == repeated_byte('0', width - 1)
+  prove repeated_byte('9', range.low.size - 1)[..width - 1] == repeated_byte('9', width - 1)
+}
+
+proof fn many_digits(range: Range, number: [u8], depth: Int, rest: Range) {
+  require range.is_valid(), all_digits(number), 0 <= depth <= number.size
+  require range.under(number[..depth]) == rest
+  claim rest.is_valid() and rest.low.size == range.low.size - depth
+  claim range.has(number) == rest.has(number[depth..])
+  decreases depth
+
+  if depth > 0 {
+    prove number[..depth][..depth - 1] == number[..depth - 1]
+    if range.under(number[..depth - 1]) is some(before) {
+      many_digits(range, number, depth - 1, before)
+      one_digit(before, number[depth - 1..])
+      prove number[depth - 1..][1..] == number[depth..]
+    }
+  }
+}
+
+// Soundness
+
+spec fn longest_of(rule: Rule) -> Int { rule.pattern.longest else Int.max_value() }
+
+spec fn is_entry_at(rules: [Rule], entry: Entry, prefix: [u8]) -> Bool {
+  entry.position < rules.size
+    and entry.longest == longest_of(rules[entry.position])
+    and range_of(rules[entry.position]).under(prefix) is some(rest)
+    and rest.is_whole()
+}
+
+spec fn is_deeper_than(rules: [Rule], position: Position, prefix: [u8]) -> Bool {
+  position < rules.size and range_of(rules[position]).under(prefix) is not none
+}
+
+spec fn Node.is_sound(self, rules: [Rule]) -> Bool {
+  (every entry in @entries { is_entry_at(rules, entry, @prefix) })
+    and (every j in 0..@entries.size {
+      every i in 0..j { @entries[i].position <= @entries[j].position }
+    })
+    and if @deeper is some(entry) { is_deeper_than(rules, entry.position, @prefix) }
+}
+
+spec fn is_child(nodes: [Node], child: Size, prefix: [u8], digit: Int) -> Bool {
+  0 <= digit <= 9 and child < nodes.size and nodes[child].prefix == prefix + [u8(digit + '0')]
+}
+
+spec fn is_tree(nodes: [Node]) -> Bool {
+  nodes.size > 0 and nodes[0].prefix.size == 0 and every node in nodes {
+    every digit in 0..10 {
+      node.children[digit] == 0 or is_child(nodes, node.children[digit], node.prefix, digit)
+    }
+  }
+}
+
+spec fn is_sound(nodes: [Node], rules: [Rule]) -> Bool {
+  is_tree(nodes) and every node in nodes { node.is_sound(rules) }
+}
+
+// Completeness
+
+// The entry, or an earlier one that allows all of its lengths, is under every prefix of the range.
+spec fn holds(nodes: [Node], at: Size, range: Range, position: Int, longest: Int) -> Bool {
+  decreases range.low.size
+
+  node = nodes.get(at) else return false
+  if range.is_whole() {
+    return any entry in node.entries { entry.position <= position and entry.longest >= longest }
+  }
+
+  node.deeper is some(first) and first.position <= position and every digit in 0..10 {
+    if range.allows(digit) {
+      node.children[digit] != 0
+        and holds(nodes, node.children[digit], range.after(digit), position, longest)
+    }
+  }
+}
+
+spec fn is_complete(nodes: [Node], rules: [Rule]) -> Bool {
+  every position in 0..rules.size {
+    holds(nodes, 0, range_of(rules[position]), position, longest_of(rules[position]))
+  }
+}
+
+spec fn Node.keeps(self, before: Node) -> Bool {
+  @prefix == before.prefix
+    and before.entries.is_prefix_of(@entries)
+    and (before.deeper is none or @deeper?.position == before.deeper?.position)
+    and every digit in 0..10 {
+      before.children[digit] == 0 or @children[digit] == before.children[digit]
+    }
+}
+
+// Nothing has been taken out of the tree, or moved.
+spec fn keeps(after: [Node], before: [Node]) -> Bool {
+  before.size <= after.size and every at in 0..before.size { after[at].keeps(before[at]) }
+}
+
+proof fn keeps_both(first: [Node], second: [Node], third: [Node]) {
+  require keeps(second, first), keeps(third, second)
+  claim keeps(third, first)
+}
+
+proof fn still_holds(
+  before: [Node],
+  after: [Node],
+  at: Size,
+  range: Range,
+  position: Int,
+  longest: Int,
+) {
+  require keeps(after, before), holds(before, at, range, position, longest)
+  claim holds(after, at, range, position, longest)
+  decreases range.low.size
+
+  if not range.is_whole() {
+    prove every digit in 0..10 {
+      if range.allows(digit) {
+        holds(after, before[at].children[digit], range.after(digit), position, longest)
+      }
+    } by {
+      still_holds(before, after, before[at].children[digit], range.after(digit), position, longest)
+    }
+  }
+}
+
+// Inserting
+
+// The entry is for the last rule, and the range is what's left of that rule's after the prefix.
+spec fn is_rest_of_last(rules: [Rule], entry: Entry, prefix: [u8], range: Range) -> Bool {
+  entry.position == rules.size - 1
+    and entry.longest == longest_of(rules[entry.position])
+    and range_of(rules[entry.position]).under(prefix) == range
+}
+
+proof fn rest_of_child(rules: [Rule], entry: Entry, prefix: [u8], range: Range, digit: Digit) {
+  require is_rest_of_last(rules, entry, prefix, range), range.is_valid(), range.allows(digit)
+  claim is_rest_of_last(rules, entry, prefix + [u8(digit + '0')], range.after(digit))
+  claim range.after(digit).is_valid()
+
+  prove (prefix + [u8(digit + '0')])[..prefix.size] == prefix
+}
+
+// A node's children hold their parts of the range, for the digits before `end`.
+spec fn holds_below(nodes: [Node], at: Size, range: Range, entry: Entry, end: Int) -> Bool {
+  at < nodes.size and every digit in 0..10 {
+    if digit < end and range.allows(digit) {
+      nodes[at].children[digit] != 0
+        and holds(
+          nodes,
+          nodes[at].children[digit],
+          range.after(digit),
+          entry.position,
+          entry.longest,
+        )
+    }
+  }
+}
+
+proof fn still_holds_below(
+  before: [Node],
+  after: [Node],
+  at: Size,
+  range: Range,
+  entry: Entry,
+  end: Int,
+) {
+  require keeps(after, before), holds_below(before, at, range, entry, end)
+  claim holds_below(after, at, range, entry, end)
+
+  prove every digit in 0..10 {
+    if digit < end and range.allows(digit) {
+      holds(after, before[at].children[digit], range.after(digit), entry.position, entry.longest)
+    }
+  } by {
+    still_holds(
+      before,
+      after,
+      before[at].children[digit],
+      range.after(digit),
+      entry.position,
+      entry.longest,
+    )
+  }
+}
+
+proof fn still_sound(nodes: [Node], rules: [Rule], rule: Rule) {
+  require is_sound(nodes, rules)
+  claim is_sound(nodes, rules + [rule])
+}
+
+proof fn still_complete(before: [Node], after: [Node], rules: [Rule], rule: Rule) {
+  require is_complete(before, rules), keeps(after, before)
+  require holds(after, 0, range_of(rule), rules.size, longest_of(rule))
+  claim is_complete(after, rules + [rule])
+
+  prove every position in 0..rules.size {
+    holds(after, 0, range_of(rules[position]), position, longest_of(rules[position]))
+  } by {
+    still_holds(before, after, 0, range_of(rules[position]), position, longest_of(rules[position]))
+  }
+}
+
+// Searching
+
+// The first rule that a search finds beyond a node, with these digits still to read.
+spec fn found_beyond(nodes: [Node], at: Size, rest: [u8], length: Size) -> Position? {
+  decreases rest.size
+
+  node = try nodes.get(at)
+  if rest.size == 0 { return node.deeper?.position }
+  child = try node.children.get(rest[0] - '0')
+  if child == 0 { return none }
+  earlier((try nodes.get(child)).first_for(length), found_beyond(nodes, child, rest[1..], length))
+}
+
+spec fn found_from(nodes: [Node], at: Size, rest: [u8], length: Size) -> Position? {
+  earlier((try nodes.get(at)).first_for(length), found_beyond(nodes, at, rest, length))
+}
+
+proof fn finds_what_fits(nodes: [Node], rules: [Rule], number: Digits, depth: Int, at: Size) {
+  require is_sound(nodes, rules), 0 <= depth <= number.size, at < nodes.size
+  require nodes[at].prefix == number.bytes[..depth]
+  claim if found_from(nodes, at, number.bytes[depth..], number.size) is some(position) {
+    position < rules.size and fits(rules[position].pattern, number.bytes)
+  }
+
+  decreases number.size - depth
+
+  node = nodes[at]
+  prove node.is_sound(rules)
+  prove every entry in node.entries {
+    if number.size <= entry.longest { fits(rules[entry.position].pattern, number.bytes) }
+  } by {
+    if range_of(rules[entry.position]).under(node.prefix) is some(rest) {
+      many_digits(range_of(rules[entry.position]), number.bytes, depth, rest)
+      whole_range_has(rest, number.bytes[depth..])
+    }
+  }
+
+  if depth < number.size {
+    child = node.children[number[depth] - '0']
+    prove number.bytes[depth..][1..] == number.bytes[depth + 1..]
+    if child != 0 { finds_what_fits(nodes, rules, number, depth + 1, child) }
+  } else if node.deeper is some(entry) {
+    if range_of(rules[entry.position]).under(node.prefix) is some(rest) {
+      many_digits(range_of(rules[entry.position]), number.bytes, depth, rest)
+      prove fits(rules[entry.position].pattern, number.bytes)
+    }
+  }
+}
+
+proof fn finds_no_later(
+  nodes: [Node],
+  rules: [Rule],
+  at: Size,
+  range: Range,
+  position: Int,
+  longest: Int,
+  rest: [u8],
+  length: Size,
+) {
+  require is_sound(nodes, rules), holds(nodes, at, range, position, longest), length <= longest
+  require range.is_valid(), all_digits(rest), range.has(rest)
+  claim found_from(nodes, at, rest, length) is some(found) and found <= position
+  decreases rest.size
+
+  prove nodes[at].is_sound(rules)
+
+  if range.is_whole() {
+    prove nodes[at].first_for(length) is some(first) and first <= position
+  } else if rest.size > 0 {
+    digit = rest[0] - '0'
+    one_digit(range, rest)
+    finds_no_later(
+      nodes,
+      rules,
+      nodes[at].children[digit],
+      range.after(digit),
+      position,
+      longest,
+      rest[1..],
+      length,
+    )
+  }
+}
+
+proof fn finds_the_first(nodes: [Node], rules: [Rule], number: Digits) {
+  require is_sound(nodes, rules), is_complete(nodes, rules)
+
+  spec found = found_from(nodes, 0, number.bytes, number.size)
+  claim found == first_fit(rules, number.bytes)
+
+  finds_what_fits(nodes, rules, number, 0, 0)
+  prove every position in 0..rules.size {
+    if fits(rules[position].pattern, number.bytes) { found is some(first) and first <= position }
+  } by {
+    finds_no_later(
+      nodes,
+      rules,
+      0,
+      range_of(rules[position]),
+      position,
+      longest_of(rules[position]),
+      number.bytes,
+      number.size,
+    )
+  }
+}
