@@ -46,8 +46,9 @@ export fn normalize(plan: Plan, origin: [u8], dialed: [u8]) -> Answer {
       and call.number.bytes == ['+'] + digits_after(dialed, rewrites)
   }
 
-  // **Always stops.**
+  // **Always stops,** and with an answer.
   claim terminates
+  claim never panics
   claim result.trail.size <= max_steps + 1
 
   // **Real loop.** The number went through the reported rules, and came around again.

@@ -1,5 +1,6 @@
 // Turns a plan's text into a Plan.
 
+import ./meaning { is_destination }
 import ./plan { Origin, Plan, Table, TableId, shared_numbers }
 import ./rule { Line, Rule }
 import ./syntax { Mistake, read_destination, read_name, read_rule, refuse }
@@ -13,7 +14,12 @@ export fn compile(text: [u8]) -> Plan fails Mistake {
 
   // A rule may name a table that's further down, so the headings are all read first.
   var outline = Outline {}
-  for at, line in lines { outline.read(at + 1, line) }
+  for at, line in lines {
+    invariant outline.is_before(at + 1)
+
+    outline.read(at + 1, line)
+  }
+
   tables = outline.sections.map(section => outline.table(section))
   origins = outline.origins.values().map(heading => outline.origin(heading))
   Plan.new(tables, origins, lines)
@@ -34,11 +40,38 @@ type Outline {
   numbers: TableId = shared_numbers,
   open: TableId? = none,
 }
+  claim is_numbers_section(@sections, shared_numbers) and is_numbers_section(@sections, @numbers)
+  claim every _, heading in @origins { is_numbers_section(@sections, heading.numbers) }
+  claim every _, id in @ids { id < @sections.size }
+  // No line is read twice.
+  claim every a in 0..@sections.size {
+    every b in 0..@sections.size {
+      every i in 0..@sections[a].rules.size {
+        every j in 0..@sections[b].rules.size {
+          if @sections[a].rules[i].0 == @sections[b].rules[j].0 { a == b and i == j }
+        }
+      }
+    }
+  }
+
+spec fn is_numbers_section(sections: [Section], id: TableId) -> Bool {
+  id < sections.size and sections[id].is_numbers
+}
+
+// Every rule so far is on an earlier line than this.
+spec fn Outline.is_before(self, line: Int) -> Bool {
+  every section in @sections {
+    every rule in section.rules { rule.0 < line }
+  }
+}
 
 type Section { scope: Text, name: Text, is_numbers: Bool, rules: List<(Line, Text)> = [] }
 type OriginHeading { line: Line, scope: Text, name: Text, start: Text, numbers: TableId }
 
 fn Outline.read(edit self, line: Line, text: Str) fails Mistake {
+  proved require @is_before(line)
+  claim @is_before(line + 1)
+
   match text.words().list() {
     [] => {}
     ["switch", name] => @begin_switch(line, read_name(line, name))
@@ -68,11 +101,13 @@ fn Outline.begin_switch(edit self, line: Line, name: Str) fails Mistake {
 fn Outline.begin_table(edit self, line: Line, name: Str) fails Mistake {
   if name == "numbers" { refuse(line, "a table can't be called 'numbers'") }
   if @find_table("", name) is not none { refuse(line, "there's already a shared table '{name}'") }
-  @open_section(line, name, @sections.size)
   @sections.push(Section { scope: @scope, name, is_numbers: false })
+  @open_section(line, name, @sections.size - 1)
 }
 
 fn Outline.open_section(edit self, line: Line, name: Str, id: TableId) fails Mistake {
+  proved require id < @sections.size
+
   key: (Text, Text) = (@scope, name)
   if @ids.has(key) {
     refuse(line, "there's already a section '{full_name(@scope, name)}'")
@@ -101,8 +136,12 @@ fn Outline.find_table(self, scope: Str, name: Str) -> TableId? {
 }
 
 fn Outline.table(self, section: Section) -> Table fails Mistake {
+  claim if succeeds { @are_read(section, result.rules, section.rules.size) }
+
   var rules = List<Rule>()
-  for (line, text) in section.rules {
+  for at, (line, text) in section.rules {
+    invariant @are_read(section, rules, at)
+
     words = text.words().list()
     rules.push(
       if section.is_numbers {
@@ -114,6 +153,15 @@ fn Outline.table(self, section: Section) -> Table fails Mistake {
   }
 
   Table.new(full_name(section.scope, section.name), rules)
+}
+
+// The rules are what a section's first `count` lines may be read as.
+spec fn Outline.are_read(self, section: Section, rules: [Rule], count: Int) -> Bool {
+  rules.size == count and count <= section.rules.size and every at in 0..count {
+    rules[at].line == section.rules[at].0
+      and (if section.is_numbers { is_destination(rules[at]) })
+      and (if rules[at].next is :to(id) { id < @sections.size })
+  }
 }
 
 fn Outline.origin(self, heading: OriginHeading) -> Origin fails Mistake {

@@ -1,7 +1,7 @@
 // What rules and trails mean, in the terms that the claims use. None of this is compiled, and it
 // calls none of the code that it's about.
 
-import ./plan { Plan, TableId }
+import ./plan { Origin, Plan, Table, TableId }
 import ./rule { Next, Pattern, Rule }
 import ./walk { Step }
 
@@ -31,6 +31,48 @@ pub spec fn fits(pattern: Pattern, number: [u8]) -> Bool {
 // The position of the rule that's found by reading a table from top to bottom.
 pub spec fn first_fit(rules: [Rule], number: [u8]) -> Int? {
   rules.find_where(rule => fits(rule.pattern, number))
+}
+
+// The rule is a line of `numbers`. It's for international numbers, changes no digits, and either
+// gives a type or rejects.
+pub spec fn is_destination(rule: Rule) -> Bool {
+  rule.pattern.longest is some(most)
+    and most <= 15
+    and rule.pattern.low.size > 0
+    and rule.pattern.low[0] != '0'
+    and rule.strip == 0
+    and rule.add.size == 0
+    and (rule.next is :reject or (rule.next is :done and rule.call_type is not none))
+}
+
+pub spec fn is_numbers(tables: [Table], id: TableId) -> Bool {
+  id < tables.size and every rule in tables[id].rules { is_destination(rule) }
+}
+
+pub spec fn is_origin(tables: [Table], origin: Origin) -> Bool {
+  origin.start < tables.size and is_numbers(tables, origin.numbers)
+}
+
+// Every table that a rule passes a number to exists.
+pub spec fn is_linked(tables: [Table]) -> Bool {
+  every table in tables {
+    every rule in table.rules {
+      if rule.next is :to(id) { id < tables.size }
+    }
+  }
+}
+
+// No two rules are on one line, so a line that's reported names one rule.
+pub spec fn has_distinct_lines(tables: [Table]) -> Bool {
+  every a in 0..tables.size {
+    every b in 0..tables.size {
+      every i in 0..tables[a].rules.size {
+        every j in 0..tables[b].rules.size {
+          if tables[a].rules[i].line == tables[b].rules[j].line { a == b and i == j }
+        }
+      }
+    }
+  }
 }
 
 // The step names a rule of its table that matches `before`, makes the step's digits from it, and

@@ -1,7 +1,7 @@
 // The compiled tables of every switch.
 
 import ./index { Index }
-import ./meaning { first_fit }
+import ./meaning { first_fit, has_distinct_lines, is_linked, is_numbers, is_origin }
 import ./rule { Digits, Line, Rule }
 
 // A position in the plan's list of tables.
@@ -16,6 +16,8 @@ pub type Table {
   claim @index.is_valid() and @index.rules == @rules
 
 pub fn Table.new(name: Str, take rules: List<Rule>) -> Table {
+  claim result.rules == rules
+
   index = Index.of(rules)
   Table { name, rules, index }
 }
@@ -52,8 +54,13 @@ pub type Plan {
   // Each line of the plan's text, without its comment.
   lines: List<Text>,
 }
+  claim is_linked(@tables) and has_distinct_lines(@tables) and is_numbers(@tables, shared_numbers)
+  claim every _, origin in @origins { is_origin(@tables, origin) }
 
 pub fn Plan.new(take tables: List<Table>, origins: [Origin], take lines: List<Text>) -> Plan {
+  proved require is_linked(tables), has_distinct_lines(tables), is_numbers(tables, shared_numbers)
+  proved require every origin in origins { is_origin(tables, origin) }
+
   Plan { tables, origins: Map.of(origins, origin => (copy origin.name.bytes, origin)), lines }
 }
 

@@ -1,5 +1,6 @@
 // Reads the words of one rule.
 
+import ./meaning { is_destination }
 import ./rule { Digits, Line, Next, Pattern, Rule, is_digits, max_digits }
 
 // The most digits in an international number, by ITU-T E.164.
@@ -100,6 +101,8 @@ const destination_form = "DIGITS LENGTH (type NAME | reject)"
 
 // Reads a line of a `numbers` section, as a rule that changes no digits.
 pub fn read_destination(line: Line, words: [Str]) -> Rule fails Mistake {
+  claim if succeeds { result.line == line and is_destination(result) }
+
   [range, lengths, ..] = words else refuse(line, "expected {destination_form}")
   pattern = read_pattern(line, range, lengths)
   if pattern.low.is_empty() or pattern.low[0] == '0' {
