@@ -5,7 +5,8 @@ must only panic explicitly
 
 import ./core/audit
 import ./core/compiler { compile }
-import ./core/meaning { digits_after, is_lap, is_listed, is_route }
+import ./core/lemmas
+import ./core/meaning { all_digits, digits_after, is_lap, is_route, listing, numbers_for }
 import ./core/plan { Origin, Plan, shared_numbers }
 import ./core/rule { Digits, is_digits, max_digits }
 import ./core/walk { Reason, Step, Walk, max_steps }
@@ -29,13 +30,28 @@ export fn normalize(plan: Plan, origin: [u8], dialed: [u8]) -> Answer {
       and if result.outcome is :standard(call) { call.number.bytes == dialed }
   }
 
-  // **No guess.** A billed number is one that the origin's switch lists as whole.
+  // **Accepted.** It comes back if it's listed, and only then.
+  claim if dialed.starts_with("+") and plan.origins.get(origin) is some(source) {
+    (result.outcome is :standard(_))
+      == (all_digits(dialed[1..]) and listing(plan, source, dialed[1..]) is not none)
+  }
+
+  // **No guess.** A billed number is one that the origin's switch lists as whole, and the trail
+  // ends with the line that does so.
   claim if result.outcome is :standard(call) {
     plan.origins.get(origin) is some(source)
       and result.trail.last() is some(last)
-      and (last.table == source.numbers or last.table == shared_numbers)
-      and is_listed(plan, last)
+      and last.table == numbers_for(plan, source, last.digits.bytes)
+      and listing(plan, source, last.digits.bytes)?.line == last.line
       and call.number.bytes == ['+'] + last.digits.bytes
+  }
+
+  // **Standard form.** What's billed is a + and an international number, whatever the plan says.
+  claim if result.outcome is :standard(call) {
+    2 <= call.number.size <= 16
+      and call.number[0] == '+'
+      and call.number[1] != '0'
+      and all_digits(call.number.bytes[1..])
   }
 
   // **True trail.** The steps before that lead from the dialed digits to the billed ones.
@@ -71,6 +87,14 @@ export fn normalize(plan: Plan, origin: [u8], dialed: [u8]) -> Answer {
   }
 }
 
+// A billed number that's given again from the same origin is billed as the same number.
+pub proof fn billed_number_comes_back(plan: Plan, origin: [u8], dialed: [u8]) {
+  claim if normalize(plan, origin, dialed).outcome is :standard(call) {
+    normalize(plan, origin, call.number.bytes).outcome is :standard(again)
+      and again.number == call.number
+  }
+}
+
 fn as_digits(bytes: [u8]) -> Digits? { Digits.of(try bytes.utf8()) }
 
 fn set_aside(take reason: Reason, take trail: List<Step>) -> Answer {
@@ -86,6 +110,7 @@ fn look_up(
   take trail: List<Step>,
   take call_type: Text?,
 ) -> Answer {
+  proof lemmas.listed_is_international(plan, origin, digits.bytes)
   is_own = plan.table(origin.numbers).find(digits) is not none
   table = if is_own { origin.numbers } else { shared_numbers }
   rule = plan.table(table).find(digits) else return set_aside(:no_rule(table), trail)

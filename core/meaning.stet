@@ -1,7 +1,7 @@
 // What rules and trails mean, in the terms that the claims use. None of this is compiled, and it
 // calls none of the code that it's about.
 
-import ./plan { Origin, Plan, Table, TableId }
+import ./plan { Origin, Plan, Table, TableId, shared_numbers }
 import ./rule { Next, Pattern, Rule }
 import ./walk { Step }
 
@@ -75,15 +75,20 @@ pub spec fn has_distinct_lines(tables: [Table]) -> Bool {
   }
 }
 
-// The step names a rule of its table that matches `before`, makes the step's digits from it, and
+// The rule that decides what a table does with a number.
+pub spec fn rule_for(plan: Plan, table: TableId, number: [u8]) -> Rule? {
+  rules = (try plan.tables.get(table)).rules
+  rules[try first_fit(rules, number)]
+}
+
+// The step names its table's rule for `before`. That rule matches, makes the step's digits, and
 // sends them on to `next`.
 pub spec fn is_rewrite(plan: Plan, before: [u8], step: Step, next: Next) -> Bool {
-  step.table < plan.tables.size and any rule in plan.tables[step.table].rules {
-    rule.line == step.line
-      and matches(rule.pattern, before)
-      and step.digits.bytes == rule.add.bytes + before[rule.strip..]
-      and rule.next == next
-  }
+  rule_for(plan, step.table, before) is some(rule)
+    and rule.line == step.line
+    and matches(rule.pattern, before)
+    and step.digits.bytes == rule.add.bytes + before[rule.strip..]
+    and rule.next == next
 }
 
 pub spec fn digits_after(dialed: [u8], trail: [Step]) -> [u8] {
@@ -98,11 +103,15 @@ pub spec fn is_route(plan: Plan, start: TableId, dialed: [u8], trail: [Step], ne
     and is_rewrite(plan, digits_after(dialed, earlier), last, next)
 }
 
-// The step names a line of its table that accepts its digits as a whole number.
-pub spec fn is_listed(plan: Plan, step: Step) -> Bool {
-  step.table < plan.tables.size and any rule in plan.tables[step.table].rules {
-    rule.line == step.line and matches(rule.pattern, step.digits.bytes) and rule.next is not :reject
-  }
+// The section that decides whether a number is whole. It's the switch's own if any line there fits.
+pub spec fn numbers_for(plan: Plan, origin: Origin, number: [u8]) -> TableId {
+  if rule_for(plan, origin.numbers, number) is none { shared_numbers } else { origin.numbers }
+}
+
+// The line of `numbers` that accepts these digits as a whole number, for calls from an origin.
+pub spec fn listing(plan: Plan, origin: Origin, number: [u8]) -> Rule? {
+  rule = try rule_for(plan, numbers_for(plan, origin, number), number)
+  if matches(rule.pattern, number) and rule.next is not :reject { rule } else { none }
 }
 
 // No step after this one left fewer digits than it did.
