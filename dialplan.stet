@@ -6,7 +6,9 @@ must only panic explicitly
 import ./core/audit
 import ./core/compiler { compile }
 import ./core/lemmas
-import ./core/meaning { all_digits, digits_after, is_lap, is_route, listing, numbers_for }
+import ./core/meaning {
+  all_digits, bare, digits_after, is_lap, is_route, is_true_reason, listing, numbers_for,
+}
 import ./core/plan { Origin, Plan, shared_numbers }
 import ./core/rule { Digits, is_digits, max_digits }
 import ./core/walk { Reason, Step, Walk, max_steps }
@@ -60,6 +62,21 @@ export fn normalize(plan: Plan, origin: [u8], dialed: [u8]) -> Answer {
     plan.origins.get(origin) is some(source)
       and is_route(plan, source.start, dialed, rewrites, :done)
       and call.number.bytes == ['+'] + digits_after(dialed, rewrites)
+  }
+
+  // **True reason.** A call that's set aside has a true trail too, and the line or table that its
+  // reason names is the one that stopped it.
+  claim if result.outcome is :set_aside(reason) {
+    if plan.origins.get(origin) is some(source) {
+      is_true_reason(plan, source, dialed, result.trail, reason)
+    } else {
+      reason is :unknown_origin and result.trail.size == 0
+    }
+  }
+
+  // Only a number of up to 32 digits gets as far as a table.
+  claim if not all_digits(bare(dialed)) or bare(dialed).size > 32 {
+    result.outcome is :set_aside(:unknown_origin | :not_a_number | :too_long)
   }
 
   // **Always stops,** and with an answer.

@@ -3,7 +3,7 @@
 
 import ./plan { Origin, Plan, Table, TableId, shared_numbers }
 import ./rule { Next, Pattern, Rule }
-import ./walk { Step }
+import ./walk { Reason, Step }
 
 // The number is in the pattern's range, and has one of its lengths.
 pub spec fn matches(pattern: Pattern, number: [u8]) -> Bool {
@@ -112,6 +112,69 @@ pub spec fn numbers_for(plan: Plan, origin: Origin, number: [u8]) -> TableId {
 pub spec fn listing(plan: Plan, origin: Origin, number: [u8]) -> Rule? {
   rule = try rule_for(plan, numbers_for(plan, origin, number), number)
   if matches(rule.pattern, number) and rule.next is not :reject { rule } else { none }
+}
+
+// A dialed number without its +.
+pub spec fn bare(dialed: [u8]) -> [u8] {
+  if dialed.starts_with("+") { dialed[1..] } else { dialed }
+}
+
+// The trail takes a call to this table, which may be a `numbers` section. A number with a + goes
+// straight there.
+pub spec fn comes_to(
+  plan: Plan,
+  origin: Origin,
+  dialed: [u8],
+  trail: [Step],
+  table: TableId,
+) -> Bool {
+  is_its_section = table == numbers_for(plan, origin, digits_after(bare(dialed), trail))
+  if dialed.starts_with("+") { return trail.size == 0 and is_its_section }
+  is_route(plan, origin.start, dialed, trail, :to(table))
+    or (is_route(plan, origin.start, dialed, trail, :done) and is_its_section)
+}
+
+// The table's rule for the number is on this line, and needs more digits.
+pub spec fn is_too_short(plan: Plan, table: TableId, number: [u8], line: Int) -> Bool {
+  rule_for(plan, table, number) is some(rule)
+    and rule.line == line
+    and number.size < rule.pattern.shortest
+}
+
+// The trail is what happened to a call, and the reason is why it went no further.
+pub spec fn is_true_reason(
+  plan: Plan,
+  origin: Origin,
+  dialed: [u8],
+  trail: [Step],
+  reason: Reason,
+) -> Bool {
+  digits = digits_after(bare(dialed), trail)
+  match reason {
+    :unknown_origin => false
+    :not_a_number => trail.size == 0 and not all_digits(digits)
+    :too_long => trail.size == 0 and all_digits(digits) and digits.size > 32
+    :no_rule(table) => {
+      comes_to(plan, origin, dialed, trail, table) and rule_for(plan, table, digits) is none
+    }
+    :incomplete(line) => any table: TableId {
+      comes_to(plan, origin, dialed, trail, table) and is_too_short(plan, table, digits, line)
+    }
+    :rejected(line) => {
+      last = trail.last() else return false
+      earlier = trail[..trail.size - 1]
+      last.line == line
+        and comes_to(plan, origin, dialed, earlier, last.table)
+        and is_rewrite(plan, digits_after(bare(dialed), earlier), last, :reject)
+    }
+    :looping(lines) => is_lap(trail, lines) and is_under_way(plan, origin.start, dialed, trail)
+    :too_many_steps => trail.size == 10_000 and is_under_way(plan, origin.start, dialed, trail)
+  }
+}
+
+// The trail is a chain of rewrites, whose last passes the number to some table.
+pub spec fn is_under_way(plan: Plan, start: TableId, dialed: [u8], trail: [Step]) -> Bool {
+  any table: TableId { is_route(plan, start, dialed, trail, :to(table)) }
 }
 
 // No step after this one left fewer digits than it did.

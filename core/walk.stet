@@ -1,6 +1,8 @@
 // Takes a number through the tables, one rule at a time.
 
-import ./meaning { digits_after, is_lap, is_rewrite, is_route, is_shortest_from }
+import ./meaning {
+  digits_after, is_lap, is_rewrite, is_route, is_shortest_from, is_too_short, rule_for,
+}
 import ./plan { Plan, TableId }
 import ./rule { Digits, Line, Next, max_digits }
 
@@ -56,6 +58,7 @@ pub fn Walk.advance(edit self, plan: Plan) -> End? {
       and is_rewrite(plan, old @digits.bytes, @trail[old @trail.size], @next(result))
   }
 
+  claim if result is :stopped(reason) { @is_stopped_by(plan, reason) }
   claim if old is_shortest_from(@trail, @mark) {
     if result is :stopped(:looping(lines)) {
       is_lap(@trail, lines)
@@ -120,6 +123,18 @@ pub spec fn Walk.next(self, end: End?) -> Next {
   if end is :done { :done } else if end is :stopped(:rejected(_)) { :reject } else { :to(@table) }
 }
 
+// The reason is true of where the walk stands. `is_lap` says what a loop's lines are.
+pub spec fn Walk.is_stopped_by(self, plan: Plan, reason: Reason) -> Bool {
+  match reason {
+    :no_rule(table) => table == @table and rule_for(plan, table, @digits.bytes) is none
+    :incomplete(line) => is_too_short(plan, @table, @digits.bytes, line)
+    :rejected(line) => @trail.last()?.line == line
+    :looping(_) => true
+    :too_many_steps => @trail.size >= max_steps
+    :unknown_origin | :not_a_number | :too_long => false
+  }
+}
+
 // Takes a new walk to its end.
 pub fn Walk.finish(edit self, plan: Plan) -> End {
   proved require @trail.is_empty()
@@ -127,6 +142,7 @@ pub fn Walk.finish(edit self, plan: Plan) -> End {
   claim @trail.size <= max_steps
   claim is_route(plan, old @table, old @digits.bytes, @trail, @next(result))
   claim @digits.bytes == digits_after(old @digits.bytes, @trail)
+  claim if result is :stopped(reason) { @is_stopped_by(plan, reason) }
   claim if result is :stopped(:looping(lines)) { is_lap(@trail, lines) }
 
   loop {
