@@ -7,7 +7,8 @@ import ./core/audit
 import ./core/compiler { compile }
 import ./core/lemmas
 import ./core/meaning {
-  all_digits, bare, digits_after, is_lap, is_route, is_true_reason, listing, numbers_for,
+  all_digits, bare, digits_after, is_call_type, is_lap, is_route, is_true_reason, listing,
+  numbers_for, type_given,
 }
 import ./core/plan { Origin, Plan, shared_numbers }
 import ./core/rule { Digits, is_digits, max_digits }
@@ -64,6 +65,12 @@ export fn normalize(plan: Plan, origin: [u8], dialed: [u8]) -> Answer {
       and call.number.bytes == ['+'] + digits_after(dialed, rewrites)
   }
 
+  // **Call type.** It's from the last rewrite that gave one, or else from the line of `numbers`.
+  claim if result.outcome is :standard(call) and plan.origins.get(origin) is some(source) {
+    given = type_given(plan, dialed, result.trail[..result.trail.size - 1])
+    call.call_type == (given else listing(plan, source, call.number.bytes[1..])?.call_type)
+  }
+
   // **True reason.** A call that's set aside has a true trail too, and the line or table that its
   // reason names is the one that stopped it.
   claim if result.outcome is :set_aside(reason) {
@@ -109,6 +116,17 @@ pub proof fn billed_number_comes_back(plan: Plan, origin: [u8], dialed: [u8]) {
   claim if normalize(plan, origin, dialed).outcome is :standard(call) {
     normalize(plan, origin, call.number.bytes).outcome is :standard(again)
       and again.number == call.number
+  }
+}
+
+// A caller that has a price for each of a plan's `call_types` has one for every call.
+pub proof fn billed_type_is_announced(plan: Plan, origin: [u8], dialed: [u8]) {
+  spec answer = normalize(plan, origin, dialed)
+  claim if answer.outcome is :standard(call) { plan.call_types().has(call.call_type) }
+
+  if answer.outcome is :standard(call) {
+    lemmas.given_type_is_named(plan, dialed, answer.trail[..answer.trail.size - 1])
+    prove is_call_type(plan.tables, call.call_type)
   }
 }
 

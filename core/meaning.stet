@@ -103,6 +103,21 @@ pub spec fn is_route(plan: Plan, start: TableId, dialed: [u8], trail: [Step], ne
     and is_rewrite(plan, digits_after(dialed, earlier), last, next)
 }
 
+// The type from the last rule of a trail that gives one.
+pub spec fn type_given(plan: Plan, dialed: [u8], trail: [Step]) -> Text? {
+  last = try trail.last()
+  earlier = trail[..trail.size - 1]
+  rule = try rule_for(plan, last.table, digits_after(dialed, earlier))
+  rule.call_type else type_given(plan, dialed, earlier)
+}
+
+// Some rule of these tables gives this type.
+pub spec fn is_call_type(tables: [Table], name: Text) -> Bool {
+  any table in tables {
+    any rule in table.rules { rule.call_type == name }
+  }
+}
+
 // The section that decides whether a number is whole. It's the switch's own if any line there fits.
 pub spec fn numbers_for(plan: Plan, origin: Origin, number: [u8]) -> TableId {
   if rule_for(plan, origin.numbers, number) is none { shared_numbers } else { origin.numbers }

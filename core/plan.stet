@@ -1,7 +1,7 @@
 // The compiled tables of every switch.
 
 import ./index { Index }
-import ./meaning { first_fit, has_distinct_lines, is_linked, is_numbers, is_origin }
+import ./meaning { first_fit, has_distinct_lines, is_call_type, is_linked, is_numbers, is_origin }
 import ./rule { Digits, Line, Rule }
 
 // A position in the plan's list of tables.
@@ -78,9 +78,19 @@ export fn Plan.line_text(self, line: Line) -> Str? {
 // Returns each call type that the plan names, in alphabetical order, so that the caller can make
 // sure that it has a price for each.
 export fn Plan.call_types(self) -> List<Text> {
+  claim every name: Text { result.has(name) == is_call_type(@tables, name) }
+
   var names = Set<Text>()
-  for table in @tables {
-    for rule in table.rules {
+  for id, table in @tables {
+    invariant every name: Text { names.has(name) == is_call_type(@tables[..id], name) }
+
+    for at, rule in table.rules {
+      invariant every name: Text {
+        names.has(name)
+          == (is_call_type(@tables[..id], name)
+            or table.rules[..at].any(each => each.call_type == name))
+      }
+
       if rule.call_type is some(name) { names.add(name) }
     }
   }

@@ -1,7 +1,7 @@
 // Takes a number through the tables, one rule at a time.
 
 import ./meaning {
-  digits_after, is_lap, is_rewrite, is_route, is_shortest_from, is_too_short, rule_for,
+  digits_after, is_lap, is_rewrite, is_route, is_shortest_from, is_too_short, rule_for, type_given,
 }
 import ./plan { Plan, TableId }
 import ./rule { Digits, Line, Next, max_digits }
@@ -56,6 +56,8 @@ pub fn Walk.advance(edit self, plan: Plan) -> End? {
       and @trail[old @trail.size].table == old @table
       and @trail[old @trail.size].digits == @digits
       and is_rewrite(plan, old @digits.bytes, @trail[old @trail.size], @next(result))
+      and @call_type
+        == (rule_for(plan, old @table, old @digits.bytes)?.call_type else old @call_type)
   }
 
   claim if result is :stopped(reason) { @is_stopped_by(plan, reason) }
@@ -137,11 +139,12 @@ pub spec fn Walk.is_stopped_by(self, plan: Plan, reason: Reason) -> Bool {
 
 // Takes a new walk to its end.
 pub fn Walk.finish(edit self, plan: Plan) -> End {
-  proved require @trail.is_empty()
+  proved require @trail.is_empty(), @call_type is none
   claim terminates
   claim @trail.size <= max_steps
   claim is_route(plan, old @table, old @digits.bytes, @trail, @next(result))
   claim @digits.bytes == digits_after(old @digits.bytes, @trail)
+  claim @call_type == type_given(plan, old @digits.bytes, @trail)
   claim if result is :stopped(reason) { @is_stopped_by(plan, reason) }
   claim if result is :stopped(:looping(lines)) { is_lap(@trail, lines) }
 
@@ -149,6 +152,7 @@ pub fn Walk.finish(edit self, plan: Plan) -> End {
     decreases max_steps - @trail.size
     invariant is_route(plan, old @table, old @digits.bytes, @trail, :to(@table))
     invariant @digits.bytes == digits_after(old @digits.bytes, @trail)
+    invariant @call_type == type_given(plan, old @digits.bytes, @trail)
 
     if @advance(plan) is some(end) { return end }
   }
