@@ -7,7 +7,7 @@ import ./core/audit
 import ./core/compiler { compile }
 import ./core/lemmas
 import ./core/meaning {
-  all_digits, bare, digits_after, is_call_type, is_lap, is_route, is_true_reason, listing,
+  all_digits, bare, digits_after, fate, is_call_type, is_lap, is_route, is_true_reason, listing,
   numbers_for, type_given,
 }
 import ./core/plan { Origin, Plan, shared_numbers }
@@ -127,6 +127,19 @@ pub proof fn billed_type_is_announced(plan: Plan, origin: [u8], dialed: [u8]) {
   if answer.outcome is :standard(call) {
     lemmas.given_type_is_named(plan, dialed, answer.trail[..answer.trail.size - 1])
     prove is_call_type(plan.tables, call.call_type)
+  }
+}
+
+// Nothing else is called a loop: however long the tables went on, the number would never get out.
+pub proof fn reported_loop_never_ends(plan: Plan, origin: [u8], dialed: [u8], steps: Int) {
+  spec answer = normalize(plan, origin, dialed)
+  claim if answer.outcome is :set_aside(:looping(_)) {
+    plan.origins.get(origin) is some(source)
+      and fate(plan, source.start, dialed, steps) is :going_on
+  }
+
+  if answer.outcome is :set_aside(:looping(lines)) and plan.origins.get(origin) is some(source) {
+    lemmas.lap_never_ends(plan, source.start, dialed, answer.trail, lines, steps)
   }
 }
 

@@ -1,7 +1,11 @@
 // What follows from the terms in meaning.stet.
 
-import ./meaning { is_call_type, is_destination, is_origin, listing, type_given }
-import ./plan { Origin, Plan }
+import ./meaning {
+  digits_after, fate, first_fit, fits, is_call_type, is_destination, is_lap, is_origin, is_rewrite,
+  is_route, is_under_way, listing, matches, rule_for, type_given,
+}
+import ./plan { Origin, Plan, TableId }
+import ./rule { Pattern }
 import ./walk { Step }
 
 pub proof fn listed_is_international(plan: Plan, origin: Origin, digits: [u8]) {
@@ -19,4 +23,204 @@ pub proof fn listed_is_international(plan: Plan, origin: Origin, digits: [u8]) {
 
 pub proof fn given_type_is_named(plan: Plan, dialed: [u8], trail: [Step]) {
   claim if type_given(plan, dialed, trail) is some(name) { is_call_type(plan.tables, name) }
+}
+
+// A number's fate is that of the digits at the end of its trail.
+pub proof fn fate_follows_route(
+  plan: Plan,
+  start: TableId,
+  dialed: [u8],
+  trail: [Step],
+  table: TableId,
+  steps: Int,
+) {
+  require is_route(plan, start, dialed, trail, :to(table))
+  claim fate(plan, start, dialed, steps)
+    == fate(plan, table, digits_after(dialed, trail), steps - trail.size)
+
+  if trail.last() is some(last) {
+    fate_follows_route(plan, start, dialed, trail[..trail.size - 1], last.table, steps)
+  }
+}
+
+// Where a step of a route sent the number.
+spec fn sent_to(trail: [Step], at: Int, end: TableId) -> TableId {
+  if 0 <= at + 1 < trail.size { trail[at + 1].table } else { end }
+}
+
+// What a step of a route was given.
+spec fn given_to(dialed: [u8], trail: [Step], at: Int) -> [u8] {
+  if 0 <= at - 1 < trail.size { trail[at - 1].digits.bytes } else { dialed }
+}
+
+proof fn step_of_route(
+  plan: Plan,
+  start: TableId,
+  dialed: [u8],
+  trail: [Step],
+  end: TableId,
+  at: Int,
+) {
+  require is_route(plan, start, dialed, trail, :to(end)), 0 <= at < trail.size
+  claim is_rewrite(plan, given_to(dialed, trail, at), trail[at], :to(sent_to(trail, at, end)))
+  decreases trail.size
+
+  if at < trail.size - 1 {
+    step_of_route(plan, start, dialed, trail[..trail.size - 1], trail[trail.size - 1].table, at)
+  }
+}
+
+// The numbers are equal, or have their first `width` digits in common.
+spec fn agree(a: [u8], b: [u8], width: Int) -> Bool {
+  a == b or (0 <= width <= a.size and width <= b.size and a[..width] == b[..width])
+}
+
+proof fn pattern_sees_33_digits(pattern: Pattern, a: [u8], b: [u8], width: Int) {
+  require agree(a, b, width), width >= 33
+  claim fits(pattern, a) == fits(pattern, b) and matches(pattern, a) == matches(pattern, b)
+
+  if a != b {
+    prefix_read(a[..width], b, 0, pattern.low.size)
+    prove a[..pattern.low.size] == b[..pattern.low.size]
+  }
+}
+
+proof fn table_sees_33_digits(plan: Plan, table: TableId, a: [u8], b: [u8], width: Int) {
+  require agree(a, b, width), width >= 33, table < plan.tables.size
+  claim rule_for(plan, table, a) == rule_for(plan, table, b)
+
+  rules = plan.tables[table].rules
+  prove every rule in rules { fits(rule.pattern, a) == fits(rule.pattern, b) } by {
+    pattern_sees_33_digits(rule.pattern, a, b, width)
+  }
+
+  prove first_fit(rules, a) == first_fit(rules, b)
+}
+
+// A number that agrees with what a step was given takes that step too. The digits that they have in
+// common move with the number's length.
+proof fn takes_the_same_step(
+  plan: Plan,
+  before: [u8],
+  step: Step,
+  next: TableId,
+  number: [u8],
+  width: Int,
+  steps: Int,
+) {
+  require is_rewrite(plan, before, step, :to(next)),
+    agree(number, before, width),
+    width >= 33,
+    steps > 0
+
+  spec after = rewritten(plan, step.table, number)
+  claim fate(plan, step.table, number, steps) == fate(plan, next, after, steps - 1)
+  claim agree(after, step.digits.bytes, width + step.digits.size - before.size)
+
+  table_sees_33_digits(plan, step.table, number, before, width)
+  if rule_for(plan, step.table, before) is some(rule) {
+    pattern_sees_33_digits(rule.pattern, number, before, width)
+    if number != before {
+      moved = width + rule.add.size - rule.strip
+      prove after[..moved] == rule.add.bytes + number[..width][rule.strip..]
+      prove step.digits.bytes[..moved] == rule.add.bytes + before[..width][rule.strip..]
+    }
+  }
+}
+
+spec fn rewritten(plan: Plan, table: TableId, number: [u8]) -> [u8] {
+  rule = rule_for(plan, table, number) else return number
+  rule.add.bytes + number[min(rule.strip, number.size)..]
+}
+
+// A number that agrees with a step of a lap goes around forever. The lap never shortens the number,
+// so the digits in common never become fewer than the 33 that it began with.
+proof fn stays_on_lap(
+  plan: Plan,
+  start: TableId,
+  dialed: [u8],
+  trail: [Step],
+  end: TableId,
+  lines: [Int],
+  at: Int,
+  number: [u8],
+  steps: Int,
+) {
+  require is_route(plan, start, dialed, trail, :to(end)), is_lap(trail, lines)
+
+  spec first = trail.size - lines.size - 1
+
+  require first <= at < trail.size
+
+  spec width = 33 + trail[at].digits.size - trail[first].digits.size
+
+  require agree(number, trail[at].digits.bytes, width)
+
+  claim fate(plan, sent_to(trail, at, end), number, steps) is :going_on
+
+  decreases (max(steps, 0), at)
+
+  prove width >= 33
+  if at == trail.size - 1 {
+    // The two ends of the lap are on one line, so they're one rule, and go to one table.
+    step_of_route(plan, start, dialed, trail, end, first)
+    step_of_route(plan, start, dialed, trail, end, at)
+    prove sent_to(trail, first, end) == end
+    prove agree(number, trail[first].digits.bytes, 33)
+    stays_on_lap(plan, start, dialed, trail, end, lines, first, number, steps)
+  } else if steps > 0 {
+    step = trail[at + 1]
+    step_of_route(plan, start, dialed, trail, end, at + 1)
+    takes_the_same_step(
+      plan,
+      trail[at].digits.bytes,
+      step,
+      sent_to(trail, at + 1, end),
+      number,
+      width,
+      steps,
+    )
+    stays_on_lap(
+      plan,
+      start,
+      dialed,
+      trail,
+      end,
+      lines,
+      at + 1,
+      rewritten(plan, step.table, number),
+      steps - 1,
+    )
+  }
+}
+
+pub proof fn lap_never_ends(
+  plan: Plan,
+  start: TableId,
+  dialed: [u8],
+  trail: [Step],
+  lines: [Int],
+  steps: Int,
+) {
+  require is_under_way(plan, start, dialed, trail), is_lap(trail, lines)
+  claim fate(plan, start, dialed, steps) is :going_on
+
+  prove every end: TableId {
+    if is_route(plan, start, dialed, trail, :to(end)) {
+      fate(plan, start, dialed, steps) is :going_on
+    }
+  } by {
+    fate_follows_route(plan, start, dialed, trail, end, steps)
+    stays_on_lap(
+      plan,
+      start,
+      dialed,
+      trail,
+      end,
+      lines,
+      trail.size - 1,
+      digits_after(dialed, trail),
+      steps - trail.size,
+    )
+  }
 }

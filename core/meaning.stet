@@ -209,3 +209,22 @@ pub spec fn is_lap(trail: [Step], lines: [Int]) -> Bool {
     and is_shortest_from(trail, trail.size - lines.size - 1)
     and every i in 0..lines.size { lines[i] == trail[trail.size - lines.size + i].line }
 }
+
+// What has become of a number: a rule said `done`, it was stopped, or it's still being passed on.
+pub spec type Fate = done(List<u8>) | stopped | going_on
+
+// Reads the tables from top to bottom for some number of steps. It knows nothing of loops or
+// limits.
+pub spec fn fate(plan: Plan, table: TableId, number: [u8], steps: Int) -> Fate {
+  decreases steps
+
+  if steps <= 0 { return :going_on }
+  rule = rule_for(plan, table, number) else return :stopped
+  if not matches(rule.pattern, number) { return :stopped }
+  rewritten = rule.add.bytes + number[rule.strip..]
+  match rule.next {
+    :to(next) => fate(plan, next, rewritten, steps - 1)
+    :done => :done(rewritten)
+    :reject => :stopped
+  }
+}
