@@ -130,6 +130,36 @@ pub proof fn billed_type_is_announced(plan: Plan, origin: [u8], dialed: [u8]) {
   }
 }
 
+// No good call is lost, and no other is billed. A dialed number is billed exactly if reading the
+// tables from top to bottom makes a listed number of it, and then it's billed as that number.
+pub proof fn bills_what_the_tables_say(plan: Plan, origin: [u8], dialed: [u8]) {
+  require all_digits(dialed), dialed.size <= 32
+
+  spec answer = normalize(plan, origin, dialed)
+  claim if plan.origins.get(origin) is some(source) {
+    if fate(plan, source.start, dialed, 10_000) is :done(digits)
+        and listing(plan, source, digits) is not none {
+      answer.outcome is :standard(call) and call.number.bytes == ['+'] + digits
+    } else {
+      answer.outcome is :set_aside(_)
+    }
+  }
+
+  if plan.origins.get(origin) is some(source) {
+    match answer.outcome {
+      :standard(_) => lemmas.fate_of_route(
+        plan,
+        source.start,
+        dialed,
+        answer.trail[..answer.trail.size - 1],
+        :done,
+      )
+      :set_aside(reason) =>
+        lemmas.reason_rules_out_billing(plan, source, dialed, answer.trail, reason)
+    }
+  }
+}
+
 // Nothing else is called a loop: however long the tables went on, the number would never get out.
 pub proof fn reported_loop_never_ends(plan: Plan, origin: [u8], dialed: [u8], steps: Int) {
   spec answer = normalize(plan, origin, dialed)

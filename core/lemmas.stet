@@ -1,12 +1,13 @@
 // What follows from the terms in meaning.stet.
 
 import ./meaning {
-  digits_after, fate, first_fit, fits, is_call_type, is_destination, is_lap, is_origin, is_rewrite,
-  is_route, is_under_way, listing, matches, rule_for, type_given,
+  all_digits, comes_to, digits_after, is_too_short, is_true_reason, fate, first_fit, fits,
+  is_call_type, is_destination, is_lap, is_origin, is_rewrite, is_route, is_under_way, listing,
+  matches, rule_for, type_given,
 }
 import ./plan { Origin, Plan, TableId }
-import ./rule { Pattern }
-import ./walk { Step }
+import ./rule { Next, Pattern }
+import ./walk { Reason, Step }
 
 pub proof fn listed_is_international(plan: Plan, origin: Origin, digits: [u8]) {
   claim if is_origin(plan.tables, origin) and listing(plan, origin, digits) is not none {
@@ -222,5 +223,82 @@ pub proof fn lap_never_ends(
       digits_after(dialed, trail),
       steps - trail.size,
     )
+  }
+}
+
+// A route that ends settles the number's fate, if it's short enough.
+pub proof fn fate_of_route(plan: Plan, start: TableId, dialed: [u8], trail: [Step], next: Next) {
+  require is_route(plan, start, dialed, trail, next), next is :done | :reject
+  claim match fate(plan, start, dialed, 10_000) {
+    :done(digits) => next is :done and digits == digits_after(dialed, trail)
+    :stopped => next is :reject
+    :going_on => trail.size > 10_000
+  }
+
+  if trail.last() is some(last) {
+    fate_follows_route(plan, start, dialed, trail[..trail.size - 1], last.table, 10_000)
+  }
+}
+
+spec fn is_billable(plan: Plan, origin: Origin, dialed: [u8]) -> Bool {
+  fate(plan, origin.start, dialed, 10_000) is :done(digits)
+    and listing(plan, origin, digits) is not none
+}
+
+// A call isn't billable if it comes to a table that has no matching rule for it, or that rejects
+// it.
+proof fn dead_end(plan: Plan, origin: Origin, dialed: [u8], trail: [Step], table: TableId) {
+  require all_digits(dialed), comes_to(plan, origin, dialed, trail, table)
+
+  spec digits = digits_after(dialed, trail)
+
+  require if rule_for(plan, table, digits) is some(rule) {
+    not matches(rule.pattern, digits) or rule.next is :reject
+  }
+
+  claim not is_billable(plan, origin, dialed)
+
+  if is_route(plan, origin.start, dialed, trail, :to(table)) {
+    fate_follows_route(plan, origin.start, dialed, trail, table, 10_000)
+  } else {
+    fate_of_route(plan, origin.start, dialed, trail, :done)
+  }
+}
+
+pub proof fn reason_rules_out_billing(
+  plan: Plan,
+  origin: Origin,
+  dialed: [u8],
+  trail: [Step],
+  reason: Reason,
+) {
+  require all_digits(dialed), dialed.size <= 32, is_true_reason(plan, origin, dialed, trail, reason)
+  claim not is_billable(plan, origin, dialed)
+
+  match reason {
+    :no_rule(table) => dead_end(plan, origin, dialed, trail, table)
+    :incomplete(line) => {
+      prove every table: TableId {
+        if comes_to(plan, origin, dialed, trail, table)
+            and is_too_short(plan, table, digits_after(dialed, trail), line) {
+          not is_billable(plan, origin, dialed)
+        }
+      } by {
+        dead_end(plan, origin, dialed, trail, table)
+      }
+    }
+    :rejected(_) =>
+      dead_end(plan, origin, dialed, trail[..trail.size - 1], trail[trail.size - 1].table)
+    :looping(lines) => lap_never_ends(plan, origin.start, dialed, trail, lines, 10_000)
+    :too_many_steps => {
+      prove every table: TableId {
+        if is_route(plan, origin.start, dialed, trail, :to(table)) {
+          not is_billable(plan, origin, dialed)
+        }
+      } by {
+        fate_follows_route(plan, origin.start, dialed, trail, table, 10_000)
+      }
+    }
+    :unknown_origin | :not_a_number | :too_long => {}
   }
 }
