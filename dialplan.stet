@@ -8,7 +8,7 @@ import ./core/compiler { compile }
 import ./core/lemmas
 import ./core/meaning {
   all_digits, bare, digits_after, fate, is_call_type, is_lap, is_route, is_true_reason, listing,
-  numbers_for, type_given,
+  matches, numbers_for, type_given,
 }
 import ./core/plan { Origin, Plan, shared_numbers }
 import ./core/rule { Digits, is_digits, max_digits }
@@ -116,6 +116,28 @@ pub proof fn billed_number_comes_back(plan: Plan, origin: [u8], dialed: [u8]) {
   claim if normalize(plan, origin, dialed).outcome is :standard(call) {
     normalize(plan, origin, call.number.bytes).outcome is :standard(again)
       and again.number == call.number
+  }
+}
+
+// A billed number never slips past a line of `numbers` that was meant for it, or for a longer
+// number that it was cut from. That could be a `reject` line, or its switch's own.
+pub proof fn no_line_is_passed_over(plan: Plan, origin: [u8], dialed: [u8], more: [u8]) {
+  spec answer = normalize(plan, origin, dialed)
+  claim if answer.outcome is :standard(call) and plan.origins.get(origin) is some(source) {
+    billed = answer.trail[answer.trail.size - 1]
+    every table in [source.numbers, billed.table] {
+      every rule in plan.tables[table].rules {
+        if matches(rule.pattern, call.number.bytes[1..] + more) {
+          table == billed.table and billed.line <= rule.line
+        }
+      }
+    }
+  }
+
+  if answer.outcome is :standard(call) and plan.origins.get(origin) is some(source) {
+    billed = answer.trail[answer.trail.size - 1]
+    lemmas.found_no_later(plan, source.numbers, call.number.bytes[1..], more)
+    lemmas.found_no_later(plan, billed.table, call.number.bytes[1..], more)
   }
 }
 

@@ -43,7 +43,12 @@ type Outline {
   claim is_numbers_section(@sections, shared_numbers) and is_numbers_section(@sections, @numbers)
   claim every _, heading in @origins { is_numbers_section(@sections, heading.numbers) }
   claim every _, id in @ids { id < @sections.size }
-  // No line is read twice.
+  // Lines are kept in order, and none is read twice.
+  claim every section in @sections {
+    every j in 0..section.rules.size {
+      every i in 0..j { section.rules[i].0 < section.rules[j].0 }
+    }
+  }
   claim every a in 0..@sections.size {
     every b in 0..@sections.size {
       every i in 0..@sections[a].rules.size {

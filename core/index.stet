@@ -2,6 +2,7 @@
 
 part proofs/index
 
+import ./lemmas { between_zeros_and_nines }
 import ./meaning { all_digits, begins_within, first_fit, fits }
 import ./rule { Digits, Rule, max_digits }
 

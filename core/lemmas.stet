@@ -9,6 +9,83 @@ import ./plan { Origin, Plan, TableId }
 import ./rule { Next, Pattern }
 import ./walk { Reason, Step }
 
+// These two show that `fits` means what README.md says: the number matches, or would match with
+// more digits.
+pub proof fn fits_if_it_could_match(pattern: Pattern, number: [u8], more: [u8]) {
+  claim if matches(pattern, number + more) { fits(pattern, number) }
+
+  if matches(pattern, number + more) {
+    width = min(pattern.low.size, number.size)
+    front = (number + more)[..pattern.low.size]
+    prefixes_keep_order(pattern.low.bytes, front, width)
+    prefixes_keep_order(front, pattern.high.bytes, width)
+    prove front[..width] == number[..width]
+  }
+}
+
+pub proof fn could_match_if_it_fits(pattern: Pattern, number: [u8]) {
+  spec more = least_completion(pattern, number)
+  claim if fits(pattern, number) { all_digits(more) and matches(pattern, number + more) }
+
+  low = pattern.low.bytes
+  high = pattern.high.bytes
+  front = (number + more)[..low.size]
+  if fits(pattern, number) and number.size < low.size {
+    prove front[..number.size] == number
+    if number == low[..number.size] {
+      prove front == low
+    } else {
+      less_before(front, low, number.size)
+      if number == high[..number.size] {
+        less_past(high, front, number.size)
+        prove front[number.size..] == repeated_byte('0', low.size - number.size)
+        between_zeros_and_nines(high[number.size..])
+      } else {
+        less_before(high, front, number.size)
+      }
+    }
+  } else if number.size >= low.size {
+    prove front == number[..low.size]
+  }
+}
+
+// The rest of the range's low end, if the number begins it, and then zeros up to the least length.
+spec fn least_completion(pattern: Pattern, number: [u8]) -> [u8] {
+  low = pattern.low.bytes
+  rest = low[if number.is_prefix_of(low) { number.size } else { low.size }..]
+  rest + repeated_byte('0', max(0, pattern.shortest - number.size - rest.size))
+}
+
+proof fn prefixes_keep_order(a: [u8], b: [u8], width: Int) {
+  require a <= b, 0 <= width <= a.size, width <= b.size
+  claim a[..width] <= b[..width]
+
+  if a[..width] != b[..width] { less_before(b, a, width) }
+}
+
+pub proof fn between_zeros_and_nines(digits: [u8]) {
+  require all_digits(digits)
+  claim repeated_byte('0', digits.size) <= digits <= repeated_byte('9', digits.size)
+
+  if digits.size > 0 {
+    between_zeros_and_nines(digits[1..])
+    prove repeated_byte('0', digits.size)[1..] == repeated_byte('0', digits.size - 1)
+    prove repeated_byte('9', digits.size)[1..] == repeated_byte('9', digits.size - 1)
+  }
+}
+
+// A number that's cut short doesn't fall through to a rule below the one for the whole number.
+pub proof fn found_no_later(plan: Plan, table: TableId, number: [u8], more: [u8]) {
+  require table < plan.tables.size
+  claim every rule in plan.tables[table].rules {
+    if matches(rule.pattern, number + more) {
+      rule_for(plan, table, number) is some(found) and found.line <= rule.line
+    }
+  } by {
+    fits_if_it_could_match(rule.pattern, number, more)
+  }
+}
+
 pub proof fn listed_is_international(plan: Plan, origin: Origin, digits: [u8]) {
   claim if is_origin(plan.tables, origin) and listing(plan, origin, digits) is not none {
     1 <= digits.size <= 15 and digits[0] != '0'

@@ -75,6 +75,15 @@ pub spec fn has_distinct_lines(tables: [Table]) -> Bool {
   }
 }
 
+// Each table's rules are in the order of their lines.
+pub spec fn is_in_order(tables: [Table]) -> Bool {
+  every table in tables {
+    every j in 0..table.rules.size {
+      every i in 0..j { table.rules[i].line < table.rules[j].line }
+    }
+  }
+}
+
 // The rule that decides what a table does with a number.
 pub spec fn rule_for(plan: Plan, table: TableId, number: [u8]) -> Rule? {
   rules = (try plan.tables.get(table)).rules

@@ -1,7 +1,9 @@
 // The compiled tables of every switch.
 
 import ./index { Index }
-import ./meaning { first_fit, has_distinct_lines, is_call_type, is_linked, is_numbers, is_origin }
+import ./meaning {
+  first_fit, has_distinct_lines, is_call_type, is_in_order, is_linked, is_numbers, is_origin,
+}
 import ./rule { Digits, Line, Rule }
 
 // A position in the plan's list of tables.
@@ -54,11 +56,13 @@ pub type Plan {
   // Each line of the plan's text, without its comment.
   lines: List<Text>,
 }
-  claim is_linked(@tables) and has_distinct_lines(@tables) and is_numbers(@tables, shared_numbers)
+  claim is_linked(@tables) and is_numbers(@tables, shared_numbers)
+  claim has_distinct_lines(@tables) and is_in_order(@tables)
   claim every _, origin in @origins { is_origin(@tables, origin) }
 
 pub fn Plan.new(take tables: List<Table>, origins: [Origin], take lines: List<Text>) -> Plan {
-  proved require is_linked(tables), has_distinct_lines(tables), is_numbers(tables, shared_numbers)
+  proved require is_linked(tables), is_numbers(tables, shared_numbers)
+  proved require has_distinct_lines(tables), is_in_order(tables)
   proved require every origin in origins { is_origin(tables, origin) }
 
   Plan { tables, origins: Map.of(origins, origin => (copy origin.name.bytes, origin)), lines }

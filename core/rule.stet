@@ -14,6 +14,7 @@ pub type Line = Int
 // `longest`. With no `longest`, they may be of any greater length.
 pub data Pattern { low: Digits, high: Digits, shortest: Size, longest: Size? }
   where low.size == high.size,
+    low <= high,
     low.size <= shortest,
     1 <= shortest <= max_digits,
     longest is none or (longest is some(most) and shortest <= most <= max_digits)

@@ -45,17 +45,6 @@ spec fn Range.under(self, prefix: [u8]) -> Range? {
 
 spec fn Range.has(self, number: [u8]) -> Bool { begins_within(@low, @high, number) }
 
-proof fn between_zeros_and_nines(digits: [u8]) {
-  require all_digits(digits)
-  claim repeated_byte('0', digits.size) <= digits <= repeated_byte('9', digits.size)
-
-  if digits.size > 0 {
-    between_zeros_and_nines(digits[1..])
-    prove repeated_byte('0', digits.size)[1..] == repeated_byte('0', digits.size - 1)
-    prove repeated_byte('9', digits.size)[1..] == repeated_byte('9', digits.size - 1)
-  }
-}
-
 proof fn whole_range_has(range: Range, number: [u8]) {
   require range.is_valid(), range.is_whole(), all_digits(number)
   claim range.has(number)
