@@ -18,12 +18,13 @@
 
 ## Other rules
 - A number with a `+` that `numbers` doesn't accept is set aside, since it may be cut short.
+- A number with a `+` always has the type from `numbers`. So a billed number that's given again keeps its digits, but loses a type that a rewriting rule gave it.
 - An empty number, or a lone `+`, is treated like any other that's too short.
 - The 32-digit limit is on what's dialed and on what a rule can name. A number may grow longer between tables.
 - Using a rule twice isn't a loop, as long as the number gets out in the end. A number that would grow forever is in one.
 - A loop's rules may be listed from any point on the lap, and the call's trail may have several laps.
 - A loop of more than about 2,000 rules, or 200 if the number grows, may be reported as too many steps instead.
-- The check counts steps afresh wherever it has to look at another digit, so it may miss a call that only passes 10,000 steps in total.
+- The check counts steps afresh wherever it has to look at another digit, so it may miss a call that only passes 10,000 steps in total. It may also count a rule as used when calls would run out of steps before it.
 - The check reports only loops that some origin can enter. The rules of any other loop are reported as unreachable.
 - A rule that numbers are only ever too short for counts as unreachable, though removing it would let them fall through to later rules.
 - An unreachable rule's cause is about the numbers that really come. An earlier rule is named only if it takes one that the unreachable rule matches, and if several do, any of them may be named.

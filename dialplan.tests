@@ -66,6 +66,11 @@ test "the last rule that gives a type decides it" {
   expect normalize(plan, "s/o", "123").outcome == :standard(Call { number: "+123", call_type: "y" })
 }
 
+test "a billed number that's given again has the type from `numbers`" {
+  expect outcome("london/acme", "205") == "+442079460205 internal"
+  expect outcome("london/acme", "+442079460205") == "+442079460205 local"
+}
+
 test "a number may have exactly the most rewrites, and no more" {
   count = each(10_000, 10_001)
   links = List.filled_by(count - 2, i => "table t{i}; any any to t{i + 1}").join(";")

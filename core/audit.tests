@@ -77,3 +77,15 @@ test "tables that count for years are reported, and not as a loop" {
   expect findings.loops == []
   expect findings.too_many_steps == [Example { origin: "s/o", dialed: "0" }]
 }
+
+test "each origin that runs out of steps is reported, with a call that does" {
+  switch = "switch s; origin o to b; origin p to c; table b; 12 2 to a; table c; 345 3 to a"
+  plan = compile("{counting_tables()}; {switch}".replace(";", "\n"))
+  expect check(plan).too_many_steps
+    == [Example { origin: "s/o", dialed: "12" }, Example { origin: "s/p", dialed: "345" }]
+}
+
+test "unreachable rules are in the order of their lines, wherever `numbers` stands" {
+  text = "table a; 1 any done; 1 any done; numbers; 1 1 type t; 1 1 type t; switch s; origin o to a"
+  expect check(compile(text.replace(";", "\n"))).unreachable.map(rule => rule.line) == [3, 6]
+}

@@ -36,6 +36,11 @@ test "a plan lists its call types and shows its lines" {
   expect plan.line_text(each(0, 15, Int.min_value())) is none
 }
 
+test "call types are listed once each, in alphabetical order" {
+  plan = compile("numbers\n1 1 type zone\n2 1 type area\ntable a\n1 1 type zone done")
+  expect plan.call_types() == ["area", "zone"]
+}
+
 test "a byte order mark, tabs, CR LF and a comment in Latin-1 are accepted" {
   plan = compile(concat(["\u{feff}table a\r\n\t1\t2\tdone # caf", [u8(0xe9)], "\r\n"]))
   expect plan.line_text(2) == "1 2 done"
