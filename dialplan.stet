@@ -7,11 +7,11 @@ import ./core/audit
 import ./core/compiler { compile }
 import ./core/lemmas
 import ./core/meaning {
-  all_digits, bare, digits_after, fate, is_call_type, is_lap, is_route, is_true_reason, listing,
-  matches, numbers_for, type_given,
+  all_digits, bare, digits_after, fate, is_lap, is_route, is_true_reason, listing, matches,
+  numbers_for, type_given,
 }
 import ./core/plan { Origin, Plan, shared_numbers }
-import ./core/rule { Digits, is_digits, max_digits }
+import ./core/rule { Digits, max_digits }
 import ./core/walk { Reason, Step, Walk, max_steps }
 
 // What billing needs to know: the number, as a + and its international digits, and the call type.
@@ -111,6 +111,36 @@ export fn normalize(plan: Plan, origin: [u8], dialed: [u8]) -> Answer {
   }
 }
 
+fn as_digits(bytes: [u8]) -> Digits? { Digits.of(try bytes.utf8()) }
+
+fn set_aside(take reason: Reason, take trail: List<Step>) -> Answer {
+  Answer { outcome: :set_aside(reason), trail }
+}
+
+// Accepts international digits only if the switch's `numbers`, or else the shared ones, say that
+// they're a whole number.
+fn look_up(
+  plan: Plan,
+  origin: Origin,
+  digits: Digits,
+  take trail: List<Step>,
+  take call_type: Text?,
+) -> Answer {
+  proof lemmas.listed_is_international(plan, origin, digits.bytes)
+  is_own = plan.table(origin.numbers).find(digits) is not none
+  table = if is_own { origin.numbers } else { shared_numbers }
+  rule = plan.table(table).find(digits) else return set_aside(:no_rule(table), trail)
+  if digits.size < rule.pattern.shortest { return set_aside(:incomplete(rule.line), trail) }
+
+  trail.push(Step { table, line: rule.line, digits })
+  if rule.next is :reject { return set_aside(:rejected(rule.line), trail) }
+  listed_type = rule.call_type else panic("a line of `numbers` has a type unless it rejects")
+  Answer {
+    outcome: :standard(Call { number: "+{digits}", call_type: call_type else listed_type }),
+    trail,
+  }
+}
+
 // A billed number that's given again from the same origin is billed as the same number.
 pub proof fn billed_number_comes_back(plan: Plan, origin: [u8], dialed: [u8]) {
   claim if normalize(plan, origin, dialed).outcome is :standard(call) {
@@ -148,7 +178,6 @@ pub proof fn billed_type_is_announced(plan: Plan, origin: [u8], dialed: [u8]) {
 
   if answer.outcome is :standard(call) {
     lemmas.given_type_is_named(plan, dialed, answer.trail[..answer.trail.size - 1])
-    prove is_call_type(plan.tables, call.call_type)
   }
 }
 
@@ -192,35 +221,5 @@ pub proof fn reported_loop_never_ends(plan: Plan, origin: [u8], dialed: [u8], st
 
   if answer.outcome is :set_aside(:looping(lines)) and plan.origins.get(origin) is some(source) {
     lemmas.lap_never_ends(plan, source.start, dialed, answer.trail, lines, steps)
-  }
-}
-
-fn as_digits(bytes: [u8]) -> Digits? { Digits.of(try bytes.utf8()) }
-
-fn set_aside(take reason: Reason, take trail: List<Step>) -> Answer {
-  Answer { outcome: :set_aside(reason), trail }
-}
-
-// Accepts international digits only if the switch's `numbers`, or else the shared ones, say that
-// they're a whole number.
-fn look_up(
-  plan: Plan,
-  origin: Origin,
-  digits: Digits,
-  take trail: List<Step>,
-  take call_type: Text?,
-) -> Answer {
-  proof lemmas.listed_is_international(plan, origin, digits.bytes)
-  is_own = plan.table(origin.numbers).find(digits) is not none
-  table = if is_own { origin.numbers } else { shared_numbers }
-  rule = plan.table(table).find(digits) else return set_aside(:no_rule(table), trail)
-  if digits.size < rule.pattern.shortest { return set_aside(:incomplete(rule.line), trail) }
-
-  trail.push(Step { table, line: rule.line, digits })
-  if rule.next is :reject { return set_aside(:rejected(rule.line), trail) }
-  listed_type = rule.call_type else panic("a line of `numbers` has a type unless it rejects")
-  Answer {
-    outcome: :standard(Call { number: "+{digits}", call_type: call_type else listed_type }),
-    trail,
   }
 }

@@ -9,7 +9,8 @@ import ./rule { Digits, Rule, max_digits }
 // A position in a table's list of rules.
 pub type Position = Size
 
-// A tree with a node for each prefix that the rules tell apart. The root is node 0.
+// A tree with a node for each prefix that the rules tell apart. The root is node 0. Proofs also
+// know the rules that it was built from.
 pub type Index { nodes: List<Node>, pub readonly rules: ProofOnly<List<Rule>> = proof_only([]) }
 
 pub spec fn Index.is_valid(self) -> Bool {
@@ -37,12 +38,11 @@ pub fn Index.of(rules: [Rule]) -> Index {
 
   var index = Index { nodes: [Node {}] }
   for position, rule in rules {
-    invariant index.rules == rules[..position]
+    // The tree is right for the rules so far, and adding one takes nothing out of it.
     invariant is_sound(index.nodes, index.rules) and is_complete(index.nodes, index.rules)
 
     spec before = index
     index.rules = proof_only(index.rules + [rule])
-    prove is_sound(index.nodes, index.rules) by { still_sound(index.nodes, before.rules, rule) }
     entry = Entry { position, longest: rule.pattern.longest else Int.max_value() }
     index.insert(0, rule.pattern.low.bytes, rule.pattern.high.bytes, entry)
     proof still_complete(before.nodes, index.nodes, before.rules, rule)
@@ -73,31 +73,23 @@ fn Index.insert(edit self, at: Size, low: [u8], high: [u8], entry: Entry) {
   decreases low.size
 
   if low == zeros[..low.size] and high == nines[..low.size] {
-    prove range.is_whole()
     @add_entry(at, entry)
     return
   }
 
-  prove not range.is_whole()
   @add_deeper(at, entry)
   rest = low.size - 1
   for digit in digit_value(low[0])..digit_value(high[0]) + 1 {
-    invariant @rules == old @rules and is_sound(@nodes, @rules) and keeps(@nodes, old @nodes)
     invariant @nodes[at].deeper is some(first) and first.position <= entry.position
     invariant holds_below(@nodes, at, range, entry, digit)
 
     spec before = @nodes
     child = @child(at, digit)
-    spec linked = @nodes
     from = if digit == digit_value(low[0]) { low[1..] } else { zeros[..rest] }
     to = if digit == digit_value(high[0]) { high[1..] } else { nines[..rest] }
-    prove range.allows(digit)
     prove from == range.after(digit).low
-    prove to == range.after(digit).high
     proof rest_of_child(@rules, entry, @nodes[at].prefix, range, digit)
     @insert(child, from, to, entry)
-    proof keeps_both(before, linked, @nodes)
-    proof keeps_both(old @nodes, before, @nodes)
     proof still_holds_below(before, @nodes, at, range, entry, digit)
   }
 }

@@ -1,9 +1,8 @@
 // What follows from the terms in meaning.stet.
 
 import ./meaning {
-  all_digits, comes_to, digits_after, is_too_short, is_true_reason, fate, first_fit, fits,
-  is_call_type, is_destination, is_lap, is_origin, is_rewrite, is_route, is_under_way, listing,
-  matches, rule_for, type_given,
+  all_digits, comes_to, digits_after, fate, fits, is_call_type, is_lap, is_origin, is_rewrite,
+  is_route, is_too_short, is_true_reason, is_under_way, listing, matches, rule_for, type_given,
 }
 import ./plan { Origin, Plan, TableId }
 import ./rule { Next, Pattern }
@@ -19,7 +18,6 @@ pub proof fn fits_if_it_could_match(pattern: Pattern, number: [u8], more: [u8]) 
     front = (number + more)[..pattern.low.size]
     prefixes_keep_order(pattern.low.bytes, front, width)
     prefixes_keep_order(front, pattern.high.bytes, width)
-    prove front[..width] == number[..width]
   }
 }
 
@@ -30,22 +28,14 @@ pub proof fn could_match_if_it_fits(pattern: Pattern, number: [u8]) {
   low = pattern.low.bytes
   high = pattern.high.bytes
   front = (number + more)[..low.size]
-  if fits(pattern, number) and number.size < low.size {
-    prove front[..number.size] == number
-    if number == low[..number.size] {
-      prove front == low
+  if fits(pattern, number) and number.size < low.size and number != low[..number.size] {
+    less_before(front, low, number.size)
+    if number == high[..number.size] {
+      less_past(high, front, number.size)
+      between_zeros_and_nines(high[number.size..])
     } else {
-      less_before(front, low, number.size)
-      if number == high[..number.size] {
-        less_past(high, front, number.size)
-        prove front[number.size..] == repeated_byte('0', low.size - number.size)
-        between_zeros_and_nines(high[number.size..])
-      } else {
-        less_before(high, front, number.size)
-      }
+      less_before(high, front, number.size)
     }
-  } else if number.size >= low.size {
-    prove front == number[..low.size]
   }
 }
 
@@ -59,19 +49,13 @@ spec fn least_completion(pattern: Pattern, number: [u8]) -> [u8] {
 proof fn prefixes_keep_order(a: [u8], b: [u8], width: Int) {
   require a <= b, 0 <= width <= a.size, width <= b.size
   claim a[..width] <= b[..width]
-
-  if a[..width] != b[..width] { less_before(b, a, width) }
 }
 
 pub proof fn between_zeros_and_nines(digits: [u8]) {
   require all_digits(digits)
   claim repeated_byte('0', digits.size) <= digits <= repeated_byte('9', digits.size)
 
-  if digits.size > 0 {
-    between_zeros_and_nines(digits[1..])
-    prove repeated_byte('0', digits.size)[1..] == repeated_byte('0', digits.size - 1)
-    prove repeated_byte('9', digits.size)[1..] == repeated_byte('9', digits.size - 1)
-  }
+  if digits.size > 0 { between_zeros_and_nines(digits[1..]) }
 }
 
 // A number that's cut short doesn't fall through to a rule below the one for the whole number.
@@ -92,10 +76,8 @@ pub proof fn listed_is_international(plan: Plan, origin: Origin, digits: [u8]) {
   }
 
   if is_origin(plan.tables, origin) and listing(plan, origin, digits) is some(rule) {
-    prove is_destination(rule)
     low = rule.pattern.low.bytes
     prove low[0] > '0'
-    prove low[0] <= digits[..low.size][0]
   }
 }
 
@@ -156,11 +138,6 @@ spec fn agree(a: [u8], b: [u8], width: Int) -> Bool {
 proof fn pattern_sees_33_digits(pattern: Pattern, a: [u8], b: [u8], width: Int) {
   require agree(a, b, width), width >= 33
   claim fits(pattern, a) == fits(pattern, b) and matches(pattern, a) == matches(pattern, b)
-
-  if a != b {
-    prefix_read(a[..width], b, 0, pattern.low.size)
-    prove a[..pattern.low.size] == b[..pattern.low.size]
-  }
 }
 
 proof fn table_sees_33_digits(plan: Plan, table: TableId, a: [u8], b: [u8], width: Int) {
@@ -168,11 +145,7 @@ proof fn table_sees_33_digits(plan: Plan, table: TableId, a: [u8], b: [u8], widt
   claim rule_for(plan, table, a) == rule_for(plan, table, b)
 
   rules = plan.tables[table].rules
-  prove every rule in rules { fits(rule.pattern, a) == fits(rule.pattern, b) } by {
-    pattern_sees_33_digits(rule.pattern, a, b, width)
-  }
-
-  prove first_fit(rules, a) == first_fit(rules, b)
+  prove every rule in rules { fits(rule.pattern, a) == fits(rule.pattern, b) }
 }
 
 // A number that agrees with what a step was given takes that step too. The digits that they have in
@@ -198,11 +171,6 @@ proof fn takes_the_same_step(
   table_sees_33_digits(plan, step.table, number, before, width)
   if rule_for(plan, step.table, before) is some(rule) {
     pattern_sees_33_digits(rule.pattern, number, before, width)
-    if number != before {
-      moved = width + rule.add.size - rule.strip
-      prove after[..moved] == rule.add.bytes + number[..width][rule.strip..]
-      prove step.digits.bytes[..moved] == rule.add.bytes + before[..width][rule.strip..]
-    }
   }
 }
 
@@ -238,13 +206,9 @@ proof fn stays_on_lap(
 
   decreases (max(steps, 0), at)
 
-  prove width >= 33
   if at == trail.size - 1 {
     // The two ends of the lap are on one line, so they're one rule, and go to one table.
     step_of_route(plan, start, dialed, trail, end, first)
-    step_of_route(plan, start, dialed, trail, end, at)
-    prove sent_to(trail, first, end) == end
-    prove agree(number, trail[first].digits.bytes, 33)
     stays_on_lap(plan, start, dialed, trail, end, lines, first, number, steps)
   } else if steps > 0 {
     step = trail[at + 1]

@@ -51,13 +51,6 @@ proof fn whole_range_has(range: Range, number: [u8]) {
 
   width = min(range.low.size, number.size)
   between_zeros_and_nines(number[..width])
-  prove range.low[..width] == repeated_byte('0', width)
-  prove range.high[..width] == repeated_byte('9', width)
-}
-
-proof fn order_by_first(a: [u8], b: [u8]) {
-  require a.size > 0, b.size > 0
-  claim (a <= b) == (a[0] < b[0] or (a[0] == b[0] and a[1..] <= b[1..]))
 }
 
 proof fn one_digit(range: Range, number: [u8]) {
@@ -68,15 +61,7 @@ proof fn one_digit(range: Range, number: [u8]) {
   claim range.after(digit).is_valid()
 
   width = min(range.low.size, number.size)
-  order_by_first(range.low[..width], number[..width])
-  order_by_first(number[..width], range.high[..width])
   between_zeros_and_nines(number[1..width])
-  prove number[..width][1..] == number[1..width]
-  prove number[1..][..width - 1] == number[1..width]
-  prove range.low[..width][1..] == range.low[1..][..width - 1]
-  prove range.high[..width][1..] == range.high[1..][..width - 1]
-  prove repeated_byte('0', range.low.size - 1)[..width - 1] == repeated_byte('0', width - 1)
-  prove repeated_byte('9', range.low.size - 1)[..width - 1] == repeated_byte('9', width - 1)
 }
 
 proof fn many_digits(range: Range, number: [u8], depth: Int, rest: Range) {
@@ -87,11 +72,9 @@ proof fn many_digits(range: Range, number: [u8], depth: Int, rest: Range) {
   decreases depth
 
   if depth > 0 {
-    prove number[..depth][..depth - 1] == number[..depth - 1]
     if range.under(number[..depth - 1]) is some(before) {
       many_digits(range, number, depth - 1, before)
       one_digit(before, number[depth - 1..])
-      prove number[depth - 1..][1..] == number[depth..]
     }
   }
 }
@@ -174,11 +157,6 @@ spec fn keeps(after: [Node], before: [Node]) -> Bool {
   before.size <= after.size and every at in 0..before.size { after[at].keeps(before[at]) }
 }
 
-proof fn keeps_both(first: [Node], second: [Node], third: [Node]) {
-  require keeps(second, first), keeps(third, second)
-  claim keeps(third, first)
-}
-
 proof fn still_holds(
   before: [Node],
   after: [Node],
@@ -215,8 +193,6 @@ proof fn rest_of_child(rules: [Rule], entry: Entry, prefix: [u8], range: Range, 
   require is_rest_of_last(rules, entry, prefix, range), range.is_valid(), range.allows(digit)
   claim is_rest_of_last(rules, entry, prefix + [u8(digit + '0')], range.after(digit))
   claim range.after(digit).is_valid()
-
-  prove (prefix + [u8(digit + '0')])[..prefix.size] == prefix
 }
 
 // A node's children hold their parts of the range, for the digits before `end`.
@@ -262,11 +238,6 @@ proof fn still_holds_below(
   }
 }
 
-proof fn still_sound(nodes: [Node], rules: [Rule], rule: Rule) {
-  require is_sound(nodes, rules)
-  claim is_sound(nodes, rules + [rule])
-}
-
 proof fn still_complete(before: [Node], after: [Node], rules: [Rule], rule: Rule) {
   require is_complete(before, rules), keeps(after, before)
   require holds(after, 0, range_of(rule), rules.size, longest_of(rule))
@@ -306,7 +277,6 @@ proof fn finds_what_fits(nodes: [Node], rules: [Rule], number: Digits, depth: In
   decreases number.size - depth
 
   node = nodes[at]
-  prove node.is_sound(rules)
   prove every entry in node.entries {
     if number.size <= entry.longest { fits(rules[entry.position].pattern, number.bytes) }
   } by {
@@ -318,12 +288,10 @@ proof fn finds_what_fits(nodes: [Node], rules: [Rule], number: Digits, depth: In
 
   if depth < number.size {
     child = node.children[number[depth] - '0']
-    prove number.bytes[depth..][1..] == number.bytes[depth + 1..]
     if child != 0 { finds_what_fits(nodes, rules, number, depth + 1, child) }
   } else if node.deeper is some(entry) {
     if range_of(rules[entry.position]).under(node.prefix) is some(rest) {
       many_digits(range_of(rules[entry.position]), number.bytes, depth, rest)
-      prove fits(rules[entry.position].pattern, number.bytes)
     }
   }
 }
@@ -343,11 +311,7 @@ proof fn finds_no_later(
   claim found_from(nodes, at, rest, length) is some(found) and found <= position
   decreases rest.size
 
-  prove nodes[at].is_sound(rules)
-
-  if range.is_whole() {
-    prove nodes[at].first_for(length) is some(first) and first <= position
-  } else if rest.size > 0 {
+  if not range.is_whole() and rest.size > 0 {
     digit = rest[0] - '0'
     one_digit(range, rest)
     finds_no_later(
