@@ -97,22 +97,28 @@ A plan of 92,000 lines compiles in well under a second, and is checked in about 
 
 ## What's proved
 
-These hold for every compiled plan, origin and dialed number.
+These hold for every compiled plan, origin and dialed number. A number is *listed* if the first line that it fits, in its switch's `numbers` or else the shared ones, matches it and doesn't say `reject`. It *fits* a rule if it matches, or would match with more digits.
 
-- A number that's given with a `+` is never rewritten. It comes back unchanged or is set aside.
-- A billed number matches, in digits and length, a line that accepts it, in its switch's `numbers` or the shared ones.
-- A billed number's trail is an unbroken chain from the dialed digits to the billed ones. Each step names a rule that matched, and has the digits that the rule makes.
-- Rewriting always stops, after at most 10,000 rules.
-- When a call is set aside for a loop, it really went through the reported rules in that order, and came back to the same rule with the same first 33 digits, without having got shorter.
-- No index or sum is out of range, apart from looking up a table, a rule or a node by its id, which is checked at run time.
+- **The first rule decides.** A compiled table finds the rule that reading it from top to bottom finds. So a billed number never slips past an earlier line of `numbers`, or one of its switch's own, that matches it or a longer number that it was cut from.
+- **A number with a `+` is never rewritten.** From a known origin, it comes back unchanged if it's listed, and is set aside if it isn't.
+- **A number without a `+`,** of up to 32 digits and from a known origin, is billed exactly if the tables make a listed number of it within 10,000 rules. It's billed as that number. Any other is set aside.
+- **A billed number** is a `+` and 1 to 15 digits, of which the first isn't 0. It comes back the same if it's given again from the same origin, though its call type may differ.
+- **The call type** is from the last rewriting rule that gave one, or else from the line of `numbers`. It's always one of the plan's `call_types`.
+- **The trail** is an unbroken chain from the dialed digits, whether the call is billed or set aside. Each step names the first rule that fitted, which matched, and has the digits that the rule makes. No two rules share a line.
+- **The reason** for setting a call aside is true, and the line or table that it names is the one that stopped the call.
+- **A reported loop is real.** The call went through the reported rules in that order and came back to the same rule, and it would never get out.
+- **`normalize` always answers,** after at most 10,000 rewrites, and never aborts unless memory runs out.
 
-The proofs that a rule matched rest on a check at run time: each rule that a table's index finds is compared with the number, on every call. If that or one of the library's few other checks on itself ever failed, the call would abort.
+The proofs start from the compiled plan. Of compiling, they show that the plan is well formed: the tables that it names exist, a table's rules are in the order of their lines, and `numbers` has only international numbers. They don't show that it says what the text does. They stop at the library's answer, before the C interface and the demo.
+
+## What's checked at run time
+
+No index or sum in `compile` or `check` is out of range, which is proved. But they check a few things as they run, such as that a section, a table or a node that's looked up by its id exists, and they would abort if one failed.
 
 ## What's only tested
 
-- Reading a plan's text, and that the rule that's found is the *first* one.
-- That a good number is accepted, which call type it gets, and why a bad one is set aside.
-- That every loop is noticed, and that a reported one would never end.
-- All that `dialplan_check` reports, and that it ends.
+- Reading a plan's text: that each line becomes the rule that it describes, in the right table, and that an origin gets the right table and its own switch's `numbers`. Also the mistakes that are reported.
+- That every loop is noticed. One that's missed is still set aside, as too many steps.
+- All that `dialplan_check` reports, including the cause of an unreachable rule, and that it ends.
 
-Besides examples, those are compared with a slow model, on random small plans and every number that they can tell apart (tests/model.tests). test/hosts.sh tests the C callers: with memory checks, on several threads, and with the large plan and a million calls.
+Besides examples, valid plans' answers and findings are compared with a slow model, on random plans and every number that they can tell apart (tests/model.tests). Those have up to three switches and six origins, shared tables, and ranges and numbers of up to 32 digits, though at most six of a number's digits vary. Running out of steps is tested only by examples. test/hosts.sh tests the C callers: with memory checks, on several threads, and with the large plan and a million calls.
