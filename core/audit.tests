@@ -1,3 +1,4 @@
+import ../dialplan { normalize }
 import ../helpers { carrier, counting_tables, small_plan }
 import ./compiler { compile }
 
@@ -23,6 +24,12 @@ test "a rule for short numbers has to come before one for longer numbers" {
 test "a rule is unreachable if no table passes on its digits or its length" {
   tables = "table a; 0 5 strip 1 add 44 to b; table b; 445 6 done; 45 6 done; 44 7 done"
   expect unreachable(tables) == "5 never_sent, 6 never_sent"
+}
+
+test "a rule isn't unreachable if it keeps a number that was cut short from being billed" {
+  plan = small_plan("table a; 0 4 strip 1 to b; table b; 1 5 strip 2 done; any 3 done")
+  expect normalize(plan, "s/o", "0123").outcome == :set_aside(:incomplete(4))
+  expect check(plan).unreachable == []
 }
 
 test "a rule is hidden if the numbers that come for it go to an earlier rule" {
