@@ -314,6 +314,21 @@ test "the library agrees with the model on a random plan" (shape: Shape, seed: I
   _ = compare(shape, seed)
 }
 
+test "deleting the unreachable rules changes no call's answer" (shape: Shape, seed: Int) {
+  set_time_limit(300s)
+  model = random_model(shape, seed)
+  plan = compile(model.text)
+  var lines = model.text.lines()
+  for rule in check(plan).unreachable { lines[rule.line - 1] = "" }
+
+  tidied = compile(lines.join("\n"))
+  for dialed in shape.all_numbers() {
+    for source in model.sources {
+      expect normalize(tidied, source.name, dialed) == normalize(plan, source.name, dialed)
+    }
+  }
+}
+
 test "the random plans of each shape have every outcome, cause and kind of loop" {
   set_time_limit(300s)
   shape = each(Shape.all)
