@@ -14,7 +14,7 @@
 4. A loop is reported with the rules that form it, and nothing else is called a loop.
 5. The trail tells what really happened: following it from the dialed number gives the billed one.
 6. Compiled tables give the same answer as reading them from top to bottom.
-7. A rule is reported as unreachable exactly when no number from any origin can use it.
+7. A rule is reported as unreachable exactly when it decides no call from any origin, so deleting it changes no answer.
 
 ## Other rules
 - A number with a `+` that `numbers` doesn't accept is set aside, since it may be cut short.
@@ -26,7 +26,6 @@
 - A loop of more than about 2,000 rules, or 200 if the number grows, may be reported as too many steps instead.
 - The check counts steps afresh wherever it has to look at another digit, so it may miss a call that only passes 10,000 steps in total. It may also count a rule as used when calls would run out of steps before it.
 - The check reports only loops that some origin can enter. The rules of any other loop are reported as unreachable.
-- A rule that numbers are only ever too short for counts as unreachable, though removing it would let them fall through to later rules.
 - An unreachable rule's cause is about the numbers that really come. An earlier rule is named only if it takes one that the unreachable rule matches, and if several do, any of them may be named.
 - Compiling stops at one mistake. Mistakes in headings are found before those in rules.
 - A rule can't strip more digits than its shortest number has.

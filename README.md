@@ -22,6 +22,8 @@ A library for a billing job in C. It compiles each switch's digit rewriting tabl
     unreachable, because line 10 is found first
       line 11: 0800 11 strip 1 add 44 type free done
 
+An unreachable rule is safe to delete. A rule that numbers get to but are always too short for isn't, since they would then fall through to later rules, so `check` lists that apart, with such a call.
+
 Both exit with 1 here, since they found something that needs attention.
 
 ## Writing a plan

@@ -29,12 +29,18 @@ pub type Cause =
 
 pub data Unreachable { line: Line, cause: Cause }
 
-// What's wrong with a plan. All three lists are empty if nothing is.
+// A rule that's only ever found for numbers that are too short for it, such as the example's.
+// Without it, those would fall through to later rules, and might be billed.
+pub data Unmatched { line: Line, example: Example }
+
+// What's wrong with a plan. All four lists are empty if nothing is.
 pub data Findings {
   // One for each set of rules that forms a loop.
   loops: List<Loop>,
-  // In the order of their lines.
+  // In the order of their lines. Deleting them changes no call's answer.
   unreachable: List<Unreachable>,
+  // In the order of their lines.
+  unmatched: List<Unmatched>,
   // A call that's given up after `max_steps` rules. Origins that share the cause may share one.
   too_many_steps: List<Example>,
 }
@@ -52,6 +58,7 @@ export fn check(plan: Plan) -> Findings {
   Findings {
     loops: survey.loops.values(),
     unreachable: survey.unreachable(plan),
+    unmatched: survey.unmatched(),
     too_many_steps: survey.too_many_steps.values(),
   }
 }
@@ -93,6 +100,8 @@ type Survey {
   forks: Set<(TableId, Size, Size)> = Set(),
   arrivals: Set<Arrival> = Set(),
   used: Set<Line> = Set(),
+  // A call that's too short for the rule on each line.
+  incomplete: Map<Line, Example> = Map(),
   // By the sorted lines, and by the origin's name.
   loops: Map<List<Line>, Loop> = Map(),
   too_many_steps: Map<Text, Example> = Map(),
@@ -116,6 +125,9 @@ fn Survey.explore(edit self, plan: Plan, origin: Origin, form: Form, length: Siz
       :end(:stopped(:no_rule(_))) if group.table == origin.numbers => {
         @arrive(plan, shared_numbers, group.digits, group.free)
         waiting.push(Group { ..group, table: shared_numbers })
+      }
+      :end(:stopped(:incomplete(line))) if not @incomplete.has(line) => {
+        @incomplete[line] = Example { origin: origin.name, dialed: group.dialed }
       }
       :end(:stopped(:looping(lines))) => {
         example = Example { origin: origin.name, dialed: group.dialed }
@@ -163,13 +175,18 @@ fn Survey.arrive(edit self, plan: Plan, table: TableId, digits: Digits, free: Si
   @arrivals.add((table, min(digits.size, max_digits + 1), digits[..width]))
 }
 
+fn Survey.unmatched(self) -> List<Unmatched> {
+  found = @incomplete.map((line, example) => Unmatched { line, example })
+  found.filter(rule => not @used.has(rule.line)).sorted_by(rule => rule.line)
+}
+
 fn Survey.unreachable(self, plan: Plan) -> List<Unreachable> {
   in_order = @arrivals.keys().sorted()
   entered = Set.of(in_order.map(arrival => arrival.0))
   var found = List<Unreachable>()
   for id, table in plan.tables {
     for rule in table.rules {
-      if @used.has(rule.line) { continue }
+      if @used.has(rule.line) or @incomplete.has(rule.line) { continue }
       cause: Cause = if @arrival_for(id, rule.pattern, in_order) is some(number) {
         :hidden_by(
           (table.find(number) else panic("a rule covers the numbers that it matches")).line

@@ -3,7 +3,8 @@ import ../helpers { carrier, counting_tables, small_plan }
 import ./compiler { compile }
 
 test "the demo's plan has nothing wrong with it" {
-  expect check(compile(carrier)) == Findings { loops: [], unreachable: [], too_many_steps: [] }
+  expect check(compile(carrier))
+    == Findings { loops: [], unreachable: [], unmatched: [], too_many_steps: [] }
 }
 
 fn unreachable(tables: Str) -> Text {
@@ -22,14 +23,17 @@ test "a rule for short numbers has to come before one for longer numbers" {
 }
 
 test "a rule is unreachable if no table passes on its digits or its length" {
-  tables = "table a; 0 5 strip 1 add 44 to b; table b; 445 6 done; 45 6 done; 44 7 done"
+  tables = "table a; 0 5 strip 1 add 44 to b; table b; 445 6 done; 45 6 done; 44 5 done; 44 7 done"
   expect unreachable(tables) == "5 never_sent, 6 never_sent"
+  expect check(small_plan(tables)).unmatched.map(rule => rule.line) == [7]
 }
 
 test "a rule isn't unreachable if it keeps a number that was cut short from being billed" {
   plan = small_plan("table a; 0 4 strip 1 to b; table b; 1 5 strip 2 done; any 3 done")
   expect normalize(plan, "s/o", "0123").outcome == :set_aside(:incomplete(4))
   expect check(plan).unreachable == []
+  expect check(plan).unmatched
+    == [Unmatched { line: 4, example: Example { origin: "s/o", dialed: "0100" } }]
 }
 
 test "a rule is hidden if the numbers that come for it go to an earlier rule" {

@@ -107,12 +107,18 @@ static int check(const dialplan_Plan *plan) {
     print_cause(findings.unreachable.data[i].cause);
     print_rule(plan, findings.unreachable.data[i].line);
   }
+  for (size_t i = 0; i < findings.unmatched.size; i++) {
+    const dialplan_Example *example = &findings.unmatched.data[i].example;
+    printf("every number is too short, as when %.*s dials %.*s\n", TEXT(example->origin), TEXT(example->dialed));
+    print_rule(plan, findings.unmatched.data[i].line);
+  }
   for (size_t i = 0; i < findings.too_many_steps.size; i++) {
     const dialplan_Example *example = &findings.too_many_steps.data[i];
     printf("too many rewrites, as when %.*s dials %.*s\n", TEXT(example->origin), TEXT(example->dialed));
   }
 
-  bool is_clean = !findings.loops.size && !findings.unreachable.size && !findings.too_many_steps.size;
+  bool is_clean =
+    !findings.loops.size && !findings.unreachable.size && !findings.unmatched.size && !findings.too_many_steps.size;
   if (is_clean) puts("no loops or unreachable rules");
   dialplan_drop_Findings(&findings);
   return is_clean ? CLEAN : NEEDS_ATTENTION;

@@ -288,8 +288,15 @@ fn compare(shape: Shape, seed: Int) -> Set<Text> {
 
   findings = check(plan)
   lines = model.sections.flat_map(section => section.rows.map(row => row.line))
-  expect findings.unreachable.map(rule => rule.line)
-    == lines.filter(line => not tally.used.has(line))
+  unused = lines.filter(line => not tally.used.has(line))
+  reached = Set.of(tally.visits.flat_map(visits => visits.filter_map((_, line) => line)))
+  expect findings.unreachable.map(rule => rule.line) == unused.filter(line => not reached.has(line))
+  expect findings.unmatched.map(rule => rule.line) == unused.filter(line => reached.has(line))
+  for rule in findings.unmatched {
+    answer = normalize(plan, rule.example.origin, rule.example.dialed)
+    expect answer.outcome == :set_aside(:incomplete(rule.line))
+    tally.seen.add("unmatched")
+  }
 
   for id, section in model.sections {
     for row in section.rows {
@@ -347,6 +354,7 @@ test "the random plans of each shape have every outcome, cause and kind of loop"
     "rejected",
     "shared rule for a later origin",
     "steady",
+    "unmatched",
     "unused_table",
   ]
 }

@@ -73,6 +73,13 @@ class Billing(unittest.TestCase):
             "  line 19: any any done",
         ], ""))
 
+    def test_a_rule_that_only_sets_short_numbers_aside_is_not_called_unreachable(self):
+        path = self.plan(b"switch s\n origin o to a\n table a\n 0 4 strip 1 to b\n table b\n 1 5 done\n")
+        self.assertEqual(billing("check", path), (1, [
+            "every number is too short, as when s/o dials 0100",
+            "  line 6: 1 5 done",
+        ], ""))
+
     def test_a_mistake_in_the_plan_is_given_with_its_line(self):
         path = self.plan(b"table a\n  0 11 to nowhere\n")
         self.assertEqual(billing("check", path), (2, [], f"{path}:2: there's no table 'nowhere' here\n"))
