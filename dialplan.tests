@@ -143,6 +143,15 @@ test "a ring of 2,000 rules is reported whole" {
   expect loop_lines("table a; {ring.join(";")}", "1500") == List.filled_by(2000, i => i + 2)
 }
 
+test "a loop of a few rules is reported though its lap is long" {
+  // Getting rid of a 2 takes 33 steps, and of a 3 takes 1,057.
+  slow = "table a; 1 any strip 1 to a; 2 any strip 1 add {"1".repeat(32)} to a"
+  growing = "{slow}; 3 any add 222222223 to a"
+  steady = "{slow}; 3 any strip 1 add {"2".repeat(32)} to a; 4 any add 3333 to a"
+  expect loop_lines(growing, "3")?.size == 8 * 33 + 1
+  expect loop_lines(steady, "4")?.size == 4 * 1057 + 1
+}
+
 test "tables that count for years are stopped, and not called a loop" {
   answer = normalize(small_plan(counting_tables()), "s/o", "999")
   expect answer.outcome == :set_aside(:too_many_steps) and answer.trail.size == 10_000
