@@ -223,3 +223,12 @@ pub proof fn reported_loop_never_ends(plan: Plan, origin: [u8], dialed: [u8], st
     lemmas.lap_never_ends(plan, source.start, dialed, answer.trail, lines, steps)
   }
 }
+
+// A call that has come around to where it was is reported as a loop, and never just given up.
+pub proof fn no_lap_is_missed(plan: Plan, origin: [u8], dialed: [u8], first: Size, last: Size) {
+  spec answer = normalize(plan, origin, dialed)
+  claim if answer.outcome is :set_aside(:too_many_steps) and first < last < answer.trail.size {
+    answer.trail[first] != answer.trail[last]
+      and not is_lap(answer.trail[..=last], answer.trail[first + 1..=last].map(step => step.line))
+  }
+}
