@@ -7,8 +7,8 @@ import ./core/audit
 import ./core/compiler { compile }
 import ./core/lemmas
 import ./core/meaning {
-  all_digits, bare, digits_after, fate, is_lap, is_route, is_true_reason, listing, matches,
-  numbers_for, type_given,
+  all_digits, bare, comes_around, digits_after, fate, is_lap, is_route, is_true_reason, listing,
+  matches, numbers_for, type_given,
 }
 import ./core/plan { Origin, Plan, shared_numbers }
 import ./core/rule { Digits, max_digits }
@@ -228,7 +228,12 @@ pub proof fn reported_loop_never_ends(plan: Plan, origin: [u8], dialed: [u8], st
 pub proof fn no_lap_is_missed(plan: Plan, origin: [u8], dialed: [u8], first: Size, last: Size) {
   spec answer = normalize(plan, origin, dialed)
   claim if answer.outcome is :set_aside(:too_many_steps) and first < last < answer.trail.size {
-    answer.trail[first] != answer.trail[last]
-      and not is_lap(answer.trail[..=last], answer.trail[first + 1..=last].map(step => step.line))
+    answer.trail[first] != answer.trail[last] and not comes_around(answer.trail, first, last)
+  }
+
+  if answer.outcome is :set_aside(:too_many_steps)
+      and plan.origins.get(origin) is some(source)
+      and comes_around(answer.trail, first, last) {
+    lemmas.lap_lasts_to_the_end(plan, source.start, dialed, answer.trail, first, last)
   }
 }

@@ -152,6 +152,13 @@ test "a loop of a few rules is reported though its lap is long" {
   expect loop_lines(steady, "4")?.size == 4 * 1057 + 1
 }
 
+test "a ring is reported if the call comes around by its last step" {
+  count = each(9_999, 10_000)
+  ring = List.filled_by(count, i => "{10_000 + i} 5 strip 5 add {10_000 + (i + 1) % count} to a")
+  expect loop_lines("table a; {ring.join(";")}", "15000")
+    == if count == 9_999 { List.filled_by(count, i => i + 2) } else { none }
+}
+
 test "tables that count for years are stopped, and not called a loop" {
   answer = normalize(small_plan(counting_tables()), "s/o", "999")
   expect answer.outcome == :set_aside(:too_many_steps) and answer.trail.size == 10_000

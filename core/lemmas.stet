@@ -1,8 +1,9 @@
 // What follows from the terms in meaning.stet.
 
 import ./meaning {
-  all_digits, comes_to, digits_after, fate, fits, is_call_type, is_lap, is_origin, is_rewrite,
-  is_route, is_too_short, is_true_reason, is_under_way, listing, matches, rule_for, type_given,
+  all_digits, comes_around, comes_to, digits_after, ends_in_lap, fate, fewest_digits, fits,
+  is_call_type, is_lap, is_origin, is_rewrite, is_route, is_too_short, is_true_reason, is_under_way,
+  listing, matches, rule_for, type_given,
 }
 import ./plan { Origin, Plan, TableId }
 import ./rule { Next, Pattern }
@@ -179,8 +180,8 @@ spec fn rewritten(plan: Plan, table: TableId, number: [u8]) -> [u8] {
   rule.add.bytes + number[min(rule.strip, number.size)..]
 }
 
-// A number that agrees with a step of a lap goes around forever. The lap never shortens the number,
-// so the digits in common never become fewer than the 33 that it began with.
+// A number that agrees with a step of a lap goes around forever. They have 33 digits in common
+// where the lap is shortest, and more elsewhere.
 proof fn stays_on_lap(
   plan: Plan,
   start: TableId,
@@ -198,7 +199,7 @@ proof fn stays_on_lap(
 
   require first <= at < trail.size
 
-  spec width = 33 + trail[at].digits.size - trail[first].digits.size
+  spec width = 33 + trail[at].digits.size - fewest_digits(trail, first, trail.size - 1)
 
   require agree(number, trail[at].digits.bytes, width)
 
@@ -264,6 +265,65 @@ pub proof fn lap_never_ends(
       digits_after(dialed, trail),
       steps - trail.size,
     )
+  }
+}
+
+// If a number has come around, then it has at the next step too.
+proof fn lap_moves_on(
+  plan: Plan,
+  start: TableId,
+  dialed: [u8],
+  trail: [Step],
+  end: TableId,
+  first: Int,
+  last: Int,
+) {
+  require is_route(plan, start, dialed, trail, :to(end))
+  require comes_around(trail, first, last), last + 1 < trail.size
+  claim comes_around(trail, first + 1, last + 1)
+
+  step_of_route(plan, start, dialed, trail, end, first)
+  step_of_route(plan, start, dialed, trail, end, last)
+  prove trail[first + 1].table == trail[last + 1].table
+  step_of_route(plan, start, dialed, trail, end, first + 1)
+  step_of_route(plan, start, dialed, trail, end, last + 1)
+  before = trail[first].digits.bytes
+  after = trail[last].digits.bytes
+  width = 33 + before.size - fewest_digits(trail, first, last)
+  table_sees_33_digits(plan, trail[first + 1].table, after, before, width)
+  takes_the_same_step(
+    plan,
+    before,
+    trail[first + 1],
+    sent_to(trail, first + 1, end),
+    after,
+    width,
+    1,
+  )
+  prove trail[first + 1].digits.size <= trail[last + 1].digits.size
+  prove fewest_digits(trail, first, last) <= fewest_digits(trail, first + 1, last + 1)
+}
+
+pub proof fn lap_lasts_to_the_end(
+  plan: Plan,
+  start: TableId,
+  dialed: [u8],
+  trail: [Step],
+  first: Int,
+  last: Int,
+) {
+  require is_under_way(plan, start, dialed, trail), comes_around(trail, first, last)
+  claim ends_in_lap(trail)
+  decreases trail.size - last
+
+  if last + 1 < trail.size {
+    prove every end: TableId {
+      if is_route(plan, start, dialed, trail, :to(end)) { comes_around(trail, first + 1, last + 1) }
+    } by {
+      lap_moves_on(plan, start, dialed, trail, end, first, last)
+    }
+
+    lap_lasts_to_the_end(plan, start, dialed, trail, first + 1, last + 1)
   }
 }
 

@@ -192,7 +192,11 @@ pub spec fn is_true_reason(
         and is_rewrite(plan, digits_after(bare(dialed), earlier), last, :reject)
     }
     :looping(lines) => is_lap(trail, lines) and is_under_way(plan, origin.start, dialed, trail)
-    :too_many_steps => trail.size == 10_000 and is_under_way(plan, origin.start, dialed, trail)
+    :too_many_steps => {
+      trail.size == 10_000
+        and is_under_way(plan, origin.start, dialed, trail)
+        and not ends_in_lap(trail)
+    }
   }
 }
 
@@ -201,21 +205,36 @@ pub spec fn is_under_way(plan: Plan, start: TableId, dialed: [u8], trail: [Step]
   any table: TableId { is_route(plan, start, dialed, trail, :to(table)) }
 }
 
-// No step after this one left fewer digits than it did.
-pub spec fn is_shortest_from(trail: [Step], first: Int) -> Bool {
-  first >= 0
-    and every later in first..trail.size { trail[first].digits.size <= trail[later].digits.size }
+// The fewest digits that any step from `first` to `last` left.
+pub spec fn fewest_digits(trail: [Step], first: Int, last: Int) -> Int {
+  require 0 <= first <= last < trail.size
+  claim every at in first..=last { result <= trail[at].digits.size }
+  claim any at in first..=last { result == trail[at].digits.size }
+  decreases last - first
+
+  size = trail[first].digits.size
+  if first == last { size } else { min(size, fewest_digits(trail, first + 1, last)) }
 }
 
-// The lines are those of the trail's last steps, and they lead from a use of the last rule back to
-// that rule. The number is never shorter on the way, and ends the same as far as its 33rd digit.
+// Two steps use the same rule, and the second leaves a number that's no shorter. It's the same as
+// far as its 33rd digit, and further by as many as the number was ever shorter in between.
+pub spec fn comes_around(trail: [Step], first: Int, last: Int) -> Bool {
+  if not 0 <= first < last < trail.size { return false }
+  before = trail[first].digits.bytes
+  after = trail[last].digits.bytes
+  width = 33 + before.size - fewest_digits(trail, first, last)
+  trail[first].line == trail[last].line
+    and before.size <= after.size
+    and before.first_items(width) == after.first_items(width)
+}
+
+pub spec fn ends_in_lap(trail: [Step]) -> Bool {
+  any first in 0..trail.size { comes_around(trail, first, trail.size - 1) }
+}
+
+// The lines are those of the trail's last steps, in which the number comes around.
 pub spec fn is_lap(trail: [Step], lines: [Int]) -> Bool {
-  if not 1 <= lines.size < trail.size { return false }
-  before = trail[trail.size - lines.size - 1]
-  last = trail[trail.size - 1]
-  before.line == last.line
-    and before.digits.bytes.first_items(33) == last.digits.bytes.first_items(33)
-    and is_shortest_from(trail, trail.size - lines.size - 1)
+  comes_around(trail, trail.size - lines.size - 1, trail.size - 1)
     and every i in 0..lines.size { lines[i] == trail[trail.size - lines.size + i].line }
 }
 

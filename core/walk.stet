@@ -1,7 +1,8 @@
 // Takes a number through the tables, one rule at a time.
 
 import ./meaning {
-  digits_after, is_lap, is_rewrite, is_route, is_shortest_from, is_too_short, rule_for, type_given,
+  comes_around, digits_after, ends_in_lap, fewest_digits, is_lap, is_rewrite, is_route,
+  is_too_short, rule_for, type_given,
 }
 import ./plan { Plan, TableId }
 import ./rule { Digits, Line, Next, max_digits }
@@ -41,9 +42,7 @@ pub data Walk {
   trail: List<Step> = [],
   // The type from the latest rule that gave one.
   call_type: Text? = none,
-  // The step that later ones are compared with, to find a loop. None of them left fewer digits.
-  mark: Size = 0,
-} where mark == 0 or mark < trail.size
+}
 
 // Uses the current table's rule for the number. Returns none if that passes it to another table.
 pub fn Walk.advance(edit self, plan: Plan) -> End? {
@@ -61,13 +60,8 @@ pub fn Walk.advance(edit self, plan: Plan) -> End? {
   }
 
   claim if result is :stopped(reason) { @is_stopped_by(plan, reason) }
-  claim if old is_shortest_from(@trail, @mark) {
-    if result is :stopped(:looping(lines)) {
-      is_lap(@trail, lines)
-    } else if result is none {
-      is_shortest_from(@trail, @mark)
-    }
-  }
+  claim if result is :stopped(:looping(lines)) { is_lap(@trail, lines) }
+  claim if result is none and @trail.size == max_steps { not ends_in_lap(@trail) }
 
   if @trail.size >= max_steps { return :stopped(:too_many_steps) }
   rule = plan.table(@table).find(@digits) else return :stopped(:no_rule(@table))
@@ -81,44 +75,45 @@ pub fn Walk.advance(edit self, plan: Plan) -> End? {
     :reject => :stopped(:rejected(rule.line))
     :to(table) => {
       @table = table
-      :stopped(:looping(try @find_loop()))
+      if not is_time_to_search(@trail.size) { return none }
+      :stopped(:looping(try find_lap(@trail)))
     }
   }
 }
 
+// Once a number has been round a loop, every later step ends a lap too. So a search at each power
+// of two, and at the last step, misses none.
+fn is_time_to_search(steps: Size) -> Bool { (steps & (steps - 1)) == 0 or steps == max_steps }
+
 // Returns the lines of one lap, if the latest step shows that the number will go around forever.
 //
-// That's so if it repeats the marked step, and the number hasn't been shorter in between. The lap
-// then never uncovered a digit beyond those that a rule could see at its start, so the next lap
-// will do the same. Merely using a rule twice is no loop, since a prefix may be dialed twice.
-fn Walk.find_loop(edit self) -> List<Line>? {
-  require not @trail.is_empty()
-  claim if is_shortest_from(@trail[..@trail.size - 1], old @mark) {
-    if result is some(lines) { is_lap(@trail, lines) } else { is_shortest_from(@trail, @mark) }
+// That's so if it repeats an earlier step, is no shorter, and has the same digits as far as any
+// rule since then could see. Merely using a rule twice is no loop, since a prefix may be dialed
+// twice.
+fn find_lap(trail: [Step]) -> List<Line>? {
+  require not trail.is_empty()
+  claim if result is some(lines) { is_lap(trail, lines) } else { not ends_in_lap(trail) }
+
+  now = trail.size - 1
+  latest = trail[now]
+  var fewest = latest.digits.size
+  for at in reverse 0..now {
+    invariant fewest == fewest_digits(trail, at, now)
+    invariant every later in at..now { not comes_around(trail, later, now) }
+
+    earlier = trail[at]
+    fewest = min(fewest, earlier.digits.size)
+    if earlier.line != latest.line or earlier.digits.size > latest.digits.size { continue }
+
+    // A rule sees `max_digits` digits, and whether there are more. Stripping uncovers others.
+    seen = max_digits + 1 + earlier.digits.size - fewest
+    if earlier.digits.bytes.first_items(seen) == latest.digits.bytes.first_items(seen) {
+      return trail[at + 1..].map(step => step.line)
+    }
   }
 
-  claim identical(self, Walk { ..old self, mark: @mark })
-
-  now = @trail.size - 1
-  if now == @mark { return none }
-
-  marked = @trail[@mark]
-  latest = @trail[now]
-  is_shorter = latest.digits.size < marked.digits.size
-  looks_the_same = visible_part(latest.digits) == visible_part(marked.digits)
-  if latest.line == marked.line and looks_the_same and not is_shorter {
-    return @trail[@mark + 1..].map(step => step.line)
-  }
-
-  // As in Brent's algorithm, moving the mark at each power of two gets it into the loop, with time
-  // for whole laps. It then settles where the number is shortest.
-  if is_shorter or (now & (now - 1)) == 0 { @mark = now }
   none
 }
-
-// All that a rule can tell about a number: its first digits, and whether it's longer than any
-// length that can be written. So a loop is found even if the number grows on each lap.
-fn visible_part(digits: Digits) -> [u8] { digits.bytes.first_items(max_digits + 1) }
 
 // Where the latest rule sent the number.
 pub spec fn Walk.next(self, end: End?) -> Next {
@@ -147,12 +142,14 @@ pub fn Walk.finish(edit self, plan: Plan) -> End {
   claim @call_type == type_given(plan, old @digits.bytes, @trail)
   claim if result is :stopped(reason) { @is_stopped_by(plan, reason) }
   claim if result is :stopped(:looping(lines)) { is_lap(@trail, lines) }
+  claim if result is :stopped(:too_many_steps) { not ends_in_lap(@trail) }
 
   loop {
     decreases max_steps - @trail.size
     invariant is_route(plan, old @table, old @digits.bytes, @trail, :to(@table))
     invariant @digits.bytes == digits_after(old @digits.bytes, @trail)
     invariant @call_type == type_given(plan, old @digits.bytes, @trail)
+    invariant if @trail.size == max_steps { not ends_in_lap(@trail) }
 
     if @advance(plan) is some(end) { return end }
   }

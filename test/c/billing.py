@@ -55,7 +55,7 @@ class Billing(unittest.TestCase):
             1, [f"{record.decode('latin-1')} -> set aside: {why}" for record, why in cases], ""))
 
     def test_a_looping_call_is_set_aside_with_its_rules(self):
-        trail = " ".join(["10:445512345678 14:05512345678"] * 4)
+        trail = " ".join(["10:445512345678 14:05512345678"] * 2)
         self.assertEqual(billing("rate", "demo/faulty.plan", records=b"york/street,05512345678,1\n"), (
             1, [f"york/street,05512345678,1 -> set aside: loop of lines 10 14 [{trail}]"], ""))
 
@@ -63,8 +63,8 @@ class Billing(unittest.TestCase):
         self.assertEqual(billing("check", "demo/carrier.plan"), (0, ["no loops or unreachable rules"], ""))
         self.assertEqual(billing("check", "demo/faulty.plan"), (1, [
             "loop, as when york/street dials 05500000000",
-            "  line 10: 0 11 strip 1 add 44 to routing",
             "  line 14: 4455 12 strip 2 add 0 to public",
+            "  line 10: 0 11 strip 1 add 44 to routing",
             "unreachable, because line 10 is found first",
             "  line 11: 0800 11 strip 1 add 44 type free done",
             "unreachable, because no such number gets to its table",
