@@ -96,6 +96,22 @@ test "each origin that runs out of steps is reported, with a call that does" {
     == [Example { origin: "s/o", dialed: "12" }, Example { origin: "s/p", dialed: "345" }]
 }
 
+// Tables from `{name}0` on, which take any number to another table in exactly this many steps.
+fn detour(name: Str, steps: Size, to: Str) -> Text {
+  links = List.filled_by(steps - 1, i => "any any to {name}{i + 1}; table {name}{i + 1}")
+  "table {name}0; {links.join(";")}; any any to {to}"
+}
+
+test "a call's steps add up, though its digits are looked at along the way" {
+  tables = "table a; any 3 to p0; table b; 1 3 to q0; table c; any 3 done"
+  plan = small_plan("{tables}; {detour("p", 4999, "b")}; {detour("q", 4999, "c")}")
+  expect normalize(plan, "s/o", "100").outcome == :set_aside(:too_many_steps)
+
+  findings = check(plan)
+  expect findings.too_many_steps == [Example { origin: "s/o", dialed: "100" }]
+  expect findings.unreachable == [Unreachable { line: 6, cause: :unused_table }]
+}
+
 test "unreachable rules are in the order of their lines, wherever `numbers` stands" {
   text = "table a; 1 any done; 1 any done; numbers; 1 1 type t; 1 1 type t; switch s; origin o to a"
   expect check(compile(text.replace(";", "\n"))).unreachable.map(rule => rule.line) == [3, 6]
