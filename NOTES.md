@@ -24,7 +24,7 @@
 - Using a rule twice isn't a loop, as long as the number gets out in the end. A number that would grow forever is in one.
 - A loop's rules may be listed from any point on the lap, and the call's trail may have several laps.
 - A loop of more than about 2,000 rules, or 200 if the number grows, may be reported as too many steps instead.
-- The check counts steps afresh wherever it has to look at another digit, so it may miss a call that only passes 10,000 steps in total. It may also count a rule as used when calls would run out of steps before it.
+- If any call runs out of steps, the check reports one that does, or a loop that it was heading into. It may not name every origin that's affected.
 - The check reports only loops that some origin can enter. The rules of any other loop are reported as unreachable.
 - An unreachable rule's cause is about the numbers that really come. An earlier rule is named only if it takes one that the unreachable rule matches, and if several do, any of them may be named.
 - Compiling stops at one mistake. Mistakes in headings are found before those in rules.

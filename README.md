@@ -123,4 +123,4 @@ No index or sum in `compile` or `check` is out of range, which is proved. But th
 - That every loop is noticed. One that's missed is still set aside, as too many steps.
 - All that `dialplan_check` reports, including the cause of an unreachable rule, and that it ends.
 
-Besides examples, valid plans' answers and findings are compared with a slow model, on random plans and every number that they can tell apart (tests/model.tests). Those have up to three switches and six origins, shared tables, and ranges and numbers of up to 32 digits, though at most six of a number's digits vary. Running out of steps is tested only by examples. test/hosts.sh tests the C callers: with memory checks, on several threads, and with the large plan and a million calls.
+Besides examples, valid plans' answers and findings are compared with a slow model, on random plans and every number that they can tell apart (tests/model.tests). Those have up to three switches and six origins, shared tables, and ranges and numbers of up to 32 digits, though at most six of a number's digits vary. On random plans whose calls come near the step limit, `check` is compared with `normalize` on every number (tests/step_limit.tests). test/hosts.sh tests the C callers: with memory checks, on several threads, and with the large plan and a million calls.

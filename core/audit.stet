@@ -4,17 +4,19 @@
 // with zeros standing in for them. It goes through the same Walk as a real call, until some table's
 // choice depends on a free digit, and there it splits in ten. A group can only split at a node of
 // that table's index, and needs to do so only once for each length, so the work grows with the size
-// of the plan and not with the count of numbers.
+// of the plan and not with the count of numbers. Groups that come to the same node wait there for
+// each other, since the steps that they have left may differ.
 
 import ./plan { Origin, Plan, TableId, shared_numbers }
 import ./rule { Digits, Line, Pattern, max_digits }
 import ./syntax { max_standard_digits }
-import ./walk { End, Walk }
+import ./walk { End, Walk, max_steps }
 
 // A call that shows a finding, when it's given to `normalize`.
 pub data Example { origin: Text, dialed: Text }
 
-// The lines of rules that pass a number around forever, in the order that they do so.
+// The lines of rules that pass a number around forever, in the order that they do so. The example
+// leads into the loop, though if the way is very long, `normalize` may run out of steps first.
 pub data Loop { lines: List<Line>, example: Example }
 
 // Why no number uses a rule.
@@ -49,10 +51,18 @@ pub data Findings {
 export fn check(plan: Plan) -> Findings {
   var survey = Survey {}
   for _, origin in plan.origins {
-    for length in 1..=max_digits { survey.explore(plan, origin, :dialed, length) }
+    for length in 1..=max_digits { survey.start(plan, origin, :dialed, length) }
 
     // Whatever the tables give to `numbers` could also have come with a +.
-    for length in 1..=max_standard_digits { survey.explore(plan, origin, :standard, length) }
+    for length in 1..=max_standard_digits { survey.start(plan, origin, :standard, length) }
+  }
+
+  // A group never gains a free digit, so in this order, none comes to a fork that's been split.
+  for free in reverse 1..=max_digits {
+    forks = survey.forks.swap_remove(free) else continue
+    for _, group in forks {
+      for part in group.split() { survey.follow(plan, part) }
+    }
   }
 
   Findings {
@@ -66,19 +76,45 @@ export fn check(plan: Plan) -> Findings {
 type Form = dialed | standard
 
 // The numbers that differ from `digits` only in their last `free` digits, as they enter a table.
-// Rules only edit a number's front, so those are the last digits of `dialed` too.
-type Group { table: TableId, digits: Digits, dialed: Digits, free: Size }
-  where free <= digits.size, free <= dialed.size
+// Rules only edit a number's front, so those are the last digits that were dialed too.
+type Group {
+  form: Form,
+  table: TableId,
+  digits: Digits,
+  free: Size,
+  // The ways here that take the fewest steps and the most.
+  quickest: Route,
+  slowest: Route,
+} where free <= digits.size, free <= quickest.dialed.size, free <= slowest.dialed.size
 
 fn Group.split(self) -> List<Group> {
   require @free > 0
 
   "0123456789".bytes.map(digit => Group {
+    form: @form,
     table: @table,
     digits: with_digit(@digits, @free, digit),
-    dialed: with_digit(@dialed, @free, digit),
     free: @free - 1,
+    quickest: Route { ..@quickest, dialed: with_digit(@quickest.dialed, @free, digit) },
+    slowest: Route { ..@slowest, dialed: with_digit(@slowest.dialed, @free, digit) },
   })
+}
+
+// A call that leads to a group, and how many of its `max_steps` it has used on the way.
+type Route { origin: Text, dialed: Digits, steps: Size = 0 }
+
+fn Route.after(self, steps: Size) -> Route {
+  Route { ..self, steps: min(@steps + steps, max_steps) }
+}
+
+// Whether the call has no step left, once it has taken this many more.
+fn Route.runs_out(self, steps: Size) -> Bool { @steps + steps >= max_steps }
+
+fn Route.example(self) -> Example { Example { origin: @origin, dialed: @dialed } }
+
+// A finding's example is the first of its shortest calls.
+fn Route.is_better_than(self, known: Example?) -> Bool {
+  @dialed.size < (known else return true).dialed.size
 }
 
 // Sets the first of the free digits.
@@ -96,8 +132,8 @@ fn with_digit(digits: Digits, free: Size, digit: u8) -> Digits {
 type Arrival = (TableId, Size, Digits)
 
 type Survey {
-  // The table, prefix and count of free digits of each group that has been split.
-  forks: Set<(TableId, Size, Size)> = Set(),
+  // The groups that are waiting to be split, by their count of free digits, table and prefix.
+  forks: Map<Size, Map<(TableId, Size), Group>> = Map(),
   arrivals: Set<Arrival> = Set(),
   used: Set<Line> = Set(),
   // A call that's too short for the rule on each line.
@@ -106,63 +142,84 @@ type Survey {
   loops: Map<List<Line>, Loop> = Map(),
   too_many_steps: Map<Text, Example> = Map(),
 }
-
-// Follows every number of one length from an origin.
-fn Survey.explore(edit self, plan: Plan, origin: Origin, form: Form, length: Size) {
-  table = if form is :dialed { origin.start } else { origin.numbers }
-  zeros = "0".repeat(length)
-  @arrive(plan, table, zeros, length)
-  var waiting: List<Group> = [Group { table, digits: zeros, dialed: zeros, free: length }]
-  loop {
-    entering = waiting.pop() else return
-    (group, pause) = @follow(plan, entering)
-    match pause {
-      :fork(prefix) => {
-        if @forks.add((group.table, prefix, group.free)) {
-          waiting.append(group.split().reversed())
-        }
-      }
-      :end(:stopped(:no_rule(_))) if group.table == origin.numbers => {
-        @arrive(plan, shared_numbers, group.digits, group.free)
-        waiting.push(Group { ..group, table: shared_numbers })
-      }
-      :end(:stopped(:incomplete(line))) if not @incomplete.has(line) => {
-        @incomplete[line] = Example { origin: origin.name, dialed: group.dialed }
-      }
-      :end(:stopped(:looping(lines))) => {
-        example = Example { origin: origin.name, dialed: group.dialed }
-        _ = @loops.get_or_insert(Set.of(lines).keys().sorted(), Loop { lines, example })
-      }
-      :end(:stopped(:too_many_steps)) => {
-        example = Example { origin: origin.name, dialed: group.dialed }
-        _ = @too_many_steps.get_or_insert(origin.name, example)
-      }
-      :end(_) => {}
-    }
+  claim every free, waiting in @forks {
+    every _, group in waiting { group.free == free }
   }
+
+// Sends off every number of one length from an origin.
+fn Survey.start(edit self, plan: Plan, origin: Origin, form: Form, length: Size) {
+  table = if form is :dialed { origin.start } else { origin.numbers }
+  digits: Digits = "0".repeat(length)
+  route = Route { origin: origin.name, dialed: digits }
+  @arrive(plan, table, digits, length)
+  @follow(plan, Group { form, table, digits, free: length, quickest: route, slowest: route })
 }
 
-type Pause = fork(Size) | end(End)
-
-// Moves a group on for as long as all of its numbers go the same way.
-fn Survey.follow(edit self, plan: Plan, group: Group) -> (Group, Pause) {
-  claim if result.1 is :fork(_) { result.0.free > 0 }
-
+// Moves a group on for as long as all of its numbers go the same way. It goes on even if its calls
+// have run out of steps, since that may be because of a loop.
+fn Survey.follow(edit self, plan: Plan, group: Group) {
   var walk = Walk { table: group.table, digits: group.digits }, free = group.free
   loop {
     table = plan.table(walk.table)
     size = walk.digits.size
+    steps = walk.trail.size
     if table.index.fork(walk.digits.bytes[..size - free], size) is some(prefix) {
-      return (Group { ..group, table: walk.table, digits: walk.digits, free }, :fork(prefix))
+      @wait_at(prefix, Group {
+        form: group.form,
+        table: walk.table,
+        digits: walk.digits,
+        free,
+        quickest: group.quickest.after(steps),
+        slowest: group.slowest.after(steps),
+      })
+
+      return
     }
 
     if table.find(walk.digits) is some(rule) and size >= rule.pattern.shortest {
-      @used.add(rule.line)
+      if not group.quickest.runs_out(steps) { @used.add(rule.line) }
       free = min(free, size - rule.strip)
     }
 
-    if walk.advance(plan) is some(end) { return (group, :end(end)) }
-    @arrive(plan, walk.table, walk.digits, free)
+    match walk.advance(plan) {
+      none => {}
+      some(:stopped(:no_rule(id))) if group.form is :standard and id != shared_numbers => {
+        walk.table = shared_numbers
+      }
+      some(end) => {
+        @record_end(group, steps, end)
+        return
+      }
+    }
+
+    if not group.quickest.runs_out(walk.trail.size) { @arrive(plan, walk.table, walk.digits, free) }
+  }
+}
+
+// Keeps a group until it's time to split it, as one with any other that has the same numbers.
+fn Survey.wait_at(edit self, prefix: Size, take group: Group) {
+  edit waiting = @forks.get_or_insert(group.free, Map()).get_or_insert((group.table, prefix), group)
+  if group.quickest.steps < waiting.quickest.steps { waiting.quickest = group.quickest }
+  if group.slowest.steps > waiting.slowest.steps { waiting.slowest = group.slowest }
+}
+
+// Notes what became of a group, in the table that it came to after this many steps.
+fn Survey.record_end(edit self, group: Group, steps: Size, end: End) {
+  Group { quickest, slowest, .. } = group
+  if end is :stopped(:looping(lines)) {
+    key = Set.of(lines).keys().sorted()
+    if quickest.is_better_than(@loops.get(key)?.example) {
+      @loops[key] = Loop { lines, example: quickest.example() }
+    }
+  } else if slowest.runs_out(steps)
+      and slowest.is_better_than(@too_many_steps.get(slowest.origin)) {
+    @too_many_steps[slowest.origin] = slowest.example()
+  }
+
+  if end is :stopped(:incomplete(line))
+      and not quickest.runs_out(steps)
+      and quickest.is_better_than(@incomplete.get(line)) {
+    @incomplete[line] = quickest.example()
   }
 }
 

@@ -112,6 +112,22 @@ test "a call's steps add up, though its digits are looked at along the way" {
   expect findings.unreachable == [Unreachable { line: 6, cause: :unused_table }]
 }
 
+test "a table that's reached by a short way and a long one is judged by both" {
+  (first, second) = each(("b", "p0"), ("p0", "b"))
+  entry = "table a; 1 4 strip 1 to {first}; 2 4 strip 1 to {second}"
+  tables = "{entry}; table b; 1 3 to q0; table c; any 3 done"
+  findings = check(small_plan("{tables}; {detour("p", 4999, "b")}; {detour("q", 4999, "c")}"))
+  expect findings.unreachable == []
+  expect findings.too_many_steps.map(call => call.dialed)
+    == [if first == "p0" { "1100" } else { "2100" }]
+}
+
+test "a call with exactly the most rewrites isn't reported" {
+  tables = "table a; any 3 to p0; table b; 1 3 to q0; table c; any 3 done"
+  findings = check(small_plan("{tables}; {detour("p", 4999, "b")}; {detour("q", 4998, "c")}"))
+  expect findings.unreachable == [] and findings.too_many_steps == []
+}
+
 test "unreachable rules are in the order of their lines, wherever `numbers` stands" {
   text = "table a; 1 any done; 1 any done; numbers; 1 1 type t; 1 1 type t; switch s; origin o to a"
   expect check(compile(text.replace(";", "\n"))).unreachable.map(rule => rule.line) == [3, 6]
