@@ -23,7 +23,7 @@
 - The 32-digit limit is on what's dialed and on what a rule can name. A number may grow longer between tables.
 - Using a rule twice isn't a loop, as long as the number gets out in the end. A number that would grow forever is in one.
 - A loop's rules may be listed from any point on the lap, and the call's trail may have several laps.
-- A loop of more than about 2,000 rules, or 200 if the number grows, may be reported as too many steps instead.
+- A call that hasn't come around by its 10,000th step is set aside as too many steps, even if it's in a loop. A growing number may need about 34 laps for that, and a lap may use a few rules hundreds of times.
 - If any call runs out of steps, the check reports one that does, or a loop that it was heading into. It may not name every origin that's affected.
 - The check reports only loops that some origin can enter. The rules of any other loop are reported as unreachable.
 - An unreachable rule's cause is about the numbers that really come. An earlier rule is named only if it takes one that the unreachable rule matches, and if several do, any of them may be named.

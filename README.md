@@ -17,8 +17,8 @@ A library for a billing job in C. It compiles each switch's digit rewriting tabl
 `check` prints each loop, with a call that enters it, and each unreachable rule, with the cause.
 
     loop, as when york/street dials 05500000000
-      line 10: 0 11 strip 1 add 44 to routing
       line 14: 4455 12 strip 2 add 0 to public
+      line 10: 0 11 strip 1 add 44 to routing
     unreachable, because line 10 is found first
       line 11: 0800 11 strip 1 add 44 type free done
 
@@ -109,6 +109,7 @@ These hold for every compiled plan, origin and dialed number. A number is *liste
 - **The trail** is an unbroken chain from the dialed digits, whether the call is billed or set aside. Each step names the first rule that fitted, which matched, and has the digits that the rule makes. No two rules share a line.
 - **The reason** for setting a call aside is true, and the line or table that it names is the one that stopped the call.
 - **A reported loop is real.** The call went through the reported rules in that order and came back to the same rule, and it would never get out.
+- **A call that comes around is never given up as too many steps.** It *comes around* if one rule leaves it the same digits twice, or leaves a longer number whose first 33 digits are the same, and one more for each that it was shorter by in between.
 - **`normalize` always answers,** after at most 10,000 rewrites, and never aborts unless memory runs out.
 
 The proofs start from the compiled plan. Of compiling, they show that the plan is well formed: the tables that it names exist, a table's rules are in the order of their lines, and `numbers` has only international numbers. They don't show that it says what the text does. They stop at the library's answer, before the C interface and the demo.
@@ -120,7 +121,7 @@ No index or sum in `compile` or `check` is out of range, which is proved. But th
 ## What's only tested
 
 - Reading a plan's text: that each line becomes the rule that it describes, in the right table, and that an origin gets the right table and its own switch's `numbers`. Also the mistakes that are reported.
-- That every loop is noticed. One that's missed is still set aside, as too many steps.
+- That a number that grows forever soon comes around.
 - All that `dialplan_check` reports, including the cause of an unreachable rule, and that it ends.
 
 Besides examples, valid plans' answers and findings are compared with a slow model, on random plans and every number that they can tell apart (tests/model.tests). Those have up to three switches and six origins, shared tables, and ranges and numbers of up to 32 digits, though at most six of a number's digits vary. On random plans whose calls come near the step limit, `check` is compared with `normalize` on every number (tests/step_limit.tests). test/hosts.sh tests the C callers: with memory checks, on several threads, and with the large plan and a million calls.
