@@ -25,3 +25,12 @@ fn count_loops(tables: Str) -> Size {
 test "a large table whose last rule loops is checked in little memory" {
   expect count_loops("table a; {forwarding_rules("any")}; 0 any to a") == 1
 }
+
+test "memory is in proportion to the rules, wherever a large table sends its other numbers" {
+  set_time_limit(120s)
+  rules = forwarding_rules(each("11", "11-15", "any"))
+  rewrite = each("", "strip 1 add 0", "strip 2 add 08", "strip 1")
+  next = each("done", "to a", "to b; table b; {rules}")
+  loops = count_loops("table a; {rules}; 08 any {rewrite} {next}")
+  expect loops == if next == "to a" and rewrite != "strip 1" { 1 } else { 0 }
+}
