@@ -7,8 +7,9 @@
 // of the plan and not with the count of numbers. Groups that come to the same node wait there for
 // each other, since the steps that they have left may differ.
 
+import ./arrivals { Arrivals }
 import ./plan { Origin, Plan, TableId, shared_numbers }
-import ./rule { Digits, Line, Pattern, max_digits }
+import ./rule { Digits, Line, max_digits }
 import ./syntax { max_standard_digits }
 import ./walk { End, Walk, max_steps }
 
@@ -128,13 +129,10 @@ fn with_digit(digits: Digits, free: Size, digit: u8) -> Digits {
   changed + digits[at + 1..]
 }
 
-// The table, length and prefix of numbers that came to a table. Any digits may follow the prefix.
-type Arrival = (TableId, Size, Digits)
-
 type Survey {
   // The groups that are waiting to be split, by their count of free digits, table and prefix.
   forks: Map<Size, Map<(TableId, Size), Group>> = Map(),
-  arrivals: Set<Arrival> = Set(),
+  arrivals: Map<TableId, Arrivals> = Map(),
   used: Set<Line> = Set(),
   // A call that's too short for the rule on each line.
   incomplete: Map<Line, Example> = Map(),
@@ -223,13 +221,10 @@ fn Survey.record_end(edit self, group: Group, steps: Size, end: End) {
   }
 }
 
-// Keeps only what the table's rules can tell apart, so that there are few arrivals for each node of
-// its index.
 fn Survey.arrive(edit self, plan: Plan, table: TableId, digits: Digits, free: Size) {
   require free <= digits.size
 
-  width = plan.table(table).index.digits_read(digits.bytes[..digits.size - free])
-  @arrivals.add((table, min(digits.size, max_digits + 1), digits[..width]))
+  @arrivals.get_or_insert(table, Arrivals()).add(plan.table(table), digits, free)
 }
 
 fn Survey.unmatched(self) -> List<Unmatched> {
@@ -238,44 +233,22 @@ fn Survey.unmatched(self) -> List<Unmatched> {
 }
 
 fn Survey.unreachable(self, plan: Plan) -> List<Unreachable> {
-  in_order = @arrivals.keys().sorted()
-  entered = Set.of(in_order.map(arrival => arrival.0))
   var found = List<Unreachable>()
   for id, table in plan.tables {
-    for rule in table.rules {
-      if @used.has(rule.line) or @incomplete.has(rule.line) { continue }
-      cause: Cause = if @arrival_for(id, rule.pattern, in_order) is some(number) {
-        :hidden_by(
-          (table.find(number) else panic("a rule covers the numbers that it matches")).line
-        )
-      } else if entered.has(id) {
-        :never_sent
-      } else {
-        :unused_table
-      }
+    rules = table.rules.filter(rule => not @used.has(rule.line) and not @incomplete.has(rule.line))
+    if rules.is_empty() { continue }
 
+    arrivals = @arrivals.get(id) else {
+      found.append(rules.map(rule => Unreachable { line: rule.line, cause: :unused_table }))
+      continue
+    }
+
+    lines = arrivals.lines_found(table, rules)
+    for rule in rules {
+      cause: Cause = if lines.get(rule.line) is some(line) { :hidden_by(line) } else { :never_sent }
       found.push(Unreachable { line: rule.line, cause })
     }
   }
 
   found.sorted_by(each => each.line)
-}
-
-// Returns a number that the pattern matches, and that stands for some that came to the table.
-fn Survey.arrival_for(self, table: TableId, pattern: Pattern, in_order: [Arrival]) -> Digits? {
-  low = pattern.low
-  for length in pattern.shortest..=(pattern.longest else max_digits + 1) {
-    // A prefix that meets the range either begins its low end, or sorts after that.
-    for width in 0..low.size {
-      if @arrivals.has((table, length, low[..width])) { return low.pad_end(length, '0') }
-    }
-
-    start: Arrival = (table, length, low)
-    (to, size, prefix) = in_order.get(in_order.partition_point(each => each < start)) else continue
-    if to == table and size == length and pattern.covers(prefix) {
-      return prefix.pad_end(length, '0')
-    }
-  }
-
-  none
 }

@@ -188,15 +188,18 @@ pub fn Index.fork(self, prefix: [u8], length: Size) -> Size? {
   if is_settled or length > deeper.longest { none } else { end }
 }
 
-// Returns how many digits of a prefix can matter to any rule, including one that's hidden.
-pub fn Index.digits_read(self, prefix: [u8]) -> Size {
-  claim result <= prefix.size
+// Returns the last node that a prefix leads to, and how many of its digits were read, counting one
+// that left the tree. No rule, even one that's hidden, tells apart prefixes that have the same
+// place.
+pub fn Index.place(self, prefix: [u8]) -> (Size, Size) {
+  claim result.1 <= prefix.size
 
   var at: Size = 0
   for depth, byte in prefix {
-    at = @node(at).children[digit_value(byte)]
-    if at == 0 { return depth + 1 }
+    child = @node(at).children[digit_value(byte)]
+    if child == 0 { return (at, depth + 1) }
+    at = child
   }
 
-  prefix.size
+  (at, prefix.size)
 }
