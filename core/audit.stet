@@ -113,7 +113,7 @@ fn Route.runs_out(self, steps: Size) -> Bool { @steps + steps >= max_steps }
 
 fn Route.example(self) -> Example { Example { origin: @origin, dialed: @dialed } }
 
-// A finding's example is the first of its shortest calls.
+// Of two calls that show a finding, the shorter is the better example.
 fn Route.is_better_than(self, known: Example?) -> Bool {
   @dialed.size < (known else return true).dialed.size
 }

@@ -132,3 +132,9 @@ test "unreachable rules are in the order of their lines, wherever `numbers` stan
   text = "table a; 1 any done; 1 any done; numbers; 1 1 type t; 1 1 type t; switch s; origin o to a"
   expect check(compile(text.replace(";", "\n"))).unreachable.map(rule => rule.line) == [3, 6]
 }
+
+test "a short call is the example, though longer ones are followed first" {
+  findings = check(small_plan("table a; 4 any to a; 5 1-9 to b; table b; any 10 done"))
+  expect findings.loops.map(found => found.example.dialed) == ["4"]
+  expect findings.unmatched.map(rule => rule.example.dialed) == ["5"]
+}
