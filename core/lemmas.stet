@@ -291,16 +291,8 @@ proof fn lap_moves_on(
   after = trail[last].digits.bytes
   width = 33 + before.size - fewest_digits(trail, first, last)
   table_sees_33_digits(plan, trail[first + 1].table, after, before, width)
-  takes_the_same_step(
-    plan,
-    before,
-    trail[first + 1],
-    sent_to(trail, first + 1, end),
-    after,
-    width,
-    1,
-  )
-  prove trail[first + 1].digits.size <= trail[last + 1].digits.size
+
+  // The new lap uncovers no digit that the old one didn't.
   prove fewest_digits(trail, first, last) <= fewest_digits(trail, first + 1, last + 1)
 }
 

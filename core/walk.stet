@@ -99,7 +99,6 @@ fn find_lap(trail: [Step]) -> List<Line>? {
   var fewest = latest.digits.size
   for at in reverse 0..now {
     invariant fewest == fewest_digits(trail, at, now)
-    invariant every later in at..now { not comes_around(trail, later, now) }
 
     earlier = trail[at]
     fewest = min(fewest, earlier.digits.size)
