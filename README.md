@@ -95,7 +95,7 @@ int main(void) {
 
 Call `dialplan_check` whenever a plan changes, since one with loops or unreachable rules still compiles. dist/c/dialplan.h describes every call, and demo/billing.c uses them all. Texts have no zero byte after them. Threads may share a plan. Running out of memory aborts the process, unless the call is inside `dialplan_TRY`.
 
-A plan of 92,000 lines compiles in well under a second, and is checked in about three. The demo prices about a million calls a second with its own plan.
+A plan of 92,000 lines compiles in well under a second, and is checked in about three. Checking takes ten times as long if a large table's rules allow `any` length, and over ten times if its other numbers enter a loop that adds digits. The demo prices about a million calls a second with its own plan.
 
 ## What's proved
 
@@ -124,4 +124,4 @@ No index or sum in `compile` or `check` is out of range, which is proved. But th
 - That a number that grows forever soon comes around.
 - All that `dialplan_check` reports, including the cause of an unreachable rule, and that it ends.
 
-Besides examples, valid plans' answers and findings are compared with a slow model, on random plans and every number that they can tell apart (tests/model.tests). Those have up to three switches and six origins, shared tables, and ranges and numbers of up to 32 digits, though at most six of a number's digits vary. On random plans whose calls come near the step limit, `check` is compared with `normalize` on every number (tests/step_limit.tests). test/hosts.sh tests the C callers: with memory checks, on several threads, and with the large plan and a million calls.
+Besides examples, valid plans' answers and findings are compared with a slow model, on random plans and every number that they can tell apart (tests/model.tests). Those have up to three switches and six origins, shared tables, and ranges and numbers of up to 32 digits, though at most six of a number's digits vary. On random plans whose calls come near the step limit, `check` is compared with `normalize` on every number (tests/step_limit.tests). tests/memory.tests limits the memory that `check` takes for each rule. test/hosts.sh tests the C callers: with memory checks, on several threads, and with the large plan and a million calls.
