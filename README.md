@@ -95,6 +95,8 @@ int main(void) {
 
 Call `dialplan_check` whenever a plan changes, since one with loops or unreachable rules still compiles. dist/c/dialplan.h describes every call, and demo/billing.c uses them all. Texts have no zero byte after them. Threads may share a plan. Running out of memory aborts the process, unless the call is inside `dialplan_TRY`.
 
+A number may grow without limit between tables, and its trail keeps every form of it. At worst, when each of 10,000 steps adds 32 digits, one call takes about 2.4 GB, and so does checking that plan.
+
 A plan of 92,000 lines compiles in well under a second, and is checked in about three. Checking takes ten times as long if a large table's rules allow `any` length, and over ten times if its other numbers enter a loop that adds digits. The demo prices about a million calls a second with its own plan.
 
 ## What's proved
