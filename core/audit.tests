@@ -2,10 +2,9 @@ import ../dialplan { normalize }
 import ../helpers { carrier, counting_tables, small_plan }
 import ./compiler { compile }
 
-test "the demo's plan has nothing wrong with it" {
-  expect check(compile(carrier))
-    == Findings { loops: [], unreachable: [], unmatched: [], too_many_steps: [] }
-}
+const clean = Findings { loops: [], unreachable: [], unmatched: [], too_many_steps: [] }
+
+test "the demo's plan has nothing wrong with it" { expect check(compile(carrier)) == clean }
 
 fn unreachable(tables: Str) -> Text {
   check(small_plan(tables)).unreachable.map(rule => "{rule.line} {rule.cause}").join(", ")
@@ -69,6 +68,14 @@ test "a shared line of numbers is reached if any switch leaves it uncovered" {
 test "the shortest and longest standard numbers are reached" {
   text = "numbers; 1 1 type x; 1 15 type x; table a; switch s; origin o to a"
   expect check(compile(text.replace(";", "\n"))).unreachable == []
+}
+
+test "a line of numbers that only a + number reaches is in use, at every length" {
+  length = each(1..=15)
+  numbers = "numbers;{"882".first_bytes(length)} {length} type international"
+  switch = "switch s;origin o to t;table t;any any reject"
+  text = each("{numbers};{switch}", "{switch};{numbers}")
+  expect check(compile(text.replace(";", "\n"))) == clean
 }
 
 test "a loop that only one number enters is found, with that number" {
