@@ -135,6 +135,24 @@ test "a call with exactly the most rewrites isn't reported" {
   expect findings.unreachable == [] and findings.too_many_steps == []
 }
 
+// Only the number 1 gets to the last table, after this many steps, and it's too short there.
+fn check_late_short_call(steps: Size) -> Findings {
+  chain = List.filled_by(steps - 1, i => "table t{i + 1};any 1 to t{i + 2}").join(";")
+  text = "switch s;origin o to t1;{chain};table t{steps};1 1 to last;table last;any 2 reject"
+  check(compile(text.replace(";", "\n")))
+}
+
+test "a rule that calls are too short for is unreachable if they've run out of steps by then" {
+  example = Example { origin: "s/o", dialed: "1" }
+  expect check_late_short_call(9_999)
+    == Findings { ..clean, unmatched: [Unmatched { line: 20_002, example }] }
+  expect check_late_short_call(10_000) == Findings {
+    ..clean,
+    unreachable: [Unreachable { line: 20_004, cause: :unused_table }],
+    too_many_steps: [example],
+  }
+}
+
 test "unreachable rules are in the order of their lines, wherever `numbers` stands" {
   text = "table a; 1 any done; 1 any done; numbers; 1 1 type t; 1 1 type t; switch s; origin o to a"
   expect check(compile(text.replace(";", "\n"))).unreachable.map(rule => rule.line) == [3, 6]
