@@ -80,6 +80,21 @@ class Billing(unittest.TestCase):
             "  line 6: 1 5 done",
         ], ""))
 
+    def test_a_plan_with_just_one_kind_of_finding_is_not_clean(self):
+        chain = "".join(f"table t{k};any 1 to t{k + 1};" for k in range(1, 10_000))
+        cases = [
+            ("table t1;1 1 to t1", ["loop, as when s/o dials 1", "  line 4: 1 1 to t1"]),
+            ("table t1;1 1 done;1 1 reject", ["unreachable, because line 4 is found first", "  line 5: 1 1 reject"]),
+            ("table t1;1 1 to t2;table t2;1 2 done",
+             ["every number is too short, as when s/o dials 1", "  line 6: 1 2 done"]),
+            (f"{chain}table t10000;1 1 to last;table last;any 2 reject;origin p to last",
+             ["too many rewrites, as when s/o dials 1"]),
+        ]
+        for tables, report in cases:
+            with self.subTest(report[0]):
+                path = self.plan(f"switch s;origin o to t1;{tables}".replace(";", "\n").encode())
+                self.assertEqual(billing("check", path), (1, report, ""))
+
     def test_a_mistake_in_the_plan_is_given_with_its_line(self):
         path = self.plan(b"table a\n  0 11 to nowhere\n")
         self.assertEqual(billing("check", path), (2, [], f"{path}:2: there's no table 'nowhere' here\n"))
