@@ -1,3 +1,6 @@
+import ../dialplan { Call, normalize }
+import ../helpers { carrier }
+
 const two_switches = """
   numbers
     44 12 type national
@@ -72,6 +75,23 @@ test mistake {
   "switch a b"                             => "line 1: expected switch NAME"
   "numbers a"                              => "line 1: expected nothing after numbers"
   "switch s; origin o a"                   => "line 2: expected origin NAME to TABLE"
+}
+
+const premium_plan = "numbers;# premium rate\r449 12 type premium;44 12 type national;"
+  + "switch s;origin o to t;table t;0 11 strip 1 add 44 done"
+
+test "a CR with no LF after it is refused, before any other mistake" {
+  only_crs = carrier.utf8_lossy().replace("\n", "\r")
+  expect mistake(premium_plan) == "line 2: lines must end with LF or CR LF"
+  expect mistake(only_crs) == "line 1: lines must end with LF or CR LF"
+  expect mistake("table;# note\r") == "line 2: lines must end with LF or CR LF"
+}
+
+test "a rule is read after a comment that ends with CR LF" {
+  plan = compile(premium_plan.replace("\r", ";").replace(";", "\r\n"))
+  answer = normalize(plan, "s/o", "09098790123")
+  expect answer.outcome == :standard(Call { number: "+449098790123", call_type: "premium" })
+  expect answer.trail.map(step => step.line) == [8, 3]
 }
 
 test "a damaged plan compiles or names one of its lines" (at: u8, size: u8, noise: List<u8>) {
