@@ -8,6 +8,13 @@ import ./syntax { Mistake, read_destination, read_name, read_rule, refuse }
 // Compiles a plan, or fails with a line that's wrong. README.md describes the text. A plan with
 // loops or unreachable rules still compiles, and `check` reports them.
 export fn compile(text: [u8]) -> Plan fails Mistake {
+  // No plan compiles if it's unclear where one of its lines ends.
+  claim if succeeds {
+    every at in 0..text.size {
+      if text[at] == '\r' { text.get(at + 1) == '\n' }
+    }
+  }
+
   // Bytes that aren't UTF-8 do no harm in a comment, and no name or number may have them.
   source = text.utf8_lossy()
   lines = source.trim_prefix("\u{feff}").lines().map(line => words_of(line).join(" "))

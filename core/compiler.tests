@@ -94,6 +94,32 @@ test "a rule is read after a comment that ends with CR LF" {
   expect answer.trail.map(step => step.line) == [8, 3]
 }
 
+table Ending | text: Str | is_allowed: Bool {
+  lf         | "\n"      | true
+  cr_lf      | "\r\n"    | true
+  cr         | "\r"      | false
+  cr_cr_lf   | "\r\r\n"  | false
+}
+
+type Tail { has_comment: Bool, ending: Ending }
+
+test "however its lines end, a plan keeps every rule or is refused" (tails: List<(u8, Tail)>) {
+  lines = two_switches.lines()
+  var chosen = List.filled(lines.size, Tail { has_comment: false, ending: :lf }), text = ""
+  for (at, tail) in tails { chosen[Int(at) % lines.size] = tail }
+  for at, tail in chosen {
+    text.add("{lines[at]}{if tail.has_comment { "# note" } else { "" }}{tail.ending.text}")
+  }
+
+  if chosen.find_where(tail => not tail.ending.is_allowed) is some(at) {
+    expect mistake(text) == "line {at + 1}: lines must end with LF or CR LF"
+  } else {
+    (plan, plain) = (compile(text), compile(two_switches))
+    expect plan.tables.map(table => table.rules) == plain.tables.map(table => table.rules)
+    expect plan.origins == plain.origins
+  }
+}
+
 test "a damaged plan compiles or names one of its lines" (at: u8, size: u8, noise: List<u8>) {
   text = two_switches.bytes
   damaged = concat([text.first_items(at), noise, text.last_items(size)])
