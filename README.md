@@ -49,6 +49,8 @@ switch london
     any  any  to national
 ```
 
+Lines must end with LF or CR LF. A plan with any other CR is refused, even if it's in a comment.
+
 A rule is `DIGITS LENGTH [strip COUNT] [add DIGITS] [type NAME] NEXT`, in that order.
 
 | Part | What it is |
@@ -114,7 +116,7 @@ These hold for every compiled plan, origin and dialed number. A number is *liste
 - **A call that comes around is never given up as too many steps.** It *comes around* if one rule leaves it the same digits twice, or leaves a longer number whose first 33 digits are the same, and one more for each that it was shorter by in between.
 - **`normalize` always answers,** after at most 10,000 rewrites, and never aborts unless memory runs out.
 
-The proofs start from the compiled plan. Of compiling, they show that the plan is well formed: the tables that it names exist, a table's rules are in the order of their lines, and `numbers` has only international numbers. They don't show that it says what the text does. They stop at the library's answer, before the C interface and the demo.
+The proofs start from the compiled plan. Of compiling, they show that the plan is well formed: the tables that it names exist, a table's rules are in the order of their lines, and `numbers` has only international numbers. They also show that no text with a lone CR compiles. They don't show that the plan says what the text does. They stop at the library's answer, before the C interface and the demo.
 
 ## What's checked at run time
 

@@ -15,6 +15,8 @@ export fn compile(text: [u8]) -> Plan fails Mistake {
     }
   }
 
+  check_line_ends(text)
+
   // Bytes that aren't UTF-8 do no harm in a comment, and no name or number may have them.
   source = text.utf8_lossy()
   lines = source.trim_prefix("\u{feff}").lines().map(line => words_of(line).join(" "))
@@ -30,6 +32,20 @@ export fn compile(text: [u8]) -> Plan fails Mistake {
   tables = outline.sections.map(section => outline.table(section))
   origins = outline.origins.values().map(heading => outline.origin(heading))
   Plan.new(tables, origins, lines)
+}
+
+// A lone CR may or may not be meant to end its line. A wrong guess would lose a rule in a comment,
+// or make a rule of a comment's last words.
+fn check_line_ends(text: [u8]) fails Mistake {
+  claim succeeds == every at in 0..text.size {
+    if text[at] == '\r' { text.get(at + 1) == '\n' }
+  }
+
+  for at, byte in text {
+    if byte == '\r' and text.get(at + 1) != '\n' {
+      refuse(text[..at].count(each => each == '\n') + 1, "lines must end with LF or CR LF")
+    }
+  }
 }
 
 fn words_of(line: Str) -> List<Str> { line.cut('#').0.words().list() }
