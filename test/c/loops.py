@@ -1,0 +1,44 @@
+"""Times the check of the C billing job, whose path is the argument, on large tables with loops."""
+import os
+import subprocess
+import sys
+import tempfile
+import unittest
+from concurrent.futures import ThreadPoolExecutor
+
+PROGRAM = sys.argv.pop(1)
+HEADINGS = ["numbers", "44 12 type national", "switch s", "origin o to a", "table a"]
+
+
+def check(rules):
+    """Returns the report's lines and the CPU time, which a busy machine changes less than the clock's."""
+    with tempfile.NamedTemporaryFile("w") as plan:
+        plan.write("\n".join(HEADINGS + rules))
+        plan.flush()
+        with subprocess.Popen([PROGRAM, "check", plan.name], stdout=subprocess.PIPE, text=True) as job:
+            report = job.stdout.read().splitlines()
+            return report, os.wait4(job.pid, 0)[2].ru_utime
+
+
+class Loops(unittest.TestCase):
+    def check_in_time(self, table, *loops):
+        """Returns the report for the table with each loop after it, which may at most triple the time."""
+        with ThreadPoolExecutor() as pool:
+            (report, plain_time), *looping = pool.map(check, [table + loop for loop in ([], *loops)])
+        self.assertEqual(report, ["no loops or unreachable rules"])
+        for loop, (_, time) in zip(loops, looping):
+            self.assertLessEqual(time / plain_time, 3, loop)
+        return [report for report, _ in looping]
+
+    def test_a_table_of_50_000_prefixes_whose_last_rule_adds_a_digit(self):
+        one_rule = ["any any add 0 to a"]
+        two_rules = ["any any add 0 to b", "table b", "any any add 0 to a"]
+        for length in ["11", "any"]:
+            table = [f"{1_000_000 + 173 * i} {length} strip 1 add 44 done" for i in range(50_000)]
+            self.assertEqual(self.check_in_time(table, one_rule, two_rules), [
+                ["loop, as when s/o dials 0", "  line 50006: any any add 0 to a"],
+                ["loop, as when s/o dials 0", "  line 50006: any any add 0 to b", "  line 50008: any any add 0 to a"],
+            ])
+
+
+unittest.main()
