@@ -1,5 +1,6 @@
 """Times the check of the C billing job, whose path is the argument, on large tables with loops."""
 import os
+import random
 import subprocess
 import sys
 import tempfile
@@ -18,6 +19,28 @@ def check(rules):
         with subprocess.Popen([PROGRAM, "check", plan.name], stdout=subprocess.PIPE, text=True) as job:
             report = job.stdout.read().splitlines()
             return report, os.wait4(job.pid, 0)[2].ru_utime
+
+
+def random_digits(rng, count):
+    return "".join(rng.choices("0123456789", k=count))
+
+
+def random_table(rng):
+    length = rng.choice(["11", "9-15", "any"])
+    prefixes = sorted({random_digits(rng, 7) for _ in range(2000)})
+    return [f"{prefix} {length} strip 1 add 44 done" for prefix in prefixes]
+
+
+def random_loop(rng):
+    """Returns a last rule for table a, and up to three more tables, that make a number longer on each lap."""
+    strip = rng.randint(0, 1)
+    rewrites = [f"{'strip 1' if strip else ''} add {random_digits(rng, strip + rng.randint(1, 3))}"]
+    rewrites += rng.choices(["", "add 0", "add 44", "strip 1 add 9"], k=rng.randint(0, 3))
+    rng.shuffle(rewrites)
+    lines = []
+    for i, rewrite in enumerate(rewrites[:-1]):
+        lines += [f"any any {rewrite} to t{i}", f"table t{i}"]
+    return lines + [f"any any {rewrites[-1]} to a"]
 
 
 class Loops(unittest.TestCase):
@@ -39,6 +62,12 @@ class Loops(unittest.TestCase):
                 ["loop, as when s/o dials 0", "  line 50006: any any add 0 to a"],
                 ["loop, as when s/o dials 0", "  line 50006: any any add 0 to b", "  line 50008: any any add 0 to a"],
             ])
+
+    def test_random_tables_with_random_loops_that_add_digits(self):
+        rng = random.Random(1)
+        for _ in range(25):
+            [report] = self.check_in_time(random_table(rng), random_loop(rng))
+            self.assertEqual(sum(line.startswith("loop, ") for line in report), 1)
 
 
 unittest.main()
