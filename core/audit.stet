@@ -11,6 +11,7 @@ import ./arrivals { Arrivals }
 import ./plan { Origin, Plan, TableId, shared_numbers }
 import ./rule { Digits, Line, max_digits }
 import ./syntax { max_standard_digits }
+import ./traps { Future, Traps }
 import ./walk { End, Walk, max_steps }
 
 // A call that shows a finding, when it's given to `normalize`.
@@ -133,6 +134,7 @@ type Survey {
   // The groups that are waiting to be split, by their count of free digits, table and prefix.
   forks: Map<Size, Map<(TableId, Size), Group>> = Map(),
   arrivals: Map<TableId, Arrivals> = Map(),
+  traps: Traps = Traps(),
   used: Set<Line> = Set(),
   // A call that's too short for the rule on each line.
   incomplete: Map<Line, Example> = Map(),
@@ -157,6 +159,7 @@ fn Survey.start(edit self, plan: Plan, origin: Origin, form: Form, length: Size)
 // have run out of steps, since that may be because of a loop.
 fn Survey.follow(edit self, plan: Plan, group: Group) {
   var walk = Walk { table: group.table, digits: group.digits }, free = group.free
+  dialed = group.quickest.dialed.size
   loop {
     table = plan.table(walk.table)
     size = walk.digits.size
@@ -186,12 +189,27 @@ fn Survey.follow(edit self, plan: Plan, group: Group) {
       }
       some(end) => {
         @record_end(group, steps, end)
+        if end is :stopped(:looping(lines))
+            and Future.of_loop(plan, walk, lines.size, dialed) is some(future) {
+          @set_traps(plan, group, walk, future)
+        }
+
         return
       }
     }
 
     if not group.quickest.runs_out(walk.trail.size) { @arrive(plan, walk.table, walk.digits, free) }
+    if @traps.find(walk, free, dialed) is some(future) {
+      @set_traps(plan, group, walk, future)
+      return
+    }
   }
+}
+
+// Later groups that go this way needn't be followed, if all the rules and arrivals on it are noted.
+fn Survey.set_traps(edit self, plan: Plan, group: Group, walk: Walk, future: Future) {
+  if group.quickest.runs_out(walk.trail.size) { return }
+  @traps.add(plan, walk.trail, group.free, future)
 }
 
 // Keeps a group until it's time to split it, as one with any other that has the same numbers.

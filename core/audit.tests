@@ -90,6 +90,17 @@ test "each loop is reported once, however many numbers enter it" {
   expect check(plan).loops.map(found => found.lines) == [[2], [3]]
 }
 
+test "a number that grows for many laps and then gets out isn't in a loop" {
+  headings = "numbers;44 12 type national;switch s;origin o to a;table a"
+  rules = "00 1-29 add 0 to a;00 30 strip 20 add 44 done;1 10 add 00 to a"
+  plan = compile("{headings};{rules}".replace(";", "\n"))
+  expect check(plan) == clean
+
+  answer = normalize(plan, "s/o", "1134960123")
+  expect answer.outcome is :standard(call) and call.number == "+441134960123"
+  expect answer.trail.map(step => step.line) == [8] + List.filled(18, 6) + [7, 2]
+}
+
 test "tables that count for years are reported, and not as a loop" {
   findings = check(small_plan(counting_tables()))
   expect findings.loops == []

@@ -1,0 +1,86 @@
+// Remembers ways into loops, so that `check` needn't follow every group of numbers around them.
+//
+// A loop that adds digits takes dozens of laps to show, but it soon buries what was dialed where no
+// table reads it. From there on, all numbers with the same length and front go the same way.
+
+import ./plan { Plan, TableId }
+import ./rule { Digits, max_digits }
+import ./walk { Step, Walk, max_steps }
+
+// Only the latest trap is kept for each table and length, so a large table takes no more memory
+// than a small one. That's enough, since groups that are alike are followed one after another.
+pub type Traps { latest: Map<(TableId, Size), Trap> = Map() }
+
+// The front has all of a number's digits that will ever be read.
+type Trap { front: Digits, future: Future }
+
+type Steps = Int where 0 <= it <= max_steps
+
+// What lies ahead of a number that's bound for a loop.
+pub type Future {
+  // No table will read this many of its last digits.
+  unread: Size,
+  // Whatever those are, the loop shows within this many more steps.
+  steps: Steps,
+  // The length of a call that was followed all the way. A shorter one would be a better example.
+  dialed: Size,
+}
+
+// Groups that go the same way meet early, so a long walk's later steps aren't worth keeping.
+const kept_steps = 32
+
+// By then, a number that grows on each lap has pushed its unread digits out of any rule's sight.
+const laps_to_show = max_digits + 2
+
+pub fn Traps.new() -> Traps { Traps {} }
+
+// The future of a call whose trail ends with a lap of this many steps. It's none if other calls
+// that go the same way may run out of steps before the loop shows.
+pub fn Future.of_loop(plan: Plan, walk: Walk, lap: Size, dialed: Size) -> Future? {
+  require lap < walk.trail.size
+
+  steps = try Steps.of(laps_to_show * lap)
+  var unread: Size = walk.digits.size
+  for at in walk.trail.size - lap..walk.trail.size {
+    unread = min(unread, unread_by(plan, walk.trail, at))
+  }
+
+  Future { unread, steps, dialed }
+}
+
+// How many of the number's last digits a step didn't read.
+fn unread_by(plan: Plan, trail: [Step], at: Size) -> Size {
+  require 0 < at < trail.size
+  claim result <= trail[at - 1].digits.size
+
+  digits = trail[at - 1].digits
+  digits.size - plan.table(trail[at].table).index.place(digits.bytes).1
+}
+
+// Returns the walk's future if it's known, and is the same whatever its last `free` digits are.
+pub fn Traps.find(self, walk: Walk, free: Size, dialed: Size) -> Future? {
+  Trap { front, future } = try @latest.get((walk.table, walk.digits.size))
+  is_caught = free <= future.unread
+    and dialed >= future.dialed
+    and walk.trail.size + future.steps <= max_steps
+    and walk.digits.starts_with(front)
+  if is_caught { future } else { none }
+}
+
+// Sets traps back along a trail that has this future. It stops where all but the `free` digits are
+// read, since a trap there would be for just this group.
+pub fn Traps.add(edit self, plan: Plan, trail: [Step], free: Size, future: Future) {
+  var unread = future.unread
+  for at in reverse 1..trail.size {
+    unread = min(unread, unread_by(plan, trail, at))
+    if unread <= free { return }
+    if at > kept_steps { continue }
+
+    steps = Steps.of(trail.size - at + future.steps) else return
+    digits = trail[at - 1].digits
+    @latest[(trail[at].table, digits.size)] = Trap {
+      front: digits[..digits.size - unread],
+      future: Future { ..future, unread, steps },
+    }
+  }
+}
