@@ -22,3 +22,9 @@ pub fn counting_tables() -> Text {
 
   "{levels}; {back}; any any done"
 }
+
+// Tables from `{name}0` on, which take any number to another table in exactly this many steps.
+pub fn detour(name: Str, steps: Size, to: Str) -> Text {
+  links = List.filled_by(steps - 1, i => "any any to {name}{i + 1}; table {name}{i + 1}")
+  "table {name}0; {links.join(";")}; any any to {to}"
+}

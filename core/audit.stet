@@ -50,8 +50,11 @@ pub data Findings {
 }
 
 // Finds the loops that a call from some origin can enter, and the rules that no call can use.
-export fn check(plan: Plan) -> Findings {
-  var survey = Survey {}
+export fn check(plan: Plan) -> Findings { check_with(plan, Traps()) }
+
+// The traps only save time, and change no finding.
+internal fn check_with(plan: Plan, take traps: Traps) -> Findings {
+  var survey = Survey { traps }
   for _, origin in plan.origins {
     for length in 1..=max_digits { survey.start(plan, origin, :dialed, length) }
 
@@ -134,7 +137,7 @@ type Survey {
   // The groups that are waiting to be split, by their count of free digits, table and prefix.
   forks: Map<Size, Map<(TableId, Size), Group>> = Map(),
   arrivals: Map<TableId, Arrivals> = Map(),
-  traps: Traps = Traps(),
+  traps: Traps,
   used: Set<Line> = Set(),
   // A call that's too short for the rule on each line.
   incomplete: Map<Line, Example> = Map(),
@@ -156,7 +159,8 @@ fn Survey.start(edit self, plan: Plan, origin: Origin, form: Form, length: Size)
 }
 
 // Moves a group on for as long as all of its numbers go the same way. It goes on even if its calls
-// have run out of steps, since that may be because of a loop.
+// have run out of steps, since that may be because of a loop. It stops at a trap, beyond which
+// there's nothing new to find.
 fn Survey.follow(edit self, plan: Plan, group: Group) {
   var walk = Walk { table: group.table, digits: group.digits }, free = group.free
   dialed = group.quickest.dialed.size

@@ -1,5 +1,5 @@
 import ../dialplan { normalize }
-import ../helpers { carrier, counting_tables, small_plan }
+import ../helpers { carrier, counting_tables, detour, small_plan }
 import ./compiler { compile }
 
 const clean = Findings { loops: [], unreachable: [], unmatched: [], too_many_steps: [] }
@@ -112,12 +112,6 @@ test "each origin that runs out of steps is reported, with a call that does" {
   plan = compile("{counting_tables()}; {switch}".replace(";", "\n"))
   expect check(plan).too_many_steps
     == [Example { origin: "s/o", dialed: "12" }, Example { origin: "s/p", dialed: "345" }]
-}
-
-// Tables from `{name}0` on, which take any number to another table in exactly this many steps.
-fn detour(name: Str, steps: Size, to: Str) -> Text {
-  links = List.filled_by(steps - 1, i => "any any to {name}{i + 1}; table {name}{i + 1}")
-  "table {name}0; {links.join(";")}; any any to {to}"
 }
 
 test "a call's steps add up, though its digits are looked at along the way" {

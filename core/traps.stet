@@ -9,9 +9,9 @@ import ./walk { Step, Walk, max_steps }
 
 // Only the latest trap is kept for each table and length, so a large table takes no more memory
 // than a small one. That's enough, since groups that are alike are followed one after another.
-pub type Traps { latest: Map<(TableId, Size), Trap> = Map() }
+pub type Traps { kept_steps: Size, latest: Map<(TableId, Size), Trap> = Map() }
 
-// The front has all of a number's digits that will ever be read.
+// Numbers that begin with the front have this future. None of their other digits will be read.
 type Trap { front: Digits, future: Future }
 
 type Steps = Int where 0 <= it <= max_steps
@@ -26,13 +26,11 @@ pub type Future {
   dialed: Size,
 }
 
-// Groups that go the same way meet early, so a long walk's later steps aren't worth keeping.
-const kept_steps = 32
-
 // By then, a number that grows on each lap has pushed its unread digits out of any rule's sight.
 const laps_to_show = max_digits + 2
 
-pub fn Traps.new() -> Traps { Traps {} }
+// Groups that go the same way meet early, so traps are only set on a walk's first steps.
+pub fn Traps.new(kept_steps: Size = 32) -> Traps { Traps { kept_steps } }
 
 // The future of a call whose trail ends with a lap of this many steps. It's none if other calls
 // that go the same way may run out of steps before the loop shows.
@@ -74,7 +72,7 @@ pub fn Traps.add(edit self, plan: Plan, trail: [Step], free: Size, future: Futur
   for at in reverse 1..trail.size {
     unread = min(unread, unread_by(plan, trail, at))
     if unread <= free { return }
-    if at > kept_steps { continue }
+    if at > @kept_steps { continue }
 
     steps = Steps.of(trail.size - at + future.steps) else return
     digits = trail[at - 1].digits
