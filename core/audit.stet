@@ -128,9 +128,12 @@ fn with_digit(digits: Digits, free: Size, digit: u8) -> Digits {
   claim result.size == digits.size
 
   at = digits.size - free
-  var changed: Text = digits[..at]
+  var changed: Text = ""
+  changed.reserve(digits.size)
+  changed.add(digits[..at])
   changed.push(digit)
-  changed + digits[at + 1..]
+  changed.add(digits[at + 1..])
+  changed
 }
 
 type Survey {

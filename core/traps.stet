@@ -70,11 +70,11 @@ pub fn Traps.find(self, walk: Walk, free: Size, dialed: Size) -> Future? {
 pub fn Traps.add(edit self, plan: Plan, trail: [Step], free: Size, future: Future) {
   var unread = future.unread
   for at in reverse 1..trail.size {
+    steps = Steps.of(trail.size - at + future.steps) else return
     unread = min(unread, unread_by(plan, trail, at))
     if unread <= free { return }
     if at > @kept_steps { continue }
 
-    steps = Steps.of(trail.size - at + future.steps) else return
     digits = trail[at - 1].digits
     @latest[(trail[at].table, digits.size)] = Trap {
       front: digits[..digits.size - unread],
