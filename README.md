@@ -99,7 +99,13 @@ Call `dialplan_check` whenever a plan changes, since one with loops or unreachab
 
 A number may grow without limit between tables, and its trail keeps every form of it. At worst, when each of 10,000 steps adds 32 digits, one call takes about 2.4 GB, and so does checking that plan.
 
-A plan of 92,000 lines compiles in well under a second, and is checked in about three. Checking takes ten times as long if a large table's rules allow `any` length, and over ten times if its other numbers enter a loop that adds digits. The demo prices about a million calls a second with its own plan.
+A plan of 92,000 lines compiles in well under a second, and is checked in about three. The demo prices about a million calls a second with its own plan.
+
+A table of 50,000 prefixes is checked in under two seconds. If its other numbers enter a loop that adds digits, that takes up to half as long again. These plans are still slow to check:
+
+- **A large table whose rules allow `any` length** takes four to ten times as long.
+- **A large table whose numbers take many steps** before they end, or while rules still read the digits that were dialed. The time grows with those steps. Padding them to 32 digits one at a time, or passing them unchanged around a loop of nine tables, takes six to nine times as long.
+- **A large table whose numbers come near the step limit,** as they do in a loop that adds digits and has a lap of over 100 steps. That can take thousands of times as long.
 
 ## What's proved
 
@@ -128,4 +134,4 @@ No index or sum in `compile` or `check` is out of range, which is proved. But th
 - That a number that grows forever soon comes around.
 - All that `dialplan_check` reports, including the cause of an unreachable rule, and that it ends.
 
-Besides examples, valid plans' answers and findings are compared with a slow model, on random plans and every number that they can tell apart (tests/model.tests). Those have up to three switches and six origins, shared tables, and ranges and numbers of up to 32 digits, though at most six of a number's digits vary. On random plans whose calls come near the step limit, `check` is compared with `normalize` on every number (tests/step_limit.tests). tests/memory.tests limits the memory that `check` takes for each rule. test/hosts.sh tests the C callers: with memory checks, on several threads, and with the large plan and a million calls.
+Besides examples, valid plans' answers and findings are compared with a slow model, on random plans and every number that they can tell apart (tests/model.tests). Those have up to three switches and six origins, shared tables, and ranges and numbers of up to 32 digits, though at most six of a number's digits vary. On random plans whose calls come near the step limit, `check` is compared with `normalize` on every number (tests/step_limit.tests). core/traps.tests checks that its shortcut past known loops changes no finding. tests/memory.tests limits the memory that `check` takes for each rule. test/hosts.sh tests the C callers: with memory checks, on several threads, and with the large plan and a million calls. It also tests that a short loop that adds digits at most triples the time to check a large table.
