@@ -1,0 +1,28 @@
+// Calendar days, and the runs of them on which a rule is in force.
+
+import time { Date }
+
+// 1900-01-01 and 9999-12-31, counted from 1970-01-01.
+pub const earliest_day = -25_567
+pub const latest_day = 2_932_896
+
+pub type Day = Int where earliest_day <= it <= latest_day
+
+// Reads a real day that's written exactly as 2027-03-01.
+pub fn read_day(text: [u8]) -> Day? { Day.of((try Date.parse(text)).day_number()) }
+
+pub fn day_text(day: Day) -> Text { "{Date.from_day_number(day)}" }
+
+// Both ends are included.
+pub data Days { first: Day = earliest_day, last: Day = latest_day } where first <= last
+
+pub const every_day = Days {}
+
+pub fn Days.has(self, day: Day) -> Bool { @first <= day <= @last }
+
+pub fn Days.has_all(self, other: Days) -> Bool { @first <= other.first and other.last <= @last }
+
+pub fn Days.shared_with(self, other: Days) -> Days? {
+  (first, last) = (max(@first, other.first), min(@last, other.last))
+  if first <= last { Days { first, last } } else { none }
+}

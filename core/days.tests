@@ -1,0 +1,41 @@
+fn month_length(year: Int, month: Int) -> Int {
+  is_leap = year % 4 == 0 and (year % 100 != 0 or year % 400 == 0)
+  [31, if is_leap { 29 } else { 28 }, 31, 30, 31, 30, 31, 31, 30, 31, 30, 31][month - 1]
+}
+
+test "the real days from 1900 to 9999 are read in order, and no others" {
+  set_time_limit(120s)
+  var next = earliest_day
+  for year in 1899..=9999 {
+    for month in 0..=13 {
+      for day in 0..=32 {
+        text = "{year}-{month.zero_pad(2)}-{day.zero_pad(2)}"
+        if year >= 1900 and 1 <= month <= 12 and 1 <= day <= month_length(year, month) {
+          expect read_day(text) == next and day_text(next) == text
+          next += 1
+        } else {
+          expect read_day(text) is none
+        }
+      }
+    }
+  }
+
+  expect next == latest_day + 1
+}
+
+test "a day has only one spelling" {
+  expect read_day(each("", "2027-3-1", "20270301", "27-03-01", "10000-01-01")) is none
+  expect read_day(each(" 2027-03-01", "2027-03-01 ", "+2027-03-01", "2027-03-01T00:00")) is none
+
+  var text = copy "2027-03-01".bytes
+  text[each(0..10)] = u8(each(0..256))
+  if read_day(text) is some(day) { expect day_text(day).bytes == text }
+}
+
+test "runs of days include both of their ends" {
+  days = Days { first: 3, last: 5 }
+  expect days.has(each(3, 5)) and not days.has(each(2, 6))
+  expect days.has_all(days) and not days.has_all(each(Days { ..days, first: 2 }, Days { first: 3 }))
+  expect days.shared_with(Days { first: 5 }) == Days { first: 5, last: 5 }
+  expect days.shared_with(each(Days { first: 6 }, Days { last: 2 })) is none
+}
