@@ -127,9 +127,9 @@ fn look_up(
   take call_type: Text?,
 ) -> Answer {
   proof lemmas.listed_is_international(plan, origin, digits.bytes)
-  is_own = plan.table(origin.numbers).find(digits) is not none
+  is_own = plan.table(origin.numbers).find(none, digits) is not none
   table = if is_own { origin.numbers } else { shared_numbers }
-  rule = plan.table(table).find(digits) else return set_aside(:no_rule(table), trail)
+  rule = plan.table(table).find(none, digits) else return set_aside(:no_rule(table), trail)
   if digits.size < rule.pattern.shortest { return set_aside(:incomplete(rule.line), trail) }
 
   trail.push(Step { table, line: rule.line, digits })

@@ -38,7 +38,7 @@ pub fn Arrivals.lines_found(self, table: Table, rules: [Rule]) -> Map<Line, Line
     for rule in rules {
       if found.has(rule.line) { continue }
       number = number_matching(rule.pattern, came, length) else continue
-      first = table.find(number) else panic("a rule covers the numbers that it matches")
+      first = table.find(none, number) else panic("a rule covers the numbers that it matches")
       found[rule.line] = first.line
     }
   }

@@ -171,7 +171,7 @@ fn Survey.follow(edit self, plan: Plan, group: Group) {
     table = plan.table(walk.table)
     size = walk.digits.size
     steps = walk.trail.size
-    if table.index.fork(walk.digits.bytes[..size - free], size) is some(prefix) {
+    if table.index.fork(none, walk.digits.bytes[..size - free], size) is some(prefix) {
       @wait_at(prefix, Group {
         form: group.form,
         table: walk.table,
@@ -184,7 +184,7 @@ fn Survey.follow(edit self, plan: Plan, group: Group) {
       return
     }
 
-    if table.find(walk.digits) is some(rule) and size >= rule.pattern.shortest {
+    if table.find(none, walk.digits) is some(rule) and size >= rule.pattern.shortest {
       if not group.quickest.runs_out(steps) { @used.add(rule.line) }
       free = min(free, size - rule.strip)
     }

@@ -1,9 +1,11 @@
-// Finds the first rule of a table that covers a number, in one step for each digit.
+// Finds the first rule of a table that covers a number on a day, in one step for each digit, and
+// one for each rule that it passes over because of its dates.
 
 part proofs/index
 
+import ./days { Day, Days }
 import ./lemmas { between_zeros_and_nines }
-import ./meaning { all_digits, begins_within, first_fit, fits }
+import ./meaning { all_digits, begins_within, first_fit, fits, is_in_force }
 import ./rule { Digits, Rule, max_digits }
 
 // A position in a table's list of rules.
@@ -23,15 +25,20 @@ type Node {
   // The node for each next digit. The root is nobody's child, so 0 means that there's none.
   children: [Size; 10] = [0; 10],
   // The rules whose range has every number with this prefix, in the table's order. A rule is left
-  // out if an earlier one here allows all of its lengths.
+  // out if the one before it here allows all of its lengths and days.
   entries: List<Entry> = [],
   // The first rule that's in any deeper node, and the greatest length that those allow.
   deeper: Entry? = none,
+  // The other rules in deeper nodes, in order, for the days when the first isn't in force. A rule
+  // is left out if the one before it allows all of its days, so without dates there are none.
+  more_deeper: List<Entry> = [],
   // The digits that lead here from the root.
   prefix: ProofOnly<List<u8>> = proof_only([]),
 }
 
-type Entry { position: Position, longest: Int }
+type Entry { position: Position, longest: Int, days: Days }
+
+fn Entry.is_in_force(self, day: Day?) -> Bool { @days.has(day else return true) }
 
 pub fn Index.of(rules: [Rule]) -> Index {
   claim result.is_valid() and result.rules == rules
@@ -43,7 +50,12 @@ pub fn Index.of(rules: [Rule]) -> Index {
 
     spec before = index
     index.rules = proof_only(index.rules + [rule])
-    entry = Entry { position, longest: rule.pattern.longest else Int.max_value() }
+    entry = Entry {
+      position,
+      longest: rule.pattern.longest else Int.max_value(),
+      days: rule.days(),
+    }
+
     index.insert(0, rule.pattern.low.bytes, rule.pattern.high.bytes, entry)
     proof still_complete(before.nodes, index.nodes, before.rules, rule)
   }
@@ -69,7 +81,7 @@ fn Index.insert(edit self, at: Size, low: [u8], high: [u8], entry: Entry) {
   proved require is_sound(@nodes, @rules), at < @nodes.size, range.is_valid()
   proved require is_rest_of_last(@rules, entry, @nodes[at].prefix, range)
   claim @rules == old @rules and is_sound(@nodes, @rules) and keeps(@nodes, old @nodes)
-  claim holds(@nodes, at, range, entry.position, entry.longest)
+  claim holds(@nodes, at, range, entry.position, entry.longest, entry.days)
   decreases low.size
 
   if low == zeros[..low.size] and high == nines[..low.size] {
@@ -80,7 +92,7 @@ fn Index.insert(edit self, at: Size, low: [u8], high: [u8], entry: Entry) {
   @add_deeper(at, entry)
   rest = low.size - 1
   for digit in digit_value(low[0])..digit_value(high[0]) + 1 {
-    invariant @nodes[at].deeper is some(first) and first.position <= entry.position
+    invariant @nodes[at].has_deeper(entry.position, entry.days)
     invariant holds_below(@nodes, at, range, entry, digit)
 
     spec before = @nodes
@@ -98,24 +110,27 @@ fn Index.add_entry(edit self, at: Size, entry: Entry) {
   proved require is_sound(@nodes, @rules), at < @nodes.size
   proved require entry.position == @rules.size - 1, is_entry_at(@rules, entry, @nodes[at].prefix)
   claim @rules == old @rules and is_sound(@nodes, @rules) and keeps(@nodes, old @nodes)
-  claim any each in @nodes[at].entries {
-    each.position <= entry.position and each.longest >= entry.longest
-  }
+  claim @nodes[at].has_entry(entry.position, entry.longest, entry.days)
 
   edit node = @node(at)
-  if node.entries.all(earlier => earlier.longest < entry.longest) { node.entries.push(entry) }
+  is_hidden = node.entries.last() is some(last)
+    and last.longest >= entry.longest
+    and last.days.has_all(entry.days)
+  if not is_hidden { node.entries.push(entry) }
 }
 
 fn Index.add_deeper(edit self, at: Size, entry: Entry) {
   proved require is_sound(@nodes, @rules), at < @nodes.size
   proved require entry.position == @rules.size - 1
-  proved require is_deeper_than(@rules, entry.position, @nodes[at].prefix)
+  proved require is_deeper_than(@rules, entry, @nodes[at].prefix)
   claim @rules == old @rules and is_sound(@nodes, @rules) and keeps(@nodes, old @nodes)
-  claim @nodes[at].deeper is some(first) and first.position <= entry.position
+  claim @nodes[at].has_deeper(entry.position, entry.days)
 
   edit node = @node(at)
   first = node.deeper else entry
-  node.deeper = Entry { position: first.position, longest: max(first.longest, entry.longest) }
+  node.deeper = Entry { ..first, longest: max(first.longest, entry.longest) }
+  last_days = node.more_deeper.last()?.days else first.days
+  if not last_days.has_all(entry.days) { node.more_deeper.push(entry) }
 }
 
 // Returns a node's child for a digit, adding it if there's none yet.
@@ -137,51 +152,57 @@ fn Index.child(edit self, at: Size, digit: Digit) -> Size {
 // node that they lead to, if they don't leave the tree.
 type Descent { first: Position?, end: Size? }
 
-fn Index.descend(self, prefix: [u8], length: Size) -> Descent {
-  spec found = found_from(@nodes, 0, prefix, length)
+fn Index.descend(self, day: Day?, prefix: [u8], length: Size) -> Descent {
+  spec found = found_from(@nodes, day, 0, prefix, length)
   claim found
     == if result.end is some(end) {
-      earlier(result.first, found_beyond(@nodes, end, [], length))
+      earlier(result.first, found_beyond(@nodes, day, end, [], length))
     } else {
       result.first
     }
 
-  var at: Size = 0, first = @node(0).first_for(length)
+  var at: Size = 0, first = @node(0).first_for(day, length)
   for depth, byte in prefix {
-    invariant found == earlier(first, found_beyond(@nodes, at, prefix[depth..], length))
+    invariant found == earlier(first, found_beyond(@nodes, day, at, prefix[depth..], length))
 
     at = @node(at).children[digit_value(byte)]
     if at == 0 { return Descent { first, end: none } }
-    first = earlier(first, @node(at).first_for(length))
+    first = earlier(first, @node(at).first_for(day, length))
   }
 
   Descent { first, end: at }
 }
 
-fn Node.first_for(self, length: Size) -> Position? {
-  @entries.first_where(entry => length <= entry.longest)?.position
+fn Node.first_for(self, day: Day?, length: Size) -> Position? {
+  @entries.first_where(entry => length <= entry.longest and entry.is_in_force(day))?.position
+}
+
+fn Node.first_deeper(self, day: Day?) -> Position? {
+  first = try @deeper
+  if first.is_in_force(day) { return first.position }
+  @more_deeper.first_where(entry => entry.is_in_force(day))?.position
 }
 
 fn earlier(a: Position?, b: Position?) -> Position? { min(a else return b, b else return a) }
 
-// Returns the position of the first rule that covers the number.
-pub fn Index.find(self, number: Digits) -> Position? {
+// Returns the position of the first rule in force that covers the number.
+pub fn Index.find(self, day: Day?, number: Digits) -> Position? {
   proved require @is_valid()
-  claim result == first_fit(@rules, number.bytes)
+  claim result == first_fit(@rules, day, number.bytes)
 
-  proof finds_the_first(@nodes, @rules, number)
-  descent = @descend(number.bytes, number.size)
+  proof finds_the_first(@nodes, @rules, day, number)
+  descent = @descend(day, number.bytes, number.size)
   end = descent.end else return descent.first
 
   // The number is the beginning of every deeper rule's digits, so those cover it too.
-  earlier(descent.first, @node(end).deeper?.position)
+  earlier(descent.first, @node(end).first_deeper(day))
 }
 
 // Tells whether the rule for a number of this length may depend on the digits after its prefix. If
 // so, it returns an id for that prefix. If not, `find` gives one answer for all such numbers.
-pub fn Index.fork(self, prefix: [u8], length: Size) -> Size? {
+pub fn Index.fork(self, day: Day?, prefix: [u8], length: Size) -> Size? {
   if prefix.size == length { return none }
-  descent = @descend(prefix, length)
+  descent = @descend(day, prefix, length)
   end = try descent.end
   deeper = try @node(end).deeper
   is_settled = descent.first is some(first) and first < deeper.position

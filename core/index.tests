@@ -9,7 +9,8 @@ table Key | digit: Str {
 }
 
 type Length = Int where 1 <= it <= 5
-type Sketch { ends: List<(Key, Key)>, longest: Length? }
+type Near = Int where 1 <= it <= 3
+type Sketch { ends: List<(Key, Key)>, longest: Length?, dates: (Near, Near)? }
 
 fn Sketch.rule(self) -> Rule {
   ends = @ends.first_items(3)
@@ -18,7 +19,8 @@ fn Sketch.rule(self) -> Rule {
   shortest = max(a.size, 1)
   longest = @longest.map(most => max(most, shortest))
   (low, high) = if a <= b { (a, b) } else { (b, a) }
-  Rule { line: 1, pattern: Pattern { low, high, shortest, longest }, next: :done }
+  dates = @dates.map(((one, other)) => Days { first: min(one, other), last: max(one, other) })
+  Rule { line: 1, pattern: Pattern { low, high, shortest, longest }, next: :done, dates }
 }
 
 test "an index finds the rule that a search from the top finds" (sketches: List<Sketch>) {
@@ -27,7 +29,11 @@ test "an index finds the rule that a search from the top finds" (sketches: List<
   var numbers: List<Text> = [""]
   for _ in 0..=4 {
     for number in numbers {
-      expect index.find(number) == rules.find_where(rule => rule.pattern.covers(number))
+      expect index.find(none, number) == rules.find_where(rule => rule.pattern.covers(number))
+      for day in 0..=4 {
+        first = rules.find_where(rule => rule.days().has(day) and rule.pattern.covers(number))
+        expect index.find(day, number) == first
+      }
     }
 
     numbers = numbers.flat_map(number => ["0", "1", "2", "5", "9"].map(digit => "{number}{digit}"))
@@ -40,6 +46,6 @@ test "the widest range takes few nodes, and has exact ends" {
   pattern = Pattern { low, high, shortest: 32, longest: 32 }
   index = Index.of([Rule { line: 1, pattern, next: :done }])
   expect index.nodes.size < 640
-  expect index.find(each(low, high, "5".repeat(32))) == 0
-  expect index.find(each("0".repeat(32), "9".repeat(32), "5".repeat(33))) is none
+  expect index.find(none, each(low, high, "5".repeat(32))) == 0
+  expect index.find(none, each("0".repeat(32), "9".repeat(32), "5".repeat(33))) is none
 }

@@ -1,6 +1,7 @@
 // What rules and trails mean, in the terms that the claims use. None of this is compiled, and it
 // calls none of the code that it's about.
 
+import ./days { Day }
 import ./plan { Origin, Plan, Table, TableId, shared_numbers }
 import ./rule { Next, Pattern, Rule }
 import ./walk { Reason, Step }
@@ -28,9 +29,15 @@ pub spec fn fits(pattern: Pattern, number: [u8]) -> Bool {
     and begins_within(pattern.low.bytes, pattern.high.bytes, number)
 }
 
-// The position of the rule that's found by reading a table from top to bottom.
-pub spec fn first_fit(rules: [Rule], number: [u8]) -> Int? {
-  rules.find_where(rule => fits(rule.pattern, number))
+// With no day, every rule is read as if it were in force.
+pub spec fn is_in_force(rule: Rule, day: Day?) -> Bool {
+  if day is some(today) and rule.dates is some(dates) { dates.first <= today <= dates.last }
+}
+
+// The position of the rule that's found by reading a table from top to bottom, skipping the rules
+// that aren't in force.
+pub spec fn first_fit(rules: [Rule], day: Day?, number: [u8]) -> Int? {
+  rules.find_where(rule => is_in_force(rule, day) and fits(rule.pattern, number))
 }
 
 // The rule is a line of `numbers`. It's for international numbers, changes no digits, and either
@@ -87,7 +94,7 @@ pub spec fn is_in_order(tables: [Table]) -> Bool {
 // The rule that decides what a table does with a number.
 pub spec fn rule_for(plan: Plan, table: TableId, number: [u8]) -> Rule? {
   rules = (try plan.tables.get(table)).rules
-  rules[try first_fit(rules, number)]
+  rules[try first_fit(rules, none, number)]
 }
 
 // The step names its table's rule for `before`. That rule matches, makes the step's digits, and

@@ -1,5 +1,6 @@
 // The compiled tables of every switch.
 
+import ./days { Day }
 import ./index { Index }
 import ./meaning {
   first_fit, has_distinct_lines, is_call_type, is_in_order, is_linked, is_numbers, is_origin,
@@ -24,17 +25,18 @@ pub fn Table.new(name: Str, take rules: List<Rule>) -> Table {
   Table { name, rules, index }
 }
 
-// Returns the first rule that the number matches, or would match if it were longer.
-pub fn Table.find(self, number: Digits) -> read Rule? {
+// Returns the first rule in force that the number matches, or would match if it were longer. With
+// no day, they're all in force.
+pub fn Table.find(self, day: Day?, number: Digits) -> read Rule? {
   from self
 
-  claim if first_fit(@rules, number.bytes) is some(position) {
+  claim if first_fit(@rules, day, number.bytes) is some(position) {
     result == @rules[position]
   } else {
     result is none
   }
 
-  @rules[try @index.find(number)]
+  @rules[try @index.find(day, number)]
 }
 
 // Where calls come from, such as an office's lines on one switch.

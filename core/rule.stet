@@ -1,5 +1,7 @@
 // One rewriting rule: which numbers it's for, and what it does to them.
 
+import ./days { Days, every_day }
+
 // The most digits in a dialed number. No rule can name a greater length, or look further in.
 export const max_digits = 32
 
@@ -37,7 +39,12 @@ pub data Rule {
   add: Digits = "",
   call_type: Text? = none,
   next: Next,
+  // This is none if it says neither `from` nor `until`.
+  dates: Days? = none,
 } where strip <= pattern.shortest
+
+// The days on which the rule is in force.
+pub fn Rule.days(self) -> Days { @dates else every_day }
 
 pub fn Rule.rewrite(self, number: Digits) -> Digits {
   require number.size >= @pattern.shortest

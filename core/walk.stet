@@ -64,7 +64,7 @@ pub fn Walk.advance(edit self, plan: Plan) -> End? {
   claim if result is none and @trail.size == max_steps { not ends_in_lap(@trail) }
 
   if @trail.size >= max_steps { return :stopped(:too_many_steps) }
-  rule = plan.table(@table).find(@digits) else return :stopped(:no_rule(@table))
+  rule = plan.table(@table).find(none, @digits) else return :stopped(:no_rule(@table))
   if @digits.size < rule.pattern.shortest { return :stopped(:incomplete(rule.line)) }
 
   @digits = rule.rewrite(@digits)

@@ -86,20 +86,33 @@ spec fn longest_of(rule: Rule) -> Int { rule.pattern.longest else Int.max_value(
 spec fn is_entry_at(rules: [Rule], entry: Entry, prefix: [u8]) -> Bool {
   entry.position < rules.size
     and entry.longest == longest_of(rules[entry.position])
+    and entry.days == rules[entry.position].days()
     and range_of(rules[entry.position]).under(prefix) is some(rest)
     and rest.is_whole()
 }
 
-spec fn is_deeper_than(rules: [Rule], position: Position, prefix: [u8]) -> Bool {
-  position < rules.size and range_of(rules[position]).under(prefix) is not none
+spec fn is_deeper_than(rules: [Rule], entry: Entry, prefix: [u8]) -> Bool {
+  entry.position < rules.size
+    and entry.days == rules[entry.position].days()
+    and range_of(rules[entry.position]).under(prefix) is not none
+}
+
+spec fn are_in_order(entries: [Entry]) -> Bool {
+  every j in 0..entries.size {
+    every i in 0..j { entries[i].position <= entries[j].position }
+  }
 }
 
 spec fn Node.is_sound(self, rules: [Rule]) -> Bool {
   (every entry in @entries { is_entry_at(rules, entry, @prefix) })
-    and (every j in 0..@entries.size {
-      every i in 0..j { @entries[i].position <= @entries[j].position }
-    })
-    and if @deeper is some(entry) { is_deeper_than(rules, entry.position, @prefix) }
+    and are_in_order(@entries)
+    and (if @deeper is some(entry) { is_deeper_than(rules, entry, @prefix) })
+    and are_in_order(@more_deeper)
+    and every entry in @more_deeper {
+      is_deeper_than(rules, entry, @prefix)
+        and @deeper is some(first)
+        and first.position <= entry.position
+    }
 }
 
 spec fn is_child(nodes: [Node], child: Size, prefix: [u8], digit: Int) -> Bool {
@@ -120,33 +133,63 @@ spec fn is_sound(nodes: [Node], rules: [Rule]) -> Bool {
 
 // Completeness
 
-// The entry, or an earlier one that allows all of its lengths, is under every prefix of the range.
-spec fn holds(nodes: [Node], at: Size, range: Range, position: Int, longest: Int) -> Bool {
+spec fn Entry.stands_for(self, position: Int, days: Days) -> Bool {
+  @position <= position and @days.has_all(days)
+}
+
+spec fn Node.has_entry(self, position: Int, longest: Int, days: Days) -> Bool {
+  any entry in @entries {
+    entry.stands_for(position, days) and entry.longest >= longest
+  }
+}
+
+spec fn Node.has_deeper(self, position: Int, days: Days) -> Bool {
+  (@deeper is some(first) and first.stands_for(position, days))
+    or any entry in @more_deeper { entry.stands_for(position, days) }
+}
+
+// The entry, or an earlier one that allows all of its lengths and days, is under every prefix of
+// the range.
+spec fn holds(
+  nodes: [Node],
+  at: Size,
+  range: Range,
+  position: Int,
+  longest: Int,
+  days: Days,
+) -> Bool {
   decreases range.low.size
 
   node = nodes.get(at) else return false
-  if range.is_whole() {
-    return any entry in node.entries { entry.position <= position and entry.longest >= longest }
-  }
-
-  node.deeper is some(first) and first.position <= position and every digit in 0..10 {
+  if range.is_whole() { return node.has_entry(position, longest, days) }
+  node.has_deeper(position, days) and every digit in 0..10 {
     if range.allows(digit) {
       node.children[digit] != 0
-        and holds(nodes, node.children[digit], range.after(digit), position, longest)
+        and holds(nodes, node.children[digit], range.after(digit), position, longest, days)
     }
   }
 }
 
 spec fn is_complete(nodes: [Node], rules: [Rule]) -> Bool {
   every position in 0..rules.size {
-    holds(nodes, 0, range_of(rules[position]), position, longest_of(rules[position]))
+    holds(
+      nodes,
+      0,
+      range_of(rules[position]),
+      position,
+      longest_of(rules[position]),
+      rules[position].days(),
+    )
   }
 }
 
 spec fn Node.keeps(self, before: Node) -> Bool {
   @prefix == before.prefix
     and before.entries.is_prefix_of(@entries)
-    and (before.deeper is none or @deeper?.position == before.deeper?.position)
+    and (if before.deeper is some(first) {
+      @deeper?.position == first.position and @deeper?.days == first.days
+    })
+    and before.more_deeper.is_prefix_of(@more_deeper)
     and every digit in 0..10 {
       before.children[digit] == 0 or @children[digit] == before.children[digit]
     }
@@ -164,18 +207,27 @@ proof fn still_holds(
   range: Range,
   position: Int,
   longest: Int,
+  days: Days,
 ) {
-  require keeps(after, before), holds(before, at, range, position, longest)
-  claim holds(after, at, range, position, longest)
+  require keeps(after, before), holds(before, at, range, position, longest, days)
+  claim holds(after, at, range, position, longest, days)
   decreases range.low.size
 
   if not range.is_whole() {
     prove every digit in 0..10 {
       if range.allows(digit) {
-        holds(after, before[at].children[digit], range.after(digit), position, longest)
+        holds(after, before[at].children[digit], range.after(digit), position, longest, days)
       }
     } by {
-      still_holds(before, after, before[at].children[digit], range.after(digit), position, longest)
+      still_holds(
+        before,
+        after,
+        before[at].children[digit],
+        range.after(digit),
+        position,
+        longest,
+        days,
+      )
     }
   }
 }
@@ -186,6 +238,7 @@ proof fn still_holds(
 spec fn is_rest_of_last(rules: [Rule], entry: Entry, prefix: [u8], range: Range) -> Bool {
   entry.position == rules.size - 1
     and entry.longest == longest_of(rules[entry.position])
+    and entry.days == rules[entry.position].days()
     and range_of(rules[entry.position]).under(prefix) == range
 }
 
@@ -206,6 +259,7 @@ spec fn holds_below(nodes: [Node], at: Size, range: Range, entry: Entry, end: In
           range.after(digit),
           entry.position,
           entry.longest,
+          entry.days,
         )
     }
   }
@@ -224,7 +278,14 @@ proof fn still_holds_below(
 
   prove every digit in 0..10 {
     if digit < end and range.allows(digit) {
-      holds(after, before[at].children[digit], range.after(digit), entry.position, entry.longest)
+      holds(
+        after,
+        before[at].children[digit],
+        range.after(digit),
+        entry.position,
+        entry.longest,
+        entry.days,
+      )
     }
   } by {
     still_holds(
@@ -234,44 +295,72 @@ proof fn still_holds_below(
       range.after(digit),
       entry.position,
       entry.longest,
+      entry.days,
     )
   }
 }
 
 proof fn still_complete(before: [Node], after: [Node], rules: [Rule], rule: Rule) {
   require is_complete(before, rules), keeps(after, before)
-  require holds(after, 0, range_of(rule), rules.size, longest_of(rule))
+  require holds(after, 0, range_of(rule), rules.size, longest_of(rule), rule.days())
   claim is_complete(after, rules + [rule])
 
   prove every position in 0..rules.size {
-    holds(after, 0, range_of(rules[position]), position, longest_of(rules[position]))
+    holds(
+      after,
+      0,
+      range_of(rules[position]),
+      position,
+      longest_of(rules[position]),
+      rules[position].days(),
+    )
   } by {
-    still_holds(before, after, 0, range_of(rules[position]), position, longest_of(rules[position]))
+    still_holds(
+      before,
+      after,
+      0,
+      range_of(rules[position]),
+      position,
+      longest_of(rules[position]),
+      rules[position].days(),
+    )
   }
 }
 
 // Searching
 
 // The first rule that a search finds beyond a node, with these digits still to read.
-spec fn found_beyond(nodes: [Node], at: Size, rest: [u8], length: Size) -> Position? {
+spec fn found_beyond(nodes: [Node], day: Day?, at: Size, rest: [u8], length: Size) -> Position? {
   decreases rest.size
 
   node = try nodes.get(at)
-  if rest.size == 0 { return node.deeper?.position }
+  if rest.size == 0 { return node.first_deeper(day) }
   child = try node.children.get(rest[0] - '0')
   if child == 0 { return none }
-  earlier((try nodes.get(child)).first_for(length), found_beyond(nodes, child, rest[1..], length))
+  earlier(
+    (try nodes.get(child)).first_for(day, length),
+    found_beyond(nodes, day, child, rest[1..], length),
+  )
 }
 
-spec fn found_from(nodes: [Node], at: Size, rest: [u8], length: Size) -> Position? {
-  earlier((try nodes.get(at)).first_for(length), found_beyond(nodes, at, rest, length))
+spec fn found_from(nodes: [Node], day: Day?, at: Size, rest: [u8], length: Size) -> Position? {
+  earlier((try nodes.get(at)).first_for(day, length), found_beyond(nodes, day, at, rest, length))
 }
 
-proof fn finds_what_fits(nodes: [Node], rules: [Rule], number: Digits, depth: Int, at: Size) {
+proof fn finds_what_fits(
+  nodes: [Node],
+  rules: [Rule],
+  day: Day?,
+  number: Digits,
+  depth: Int,
+  at: Size,
+) {
   require is_sound(nodes, rules), 0 <= depth <= number.size, at < nodes.size
   require nodes[at].prefix == number.bytes[..depth]
-  claim if found_from(nodes, at, number.bytes[depth..], number.size) is some(position) {
-    position < rules.size and fits(rules[position].pattern, number.bytes)
+  claim if found_from(nodes, day, at, number.bytes[depth..], number.size) is some(position) {
+    position < rules.size
+      and is_in_force(rules[position], day)
+      and fits(rules[position].pattern, number.bytes)
   }
 
   decreases number.size - depth
@@ -288,10 +377,10 @@ proof fn finds_what_fits(nodes: [Node], rules: [Rule], number: Digits, depth: In
 
   if depth < number.size {
     child = node.children[number[depth] - '0']
-    if child != 0 { finds_what_fits(nodes, rules, number, depth + 1, child) }
-  } else if node.deeper is some(entry) {
-    if range_of(rules[entry.position]).under(node.prefix) is some(rest) {
-      many_digits(range_of(rules[entry.position]), number.bytes, depth, rest)
+    if child != 0 { finds_what_fits(nodes, rules, day, number, depth + 1, child) }
+  } else if node.first_deeper(day) is some(position) {
+    if range_of(rules[position]).under(node.prefix) is some(rest) {
+      many_digits(range_of(rules[position]), number.bytes, depth, rest)
     }
   }
 }
@@ -303,12 +392,17 @@ proof fn finds_no_later(
   range: Range,
   position: Int,
   longest: Int,
+  days: Days,
+  day: Day?,
   rest: [u8],
   length: Size,
 ) {
-  require is_sound(nodes, rules), holds(nodes, at, range, position, longest), length <= longest
+  require is_sound(nodes, rules),
+    holds(nodes, at, range, position, longest, days),
+    length <= longest
   require range.is_valid(), all_digits(rest), range.has(rest)
-  claim found_from(nodes, at, rest, length) is some(found) and found <= position
+  require if day is some(today) { days.has(today) }
+  claim found_from(nodes, day, at, rest, length) is some(found) and found <= position
   decreases rest.size
 
   if not range.is_whole() and rest.size > 0 {
@@ -321,21 +415,25 @@ proof fn finds_no_later(
       range.after(digit),
       position,
       longest,
+      days,
+      day,
       rest[1..],
       length,
     )
   }
 }
 
-proof fn finds_the_first(nodes: [Node], rules: [Rule], number: Digits) {
+proof fn finds_the_first(nodes: [Node], rules: [Rule], day: Day?, number: Digits) {
   require is_sound(nodes, rules), is_complete(nodes, rules)
 
-  spec found = found_from(nodes, 0, number.bytes, number.size)
-  claim found == first_fit(rules, number.bytes)
+  spec found = found_from(nodes, day, 0, number.bytes, number.size)
+  claim found == first_fit(rules, day, number.bytes)
 
-  finds_what_fits(nodes, rules, number, 0, 0)
+  finds_what_fits(nodes, rules, day, number, 0, 0)
   prove every position in 0..rules.size {
-    if fits(rules[position].pattern, number.bytes) { found is some(first) and first <= position }
+    if is_in_force(rules[position], day) and fits(rules[position].pattern, number.bytes) {
+      found is some(first) and first <= position
+    }
   } by {
     finds_no_later(
       nodes,
@@ -344,6 +442,8 @@ proof fn finds_the_first(nodes: [Node], rules: [Rule], number: Digits) {
       range_of(rules[position]),
       position,
       longest_of(rules[position]),
+      rules[position].days(),
+      day,
       number.bytes,
       number.size,
     )
