@@ -130,6 +130,7 @@ fn look_up(
   is_own = plan.table(origin.numbers).find(none, digits) is not none
   table = if is_own { origin.numbers } else { shared_numbers }
   rule = plan.table(table).find(none, digits) else return set_aside(:no_rule(table), trail)
+  if rule.dates is not none { return set_aside(:needs_date(rule.line), trail) }
   if digits.size < rule.pattern.shortest { return set_aside(:incomplete(rule.line), trail) }
 
   trail.push(Step { table, line: rule.line, digits })

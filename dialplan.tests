@@ -1,4 +1,4 @@
-import ./helpers { carrier, counting_tables, small_plan }
+import ./helpers { carrier, counting_tables, renumbering, small_plan }
 
 // Gives the outcome in a few words, with a rule's text in place of its line.
 fn outcome(origin: Str, dialed: Str) -> Text {
@@ -162,4 +162,34 @@ test "a ring is reported if the call comes around by its last step" {
 test "tables that count for years are stopped, and not called a loop" {
   answer = normalize(small_plan(counting_tables()), "s/o", "999")
   expect answer.outcome == :set_aside(:too_many_steps) and answer.trail.size == 10_000
+}
+
+// Gives the outcome, and the lines of the trail.
+fn summary(plan: Plan, answer: Answer) -> Text {
+  what = match answer.outcome {
+    :standard(call) => "{call.number} {call.call_type}"
+    :set_aside(:no_rule(table)) => "no rule in {plan.table_name(table) else "?"}"
+    :set_aside(reason) => "{reason}"
+  }
+
+  "{what} {answer.trail.map(step => step.line)}"
+}
+
+fn with_no_day(dialed: Str) -> Text {
+  plan = compile(renumbering)
+  summary(plan, normalize(plan, "s/o", dialed))
+}
+
+test with_no_day {
+  "01134960123"   => "+441134960123 national [12, 4]"
+  "02079460123"   => "needs_date(8) [12]"
+  "79460123"      => "needs_date(11) []"
+  "794"           => "needs_date(10) []"
+  "+447012345678" => "needs_date(2) []"
+  "+4470"         => "needs_date(2) []"
+}
+
+test "a rule needs a date even if its dates leave out no day" {
+  plan = small_plan("table a; any 3 done {each("from 1900-01-01", "until 9999-12-31")}")
+  expect normalize(plan, "s/o", "123").outcome == :set_aside(:needs_date(2))
 }

@@ -5,6 +5,22 @@ import ./core/plan { Plan }
 
 pub const carrier: [u8] = embed "demo/carrier.plan"
 
+// Local numbers gain a digit in the middle of March, and a range changes its type at the end.
+pub const renumbering = """
+  numbers
+    4470 12 type mobile until 2027-03-31
+    4470 12 type premium from 2027-04-01
+    44 12 type national
+  switch s
+    origin o to t
+    numbers
+      4420 12 type local from 2027-03-15
+    table t
+      2-9 7 add 44207 done until 2027-03-14
+      2-9 8 add 4420 done from 2027-03-15
+      0 11 strip 1 add 44 done
+  """
+
 // Compiles tables for the origin "s/o", which starts in table a. A semicolon ends a line, and the
 // first line is line 1. Every number of 3 digits from 100 up is whole.
 pub fn small_plan(tables: Str) -> Plan {

@@ -1,5 +1,5 @@
 import ../dialplan { Call, normalize }
-import ../helpers { carrier }
+import ../helpers { carrier, renumbering }
 
 const two_switches = """
   numbers
@@ -75,6 +75,23 @@ test mistake {
   "switch a b"                             => "line 1: expected switch NAME"
   "numbers a"                              => "line 1: expected nothing after numbers"
   "switch s; origin o a"                   => "line 2: expected origin NAME to TABLE"
+}
+
+test "a rule's bad dates are a mistake at its line" {
+  ending =
+    each("from 2027-04-31", "from 2027-04-02 until 2027-04-01", "until 2027-04-02 from 2027-04-01")
+  expect compile("{renumbering} {ending}") fails Mistake { line: 12, .. }
+  expect mistake("{renumbering} from 2027-04-01 until 2027-04-01") == "none"
+}
+
+test "headings and origins take no dates" {
+  heading = each("numbers", "table b", "switch t", "origin o to a")
+  expect mistake("switch s; table a; {heading}") == "none"
+  expect mistake("switch s; table a; {heading} from 2027-04-01").starts_with("line 3: expected")
+}
+
+test "a plan's call types include those of every day" {
+  expect compile(renumbering).call_types() == ["local", "mobile", "national", "premium"]
 }
 
 const premium_plan = "numbers;# premium rate\r449 12 type premium;44 12 type national;"

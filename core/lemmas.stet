@@ -2,8 +2,8 @@
 
 import ./meaning {
   all_digits, comes_around, comes_to, digits_after, ends_in_lap, fate, fewest_digits, fits,
-  is_call_type, is_lap, is_origin, is_rewrite, is_route, is_too_short, is_true_reason, is_under_way,
-  listing, matches, rule_for, type_given,
+  is_call_type, is_lap, is_origin, is_rewrite, is_route, is_stopped_by_dates, is_too_short,
+  is_true_reason, is_under_way, listing, matches, rule_for, takes, type_given,
 }
 import ./plan { Origin, Plan, TableId }
 import ./rule { Next, Pattern }
@@ -338,7 +338,7 @@ spec fn is_billable(plan: Plan, origin: Origin, dialed: [u8]) -> Bool {
     and listing(plan, origin, digits) is not none
 }
 
-// A call isn't billable if it comes to a table that has no matching rule for it, or that rejects
+// A call isn't billable if it comes to a table that has no rule that takes it, or that rejects
 // it.
 proof fn dead_end(plan: Plan, origin: Origin, dialed: [u8], trail: [Step], table: TableId) {
   require all_digits(dialed), comes_to(plan, origin, dialed, trail, table)
@@ -346,7 +346,7 @@ proof fn dead_end(plan: Plan, origin: Origin, dialed: [u8], trail: [Step], table
   spec digits = digits_after(dialed, trail)
 
   require if rule_for(plan, table, digits) is some(rule) {
-    not matches(rule.pattern, digits) or rule.next is :reject
+    not takes(rule, digits) or rule.next is :reject
   }
 
   claim not is_billable(plan, origin, dialed)
@@ -370,10 +370,11 @@ pub proof fn reason_rules_out_billing(
 
   match reason {
     :no_rule(table) => dead_end(plan, origin, dialed, trail, table)
-    :incomplete(line) => {
+    :incomplete(line) | :needs_date(line) => {
       prove every table: TableId {
         if comes_to(plan, origin, dialed, trail, table)
-            and is_too_short(plan, table, digits_after(dialed, trail), line) {
+            and (is_too_short(plan, table, digits_after(dialed, trail), line)
+              or is_stopped_by_dates(plan, table, digits_after(dialed, trail), line)) {
           not is_billable(plan, origin, dialed)
         }
       } by {

@@ -97,12 +97,20 @@ pub spec fn rule_for(plan: Plan, table: TableId, number: [u8]) -> Rule? {
   rules[try first_fit(rules, none, number)]
 }
 
+// The rule has dates, and the call has no day to say whether it's in force.
+pub spec fn lacks_day(rule: Rule) -> Bool { rule.dates is not none }
+
+// The rule may be used for the number.
+pub spec fn takes(rule: Rule, number: [u8]) -> Bool {
+  matches(rule.pattern, number) and not lacks_day(rule)
+}
+
 // The step names its table's rule for `before`. That rule matches, makes the step's digits, and
 // sends them on to `next`.
 pub spec fn is_rewrite(plan: Plan, before: [u8], step: Step, next: Next) -> Bool {
   rule_for(plan, step.table, before) is some(rule)
     and rule.line == step.line
-    and matches(rule.pattern, before)
+    and takes(rule, before)
     and step.digits.bytes == rule.add.bytes + before[rule.strip..]
     and rule.next == next
 }
@@ -142,7 +150,7 @@ pub spec fn numbers_for(plan: Plan, origin: Origin, number: [u8]) -> TableId {
 // The line of `numbers` that accepts these digits as a whole number, for calls from an origin.
 pub spec fn listing(plan: Plan, origin: Origin, number: [u8]) -> Rule? {
   rule = try rule_for(plan, numbers_for(plan, origin, number), number)
-  if matches(rule.pattern, number) and rule.next is not :reject { rule } else { none }
+  if takes(rule, number) and rule.next is not :reject { rule } else { none }
 }
 
 // A dialed number without its +.
@@ -170,6 +178,12 @@ pub spec fn is_too_short(plan: Plan, table: TableId, number: [u8], line: Int) ->
   rule_for(plan, table, number) is some(rule)
     and rule.line == line
     and number.size < rule.pattern.shortest
+    and not lacks_day(rule)
+}
+
+// The table's rule for the number is on this line, and needs a day.
+pub spec fn is_stopped_by_dates(plan: Plan, table: TableId, number: [u8], line: Int) -> Bool {
+  rule_for(plan, table, number) is some(rule) and rule.line == line and lacks_day(rule)
 }
 
 // The trail is what happened to a call, and the reason is why it went no further.
@@ -190,6 +204,10 @@ pub spec fn is_true_reason(
     }
     :incomplete(line) => any table: TableId {
       comes_to(plan, origin, dialed, trail, table) and is_too_short(plan, table, digits, line)
+    }
+    :needs_date(line) => any table: TableId {
+      comes_to(plan, origin, dialed, trail, table)
+        and is_stopped_by_dates(plan, table, digits, line)
     }
     :rejected(line) => {
       last = trail.last() else return false
@@ -255,7 +273,7 @@ pub spec fn fate(plan: Plan, table: TableId, number: [u8], steps: Int) -> Fate {
 
   if steps <= 0 { return :going_on }
   rule = rule_for(plan, table, number) else return :stopped
-  if not matches(rule.pattern, number) { return :stopped }
+  if not takes(rule, number) { return :stopped }
   rewritten = rule.add.bytes + number[rule.strip..]
   match rule.next {
     :to(next) => fate(plan, next, rewritten, steps - 1)

@@ -1,5 +1,6 @@
 // Reads the words of one rule.
 
+import ./days { Day, Days, earliest_day, latest_day, read_day }
 import ./meaning { is_destination }
 import ./rule { Digits, Line, Next, Pattern, Rule, is_digits, max_digits }
 
@@ -72,6 +73,26 @@ fn read_pattern(line: Line, range: Str, lengths: Str) -> Pattern fails Mistake {
   Pattern { low, high, shortest: max(least, low.size), longest }
 }
 
+fn read_date(line: Line, word: Str) -> Day fails Mistake {
+  read_day(word)
+    else refuse(line, "expected a real day from 1900-01-01 to 9999-12-31, but found '{word}'")
+}
+
+const dates_form = "[from DAY] [until DAY]"
+
+// Returns the words without any dates that follow the first `count` of them, and those dates.
+// Counting from the front keeps `from` and `until` usable as names.
+fn cut_dates(line: Line, words: [Str], count: Size) -> ([Str], Days?) fails Mistake {
+  if words.get(count) is not some("from" | "until") { return (words, none) }
+
+  var rest = words[count..], first: Day = earliest_day, last: Day = latest_day
+  if rest is ["from", day, ..] { (first, rest) = (read_date(line, day), rest[2..]) }
+  if rest is ["until", day, ..] { (last, rest) = (read_date(line, day), rest[2..]) }
+  if not rest.is_empty() { refuse(line, "expected the line to end with {dates_form}") }
+  if first > last { refuse(line, "the dates run backward") }
+  (words[..count], Days { first, last })
+}
+
 const rule_form = "DIGITS LENGTH [strip COUNT] [add DIGITS] [type NAME] (to TABLE | done | reject)"
 
 // Reads a line of a `table` section.
@@ -83,7 +104,8 @@ pub fn read_rule(line: Line, words: [Str], find_table: fn(Str) -> Size?) -> Rule
   if rest is ["strip", count, ..] { (strip, rest) = (read_count(line, count), rest[2..]) }
   if rest is ["add", digits, ..] { (add, rest) = (read_digits(line, digits), rest[2..]) }
   if rest is ["type", name, ..] { (call_type, rest) = (read_name(line, name), rest[2..]) }
-  next: Next = match rest {
+  (ending, dates) = cut_dates(line, rest, if rest is ["to", ..] { 2 } else { 1 })
+  next: Next = match ending {
     ["to", name] => :to(find_table(name) else refuse(line, "there's no table '{name}' here"))
     ["done"] => :done
     ["reject"] => :reject
@@ -94,7 +116,7 @@ pub fn read_rule(line: Line, words: [Str], find_table: fn(Str) -> Size?) -> Rule
     refuse(line, "can't strip {strip} digits from a number that may have only {pattern.shortest}")
   }
 
-  Rule { line, pattern, strip, add, call_type, next }
+  Rule { line, pattern, strip, add, call_type, next, dates }
 }
 
 const destination_form = "DIGITS LENGTH (type NAME | reject)"
@@ -113,9 +135,10 @@ pub fn read_destination(line: Line, words: [Str]) -> Rule fails Mistake {
     refuse(line, "a standard number has at most {max_standard_digits} digits")
   }
 
-  match words[2..] {
-    ["type", name] => Rule { line, pattern, call_type: read_name(line, name), next: :done }
-    ["reject"] => Rule { line, pattern, next: :reject }
+  (ending, dates) = cut_dates(line, words[2..], if words[2..] is ["type", ..] { 2 } else { 1 })
+  match ending {
+    ["type", name] => Rule { line, pattern, call_type: read_name(line, name), next: :done, dates }
+    ["reject"] => Rule { line, pattern, next: :reject, dates }
     else => refuse(line, "expected {destination_form}")
   }
 }

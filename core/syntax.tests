@@ -32,6 +32,47 @@ test "a rule strips digits from the front, and then adds its own there" {
   expect rule("0 3 strip 3 done").rewrite("020") == ""
 }
 
+fn day(text: Str) -> Day { read_day(text) else panic("expected a real day") }
+
+test "any rule or line of numbers may end with one date or both" {
+  (first, last) = (day("2027-03-01"), day("2027-04-30"))
+  (ending, dates) = each(
+    ("from 2027-03-01", Days { first }),
+    ("until 2027-04-30", Days { last }),
+    ("from 2027-03-01 until 2027-04-30", Days { first, last }),
+    ("from 2027-03-01 until 2027-03-01", Days { first, last: first }),
+    ("from 1900-01-01 until 9999-12-31", Days {}),
+  )
+
+  for text in ["2 4 done", "2 4 reject", "2 4 strip 1 type from to public", "2 4 type until done"] {
+    expect rule(text).dates is none
+    expect rule("{text} {ending}") == Rule { ..rule(text), dates }
+  }
+
+  for text in ["2 4 type x", "2 4 reject", "2 4 type from", "2 4 type until"] {
+    expect destination(text).dates is none
+    expect destination("{text} {ending}") == Rule { ..destination(text), dates }
+  }
+}
+
+test "dates have to be real, in order and last on their line" {
+  bad_day = "expected a real day from 1900-01-01 to 9999-12-31, but found"
+  bad_form = "expected the line to end with [from DAY] [until DAY]"
+  (ending, message) = each(
+    ("from 2027-04-31", "{bad_day} '2027-04-31'"),
+    ("until 1899-12-31", "{bad_day} '1899-12-31'"),
+    ("from until 2027-04-01", "{bad_day} 'until'"),
+    ("from 2027-04-02 until 2027-04-01", "the dates run backward"),
+    ("until 2027-04-02 from 2027-04-01", bad_form),
+    ("from 2027-04-01 from 2027-04-01", bad_form),
+    ("from 2027-04-01 done", bad_form),
+    ("until", bad_form),
+  )
+
+  expect rule_mistake("2 4 done {ending}") == message
+  expect destination_mistake("2 4 type x {ending}") == message
+}
+
 fn rule_mistake(text: Str) -> Text {
   _ = rule(text) catch e { return e.message }
   "none"
@@ -52,6 +93,7 @@ test rule_mistake {
   "2 4 to private"         => "there's no table 'private' here"
   "2 4 add 1 strip 1 done" => "expected {rule_form}"
   "2 4 done done"          => "expected {rule_form}"
+  "2 4 from 2027-04-01"    => "expected {rule_form}"
   "2 4"                    => "expected {rule_form}"
   "2"                      => "expected {rule_form}"
 }

@@ -2,7 +2,7 @@
 
 import ./meaning {
   comes_around, digits_after, ends_in_lap, fewest_digits, is_lap, is_rewrite, is_route,
-  is_too_short, rule_for, type_given,
+  is_stopped_by_dates, is_too_short, rule_for, type_given,
 }
 import ./plan { Plan, TableId }
 import ./rule { Digits, Line, Next, max_digits }
@@ -32,6 +32,8 @@ pub type Reason =
   | looping(List<Line>)
   // It was still being rewritten after `max_steps` rules, with no loop found.
   | too_many_steps
+  // The call has no day, and the rule that was found for it, on this line, has dates.
+  | needs_date(Line)
 
 pub type End = done | stopped(Reason)
 
@@ -46,7 +48,7 @@ pub data Walk {
 
 // Uses the current table's rule for the number. Returns none if that passes it to another table.
 pub fn Walk.advance(edit self, plan: Plan) -> End? {
-  claim if result is :stopped(:too_many_steps | :no_rule(_) | :incomplete(_)) {
+  claim if result is :stopped(:too_many_steps | :no_rule(_) | :incomplete(_) | :needs_date(_)) {
     identical(self, old self)
   } else {
     @trail.size == old @trail.size + 1
@@ -65,6 +67,7 @@ pub fn Walk.advance(edit self, plan: Plan) -> End? {
 
   if @trail.size >= max_steps { return :stopped(:too_many_steps) }
   rule = plan.table(@table).find(none, @digits) else return :stopped(:no_rule(@table))
+  if rule.dates is not none { return :stopped(:needs_date(rule.line)) }
   if @digits.size < rule.pattern.shortest { return :stopped(:incomplete(rule.line)) }
 
   @digits = rule.rewrite(@digits)
@@ -124,6 +127,7 @@ pub spec fn Walk.is_stopped_by(self, plan: Plan, reason: Reason) -> Bool {
   match reason {
     :no_rule(table) => table == @table and rule_for(plan, table, @digits.bytes) is none
     :incomplete(line) => is_too_short(plan, @table, @digits.bytes, line)
+    :needs_date(line) => is_stopped_by_dates(plan, @table, @digits.bytes, line)
     :rejected(line) => @trail.last()?.line == line
     :looping(_) => true
     :too_many_steps => @trail.size >= max_steps
