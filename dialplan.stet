@@ -5,10 +5,11 @@ must only panic explicitly
 
 import ./core/audit
 import ./core/compiler { compile }
+import ./core/days { Day, read_day }
 import ./core/lemmas
 import ./core/meaning {
-  all_digits, bare, comes_around, digits_after, fate, is_lap, is_route, is_true_reason, listing,
-  matches, numbers_for, type_given,
+  all_digits, bare, comes_around, digits_after, fate, is_in_force, is_lap, is_route, is_true_reason,
+  listing, matches, numbers_for, type_given,
 }
 import ./core/plan { Origin, Plan, shared_numbers }
 import ./core/rule { Digits, max_digits }
@@ -25,8 +26,35 @@ pub type Outcome = standard(Call) | set_aside(Reason)
 pub data Answer { outcome: Outcome, trail: List<Step> }
 
 // Gives the standard form of a number that was dialed at an origin, such as "london/street".
-// Both may be any bytes at all, as they stand in a call record.
+// Both may be any bytes at all, as they stand in a call record. The call has no day, so it's set
+// aside if a rule that's found for it has dates.
 export fn normalize(plan: Plan, origin: [u8], dialed: [u8]) -> Answer {
+  claim result == answer_for(plan, none, origin, dialed)
+  claim terminates
+  claim never panics
+
+  answer_for(plan, none, origin, dialed)
+}
+
+// Does the same by the rules that are in force on a day, such as "2027-03-01". That may be any
+// bytes too.
+export fn normalize_on(plan: Plan, origin: [u8], dialed: [u8], day: [u8]) -> Answer {
+  // **Bad date.** It comes before any other reason, whatever the plan.
+  claim if read_day(day) is some(today) {
+    result == answer_for(plan, today, origin, dialed)
+  } else {
+    result.outcome is :set_aside(:bad_date) and result.trail.size == 0
+  }
+
+  claim terminates
+  claim never panics
+
+  today = read_day(day) else return set_aside(:bad_date, [])
+  answer_for(plan, today, origin, dialed)
+}
+
+// The claims here, and the lemmas below, are about calls both with a day and without one.
+pub fn answer_for(plan: Plan, day: Day?, origin: [u8], dialed: [u8]) -> Answer {
   // **Unchanged.** A number with a + is never rewritten, whatever the tables say.
   claim if dialed.starts_with("+") {
     every step in result.trail { step.digits.bytes == dialed[1..] }
@@ -36,7 +64,7 @@ export fn normalize(plan: Plan, origin: [u8], dialed: [u8]) -> Answer {
   // **Accepted.** It comes back if it's listed, and only then.
   claim if dialed.starts_with("+") and plan.origins.get(origin) is some(source) {
     (result.outcome is :standard(_))
-      == (all_digits(dialed[1..]) and listing(plan, source, dialed[1..]) is not none)
+      == (all_digits(dialed[1..]) and listing(plan, day, source, dialed[1..]) is not none)
   }
 
   // **No guess.** A billed number is one that the origin's switch lists as whole, and the trail
@@ -44,8 +72,8 @@ export fn normalize(plan: Plan, origin: [u8], dialed: [u8]) -> Answer {
   claim if result.outcome is :standard(call) {
     plan.origins.get(origin) is some(source)
       and result.trail.last() is some(last)
-      and last.table == numbers_for(plan, source, last.digits.bytes)
-      and listing(plan, source, last.digits.bytes)?.line == last.line
+      and last.table == numbers_for(plan, day, source, last.digits.bytes)
+      and listing(plan, day, source, last.digits.bytes)?.line == last.line
       and call.number.bytes == ['+'] + last.digits.bytes
   }
 
@@ -61,21 +89,21 @@ export fn normalize(plan: Plan, origin: [u8], dialed: [u8]) -> Answer {
   claim if result.outcome is :standard(call) and not dialed.starts_with("+") {
     rewrites = result.trail[..result.trail.size - 1]
     plan.origins.get(origin) is some(source)
-      and is_route(plan, source.start, dialed, rewrites, :done)
+      and is_route(plan, day, source.start, dialed, rewrites, :done)
       and call.number.bytes == ['+'] + digits_after(dialed, rewrites)
   }
 
   // **Call type.** It's from the last rewrite that gave one, or else from the line of `numbers`.
   claim if result.outcome is :standard(call) and plan.origins.get(origin) is some(source) {
-    given = type_given(plan, dialed, result.trail[..result.trail.size - 1])
-    call.call_type == (given else listing(plan, source, call.number.bytes[1..])?.call_type)
+    given = type_given(plan, day, dialed, result.trail[..result.trail.size - 1])
+    call.call_type == (given else listing(plan, day, source, call.number.bytes[1..])?.call_type)
   }
 
   // **True reason.** A call that's set aside has a true trail too, and the line or table that its
   // reason names is the one that stopped it.
   claim if result.outcome is :set_aside(reason) {
     if plan.origins.get(origin) is some(source) {
-      is_true_reason(plan, source, dialed, result.trail, reason)
+      is_true_reason(plan, day, source, dialed, result.trail, reason)
     } else {
       reason is :unknown_origin and result.trail.size == 0
     }
@@ -94,7 +122,7 @@ export fn normalize(plan: Plan, origin: [u8], dialed: [u8]) -> Answer {
   // **Real loop.** The number went through the reported rules, and came around again.
   claim if result.outcome is :set_aside(:looping(lines)) {
     plan.origins.get(origin) is some(source) and is_lap(result.trail, lines) and any table: Size {
-      is_route(plan, source.start, dialed, result.trail, :to(table))
+      is_route(plan, day, source.start, dialed, result.trail, :to(table))
     }
   }
 
@@ -102,11 +130,11 @@ export fn normalize(plan: Plan, origin: [u8], dialed: [u8]) -> Answer {
   after_plus = dialed.strip_prefix("+")
   digits = as_digits(after_plus else dialed) else return set_aside(:not_a_number, [])
   if digits.size > max_digits { return set_aside(:too_long, []) }
-  if after_plus is not none { return look_up(plan, source, digits, [], none) }
+  if after_plus is not none { return look_up(plan, day, source, digits, [], none) }
 
   var walk = Walk { table: source.start, digits }
-  match walk.finish(plan) {
-    :done => look_up(plan, source, walk.digits, take walk.trail, take walk.call_type)
+  match walk.finish(plan, day) {
+    :done => look_up(plan, day, source, walk.digits, take walk.trail, take walk.call_type)
     :stopped(reason) => set_aside(reason, take walk.trail)
   }
 }
@@ -121,16 +149,17 @@ fn set_aside(take reason: Reason, take trail: List<Step>) -> Answer {
 // they're a whole number.
 fn look_up(
   plan: Plan,
+  day: Day?,
   origin: Origin,
   digits: Digits,
   take trail: List<Step>,
   take call_type: Text?,
 ) -> Answer {
-  proof lemmas.listed_is_international(plan, origin, digits.bytes)
-  is_own = plan.table(origin.numbers).find(none, digits) is not none
+  proof lemmas.listed_is_international(plan, day, origin, digits.bytes)
+  is_own = plan.table(origin.numbers).find(day, digits) is not none
   table = if is_own { origin.numbers } else { shared_numbers }
-  rule = plan.table(table).find(none, digits) else return set_aside(:no_rule(table), trail)
-  if rule.dates is not none { return set_aside(:needs_date(rule.line), trail) }
+  rule = plan.table(table).find(day, digits) else return set_aside(:no_rule(table), trail)
+  if rule.needs_date(day) { return set_aside(:needs_date(rule.line), trail) }
   if digits.size < rule.pattern.shortest { return set_aside(:incomplete(rule.line), trail) }
 
   trail.push(Step { table, line: rule.line, digits })
@@ -142,23 +171,23 @@ fn look_up(
   }
 }
 
-// A billed number that's given again from the same origin is billed as the same number.
-pub proof fn billed_number_comes_back(plan: Plan, origin: [u8], dialed: [u8]) {
-  claim if normalize(plan, origin, dialed).outcome is :standard(call) {
-    normalize(plan, origin, call.number.bytes).outcome is :standard(again)
+// A billed number that's given again from the same origin and day is billed as the same number.
+pub proof fn billed_number_comes_back(plan: Plan, day: Day?, origin: [u8], dialed: [u8]) {
+  claim if answer_for(plan, day, origin, dialed).outcome is :standard(call) {
+    answer_for(plan, day, origin, call.number.bytes).outcome is :standard(again)
       and again.number == call.number
   }
 }
 
-// A billed number never slips past a line of `numbers` that was meant for it, or for a longer
-// number that it was cut from. That could be a `reject` line, or its switch's own.
-pub proof fn no_line_is_passed_over(plan: Plan, origin: [u8], dialed: [u8], more: [u8]) {
-  spec answer = normalize(plan, origin, dialed)
+// A billed number never slips past a line of `numbers` in force that was meant for it, or for a
+// longer number that it was cut from. That could be a `reject` line, or its switch's own.
+pub proof fn no_line_is_passed_over(plan: Plan, day: Day?, origin: [u8], dialed: [u8], more: [u8]) {
+  spec answer = answer_for(plan, day, origin, dialed)
   claim if answer.outcome is :standard(call) and plan.origins.get(origin) is some(source) {
     billed = answer.trail[answer.trail.size - 1]
     every table in [source.numbers, billed.table] {
       every rule in plan.tables[table].rules {
-        if matches(rule.pattern, call.number.bytes[1..] + more) {
+        if is_in_force(rule, day) and matches(rule.pattern, call.number.bytes[1..] + more) {
           table == billed.table and billed.line <= rule.line
         }
       }
@@ -167,30 +196,30 @@ pub proof fn no_line_is_passed_over(plan: Plan, origin: [u8], dialed: [u8], more
 
   if answer.outcome is :standard(call) and plan.origins.get(origin) is some(source) {
     billed = answer.trail[answer.trail.size - 1]
-    lemmas.found_no_later(plan, source.numbers, call.number.bytes[1..], more)
-    lemmas.found_no_later(plan, billed.table, call.number.bytes[1..], more)
+    lemmas.found_no_later(plan, day, source.numbers, call.number.bytes[1..], more)
+    lemmas.found_no_later(plan, day, billed.table, call.number.bytes[1..], more)
   }
 }
 
 // A caller that has a price for each of a plan's `call_types` has one for every call.
-pub proof fn billed_type_is_announced(plan: Plan, origin: [u8], dialed: [u8]) {
-  spec answer = normalize(plan, origin, dialed)
+pub proof fn billed_type_is_announced(plan: Plan, day: Day?, origin: [u8], dialed: [u8]) {
+  spec answer = answer_for(plan, day, origin, dialed)
   claim if answer.outcome is :standard(call) { plan.call_types().has(call.call_type) }
 
   if answer.outcome is :standard(call) {
-    lemmas.given_type_is_named(plan, dialed, answer.trail[..answer.trail.size - 1])
+    lemmas.given_type_is_named(plan, day, dialed, answer.trail[..answer.trail.size - 1])
   }
 }
 
 // No good call is lost, and no other is billed. A dialed number is billed exactly if reading the
 // tables from top to bottom makes a listed number of it, and then it's billed as that number.
-pub proof fn bills_what_the_tables_say(plan: Plan, origin: [u8], dialed: [u8]) {
+pub proof fn bills_what_the_tables_say(plan: Plan, day: Day?, origin: [u8], dialed: [u8]) {
   require all_digits(dialed), dialed.size <= 32
 
-  spec answer = normalize(plan, origin, dialed)
+  spec answer = answer_for(plan, day, origin, dialed)
   claim if plan.origins.get(origin) is some(source) {
-    if fate(plan, source.start, dialed, 10_000) is :done(digits)
-        and listing(plan, source, digits) is not none {
+    if fate(plan, day, source.start, dialed, 10_000) is :done(digits)
+        and listing(plan, day, source, digits) is not none {
       answer.outcome is :standard(call) and call.number.bytes == ['+'] + digits
     } else {
       answer.outcome is :set_aside(_)
@@ -201,33 +230,47 @@ pub proof fn bills_what_the_tables_say(plan: Plan, origin: [u8], dialed: [u8]) {
     match answer.outcome {
       :standard(_) => lemmas.fate_of_route(
         plan,
+        day,
         source.start,
         dialed,
         answer.trail[..answer.trail.size - 1],
         :done,
       )
       :set_aside(reason) =>
-        lemmas.reason_rules_out_billing(plan, source, dialed, answer.trail, reason)
+        lemmas.reason_rules_out_billing(plan, day, source, dialed, answer.trail, reason)
     }
   }
 }
 
 // Nothing else is called a loop: however long the tables went on, the number would never get out.
-pub proof fn reported_loop_never_ends(plan: Plan, origin: [u8], dialed: [u8], steps: Int) {
-  spec answer = normalize(plan, origin, dialed)
+pub proof fn reported_loop_never_ends(
+  plan: Plan,
+  day: Day?,
+  origin: [u8],
+  dialed: [u8],
+  steps: Int,
+) {
+  spec answer = answer_for(plan, day, origin, dialed)
   claim if answer.outcome is :set_aside(:looping(_)) {
     plan.origins.get(origin) is some(source)
-      and fate(plan, source.start, dialed, steps) is :going_on
+      and fate(plan, day, source.start, dialed, steps) is :going_on
   }
 
   if answer.outcome is :set_aside(:looping(lines)) and plan.origins.get(origin) is some(source) {
-    lemmas.lap_never_ends(plan, source.start, dialed, answer.trail, lines, steps)
+    lemmas.lap_never_ends(plan, day, source.start, dialed, answer.trail, lines, steps)
   }
 }
 
 // A call that has come around to where it was is reported as a loop, and never just given up.
-pub proof fn no_lap_is_missed(plan: Plan, origin: [u8], dialed: [u8], first: Size, last: Size) {
-  spec answer = normalize(plan, origin, dialed)
+pub proof fn no_lap_is_missed(
+  plan: Plan,
+  day: Day?,
+  origin: [u8],
+  dialed: [u8],
+  first: Size,
+  last: Size,
+) {
+  spec answer = answer_for(plan, day, origin, dialed)
   claim if answer.outcome is :set_aside(:too_many_steps) and first < last < answer.trail.size {
     answer.trail[first] != answer.trail[last] and not comes_around(answer.trail, first, last)
   }
@@ -235,6 +278,6 @@ pub proof fn no_lap_is_missed(plan: Plan, origin: [u8], dialed: [u8], first: Siz
   if answer.outcome is :set_aside(:too_many_steps)
       and plan.origins.get(origin) is some(source)
       and comes_around(answer.trail, first, last) {
-    lemmas.lap_lasts_to_the_end(plan, source.start, dialed, answer.trail, first, last)
+    lemmas.lap_lasts_to_the_end(plan, day, source.start, dialed, answer.trail, first, last)
   }
 }

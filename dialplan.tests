@@ -193,3 +193,36 @@ test "a rule needs a date even if its dates leave out no day" {
   plan = small_plan("table a; any 3 done {each("from 1900-01-01", "until 9999-12-31")}")
   expect normalize(plan, "s/o", "123").outcome == :set_aside(:needs_date(2))
 }
+
+fn on_day(dialed: Str, day: Str) -> Text {
+  plan = compile(renumbering)
+  summary(plan, normalize_on(plan, "s/o", dialed, day))
+}
+
+test on_day {
+  "9460123", "2027-03-14"       => "+442079460123 national [10, 4]"
+  "9460123", "2027-03-15"       => "incomplete(11) []"
+  "79460123", "2027-03-15"      => "+442079460123 local [11, 8]"
+  "79460123", "2027-03-14"      => "no rule in s/t []"
+  "+447012345678", "2027-03-31" => "+447012345678 mobile [2]"
+  "+447012345678", "2027-04-01" => "+447012345678 premium [3]"
+  "+442079460123", "1900-01-01" => "+442079460123 national [4]"
+  "+4420", "2027-03-14"         => "incomplete(4) []"
+  "+4420", "9999-12-31"         => "incomplete(8) []"
+  "01134960123", "2028-02-29"   => "+441134960123 national [12, 4]"
+}
+
+test "a bad day comes before any other reason, whatever the plan" {
+  plan = compile(each(renumbering, ""))
+  day = each("2027-02-29", "2100-02-29", "2027-3-1", "1899-12-31", "")
+  expect normalize_on(plan, each("s/o", "nowhere"), each("01134960123", "*"), day)
+    == Answer { outcome: :set_aside(:bad_date), trail: [] }
+}
+
+test "`from` and `until` are usable as names" {
+  numbers = "numbers;44 12 type until until 2027-12-31"
+  switch = "switch s;origin o to from;table from;0 11 strip 1 add 44 done"
+  plan = compile("{numbers};{switch}".replace(";", "\n"))
+  expect summary(plan, normalize_on(plan, "s/o", "01134960123", "2027-12-31"))
+    == "+441134960123 until [6, 2]"
+}

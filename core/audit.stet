@@ -189,7 +189,7 @@ fn Survey.follow(edit self, plan: Plan, group: Group) {
       free = min(free, size - rule.strip)
     }
 
-    match walk.advance(plan) {
+    match walk.advance(plan, none) {
       none => {}
       some(:stopped(:no_rule(id))) if group.form is :standard and id != shared_numbers => {
         walk.table = shared_numbers

@@ -1,9 +1,10 @@
 // What follows from the terms in meaning.stet.
 
+import ./days { Day }
 import ./meaning {
   all_digits, comes_around, comes_to, digits_after, ends_in_lap, fate, fewest_digits, fits,
-  is_call_type, is_lap, is_origin, is_rewrite, is_route, is_stopped_by_dates, is_too_short,
-  is_true_reason, is_under_way, listing, matches, rule_for, takes, type_given,
+  is_call_type, is_in_force, is_lap, is_origin, is_rewrite, is_route, is_stopped_by_dates,
+  is_too_short, is_true_reason, is_under_way, listing, matches, rule_for, takes, type_given,
 }
 import ./plan { Origin, Plan, TableId }
 import ./rule { Next, Pattern }
@@ -60,47 +61,48 @@ pub proof fn between_zeros_and_nines(digits: [u8]) {
 }
 
 // A number that's cut short doesn't fall through to a rule below the one for the whole number.
-pub proof fn found_no_later(plan: Plan, table: TableId, number: [u8], more: [u8]) {
+pub proof fn found_no_later(plan: Plan, day: Day?, table: TableId, number: [u8], more: [u8]) {
   require table < plan.tables.size
   claim every rule in plan.tables[table].rules {
-    if matches(rule.pattern, number + more) {
-      rule_for(plan, table, number) is some(found) and found.line <= rule.line
+    if is_in_force(rule, day) and matches(rule.pattern, number + more) {
+      rule_for(plan, day, table, number) is some(found) and found.line <= rule.line
     }
   } by {
     fits_if_it_could_match(rule.pattern, number, more)
   }
 }
 
-pub proof fn listed_is_international(plan: Plan, origin: Origin, digits: [u8]) {
-  claim if is_origin(plan.tables, origin) and listing(plan, origin, digits) is not none {
+pub proof fn listed_is_international(plan: Plan, day: Day?, origin: Origin, digits: [u8]) {
+  claim if is_origin(plan.tables, origin) and listing(plan, day, origin, digits) is not none {
     1 <= digits.size <= 15 and digits[0] != '0'
   }
 
-  if is_origin(plan.tables, origin) and listing(plan, origin, digits) is some(rule) {
+  if is_origin(plan.tables, origin) and listing(plan, day, origin, digits) is some(rule) {
     low = rule.pattern.low.bytes
     prove low[0] > '0'
   }
 }
 
-pub proof fn given_type_is_named(plan: Plan, dialed: [u8], trail: [Step]) {
-  claim if type_given(plan, dialed, trail) is some(name) { is_call_type(plan.tables, name) }
+pub proof fn given_type_is_named(plan: Plan, day: Day?, dialed: [u8], trail: [Step]) {
+  claim if type_given(plan, day, dialed, trail) is some(name) { is_call_type(plan.tables, name) }
 }
 
 // A number's fate is that of the digits at the end of its trail.
 pub proof fn fate_follows_route(
   plan: Plan,
+  day: Day?,
   start: TableId,
   dialed: [u8],
   trail: [Step],
   table: TableId,
   steps: Int,
 ) {
-  require is_route(plan, start, dialed, trail, :to(table))
-  claim fate(plan, start, dialed, steps)
-    == fate(plan, table, digits_after(dialed, trail), steps - trail.size)
+  require is_route(plan, day, start, dialed, trail, :to(table))
+  claim fate(plan, day, start, dialed, steps)
+    == fate(plan, day, table, digits_after(dialed, trail), steps - trail.size)
 
   if trail.last() is some(last) {
-    fate_follows_route(plan, start, dialed, trail[..trail.size - 1], last.table, steps)
+    fate_follows_route(plan, day, start, dialed, trail[..trail.size - 1], last.table, steps)
   }
 }
 
@@ -116,18 +118,27 @@ spec fn given_to(dialed: [u8], trail: [Step], at: Int) -> [u8] {
 
 proof fn step_of_route(
   plan: Plan,
+  day: Day?,
   start: TableId,
   dialed: [u8],
   trail: [Step],
   end: TableId,
   at: Int,
 ) {
-  require is_route(plan, start, dialed, trail, :to(end)), 0 <= at < trail.size
-  claim is_rewrite(plan, given_to(dialed, trail, at), trail[at], :to(sent_to(trail, at, end)))
+  require is_route(plan, day, start, dialed, trail, :to(end)), 0 <= at < trail.size
+  claim is_rewrite(plan, day, given_to(dialed, trail, at), trail[at], :to(sent_to(trail, at, end)))
   decreases trail.size
 
   if at < trail.size - 1 {
-    step_of_route(plan, start, dialed, trail[..trail.size - 1], trail[trail.size - 1].table, at)
+    step_of_route(
+      plan,
+      day,
+      start,
+      dialed,
+      trail[..trail.size - 1],
+      trail[trail.size - 1].table,
+      at,
+    )
   }
 }
 
@@ -141,9 +152,9 @@ proof fn pattern_sees_33_digits(pattern: Pattern, a: [u8], b: [u8], width: Int) 
   claim fits(pattern, a) == fits(pattern, b) and matches(pattern, a) == matches(pattern, b)
 }
 
-proof fn table_sees_33_digits(plan: Plan, table: TableId, a: [u8], b: [u8], width: Int) {
+proof fn table_sees_33_digits(plan: Plan, day: Day?, table: TableId, a: [u8], b: [u8], width: Int) {
   require agree(a, b, width), width >= 33, table < plan.tables.size
-  claim rule_for(plan, table, a) == rule_for(plan, table, b)
+  claim rule_for(plan, day, table, a) == rule_for(plan, day, table, b)
 
   rules = plan.tables[table].rules
   prove every rule in rules { fits(rule.pattern, a) == fits(rule.pattern, b) }
@@ -153,6 +164,7 @@ proof fn table_sees_33_digits(plan: Plan, table: TableId, a: [u8], b: [u8], widt
 // common move with the number's length.
 proof fn takes_the_same_step(
   plan: Plan,
+  day: Day?,
   before: [u8],
   step: Step,
   next: TableId,
@@ -160,23 +172,23 @@ proof fn takes_the_same_step(
   width: Int,
   steps: Int,
 ) {
-  require is_rewrite(plan, before, step, :to(next)),
+  require is_rewrite(plan, day, before, step, :to(next)),
     agree(number, before, width),
     width >= 33,
     steps > 0
 
-  spec after = rewritten(plan, step.table, number)
-  claim fate(plan, step.table, number, steps) == fate(plan, next, after, steps - 1)
+  spec after = rewritten(plan, day, step.table, number)
+  claim fate(plan, day, step.table, number, steps) == fate(plan, day, next, after, steps - 1)
   claim agree(after, step.digits.bytes, width + step.digits.size - before.size)
 
-  table_sees_33_digits(plan, step.table, number, before, width)
-  if rule_for(plan, step.table, before) is some(rule) {
+  table_sees_33_digits(plan, day, step.table, number, before, width)
+  if rule_for(plan, day, step.table, before) is some(rule) {
     pattern_sees_33_digits(rule.pattern, number, before, width)
   }
 }
 
-spec fn rewritten(plan: Plan, table: TableId, number: [u8]) -> [u8] {
-  rule = rule_for(plan, table, number) else return number
+spec fn rewritten(plan: Plan, day: Day?, table: TableId, number: [u8]) -> [u8] {
+  rule = rule_for(plan, day, table, number) else return number
   rule.add.bytes + number[min(rule.strip, number.size)..]
 }
 
@@ -184,6 +196,7 @@ spec fn rewritten(plan: Plan, table: TableId, number: [u8]) -> [u8] {
 // where the lap is shortest, and more elsewhere.
 proof fn stays_on_lap(
   plan: Plan,
+  day: Day?,
   start: TableId,
   dialed: [u8],
   trail: [Step],
@@ -193,7 +206,7 @@ proof fn stays_on_lap(
   number: [u8],
   steps: Int,
 ) {
-  require is_route(plan, start, dialed, trail, :to(end)), is_lap(trail, lines)
+  require is_route(plan, day, start, dialed, trail, :to(end)), is_lap(trail, lines)
 
   spec first = trail.size - lines.size - 1
 
@@ -203,19 +216,20 @@ proof fn stays_on_lap(
 
   require agree(number, trail[at].digits.bytes, width)
 
-  claim fate(plan, sent_to(trail, at, end), number, steps) is :going_on
+  claim fate(plan, day, sent_to(trail, at, end), number, steps) is :going_on
 
   decreases (max(steps, 0), at)
 
   if at == trail.size - 1 {
     // The two ends of the lap are on one line, so they're one rule, and go to one table.
-    step_of_route(plan, start, dialed, trail, end, first)
-    stays_on_lap(plan, start, dialed, trail, end, lines, first, number, steps)
+    step_of_route(plan, day, start, dialed, trail, end, first)
+    stays_on_lap(plan, day, start, dialed, trail, end, lines, first, number, steps)
   } else if steps > 0 {
     step = trail[at + 1]
-    step_of_route(plan, start, dialed, trail, end, at + 1)
+    step_of_route(plan, day, start, dialed, trail, end, at + 1)
     takes_the_same_step(
       plan,
+      day,
       trail[at].digits.bytes,
       step,
       sent_to(trail, at + 1, end),
@@ -225,13 +239,14 @@ proof fn stays_on_lap(
     )
     stays_on_lap(
       plan,
+      day,
       start,
       dialed,
       trail,
       end,
       lines,
       at + 1,
-      rewritten(plan, step.table, number),
+      rewritten(plan, day, step.table, number),
       steps - 1,
     )
   }
@@ -239,23 +254,25 @@ proof fn stays_on_lap(
 
 pub proof fn lap_never_ends(
   plan: Plan,
+  day: Day?,
   start: TableId,
   dialed: [u8],
   trail: [Step],
   lines: [Int],
   steps: Int,
 ) {
-  require is_under_way(plan, start, dialed, trail), is_lap(trail, lines)
-  claim fate(plan, start, dialed, steps) is :going_on
+  require is_under_way(plan, day, start, dialed, trail), is_lap(trail, lines)
+  claim fate(plan, day, start, dialed, steps) is :going_on
 
   prove every end: TableId {
-    if is_route(plan, start, dialed, trail, :to(end)) {
-      fate(plan, start, dialed, steps) is :going_on
+    if is_route(plan, day, start, dialed, trail, :to(end)) {
+      fate(plan, day, start, dialed, steps) is :going_on
     }
   } by {
-    fate_follows_route(plan, start, dialed, trail, end, steps)
+    fate_follows_route(plan, day, start, dialed, trail, end, steps)
     stays_on_lap(
       plan,
+      day,
       start,
       dialed,
       trail,
@@ -271,6 +288,7 @@ pub proof fn lap_never_ends(
 // If a number has come around, then it has at the next step too.
 proof fn lap_moves_on(
   plan: Plan,
+  day: Day?,
   start: TableId,
   dialed: [u8],
   trail: [Step],
@@ -278,19 +296,19 @@ proof fn lap_moves_on(
   first: Int,
   last: Int,
 ) {
-  require is_route(plan, start, dialed, trail, :to(end))
+  require is_route(plan, day, start, dialed, trail, :to(end))
   require comes_around(trail, first, last), last + 1 < trail.size
   claim comes_around(trail, first + 1, last + 1)
 
-  step_of_route(plan, start, dialed, trail, end, first)
-  step_of_route(plan, start, dialed, trail, end, last)
+  step_of_route(plan, day, start, dialed, trail, end, first)
+  step_of_route(plan, day, start, dialed, trail, end, last)
   prove trail[first + 1].table == trail[last + 1].table
-  step_of_route(plan, start, dialed, trail, end, first + 1)
-  step_of_route(plan, start, dialed, trail, end, last + 1)
+  step_of_route(plan, day, start, dialed, trail, end, first + 1)
+  step_of_route(plan, day, start, dialed, trail, end, last + 1)
   before = trail[first].digits.bytes
   after = trail[last].digits.bytes
   width = 33 + before.size - fewest_digits(trail, first, last)
-  table_sees_33_digits(plan, trail[first + 1].table, after, before, width)
+  table_sees_33_digits(plan, day, trail[first + 1].table, after, before, width)
 
   // The new lap uncovers no digit that the old one didn't.
   prove fewest_digits(trail, first, last) <= fewest_digits(trail, first + 1, last + 1)
@@ -298,101 +316,121 @@ proof fn lap_moves_on(
 
 pub proof fn lap_lasts_to_the_end(
   plan: Plan,
+  day: Day?,
   start: TableId,
   dialed: [u8],
   trail: [Step],
   first: Int,
   last: Int,
 ) {
-  require is_under_way(plan, start, dialed, trail), comes_around(trail, first, last)
+  require is_under_way(plan, day, start, dialed, trail), comes_around(trail, first, last)
   claim ends_in_lap(trail)
   decreases trail.size - last
 
   if last + 1 < trail.size {
     prove every end: TableId {
-      if is_route(plan, start, dialed, trail, :to(end)) { comes_around(trail, first + 1, last + 1) }
+      if is_route(plan, day, start, dialed, trail, :to(end)) {
+        comes_around(trail, first + 1, last + 1)
+      }
     } by {
-      lap_moves_on(plan, start, dialed, trail, end, first, last)
+      lap_moves_on(plan, day, start, dialed, trail, end, first, last)
     }
 
-    lap_lasts_to_the_end(plan, start, dialed, trail, first + 1, last + 1)
+    lap_lasts_to_the_end(plan, day, start, dialed, trail, first + 1, last + 1)
   }
 }
 
 // A route that ends settles the number's fate, if it's short enough.
-pub proof fn fate_of_route(plan: Plan, start: TableId, dialed: [u8], trail: [Step], next: Next) {
-  require is_route(plan, start, dialed, trail, next), next is :done | :reject
-  claim match fate(plan, start, dialed, 10_000) {
+pub proof fn fate_of_route(
+  plan: Plan,
+  day: Day?,
+  start: TableId,
+  dialed: [u8],
+  trail: [Step],
+  next: Next,
+) {
+  require is_route(plan, day, start, dialed, trail, next), next is :done | :reject
+  claim match fate(plan, day, start, dialed, 10_000) {
     :done(digits) => next is :done and digits == digits_after(dialed, trail)
     :stopped => next is :reject
     :going_on => trail.size > 10_000
   }
 
   if trail.last() is some(last) {
-    fate_follows_route(plan, start, dialed, trail[..trail.size - 1], last.table, 10_000)
+    fate_follows_route(plan, day, start, dialed, trail[..trail.size - 1], last.table, 10_000)
   }
 }
 
-spec fn is_billable(plan: Plan, origin: Origin, dialed: [u8]) -> Bool {
-  fate(plan, origin.start, dialed, 10_000) is :done(digits)
-    and listing(plan, origin, digits) is not none
+spec fn is_billable(plan: Plan, day: Day?, origin: Origin, dialed: [u8]) -> Bool {
+  fate(plan, day, origin.start, dialed, 10_000) is :done(digits)
+    and listing(plan, day, origin, digits) is not none
 }
 
 // A call isn't billable if it comes to a table that has no rule that takes it, or that rejects
 // it.
-proof fn dead_end(plan: Plan, origin: Origin, dialed: [u8], trail: [Step], table: TableId) {
-  require all_digits(dialed), comes_to(plan, origin, dialed, trail, table)
+proof fn dead_end(
+  plan: Plan,
+  day: Day?,
+  origin: Origin,
+  dialed: [u8],
+  trail: [Step],
+  table: TableId,
+) {
+  require all_digits(dialed), comes_to(plan, day, origin, dialed, trail, table)
 
   spec digits = digits_after(dialed, trail)
 
-  require if rule_for(plan, table, digits) is some(rule) {
-    not takes(rule, digits) or rule.next is :reject
+  require if rule_for(plan, day, table, digits) is some(rule) {
+    not takes(rule, day, digits) or rule.next is :reject
   }
 
-  claim not is_billable(plan, origin, dialed)
+  claim not is_billable(plan, day, origin, dialed)
 
-  if is_route(plan, origin.start, dialed, trail, :to(table)) {
-    fate_follows_route(plan, origin.start, dialed, trail, table, 10_000)
+  if is_route(plan, day, origin.start, dialed, trail, :to(table)) {
+    fate_follows_route(plan, day, origin.start, dialed, trail, table, 10_000)
   } else {
-    fate_of_route(plan, origin.start, dialed, trail, :done)
+    fate_of_route(plan, day, origin.start, dialed, trail, :done)
   }
 }
 
 pub proof fn reason_rules_out_billing(
   plan: Plan,
+  day: Day?,
   origin: Origin,
   dialed: [u8],
   trail: [Step],
   reason: Reason,
 ) {
-  require all_digits(dialed), dialed.size <= 32, is_true_reason(plan, origin, dialed, trail, reason)
-  claim not is_billable(plan, origin, dialed)
+  require all_digits(dialed),
+    dialed.size <= 32,
+    is_true_reason(plan, day, origin, dialed, trail, reason)
+  claim not is_billable(plan, day, origin, dialed)
 
   match reason {
-    :no_rule(table) => dead_end(plan, origin, dialed, trail, table)
+    :no_rule(table) => dead_end(plan, day, origin, dialed, trail, table)
     :incomplete(line) | :needs_date(line) => {
       prove every table: TableId {
-        if comes_to(plan, origin, dialed, trail, table)
-            and (is_too_short(plan, table, digits_after(dialed, trail), line)
-              or is_stopped_by_dates(plan, table, digits_after(dialed, trail), line)) {
-          not is_billable(plan, origin, dialed)
+        if comes_to(plan, day, origin, dialed, trail, table)
+            and (is_too_short(plan, day, table, digits_after(dialed, trail), line)
+              or is_stopped_by_dates(plan, day, table, digits_after(dialed, trail), line)) {
+          not is_billable(plan, day, origin, dialed)
         }
       } by {
-        dead_end(plan, origin, dialed, trail, table)
+        dead_end(plan, day, origin, dialed, trail, table)
       }
     }
     :rejected(_) =>
-      dead_end(plan, origin, dialed, trail[..trail.size - 1], trail[trail.size - 1].table)
-    :looping(lines) => lap_never_ends(plan, origin.start, dialed, trail, lines, 10_000)
+      dead_end(plan, day, origin, dialed, trail[..trail.size - 1], trail[trail.size - 1].table)
+    :looping(lines) => lap_never_ends(plan, day, origin.start, dialed, trail, lines, 10_000)
     :too_many_steps => {
       prove every table: TableId {
-        if is_route(plan, origin.start, dialed, trail, :to(table)) {
-          not is_billable(plan, origin, dialed)
+        if is_route(plan, day, origin.start, dialed, trail, :to(table)) {
+          not is_billable(plan, day, origin, dialed)
         }
       } by {
-        fate_follows_route(plan, origin.start, dialed, trail, table, 10_000)
+        fate_follows_route(plan, day, origin.start, dialed, trail, table, 10_000)
       }
     }
-    :unknown_origin | :not_a_number | :too_long => {}
+    :unknown_origin | :not_a_number | :too_long | :bad_date => {}
   }
 }

@@ -92,25 +92,25 @@ pub spec fn is_in_order(tables: [Table]) -> Bool {
 }
 
 // The rule that decides what a table does with a number.
-pub spec fn rule_for(plan: Plan, table: TableId, number: [u8]) -> Rule? {
+pub spec fn rule_for(plan: Plan, day: Day?, table: TableId, number: [u8]) -> Rule? {
   rules = (try plan.tables.get(table)).rules
-  rules[try first_fit(rules, none, number)]
+  rules[try first_fit(rules, day, number)]
 }
 
 // The rule has dates, and the call has no day to say whether it's in force.
-pub spec fn lacks_day(rule: Rule) -> Bool { rule.dates is not none }
+pub spec fn lacks_day(rule: Rule, day: Day?) -> Bool { day is none and rule.dates is not none }
 
 // The rule may be used for the number.
-pub spec fn takes(rule: Rule, number: [u8]) -> Bool {
-  matches(rule.pattern, number) and not lacks_day(rule)
+pub spec fn takes(rule: Rule, day: Day?, number: [u8]) -> Bool {
+  matches(rule.pattern, number) and not lacks_day(rule, day)
 }
 
 // The step names its table's rule for `before`. That rule matches, makes the step's digits, and
 // sends them on to `next`.
-pub spec fn is_rewrite(plan: Plan, before: [u8], step: Step, next: Next) -> Bool {
-  rule_for(plan, step.table, before) is some(rule)
+pub spec fn is_rewrite(plan: Plan, day: Day?, before: [u8], step: Step, next: Next) -> Bool {
+  rule_for(plan, day, step.table, before) is some(rule)
     and rule.line == step.line
-    and takes(rule, before)
+    and takes(rule, day, before)
     and step.digits.bytes == rule.add.bytes + before[rule.strip..]
     and rule.next == next
 }
@@ -120,19 +120,26 @@ pub spec fn digits_after(dialed: [u8], trail: [Step]) -> [u8] {
 }
 
 // The trail is an unbroken chain of rewrites, from the dialed number in table `start` to `next`.
-pub spec fn is_route(plan: Plan, start: TableId, dialed: [u8], trail: [Step], next: Next) -> Bool {
+pub spec fn is_route(
+  plan: Plan,
+  day: Day?,
+  start: TableId,
+  dialed: [u8],
+  trail: [Step],
+  next: Next,
+) -> Bool {
   last = trail.last() else return next == :to(start)
   earlier = trail[..trail.size - 1]
-  is_route(plan, start, dialed, earlier, :to(last.table))
-    and is_rewrite(plan, digits_after(dialed, earlier), last, next)
+  is_route(plan, day, start, dialed, earlier, :to(last.table))
+    and is_rewrite(plan, day, digits_after(dialed, earlier), last, next)
 }
 
 // The type from the last rule of a trail that gives one.
-pub spec fn type_given(plan: Plan, dialed: [u8], trail: [Step]) -> Text? {
+pub spec fn type_given(plan: Plan, day: Day?, dialed: [u8], trail: [Step]) -> Text? {
   last = try trail.last()
   earlier = trail[..trail.size - 1]
-  rule = try rule_for(plan, last.table, digits_after(dialed, earlier))
-  rule.call_type else type_given(plan, dialed, earlier)
+  rule = try rule_for(plan, day, last.table, digits_after(dialed, earlier))
+  rule.call_type else type_given(plan, day, dialed, earlier)
 }
 
 // Some rule of these tables gives this type.
@@ -143,14 +150,14 @@ pub spec fn is_call_type(tables: [Table], name: Text) -> Bool {
 }
 
 // The section that decides whether a number is whole. It's the switch's own if any line there fits.
-pub spec fn numbers_for(plan: Plan, origin: Origin, number: [u8]) -> TableId {
-  if rule_for(plan, origin.numbers, number) is none { shared_numbers } else { origin.numbers }
+pub spec fn numbers_for(plan: Plan, day: Day?, origin: Origin, number: [u8]) -> TableId {
+  if rule_for(plan, day, origin.numbers, number) is none { shared_numbers } else { origin.numbers }
 }
 
 // The line of `numbers` that accepts these digits as a whole number, for calls from an origin.
-pub spec fn listing(plan: Plan, origin: Origin, number: [u8]) -> Rule? {
-  rule = try rule_for(plan, numbers_for(plan, origin, number), number)
-  if takes(rule, number) and rule.next is not :reject { rule } else { none }
+pub spec fn listing(plan: Plan, day: Day?, origin: Origin, number: [u8]) -> Rule? {
+  rule = try rule_for(plan, day, numbers_for(plan, day, origin, number), number)
+  if takes(rule, day, number) and rule.next is not :reject { rule } else { none }
 }
 
 // A dialed number without its +.
@@ -162,33 +169,41 @@ pub spec fn bare(dialed: [u8]) -> [u8] {
 // straight there.
 pub spec fn comes_to(
   plan: Plan,
+  day: Day?,
   origin: Origin,
   dialed: [u8],
   trail: [Step],
   table: TableId,
 ) -> Bool {
-  is_its_section = table == numbers_for(plan, origin, digits_after(bare(dialed), trail))
+  is_its_section = table == numbers_for(plan, day, origin, digits_after(bare(dialed), trail))
   if dialed.starts_with("+") { return trail.size == 0 and is_its_section }
-  is_route(plan, origin.start, dialed, trail, :to(table))
-    or (is_route(plan, origin.start, dialed, trail, :done) and is_its_section)
+  is_route(plan, day, origin.start, dialed, trail, :to(table))
+    or (is_route(plan, day, origin.start, dialed, trail, :done) and is_its_section)
 }
 
 // The table's rule for the number is on this line, and needs more digits.
-pub spec fn is_too_short(plan: Plan, table: TableId, number: [u8], line: Int) -> Bool {
-  rule_for(plan, table, number) is some(rule)
+pub spec fn is_too_short(plan: Plan, day: Day?, table: TableId, number: [u8], line: Int) -> Bool {
+  rule_for(plan, day, table, number) is some(rule)
     and rule.line == line
     and number.size < rule.pattern.shortest
-    and not lacks_day(rule)
+    and not lacks_day(rule, day)
 }
 
 // The table's rule for the number is on this line, and needs a day.
-pub spec fn is_stopped_by_dates(plan: Plan, table: TableId, number: [u8], line: Int) -> Bool {
-  rule_for(plan, table, number) is some(rule) and rule.line == line and lacks_day(rule)
+pub spec fn is_stopped_by_dates(
+  plan: Plan,
+  day: Day?,
+  table: TableId,
+  number: [u8],
+  line: Int,
+) -> Bool {
+  rule_for(plan, day, table, number) is some(rule) and rule.line == line and lacks_day(rule, day)
 }
 
 // The trail is what happened to a call, and the reason is why it went no further.
 pub spec fn is_true_reason(
   plan: Plan,
+  day: Day?,
   origin: Origin,
   dialed: [u8],
   trail: [Step],
@@ -196,38 +211,46 @@ pub spec fn is_true_reason(
 ) -> Bool {
   digits = digits_after(bare(dialed), trail)
   match reason {
-    :unknown_origin => false
+    :unknown_origin | :bad_date => false
     :not_a_number => trail.size == 0 and not all_digits(digits)
     :too_long => trail.size == 0 and all_digits(digits) and digits.size > 32
     :no_rule(table) => {
-      comes_to(plan, origin, dialed, trail, table) and rule_for(plan, table, digits) is none
+      comes_to(plan, day, origin, dialed, trail, table)
+        and rule_for(plan, day, table, digits) is none
     }
     :incomplete(line) => any table: TableId {
-      comes_to(plan, origin, dialed, trail, table) and is_too_short(plan, table, digits, line)
+      comes_to(plan, day, origin, dialed, trail, table)
+        and is_too_short(plan, day, table, digits, line)
     }
     :needs_date(line) => any table: TableId {
-      comes_to(plan, origin, dialed, trail, table)
-        and is_stopped_by_dates(plan, table, digits, line)
+      comes_to(plan, day, origin, dialed, trail, table)
+        and is_stopped_by_dates(plan, day, table, digits, line)
     }
     :rejected(line) => {
       last = trail.last() else return false
       earlier = trail[..trail.size - 1]
       last.line == line
-        and comes_to(plan, origin, dialed, earlier, last.table)
-        and is_rewrite(plan, digits_after(bare(dialed), earlier), last, :reject)
+        and comes_to(plan, day, origin, dialed, earlier, last.table)
+        and is_rewrite(plan, day, digits_after(bare(dialed), earlier), last, :reject)
     }
-    :looping(lines) => is_lap(trail, lines) and is_under_way(plan, origin.start, dialed, trail)
+    :looping(lines) => is_lap(trail, lines) and is_under_way(plan, day, origin.start, dialed, trail)
     :too_many_steps => {
       trail.size == 10_000
-        and is_under_way(plan, origin.start, dialed, trail)
+        and is_under_way(plan, day, origin.start, dialed, trail)
         and not ends_in_lap(trail)
     }
   }
 }
 
 // The trail is a chain of rewrites, whose last passes the number to some table.
-pub spec fn is_under_way(plan: Plan, start: TableId, dialed: [u8], trail: [Step]) -> Bool {
-  any table: TableId { is_route(plan, start, dialed, trail, :to(table)) }
+pub spec fn is_under_way(
+  plan: Plan,
+  day: Day?,
+  start: TableId,
+  dialed: [u8],
+  trail: [Step],
+) -> Bool {
+  any table: TableId { is_route(plan, day, start, dialed, trail, :to(table)) }
 }
 
 // The fewest digits that any step from `first` to `last` left.
@@ -268,15 +291,15 @@ pub spec type Fate = done(List<u8>) | stopped | going_on
 
 // Reads the tables from top to bottom for some number of steps. It knows nothing of loops or
 // limits.
-pub spec fn fate(plan: Plan, table: TableId, number: [u8], steps: Int) -> Fate {
+pub spec fn fate(plan: Plan, day: Day?, table: TableId, number: [u8], steps: Int) -> Fate {
   decreases steps
 
   if steps <= 0 { return :going_on }
-  rule = rule_for(plan, table, number) else return :stopped
-  if not takes(rule, number) { return :stopped }
+  rule = rule_for(plan, day, table, number) else return :stopped
+  if not takes(rule, day, number) { return :stopped }
   rewritten = rule.add.bytes + number[rule.strip..]
   match rule.next {
-    :to(next) => fate(plan, next, rewritten, steps - 1)
+    :to(next) => fate(plan, day, next, rewritten, steps - 1)
     :done => :done(rewritten)
     :reject => :stopped
   }

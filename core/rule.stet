@@ -1,6 +1,6 @@
 // One rewriting rule: which numbers it's for, and what it does to them.
 
-import ./days { Days, every_day }
+import ./days { Day, Days, every_day }
 
 // The most digits in a dialed number. No rule can name a greater length, or look further in.
 export const max_digits = 32
@@ -45,6 +45,9 @@ pub data Rule {
 
 // The days on which the rule is in force.
 pub fn Rule.days(self) -> Days { @dates else every_day }
+
+// Whether it takes a day that the call doesn't have to tell if the rule is in force.
+pub fn Rule.needs_date(self, day: Day?) -> Bool { day is none and @dates is not none }
 
 pub fn Rule.rewrite(self, number: Digits) -> Digits {
   require number.size >= @pattern.shortest

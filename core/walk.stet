@@ -1,5 +1,6 @@
 // Takes a number through the tables, one rule at a time.
 
+import ./days { Day }
 import ./meaning {
   comes_around, digits_after, ends_in_lap, fewest_digits, is_lap, is_rewrite, is_route,
   is_stopped_by_dates, is_too_short, rule_for, type_given,
@@ -34,6 +35,8 @@ pub type Reason =
   | too_many_steps
   // The call has no day, and the rule that was found for it, on this line, has dates.
   | needs_date(Line)
+  // Its day isn't a real one from 1900 to 9999, written as 2027-03-01.
+  | bad_date
 
 pub type End = done | stopped(Reason)
 
@@ -47,7 +50,7 @@ pub data Walk {
 }
 
 // Uses the current table's rule for the number. Returns none if that passes it to another table.
-pub fn Walk.advance(edit self, plan: Plan) -> End? {
+pub fn Walk.advance(edit self, plan: Plan, day: Day?) -> End? {
   claim if result is :stopped(:too_many_steps | :no_rule(_) | :incomplete(_) | :needs_date(_)) {
     identical(self, old self)
   } else {
@@ -56,18 +59,18 @@ pub fn Walk.advance(edit self, plan: Plan) -> End? {
       and @trail[..old @trail.size] == old @trail
       and @trail[old @trail.size].table == old @table
       and @trail[old @trail.size].digits == @digits
-      and is_rewrite(plan, old @digits.bytes, @trail[old @trail.size], @next(result))
+      and is_rewrite(plan, day, old @digits.bytes, @trail[old @trail.size], @next(result))
       and @call_type
-        == (rule_for(plan, old @table, old @digits.bytes)?.call_type else old @call_type)
+        == (rule_for(plan, day, old @table, old @digits.bytes)?.call_type else old @call_type)
   }
 
-  claim if result is :stopped(reason) { @is_stopped_by(plan, reason) }
+  claim if result is :stopped(reason) { @is_stopped_by(plan, day, reason) }
   claim if result is :stopped(:looping(lines)) { is_lap(@trail, lines) }
   claim if result is none and @trail.size == max_steps { not ends_in_lap(@trail) }
 
   if @trail.size >= max_steps { return :stopped(:too_many_steps) }
-  rule = plan.table(@table).find(none, @digits) else return :stopped(:no_rule(@table))
-  if rule.dates is not none { return :stopped(:needs_date(rule.line)) }
+  rule = plan.table(@table).find(day, @digits) else return :stopped(:no_rule(@table))
+  if rule.needs_date(day) { return :stopped(:needs_date(rule.line)) }
   if @digits.size < rule.pattern.shortest { return :stopped(:incomplete(rule.line)) }
 
   @digits = rule.rewrite(@digits)
@@ -123,37 +126,37 @@ pub spec fn Walk.next(self, end: End?) -> Next {
 }
 
 // The reason is true of where the walk stands. `is_lap` says what a loop's lines are.
-pub spec fn Walk.is_stopped_by(self, plan: Plan, reason: Reason) -> Bool {
+pub spec fn Walk.is_stopped_by(self, plan: Plan, day: Day?, reason: Reason) -> Bool {
   match reason {
-    :no_rule(table) => table == @table and rule_for(plan, table, @digits.bytes) is none
-    :incomplete(line) => is_too_short(plan, @table, @digits.bytes, line)
-    :needs_date(line) => is_stopped_by_dates(plan, @table, @digits.bytes, line)
+    :no_rule(table) => table == @table and rule_for(plan, day, table, @digits.bytes) is none
+    :incomplete(line) => is_too_short(plan, day, @table, @digits.bytes, line)
+    :needs_date(line) => is_stopped_by_dates(plan, day, @table, @digits.bytes, line)
     :rejected(line) => @trail.last()?.line == line
     :looping(_) => true
     :too_many_steps => @trail.size >= max_steps
-    :unknown_origin | :not_a_number | :too_long => false
+    :unknown_origin | :not_a_number | :too_long | :bad_date => false
   }
 }
 
 // Takes a new walk to its end.
-pub fn Walk.finish(edit self, plan: Plan) -> End {
+pub fn Walk.finish(edit self, plan: Plan, day: Day?) -> End {
   proved require @trail.is_empty(), @call_type is none
   claim terminates
   claim @trail.size <= max_steps
-  claim is_route(plan, old @table, old @digits.bytes, @trail, @next(result))
+  claim is_route(plan, day, old @table, old @digits.bytes, @trail, @next(result))
   claim @digits.bytes == digits_after(old @digits.bytes, @trail)
-  claim @call_type == type_given(plan, old @digits.bytes, @trail)
-  claim if result is :stopped(reason) { @is_stopped_by(plan, reason) }
+  claim @call_type == type_given(plan, day, old @digits.bytes, @trail)
+  claim if result is :stopped(reason) { @is_stopped_by(plan, day, reason) }
   claim if result is :stopped(:looping(lines)) { is_lap(@trail, lines) }
   claim if result is :stopped(:too_many_steps) { not ends_in_lap(@trail) }
 
   loop {
     decreases max_steps - @trail.size
-    invariant is_route(plan, old @table, old @digits.bytes, @trail, :to(@table))
+    invariant is_route(plan, day, old @table, old @digits.bytes, @trail, :to(@table))
     invariant @digits.bytes == digits_after(old @digits.bytes, @trail)
-    invariant @call_type == type_given(plan, old @digits.bytes, @trail)
+    invariant @call_type == type_given(plan, day, old @digits.bytes, @trail)
     invariant if @trail.size == max_steps { not ends_in_lap(@trail) }
 
-    if @advance(plan) is some(end) { return end }
+    if @advance(plan, day) is some(end) { return end }
   }
 }

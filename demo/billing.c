@@ -1,7 +1,7 @@
 // A small billing job. The library says where each call went, and this program keeps the prices.
 //
 //     billing check PLAN              reports loops and unreachable rules
-//     billing rate PLAN < RECORDS     prices each line of ORIGIN,NUMBER,SECONDS
+//     billing rate PLAN < RECORDS     prices each line of ORIGIN,NUMBER,SECONDS[,DAY]
 //
 // It exits with 0 if all is well, 1 if there's a finding or a record was set aside, and 2 if it
 // couldn't do the job.
@@ -129,6 +129,7 @@ static int check(const dialplan_Plan *plan) {
 static void print_reason(const dialplan_Plan *plan, const dialplan_Reason *reason) {
   switch (reason->kind) {
     case dialplan_Reason_unknown_origin: printf("unknown origin"); break;
+    case dialplan_Reason_bad_date: printf("bad date"); break;
     case dialplan_Reason_not_a_number: printf("not a number"); break;
     case dialplan_Reason_too_long: printf("more than %d digits", dialplan_max_digits); break;
     case dialplan_Reason_incomplete: printf("too short for line %" PRId64, reason->incomplete); break;
@@ -158,17 +159,31 @@ static bool read_seconds(const char *from, const char *to, uint32_t *seconds) {
   return from < to;
 }
 
+static bool refuse_record(void) {
+  puts("set aside: expected ORIGIN,NUMBER,SECONDS");
+  return false;
+}
+
 // Prints the rest of a record's line, and returns whether the call was priced.
 static bool rate_record(const dialplan_Plan *plan, const char *record, const char *end) {
   const char *first = memchr(record, ',', (size_t)(end - record));
   const char *second = first ? memchr(first + 1, ',', (size_t)(end - first - 1)) : NULL;
-  uint32_t seconds;
-  if (!second || !read_seconds(second + 1, end, &seconds)) {
-    puts("set aside: expected ORIGIN,NUMBER,SECONDS");
-    return false;
+  if (!second) return refuse_record();
+  const char *third = memchr(second + 1, ',', (size_t)(end - second - 1));
+
+  dialplan_Bytes origin = bytes(record, first), dialed = bytes(first + 1, second);
+  dialplan_Answer answer = third ? dialplan_normalize_on(plan, origin, dialed, bytes(third + 1, end))
+                                 : dialplan_normalize(plan, origin, dialed);
+
+  // A bad day comes before any other reason, even bad seconds.
+  bool is_bad_date =
+    answer.outcome.kind == dialplan_Outcome_set_aside && answer.outcome.set_aside.kind == dialplan_Reason_bad_date;
+  uint32_t seconds = 0;
+  if (!is_bad_date && !read_seconds(second + 1, third ? third : end, &seconds)) {
+    dialplan_drop_Answer(&answer);
+    return refuse_record();
   }
 
-  dialplan_Answer answer = dialplan_normalize(plan, bytes(record, first), bytes(first + 1, second));
   bool is_standard = answer.outcome.kind == dialplan_Outcome_standard;
   if (is_standard) {
     const dialplan_Call *call = &answer.outcome.standard;

@@ -7,6 +7,21 @@ from pathlib import Path
 
 PROGRAM = sys.argv.pop(1)
 
+RENUMBERING = b"""\
+numbers
+  4470 12 type mobile until 2027-03-31
+  4470 12 type premium from 2027-04-01
+  44 12 type national
+switch s
+  origin o to t
+  numbers
+    4420 12 type local from 2027-03-15
+  table t
+    2-9 7 add 44207 done until 2027-03-14
+    2-9 8 add 4420 done from 2027-03-15
+    0 11 strip 1 add 44 done
+"""
+
 
 def billing(*args, records=b""):
     done = subprocess.run([PROGRAM, *args], input=records, capture_output=True, timeout=60)
@@ -53,6 +68,26 @@ class Billing(unittest.TestCase):
         ]
         self.assertEqual(billing("rate", "demo/carrier.plan", records=b"\n".join(record for record, _ in cases)), (
             1, [f"{record.decode('latin-1')} -> set aside: {why}" for record, why in cases], ""))
+
+    def test_a_record_may_give_its_day(self):
+        cases = [
+            ("s/o,9460123,60,2027-03-14", "+442079460123 national 4p [10:442079460123 4:442079460123]"),
+            ("s/o,9460123,60,2027-03-15", "set aside: too short for line 11 []"),
+            ("s/o,01134960123,60", "+441134960123 national 4p [12:441134960123 4:441134960123]"),
+            ("s/o,02079460123,60", "set aside: line 8 needs a date [12:442079460123]"),
+            ("s/o,79460123,60", "set aside: line 11 needs a date []"),
+            ("s/o,+447012345678,60", "set aside: line 2 needs a date []"),
+            ("s/o,01134960123,60,2027-02-29", "set aside: bad date []"),
+            ("s/o,01134960123,60,", "set aside: bad date []"),
+            ("s/o,01134960123,60,2027-03-14,", "set aside: bad date []"),
+            ("s/o,01134960123,60,2027-03-1\xff", "set aside: bad date []"),
+            ("nowhere,01134960123,60,2027-3-1", "set aside: bad date []"),
+            ("s/o,01134960123,,2027-3-1", "set aside: bad date []"),
+            ("s/o,01134960123,,2027-03-14", "set aside: expected ORIGIN,NUMBER,SECONDS"),
+        ]
+        records = "\r\n".join(record for record, _ in cases).encode("latin-1")
+        self.assertEqual(billing("rate", self.plan(RENUMBERING), records=records), (
+            1, [f"{record} -> {result}" for record, result in cases], ""))
 
     def test_a_looping_call_is_set_aside_with_its_rules(self):
         trail = " ".join(["10:445512345678 14:05512345678"] * 2)
