@@ -6,22 +6,28 @@
 // that table's index, and needs to do so only once for each length, so the work grows with the size
 // of the plan and not with the count of numbers. Groups that come to the same node wait there for
 // each other, since the steps that they have left may differ.
+//
+// A group is also for a run of days. It's followed on the first of them, which stands for the rest
+// until a rule on its way changes, and then again from the day of that change. So a rule's dates
+// only make work for the numbers that it fits.
 
 import ./arrivals { Arrivals }
+import ./days { Day, Days, day_text, every_day }
 import ./plan { Origin, Plan, TableId, shared_numbers }
 import ./rule { Digits, Line, max_digits }
 import ./syntax { max_standard_digits }
 import ./traps { Future, Traps }
 import ./walk { End, Walk, max_steps }
 
-// A call that shows a finding, when it's given to `normalize`.
-pub data Example { origin: Text, dialed: Text }
+// A call that shows a finding, when it's given to `normalize_on`. If the plan has no dates, it has
+// no day, and is for `normalize`.
+pub data Example { origin: Text, dialed: Text, day: Text? = none }
 
 // The lines of rules that pass a number around forever, in the order that they do so. The example
 // leads into the loop, though if the way is very long, `normalize` may run out of steps first.
 pub data Loop { lines: List<Line>, example: Example }
 
-// Why no number uses a rule.
+// Why no number uses a rule, on the days when it's in force.
 pub type Cause =
   // No number gets to its table.
   | unused_table
@@ -49,12 +55,13 @@ pub data Findings {
   too_many_steps: List<Example>,
 }
 
-// Finds the loops that a call from some origin can enter, and the rules that no call can use.
+// Finds the loops that a call from some origin can enter, and the rules that no call can use on
+// any day.
 export fn check(plan: Plan) -> Findings { check_with(plan, Traps()) }
 
 // The traps only save time, and change no finding.
 internal fn check_with(plan: Plan, take traps: Traps) -> Findings {
-  var survey = Survey { traps }
+  var survey = Survey { days: every_day, has_dates: plan.has_dates(), traps }
   for _, origin in plan.origins {
     for length in 1..=max_digits { survey.start(plan, origin, :dialed, length) }
 
@@ -85,6 +92,7 @@ type Form = dialed | standard
 type Group {
   form: Form,
   table: TableId,
+  days: Days,
   digits: Digits,
   free: Size,
   // The ways here that take the fewest steps and the most.
@@ -98,6 +106,7 @@ fn Group.split(self) -> List<Group> {
   "0123456789".bytes.map(digit => Group {
     form: @form,
     table: @table,
+    days: @days,
     digits: with_digit(@digits, @free, digit),
     free: @free - 1,
     quickest: Route { ..@quickest, dialed: with_digit(@quickest.dialed, @free, digit) },
@@ -115,7 +124,9 @@ fn Route.after(self, steps: Size) -> Route {
 // Whether the call has no step left, once it has taken this many more.
 fn Route.runs_out(self, steps: Size) -> Bool { @steps + steps >= max_steps }
 
-fn Route.example(self) -> Example { Example { origin: @origin, dialed: @dialed } }
+fn Route.example(self, day: Day?) -> Example {
+  Example { origin: @origin, dialed: @dialed, day: day.map(day_text) }
+}
 
 // Of two calls that show a finding, the shorter is the better example.
 fn Route.is_better_than(self, known: Example?) -> Bool {
@@ -137,8 +148,11 @@ fn with_digit(digits: Digits, free: Size, digit: u8) -> Digits {
 }
 
 type Survey {
-  // The groups that are waiting to be split, by their count of free digits, table and prefix.
-  forks: Map<Size, Map<(TableId, Size), Group>> = Map(),
+  // The days that are checked.
+  days: Days,
+  has_dates: Bool,
+  // The groups that are waiting to be split, by their count of free digits, table, prefix and days.
+  forks: Map<Size, Map<(TableId, Size, Days), Group>> = Map(),
   arrivals: Map<TableId, Arrivals> = Map(),
   traps: Traps,
   used: Set<Line> = Set(),
@@ -157,99 +171,123 @@ fn Survey.start(edit self, plan: Plan, origin: Origin, form: Form, length: Size)
   table = if form is :dialed { origin.start } else { origin.numbers }
   digits: Digits = "0".repeat(length)
   route = Route { origin: origin.name, dialed: digits }
-  @arrive(plan, table, digits, length)
-  @follow(plan, Group { form, table, digits, free: length, quickest: route, slowest: route })
+  @arrive(plan, table, @days, digits, length)
+  @follow(plan, Group {
+    form,
+    table,
+    days: @days,
+    digits,
+    free: length,
+    quickest: route,
+    slowest: route,
+  })
+}
+
+fn Survey.follow(edit self, plan: Plan, group: Group) {
+  var days = group.days
+  loop {
+    days = days.after(@follow_from(plan, group, days)) else return
+  }
 }
 
 // Moves a group on for as long as all of its numbers go the same way. It goes on even if its calls
 // have run out of steps, since that may be because of a loop. It stops at a trap, beyond which
-// there's nothing new to find.
-fn Survey.follow(edit self, plan: Plan, group: Group) {
+// there's nothing new to find. Returns the last of these days up to which it goes as on the first.
+fn Survey.follow_from(edit self, plan: Plan, group: Group, all_days: Days) -> Day {
+  day = all_days.first
+  var days = all_days
   var walk = Walk { table: group.table, digits: group.digits }, free = group.free
   dialed = group.quickest.dialed.size
   loop {
     table = plan.table(walk.table)
     size = walk.digits.size
     steps = walk.trail.size
-    if table.index.fork(none, walk.digits.bytes[..size - free], size) is some(prefix) {
+    if table.index.fork(day, walk.digits.bytes[..size - free], size) is some(prefix) {
       @wait_at(prefix, Group {
         form: group.form,
         table: walk.table,
+        days,
         digits: walk.digits,
         free,
         quickest: group.quickest.after(steps),
         slowest: group.slowest.after(steps),
       })
 
-      return
+      return days.last
     }
 
-    if table.find(none, walk.digits) is some(rule) and size >= rule.pattern.shortest {
+    if @has_dates { days = table.index.steady_days(days, walk.digits) }
+    if table.find(day, walk.digits) is some(rule) and size >= rule.pattern.shortest {
       if not group.quickest.runs_out(steps) { @used.add(rule.line) }
       free = min(free, size - rule.strip)
     }
 
-    match walk.advance(plan, none) {
+    match walk.advance(plan, day) {
       none => {}
       some(:stopped(:no_rule(id))) if group.form is :standard and id != shared_numbers => {
         walk.table = shared_numbers
       }
       some(end) => {
-        @record_end(group, steps, end)
+        @record_end(group, day, steps, end)
         if end is :stopped(:looping(lines))
             and Future.of_loop(plan, walk, lines.size, dialed) is some(future) {
-          @set_traps(plan, group, walk, future)
+          @set_traps(plan, group, days, walk, future)
         }
 
-        return
+        return days.last
       }
     }
 
-    if not group.quickest.runs_out(walk.trail.size) { @arrive(plan, walk.table, walk.digits, free) }
-    if @traps.find(walk, free, dialed) is some(future) {
-      @set_traps(plan, group, walk, future)
-      return
+    if not group.quickest.runs_out(walk.trail.size) {
+      @arrive(plan, walk.table, days, walk.digits, free)
+    }
+
+    if @traps.find(walk, days, free, dialed) is some(future) {
+      @set_traps(plan, group, days, walk, future)
+      return days.last
     }
   }
 }
 
 // Later groups that go this way needn't be followed, if all the rules and arrivals on it are noted.
-fn Survey.set_traps(edit self, plan: Plan, group: Group, walk: Walk, future: Future) {
+fn Survey.set_traps(edit self, plan: Plan, group: Group, days: Days, walk: Walk, future: Future) {
   if group.quickest.runs_out(walk.trail.size) { return }
-  @traps.add(plan, walk.trail, group.free, future)
+  @traps.add(plan, walk.trail, days, group.free, future)
 }
 
 // Keeps a group until it's time to split it, as one with any other that has the same numbers.
 fn Survey.wait_at(edit self, prefix: Size, take group: Group) {
-  edit waiting = @forks.get_or_insert(group.free, Map()).get_or_insert((group.table, prefix), group)
+  edit waiting =
+    @forks.get_or_insert(group.free, Map()).get_or_insert((group.table, prefix, group.days), group)
   if group.quickest.steps < waiting.quickest.steps { waiting.quickest = group.quickest }
   if group.slowest.steps > waiting.slowest.steps { waiting.slowest = group.slowest }
 }
 
-// Notes what became of a group, in the table that it came to after this many steps.
-fn Survey.record_end(edit self, group: Group, steps: Size, end: End) {
+// Notes what became of a group on a day, in the table that it came to after this many steps.
+fn Survey.record_end(edit self, group: Group, day: Day, steps: Size, end: End) {
+  shown_day: Day? = if @has_dates { day } else { none }
   Group { quickest, slowest, .. } = group
   if end is :stopped(:looping(lines)) {
     key = Set.of(lines).keys().sorted()
     if quickest.is_better_than(@loops.get(key)?.example) {
-      @loops[key] = Loop { lines, example: quickest.example() }
+      @loops[key] = Loop { lines, example: quickest.example(shown_day) }
     }
   } else if slowest.runs_out(steps)
       and slowest.is_better_than(@too_many_steps.get(slowest.origin)) {
-    @too_many_steps[slowest.origin] = slowest.example()
+    @too_many_steps[slowest.origin] = slowest.example(shown_day)
   }
 
   if end is :stopped(:incomplete(line))
       and not quickest.runs_out(steps)
       and quickest.is_better_than(@incomplete.get(line)) {
-    @incomplete[line] = quickest.example()
+    @incomplete[line] = quickest.example(shown_day)
   }
 }
 
-fn Survey.arrive(edit self, plan: Plan, table: TableId, digits: Digits, free: Size) {
+fn Survey.arrive(edit self, plan: Plan, table: TableId, days: Days, digits: Digits, free: Size) {
   require free <= digits.size
 
-  @arrivals.get_or_insert(table, Arrivals()).add(plan.table(table), digits, free)
+  @arrivals.get_or_insert(table, Arrivals()).add(plan.table(table), days, digits, free)
 }
 
 fn Survey.unmatched(self) -> List<Unmatched> {
@@ -269,8 +307,16 @@ fn Survey.unreachable(self, plan: Plan) -> List<Unreachable> {
     }
 
     lines = arrivals.lines_found(table, rules)
+    busy_days = arrivals.days()
     for rule in rules {
-      cause: Cause = if lines.get(rule.line) is some(line) { :hidden_by(line) } else { :never_sent }
+      cause: Cause = if lines.get(rule.line) is some(line) {
+        :hidden_by(line)
+      } else if busy_days.any(days => days.shared_with(rule.days()) is not none) {
+        :never_sent
+      } else {
+        :unused_table
+      }
+
       found.push(Unreachable { line: rule.line, cause })
     }
   }

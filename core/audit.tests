@@ -1,5 +1,5 @@
 import ../dialplan { normalize }
-import ../helpers { carrier, counting_tables, detour, small_plan }
+import ../helpers { carrier, counting_tables, detour, renumbering, small_plan }
 import ./compiler { compile }
 
 const clean = Findings { loops: [], unreachable: [], unmatched: [], too_many_steps: [] }
@@ -167,4 +167,69 @@ test "a short call is the example, though longer ones are followed first" {
   findings = check(small_plan("table a; 4 any to a; 5 1-9 to b; table b; any 10 done"))
   expect findings.loops.map(found => found.example.dialed) == ["4"]
   expect findings.unmatched.map(rule => rule.example.dialed) == ["5"]
+}
+
+fn plan_of(text: Str) -> Plan { compile(text.replace(";", "\n")) }
+
+test "a renumbering has nothing wrong with it" { expect check(compile(renumbering)) == clean }
+
+test "a loop is reported only if its rules are in force on one day" {
+  text = "switch s;origin o to a;table a;1 1 to b until 2027-03-31;table b;1 1 to a from"
+  example = Example { origin: "s/o", dialed: "1", day: "2027-03-31" }
+  expect check(plan_of("{text} 2027-03-31"))
+    == Findings { ..clean, loops: [Loop { lines: [4, 6], example }] }
+  expect check(plan_of("{text} 2027-04-01"))
+    == Findings { ..clean, unreachable: [Unreachable { line: 6, cause: :unused_table }] }
+}
+
+test "a loop that comes and goes is reported once" {
+  gaps = "1 1 done from 2027-01-01 until 2027-01-31; 1 1 done from 2027-03-01 until 2027-03-31"
+  expect check(small_plan("table a; {gaps}; 1 1 to a")).loops.map(found => found.lines) == [[4]]
+}
+
+fn rejections(second_from: Str) -> Plan {
+  rules = "1 1 reject until 2027-03-31;1 1 reject from {second_from};1 1 reject"
+  plan_of("switch s;origin o to t;table t;{rules}")
+}
+
+test "a rule is hidden only if earlier rules leave it no day" {
+  expect check(rejections("2027-04-01"))
+    == Findings { ..clean, unreachable: [Unreachable { line: 6, cause: :hidden_by(4) }] }
+  expect check(rejections("2027-04-02")) == clean
+}
+
+test "a cause is true on the rule's own days" {
+  (before, after) = ("until 2027-03-31", "from 2027-04-01")
+  expect unreachable("table a; 1 3 done {before}; 1 3 done {after}; 1 3 done {after}")
+    == "4 hidden_by(3)"
+  expect unreachable("table a; 1 3 to b {before}; 2 3 to b; table b; any 3 done; 1 3 done {after}")
+    == "6 never_sent"
+  expect unreachable("table a; 1 3 to b {before}; table b; any 3 done; 1 3 done {after}")
+    == "5 unused_table"
+}
+
+test "a rule that's only too long for the numbers of some days is in use" {
+  entry = "table a; 1 2 to b from 2027-03-01 until 2027-03-31"
+  expect check(small_plan("{entry}; 1 3 to b; table b; 1 3 done")) == clean
+
+  example = Example { origin: "s/o", dialed: "1", day: "2027-03-01" }
+  expect check(small_plan("table a; 1 1 to b from 2027-03-01; table b; 1 3 done")).unmatched
+    == [Unmatched { line: 4, example }]
+}
+
+test "the first and last days of all are checked" {
+  (dates, day) = each(("until 1900-01-01", "1900-01-01"), ("from 9999-12-31", "9999-12-31"))
+  findings = check(small_plan("table a; 1 1 to a {dates}"))
+  expect findings.loops.map(found => found.example.day) == [day]
+}
+
+test "a call is reported on a day when it runs out of steps" {
+  entry = "table a; any 3 to p0 from 2027-03-01 until 2027-03-31; any 3 to b"
+  tables =
+    "{entry}; table b; 1 3 to q0; table c; 1 3 done until 2027-03-30; 1 3 done until 2027-03-31"
+  findings = check(small_plan("{tables}; {detour("p", 4999, "b")}; {detour("q", 4999, "c")}"))
+  expect findings.too_many_steps == [Example { origin: "s/o", dialed: "100", day: "2027-03-01" }]
+
+  // Line 8's only day is one when calls come the long way.
+  expect findings.unreachable.map(rule => rule.line) == [8]
 }

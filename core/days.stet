@@ -26,3 +26,16 @@ pub fn Days.shared_with(self, other: Days) -> Days? {
   (first, last) = (max(@first, other.first), min(@last, other.last))
   if first <= last { Days { first, last } } else { none }
 }
+
+// Keeps the first days, up to where the other run next begins or ends.
+pub fn Days.before_an_end_of(self, other: Days) -> Days {
+  claim result.first == @first and result.last <= @last
+
+  if other.last < @first { return self }
+  Days { ..self, last: min(@last, if other.first > @first { other.first - 1 } else { other.last }) }
+}
+
+// The days that are left after this one.
+pub fn Days.after(self, day: Day) -> Days? {
+  if day < @last { Days { ..self, first: max(@first, day + 1) } } else { none }
+}

@@ -198,9 +198,47 @@ pub fn Index.find(self, day: Day?, number: Digits) -> Position? {
   earlier(descent.first, @node(end).first_deeper(day))
 }
 
+// Returns the first of these days, and as many after it as the number keeps that day's rule, or
+// keeps having none.
+pub fn Index.steady_days(self, days: Days, number: Digits) -> Days {
+  proved require @is_valid()
+  claim result.first == days.first and result.last <= days.last
+
+  found = @find(days.first, number) else Int.max_value()
+  var steady = days, at: Size = 0
+  for byte in number.bytes {
+    invariant steady.first == days.first and steady.last <= days.last
+
+    steady = before_change(steady, @node(at).entries, found, number.size)
+    at = @node(at).children[digit_value(byte)]
+    if at == 0 { return steady }
+  }
+
+  node = @node(at)
+  steady = before_change(steady, node.entries, found, number.size)
+  if node.deeper is some(first) { steady = before_change(steady, [first], found, number.size) }
+  before_change(steady, node.more_deeper, found, number.size)
+}
+
+// Ends the days before the rule that was found ends, or an earlier one for this length begins.
+fn before_change(days: Days, entries: [Entry], found: Int, length: Size) -> Days {
+  claim result.first == days.first and result.last <= days.last
+
+  var steady = days
+  for entry in entries {
+    invariant steady.first == days.first and steady.last <= days.last
+
+    if entry.position > found { break }
+    if length <= entry.longest { steady = steady.before_an_end_of(entry.days) }
+  }
+
+  steady
+}
+
 // Tells whether the rule for a number of this length may depend on the digits after its prefix. If
-// so, it returns an id for that prefix. If not, `find` gives one answer for all such numbers.
-pub fn Index.fork(self, day: Day?, prefix: [u8], length: Size) -> Size? {
+// so, it returns an id for that prefix. If not, `find` gives one answer for all such numbers, and
+// so does `steady_days` from that day.
+pub fn Index.fork(self, day: Day, prefix: [u8], length: Size) -> Size? {
   if prefix.size == length { return none }
   descent = @descend(day, prefix, length)
   end = try descent.end

@@ -33,6 +33,10 @@ test "an index finds the rule that a search from the top finds" (sketches: List<
       for day in 0..=4 {
         first = rules.find_where(rule => rule.days().has(day) and rule.pattern.covers(number))
         expect index.find(day, number) == first
+
+        change = [1, 2, 3, 4].first_where(next => next > day and index.find(next, number) != first)
+        steady = index.steady_days(Days { first: day, last: 9 }, number)
+        expect steady == Days { first: day, last: (change else 10) - 1 }
       }
     }
 

@@ -74,6 +74,10 @@ pub fn Plan.table(self, id: TableId) -> read Table {
   @tables.get(id) else panic("a TableId comes from compiling this plan")
 }
 
+pub fn Plan.has_dates(self) -> Bool {
+  @tables.any(table => table.rules.any(rule => rule.dates is not none))
+}
+
 // Returns what's written on a line, such as one that a trail or a finding names, without its
 // comment. It's none if the plan has no such line.
 export fn Plan.line_text(self, line: Line) -> Str? {

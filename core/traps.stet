@@ -3,13 +3,15 @@
 // A loop that adds digits takes dozens of laps to show, but it soon buries what was dialed where no
 // table reads it. From there on, all numbers with the same length and front go the same way.
 
+import ./days { Days }
 import ./plan { Plan, TableId }
 import ./rule { Digits, max_digits }
 import ./walk { Step, Walk, max_steps }
 
-// Only the latest trap is kept for each table and length, so a large table takes no more memory
-// than a small one. That's enough, since groups that are alike are followed one after another.
-pub type Traps { kept_steps: Size, latest: Map<(TableId, Size), Trap> = Map() }
+// Only the latest trap is kept for each table, length and run of days, so a large table takes no
+// more memory than a small one. That's enough, since groups that are alike are followed one after
+// another. A trap is just for its own days, since the arrivals beyond it were noted for no others.
+pub type Traps { kept_steps: Size, latest: Map<(TableId, Size, Days), Trap> = Map() }
 
 // Numbers that begin with the front have this future. None of their other digits will be read.
 type Trap { front: Digits, future: Future }
@@ -56,8 +58,8 @@ fn unread_by(plan: Plan, trail: [Step], at: Size) -> Size {
 }
 
 // Returns the walk's future if it's known, and is the same whatever its last `free` digits are.
-pub fn Traps.find(self, walk: Walk, free: Size, dialed: Size) -> Future? {
-  Trap { front, future } = try @latest.get((walk.table, walk.digits.size))
+pub fn Traps.find(self, walk: Walk, days: Days, free: Size, dialed: Size) -> Future? {
+  Trap { front, future } = try @latest.get((walk.table, walk.digits.size, days))
   is_caught = free <= future.unread
     and dialed >= future.dialed
     and walk.trail.size + future.steps <= max_steps
@@ -67,7 +69,7 @@ pub fn Traps.find(self, walk: Walk, free: Size, dialed: Size) -> Future? {
 
 // Sets traps back along a trail that has this future. It stops where all but the `free` digits are
 // read, since a trap there would be for just this group.
-pub fn Traps.add(edit self, plan: Plan, trail: [Step], free: Size, future: Future) {
+pub fn Traps.add(edit self, plan: Plan, trail: [Step], days: Days, free: Size, future: Future) {
   var unread = future.unread
   for at in reverse 1..trail.size {
     steps = Steps.of(trail.size - at + future.steps) else return
@@ -76,7 +78,7 @@ pub fn Traps.add(edit self, plan: Plan, trail: [Step], free: Size, future: Futur
     if at > @kept_steps { continue }
 
     digits = trail[at - 1].digits
-    @latest[(trail[at].table, digits.size)] = Trap {
+    @latest[(trail[at].table, digits.size, days)] = Trap {
       front: digits[..digits.size - unread],
       future: Future { ..future, unread, steps },
     }

@@ -87,6 +87,12 @@ static void print_rule(const dialplan_Plan *plan, int64_t line) {
   printf("  line %" PRId64 ": %.*s\n", line, TEXT(text));
 }
 
+static void print_example(const char *finding, const dialplan_Example *example) {
+  printf("%s, as when %.*s dials %.*s", finding, TEXT(example->origin), TEXT(example->dialed));
+  if (example->day.is_some) printf(" on %.*s", TEXT(example->day.value));
+  putchar('\n');
+}
+
 static void print_cause(dialplan_Cause cause) {
   switch (cause.kind) {
     case dialplan_Cause_unused_table: puts("no number gets to its table"); break;
@@ -99,7 +105,7 @@ static int check(const dialplan_Plan *plan) {
   dialplan_Findings findings = dialplan_check(plan);
   for (size_t i = 0; i < findings.loops.size; i++) {
     const dialplan_Loop *loop = &findings.loops.data[i];
-    printf("loop, as when %.*s dials %.*s\n", TEXT(loop->example.origin), TEXT(loop->example.dialed));
+    print_example("loop", &loop->example);
     for (size_t j = 0; j < loop->lines.size; j++) print_rule(plan, loop->lines.data[j]);
   }
   for (size_t i = 0; i < findings.unreachable.size; i++) {
@@ -108,13 +114,11 @@ static int check(const dialplan_Plan *plan) {
     print_rule(plan, findings.unreachable.data[i].line);
   }
   for (size_t i = 0; i < findings.unmatched.size; i++) {
-    const dialplan_Example *example = &findings.unmatched.data[i].example;
-    printf("every number is too short, as when %.*s dials %.*s\n", TEXT(example->origin), TEXT(example->dialed));
+    print_example("every number is too short", &findings.unmatched.data[i].example);
     print_rule(plan, findings.unmatched.data[i].line);
   }
   for (size_t i = 0; i < findings.too_many_steps.size; i++) {
-    const dialplan_Example *example = &findings.too_many_steps.data[i];
-    printf("too many rewrites, as when %.*s dials %.*s\n", TEXT(example->origin), TEXT(example->dialed));
+    print_example("too many rewrites", &findings.too_many_steps.data[i]);
   }
 
   bool is_clean =

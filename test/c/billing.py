@@ -130,6 +130,21 @@ class Billing(unittest.TestCase):
                 path = self.plan(f"switch s;origin o to t1;{tables}".replace(";", "\n").encode())
                 self.assertEqual(billing("check", path), (1, report, ""))
 
+    def test_an_example_has_a_day_if_the_plan_has_dates(self):
+        cases = [
+            ("1 1 to b until 2027-03-31;table b;1 1 to a from 2027-03-31", [
+                "loop, as when s/o dials 1 on 2027-03-31",
+                "  line 4: 1 1 to b until 2027-03-31",
+                "  line 6: 1 1 to a from 2027-03-31",
+            ]),
+            ("1 1 to b from 2027-03-31;table b;1 2 done",
+             ["every number is too short, as when s/o dials 1 on 2027-03-31", "  line 6: 1 2 done"]),
+            ("1 1 to a;2 1 done from 2027-03-31", ["loop, as when s/o dials 1 on 1900-01-01", "  line 4: 1 1 to a"]),
+        ]
+        for rules, report in cases:
+            path = self.plan(f"switch s;origin o to a;table a;{rules}".replace(";", "\n").encode())
+            self.assertEqual(billing("check", path), (1, report, ""))
+
     def test_a_mistake_in_the_plan_is_given_with_its_line(self):
         path = self.plan(b"table a\n  0 11 to nowhere\n")
         self.assertEqual(billing("check", path), (2, [], f"{path}:2: there's no table 'nowhere' here\n"))
