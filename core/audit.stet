@@ -12,7 +12,7 @@
 // only make work for the numbers that it fits.
 
 import ./arrivals { Arrivals }
-import ./days { Day, Days, day_text, every_day }
+import ./days { Day, Days, day_text, every_day, read_day }
 import ./plan { Origin, Plan, TableId, shared_numbers }
 import ./rule { Digits, Line, max_digits }
 import ./syntax { max_standard_digits }
@@ -36,6 +36,8 @@ pub type Cause =
   | hidden_by(Line)
   // Numbers get to its table, but none that it matches.
   | never_sent
+  // It ended before the first day that was checked. This comes before any other cause.
+  | ended
 
 pub data Unreachable { line: Line, cause: Cause }
 
@@ -47,7 +49,7 @@ pub data Unmatched { line: Line, example: Example }
 pub data Findings {
   // One for each set of rules that forms a loop.
   loops: List<Loop>,
-  // In the order of their lines. Deleting them changes no call's answer.
+  // In the order of their lines. Deleting them changes no call's answer on a day that was checked.
   unreachable: List<Unreachable>,
   // In the order of their lines.
   unmatched: List<Unmatched>,
@@ -57,11 +59,20 @@ pub data Findings {
 
 // Finds the loops that a call from some origin can enter, and the rules that no call can use on
 // any day.
-export fn check(plan: Plan) -> Findings { check_with(plan, Traps()) }
+export fn check(plan: Plan) -> Findings { check_with(plan, every_day, Traps()) }
+
+// It isn't a real day from 1900 to 9999, written as 2027-03-01.
+pub type Refusal = bad_first_day
+
+// Does the same for just one day, such as "2027-04-01", and all later ones.
+export fn check_from(plan: Plan, first_day: [u8]) -> Findings fails Refusal {
+  first = read_day(first_day) else fail :bad_first_day
+  check_with(plan, Days { first }, Traps())
+}
 
 // The traps only save time, and change no finding.
-internal fn check_with(plan: Plan, take traps: Traps) -> Findings {
-  var survey = Survey { days: every_day, has_dates: plan.has_dates(), traps }
+internal fn check_with(plan: Plan, days: Days, take traps: Traps) -> Findings {
+  var survey = Survey { days, has_dates: plan.has_dates(), traps }
   for _, origin in plan.origins {
     for length in 1..=max_digits { survey.start(plan, origin, :dialed, length) }
 
@@ -301,15 +312,14 @@ fn Survey.unreachable(self, plan: Plan) -> List<Unreachable> {
     rules = table.rules.filter(rule => not @used.has(rule.line) and not @incomplete.has(rule.line))
     if rules.is_empty() { continue }
 
-    arrivals = @arrivals.get(id) else {
-      found.append(rules.map(rule => Unreachable { line: rule.line, cause: :unused_table }))
-      continue
-    }
-
+    none_came = Arrivals()
+    arrivals = @arrivals.get(id) else none_came
     lines = arrivals.lines_found(table, rules)
     busy_days = arrivals.days()
     for rule in rules {
-      cause: Cause = if lines.get(rule.line) is some(line) {
+      cause: Cause = if rule.days().last < @days.first {
+        :ended
+      } else if lines.get(rule.line) is some(line) {
         :hidden_by(line)
       } else if busy_days.any(days => days.shared_with(rule.days()) is not none) {
         :never_sent

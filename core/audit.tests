@@ -233,3 +233,42 @@ test "a call is reported on a day when it runs out of steps" {
   // Line 8's only day is one when calls come the long way.
   expect findings.unreachable.map(rule => rule.line) == [8]
 }
+
+fn only_unreachable(rules: [(Line, Cause)]) -> Findings {
+  Findings { ..clean, unreachable: rules.map(((line, cause)) => Unreachable { line, cause }) }
+}
+
+test "a rule that ended before the first day is unreachable" {
+  plan = compile(renumbering)
+  expect check_from(plan, each("1900-01-01", "2027-03-14")) == clean
+  expect check_from(plan, "2027-03-31") == only_unreachable([(10, :ended)])
+  expect check_from(plan, each("2027-04-01", "9999-12-31"))
+    == only_unreachable([(2, :ended), (10, :ended)])
+}
+
+test "a bad first day is refused" {
+  day = each("2027-13-01", "2027-4-1", "1899-12-31", "")
+  expect check_from(compile(each(renumbering, "")), day) fails :bad_first_day
+}
+
+test "a rule isn't hidden by one that has ended" {
+  expect check_from(rejections("2027-04-01"), "2027-04-01")
+    == only_unreachable([(4, :ended), (6, :hidden_by(5))])
+}
+
+test "having ended comes before any other cause" {
+  ended = "2 1 done until 2027-03-31"
+  plan = small_plan("table a; 1 1 to b; 2 1 done; {ended}; table b; {ended}; table c; {ended}")
+  expect check_from(plan, "2027-04-01") == only_unreachable([(4, :ended), (6, :ended), (8, :ended)])
+}
+
+test "no finding is from before the first day" {
+  plan = small_plan("table a; 1 1 to b until 2027-03-31; table b; 1 1 to a")
+  expect check_from(plan, "2027-03-30").loops.map(found => found.example.day) == ["2027-03-30"]
+  expect check_from(plan, "2027-04-01") == only_unreachable([(2, :ended), (4, :unused_table)])
+}
+
+test "a first day changes no finding of a plan without dates" {
+  plan = small_plan("table a; 1 1 to a; 1 1 done; 2 1 to b; table b; 2 2 done")
+  expect check_from(plan, "2027-04-01") == check(plan)
+}

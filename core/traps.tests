@@ -3,10 +3,11 @@
 import random { Rng }
 import ../helpers { detour, small_plan }
 import ./audit { check, check_with }
+import ./days { every_day }
 
 fn expect_same_findings(tables: Str) {
   plan = small_plan(tables)
-  expect check(plan) == check_with(plan, Traps(kept_steps: 0))
+  expect check(plan) == check_with(plan, every_day, Traps(kept_steps: 0))
 }
 
 fn random_digits(edit rng: Rng, count: Int) -> Text {

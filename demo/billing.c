@@ -1,6 +1,6 @@
 // A small billing job. The library says where each call went, and this program keeps the prices.
 //
-//     billing check PLAN              reports loops and unreachable rules
+//     billing check PLAN [FIRST_DAY]  reports loops and unreachable rules
 //     billing rate PLAN < RECORDS     prices each line of ORIGIN,NUMBER,SECONDS[,DAY]
 //
 // It exits with 0 if all is well, 1 if there's a finding or a record was set aside, and 2 if it
@@ -93,16 +93,29 @@ static void print_example(const char *finding, const dialplan_Example *example) 
   putchar('\n');
 }
 
-static void print_cause(dialplan_Cause cause) {
+static void print_cause(dialplan_Cause cause, const char *first_day) {
   switch (cause.kind) {
     case dialplan_Cause_unused_table: puts("no number gets to its table"); break;
     case dialplan_Cause_hidden_by: printf("line %" PRId64 " is found first\n", cause.hidden_by); break;
     case dialplan_Cause_never_sent: puts("no such number gets to its table"); break;
+    case dialplan_Cause_ended: printf("it ended before %s\n", first_day); break;
   }
 }
 
-static int check(const dialplan_Plan *plan) {
-  dialplan_Findings findings = dialplan_check(plan);
+// With NULL for the first day, it checks every day.
+static int check(const dialplan_Plan *plan, const char *first_day) {
+  dialplan_Findings findings;
+  if (first_day) {
+    dialplan_FindingsOrRefusal checked = dialplan_check_from(plan, bytes(first_day, strchr(first_day, '\0')));
+    if (checked.kind == dialplan_FindingsOrRefusal_failed) {
+      fprintf(stderr, "expected a real day from 1900-01-01 to 9999-12-31, but found '%s'\n", first_day);
+      return FAILED;
+    }
+    findings = checked.ok;
+  } else {
+    findings = dialplan_check(plan);
+  }
+
   for (size_t i = 0; i < findings.loops.size; i++) {
     const dialplan_Loop *loop = &findings.loops.data[i];
     print_example("loop", &loop->example);
@@ -110,7 +123,7 @@ static int check(const dialplan_Plan *plan) {
   }
   for (size_t i = 0; i < findings.unreachable.size; i++) {
     printf("unreachable, because ");
-    print_cause(findings.unreachable.data[i].cause);
+    print_cause(findings.unreachable.data[i].cause, first_day);
     print_rule(plan, findings.unreachable.data[i].line);
   }
   for (size_t i = 0; i < findings.unmatched.size; i++) {
@@ -243,14 +256,15 @@ static int rate(const dialplan_Plan *plan) {
 }
 
 int main(int argc, char **argv) {
-  if (argc != 3 || (strcmp(argv[1], "check") && strcmp(argv[1], "rate"))) {
-    fputs("usage: billing check PLAN\n       billing rate PLAN < RECORDS\n", stderr);
+  bool is_check = (argc == 3 || argc == 4) && !strcmp(argv[1], "check");
+  if (!is_check && (argc != 3 || strcmp(argv[1], "rate"))) {
+    fputs("usage: billing check PLAN [FIRST_DAY]\n       billing rate PLAN < RECORDS\n", stderr);
     return FAILED;
   }
 
   dialplan_Plan plan;
   if (!load_plan(argv[2], &plan)) return FAILED;
-  int status = strcmp(argv[1], "check") ? rate(&plan) : check(&plan);
+  int status = is_check ? check(&plan, argv[3]) : rate(&plan);
   dialplan_drop_Plan(&plan);
   if (fflush(stdout) || ferror(stdout)) {
     perror("can't write the results");

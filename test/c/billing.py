@@ -145,6 +145,24 @@ class Billing(unittest.TestCase):
             path = self.plan(f"switch s;origin o to a;table a;{rules}".replace(";", "\n").encode())
             self.assertEqual(billing("check", path), (1, report, ""))
 
+    def test_checks_from_a_first_day(self):
+        path = self.plan(RENUMBERING)
+        self.assertEqual(billing("check", path), (0, ["no loops or unreachable rules"], ""))
+        self.assertEqual(billing("check", path, "2027-04-01"), (1, [
+            "unreachable, because it ended before 2027-04-01",
+            "  line 2: 4470 12 type mobile until 2027-03-31",
+            "unreachable, because it ended before 2027-04-01",
+            "  line 10: 2-9 7 add 44207 done until 2027-03-14",
+        ], ""))
+        for day in ["2027-13-01", ""]:
+            self.assertEqual(billing("check", path, day), (
+                2, [], f"expected a real day from 1900-01-01 to 9999-12-31, but found '{day}'\n"))
+
+    def test_only_check_takes_a_day(self):
+        usage = "usage: billing check PLAN [FIRST_DAY]\n       billing rate PLAN < RECORDS\n"
+        for command, *days in [["rate", "2027-04-01"], ["check", "2027-04-01", "2027-04-02"]]:
+            self.assertEqual(billing(command, "demo/carrier.plan", *days), (2, [], usage))
+
     def test_a_mistake_in_the_plan_is_given_with_its_line(self):
         path = self.plan(b"table a\n  0 11 to nowhere\n")
         self.assertEqual(billing("check", path), (2, [], f"{path}:2: there's no table 'nowhere' here\n"))
