@@ -1,5 +1,6 @@
 // Plans that several files of tests use.
 
+import random
 import ./core/compiler { compile }
 import ./core/plan { Plan }
 
@@ -43,4 +44,21 @@ pub fn counting_tables() -> Text {
 pub fn detour(name: Str, steps: Size, to: Str) -> Text {
   links = List.filled_by(steps - 1, i => "any any to {name}{i + 1}; table {name}{i + 1}")
   "table {name}0; {links.join(";")}; any any to {to}"
+}
+
+// Gives dates from 2027-03-02 to 2027-03-04 to some of the rules, which semicolons separate.
+pub fn with_random_dates(tables: Str, seed: Int) -> Text {
+  var rng = random.new(seed), lines = List<Text>()
+  for line in tables.split(';') {
+    var dated: Text = line
+    if not line.starts_with("table") {
+      first = rng.between(2, 4)
+      if rng.chance(0.3) { dated.add(" from 2027-03-0{first}") }
+      if rng.chance(0.3) { dated.add(" until 2027-03-0{rng.between(first, 4)}") }
+    }
+
+    lines.push(dated)
+  }
+
+  lines.join(";")
 }

@@ -1,7 +1,7 @@
 // Compares `check` with a search that sets no traps, and so follows every group to its end.
 
 import random { Rng }
-import ../helpers { detour, small_plan }
+import ../helpers { detour, small_plan, with_random_dates }
 import ./audit { check, check_with }
 import ./days { every_day }
 
@@ -45,6 +45,17 @@ fn random_tables(seed: Int) -> Text {
 test "traps change no finding of a random plan" (seed: Int) {
   set_time_limit(300s)
   expect_same_findings(random_tables(seed))
+}
+
+test "traps change no finding of a random plan with dates" (seed: Int) {
+  set_time_limit(300s)
+  expect_same_findings(with_random_dates(random_tables(seed), seed))
+}
+
+test "a group isn't caught by a loop that has ended" {
+  expect_same_findings(
+    "table a; any any add 0 to b; table b; any any add 0 to a until 2027-03-31; 00001 5 done"
+  )
 }
 
 test "a group isn't caught by the zeros that stand in for its free digits" {

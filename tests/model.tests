@@ -2,10 +2,10 @@
 // number that those can tell apart. The model uses none of the library's code.
 
 import random { Rng }
-import ../core/audit { Cause, check }
+import ../core/audit { Cause, Example, Findings, check, check_from }
 import ../core/compiler { compile }
 import ../core/plan { Plan }
-import ../dialplan { Answer, normalize }
+import ../dialplan { Answer, normalize, normalize_on }
 
 // Every number has to be tried, so a plan has either several digits or long numbers. It's written
 // with `digits` alone, its ranges have up to `widest` of them, and no number that has more than
@@ -32,6 +32,10 @@ fn Shape.random_digits(self, edit rng: Rng, count: Int) -> Text {
   List.filled_by(count, _ => "{Char(@digits[rng.below(@digits.size)])}").join("")
 }
 
+// A rule's dates are from the middle three, so the first and the last stand for all other days. The
+// model compares days as text.
+const calendar: List<Text> = ["2027-12-30", "2027-12-31", "2028-01-01", "2028-01-02", "2028-01-03"]
+
 // One rule. It goes to the section with the number `to`, or if that's none, it's done or rejects.
 type Row {
   line: Int,
@@ -44,6 +48,8 @@ type Row {
   call_type: Text? = none,
   to: Int? = none,
   rejects: Bool = false,
+  from: Text? = none,
+  until: Text? = none,
 }
 
 // Calls start in a gate, which is a table whose rules all limit the length.
@@ -55,6 +61,9 @@ type Source { name: Text, start: Int, numbers: Int }
 
 type Model {
   shape: Shape,
+  is_dated: Bool,
+  // The day that it's checked from.
+  first_day: Text? = none,
   text: Text = "",
   sections: List<Section> = [],
   sources: List<Source> = [],
@@ -63,8 +72,8 @@ type Model {
 const shared = 0
 
 // Every switch has the same names for its tables and origins.
-fn random_model(shape: Shape, seed: Int) -> Model {
-  var rng = random.new(seed), model = Model { shape }
+fn random_model(shape: Shape, seed: Int, is_dated: Bool) -> Model {
+  var rng = random.new(seed), model = Model { shape, is_dated }
   model.add_scope(edit rng, "", ["entry", "trunk", "abroad"])
   for switch in 0..rng.between(1, 3) {
     model.text.add("switch s{switch}\n")
@@ -80,7 +89,18 @@ fn random_model(shape: Shape, seed: Int) -> Model {
     }
   }
 
+  if is_dated and rng.chance(0.5) { model.first_day = calendar[rng.below(calendar.size)] }
   model
+}
+
+// The days of the calls that `check` is about.
+fn Model.checked_days(self) -> List<Text?> {
+  if not @is_dated { return [none] }
+  calendar.filter(day => day >= (@first_day else day)).map(day => some(day))
+}
+
+fn Model.findings(self, plan: Plan) -> Findings {
+  if @first_day is some(day) { check_from(plan, day) } else { check(plan) }
 }
 
 // Adds a `numbers` section and some tables, of which the first is a gate.
@@ -102,7 +122,8 @@ fn Model.add_scope(edit self, edit rng: Rng, scope: Str, tables: [Str]) {
     kind = @sections[id].kind
     @text.add(if kind is :numbers { "numbers\n" } else { "table {@sections[id].name}\n" })
     for _ in 0..if kind is :gate { rng.between(1, 3) } else { rng.below(6) } {
-      row = @shape.random_row(edit rng, @text.count("\n") + 1, kind, targets)
+      var row = @shape.random_row(edit rng, @text.count("\n") + 1, kind, targets)
+      if @is_dated { row.add_random_dates(edit rng) }
       @text.add("{@written(row, kind)}\n")
       @sections[id].rows.push(row)
     }
@@ -148,6 +169,12 @@ fn Shape.random_row(self, edit rng: Rng, line: Int, kind: Kind, targets: [Int]) 
   }
 }
 
+fn Row.add_random_dates(edit self, edit rng: Rng) {
+  ends = List.filled_by(2, _ => calendar[rng.between(1, 3)]).sorted()
+  if rng.chance(0.25) { @from = ends[0] }
+  if rng.chance(0.25) { @until = ends[1] }
+}
+
 fn Model.written(self, row: Row, kind: Kind) -> Text {
   var text = if row.low.is_empty() { "any" } else { "{row.low}-{row.high}" }
   text.add(if row.most is some(most) { " {row.least}-{most}" } else { " {row.least}+" })
@@ -157,7 +184,16 @@ fn Model.written(self, row: Row, kind: Kind) -> Text {
   if row.to is some(to) { text.add(" to {@sections[to].name}") }
   if row.rejects { text.add(" reject") }
   if row.to is none and not row.rejects and kind is not :numbers { text.add(" done") }
+  if row.from is some(day) { text.add(" from {day}") }
+  if row.until is some(day) { text.add(" until {day}") }
   text
+}
+
+fn Row.has_dates(self) -> Bool { @from is not none or @until is not none }
+
+fn Row.is_in_force(self, day: Text?) -> Bool {
+  today = day else return true
+  (@from else today) <= today <= (@until else today)
 }
 
 fn Row.matches(self, number: Str) -> Bool {
@@ -179,17 +215,17 @@ type Run { outcome: Text, trail: List<(Text, Int, Text)> }
 // These plans are too small to end after this many rules, if they haven't ended before.
 const patience = 150
 
-// The numbers that have come to a section, each with the line that was found for it.
-type Visits = Map<Text, Int?>
+// The numbers that have come to a section on each day, with the lines that were found for them.
+type Visits = Map<(Text, Text?), Int?>
 
-fn Model.run(self, source: Source, dialed: Str, edit visits: List<Visits>) -> Run {
+fn Model.run(self, source: Source, dialed: Str, day: Text?, edit visits: List<Visits>) -> Run {
   var number: Text = dialed.trim_prefix("+")
   var at = if dialed.starts_with("+") { source.numbers } else { source.start }
   var trail = List<(Text, Int, Text)>(), call_type: Text? = none
   while trail.size < patience {
     section = @sections[at]
-    found = section.rows.first_where(row => row.could_match(number))
-    visits[at][number] = found?.line
+    found = section.rows.first_where(row => row.is_in_force(day) and row.could_match(number))
+    visits[at][(number, day)] = found?.line
     if found is none and at == source.numbers {
       at = shared
       continue
@@ -197,6 +233,7 @@ fn Model.run(self, source: Source, dialed: Str, edit visits: List<Visits>) -> Ru
 
     name = "{section.scope}{section.name}"
     row = found else return Run { outcome: "no rule in {name}", trail }
+    if day is none and row.has_dates() { return Run { outcome: "needs_date({row.line})", trail } }
     if not row.matches(number) { return Run { outcome: "incomplete({row.line})", trail } }
     number = "{row.add}{number[row.strip..]}"
     trail.push((name, row.line, number))
@@ -213,6 +250,10 @@ fn Model.run(self, source: Source, dialed: Str, edit visits: List<Visits>) -> Ru
 }
 
 fn loop_name(lines: [Int]) -> Text { "loop of {Set.of(lines).keys().sorted()}" }
+
+fn call(plan: Plan, origin: Str, dialed: Str, day: Text?) -> Answer {
+  normalize_on(plan, origin, dialed, day else return normalize(plan, origin, dialed))
+}
 
 fn as_run(plan: Plan, answer: Answer) -> Run {
   outcome = match answer.outcome {
@@ -252,13 +293,13 @@ fn Tally.add(edit self, run: Run, is_first_origin: Bool) {
   }
 }
 
-fn compare_calls(model: Model, plan: Plan) -> Tally {
+fn compare_calls(model: Model, plan: Plan, days: [Text?]) -> Tally {
   var tally = Tally { visits: model.sections.map(_ => Visits()) }
-  numbers = model.shape.all_numbers()
+  calls = model.shape.all_numbers().flat_map(dialed => days.map(day => (dialed, day)))
   for at, source in model.sources {
-    for dialed in numbers {
-      expected = model.run(source, dialed, edit tally.visits)
-      actual = as_run(plan, normalize(plan, source.name, dialed))
+    for (dialed, day) in calls {
+      expected = model.run(source, dialed, day, edit tally.visits)
+      actual = as_run(plan, call(plan, source.name, dialed, day))
       expect actual.outcome == expected.outcome
       if expected.trail.size < patience {
         expect actual.trail == expected.trail
@@ -274,26 +315,37 @@ fn compare_calls(model: Model, plan: Plan) -> Tally {
 }
 
 // Each cause that's true of a rule that no call uses.
-fn true_causes(row: Row, visits: Visits) -> List<Cause> {
+fn Model.true_causes(self, row: Row, all_visits: Visits) -> List<Cause> {
+  if row.until is some(until) and @first_day is some(first) and until < first { return [:ended] }
+  visits = all_visits.entry_list().filter(visit => row.is_in_force(visit.key.1))
   if visits.is_empty() { return [:unused_table] }
-  in_the_way = visits.filter_map((number, line) => if row.matches(number) { line } else { none })
+  in_the_way = visits.filter_map(visit => if row.matches(visit.key.0) { visit.value } else { none })
   if in_the_way.is_empty() { [:never_sent] } else { in_the_way.map(line => Cause.hidden_by(line)) }
 }
 
-// Compares every call and all that `check` finds, and returns the kinds of thing that happened.
-fn compare(shape: Shape, seed: Int) -> Set<Text> {
-  model = random_model(shape, seed)
-  plan = compile(model.text)
-  var tally = compare_calls(model, plan)
+// Makes a finding's call, which has a day that was checked if the plan has any dates.
+fn Model.try_example(self, plan: Plan, example: Example) -> Answer {
+  has_dates = @sections.any(section => section.rows.any(row => row.has_dates()))
+  expect (example.day is not none) == has_dates
+  if example.day is some(day) { expect day >= (@first_day else day) }
+  call(plan, example.origin, example.dialed, example.day)
+}
 
-  findings = check(plan)
+// Compares every call and all that `check` finds, and returns the kinds of thing that happened.
+fn compare(shape: Shape, seed: Int, is_dated: Bool) -> Set<Text> {
+  model = random_model(shape, seed, is_dated)
+  plan = compile(model.text)
+  var tally = compare_calls(model, plan, model.checked_days())
+  if is_dated { tally.seen.add_all(compare_calls(model, plan, [none]).seen) }
+
+  findings = model.findings(plan)
   lines = model.sections.flat_map(section => section.rows.map(row => row.line))
   unused = lines.filter(line => not tally.used.has(line))
   reached = Set.of(tally.visits.flat_map(visits => visits.filter_map((_, line) => line)))
   expect findings.unreachable.map(rule => rule.line) == unused.filter(line => not reached.has(line))
   expect findings.unmatched.map(rule => rule.line) == unused.filter(line => reached.has(line))
   for rule in findings.unmatched {
-    answer = normalize(plan, rule.example.origin, rule.example.dialed)
+    answer = model.try_example(plan, rule.example)
     expect answer.outcome == :set_aside(:incomplete(rule.line))
     tally.seen.add("unmatched")
   }
@@ -301,14 +353,14 @@ fn compare(shape: Shape, seed: Int) -> Set<Text> {
   for id, section in model.sections {
     for row in section.rows {
       found = findings.unreachable.first_where(rule => rule.line == row.line) else continue
-      expect true_causes(row, tally.visits[id]).has(found.cause)
+      expect model.true_causes(row, tally.visits[id]).has(found.cause)
       tally.seen.add("{found.cause}".cut('(').0)
     }
   }
 
   expect findings.loops.map(found => loop_name(found.lines)).sorted() == tally.loops.keys().sorted()
   for found in findings.loops {
-    answer = normalize(plan, found.example.origin, found.example.dialed)
+    answer = model.try_example(plan, found.example)
     expect as_run(plan, answer).outcome == loop_name(found.lines)
   }
 
@@ -318,30 +370,71 @@ fn compare(shape: Shape, seed: Int) -> Set<Text> {
 
 test "the library agrees with the model on a random plan" (shape: Shape, seed: Int) {
   set_time_limit(300s)
-  _ = compare(shape, seed)
+  _ = compare(shape, seed, is_dated: false)
+}
+
+test "the library agrees with the model on a random plan with dates" (shape: Shape, seed: Int) {
+  set_time_limit(300s)
+  _ = compare(shape, seed, is_dated: true)
 }
 
 test "deleting the unreachable rules changes no call's answer" (shape: Shape, seed: Int) {
   set_time_limit(300s)
-  model = random_model(shape, seed)
+  model = random_model(shape, seed, is_dated: each(false, true))
   plan = compile(model.text)
   var lines = model.text.lines()
-  for rule in check(plan).unreachable { lines[rule.line - 1] = "" }
+  for rule in model.findings(plan).unreachable { lines[rule.line - 1] = "" }
 
   tidied = compile(lines.join("\n"))
+  for day in model.checked_days() {
+    for dialed in shape.all_numbers() {
+      for source in model.sources {
+        expect call(tidied, source.name, dialed, day) == call(plan, source.name, dialed, day)
+      }
+    }
+  }
+}
+
+// The plan's text with blank lines for the rules that aren't in force, and no dates on the others.
+fn Model.text_on(self, day: Text) -> Text {
+  var lines: List<Text> = @text.lines().map(line => "{line}")
+  for section in @sections {
+    for row in section.rows {
+      undated = @written(Row { ..row, from: none, until: none }, section.kind)
+      lines[row.line - 1] = if row.is_in_force(day) { undated } else { "" }
+    }
+  }
+
+  lines.join("\n")
+}
+
+test "a call is answered by the plan of its day, and needs none if it's billed without" (
+  shape: Shape,
+  seed: Int,
+) {
+  set_time_limit(300s)
+  model = random_model(shape, seed, is_dated: true)
+  plan = compile(model.text)
+  plans = calendar.map(day => compile(model.text_on(day)))
   for dialed in shape.all_numbers() {
     for source in model.sources {
-      expect normalize(tidied, source.name, dialed) == normalize(plan, source.name, dialed)
+      with_no_day = normalize(plan, source.name, dialed)
+      for at, day in calendar {
+        answer = normalize_on(plan, source.name, dialed, day)
+        expect answer == normalize(plans[at], source.name, dialed)
+        if with_no_day.outcome is :standard(_) { expect answer == with_no_day }
+      }
     }
   }
 }
 
 test "the random plans of each shape have every outcome, cause and kind of loop" {
   set_time_limit(300s)
-  shape = each(Shape.all)
+  (shape, is_dated) = (each(Shape.all), each(false, true))
   var seen = Set<Text>()
-  for seed in 0..40 { seen.add_all(compare(shape, seed)) }
+  for seed in 0..40 { seen.add_all(compare(shape, seed, is_dated)) }
 
+  for kind in ["ended", "needs_date"] { expect seen.swap_remove(kind) == is_dated }
   expect seen.keys().sorted() == [
     "billed",
     "growing",

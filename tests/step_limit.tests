@@ -2,9 +2,11 @@
 // close to the limit of 10,000 steps, land on it and pass it.
 
 import random { Rng }
-import ../core/audit { check }
+import ../core/audit { Example, check }
 import ../core/compiler { compile }
-import ../dialplan { normalize }
+import ../core/plan { Plan }
+import ../dialplan { Outcome, normalize, normalize_on }
+import ../helpers { with_random_dates }
 
 const tables = 5
 const origins = 2
@@ -36,7 +38,7 @@ fn random_rule(edit rng: Rng, table: Int) -> Text {
 }
 
 // Only numbers of one or two digits get past an origin's first table.
-fn random_plan(seed: Int) -> Text {
+fn random_plan(seed: Int, is_dated: Bool) -> Text {
   var rng = random.new(seed), text = "switch s\n"
   for origin in 0..origins {
     text.add("origin o{origin} to gate{origin}\ntable gate{origin}\nany 1-2 to t{rng.below(2)}\n")
@@ -44,20 +46,28 @@ fn random_plan(seed: Int) -> Text {
 
   for table in 0..tables {
     text.add("table t{table}\n{wasting_rules.replace("HERE", "t{table}")}\n")
-    for _ in 0..rng.between(1, 3) { text.add("{random_rule(edit rng, table)}\n") }
+    var rules = List.filled_by(rng.between(1, 3), _ => random_rule(edit rng, table)).join(";")
+    if is_dated { rules = with_random_dates(rules, rng.below(1_000_000)) }
+    text.add("{rules.replace(";", "\n")}\n")
   }
 
   text
 }
 
+fn outcome_of(plan: Plan, example: Example) -> Outcome {
+  day = example.day else return normalize(plan, example.origin, example.dialed).outcome
+  normalize_on(plan, example.origin, example.dialed, day).outcome
+}
+
 // Returns whether any call ran out of steps.
-fn compare(seed: Int) -> Bool {
-  plan = compile(random_plan(seed))
+fn compare(seed: Int, is_dated: Bool) -> Bool {
+  plan = compile(random_plan(seed, is_dated))
   numbers = List.filled_by(10, n => "{n}") + List.filled_by(100, n => n.zero_pad(2))
+  days = List.filled_by(if is_dated { 5 } else { 1 }, n => "2027-03-0{n + 1}")
   var reached = Set<Int>(), has_run_out = false
   for origin in 0..origins {
-    for dialed in numbers {
-      answer = normalize(plan, "s/o{origin}", dialed)
+    for (dialed, day) in numbers.flat_map(dialed => days.map(day => (dialed, day))) {
+      answer = normalize_on(plan, "s/o{origin}", dialed, day)
       for step in answer.trail { reached.add(step.line) }
       if answer.outcome is :set_aside(:incomplete(line)) { reached.add(line) }
       if answer.outcome is :set_aside(:too_many_steps) { has_run_out = true }
@@ -67,14 +77,13 @@ fn compare(seed: Int) -> Bool {
   findings = check(plan)
   expect findings.too_many_steps.is_empty() == not has_run_out
   for example in findings.too_many_steps {
-    expect normalize(plan, example.origin, example.dialed).outcome == :set_aside(:too_many_steps)
+    expect outcome_of(plan, example) == :set_aside(:too_many_steps)
   }
 
   lines = plan.tables.flat_map(table => table.rules.map(rule => rule.line))
   expect findings.unreachable.map(rule => rule.line) == lines.filter(line => not reached.has(line))
   for rule in findings.unmatched {
-    answer = normalize(plan, rule.example.origin, rule.example.dialed)
-    expect answer.outcome == :set_aside(:incomplete(rule.line))
+    expect outcome_of(plan, rule.example) == :set_aside(:incomplete(rule.line))
   }
 
   has_run_out
@@ -82,11 +91,17 @@ fn compare(seed: Int) -> Bool {
 
 test "check agrees with every call of a plan whose calls are long" (seed: Int) {
   set_time_limit(300s)
-  _ = compare(seed)
+  _ = compare(seed, is_dated: false)
+}
+
+test "check agrees with every call of a plan whose calls are long on some days" (seed: Int) {
+  set_time_limit(300s)
+  _ = compare(seed, is_dated: true)
 }
 
 test "some of those plans run out of steps, and some don't" {
   set_time_limit(300s)
-  outcomes = List.filled_by(40, seed => compare(seed))
+  is_dated = each(false, true)
+  outcomes = List.filled_by(40, seed => compare(seed, is_dated))
   expect outcomes.has(true) and outcomes.has(false)
 }
