@@ -22,3 +22,4 @@ dist/threads
 caller demo/billing.c dist/billing
 python3 -B test/c/large.py dist/billing
 python3 -B test/c/loops.py dist/billing
+python3 -B test/c/dates.py dist/billing
