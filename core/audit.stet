@@ -5,7 +5,7 @@
 // choice depends on a free digit, and there it splits in ten. A group can only split at a node of
 // that table's index, and needs to do so only once for each length, so the work grows with the size
 // of the plan and not with the count of numbers. Groups that come to the same node wait there for
-// each other, since the steps that they have left may differ.
+// each other, since their days and the steps that they have left may differ.
 //
 // A group is also for a run of days. It's followed on the first of them, which stands for the rest
 // until a rule on its way changes, and then again from the day of that change. So a rule's dates
@@ -14,10 +14,11 @@
 import ./arrivals { Arrivals }
 import ./days { Day, Days, day_text, every_day, read_day }
 import ./plan { Origin, Plan, TableId, shared_numbers }
+import ./routes { Meeting, Period, Route, Routes }
 import ./rule { Digits, Line, max_digits }
 import ./syntax { max_standard_digits }
 import ./traps { Future, Traps }
-import ./walk { End, Walk, max_steps }
+import ./walk { End, Steps, Walk, max_steps }
 
 // A call that shows a finding, when it's given to `normalize_on`. If the plan has no dates, it has
 // no day, and is for `normalize`.
@@ -83,8 +84,10 @@ internal fn check_with(plan: Plan, days: Days, take traps: Traps) -> Findings {
   // A group never gains a free digit, so in this order, none comes to a fork that's been split.
   for free in reverse 1..=max_digits {
     forks = survey.forks.swap_remove(free) else continue
-    for _, group in forks {
-      for part in group.split() { survey.follow(plan, part) }
+    for _, fork in forks {
+      for group in fork.groups() {
+        for part in group.split() { survey.follow(plan, part) }
+      }
     }
   }
 
@@ -106,10 +109,12 @@ type Group {
   days: Days,
   digits: Digits,
   free: Size,
-  // The ways here that take the fewest steps and the most.
-  quickest: Route,
-  slowest: Route,
-} where free <= digits.size, free <= quickest.dialed.size, free <= slowest.dialed.size
+  // The calls that lead here, as they were when groups last met. Since then, they've taken `steps`
+  // more. Each dialed its route's front, and then `ending`.
+  routes: Frozen<Routes>,
+  steps: Steps = 0,
+  ending: Digits,
+} where free <= digits.size, free <= ending.size
 
 fn Group.split(self) -> List<Group> {
   require @free > 0
@@ -120,28 +125,48 @@ fn Group.split(self) -> List<Group> {
     days: @days,
     digits: with_digit(@digits, @free, digit),
     free: @free - 1,
-    quickest: Route { ..@quickest, dialed: with_digit(@quickest.dialed, @free, digit) },
-    slowest: Route { ..@slowest, dialed: with_digit(@slowest.dialed, @free, digit) },
+    routes: @routes,
+    steps: @steps,
+    ending: with_digit(@ending, @free, digit),
   })
 }
 
-// A call that leads to a group, and how many of its `max_steps` it has used on the way.
-type Route { origin: Text, dialed: Digits, steps: Size = 0 }
-
-fn Route.after(self, steps: Size) -> Route {
-  Route { ..self, steps: min(@steps + steps, max_steps) }
+// The group's routes as far as here, with all the digits that aren't free.
+fn Group.periods(self) -> List<Period> {
+  @routes.extended(@days, @ending[..@ending.size - @free], @steps)
 }
 
-// Whether the call has no step left, once it has taken this many more.
-fn Route.runs_out(self, steps: Size) -> Bool { @steps + steps >= max_steps }
+fn Group.dialed_size(self, route: Route) -> Int { route.front.size + @ending.size }
 
-fn Route.example(self, day: Day?) -> Example {
-  Example { origin: @origin, dialed: @dialed, day: day.map(day_text) }
+fn Group.example(self, route: Route, day: Day?) -> Example {
+  Example { origin: route.origin, dialed: "{route.front}{@ending}", day: day.map(day_text) }
 }
 
 // Of two calls that show a finding, the shorter is the better example.
-fn Route.is_better_than(self, known: Example?) -> Bool {
-  @dialed.size < (known else return true).dialed.size
+fn Group.is_better(self, route: Route, known: Example?) -> Bool {
+  @dialed_size(route) < (known else return true).dialed.size
+}
+
+// Groups with the same numbers, which are waiting to be split. Most forks have just the first.
+type Fork { first: Group, meeting: Meeting? = none }
+
+fn Fork.add(edit self, group: Group) {
+  if @meeting is none { @meeting = Meeting(@first.periods()) }
+  if edit @meeting is some(meeting) {
+    for period in group.periods() { meeting.add(period) }
+  }
+}
+
+// Makes one group of them all, or one for each run of days if there are days when none came.
+fn Fork.groups(self) -> List<Group> {
+  meeting = @meeting else return [@first]
+  meeting.runs().map(((days, routes)) => Group {
+    ..@first,
+    days,
+    routes: Frozen.of(routes),
+    steps: 0,
+    ending: "0".repeat(@first.free),
+  })
 }
 
 // Sets the first of the free digits.
@@ -162,8 +187,8 @@ type Survey {
   // The days that are checked.
   days: Days,
   has_dates: Bool,
-  // The groups that are waiting to be split, by their count of free digits, table, prefix and days.
-  forks: Map<Size, Map<(TableId, Size, Days), Group>> = Map(),
+  // The groups that are waiting to be split, by their count of free digits, table and prefix.
+  forks: Map<Size, Map<(TableId, Size), Fork>> = Map(),
   arrivals: Map<TableId, Arrivals> = Map(),
   traps: Traps,
   used: Set<Line> = Set(),
@@ -174,24 +199,17 @@ type Survey {
   too_many_steps: Map<Text, Example> = Map(),
 }
   claim every free, waiting in @forks {
-    every _, group in waiting { group.free == free }
+    every _, fork in waiting { fork.first.free == free }
   }
 
 // Sends off every number of one length from an origin.
 fn Survey.start(edit self, plan: Plan, origin: Origin, form: Form, length: Size) {
   table = if form is :dialed { origin.start } else { origin.numbers }
   digits: Digits = "0".repeat(length)
-  route = Route { origin: origin.name, dialed: digits }
+  route = Route { origin: origin.name }
+  routes = Frozen.of(Routes([Period { days: @days, quickest: route, slowest: route }]))
   @arrive(plan, table, @days, digits, length)
-  @follow(plan, Group {
-    form,
-    table,
-    days: @days,
-    digits,
-    free: length,
-    quickest: route,
-    slowest: route,
-  })
+  @follow(plan, Group { form, table, days: @days, digits, free: length, routes, ending: digits })
 }
 
 fn Survey.follow(edit self, plan: Plan, group: Group) {
@@ -206,13 +224,13 @@ fn Survey.follow(edit self, plan: Plan, group: Group) {
 // there's nothing new to find. Returns the last of these days up to which it goes as on the first.
 fn Survey.follow_from(edit self, plan: Plan, group: Group, all_days: Days) -> Day {
   day = all_days.first
-  var days = all_days
-  var walk = Walk { table: group.table, digits: group.digits }, free = group.free
-  dialed = group.quickest.dialed.size
+  period = group.routes.on(day)
+  dialed = group.dialed_size(period.quickest)
+  var walk = Walk { table: group.table, digits: group.digits }, free = group.free, days = all_days
   loop {
     table = plan.table(walk.table)
     size = walk.digits.size
-    steps = walk.trail.size
+    steps = group.steps + walk.trail.size
     if table.index.fork(day, walk.digits.bytes[..size - free], size) is some(prefix) {
       @wait_at(prefix, Group {
         form: group.form,
@@ -220,16 +238,23 @@ fn Survey.follow_from(edit self, plan: Plan, group: Group, all_days: Days) -> Da
         days,
         digits: walk.digits,
         free,
-        quickest: group.quickest.after(steps),
-        slowest: group.slowest.after(steps),
+        routes: group.routes,
+        steps: min(steps, max_steps),
+        ending: group.ending,
       })
 
       return days.last
     }
 
     if @has_dates { days = table.index.steady_days(days, walk.digits) }
+
+    // One day's routes can stand for the others' until some call is at its last step.
+    if group.routes.most_steps + steps + 1 >= max_steps {
+      days = days.before_an_end_of(period.days)
+    }
+
     if table.find(day, walk.digits) is some(rule) and size >= rule.pattern.shortest {
-      if not group.quickest.runs_out(steps) { @used.add(rule.line) }
+      if not period.quickest.runs_out(steps) { @used.add(rule.line) }
       free = min(free, size - rule.strip)
     }
 
@@ -249,7 +274,7 @@ fn Survey.follow_from(edit self, plan: Plan, group: Group, all_days: Days) -> Da
       }
     }
 
-    if not group.quickest.runs_out(walk.trail.size) {
+    if not period.quickest.runs_out(group.steps + walk.trail.size) {
       @arrive(plan, walk.table, days, walk.digits, free)
     }
 
@@ -262,36 +287,40 @@ fn Survey.follow_from(edit self, plan: Plan, group: Group, all_days: Days) -> Da
 
 // Later groups that go this way needn't be followed, if all the rules and arrivals on it are noted.
 fn Survey.set_traps(edit self, plan: Plan, group: Group, days: Days, walk: Walk, future: Future) {
-  if group.quickest.runs_out(walk.trail.size) { return }
+  if group.routes.on(days.first).quickest.runs_out(group.steps + walk.trail.size) { return }
   @traps.add(plan, walk.trail, days, group.free, future)
 }
 
 // Keeps a group until it's time to split it, as one with any other that has the same numbers.
 fn Survey.wait_at(edit self, prefix: Size, take group: Group) {
-  edit waiting =
-    @forks.get_or_insert(group.free, Map()).get_or_insert((group.table, prefix, group.days), group)
-  if group.quickest.steps < waiting.quickest.steps { waiting.quickest = group.quickest }
-  if group.slowest.steps > waiting.slowest.steps { waiting.slowest = group.slowest }
+  edit waiting = @forks.get_or_insert(group.free, Map())
+  key = (group.table, prefix)
+  if edit waiting.get(key) is some(fork) {
+    fork.add(group)
+  } else {
+    waiting[key] = Fork { first: group }
+  }
 }
 
-// Notes what became of a group on a day, in the table that it came to after this many steps.
-fn Survey.record_end(edit self, group: Group, day: Day, steps: Size, end: End) {
+// Notes what became of a group on a day, in the table that it came to this many steps after its
+// routes.
+fn Survey.record_end(edit self, group: Group, day: Day, steps: Int, end: End) {
   shown_day: Day? = if @has_dates { day } else { none }
-  Group { quickest, slowest, .. } = group
+  Period { quickest, slowest, .. } = group.routes.on(day)
   if end is :stopped(:looping(lines)) {
     key = Set.of(lines).keys().sorted()
-    if quickest.is_better_than(@loops.get(key)?.example) {
-      @loops[key] = Loop { lines, example: quickest.example(shown_day) }
+    if group.is_better(quickest, @loops.get(key)?.example) {
+      @loops[key] = Loop { lines, example: group.example(quickest, shown_day) }
     }
   } else if slowest.runs_out(steps)
-      and slowest.is_better_than(@too_many_steps.get(slowest.origin)) {
-    @too_many_steps[slowest.origin] = slowest.example(shown_day)
+      and group.is_better(slowest, @too_many_steps.get(slowest.origin)) {
+    @too_many_steps[slowest.origin] = group.example(slowest, shown_day)
   }
 
   if end is :stopped(:incomplete(line))
       and not quickest.runs_out(steps)
-      and quickest.is_better_than(@incomplete.get(line)) {
-    @incomplete[line] = quickest.example(shown_day)
+      and group.is_better(quickest, @incomplete.get(line)) {
+    @incomplete[line] = group.example(quickest, shown_day)
   }
 }
 

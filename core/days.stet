@@ -35,6 +35,11 @@ pub fn Days.before_an_end_of(self, other: Days) -> Days {
   Days { ..self, last: min(@last, if other.first > @first { other.first - 1 } else { other.last }) }
 }
 
+// The days that come before this one.
+pub fn Days.before(self, day: Day) -> Days? {
+  if day > @first { Days { ..self, last: min(@last, day - 1) } } else { none }
+}
+
 // The days that are left after this one.
 pub fn Days.after(self, day: Day) -> Days? {
   if day < @last { Days { ..self, first: max(@first, day + 1) } } else { none }

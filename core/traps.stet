@@ -6,7 +6,7 @@
 import ./days { Days }
 import ./plan { Plan, TableId }
 import ./rule { Digits, max_digits }
-import ./walk { Step, Walk, max_steps }
+import ./walk { Step, Steps, Walk, max_steps }
 
 // Only the latest trap is kept for each table, length and run of days, so a large table takes no
 // more memory than a small one. That's enough, since groups that are alike are followed one after
@@ -16,8 +16,6 @@ pub type Traps { kept_steps: Size, latest: Map<(TableId, Size, Days), Trap> = Ma
 // Numbers that begin with the front have this future. None of their other digits will be read.
 type Trap { front: Digits, future: Future }
 
-type Steps = Int where 0 <= it <= max_steps
-
 // What lies ahead of a number that's bound for a loop.
 pub type Future {
   // No table will read this many of its last digits.
@@ -25,7 +23,7 @@ pub type Future {
   // Whatever those are, the loop shows within this many more steps.
   steps: Steps,
   // The length of a call that was followed all the way. A shorter one would be a better example.
-  dialed: Size,
+  dialed: Int,
 }
 
 // By then, a number that grows on each lap has pushed its unread digits out of any rule's sight.
@@ -36,7 +34,7 @@ pub fn Traps.new(kept_steps: Size = 32) -> Traps { Traps { kept_steps } }
 
 // The future of a call whose trail ends with a lap of this many steps. It's none if other calls
 // that go the same way may run out of steps before the loop shows.
-pub fn Future.of_loop(plan: Plan, walk: Walk, lap: Size, dialed: Size) -> Future? {
+pub fn Future.of_loop(plan: Plan, walk: Walk, lap: Size, dialed: Int) -> Future? {
   require lap < walk.trail.size
 
   steps = try Steps.of(laps_to_show * lap)
@@ -58,7 +56,7 @@ fn unread_by(plan: Plan, trail: [Step], at: Size) -> Size {
 }
 
 // Returns the walk's future if it's known, and is the same whatever its last `free` digits are.
-pub fn Traps.find(self, walk: Walk, days: Days, free: Size, dialed: Size) -> Future? {
+pub fn Traps.find(self, walk: Walk, days: Days, free: Size, dialed: Int) -> Future? {
   Trap { front, future } = try @latest.get((walk.table, walk.digits.size, days))
   is_caught = free <= future.unread
     and dialed >= future.dialed

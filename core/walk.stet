@@ -12,6 +12,8 @@ import ./rule { Digits, Line, Next, max_digits }
 // count through every long number without repeating themselves.
 export const max_steps = 10_000
 
+pub type Steps = Int where 0 <= it <= max_steps
+
 // One use of a rule, with the digits as it left them.
 pub data Step { table: TableId, line: Line, digits: Digits }
 

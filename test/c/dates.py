@@ -70,5 +70,10 @@ class Dates(unittest.TestCase):
         rules = redirects(lambda i: f"from {day(i)} until {day(i)}")
         self.assertEqual(self.within_limits("check", rules), CLEAN)
 
+    def test_a_large_table_that_is_reached_another_way_each_day(self):
+        codes = [f"1{i:03} any strip 4 to big from {day(i)} until {day(i)}" for i in range(1000)]
+        table = [f"{number} 11 strip 1 add 44 done" for number in NUMBERS]
+        self.assertEqual(self.within_limits("check", codes + ["table big"] + table), CLEAN)
+
 
 unittest.main()

@@ -1,0 +1,44 @@
+type Near = Int where 1 <= it <= 8
+type Offer { ends: (Near, Near), quickest: Near, slowest: Near }
+
+fn Offer.period(self, name: Int) -> Period {
+  Period {
+    days: Days { first: min(@ends.0, @ends.1), last: max(@ends.0, @ends.1) },
+    quickest: Route { origin: "{name}", steps: @quickest },
+    slowest: Route { origin: "{name}", steps: @slowest },
+  }
+}
+
+test "a meeting keeps each day's quickest and slowest routes, and no other day" (
+  offers: List<Offer>,
+) {
+  periods = List.filled_by(offers.size, at => offers[at].period(at))
+  var meeting = Meeting([])
+  for period in periods { meeting.add(period) }
+
+  runs = meeting.runs()
+  for at in 1..runs.size { expect runs[at - 1].0.last + 1 < runs[at].0.first }
+  for day in 0..=9 {
+    that_day = periods.filter(period => period.days.has(day))
+    expect runs.any(run => run.0.has(day)) == not that_day.is_empty()
+    (days, routes) = runs.first_where(run => run.0.has(day)) else continue
+    kept = routes.on(day)
+    expect kept.days.has(day)
+      and days.has_all(kept.days)
+      and kept.slowest.steps <= routes.most_steps
+    expect kept.quickest == that_day.min_by(period => period.quickest.steps)?.quickest
+    expect kept.slowest == that_day.min_by(period => -period.slowest.steps)?.slowest
+  }
+}
+
+test "routes are extended on just the days that are asked for" {
+  periods =
+    [(1, 2), (3, 4), (5, 6), (7, 8)].map(ends => Offer { ends, quickest: 1, slowest: 2 }.period(0))
+  extended = Routes(periods).extended(Days { first: 4, last: 5 }, "12", 9_999)
+  route = Route { origin: "0", front: "12", steps: 10_000 }
+  expect extended == [4, 5].map(day => Period {
+    days: Days { first: day, last: day },
+    quickest: route,
+    slowest: route,
+  })
+}
