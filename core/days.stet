@@ -6,7 +6,8 @@ import time { Date }
 pub const earliest_day = -25_567
 pub const latest_day = 2_932_896
 
-pub type Day = Int where earliest_day <= it <= latest_day
+// Each rule and each node of an index has room for two, and as Ints they slowed calls by 6%.
+pub type Day = i32 where earliest_day <= it <= latest_day
 
 // Reads a real day that's written exactly as 2027-03-01.
 pub fn read_day(text: [u8]) -> Day? { Day.of((try Date.parse(text)).day_number()) }

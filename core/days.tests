@@ -5,7 +5,7 @@ fn month_length(year: Int, month: Int) -> Int {
 
 test "the real days from 1900 to 9999 are read in order, and no others" {
   set_time_limit(120s)
-  var next = earliest_day
+  var next: i32 = earliest_day
   for year in 1899..=9999 {
     for month in 0..=13 {
       for day in 0..=32 {

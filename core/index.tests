@@ -9,7 +9,7 @@ table Key | digit: Str {
 }
 
 type Length = Int where 1 <= it <= 5
-type Near = Int where 1 <= it <= 3
+type Near = i32 where 1 <= it <= 3
 type Sketch { ends: List<(Key, Key)>, longest: Length?, dates: (Near, Near)? }
 
 fn Sketch.rule(self) -> Rule {
@@ -26,15 +26,16 @@ fn Sketch.rule(self) -> Rule {
 test "an index finds the rule that a search from the top finds" (sketches: List<Sketch>) {
   rules = sketches.first_items(12).map(sketch => sketch.rule())
   index = Index.of(rules)
+  days: List<Day> = [0, 1, 2, 3, 4]
   var numbers: List<Text> = [""]
   for _ in 0..=4 {
     for number in numbers {
       expect index.find(none, number) == rules.find_where(rule => rule.pattern.covers(number))
-      for day in 0..=4 {
+      for day in days {
         first = rules.find_where(rule => rule.days().has(day) and rule.pattern.covers(number))
         expect index.find(day, number) == first
 
-        change = [1, 2, 3, 4].first_where(next => next > day and index.find(next, number) != first)
+        change = days.first_where(next => next > day and index.find(next, number) != first)
         steady = index.steady_days(Days { first: day, last: 9 }, number)
         expect steady == Days { first: day, last: (change else 10) - 1 }
       }

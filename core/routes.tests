@@ -1,4 +1,4 @@
-type Near = Int where 1 <= it <= 8
+type Near = i32 where 1 <= it <= 8
 type Offer { ends: (Near, Near), quickest: Near, slowest: Near }
 
 fn Offer.period(self, name: Int) -> Period {
@@ -18,7 +18,7 @@ test "a meeting keeps each day's quickest and slowest routes, and no other day" 
 
   runs = meeting.runs()
   for at in 1..runs.size { expect runs[at - 1].0.last + 1 < runs[at].0.first }
-  for day in 0..=9 {
+  for day in List.filled_by(10, n => i32(n)) {
     that_day = periods.filter(period => period.days.has(day))
     expect runs.any(run => run.0.has(day)) == not that_day.is_empty()
     (days, routes) = runs.first_where(run => run.0.has(day)) else continue
@@ -32,11 +32,12 @@ test "a meeting keeps each day's quickest and slowest routes, and no other day" 
 }
 
 test "routes are extended on just the days that are asked for" {
-  periods =
-    [(1, 2), (3, 4), (5, 6), (7, 8)].map(ends => Offer { ends, quickest: 1, slowest: 2 }.period(0))
+  periods = [i32(1), 3, 5, 7].map(
+    first => Offer { ends: (first, first + 1), quickest: 1, slowest: 2 }.period(0)
+  )
   extended = Routes(periods).extended(Days { first: 4, last: 5 }, "12", 9_999)
   route = Route { origin: "0", front: "12", steps: 10_000 }
-  expect extended == [4, 5].map(day => Period {
+  expect extended == [i32(4), 5].map(day => Period {
     days: Days { first: day, last: day },
     quickest: route,
     slowest: route,
