@@ -197,6 +197,8 @@ type Survey {
   // By the sorted lines, and by the origin's name.
   loops: Map<List<Line>, Loop> = Map(),
   too_many_steps: Map<Text, Example> = Map(),
+  // The loops whose example doesn't run out of steps on the way.
+  shown_in_time: Set<List<Line>> = Set(),
 }
   claim every free, waiting in @forks {
     every _, fork in waiting { fork.first.free == free }
@@ -308,8 +310,16 @@ fn Survey.record_end(edit self, group: Group, day: Day, steps: Int, end: End) {
   shown_day: Day? = if @has_dates { day } else { none }
   Period { quickest, slowest, .. } = group.routes.on(day)
   if end is :stopped(:looping(lines)) {
+    // In a plan with dates, a call that's sure to get this far is a better example than any other.
     key = Set.of(lines).keys().sorted()
-    if group.is_better(quickest, @loops.get(key)?.example) {
+    is_shorter = group.is_better(quickest, @loops.get(key)?.example)
+    is_better = if @has_dates and quickest.runs_out(steps) {
+      is_shorter and not @shown_in_time.has(key)
+    } else {
+      @shown_in_time.add(key) or is_shorter
+    }
+
+    if is_better {
       @loops[key] = Loop { lines, example: group.example(quickest, shown_day) }
     }
   } else if slowest.runs_out(steps)

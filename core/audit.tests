@@ -1,4 +1,4 @@
-import ../dialplan { normalize }
+import ../dialplan { normalize, normalize_on }
 import ../helpers { carrier, counting_tables, detour, renumbering, small_plan }
 import ./compiler { compile }
 
@@ -271,4 +271,13 @@ test "no finding is from before the first day" {
 test "a first day changes no finding of a plan without dates" {
   plan = small_plan("table a; 1 1 to a; 1 1 done; 2 1 to b; table b; 2 2 done")
   expect check_from(plan, "2027-04-01") == check(plan)
+}
+
+test "a loop's example is on a day when the call gets there in time" {
+  slow_days = each("until 2027-03-31", "from 2027-04-01")
+  entry = "table a; any 1 to p0 {slow_days}; any 1 to b; table b; 1 1 to b"
+  plan = small_plan("{entry}; {detour("p", 9999, "b")}")
+  [found] = check(plan).loops else panic("expected one loop")
+  day = found.example.day else panic("expected a day")
+  expect normalize_on(plan, "s/o", found.example.dialed, day).outcome == :set_aside(:looping([5]))
 }
