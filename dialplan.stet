@@ -8,10 +8,11 @@ import ./core/compiler { compile }
 import ./core/days { Day, read_day }
 import ./core/lemmas
 import ./core/meaning {
-  all_digits, bare, comes_around, digits_after, fate, is_in_force, is_lap, is_route, is_true_reason,
-  listing, matches, numbers_for, type_given,
+  all_digits, bare, comes_around, digits_after, fate, is_in_force, is_lap, is_plan_of_day, is_route,
+  is_true_reason, listing, matches, numbers_for, type_given,
 }
 import ./core/plan { Origin, Plan, shared_numbers }
+import ./core/proofs/dates
 import ./core/rule { Digits, max_digits }
 import ./core/walk { Reason, Step, Walk, max_steps }
 
@@ -279,5 +280,69 @@ pub proof fn no_lap_is_missed(
       and plan.origins.get(origin) is some(source)
       and comes_around(answer.trail, first, last) {
     lemmas.lap_lasts_to_the_end(plan, day, source.start, dialed, answer.trail, first, last)
+  }
+}
+
+// A call that's billed with no day gets the same answer and trail on every day.
+pub proof fn billed_with_no_day_is_billed_on_any(plan: Plan, origin: [u8], dialed: [u8], day: Day) {
+  spec answer = answer_for(plan, none, origin, dialed)
+  claim if answer.outcome is :standard(_) { answer_for(plan, day, origin, dialed) == answer }
+
+  dates.any_day_follows_no_day(plan, day)
+  billed_alike(plan, none, plan, day, origin, dialed)
+}
+
+// A call with a day is billed exactly if that day's rules alone would bill it, and with the same
+// number, type and trail.
+pub proof fn billed_by_the_plan_of_its_day(
+  plan: Plan,
+  day: Day,
+  plain: Plan,
+  origin: [u8],
+  dialed: [u8],
+) {
+  require is_plan_of_day(plan, day, plain)
+
+  spec answer = answer_for(plan, day, origin, dialed)
+  spec expected = answer_for(plain, none, origin, dialed)
+  claim if answer.outcome is :standard(_) or expected.outcome is :standard(_) { answer == expected }
+
+  dates.plan_of_day_follows(plan, day, plain)
+  billed_alike(plan, day, plain, none, origin, dialed)
+  billed_alike(plain, none, plan, day, origin, dialed)
+}
+
+proof fn billed_alike(
+  plan: Plan,
+  day: Day?,
+  other: Plan,
+  other_day: Day?,
+  origin: [u8],
+  dialed: [u8],
+) {
+  require identical(plan.origins, other.origins), dates.follows(plan, day, other, other_day)
+
+  spec answer = answer_for(plan, day, origin, dialed)
+  spec again = answer_for(other, other_day, origin, dialed)
+  claim if answer.outcome is :standard(_) { again == answer }
+
+  if answer.outcome is :standard(call) and plan.origins.get(origin) is some(source) {
+    dates.listing_carries_over(plan, day, other, other_day, source, call.number.bytes[1..])
+    if not dialed.starts_with("+") {
+      rewrites = answer.trail[..answer.trail.size - 1]
+      dates.route_carries_over(plan, day, other, other_day, source.start, dialed, rewrites, :done)
+      lemmas.fate_of_route(other, other_day, source.start, dialed, rewrites, :done)
+      bills_what_the_tables_say(other, other_day, origin, dialed)
+      if again.outcome is :standard(_) {
+        dates.one_way_to_be_done(
+          other,
+          other_day,
+          source.start,
+          dialed,
+          rewrites,
+          again.trail[..again.trail.size - 1],
+        )
+      }
+    }
   }
 }

@@ -304,3 +304,19 @@ pub spec fn fate(plan: Plan, day: Day?, table: TableId, number: [u8], steps: Int
     :reject => :stopped
   }
 }
+
+// The second plan is what the first would be if the rules that aren't in force on the day were
+// blank lines, and the others had no dates.
+pub spec fn is_plan_of_day(plan: Plan, day: Day, plain: Plan) -> Bool {
+  identical(plain.origins, plan.origins)
+    and plain.tables.size == plan.tables.size
+    and every id in 0..plan.tables.size {
+      plain.tables[id].rules == rules_of_day(plan.tables[id].rules, day)
+    }
+}
+
+pub spec fn rules_of_day(rules: [Rule], day: Day) -> [Rule] {
+  rules.filter(rule => is_in_force(rule, day)).map(rule => without_dates(rule))
+}
+
+pub spec fn without_dates(rule: Rule) -> Rule { Rule { ..rule, dates: none } }

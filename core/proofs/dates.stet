@@ -1,0 +1,163 @@
+// Why a billed call goes the same way on another day, or in another plan, that finds the same
+// rules.
+
+import ../days { Day }
+import ../meaning {
+  first_fit, is_plan_of_day, is_route, lacks_day, listing, numbers_for, rule_for, rules_of_day,
+  type_given, without_dates,
+}
+import ../plan { Origin, Plan, TableId }
+import ../rule { Next, Rule }
+import ../walk { Step }
+
+// If the first is no rule, or one that a call may use, then the other is the same but for its
+// dates.
+spec fn is_followed(found: Rule?, day: Day?, other: Rule?, other_day: Day?) -> Bool {
+  rule = found else return other is none
+  lacks_day(rule, day)
+    or (other is some(same)
+      and without_dates(same) == without_dates(rule)
+      and not lacks_day(same, other_day))
+}
+
+pub spec fn follows(plan: Plan, day: Day?, other: Plan, other_day: Day?) -> Bool {
+  every table: TableId {
+    every number: [u8] {
+      is_followed(
+        rule_for(plan, day, table, number),
+        day,
+        rule_for(other, other_day, table, number),
+        other_day,
+      )
+    }
+  }
+}
+
+pub proof fn any_day_follows_no_day(plan: Plan, day: Day) { claim follows(plan, none, plan, day) }
+
+proof fn first_of_day(rules: [Rule], day: Day, number: [u8]) {
+  spec plain = rules_of_day(rules, day)
+  claim if first_fit(rules, day, number) is some(at) {
+    first_fit(plain, none, number) is some(same) and plain[same] == without_dates(rules[at])
+  } else {
+    first_fit(plain, none, number) is none
+  }
+
+  if rules.size > 0 { first_of_day(rules[..rules.size - 1], day, number) }
+}
+
+pub proof fn plan_of_day_follows(plan: Plan, day: Day, plain: Plan) {
+  require is_plan_of_day(plan, day, plain)
+  claim follows(plan, day, plain, none) and follows(plain, none, plan, day)
+
+  prove every table: TableId {
+    every number: [u8] {
+      rule_for(plain, none, table, number) == rule_for(plan, day, table, number).map(without_dates)
+    }
+  } by {
+    if table < plan.tables.size { first_of_day(plan.tables[table].rules, day, number) }
+  }
+}
+
+pub proof fn listing_carries_over(
+  plan: Plan,
+  day: Day?,
+  other: Plan,
+  other_day: Day?,
+  origin: Origin,
+  number: [u8],
+) {
+  require follows(plan, day, other, other_day)
+  claim if listing(plan, day, origin, number) is some(rule) {
+    listing(other, other_day, origin, number) is some(same)
+      and without_dates(same) == without_dates(rule)
+      and numbers_for(other, other_day, origin, number) == numbers_for(plan, day, origin, number)
+  }
+}
+
+pub proof fn route_carries_over(
+  plan: Plan,
+  day: Day?,
+  other: Plan,
+  other_day: Day?,
+  start: TableId,
+  dialed: [u8],
+  trail: [Step],
+  next: Next,
+) {
+  require follows(plan, day, other, other_day), is_route(plan, day, start, dialed, trail, next)
+  claim is_route(other, other_day, start, dialed, trail, next)
+  claim type_given(other, other_day, dialed, trail) == type_given(plan, day, dialed, trail)
+
+  if trail.last() is some(last) {
+    route_carries_over(
+      plan,
+      day,
+      other,
+      other_day,
+      start,
+      dialed,
+      trail[..trail.size - 1],
+      :to(last.table),
+    )
+  }
+}
+
+// Of two routes of one call, the shorter is the beginning of the longer.
+proof fn routes_agree(
+  plan: Plan,
+  day: Day?,
+  start: TableId,
+  dialed: [u8],
+  short: [Step],
+  short_next: Next,
+  long: [Step],
+  long_next: Next,
+) {
+  require is_route(plan, day, start, dialed, short, short_next),
+    is_route(plan, day, start, dialed, long, long_next)
+  require short.size <= long.size
+  claim if short.size == long.size {
+    short == long and short_next == long_next
+  } else {
+    short_next is :to(_)
+  }
+
+  decreases long.size
+
+  if long.last() is some(last) {
+    earlier = long[..long.size - 1]
+    if short.size < long.size {
+      routes_agree(plan, day, start, dialed, short, short_next, earlier, :to(last.table))
+    } else {
+      routes_agree(
+        plan,
+        day,
+        start,
+        dialed,
+        short[..short.size - 1],
+        :to(short[short.size - 1].table),
+        earlier,
+        :to(last.table),
+      )
+    }
+  }
+}
+
+pub proof fn one_way_to_be_done(
+  plan: Plan,
+  day: Day?,
+  start: TableId,
+  dialed: [u8],
+  a: [Step],
+  b: [Step],
+) {
+  require is_route(plan, day, start, dialed, a, :done), is_route(plan, day, start, dialed, b, :done)
+  claim a == b
+
+  if a.size <= b.size {
+    routes_agree(plan, day, start, dialed, a, :done, b, :done)
+  } else {
+    routes_agree(plan, day, start, dialed, b, :done, a, :done)
+  }
+}
