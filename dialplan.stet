@@ -288,6 +288,7 @@ pub proof fn billed_with_no_day_is_billed_on_any(plan: Plan, origin: [u8], diale
   spec answer = answer_for(plan, none, origin, dialed)
   claim if answer.outcome is :standard(_) { answer_for(plan, day, origin, dialed) == answer }
 
+  // The first rule of all has no dates, so it's also the first that's in force on any day.
   dates.any_day_follows_no_day(plan, day)
   billed_alike(plan, none, plan, day, origin, dialed)
 }

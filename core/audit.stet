@@ -65,7 +65,7 @@ export fn check(plan: Plan) -> Findings { check_with(plan, every_day, Traps()) }
 // It isn't a real day from 1900 to 9999, written as 2027-03-01.
 pub type Refusal = bad_first_day
 
-// Does the same for just one day, such as "2027-04-01", and all later ones.
+// Does what `check` does, but counts only a first day, such as "2027-04-01", and later ones.
 export fn check_from(plan: Plan, first_day: [u8]) -> Findings fails Refusal {
   first = read_day(first_day) else fail :bad_first_day
   check_with(plan, Days { first }, Traps())

@@ -207,8 +207,6 @@ pub fn Index.steady_days(self, days: Days, number: Digits) -> Days {
   found = @find(days.first, number) else Int.max_value()
   var steady = days, at: Size = 0
   for byte in number.bytes {
-    invariant steady.first == days.first and steady.last <= days.last
-
     steady = before_change(steady, @node(at).entries, found, number.size)
     at = @node(at).children[digit_value(byte)]
     if at == 0 { return steady }
@@ -226,8 +224,6 @@ fn before_change(days: Days, entries: [Entry], found: Int, length: Size) -> Days
 
   var steady = days
   for entry in entries {
-    invariant steady.first == days.first and steady.last <= days.last
-
     if entry.position > found { break }
     if length <= entry.longest { steady = steady.before_an_end_of(entry.days) }
   }

@@ -147,6 +147,7 @@ spec fn agree(a: [u8], b: [u8], width: Int) -> Bool {
   a == b or (0 <= width <= a.size and width <= b.size and a[..width] == b[..width])
 }
 
+// A pattern reads at most 32 digits, and whether there are more.
 proof fn pattern_sees_33_digits(pattern: Pattern, a: [u8], b: [u8], width: Int) {
   require agree(a, b, width), width >= 33
   claim fits(pattern, a) == fits(pattern, b) and matches(pattern, a) == matches(pattern, b)

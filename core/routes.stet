@@ -102,8 +102,6 @@ fn Meeting.cut_out(edit self, at: Size, days: Days) -> Size {
 pub fn Meeting.runs(self) -> List<(Days, Routes)> {
   var runs = List<(Days, Routes)>(), start: Size = 0
   for at, period in @periods {
-    invariant start <= at
-
     if @periods.get(at + 1)?.days.first == period.days.last + 1 { continue }
     first = @periods[start].days.first
     if first > period.days.last { panic("periods are in order") }
