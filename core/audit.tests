@@ -281,3 +281,10 @@ test "a loop's example is on a day when the call gets there in time" {
   day = found.example.day else panic("expected a day")
   expect normalize_on(plan, "s/o", found.example.dialed, day).outcome == :set_aside(:looping([5]))
 }
+
+test "no number gets to a table on the days when calls use their last step to get there" {
+  entry = "table a; any 3 to p0 from 2027-03-01; any 3 to b"
+  tables = "{entry}; table b; 1 3 to q0; table c; 1 3 done; 1 3 done from 2027-03-01"
+  expect unreachable("{tables}; {detour("p", 4999, "b")}; {detour("q", 4999, "c")}")
+    == "8 unused_table"
+}
