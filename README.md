@@ -1,6 +1,6 @@
 # dialplan
 
-A library for a billing job in C. It compiles each switch's digit rewriting tables, and turns a dialed number and its origin into one international number, with its call type and the trail of rules that made it. A number that's incomplete or matches no rule is set aside, with the reason. It also finds a plan's loops and unreachable rules. Prices stay with the caller.
+A library for a billing job in C. It compiles each switch's digit rewriting tables, and turns a dialed number and its origin into one international number, with its call type and the trail of rules that made it. A number that's incomplete or matches no rule is set aside, with the reason. Rules may have dates, so that each call is billed by the tables of its day. It also finds a plan's loops and unreachable rules. Prices stay with the caller.
 
 ## Try it
 
@@ -51,7 +51,7 @@ switch london
 
 Lines must end with LF or CR LF. A plan with any other CR is refused, even if it's in a comment.
 
-A rule is `DIGITS LENGTH [strip COUNT] [add DIGITS] [type NAME] NEXT`, in that order.
+A rule is `DIGITS LENGTH [strip COUNT] [add DIGITS] [type NAME] NEXT [from DAY] [until DAY]`, in that order.
 
 | Part | What it is |
 |-|-|
@@ -61,9 +61,58 @@ A rule is `DIGITS LENGTH [strip COUNT] [add DIGITS] [type NAME] NEXT`, in that o
 | `type` | The call type, in place of the one from `numbers`. The last rule to give one decides |
 | `NEXT` | `to TABLE` passes the result on, `done` passes it to `numbers`, and `reject` sets the call aside |
 
-A line of `numbers` is `DIGITS LENGTH type NAME` or `DIGITS LENGTH reject`, with a length of at most 15. Every number has to be accepted there. One that's given with a `+` goes straight there, and is never rewritten.
+A line of `numbers` is `DIGITS LENGTH type NAME` or `DIGITS LENGTH reject`, with a length of at most 15, and may have dates too. Every number has to be accepted there. One that's given with a `+` goes straight there, and is never rewritten.
 
 **The first rule that a number matches, or would match with more digits, decides.** If the number is too short for that rule, it's set aside as incomplete, so a number that was cut off can't fall through to a rule that was meant for others. So write rules for short numbers first, as `999` is above.
+
+## Dates
+
+A rule, or a line of `numbers`, may end with `from DAY`, `until DAY`, or both in that order. It's *in force* on those days, both ends included, and a missing end is open. A DAY is a real day from 1900-01-01 to 9999-12-31, written exactly like those. Headings and origins take no dates.
+
+In demo/renumbering.plan, local numbers gain a digit on 15 March, and a mobile range becomes premium on 1 April:
+
+```text
+numbers
+  4470 12 type mobile until 2027-03-31
+  4470 12 type premium from 2027-04-01
+  44 12 type national
+switch s
+  origin o to t
+  numbers
+    4420 12 type local from 2027-03-15
+  table t
+    2-9 7 add 44207 done until 2027-03-14
+    2-9 8 add 4420 done from 2027-03-15
+    0 11 strip 1 add 44 done
+```
+
+A record may give its day as a fourth field.
+
+    $ dist/billing rate demo/renumbering.plan < demo/renumbering.csv
+    s/o,9460123,60,2027-03-14 -> +442079460123 national 4p [10:442079460123 4:442079460123]
+    s/o,9460123,60,2027-03-15 -> set aside: too short for line 11 []
+    s/o,79460123,60,2027-03-15 -> +442079460123 local 2p [11:442079460123 8:442079460123]
+    s/o,79460123,60 -> set aside: line 11 needs a date []
+    s/o,01134960123,60 -> +441134960123 national 4p [12:441134960123 4:441134960123]
+    s/o,01134960123,60,2027-02-29 -> set aside: bad date []
+
+- **With a day,** a rule that isn't in force is as if it weren't there.
+- **With no day,** rules are read as if all were in force, but the call is set aside if a rule that's found for it has dates, even one that it's too short for.
+- **With a bad day,** even an empty one, the call is set aside before any other reason.
+
+One check covers every day, so a coming change can be checked ahead of time. A loop is reported only if a call can enter it on some one day, and a rule is unreachable only if it decides no call on any day. If the plan has dates, each example has a day, as in `as when s/o dials 1 on 2027-03-31`.
+
+Once earlier bills are closed, give the check a first day. Then only that day and later ones count, and the rules that have ended are listed. Deleting those does change the answers for earlier days.
+
+    $ dist/billing check demo/renumbering.plan
+    no loops or unreachable rules
+    $ dist/billing check demo/renumbering.plan 2027-04-01
+    unreachable, because it ended before 2027-04-01
+      line 2: 4470 12 type mobile until 2027-03-31
+    unreachable, because it ended before 2027-04-01
+      line 10: 2-9 7 add 44207 done until 2027-03-14
+
+A bad first day is refused, and the job exits with 2.
 
 ## Calling it from C
 
@@ -95,43 +144,52 @@ int main(void) {
 }
 ```
 
-Call `dialplan_check` whenever a plan changes, since one with loops or unreachable rules still compiles. dist/c/dialplan.h describes every call, and demo/billing.c uses them all. Texts have no zero byte after them. Threads may share a plan. Running out of memory aborts the process, unless the call is inside `dialplan_TRY`.
+For a call with a day, use `dialplan_normalize_on`, whose last argument is the day as it stands in the record.
+
+Call `dialplan_check` whenever a plan changes, since one with loops or unreachable rules still compiles. `dialplan_check_from` also takes a first day. dist/c/dialplan.h describes every call, and demo/billing.c uses them all. Texts have no zero byte after them. Threads may share a plan. Running out of memory aborts the process, unless the call is inside `dialplan_TRY`.
 
 A number may grow without limit between tables, and its trail keeps every form of it. At worst, when each of 10,000 steps adds 32 digits, one call takes about 2.4 GB, and so does checking that plan.
 
-A plan of 92,000 lines compiles in well under a second, and is checked in about three. The demo prices about a million calls a second with its own plan.
+A plan of 92,000 lines compiles in well under a second, and is checked in about two. The demo prices about a million calls a second with its own plan.
 
-A table of 50,000 prefixes is checked in under two seconds. If its other numbers enter a loop that adds digits, that takes up to half as long again. These plans are still slow to check:
+A table of 50,000 prefixes is checked in under two seconds. If its other numbers enter a loop that adds digits, that takes up to half as long again. 50,000 redirects that begin on 1,000 different days take at most half as long again to compile, check or rate as they do without dates, and about the same memory. These plans are still slow to check:
 
 - **A large table whose rules allow `any` length** takes four to ten times as long.
 - **A large table whose numbers take many steps** before they end, or while rules still read the digits that were dialed. The time grows with those steps. Padding them to 32 digits one at a time, or passing them unchanged around a loop of nine tables, takes six to nine times as long.
 - **A large table whose numbers come near the step limit,** as they do in a loop that adds digits and has a lap of over 100 steps. That can take thousands of times as long.
+- **A large table whose numbers all meet a rule that changes often.** They're followed once for each version. With 12 versions of its last rule, the check takes ten times as long, and with 100, over a hundred times. A table that's only reached on separate runs of days is likewise gone through once for each run, which takes as many times the memory too.
+- **A table whose rules change on tens of thousands of different days.** With 50,000, it takes 10 to 25 seconds.
 
 ## What's proved
 
-These hold for every compiled plan, origin and dialed number. A number is *listed* if the first line that it fits, in its switch's `numbers` or else the shared ones, matches it and doesn't say `reject`. It *fits* a rule if it matches, or would match with more digits.
+These hold for every compiled plan, origin and dialed number, with any good day or none. With a day, they're about the rules in force. With none, they're about all the rules, but one that has dates stops the call, and so rewrites and lists nothing. A number is *listed* if the first line that it fits, in its switch's `numbers` or else the shared ones, matches it and doesn't say `reject`. It *fits* a rule if it matches, or would match with more digits.
 
 - **The first rule decides.** A compiled table finds the rule that reading it from top to bottom finds. So a billed number never slips past an earlier line of `numbers`, or one of its switch's own, that matches it or a longer number that it was cut from.
 - **A number with a `+` is never rewritten.** From a known origin, it comes back unchanged if it's listed, and is set aside if it isn't.
 - **A number without a `+`,** of up to 32 digits and from a known origin, is billed exactly if the tables make a listed number of it within 10,000 rules. It's billed as that number. Any other is set aside.
-- **A billed number** is a `+` and 1 to 15 digits, of which the first isn't 0. It comes back the same if it's given again from the same origin, though its call type may differ.
+- **A billed number** is a `+` and 1 to 15 digits, of which the first isn't 0. It comes back the same if it's given again with the same origin and day, though its call type may differ.
 - **The call type** is from the last rewriting rule that gave one, or else from the line of `numbers`. It's always one of the plan's `call_types`.
 - **The trail** is an unbroken chain from the dialed digits, whether the call is billed or set aside. Each step names the first rule that fitted, which matched, and has the digits that the rule makes. No two rules share a line.
 - **The reason** for setting a call aside is true, and the line or table that it names is the one that stopped the call.
 - **A reported loop is real.** The call went through the reported rules in that order and came back to the same rule, and it would never get out.
 - **A call that comes around is never given up as too many steps.** It *comes around* if one rule leaves it the same digits twice, or leaves a longer number whose first 33 digits are the same, and one more for each that it was shorter by in between.
-- **`normalize` always answers,** after at most 10,000 rewrites, and never aborts unless memory runs out.
+- **A call with a day is billed by the plan of that day.** It's billed exactly if it would be by a plan with just the rules in force and no dates, and with the same number, type and trail.
+- **A call that's billed with no day** gets the same answer and trail on every day.
+- **A call whose day can't be read** is set aside as a bad date with no trail, whatever its plan, origin and number. Which days can be read is only tested.
+- **`normalize` and `normalize_on` always answer,** after at most 10,000 rewrites, and never abort unless memory runs out.
 
 The proofs start from the compiled plan. Of compiling, they show that the plan is well formed: the tables that it names exist, a table's rules are in the order of their lines, and `numbers` has only international numbers. They also show that no text with a lone CR compiles. They don't show that the plan says what the text does. They stop at the library's answer, before the C interface and the demo.
 
 ## What's checked at run time
 
-No index or sum in `compile` or `check` is out of range, which is proved. But they check a few things as they run, such as that a section, a table or a node that's looked up by its id exists, and they would abort if one failed.
+No index or sum in `compile` or `check` is out of range, which is proved. But they check a few things as they run, such as that a section, a table, a node or a day's route that's looked up exists, and they would abort if one failed.
 
 ## What's only tested
 
-- Reading a plan's text: that each line becomes the rule that it describes, in the right table, and that an origin gets the right table and its own switch's `numbers`. Also the mistakes that are reported.
+- Reading a plan's text: that each line becomes the rule that it describes, with its dates and in the right table, and that an origin gets the right table and its own switch's `numbers`. Also the mistakes that are reported.
+- That exactly the real days from 1900 to 9999 are read, and in the calendar's order. The test tries them all.
+- That a call that's set aside on a day has exactly the reason and trail that the plan of that day would give.
 - That a number that grows forever soon comes around.
-- All that `dialplan_check` reports, including the cause of an unreachable rule, and that it ends.
+- All that `dialplan_check` and `dialplan_check_from` report, including the cause of an unreachable rule and that deleting it changes no answer, and that they end.
 
-Besides examples, valid plans' answers and findings are compared with a slow model, on random plans and every number that they can tell apart (tests/model.tests). Those have up to three switches and six origins, shared tables, and ranges and numbers of up to 32 digits, though at most six of a number's digits vary. On random plans whose calls come near the step limit, `check` is compared with `normalize` on every number (tests/step_limit.tests). core/traps.tests checks that its shortcut past known loops changes no finding. tests/memory.tests limits the memory that `check` takes for each rule. test/hosts.sh tests the C callers: with memory checks, on several threads, and with the large plan and a million calls. It also tests that a short loop that adds digits at most triples the time to check a large table.
+Besides examples, valid plans' answers and findings are compared with a slow model, on random plans and every number that they can tell apart (tests/model.tests). Those have up to three switches and six origins, shared tables, and ranges and numbers of up to 32 digits, though at most six of a number's digits vary. Those with dates change on up to four days, and are compared on each and with no day. On random plans whose calls come near the step limit, `check` is compared with `normalize` on every number (tests/step_limit.tests). core/traps.tests checks that its shortcut past known loops changes no finding. tests/memory.tests limits the memory that `check` takes for each rule. test/hosts.sh tests the C callers: with memory checks, on several threads, and with the large plan and a million calls. It also tests that a short loop that adds digits at most triples the time to check a large table, and that the dates of 50,000 redirects make nothing take over five times the time or memory.

@@ -1,4 +1,5 @@
 """Runs the C billing job, whose path is the argument, and compares all that it writes."""
+import re
 import subprocess
 import sys
 import tempfile
@@ -7,20 +8,7 @@ from pathlib import Path
 
 PROGRAM = sys.argv.pop(1)
 
-RENUMBERING = b"""\
-numbers
-  4470 12 type mobile until 2027-03-31
-  4470 12 type premium from 2027-04-01
-  44 12 type national
-switch s
-  origin o to t
-  numbers
-    4420 12 type local from 2027-03-15
-  table t
-    2-9 7 add 44207 done until 2027-03-14
-    2-9 8 add 4420 done from 2027-03-15
-    0 11 strip 1 add 44 done
-"""
+RENUMBERING = "demo/renumbering.plan"
 
 
 def billing(*args, records=b""):
@@ -86,7 +74,7 @@ class Billing(unittest.TestCase):
             ("s/o,01134960123,,2027-03-14", "set aside: expected ORIGIN,NUMBER,SECONDS"),
         ]
         records = "\r\n".join(record for record, _ in cases).encode("latin-1")
-        self.assertEqual(billing("rate", self.plan(RENUMBERING), records=records), (
+        self.assertEqual(billing("rate", RENUMBERING, records=records), (
             1, [f"{record} -> {result}" for record, result in cases], ""))
 
     def test_a_looping_call_is_set_aside_with_its_rules(self):
@@ -146,7 +134,7 @@ class Billing(unittest.TestCase):
             self.assertEqual(billing("check", path), (1, report, ""))
 
     def test_checks_from_a_first_day(self):
-        path = self.plan(RENUMBERING)
+        path = RENUMBERING
         self.assertEqual(billing("check", path), (0, ["no loops or unreachable rules"], ""))
         self.assertEqual(billing("check", path, "2027-04-01"), (1, [
             "unreachable, because it ended before 2027-04-01",
@@ -157,6 +145,15 @@ class Billing(unittest.TestCase):
         for day in ["2027-13-01", ""]:
             self.assertEqual(billing("check", path, day), (
                 2, [], f"expected a real day from 1900-01-01 to 9999-12-31, but found '{day}'\n"))
+
+    def test_the_renumbering_runs_as_the_readme_shows(self):
+        readme = Path("README.md").read_text()
+        self.assertIn(Path(RENUMBERING).read_text(), readme)
+        runs = re.findall(r"^    \$ dist/billing (.+?)(?: < (.+))?\n((?:    [^$].*\n)+)", readme, re.M)
+        self.assertEqual(len(runs), 3)
+        for args, records, shown in runs:
+            _, lines, errors = billing(*args.split(), records=Path(records).read_bytes() if records else b"")
+            self.assertEqual((lines, errors), ([line[4:] for line in shown.splitlines()], ""))
 
     def test_only_check_takes_a_day(self):
         usage = "usage: billing check PLAN [FIRST_DAY]\n       billing rate PLAN < RECORDS\n"
