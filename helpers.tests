@@ -22,6 +22,24 @@ pub const renumbering = """
       0 11 strip 1 add 44 done
   """
 
+// Lines 3, 4, 6 and 10 cut off the digits that were dialed after a number.
+pub const trimming = """
+  numbers
+    4470 12 reject
+    447 12 type mobile trim
+    449 12 type premium trim from 2027-04-01
+    441-443 12 type national
+    49 8-13 type international trim
+  switch s
+    origin o to t
+    numbers
+      4420 12 type local trim
+    table t
+      00 any strip 2 done
+      0 11+ strip 1 add 44 done
+      155 any strip 3 type operator to t
+  """
+
 // Compiles tables for the origin "s/o", which starts in table a. A semicolon ends a line, and the
 // first line is line 1. Every number of 3 digits from 100 up is whole.
 pub fn small_plan(tables: Str) -> Plan {

@@ -1,5 +1,5 @@
 import ../dialplan { Call, normalize }
-import ../helpers { carrier, renumbering }
+import ../helpers { carrier, renumbering, trimming }
 
 const two_switches = """
   numbers
@@ -92,6 +92,19 @@ test "headings and origins take no dates" {
 
 test "a plan's call types include those of every day" {
   expect compile(renumbering).call_types() == ["local", "mobile", "national", "premium"]
+}
+
+test "`trim` in the wrong place is a mistake at its line" {
+  expect mistake(trimming) == "none"
+  expect compile(trimming.replace("trim from 2027-04-01", "from 2027-04-01 trim")) fails Mistake {
+    line: 4,
+    ..,
+  }
+
+  line = each(1, 2, 3, 7, 8, 11, 13)
+  var lines: List<Text> = trimming.lines().map(text => "{text}")
+  lines[line - 1].add(" trim")
+  expect mistake(lines.join(";")).starts_with("line {line}: expected")
 }
 
 const premium_plan = "numbers;# premium rate\r449 12 type premium;44 12 type national;"

@@ -39,6 +39,8 @@ pub data Rule {
   add: Digits = "",
   call_type: Text? = none,
   next: Next,
+  // Whether it says `trim`, which only a line of `numbers` with a type may.
+  trims: Bool = false,
   // This is none if it says neither `from` nor `until`.
   dates: Days? = none,
 } where strip <= pattern.shortest

@@ -119,7 +119,7 @@ pub fn read_rule(line: Line, words: [Str], find_table: fn(Str) -> Size?) -> Rule
   Rule { line, pattern, strip, add, call_type, next, dates }
 }
 
-const destination_form = "DIGITS LENGTH (type NAME | reject)"
+const destination_form = "DIGITS LENGTH (type NAME [trim] | reject)"
 
 // Reads a line of a `numbers` section, as a rule that changes no digits.
 pub fn read_destination(line: Line, words: [Str]) -> Rule fails Mistake {
@@ -135,9 +135,19 @@ pub fn read_destination(line: Line, words: [Str]) -> Rule fails Mistake {
     refuse(line, "a standard number has at most {max_standard_digits} digits")
   }
 
-  (ending, dates) = cut_dates(line, words[2..], if words[2..] is ["type", ..] { 2 } else { 1 })
+  rest = words[2..]
+  trims = rest is ["type", _, "trim", ..]
+  before_dates: Size = if trims { 3 } else if rest is ["type", ..] { 2 } else { 1 }
+  (ending, dates) = cut_dates(line, rest, before_dates)
   match ending {
-    ["type", name] => Rule { line, pattern, call_type: read_name(line, name), next: :done, dates }
+    ["type", name] | ["type", name, "trim"] => Rule {
+      line,
+      pattern,
+      call_type: read_name(line, name),
+      next: :done,
+      trims,
+      dates,
+    }
     ["reject"] => Rule { line, pattern, next: :reject, dates }
     else => refuse(line, "expected {destination_form}")
   }

@@ -73,6 +73,13 @@ test "dates have to be real, in order and last on their line" {
   expect destination_mistake("2 4 type x {ending}") == message
 }
 
+test "a line of numbers may say `trim` after its type, and before any dates" {
+  (name, dates) = (each("x", "trim", "from"), each("", "from 2027-03-01", "until 2027-04-30"))
+  plain = destination("2 4-6 type {name} {dates}")
+  expect plain.call_type == name and not plain.trims
+  expect destination("2 4-6 type {name} trim {dates}") == Rule { ..plain, trims: true }
+}
+
 fn rule_mistake(text: Str) -> Text {
   _ = rule(text) catch e { return e.message }
   "none"
@@ -93,6 +100,8 @@ test rule_mistake {
   "2 4 to private"         => "there's no table 'private' here"
   "2 4 add 1 strip 1 done" => "expected {rule_form}"
   "2 4 done done"          => "expected {rule_form}"
+  "2 4 type x trim done"   => "expected {rule_form}"
+  "2 4 to public trim"     => "expected {rule_form}"
   "2 4 from 2027-04-01"    => "expected {rule_form}"
   "2 4"                    => "expected {rule_form}"
   "2"                      => "expected {rule_form}"
@@ -111,4 +120,7 @@ test destination_mistake {
   "44 12-16 type abroad"      => "a standard number has at most 15 digits"
   "44 any type abroad"        => "a standard number has at most 15 digits"
   "44 12 strip 1 type abroad" => "expected {destination_form}"
+  "44 12 trim type abroad"    => "expected {destination_form}"
+  "44 12 trim reject"         => "expected {destination_form}"
+  "44 12 trim"                => "expected {destination_form}"
 }
