@@ -135,7 +135,13 @@ pub fn answer_for(plan: Plan, day: Day?, origin: [u8], dialed: [u8]) -> Answer {
 
   var walk = Walk { table: source.start, digits }
   match walk.finish(plan, day) {
-    :done => look_up(plan, day, source, walk.digits, take walk.trail, take walk.call_type)
+    :done => {
+      if trim(plan, day, source, edit walk) is some(reason) {
+        return set_aside(reason, take walk.trail)
+      }
+
+      look_up(plan, day, source, walk.digits, take walk.trail, take walk.call_type)
+    }
     :stopped(reason) => set_aside(reason, take walk.trail)
   }
 }
@@ -144,6 +150,25 @@ fn as_digits(bytes: [u8]) -> Digits? { Digits.of(try bytes.utf8()) }
 
 fn set_aside(take reason: Reason, take trail: List<Step>) -> Answer {
   Answer { outcome: :set_aside(reason), trail }
+}
+
+// Cuts the number if the line of `numbers` that takes it is for shorter ones, or gives a reason to
+// set the call aside. That line matches what's left, and an earlier one that would cut that would
+// have taken the whole number, so there's never a second cut.
+fn trim(plan: Plan, day: Day?, origin: Origin, edit walk: Walk) -> Reason? {
+  own = plan.table(origin.numbers)
+  if not own.has_trim() and not plan.table(shared_numbers).has_trim() { return none }
+
+  is_own = own.find_with_trim(day, walk.digits) is not none
+  table = if is_own { origin.numbers } else { shared_numbers }
+  rule = try plan.table(table).find_with_trim(day, walk.digits)
+  length = try rule.pattern.longest
+  if walk.digits.size <= length { return none }
+  if rule.needs_date(day) { return :needs_date(rule.line) }
+
+  walk.digits = walk.digits[..length]
+  walk.trail.push(Step { table, line: rule.line, digits: walk.digits })
+  none
 }
 
 // Accepts international digits only if the switch's `numbers`, or else the shared ones, say that

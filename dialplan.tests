@@ -1,4 +1,4 @@
-import ./helpers { carrier, counting_tables, renumbering, small_plan }
+import ./helpers { carrier, counting_tables, detour, renumbering, small_plan, trimming }
 
 // Gives the outcome in a few words, with a rule's text in place of its line.
 fn outcome(origin: Str, dialed: Str) -> Text {
@@ -225,4 +225,75 @@ test "`from` and `until` are usable as names" {
   plan = compile("{numbers};{switch}".replace(";", "\n"))
   expect summary(plan, normalize_on(plan, "s/o", "01134960123", "2027-12-31"))
     == "+441134960123 until [6, 2]"
+}
+
+fn with_trim(dialed: Str) -> Text {
+  plan = compile(trimming)
+  summary(plan, normalize(plan, "s/o", dialed))
+}
+
+test with_trim {
+  "0770090012345"               => "+447700900123 mobile [13, 3, 3]"
+  "07700900123"                 => "+447700900123 mobile [13, 3]"
+  "020794601239"                => "+442079460123 local [13, 10, 10]"
+  "155020794601239"             => "+442079460123 operator [14, 13, 10, 10]"
+  "011349601239"                => "no rule in numbers [13]"
+  "0049301234567890"            => "+4930123456789 international [12, 6, 6]"
+  "00493012345678"              => "+493012345678 international [12, 6]"
+  "004930123"                   => "incomplete(6) [12]"
+  "070123456789"                => "rejected(2) [13, 3, 2]"
+  "090987901234"                => "needs_date(4) [13]"
+  "07700900123{"0".repeat(21)}" => "+447700900123 mobile [13, 3, 3]"
+  "07700900123{"0".repeat(22)}" => "too_long []"
+}
+
+test "a line cuts only on its own days" {
+  plan = compile(trimming)
+  expect summary(plan, normalize_on(plan, "s/o", "090987901234", "2027-04-01"))
+    == "+449098790123 premium [13, 4, 4]"
+  expect summary(plan, normalize_on(plan, "s/o", "090987901234", "2027-03-31"))
+    == "no rule in numbers [13]"
+}
+
+// The shared lines begin at line 4, after a rule on line 2 that passes on any number.
+fn by_numbers(shared: Str, own: Str, dialed: Str) -> Text {
+  text = "table t;any any done;numbers;{shared};switch s;origin o to t;numbers;{own}"
+  plan = compile(text.replace(";", "\n"))
+  summary(plan, normalize(plan, "s/o", dialed))
+}
+
+test "what's left is looked up from the top, the switch's own lines first" {
+  expect by_numbers("1 3 type a;1 3 type b trim", "", "1234") == "+123 a [2, 5, 4]"
+  expect by_numbers("1 3 type a trim", "12 3 type b", "1234") == "+123 b [2, 4, 8]"
+  expect by_numbers("1 3 type a from 2027-04-01;1 3 type b trim", "", "1234")
+    == "needs_date(4) [2, 5]"
+}
+
+test "the first line that takes a long number decides whether it's cut" {
+  expect by_numbers("1 3 type a trim;1 4 type b", "", "1234") == "+123 a [2, 4, 4]"
+  expect by_numbers("1 4 type b", "1 3 type a trim", "1234") == "+123 a [2, 8, 8]"
+  expect by_numbers("1 4 type b;1 3 type a trim", "", "1234") == "+1234 b [2, 4]"
+  expect by_numbers("1 3 type a trim", "1 5 type b", "1234") == "incomplete(8) [2]"
+  expect by_numbers("1 3 type a trim;1 2 type b trim", "", "1234") == "+123 a [2, 4, 4]"
+}
+
+test "a number with a + is looked up as if no line said `trim`" {
+  expect with_trim("+447700900123") == "+447700900123 mobile [3]"
+  expect with_trim(each("+44770090012345", "+4490987901234")) == "no rule in numbers []"
+  expect by_numbers("1 3 type a trim;1 4 type b", "", "+1234") == "+1234 b [5]"
+  expect by_numbers("1 4 type b", "1 3 type a trim", "+1234") == "+1234 b [4]"
+}
+
+test "a number is cut after the most rewrites, and though it has grown past 32 digits" {
+  tables = "table a;any any add 123 to p0;{detour("p", 9_998, "b")};table b;any any done"
+  plan = compile("{tables};numbers;1 3 type t trim;switch s;origin o to a".replace(";", "\n"))
+  answer = normalize(plan, "s/o", "9".repeat(32))
+  expect answer.outcome == :standard(Call { number: "+123", call_type: "t" })
+  expect answer.trail.size == 10_002
+}
+
+test "`trim` is usable as a name" {
+  switch = "switch s;origin o to trim;table trim;0 11+ strip 1 add 44 done"
+  plan = compile("numbers;44 12 type trim trim;{switch}".replace(";", "\n"))
+  expect summary(plan, normalize(plan, "s/o", "011349601239")) == "+441134960123 trim [6, 2, 2]"
 }

@@ -10,11 +10,13 @@ import ./rule { Digits, Line, Rule }
 // A position in the plan's list of tables.
 pub type TableId = Size
 
-// A `table` or `numbers` section. Other modules can't write its rules, so the index stays true.
+// A `table` or `numbers` section. Other modules can't write its rules, so the indexes stay true.
 pub type Table {
   pub readonly name: Text,
   pub readonly rules: List<Rule>,
   pub readonly index: Index,
+  // The index of the widened rules. It's none if no line says `trim`.
+  widened: Index?,
 }
   claim @index.is_valid() and @index.rules == @rules
 
@@ -22,7 +24,13 @@ pub fn Table.new(name: Str, take rules: List<Rule>) -> Table {
   claim result.rules == rules
 
   index = Index.of(rules)
-  Table { name, rules, index }
+  widened: Index? = if rules.any(rule => rule.trims) {
+    Index.of(rules.map(rule => rule.widened()))
+  } else {
+    none
+  }
+
+  Table { name, rules, index, widened }
 }
 
 // Returns the first rule in force that the number matches, or would match if it were longer. With
@@ -37,6 +45,17 @@ pub fn Table.find(self, day: Day?, number: Digits) -> read Rule? {
   }
 
   @rules[try @index.find(day, number)]
+}
+
+pub fn Table.has_trim(self) -> Bool { @widened is not none }
+
+pub fn Table.index_with_trim(self) -> read Index { @widened else @index }
+
+// Does what `find` does, but a line that says `trim` also takes a number that's too long for it.
+pub fn Table.find_with_trim(self, day: Day?, number: Digits) -> read Rule? {
+  from self
+
+  @rules[try @index_with_trim().find(day, number)]
 }
 
 // Where calls come from, such as an office's lines on one switch.

@@ -51,6 +51,15 @@ pub fn Rule.days(self) -> Days { @dates else every_day }
 // Whether it takes a day that the call doesn't have to tell if the rule is in force.
 pub fn Rule.needs_date(self, day: Day?) -> Bool { day is none and @dates is not none }
 
+// The rule with no greatest length if it says `trim`, since it then takes longer numbers too.
+pub fn Rule.widened(self) -> Rule {
+  if @trims {
+    Rule { ..self, pattern: Pattern { ..@pattern, longest: none } }
+  } else {
+    self
+  }
+}
+
 pub fn Rule.rewrite(self, number: Digits) -> Digits {
   require number.size >= @pattern.shortest
   claim result.bytes == @add.bytes + number.bytes[@strip..]
