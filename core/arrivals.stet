@@ -39,7 +39,11 @@ pub fn Arrivals.days(self) -> Set<Days> {
 
 // For each of these rules that matches a number that came while it was in force, gives the line
 // that's found for one on such a day.
-pub fn Arrivals.lines_found(self, table: Table, rules: [Rule]) -> Map<Line, Line> {
+pub fn Arrivals.lines_found(
+  self,
+  rules: [Rule],
+  find: fn(Day, Digits) -> Line?,
+) -> Map<Line, Line> {
   in_order = @by_place.values().sorted_by(arrival => arrival.prefix[..])
   var found = Map<Line, Line>()
   for length in 1..=longest {
@@ -47,8 +51,7 @@ pub fn Arrivals.lines_found(self, table: Table, rules: [Rule]) -> Map<Line, Line
     for rule in rules {
       if found.has(rule.line) { continue }
       (number, day) = number_matching(rule, came, length) else continue
-      first = table.find(day, number) else panic("a rule covers the numbers that it matches")
-      found[rule.line] = first.line
+      found[rule.line] = find(day, number) else panic("a rule covers the numbers that it matches")
     }
   }
 

@@ -11,11 +11,13 @@
 // until a rule on its way changes, and then again from the day of that change. So a rule's dates
 // only make work for the numbers that it fits.
 
+part cuts
+
 import ./arrivals { Arrivals }
 import ./days { Day, Days, day_text, every_day, read_day }
 import ./plan { Origin, Plan, TableId, shared_numbers }
 import ./routes { Meeting, Period, Route, Routes }
-import ./rule { Digits, Line, max_digits }
+import ./rule { Digits, Line, Rule, max_digits }
 import ./syntax { max_standard_digits }
 import ./traps { Future, Traps }
 import ./walk { End, Steps, Walk, max_steps }
@@ -77,29 +79,27 @@ internal fn check_with(plan: Plan, days: Days, take traps: Traps) -> Findings {
   for _, origin in plan.origins {
     for length in 1..=max_digits { survey.start(plan, origin, :dialed, length) }
 
-    // Whatever the tables give to `numbers` could also have come with a +.
+    // Whatever the tables give to `numbers` could also have come with a +, though then it wouldn't
+    // be cut.
     for length in 1..=max_standard_digits { survey.start(plan, origin, :standard, length) }
   }
 
   // A group never gains a free digit, so in this order, none comes to a fork that's been split.
-  for free in reverse 1..=max_digits {
-    forks = survey.forks.swap_remove(free) else continue
-    for _, fork in forks {
-      for group in fork.groups() {
-        for part in group.split() { survey.follow(plan, part) }
-      }
-    }
-  }
+  for free in reverse 1..=max_digits { survey.split_forks(plan, free) }
 
-  Findings {
+  var findings = Findings {
     loops: survey.loops.values(),
     unreachable: survey.unreachable(plan),
     unmatched: survey.unmatched(),
     too_many_steps: survey.too_many_steps.values(),
   }
+
+  if plan.tables.any(table => table.has_trim()) { findings.allow_for_cuts(plan, days) }
+  findings
 }
 
-type Form = dialed | standard
+// A `rewritten` number is one that the tables have passed to `numbers`.
+type Form = dialed | standard | rewritten
 
 // The numbers that differ from `digits` only in their last `free` digits, as they enter a table.
 // Rules only edit a number's front, so those are the last digits that were dialed too.
@@ -115,6 +115,22 @@ type Group {
   steps: Steps = 0,
   ending: Digits,
 } where free <= digits.size, free <= ending.size
+
+// A group whose calls begin here.
+fn Group.new(
+  origin: Str,
+  form: Form,
+  table: TableId,
+  days: Days,
+  digits: Digits,
+  free: Size,
+) -> Group {
+  require free <= digits.size
+
+  route = Route { origin }
+  routes = Frozen.of(Routes([Period { days, quickest: route, slowest: route }]))
+  Group { form, table, days, digits, free, routes, ending: digits }
+}
 
 fn Group.split(self) -> List<Group> {
   require @free > 0
@@ -187,6 +203,8 @@ type Survey {
   // The days that are checked.
   days: Days,
   has_dates: Bool,
+  // The section into which groups are followed once they're done, in a search for cuts.
+  numbers: TableId? = none,
   // The groups that are waiting to be split, by their count of free digits, table and prefix.
   forks: Map<Size, Map<(TableId, Size), Fork>> = Map(),
   arrivals: Map<TableId, Arrivals> = Map(),
@@ -208,13 +226,22 @@ type Survey {
 fn Survey.start(edit self, plan: Plan, origin: Origin, form: Form, length: Size) {
   table = if form is :dialed { origin.start } else { origin.numbers }
   digits: Digits = "0".repeat(length)
-  route = Route { origin: origin.name }
-  routes = Frozen.of(Routes([Period { days: @days, quickest: route, slowest: route }]))
   @arrive(plan, table, @days, digits, length)
-  @follow(plan, Group { form, table, days: @days, digits, free: length, routes, ending: digits })
+  @follow(plan, Group(origin.name, form, table, @days, digits, length))
+}
+
+fn Survey.split_forks(edit self, plan: Plan, free: Size) {
+  forks = @forks.swap_remove(free) else return
+  for _, fork in forks {
+    for group in fork.groups() {
+      for part in group.split() { @follow(plan, part) }
+    }
+  }
 }
 
 fn Survey.follow(edit self, plan: Plan, group: Group) {
+  if group.form is :rewritten { return @look_up(plan, group) }
+
   var days = group.days
   loop {
     days = days.after(@follow_from(plan, group, days)) else return
@@ -264,6 +291,10 @@ fn Survey.follow_from(edit self, plan: Plan, group: Group, all_days: Days) -> Da
       none => {}
       some(:stopped(:no_rule(id))) if group.form is :standard and id != shared_numbers => {
         walk.table = shared_numbers
+      }
+      some(:done) if @numbers is some(id) and not period.quickest.runs_out(steps) => {
+        @look_up(plan, Group(period.quickest.origin, :rewritten, id, days, walk.digits, free))
+        return days.last
       }
       some(end) => {
         @record_end(group, day, steps, end)
@@ -353,7 +384,7 @@ fn Survey.unreachable(self, plan: Plan) -> List<Unreachable> {
 
     none_came = Arrivals()
     arrivals = @arrivals.get(id) else none_came
-    lines = arrivals.lines_found(table, rules)
+    lines = arrivals.lines_found(rules, (day, number) => table.find(day, number)?.line)
     busy_days = arrivals.days()
     for rule in rules {
       cause: Cause = if rule.days().last < @days.first {

@@ -1,5 +1,5 @@
 import ../dialplan { normalize, normalize_on }
-import ../helpers { carrier, counting_tables, detour, renumbering, small_plan }
+import ../helpers { carrier, counting_tables, detour, renumbering, small_plan, trimming }
 import ./compiler { compile }
 
 const clean = Findings { loops: [], unreachable: [], unmatched: [], too_many_steps: [] }
@@ -287,4 +287,60 @@ test "no number gets to a table on the days when calls use their last step to ge
   tables = "{entry}; table b; 1 3 to q0; table c; 1 3 done; 1 3 done from 2027-03-01"
   expect unreachable("{tables}; {detour("p", 4999, "b")}; {detour("q", 4999, "c")}")
     == "8 unused_table"
+}
+
+test "a plan that cuts extra digits has nothing wrong with it" {
+  expect check(compile(trimming)) == clean
+}
+
+test "a line that only cuts numbers decides their calls" {
+  numbers = "numbers;44 12 type national;44 12 type national trim"
+  text = "{numbers};switch s;origin o to t;table t;0 11+ strip 1 add 44 done"
+  answer = normalize(plan_of(text), "s/o", "011349601239")
+  expect answer.outcome is :standard(call) and call.number == "+441134960123"
+  expect answer.trail.map(step => step.line) == [7, 3, 2]
+  expect check(plan_of(text)) == clean
+
+  // Without the +, the table passes on no number that's too long.
+  expect check(plan_of(text.replace(each(" trim", "+"), "")))
+    == only_unreachable([(3, :hidden_by(2))])
+}
+
+test "a switch's line cuts only what that switch's calls bring through a shared table" {
+  own = "numbers;1 3 type x;1 3 type y trim"
+  first = "switch s;origin o to a;{own};table a;any 1-3 to t"
+  plan = plan_of("table t;12 any done;{first};switch u;origin o to t;{own}")
+  expect check(plan) == only_unreachable([(7, :hidden_by(6))])
+}
+
+test "a shared line cuts if any one switch both passes on a long number and has no line for it" {
+  shared = "numbers;1 3 type x;1 3 type y trim;table t;1 4 done"
+  text = "{shared};switch s;origin o to t;numbers;1 4 type z;switch u;origin o to a;table a"
+  expect check(plan_of("{text};1 3 done")) == only_unreachable([(3, :hidden_by(2))])
+  expect check(plan_of("{text};1 4 to t")) == clean
+}
+
+test "a line is hidden by one that takes the long numbers that come for it" {
+  text = "numbers;1 4 type x;1 3 type y trim;switch s;origin o to t;numbers;1 3 type z;table t"
+  expect check(plan_of("{text};1 3 done")) == only_unreachable([(3, :never_sent)])
+  expect check(plan_of("{text};1 4 done")) == only_unreachable([(3, :hidden_by(2))])
+  expect check(plan_of("{text};1 5 done")) == clean
+}
+
+test "a line cuts only if long numbers come on a checked day when it's in force" {
+  text =
+    "numbers;1 3 type x;1 3 type y trim from 2027-04-01;switch s;origin o to t;table t;1 4 done"
+  hidden = (3, Cause.hidden_by(2))
+  expect check(plan_of("{text} until 2027-04-01")) == clean
+  expect check(plan_of("{text} until 2027-03-31")) == only_unreachable([hidden])
+  expect check_from(plan_of("{text} until 2027-04-01"), "2027-04-02")
+    == only_unreachable([hidden, (7, :ended)])
+}
+
+test "a line cuts a call that's done on its last step, but not one that has run out" {
+  steps = each(4998, 4999)
+  tables = "table a; any 4 to p0; table b; 1 4 to q0; table c; any 4 done"
+  detours = "{detour("p", 4999, "b")}; {detour("q", steps, "c")}"
+  plan = plan_of("numbers;1 3 type x;1 3 type y trim;{tables};{detours};switch s;origin o to a")
+  expect check(plan).unreachable.map(rule => rule.line) == if steps == 4998 { [] } else { [3, 9] }
 }
