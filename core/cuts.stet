@@ -35,9 +35,10 @@ fn Findings.takers(self, plan: Plan, days: Days) -> Takers {
     possible.get(rule.line) is some(line) and (line == rule.line or never_sent.has(rule.line))
   })
 
+  unhidden = lines_that_could_cut(plan, days, unused)
   var takers = Takers()
   for numbers, its_origins in origins.group_by(origin => origin.numbers) {
-    rules = trims_among(plan, numbers, unused) + copy shared
+    rules = trims_among(plan, numbers, unhidden) + copy shared
     for line, taker in find_takers(plan, days, its_origins, numbers, rules) { takers[line] = taker }
     shared.retain(rule => takers.get(rule.line) != rule.line)
   }
@@ -47,6 +48,21 @@ fn Findings.takers(self, plan: Plan, days: Days) -> Takers {
 
 fn Findings.lines_with(self, is_wanted: fn(Cause) -> Bool) -> Set<Line> {
   Set.of(@unreachable.filter(rule => is_wanted(rule.cause)).map(rule => rule.line))
+}
+
+// Those of the switches' unused lines that would cut some number, if it came. One that's too long
+// for every line gets past the most others, so only that length is tried.
+fn lines_that_could_cut(plan: Plan, days: Days, unused: Set<Line>) -> Set<Line> {
+  var survey = Survey { days, has_dates: plan.has_dates(), traps: Traps() }
+  digits: Digits = "0".repeat(max_standard_digits + 1)
+  for _, origin in plan.origins {
+    if trims_among(plan, origin.numbers, unused).is_empty() { continue }
+    survey.look_up(plan, Group(origin.name, :rewritten, origin.numbers, days, digits, digits.size))
+  }
+
+  for free in reverse 1..=digits.size { survey.split_forks(plan, free) }
+
+  survey.used.intersection(unused)
 }
 
 // A section's rules that say `trim` and are on any of these lines, widened.

@@ -48,6 +48,7 @@ type Row {
   call_type: Text? = none,
   to: Int? = none,
   rejects: Bool = false,
+  trims: Bool = false,
   from: Text? = none,
   until: Text? = none,
 }
@@ -62,6 +63,7 @@ type Source { name: Text, start: Int, numbers: Int }
 type Model {
   shape: Shape,
   is_dated: Bool,
+  has_trim: Bool,
   // The day that it's checked from.
   first_day: Text? = none,
   text: Text = "",
@@ -72,8 +74,8 @@ type Model {
 const shared = 0
 
 // Every switch has the same names for its tables and origins.
-fn random_model(shape: Shape, seed: Int, is_dated: Bool) -> Model {
-  var rng = random.new(seed), model = Model { shape, is_dated }
+fn random_model(shape: Shape, seed: Int, is_dated: Bool, has_trim: Bool) -> Model {
+  var rng = random.new(seed), model = Model { shape, is_dated, has_trim }
   model.add_scope(edit rng, "", ["entry", "trunk", "abroad"])
   for switch in 0..rng.between(1, 3) {
     model.text.add("switch s{switch}\n")
@@ -122,7 +124,13 @@ fn Model.add_scope(edit self, edit rng: Rng, scope: Str, tables: [Str]) {
     kind = @sections[id].kind
     @text.add(if kind is :numbers { "numbers\n" } else { "table {@sections[id].name}\n" })
     for _ in 0..if kind is :gate { rng.between(1, 3) } else { rng.below(6) } {
-      var row = @shape.random_row(edit rng, @text.count("\n") + 1, kind, targets)
+      var row = @shape.random_row(edit rng, @text.count("\n") + 1, kind, targets, @has_trim)
+
+      // A line with the digits and lengths of the one above can only be of use by cutting.
+      if row.trims and @sections[id].rows.last() is some(above) and rng.chance(0.4) {
+        row = Row { ..row, low: above.low, high: above.high, least: above.least, most: above.most }
+      }
+
       if @is_dated { row.add_random_dates(edit rng) }
       @text.add("{@written(row, kind)}\n")
       @sections[id].rows.push(row)
@@ -130,7 +138,14 @@ fn Model.add_scope(edit self, edit rng: Rng, scope: Str, tables: [Str]) {
   }
 }
 
-fn Shape.random_row(self, edit rng: Rng, line: Int, kind: Kind, targets: [Int]) -> Row {
+fn Shape.random_row(
+  self,
+  edit rng: Rng,
+  line: Int,
+  kind: Kind,
+  targets: [Int],
+  has_trim: Bool,
+) -> Row {
   // Narrow ranges are the likelier, so that calls get through several tables.
   width = rng.between(if kind is :numbers { 1 } else { 0 }, rng.between(1, @widest))
   var ends = List<Text>()
@@ -151,10 +166,13 @@ fn Shape.random_row(self, edit rng: Rng, line: Int, kind: Kind, targets: [Int]) 
   rejects = rng.chance(0.1)
   if kind is :numbers {
     call_type: Text? = if rejects { none } else { "listed{line}" }
-    return Row { line, low, high, least, most, call_type, rejects }
+    trims = has_trim and not rejects and rng.chance(0.6)
+    return Row { line, low, high, least, most, call_type, rejects, trims }
   }
 
-  is_passed_on = not rejects and (kind is :gate or rng.chance(0.7))
+  // Only calls that are done can be cut, so with `trim` more of them are.
+  ends_early = has_trim and rng.chance(0.5)
+  is_passed_on = not rejects and not ends_early and (kind is :gate or rng.chance(0.7))
   Row {
     line,
     low: "{@stem}{low}",
@@ -181,6 +199,7 @@ fn Model.written(self, row: Row, kind: Kind) -> Text {
   if row.strip > 0 { text.add(" strip {row.strip}") }
   if not row.add.is_empty() { text.add(" add {row.add}") }
   if row.call_type is some(name) { text.add(" type {name}") }
+  if row.trims { text.add(" trim") }
   if row.to is some(to) { text.add(" to {@sections[to].name}") }
   if row.rejects { text.add(" reject") }
   if row.to is none and not row.rejects and kind is not :numbers { text.add(" done") }
@@ -209,6 +228,14 @@ fn Row.could_match(self, number: Str) -> Bool {
   @matches(number.pad_end(@least, '0')) or @matches("{number}{rest}".pad_end(@least, '0'))
 }
 
+// A number that was given with a + is never cut.
+fn Row.cuts(self, number: Str, has_plus: Bool) -> Bool {
+  @trims
+    and not has_plus
+    and number.size > (@most else number.size)
+    and @low <= number[..@low.size] <= @high
+}
+
 // Each step of the trail has a table's name, a line and the digits that it left.
 type Run { outcome: Text, trail: List<(Text, Int, Text)> }
 
@@ -216,16 +243,21 @@ type Run { outcome: Text, trail: List<(Text, Int, Text)> }
 const patience = 150
 
 // The numbers that have come to a section on each day, with the lines that were found for them.
-type Visits = Map<(Text, Text?), Int?>
+type Visits = Map<Visit, Int?>
+data Visit { number: Text, has_plus: Bool, day: Text? }
 
 fn Model.run(self, source: Source, dialed: Str, day: Text?, edit visits: List<Visits>) -> Run {
   var number: Text = dialed.trim_prefix("+")
-  var at = if dialed.starts_with("+") { source.numbers } else { source.start }
+  has_plus = dialed.starts_with("+")
+  var at = if has_plus { source.numbers } else { source.start }
   var trail = List<(Text, Int, Text)>(), call_type: Text? = none
   while trail.size < patience {
     section = @sections[at]
-    found = section.rows.first_where(row => row.is_in_force(day) and row.could_match(number))
-    visits[at][(number, day)] = found?.line
+    found = section.rows.first_where(row => {
+      row.is_in_force(day) and (row.could_match(number) or row.cuts(number, has_plus))
+    })
+
+    visits[at][Visit { number, has_plus, day }] = found?.line
     if found is none and at == source.numbers {
       at = shared
       continue
@@ -234,6 +266,13 @@ fn Model.run(self, source: Source, dialed: Str, day: Text?, edit visits: List<Vi
     name = "{section.scope}{section.name}"
     row = found else return Run { outcome: "no rule in {name}", trail }
     if day is none and row.has_dates() { return Run { outcome: "needs_date({row.line})", trail } }
+    if row.cuts(number, has_plus) and row.most is some(most) {
+      number.truncate(most)
+      trail.push((name, row.line, number))
+      at = source.numbers
+      continue
+    }
+
     if not row.matches(number) { return Run { outcome: "incomplete({row.line})", trail } }
     number = "{row.add}{number[row.strip..]}"
     trail.push((name, row.line, number))
@@ -274,6 +313,9 @@ fn as_run(plan: Plan, answer: Answer) -> Run {
 type Tally {
   visits: List<Visits>,
   used: Set<Int> = Set(),
+  // The lines that cut a number, and those that a trail ended with.
+  cutting: Set<Int> = Set(),
+  ending: Set<Int> = Set(),
   loops: Set<Text> = Set(),
   // The kinds of thing that happened, to show that the random plans are varied enough.
   seen: Set<Text> = Set(),
@@ -285,6 +327,13 @@ fn Tally.add(edit self, run: Run, is_first_origin: Bool) {
     if @used.add(line) and not is_first_origin and not table.contains("/") and table != "numbers" {
       @seen.add("shared rule for a later origin")
     }
+  }
+
+  if run.trail.last() is some(last) { @ending.add(last.1) }
+  lookups = run.trail.filter(step => step.0.ends_with("numbers"))
+  if lookups is [cut, next] {
+    @cutting.add(cut.1)
+    @seen.add(if cut.1 == next.1 { "cut" } else { "cut for another line" })
   }
 
   if run.trail.get(patience - 1) is some((_, _, digits)) {
@@ -317,9 +366,13 @@ fn compare_calls(model: Model, plan: Plan, days: [Text?]) -> Tally {
 // Each cause that's true of a rule that no call uses.
 fn Model.true_causes(self, row: Row, all_visits: Visits) -> List<Cause> {
   if row.until is some(until) and @first_day is some(first) and until < first { return [:ended] }
-  visits = all_visits.entry_list().filter(visit => row.is_in_force(visit.key.1))
+  visits = all_visits.entry_list().filter(visit => row.is_in_force(visit.key.day))
   if visits.is_empty() { return [:unused_table] }
-  in_the_way = visits.filter_map(visit => if row.matches(visit.key.0) { visit.value } else { none })
+  in_the_way = visits.filter_map(visit => {
+    Visit { number, has_plus, .. } = visit.key
+    if row.matches(number) or row.cuts(number, has_plus) { visit.value } else { none }
+  })
+
   if in_the_way.is_empty() { [:never_sent] } else { in_the_way.map(line => Cause.hidden_by(line)) }
 }
 
@@ -332,11 +385,13 @@ fn Model.try_example(self, plan: Plan, example: Example) -> Answer {
 }
 
 // Compares every call and all that `check` finds, and returns the kinds of thing that happened.
-fn compare(shape: Shape, seed: Int, is_dated: Bool) -> Set<Text> {
-  model = random_model(shape, seed, is_dated)
+fn compare(shape: Shape, seed: Int, is_dated: Bool, has_trim: Bool) -> Set<Text> {
+  model = random_model(shape, seed, is_dated, has_trim)
   plan = compile(model.text)
   var tally = compare_calls(model, plan, model.checked_days())
   if is_dated { tally.seen.add_all(compare_calls(model, plan, [none]).seen) }
+
+  if not tally.ending.has_all(tally.cutting) { tally.seen.add("line that only cuts") }
 
   findings = model.findings(plan)
   lines = model.sections.flat_map(section => section.rows.map(row => row.line))
@@ -370,17 +425,17 @@ fn compare(shape: Shape, seed: Int, is_dated: Bool) -> Set<Text> {
 
 test "the library agrees with the model on a random plan" (shape: Shape, seed: Int) {
   set_time_limit(300s)
-  _ = compare(shape, seed, is_dated: false)
+  _ = compare(shape, seed, is_dated: false, has_trim: each(false, true))
 }
 
 test "the library agrees with the model on a random plan with dates" (shape: Shape, seed: Int) {
   set_time_limit(300s)
-  _ = compare(shape, seed, is_dated: true)
+  _ = compare(shape, seed, is_dated: true, has_trim: each(false, true))
 }
 
 test "deleting the unreachable rules changes no call's answer" (shape: Shape, seed: Int) {
   set_time_limit(300s)
-  model = random_model(shape, seed, is_dated: each(false, true))
+  model = random_model(shape, seed, is_dated: each(false, true), has_trim: each(false, true))
   plan = compile(model.text)
   var lines = model.text.lines()
   for rule in model.findings(plan).unreachable { lines[rule.line - 1] = "" }
@@ -413,7 +468,7 @@ test "a call is answered by the plan of its day, and needs none if it's billed w
   seed: Int,
 ) {
   set_time_limit(300s)
-  model = random_model(shape, seed, is_dated: true)
+  model = random_model(shape, seed, is_dated: true, has_trim: each(false, true))
   plan = compile(model.text)
   plans = calendar.map(day => compile(model.text_on(day)))
   for dialed in shape.all_numbers() {
@@ -432,7 +487,9 @@ test "the random plans of each shape have every outcome, cause and kind of loop"
   set_time_limit(300s)
   (shape, is_dated) = (each(Shape.all), each(false, true))
   var seen = Set<Text>()
-  for seed in 0..40 { seen.add_all(compare(shape, seed, is_dated)) }
+  for seed in 0..40 {
+    seen.add_all(compare(shape, seed, is_dated, has_trim: false))
+  }
 
   for kind in ["ended", "needs_date"] { expect seen.swap_remove(kind) == is_dated }
   expect seen.keys().sorted() == [
@@ -450,4 +507,13 @@ test "the random plans of each shape have every outcome, cause and kind of loop"
     "unmatched",
     "unused_table",
   ]
+}
+
+test "the random plans with `trim` of each shape have every kind of cut" {
+  set_time_limit(300s)
+  (shape, is_dated) = (each(Shape.all), each(false, true))
+  var seen = Set<Text>()
+  for seed in 0..150 { seen.add_all(compare(shape, seed, is_dated, has_trim: true)) }
+
+  for kind in ["cut", "cut for another line", "line that only cuts"] { expect seen.has(kind) }
 }

@@ -1,5 +1,6 @@
 """Gives the C billing job, whose path is the argument, a national carrier's plan and a million calls."""
 import random
+import re
 import subprocess
 import sys
 import tempfile
@@ -68,3 +69,19 @@ with tempfile.NamedTemporaryFile("w") as plan:
     assert (status, len(results)) == (0, CALLS)
     for (origin, dialed, expected), result in zip(calls, results):
         assert result.startswith(f"{origin},{dialed},60 -> {expected} "), (expected, result)
+
+# Each line of `numbers` is followed by one that only cuts, and by one that's hidden even for that.
+with tempfile.NamedTemporaryFile("w") as plan:
+    text = re.sub(r"(?m)^\d+ 12 type \w+$", r"\g<0>\n\g<0> trim\n\g<0> trim", "\n".join(lines[:-2]))
+    plan.write(text)
+    plan.flush()
+    trims = [(at, line) for at, line in enumerate(text.splitlines(), 1) if line.endswith(" trim")]
+    last = text.count("\n") + 1
+
+    status, report = billing("check", plan.name)
+    assert status == 1
+    assert report[0::2] == [f"unreachable, because line {at - 2} is found first" for at, _ in trims[1::2]]
+    assert report[1::2] == [f"  line {at}: {line}" for at, line in trims[1::2]]
+
+    status, results = billing("rate", plan.name, "".join(f"s100/street,00{area:9<30},60\n" for area in areas))
+    assert (status, [result.split()[2] for result in results]) == (0, [f"+{area}999999" for area in areas])
