@@ -8,8 +8,9 @@ import ./core/compiler { compile }
 import ./core/days { Day, read_day }
 import ./core/lemmas
 import ./core/meaning {
-  all_digits, bare, comes_around, digits_after, fate, is_in_force, is_lap, is_plan_of_day, is_route,
-  is_true_reason, listing, matches, numbers_for, type_given,
+  all_digits, bare, comes_around, cutter, digits_after, fate, has_trim, is_cut, is_in_force, is_lap,
+  is_plan_of_day, is_route, is_true_reason, lacks_day, leads_to_numbers, listing, matches,
+  numbers_for, rewrites_in, trimmed, type_given,
 }
 import ./core/plan { Origin, Plan, shared_numbers }
 import ./core/proofs/dates
@@ -23,7 +24,8 @@ pub data Call { number: Text, call_type: Text }
 pub type Outcome = standard(Call) | set_aside(Reason)
 
 // The trail has each rule that was used, in order. For a standard number, the last of them is the
-// line of `numbers` that accepted it.
+// line of `numbers` that accepted it. A line that cut digits off the number has a step of its own
+// before that.
 pub data Answer { outcome: Outcome, trail: List<Step> }
 
 // Gives the standard form of a number that was dialed at an origin, such as "london/street".
@@ -56,7 +58,7 @@ export fn normalize_on(plan: Plan, origin: [u8], dialed: [u8], day: [u8]) -> Ans
 
 // The claims here, and the lemmas below, are about calls both with a day and without one.
 pub fn answer_for(plan: Plan, day: Day?, origin: [u8], dialed: [u8]) -> Answer {
-  // **Unchanged.** A number with a + is never rewritten, whatever the tables say.
+  // **Unchanged.** A number with a + is never rewritten or cut, whatever the plan says.
   claim if dialed.starts_with("+") {
     every step in result.trail { step.digits.bytes == dialed[1..] }
       and if result.outcome is :standard(call) { call.number.bytes == dialed }
@@ -88,15 +90,16 @@ pub fn answer_for(plan: Plan, day: Day?, origin: [u8], dialed: [u8]) -> Answer {
 
   // **True trail.** The steps before that lead from the dialed digits to the billed ones.
   claim if result.outcome is :standard(call) and not dialed.starts_with("+") {
-    rewrites = result.trail[..result.trail.size - 1]
+    steps = result.trail[..result.trail.size - 1]
     plan.origins.get(origin) is some(source)
-      and is_route(plan, day, source.start, dialed, rewrites, :done)
-      and call.number.bytes == ['+'] + digits_after(dialed, rewrites)
+      and leads_to_numbers(plan, day, source, dialed, steps)
+      and call.number.bytes == ['+'] + digits_after(dialed, steps)
   }
 
   // **Call type.** It's from the last rewrite that gave one, or else from the line of `numbers`.
   claim if result.outcome is :standard(call) and plan.origins.get(origin) is some(source) {
-    given = type_given(plan, day, dialed, result.trail[..result.trail.size - 1])
+    rewrites = rewrites_in(plan, day, source, dialed, result.trail[..result.trail.size - 1])
+    given = type_given(plan, day, dialed, rewrites)
     call.call_type == (given else listing(plan, day, source, call.number.bytes[1..])?.call_type)
   }
 
@@ -118,7 +121,7 @@ pub fn answer_for(plan: Plan, day: Day?, origin: [u8], dialed: [u8]) -> Answer {
   // **Always stops,** and with an answer.
   claim terminates
   claim never panics
-  claim result.trail.size <= max_steps + 1
+  claim result.trail.size <= max_steps + if has_trim(plan) { 2 } else { 1 }
 
   // **Real loop.** The number went through the reported rules, and came around again.
   claim if result.outcome is :set_aside(:looping(lines)) {
@@ -136,10 +139,12 @@ pub fn answer_for(plan: Plan, day: Day?, origin: [u8], dialed: [u8]) -> Answer {
   var walk = Walk { table: source.start, digits }
   match walk.finish(plan, day) {
     :done => {
+      spec rewrites = walk.trail
       if trim(plan, day, source, edit walk) is some(reason) {
         return set_aside(reason, take walk.trail)
       }
 
+      proof lemmas.done_is_last(plan, day, source.start, dialed, rewrites, walk.trail)
       look_up(plan, day, source, walk.digits, take walk.trail, take walk.call_type)
     }
     :stopped(reason) => set_aside(reason, take walk.trail)
@@ -156,6 +161,25 @@ fn set_aside(take reason: Reason, take trail: List<Step>) -> Answer {
 // set the call aside. That line matches what's left, and an earlier one that would cut that would
 // have taken the whole number, so there's never a second cut.
 fn trim(plan: Plan, day: Day?, origin: Origin, edit walk: Walk) -> Reason? {
+  spec before = old walk
+  spec cutting = cutter(plan, day, origin, before.digits.bytes)
+
+  claim if cutting is some(rule) and lacks_day(rule, day) {
+    result is some(:needs_date(line)) and line == rule.line
+  } else {
+    result is none
+  }
+
+  claim if cutting is not none and result is none {
+    walk.trail.last() is some(step)
+      and is_cut(plan, day, origin, before.digits.bytes, step)
+      and walk.trail == before.trail + [step]
+      and walk.digits == step.digits
+      and walk.call_type == before.call_type
+  } else {
+    identical(walk, before)
+  }
+
   own = plan.table(origin.numbers)
   if not own.has_trim() and not plan.table(shared_numbers).has_trim() { return none }
 
@@ -232,19 +256,22 @@ pub proof fn billed_type_is_announced(plan: Plan, day: Day?, origin: [u8], diale
   spec answer = answer_for(plan, day, origin, dialed)
   claim if answer.outcome is :standard(call) { plan.call_types().has(call.call_type) }
 
-  if answer.outcome is :standard(call) {
-    lemmas.given_type_is_named(plan, day, dialed, answer.trail[..answer.trail.size - 1])
+  if answer.outcome is :standard(_) and plan.origins.get(origin) is some(source) {
+    rewrites = rewrites_in(plan, day, source, dialed, answer.trail[..answer.trail.size - 1])
+    lemmas.given_type_is_named(plan, day, dialed, rewrites)
   }
 }
 
 // No good call is lost, and no other is billed. A dialed number is billed exactly if reading the
-// tables from top to bottom makes a listed number of it, and then it's billed as that number.
+// tables from top to bottom, and making any cut that's due, makes a listed number of it, and then
+// it's billed as that number.
 pub proof fn bills_what_the_tables_say(plan: Plan, day: Day?, origin: [u8], dialed: [u8]) {
   require all_digits(dialed), dialed.size <= 32
 
   spec answer = answer_for(plan, day, origin, dialed)
   claim if plan.origins.get(origin) is some(source) {
-    if fate(plan, day, source.start, dialed, 10_000) is :done(digits)
+    if fate(plan, day, source.start, dialed, 10_000) is :done(whole)
+        and trimmed(plan, day, source, whole) is some(digits)
         and listing(plan, day, source, digits) is not none {
       answer.outcome is :standard(call) and call.number.bytes == ['+'] + digits
     } else {
@@ -259,7 +286,7 @@ pub proof fn bills_what_the_tables_say(plan: Plan, day: Day?, origin: [u8], dial
         day,
         source.start,
         dialed,
-        answer.trail[..answer.trail.size - 1],
+        rewrites_in(plan, day, source, dialed, answer.trail[..answer.trail.size - 1]),
         :done,
       )
       :set_aside(reason) =>
@@ -355,7 +382,8 @@ proof fn billed_alike(
   if answer.outcome is :standard(call) and plan.origins.get(origin) is some(source) {
     dates.listing_carries_over(plan, day, other, other_day, source, call.number.bytes[1..])
     if not dialed.starts_with("+") {
-      rewrites = answer.trail[..answer.trail.size - 1]
+      rewrites = rewrites_in(plan, day, source, dialed, answer.trail[..answer.trail.size - 1])
+      dates.cut_carries_over(plan, day, other, other_day, source, digits_after(dialed, rewrites))
       dates.route_carries_over(plan, day, other, other_day, source.start, dialed, rewrites, :done)
       lemmas.fate_of_route(other, other_day, source.start, dialed, rewrites, :done)
       bills_what_the_tables_say(other, other_day, origin, dialed)
@@ -366,7 +394,7 @@ proof fn billed_alike(
           source.start,
           dialed,
           rewrites,
-          again.trail[..again.trail.size - 1],
+          rewrites_in(other, other_day, source, dialed, again.trail[..again.trail.size - 1]),
         )
       }
     }

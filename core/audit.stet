@@ -231,6 +231,8 @@ fn Survey.start(edit self, plan: Plan, origin: Origin, form: Form, length: Size)
 }
 
 fn Survey.split_forks(edit self, plan: Plan, free: Size) {
+  require free > 0
+
   forks = @forks.swap_remove(free) else return
   for _, fork in forks {
     for group in fork.groups() {

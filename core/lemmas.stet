@@ -3,8 +3,9 @@
 import ./days { Day }
 import ./meaning {
   all_digits, comes_around, comes_to, digits_after, ends_in_lap, fate, fewest_digits, fits,
-  is_call_type, is_in_force, is_lap, is_origin, is_rewrite, is_route, is_stopped_by_dates,
-  is_too_short, is_true_reason, is_under_way, listing, matches, rule_for, takes, type_given,
+  is_call_type, is_in_force, is_lap, is_origin, is_rewrite, is_route, is_stopped_at_cut,
+  is_stopped_by_dates, is_too_short, is_true_reason, is_under_way, listing, matches, rewrites_in,
+  rule_for, takes, trimmed, type_given,
 }
 import ./plan { Origin, Plan, TableId }
 import ./rule { Next, Pattern }
@@ -341,6 +342,21 @@ pub proof fn lap_lasts_to_the_end(
   }
 }
 
+// No route goes on after `done`, so a cut can't be taken for a rewrite.
+pub proof fn done_is_last(
+  plan: Plan,
+  day: Day?,
+  start: TableId,
+  dialed: [u8],
+  route: [Step],
+  trail: [Step],
+) {
+  require is_route(plan, day, start, dialed, route, :done)
+  claim if trail.last() is some(step) and trail == route + [step] {
+    not is_route(plan, day, start, dialed, trail, :done)
+  }
+}
+
 // A route that ends settles the number's fate, if it's short enough.
 pub proof fn fate_of_route(
   plan: Plan,
@@ -363,7 +379,8 @@ pub proof fn fate_of_route(
 }
 
 spec fn is_billable(plan: Plan, day: Day?, origin: Origin, dialed: [u8]) -> Bool {
-  fate(plan, day, origin.start, dialed, 10_000) is :done(digits)
+  fate(plan, day, origin.start, dialed, 10_000) is :done(whole)
+    and trimmed(plan, day, origin, whole) is some(digits)
     and listing(plan, day, origin, digits) is not none
 }
 
@@ -390,7 +407,8 @@ proof fn dead_end(
   if is_route(plan, day, origin.start, dialed, trail, :to(table)) {
     fate_follows_route(plan, day, origin.start, dialed, trail, table, 10_000)
   } else {
-    fate_of_route(plan, day, origin.start, dialed, trail, :done)
+    rewrites = rewrites_in(plan, day, origin, dialed, trail)
+    fate_of_route(plan, day, origin.start, dialed, rewrites, :done)
   }
 }
 
@@ -410,6 +428,10 @@ pub proof fn reason_rules_out_billing(
   match reason {
     :no_rule(table) => dead_end(plan, day, origin, dialed, trail, table)
     :incomplete(line) | :needs_date(line) => {
+      if is_stopped_at_cut(plan, day, origin, dialed, trail, line) {
+        fate_of_route(plan, day, origin.start, dialed, trail, :done)
+      }
+
       prove every table: TableId {
         if comes_to(plan, day, origin, dialed, trail, table)
             and (is_too_short(plan, day, table, digits_after(dialed, trail), line)

@@ -160,6 +160,86 @@ pub spec fn listing(plan: Plan, day: Day?, origin: Origin, number: [u8]) -> Rule
   if takes(rule, day, number) and rule.next is not :reject { rule } else { none }
 }
 
+pub spec fn has_trim(plan: Plan) -> Bool {
+  any table in plan.tables {
+    any rule in table.rules { rule.trims }
+  }
+}
+
+// The rule says `trim`, and the number begins with its digits and is longer than it allows.
+pub spec fn overruns(rule: Rule, number: [u8]) -> Bool {
+  rule.trims
+    and number.size > (rule.pattern.longest else number.size)
+    and begins_within(rule.pattern.low.bytes, rule.pattern.high.bytes, number)
+}
+
+// The position of the first line in force that takes a number from the tables.
+pub spec fn first_taker(rules: [Rule], day: Day?, number: [u8]) -> Int? {
+  rules.find_where(
+    rule => is_in_force(rule, day) and (fits(rule.pattern, number) or overruns(rule, number))
+  )
+}
+
+pub spec fn taker_for(plan: Plan, day: Day?, table: TableId, number: [u8]) -> Rule? {
+  rules = (try plan.tables.get(table)).rules
+  rules[try first_taker(rules, day, number)]
+}
+
+// The section that decides whether a number is cut. It's the switch's own if any line there takes
+// it.
+pub spec fn taking_section(plan: Plan, day: Day?, origin: Origin, number: [u8]) -> TableId {
+  if taker_for(plan, day, origin.numbers, number) is none { shared_numbers } else { origin.numbers }
+}
+
+// The line of `numbers` that takes a number from the tables, if the number overruns it.
+pub spec fn cutter(plan: Plan, day: Day?, origin: Origin, number: [u8]) -> Rule? {
+  rule = try taker_for(plan, day, taking_section(plan, day, origin, number), number)
+  if overruns(rule, number) { rule } else { none }
+}
+
+// What's left of a number from the tables, to be looked up. It's none if cutting it needs a day.
+pub spec fn trimmed(plan: Plan, day: Day?, origin: Origin, number: [u8]) -> [u8]? {
+  rule = cutter(plan, day, origin, number) else return number
+  if lacks_day(rule, day) { none } else { number[..try rule.pattern.longest] }
+}
+
+// The step names the line that cuts `before`, and has what's left.
+pub spec fn is_cut(plan: Plan, day: Day?, origin: Origin, before: [u8], step: Step) -> Bool {
+  step.table == taking_section(plan, day, origin, before)
+    and cutter(plan, day, origin, before)?.line == step.line
+    and trimmed(plan, day, origin, before) == step.digits.bytes
+}
+
+// A trail that leads to `numbers`, without any cut at its end.
+pub spec fn rewrites_in(
+  plan: Plan,
+  day: Day?,
+  origin: Origin,
+  dialed: [u8],
+  trail: [Step],
+) -> [Step] {
+  is_uncut = trail.size == 0 or is_route(plan, day, origin.start, dialed, trail, :done)
+  if is_uncut { trail } else { trail[..trail.size - 1] }
+}
+
+// The trail is a chain of rewrites as far as `done`, and then a cut exactly if one is due.
+pub spec fn leads_to_numbers(
+  plan: Plan,
+  day: Day?,
+  origin: Origin,
+  dialed: [u8],
+  trail: [Step],
+) -> Bool {
+  rewrites = rewrites_in(plan, day, origin, dialed, trail)
+  number = digits_after(dialed, rewrites)
+  is_route(plan, day, origin.start, dialed, rewrites, :done)
+    and if rewrites.size < trail.size {
+      is_cut(plan, day, origin, number, trail[trail.size - 1])
+    } else {
+      cutter(plan, day, origin, number) is none
+    }
+}
+
 // A dialed number without its +.
 pub spec fn bare(dialed: [u8]) -> [u8] {
   if dialed.starts_with("+") { dialed[1..] } else { dialed }
@@ -178,7 +258,7 @@ pub spec fn comes_to(
   is_its_section = table == numbers_for(plan, day, origin, digits_after(bare(dialed), trail))
   if dialed.starts_with("+") { return trail.size == 0 and is_its_section }
   is_route(plan, day, origin.start, dialed, trail, :to(table))
-    or (is_route(plan, day, origin.start, dialed, trail, :done) and is_its_section)
+    or (leads_to_numbers(plan, day, origin, dialed, trail) and is_its_section)
 }
 
 // The table's rule for the number is on this line, and needs more digits.
@@ -198,6 +278,22 @@ pub spec fn is_stopped_by_dates(
   line: Int,
 ) -> Bool {
   rule_for(plan, day, table, number) is some(rule) and rule.line == line and lacks_day(rule, day)
+}
+
+// The tables are done with a call, and the line that would cut its number needs a day.
+pub spec fn is_stopped_at_cut(
+  plan: Plan,
+  day: Day?,
+  origin: Origin,
+  dialed: [u8],
+  trail: [Step],
+  line: Int,
+) -> Bool {
+  not dialed.starts_with("+")
+    and is_route(plan, day, origin.start, dialed, trail, :done)
+    and cutter(plan, day, origin, digits_after(dialed, trail)) is some(rule)
+    and rule.line == line
+    and lacks_day(rule, day)
 }
 
 // The trail is what happened to a call, and the reason is why it went no further.
@@ -222,9 +318,11 @@ pub spec fn is_true_reason(
       comes_to(plan, day, origin, dialed, trail, table)
         and is_too_short(plan, day, table, digits, line)
     }
-    :needs_date(line) => any table: TableId {
-      comes_to(plan, day, origin, dialed, trail, table)
-        and is_stopped_by_dates(plan, day, table, digits, line)
+    :needs_date(line) => {
+      is_stopped_at_cut(plan, day, origin, dialed, trail, line) or any table: TableId {
+        comes_to(plan, day, origin, dialed, trail, table)
+          and is_stopped_by_dates(plan, day, table, digits, line)
+      }
     }
     :rejected(line) => {
       last = trail.last() else return false

@@ -3,7 +3,8 @@
 import ./days { Day }
 import ./index { Index }
 import ./meaning {
-  first_fit, has_distinct_lines, is_call_type, is_in_order, is_linked, is_numbers, is_origin,
+  first_fit, first_taker, has_distinct_lines, is_call_type, is_in_order, is_linked, is_numbers,
+  is_origin,
 }
 import ./rule { Digits, Line, Rule }
 
@@ -19,6 +20,11 @@ pub type Table {
   widened: Index?,
 }
   claim @index.is_valid() and @index.rules == @rules
+  claim if @widened is some(index) {
+    index.is_valid() and index.rules == @rules.map(rule => rule.widened())
+  } else {
+    every rule in @rules { not rule.trims }
+  }
 
 pub fn Table.new(name: Str, take rules: List<Rule>) -> Table {
   claim result.rules == rules
@@ -54,6 +60,12 @@ pub fn Table.index_with_trim(self) -> read Index { @widened else @index }
 // Does what `find` does, but a line that says `trim` also takes a number that's too long for it.
 pub fn Table.find_with_trim(self, day: Day?, number: Digits) -> read Rule? {
   from self
+
+  claim if first_taker(@rules, day, number.bytes) is some(position) {
+    result == @rules[position]
+  } else {
+    result is none
+  }
 
   @rules[try @index_with_trim().find(day, number)]
 }

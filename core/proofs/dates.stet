@@ -3,8 +3,8 @@
 
 import ../days { Day }
 import ../meaning {
-  first_fit, is_plan_of_day, is_route, lacks_day, listing, numbers_for, rule_for, rules_of_day,
-  type_given, without_dates,
+  cutter, first_fit, first_taker, is_plan_of_day, is_route, lacks_day, listing, numbers_for,
+  rule_for, rules_of_day, taker_for, taking_section, trimmed, type_given, without_dates,
 }
 import ../plan { Origin, Plan, TableId }
 import ../rule { Next, Rule }
@@ -29,6 +29,12 @@ pub spec fn follows(plan: Plan, day: Day?, other: Plan, other_day: Day?) -> Bool
         rule_for(other, other_day, table, number),
         other_day,
       )
+        and is_followed(
+          taker_for(plan, day, table, number),
+          day,
+          taker_for(other, other_day, table, number),
+          other_day,
+        )
     }
   }
 }
@@ -43,6 +49,12 @@ proof fn first_of_day(rules: [Rule], day: Day, number: [u8]) {
     first_fit(plain, none, number) is none
   }
 
+  claim if first_taker(rules, day, number) is some(at) {
+    first_taker(plain, none, number) is some(same) and plain[same] == without_dates(rules[at])
+  } else {
+    first_taker(plain, none, number) is none
+  }
+
   if rules.size > 0 { first_of_day(rules[..rules.size - 1], day, number) }
 }
 
@@ -53,6 +65,8 @@ pub proof fn plan_of_day_follows(plan: Plan, day: Day, plain: Plan) {
   prove every table: TableId {
     every number: [u8] {
       rule_for(plain, none, table, number) == rule_for(plan, day, table, number).map(without_dates)
+        and taker_for(plain, none, table, number)
+          == taker_for(plan, day, table, number).map(without_dates)
     }
   } by {
     if table < plan.tables.size { first_of_day(plan.tables[table].rules, day, number) }
@@ -72,6 +86,24 @@ pub proof fn listing_carries_over(
     listing(other, other_day, origin, number) is some(same)
       and without_dates(same) == without_dates(rule)
       and numbers_for(other, other_day, origin, number) == numbers_for(plan, day, origin, number)
+  }
+}
+
+pub proof fn cut_carries_over(
+  plan: Plan,
+  day: Day?,
+  other: Plan,
+  other_day: Day?,
+  origin: Origin,
+  number: [u8],
+) {
+  require follows(plan, day, other, other_day)
+  claim if trimmed(plan, day, origin, number) is some(left)
+      and listing(plan, day, origin, left) is not none {
+    trimmed(other, other_day, origin, number) == left
+      and cutter(other, other_day, origin, number)?.line == cutter(plan, day, origin, number)?.line
+      and taking_section(other, other_day, origin, number)
+        == taking_section(plan, day, origin, number)
   }
 }
 
