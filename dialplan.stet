@@ -295,6 +295,32 @@ pub proof fn bills_what_the_tables_say(plan: Plan, day: Day?, origin: [u8], dial
   }
 }
 
+// A billed number is the front of what the tables made. If digits are missing from its end, then a
+// line in force says `trim`, is for that very number, and allows none longer.
+pub proof fn only_trim_cuts(plan: Plan, day: Day?, origin: [u8], dialed: [u8]) {
+  require all_digits(dialed), dialed.size <= 32
+
+  spec answer = answer_for(plan, day, origin, dialed)
+  claim if answer.outcome is :standard(call) and plan.origins.get(origin) is some(source) {
+    billed = call.number.bytes[1..]
+    fate(plan, day, source.start, dialed, 10_000) is :done(whole)
+      and billed.is_prefix_of(whole)
+      and if billed != whole {
+        any table in [source.numbers, shared_numbers] {
+          any rule in plan.tables[table].rules {
+            rule.trims
+              and is_in_force(rule, day)
+              and not lacks_day(rule, day)
+              and matches(rule.pattern, billed)
+              and rule.pattern.longest == billed.size
+          }
+        }
+      }
+  }
+
+  bills_what_the_tables_say(plan, day, origin, dialed)
+}
+
 // Nothing else is called a loop: however long the tables went on, the number would never get out.
 pub proof fn reported_loop_never_ends(
   plan: Plan,

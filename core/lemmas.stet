@@ -2,10 +2,10 @@
 
 import ./days { Day }
 import ./meaning {
-  all_digits, comes_around, comes_to, digits_after, ends_in_lap, fate, fewest_digits, fits,
-  is_call_type, is_in_force, is_lap, is_origin, is_rewrite, is_route, is_stopped_at_cut,
-  is_stopped_by_dates, is_too_short, is_true_reason, is_under_way, listing, matches, rewrites_in,
-  rule_for, takes, trimmed, type_given,
+  all_digits, comes_around, comes_to, cutter, has_trim, digits_after, ends_in_lap, fate,
+  fewest_digits, fits, is_call_type, is_in_force, is_lap, is_origin, is_rewrite, is_route,
+  is_stopped_at_cut, is_stopped_by_dates, is_too_short, is_true_reason, is_under_way, listing,
+  matches, rewrites_in, rule_for, takes, trimmed, type_given,
 }
 import ./plan { Origin, Plan, TableId }
 import ./rule { Next, Pattern }
@@ -82,6 +82,18 @@ pub proof fn listed_is_international(plan: Plan, day: Day?, origin: Origin, digi
     low = rule.pattern.low.bytes
     prove low[0] > '0'
   }
+}
+
+// Looking up what's left of a number from the top never cuts it again.
+pub proof fn one_cut_is_enough(plan: Plan, day: Day?, origin: Origin, number: [u8]) {
+  claim if trimmed(plan, day, origin, number) is some(left) {
+    cutter(plan, day, origin, left) is none
+  }
+}
+
+// For a plan without `trim`, the claims that allow for a cut allow for none.
+pub proof fn no_cut_without_trim(plan: Plan, day: Day?, origin: Origin, number: [u8]) {
+  claim if not has_trim(plan) { cutter(plan, day, origin, number) is none }
 }
 
 pub proof fn given_type_is_named(plan: Plan, day: Day?, dialed: [u8], trail: [Step]) {
