@@ -197,6 +197,7 @@ proof fn takes_the_same_step(
 
   table_sees_33_digits(plan, day, step.table, number, before, width)
   if rule_for(plan, day, step.table, before) is some(rule) {
+    // Finding the same rule isn't enough, since it has to match too.
     pattern_sees_33_digits(rule.pattern, number, before, width)
   }
 }
