@@ -61,7 +61,7 @@ A rule is `DIGITS LENGTH [strip COUNT] [add DIGITS] [type NAME] NEXT [from DAY] 
 | `type` | The call type, in place of the one from `numbers`. The last rule to give one decides |
 | `NEXT` | `to TABLE` passes the result on, `done` passes it to `numbers`, and `reject` sets the call aside |
 
-A line of `numbers` is `DIGITS LENGTH type NAME` or `DIGITS LENGTH reject`, with a length of at most 15, and may have dates too. Every number has to be accepted there. One that's given with a `+` goes straight there, and is never rewritten.
+A line of `numbers` is `DIGITS LENGTH type NAME [trim]` or `DIGITS LENGTH reject`, with a length of at most 15, and may have dates too. Every number has to be accepted there. One that's given with a `+` goes straight there, and is never rewritten.
 
 **The first rule that a number matches, or would match with more digits, decides.** If the number is too short for that rule, it's set aside as incomplete, so a number that was cut off can't fall through to a rule that was meant for others. So write rules for short numbers first, as `999` is above.
 
@@ -114,6 +114,44 @@ Once earlier bills are closed, give the check a first day. Then only that day an
 
 A bad first day is refused, and the job exits with 2.
 
+## Extra digits
+
+Callers often key more digits than a number has, such as a menu choice. A line of `numbers` may say `trim` after its type, and before any dates. It then also takes the numbers that begin with its digits and are longer than its greatest length, and cuts them to that length. The cut is a step in the trail. What's left is looked up in `numbers` from the top, the switch's own first, and is billed or set aside as usual.
+
+This is demo/trimming.plan:
+
+```text
+numbers
+  4470 12 reject
+  447 12 type mobile trim
+  449 12 type premium trim from 2027-04-01
+  441-443 12 type national
+  49 8-13 type international trim
+switch s
+  origin o to t
+  numbers
+    4420 12 type local trim
+  table t
+    00 any strip 2 done
+    0 11+ strip 1 add 44 done
+    155 any strip 3 type operator to t
+```
+
+Line 3 cuts the first two of these calls. It then accepts what's left of the first, and line 2 rejects the second.
+
+    $ dist/billing rate demo/trimming.plan < demo/trimming.csv
+    s/o,0770090012345,60 -> +447700900123 mobile 10p [13:44770090012345 3:447700900123 3:447700900123]
+    s/o,070123456789,60 -> set aside: rejected by line 2 [13:4470123456789 3:447012345678 2:447012345678]
+    s/o,011349601239,60 -> set aside: no rule in numbers [13:4411349601239]
+    s/o,090987901234,60,2027-04-01 -> +449098790123 premium 80p [13:4490987901234 4:449098790123 4:449098790123]
+    s/o,090987901234,60 -> set aside: line 4 needs a date [13:4490987901234]
+    s/o,+44770090012345,60 -> set aside: no rule in numbers []
+
+- **A number that's given with a `+` is never cut.** It's looked up as if no line said `trim`. NOTES.md says why.
+- **The tables have to pass the long number on,** so line 13 says `11+`. At most 32 digits may be dialed, counting the extra ones.
+- **The first line that takes a number decides,** so write lines for longer numbers above one that would cut them. A switch's own lines come before all the shared ones.
+- **For the check,** a line that cuts a call's number decides that call, even if another line accepts what's left.
+
 ## Calling it from C
 
 ```c
@@ -159,17 +197,19 @@ A table of 50,000 prefixes is checked in under two seconds. If its other numbers
 - **A large table whose numbers come near the step limit,** as they do in a loop that adds digits and has a lap of over 100 steps. That can take thousands of times as long.
 - **A large table whose numbers all meet a rule that changes often.** They're followed once for each version. With 12 versions of its last rule, the check takes ten times as long, and with 100, over a hundred times. A table that's only reached on separate runs of days is likewise gone through once for each run, which takes as many times the memory too.
 - **A table whose rules change on tens of thousands of different days.** With 50,000, it takes 10 to 25 seconds.
+- **Lines with `trim` that accept no number themselves,** since others come first. To see whether they cut any, calls are followed again, which can take two to six times as long. If no call of a switch gets to such a line, that may take a pass for just that switch, so 200 such switches that share a large table take minutes.
 
 ## What's proved
 
-These hold for every compiled plan, origin and dialed number, with any good day or none. With a day, they're about the rules in force. With none, they're about all the rules, but one that has dates stops the call, and so rewrites and lists nothing. A number is *listed* if the first line that it fits, in its switch's `numbers` or else the shared ones, matches it and doesn't say `reject`. It *fits* a rule if it matches, or would match with more digits.
+These hold for every compiled plan, origin and dialed number, with any good day or none. With a day, they're about the rules in force. With none, they're about all the rules, but one that has dates stops the call, and so rewrites, cuts and lists nothing. A number is *listed* if the first line that it fits, in its switch's `numbers` or else the shared ones, matches it and doesn't say `reject`. It *fits* a rule if it matches, or would match with more digits. A cut is *due* if the first line that takes the number from the tables says `trim`, and the number is too long for it.
 
-- **The first rule decides.** A compiled table finds the rule that reading it from top to bottom finds. So a billed number never slips past an earlier line of `numbers`, or one of its switch's own, that matches it or a longer number that it was cut from.
-- **A number with a `+` is never rewritten.** From a known origin, it comes back unchanged if it's listed, and is set aside if it isn't.
-- **A number without a `+`,** of up to 32 digits and from a known origin, is billed exactly if the tables make a listed number of it within 10,000 rules. It's billed as that number. Any other is set aside.
+- **The first rule decides.** A compiled table finds the rule that reading it from top to bottom finds. So a billed number never slips past an earlier line of `numbers`, or one of its switch's own, that matches it or a longer number that begins with it.
+- **A number with a `+` is never rewritten or cut.** From a known origin, it comes back unchanged if it's listed, and is set aside if it isn't.
+- **A number without a `+`,** of up to 32 digits and from a known origin, is billed exactly if the tables are done with it within 10,000 rules, and what's left after any cut that's due is listed. It's billed as that number. Any other is set aside.
+- **Digits are cut only from the end, and only by a line in force that says `trim`.** The line matches what's left, which has its greatest length, and a second cut is never due. In a plan without `trim`, none is.
 - **A billed number** is a `+` and 1 to 15 digits, of which the first isn't 0. It comes back the same if it's given again with the same origin and day, though its call type may differ.
-- **The call type** is from the last rewriting rule that gave one, or else from the line of `numbers`. It's always one of the plan's `call_types`.
-- **The trail** is an unbroken chain from the dialed digits, whether the call is billed or set aside. Each step names the first rule that fitted, which matched, and has the digits that the rule makes. No two rules share a line.
+- **The call type** is from the last rewriting rule that gave one, or else from the line of `numbers` that lists the billed number. It's always one of the plan's `call_types`.
+- **The trail** is an unbroken chain from the dialed digits, whether the call is billed or set aside. A cut's step names the line that made it due, and has what's left. Each other step names the first rule that fitted, which matched, and has the digits that the rule makes. No two rules share a line.
 - **The reason** for setting a call aside is true, and the line or table that it names is the one that stopped the call.
 - **A reported loop is real.** The call went through the reported rules in that order and came back to the same rule, and it would never get out.
 - **A call that comes around is never given up as too many steps.** It *comes around* if one rule leaves it the same digits twice, or leaves a longer number whose first 33 digits are the same, and one more for each that it was shorter by in between.
@@ -186,10 +226,10 @@ No index or sum in `compile` or `check` is out of range, which is proved. But th
 
 ## What's only tested
 
-- Reading a plan's text: that each line becomes the rule that it describes, with its dates and in the right table, and that an origin gets the right table and its own switch's `numbers`. Also the mistakes that are reported.
+- Reading a plan's text: that each line becomes the rule that it describes, with its `trim` and dates and in the right table, and that an origin gets the right table and its own switch's `numbers`. Also the mistakes that are reported.
 - That exactly the real days from 1900 to 9999 are read, and in the calendar's order. The test tries them all.
 - That a call that's set aside on a day has exactly the reason and trail that the plan of that day would give.
 - That a number that grows forever soon comes around.
 - All that `dialplan_check` and `dialplan_check_from` report, including the cause of an unreachable rule and that deleting it changes no answer, and that they end.
 
-Besides examples, valid plans' answers and findings are compared with a slow model, on random plans and every number that they can tell apart (tests/model.tests). Those have up to three switches and six origins, shared tables, and ranges and numbers of up to 32 digits, though at most six of a number's digits vary. Those with dates change on up to four days, and are compared on each and with no day. On random plans whose calls come near the step limit, `check` is compared with `normalize` on every number (tests/step_limit.tests). core/traps.tests checks that its shortcut past known loops changes no finding. tests/memory.tests limits the memory that `check` takes for each rule. test/hosts.sh tests the C callers: with memory checks, on several threads, and with the large plan and a million calls. It also tests that a short loop that adds digits at most triples the time to check a large table, and that the dates of 50,000 redirects make nothing take over five times the time or memory.
+Besides examples, valid plans' answers and findings are compared with a slow model, on random plans and every number that they can tell apart (tests/model.tests). Those have up to three switches and six origins, shared tables, and ranges and numbers of up to 32 digits, though at most six of a number's digits vary. Those with dates change on up to four days, and are compared on each and with no day. Both kinds are tried with and without `trim`. On random plans whose calls come near the step limit, `check` is compared with `normalize` on every number (tests/step_limit.tests). core/traps.tests checks that its shortcut past known loops changes no finding. tests/memory.tests limits the memory that `check` takes for each rule. test/hosts.sh tests the C callers: with memory checks, on several threads, and with the large plan and a million calls. It checks that plan with 40,000 lines that say `trim` too. It also tests that a short loop that adds digits at most triples the time to check a large table, and that the dates of 50,000 redirects make nothing take over five times the time or memory.

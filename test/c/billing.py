@@ -146,11 +146,12 @@ class Billing(unittest.TestCase):
             self.assertEqual(billing("check", path, day), (
                 2, [], f"expected a real day from 1900-01-01 to 9999-12-31, but found '{day}'\n"))
 
-    def test_the_renumbering_runs_as_the_readme_shows(self):
+    def test_the_examples_run_as_the_readme_shows(self):
         readme = Path("README.md").read_text()
         self.assertIn(Path(RENUMBERING).read_text(), readme)
+        self.assertIn(Path("demo/trimming.plan").read_text(), readme)
         runs = re.findall(r"^    \$ dist/billing (.+?)(?: < (.+))?\n((?:    [^$].*\n)+)", readme, re.M)
-        self.assertEqual(len(runs), 3)
+        self.assertEqual(len(runs), 4)
         for args, records, shown in runs:
             _, lines, errors = billing(*args.split(), records=Path(records).read_bytes() if records else b"")
             self.assertEqual((lines, errors), ([line[4:] for line in shown.splitlines()], ""))
