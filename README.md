@@ -197,7 +197,7 @@ A table of 50,000 prefixes is checked in under two seconds. If its other numbers
 - **A large table whose numbers come near the step limit,** as they do in a loop that adds digits and has a lap of over 100 steps. That can take thousands of times as long.
 - **A large table whose numbers all meet a rule that changes often.** They're followed once for each version. With 12 versions of its last rule, the check takes ten times as long, and with 100, over a hundred times. A table that's only reached on separate runs of days is likewise gone through once for each run, which takes as many times the memory too.
 - **A table whose rules change on tens of thousands of different days.** With 50,000, it takes 10 to 25 seconds.
-- **Lines with `trim` that accept no number themselves,** since others come first. To see whether they cut any, calls are followed again, which can take two to six times as long. If no call of a switch gets to such a line, that may take a pass for just that switch, so 200 such switches that share a large table take minutes.
+- **Lines with `trim` that accept no number themselves,** since others come first. To see whether they cut any, calls are followed again, which can take two to six times as long. If no call of a switch gets to such a line, that may take a pass for just that switch, so 200 such switches that share a large table take over a minute.
 
 ## What's proved
 
