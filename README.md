@@ -201,24 +201,28 @@ A table of 50,000 prefixes is checked in under two seconds. If its other numbers
 
 ## What's proved
 
-These hold for every compiled plan, origin and dialed number, with any good day or none. With a day, they're about the rules in force. With none, they're about all the rules, but one that has dates stops the call, and so rewrites, cuts and lists nothing. A number is *listed* if the first line that it fits, in its switch's `numbers` or else the shared ones, matches it and doesn't say `reject`. It *fits* a rule if it matches, or would match with more digits. A cut is *due* if the first line that takes the number from the tables says `trim`, and the number is too long for it.
+These are about the answers of `normalize` and `normalize_on`. What `check` reports is only tested.
 
-- **The first rule decides.** A compiled table finds the rule that reading it from top to bottom finds. So a billed number never slips past an earlier line of `numbers`, or one of its switch's own, that matches it or a longer number that begins with it.
+They hold for every compiled plan, origin and dialed number. If the call has a day, only the rules in force count. If it has none, they all count, but the call is set aside when the one that's found for it has dates.
+
+A number *fits* a rule if it matches, or would match with more digits. It's *listed* if the first line of `numbers` that it fits, reading its switch's own first, matches it and doesn't say `reject`.
+
+- **The first rule decides.** A compiled table finds the rule that reading it from top to bottom finds. So a billed number never slips past an earlier line of `numbers` that it fits, or past its switch's own to a shared one.
 - **A number with a `+` is never rewritten or cut.** From a known origin, it comes back unchanged if it's listed, and is set aside if it isn't.
-- **A number without a `+`,** of up to 32 digits and from a known origin, is billed exactly if the tables are done with it within 10,000 rules, and what's left after any cut that's due is listed. It's billed as that number. Any other is set aside.
-- **Digits are cut only from the end, and only by a line in force that says `trim`.** The line matches what's left, which has its greatest length, and a second cut is never due. In a plan without `trim`, none is.
+- **A number without a `+` is billed as what the tables make of it,** after any cut. That needs a known origin, at most 32 dialed digits, a `done` within 10,000 rewrites, and a result that's listed. Every such call is billed, and any other is set aside.
+- **Digits are cut only from the end, and only by a line in force that says `trim`.** A number from the tables is cut exactly if the first line that takes it says `trim`, and it's too long for that line. It's cut once, to that line's greatest length. A plan without `trim` cuts nothing.
 - **A billed number** is a `+` and 1 to 15 digits, of which the first isn't 0. It comes back the same if it's given again with the same origin and day, though its call type may differ.
 - **The call type** is from the last rewriting rule that gave one, or else from the line of `numbers` that lists the billed number. It's always one of the plan's `call_types`.
-- **The trail** is an unbroken chain from the dialed digits, whether the call is billed or set aside. A cut's step names the line that made it due, and has what's left. Each other step names the first rule that fitted, which matched, and has the digits that the rule makes. No two rules share a line.
+- **The trail** is an unbroken chain from the dialed digits, whether the call is billed or set aside. Each step has the line of the first rule that took the number, and the digits that this rule makes of it. No two rules share a line. For a `+` number that's billed, it's proved that the trail ends with the line that lists it, but only tested that it has no other step.
 - **The reason** for setting a call aside is true, and the line or table that it names is the one that stopped the call.
-- **A reported loop is real.** The call went through the reported rules in that order and came back to the same rule, and it would never get out.
-- **A call that comes around is never given up as too many steps.** It *comes around* if one rule leaves it the same digits twice, or leaves a longer number whose first 33 digits are the same, and one more for each that it was shorter by in between.
+- **A call that's set aside for a loop is really in one.** It went through the reported rules in that order and came back to the same rule, and it would never get out.
+- **A call that comes around within 10,000 rewrites is never given up as too many steps.** It *comes around* if one rule leaves it the same digits twice. A number that has grown counts too, if its first 33 digits are the same, and one more for each digit that it shrank by in between. A loop that takes longer to show may be reported as too many steps.
 - **A call with a day is billed by the plan of that day.** It's billed exactly if it would be by a plan with just the rules in force and no dates, and with the same number, type and trail.
 - **A call that's billed with no day** gets the same answer and trail on every day.
 - **A call whose day can't be read** is set aside as a bad date with no trail, whatever its plan, origin and number. Which days can be read is only tested.
 - **`normalize` and `normalize_on` always answer,** after at most 10,000 rewrites, and never abort unless memory runs out.
 
-The proofs start from the compiled plan. Of compiling, they show that the plan is well formed: the tables that it names exist, a table's rules are in the order of their lines, and `numbers` has only international numbers. They also show that no text with a lone CR compiles. They don't show that the plan says what the text does. They stop at the library's answer, before the C interface and the demo.
+The proofs start from the compiled plan, and don't show that it says what its text does. About compiling, they show just that no text with a lone CR compiles, and that a plan is well formed: the tables that it names exist, a table's rules are in the order of their lines, and `numbers` has only international numbers. They stop at the library's answer, before the C interface and the demo.
 
 ## What's checked at run time
 
@@ -227,6 +231,7 @@ No index or sum in `compile` or `check` is out of range, which is proved. But th
 ## What's only tested
 
 - Reading a plan's text: that each line becomes the rule that it describes, with its `trim` and dates and in the right table, and that an origin gets the right table and its own switch's `numbers`. Also the mistakes that are reported.
+- The text and the name that `line_text` and `table_name` give for a line or a table in an answer.
 - That exactly the real days from 1900 to 9999 are read, and in the calendar's order. The test tries them all.
 - That a call that's set aside on a day has exactly the reason and trail that the plan of that day would give.
 - That a number that grows forever soon comes around.
