@@ -30,3 +30,45 @@ Here `;` stands for an LF, and each small plan ends with `switch s;origin o to t
 3. **Two more of README.md's slow cases take minutes.** A table of 50,000 redirects is checked in 0.4 s. With 100 weekly versions of its last rule it takes 69 s. If that rule instead adds a digit and leads around a loop of 300 tables, it hadn't ended after 150 s.
 4. **Extra digits can take a call past a narrow line that lacks `trim`.** Under `numbers;449 11 type premium;4470 11 reject;44 12 type national trim`, the premium call `090987901234` and the barred one `070123456789`, each with two extra digits, are billed as national. This follows the ticket, and needs the narrow line to be the shorter. `check` says nothing.
 5. **Unicode's line breaks lose a rule in a comment, as a lone CR once did.** `numbers;# premium<U+2028>449 12 type premium;44 12 type national` has no findings, and bills `09098790123` at 4p and not 80p. The same goes for U+0085, a form feed and a vertical tab. README.md does say that lines end with LF or CR LF, but some editors show these as line ends too.
+
+## 2027-01-08, at 5e64e77, a second look
+
+I found two bugs, both in what `check` costs on a large plan with dates. Neither needs `trim`. I saw no wrong answer or finding.
+
+What I tried, all through C:
+- About 60 variants of N, the large plan above: dates in different orders, redirects that expire, a first day, up to 100,000 origins, ranges, a table's rules pasted twice, and two large tables in a row.
+- 19,500 random plans with many loops, growing numbers, dates and lengths near 32, against a model of my own. It agreed on the loops and on which rules are unreachable or unmatched, apart from one real loop that the model gave up on. Every example showed its finding when it was rated.
+- Results used after their plan is dropped, or dropped on another thread, 5,000 reloads, and running out of memory inside `dialplan_TRY` at over 450 limits, all with memory checks. Also README.md's C example.
+- Oddly written counts and days, UTF-16, one plan after another, and records that are cut short.
+
+The long times were taken with up to three jobs running on four cores.
+
+### Bug 1: `check` takes minutes when many offices bar a prefix, and the redirects have dates
+**Input:** in N, let each redirect last a year. Counting from 0, redirect I is `from` I / 14 days after 2017-01-01, rounded down, and `until` 364 days after that. Then add 20,000 offices that bar premium calls, by repeating this at the end for each K:
+
+    origin xK to xK
+    table xK
+    09 11 reject
+    any any to national
+
+**Right answer:** no findings, in seconds. It takes 3 s without the dates, and 2 s without the `09` lines. This isn't among README.md's slow cases, since the rules change on under 4,000 days, and no rule has several versions.
+
+**What it did:** no findings, after **322 s**, or 85 s with 5,000 offices. README.md's own case of "50,000 redirects that begin on 1,000 different days" takes 27 s with the 20,000 offices, if the newest are first. That's nine times as long as without dates, where it promises "at most half as long again".
+
+### Bug 2: `check` takes many gigabytes when switches move to a new table one after another
+**Input:** in N, add a shared `table barred` with 5,000 lines, from `08000000000 11 reject` upward in steps of 200,000, and then `any any to national`. Move one switch to it each day. That is, in place of each switch's `any any to national`, write this, where DAY is 2027-01-01 for the first switch, 2027-01-02 for the second, and so on:
+
+    any any to national until DAY
+    any any to barred
+
+**Right answer:** no findings, in about the 0.3 GB and 3 s that it takes if they all move on one day. This isn't among README.md's slow cases either, since each table is reached on one unbroken run of days, and each switch's rule changes once.
+
+**What it did:** no findings, after **6.9 GB** and 19 s. It takes 2.3 GB with just 500 barred numbers, and 10.4 GB with 50,000. With 5,000 and 400 switches, I stopped it at 12 GB. README.md says that running out of memory aborts the job. If the 200 switches move in a random order, it takes 0.7 GB.
+
+### For the owner to decide
+Here `;` stands for an LF. `check` finds nothing in any of these plans.
+
+1. **With `trim`, one extra digit takes a call past a table's rule.** This is like item 4 above, but it happens at the ordinary length, and a table's rule can't say `trim`. Take `numbers;44 12 type national trim;switch s;origin o to t;table t;09 11 reject;0800 11 strip 1 add 44 type free done;08451234567 11 strip 11 add 02079460123 to t;0 11+ strip 1 add 44 done`. With a 1 after each, the barred `09098790123` is billed at 4p, the free `08001234567` costs 4p, and the redirected `08451234567` is billed as +448451234567 and not +442079460123. README.md shows `11+` on the last rule, but doesn't say that those above it need that too.
+2. **With `trim`, a slip in a table bills another destination,** where the call used to be set aside. Under `44 12 type national trim`, let a renumbering overlap by a day: `2-9 7+ add 44207 done until 2027-03-15;2-9 8+ add 4420 done from 2027-03-15`. On that day, `79460123` is billed as +442077946012 and not +442079460123.
+3. **A `numbers` section below a switch becomes that switch's own, even if it isn't indented.** So if two plans are joined, the second's shared lines go to the first's last switch, unless that has its own. Join `numbers;44 12 type national;switch s;origin o to t;table t;0 11 strip 1 add 44 done` to a copy for switch `b` that has `449 12 type premium` first. Then `09098790123` costs 80p from `s` and 4p from `b`, which is the wrong way around.
+4. **The demo bills a last record that was cut short.** If the input ends at `s/o,09098790123,36` with no LF, where the record had `3600`, a premium call costs 80p and not 4800p, and the job exits with 0.
