@@ -124,6 +124,23 @@ test "a rule is read after a comment that ends with CR LF" {
   expect answer.trail.map(step => step.line) == [8, 3]
 }
 
+test "a line break that only some editors show is refused, before any other mistake" {
+  stray = each("\u{b}", "\u{c}", "\u{85}", "\u{2028}", "\u{2029}")
+  expect mistake(premium_plan.replace("\r", stray)) == "line 2: lines must end with LF or CR LF"
+  expect mistake("table;;{stray}") == "line 3: lines must end with LF or CR LF"
+  expect mistake(each("table{stray}a;#\r#", "#\r#;{stray}"))
+    == "line 1: lines must end with LF or CR LF"
+}
+
+test "a comment may have characters that share bytes with those line breaks" {
+  plan = compile(premium_plan.replace("\r", " Århus … €;").replace(";", "\n"))
+  expect normalize(plan, "s/o", "09098790123").outcome
+    == :standard(Call { number: "+449098790123", call_type: "premium" })
+
+  // This is an ellipsis in Windows-1252.
+  expect compile(concat(["table a # more", [u8(0x85)]])).line_text(1) == "table a"
+}
+
 table Ending | text: Str | is_allowed: Bool {
   lf         | "\n"      | true
   cr_lf      | "\r\n"    | true
