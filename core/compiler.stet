@@ -1,6 +1,6 @@
 // Turns a plan's text into a Plan.
 
-import ./meaning { is_destination }
+import ./meaning { has_plain_line_ends, is_destination }
 import ./plan { Origin, Plan, Table, TableId, shared_numbers }
 import ./rule { Line, Rule }
 import ./syntax { Mistake, read_destination, read_name, read_rule, refuse }
@@ -9,11 +9,7 @@ import ./syntax { Mistake, read_destination, read_name, read_rule, refuse }
 // loops or unreachable rules still compiles, and `check` reports them.
 export fn compile(text: [u8]) -> Plan fails Mistake {
   // No plan compiles if it's unclear where one of its lines ends.
-  claim if succeeds {
-    every at in 0..text.size {
-      if text[at] == '\r' { text.get(at + 1) == '\n' }
-    }
-  }
+  claim if succeeds { has_plain_line_ends(text) }
 
   check_line_ends(text)
 

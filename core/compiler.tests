@@ -141,11 +141,17 @@ test "a comment may have characters that share bytes with those line breaks" {
   expect compile(concat(["table a # more", [u8(0x85)]])).line_text(1) == "table a"
 }
 
-table Ending | text: Str | is_allowed: Bool {
-  lf         | "\n"      | true
-  cr_lf      | "\r\n"    | true
-  cr         | "\r"      | false
-  cr_cr_lf   | "\r\r\n"  | false
+table Ending | text: Str  | is_allowed: Bool {
+  lf         | "\n"       | true
+  cr_lf      | "\r\n"     | true
+  cr         | "\r"       | false
+  cr_cr_lf   | "\r\r\n"   | false
+  vt         | "\u{b}"    | false
+  ff         | "\u{c}"    | false
+  ff_lf      | "\u{c}\n"  | false
+  nel        | "\u{85}"   | false
+  ls         | "\u{2028}" | false
+  ps         | "\u{2029}" | false
 }
 
 type Tail { has_comment: Bool, ending: Ending }

@@ -6,6 +6,21 @@ import ./plan { Origin, Plan, Table, TableId, shared_numbers }
 import ./rule { Next, Pattern, Rule }
 import ./walk { Reason, Step }
 
+// One of the characters that end a line in Unicode begins here, in UTF-8. They're LF, VT, FF, CR,
+// U+0085, U+2028 and U+2029.
+spec fn is_line_break(text: [u8], at: Int) -> Bool {
+  text.get(at) is some(0x0a..=0x0d)
+    or (text.get(at) == 0xc2 and text.get(at + 1) == 0x85)
+    or (text.get(at) == 0xe2 and text.get(at + 1) == 0x80 and text.get(at + 2) is some(0xa8 | 0xa9))
+}
+
+// Every line break is an LF or a CR LF.
+pub spec fn has_plain_line_ends(text: [u8]) -> Bool {
+  every at in 0..text.size {
+    if is_line_break(text, at) { text[at] == '\n' or (text[at] == '\r' and text.get(at + 1) == '\n') }
+  }
+}
+
 // The number is in the pattern's range, and has one of its lengths.
 pub spec fn matches(pattern: Pattern, number: [u8]) -> Bool {
   number.size >= pattern.shortest
