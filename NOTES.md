@@ -29,7 +29,7 @@
 - A loop's rules may be listed from any point on the lap, and the call's trail may have several laps.
 - If any call runs out of steps, the check reports one that does, or a loop that it was heading into. It may not name every origin that's affected.
 - An unreachable rule's cause is about the numbers that really come, on the checked days when it's in force. An earlier rule is named only if it takes one that the unreachable rule matches on such a day, and if several do, any of them may be named.
-- Compiling stops at one mistake. The first lone CR is reported before any other, at its line as counted by LFs. Mistakes in headings are found before those in rules.
+- Compiling stops at one mistake. The first line break that isn't an LF or a CR LF is reported before any other mistake, at its line as counted by LFs. Mistakes in headings are found before those in rules.
 - A rule can't strip more digits than its shortest number has.
 - A switch's table can't have a shared table's name, and a shared table can't pass a number to a switch's.
 - Names have ASCII letters, digits, `_`, `-` and `.`, and their case matters.

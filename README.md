@@ -49,7 +49,7 @@ switch london
     any  any  to national
 ```
 
-Lines must end with LF or CR LF. A plan with any other CR is refused, even if it's in a comment.
+Lines must end with LF or CR LF. A plan with any other line break is refused, even if it's in a comment. Those are a lone CR, a form feed, a vertical tab, and U+0085, U+2028 or U+2029 in UTF-8.
 
 A rule is `DIGITS LENGTH [strip COUNT] [add DIGITS] [type NAME] NEXT [from DAY] [until DAY]`, in that order.
 
@@ -222,7 +222,7 @@ A number *fits* a rule if it matches, or would match with more digits. It's *lis
 - **A call whose day can't be read** is set aside as a bad date with no trail, whatever its plan, origin and number. Which days can be read is only tested.
 - **`normalize` and `normalize_on` always answer,** after at most 10,000 rewrites, and never abort unless memory runs out.
 
-The proofs start from the compiled plan, and don't show that it says what its text does. About compiling, they show just that no text with a lone CR compiles, and that a plan is well formed: the tables that it names exist, a table's rules are in the order of their lines, and `numbers` has only international numbers. They stop at the library's answer, before the C interface and the demo.
+The proofs start from the compiled plan, and don't show that it says what its text does. About compiling, they show just that no text compiles if it has a line break other than LF or CR LF, and that a plan is well formed: the tables that it names exist, a table's rules are in the order of their lines, and `numbers` has only international numbers. They stop at the library's answer, before the C interface and the demo.
 
 ## What's checked at run time
 

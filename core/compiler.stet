@@ -30,17 +30,26 @@ export fn compile(text: [u8]) -> Plan fails Mistake {
   Plan.new(tables, origins, lines)
 }
 
-// A lone CR may or may not be meant to end its line. A wrong guess would lose a rule in a comment,
-// or make a rule of a comment's last words.
+// Any other line break than LF or CR LF may or may not be meant to end its line. A wrong guess
+// would lose a rule in a comment, or make a rule of a comment's last words.
 fn check_line_ends(text: [u8]) fails Mistake {
-  claim succeeds == every at in 0..text.size {
-    if text[at] == '\r' { text.get(at + 1) == '\n' }
-  }
+  claim succeeds == has_plain_line_ends(text)
 
-  for at, byte in text {
-    if byte == '\r' and text.get(at + 1) != '\n' {
+  for at in 0..text.size {
+    if starts_with_stray_break(text[at..]) {
       refuse(text[..at].count(each => each == '\n') + 1, "lines must end with LF or CR LF")
     }
+  }
+}
+
+fn starts_with_stray_break(text: [u8]) -> Bool {
+  match text {
+    ['\r', '\n', ..] => false
+    // A lone CR, a vertical tab or a form feed.
+    ['\r' | 0x0b | 0x0c, ..] => true
+    // U+0085, U+2028 or U+2029.
+    [0xc2, 0x85, ..] | [0xe2, 0x80, 0xa8 | 0xa9, ..] => true
+    else => false
   }
 }
 
