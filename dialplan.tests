@@ -1,4 +1,4 @@
-import ./helpers { carrier, counting_tables, detour, renumbering, small_plan, trimming }
+import ./helpers { bypassed, carrier, counting_tables, detour, renumbering, small_plan, trimming }
 
 // Gives the outcome in a few words, with a rule's text in place of its line.
 fn outcome(origin: Str, dialed: Str) -> Text {
@@ -296,4 +296,59 @@ test "`trim` is usable as a name" {
   switch = "switch s;origin o to trim;table trim;0 11+ strip 1 add 44 done"
   plan = compile("numbers;44 12 type trim trim;{switch}".replace(";", "\n"))
   expect summary(plan, normalize(plan, "s/o", "011349601239")) == "+441134960123 trim [6, 2, 2]"
+}
+
+// A semicolon in the plan's text ends a line.
+fn by_plan(text: Str, dialed: Str) -> Text {
+  plan = compile(text.replace(";", "\n"))
+  summary(plan, normalize(plan, "s/o", dialed))
+}
+
+test "a call is set aside if its extra digits take it past a table's rule" {
+  dialed = each("080012345671", "090987901231", "084512345671", "09098790123456")
+  expect by_plan(bypassed, dialed) == "extra_digits [9, 2, 2]"
+  expect by_plan(bypassed, "011349601239") == "+441134960123 national [9, 2, 2]"
+}
+
+test "a table's rule that allows for extra digits decides their calls too" {
+  text = bypassed.replace(" 11 reject", " 11+ reject").replace(" 11 strip", " 11+ strip")
+  expect by_plan(text, "090987901231") == "rejected(6) [6]"
+  expect by_plan(text, "080012345671") == "+448001234567 free [7, 2, 2]"
+  expect by_plan(text, "084512345671") == "+442079460123 national [8, 9, 2, 2]"
+}
+
+test "the call without its extra digits has the same day, or none" {
+  plan = compile(bypassed.replace("free done", "free done from 2027-04-01"))
+  expect summary(plan, normalize_on(plan, "s/o", "080012345671", "2027-03-31"))
+    == "+448001234567 national [9, 2, 2]"
+  expect summary(plan, normalize_on(plan, "s/o", "080012345671", "2027-04-01"))
+    == "extra_digits [9, 2, 2]"
+  expect summary(plan, normalize(plan, "s/o", "080012345671")) == "extra_digits [9, 2, 2]"
+}
+
+// The rules begin at line 6, and line 2 cuts their numbers.
+fn by_rules(rules: Str, dialed: Str) -> Text {
+  by_plan("numbers;44 12 type national trim;switch s;origin o to t;table t;{rules}", dialed)
+}
+
+test "a call is set aside if the digits that are cut came from a rule" {
+  rules = "2 1 strip 1 add 44207946020599 done;3 3-4 strip 3 add 4420794603009 done"
+  expect by_rules(rules, "2") == "extra_digits [6, 2, 2]"
+  expect by_rules(rules, each("300", "3000")) == "extra_digits [7, 2, 2]"
+
+  both_cut = "3 3 strip 3 add 4420794603009 done;3 4 strip 4 add 4420794603009 done"
+  expect by_rules(both_cut, "3000") == "extra_digits [7, 2, 2]"
+}
+
+test "extra digits may take a call another way, if its number and type are the same" {
+  (short, long) = each(("type national", ""), ("", "type national"))
+  rules = "0 11 strip 1 add 44 {short} done;0 12 strip 1 add 44 {long} done"
+  expect by_rules(rules, "011349601239") == "+441134960123 national [7, 2, 2]"
+}
+
+test "the call without its extra digits has 10,000 rewrites of its own" {
+  (steps, expected) = each((9_998, "+441134960123 national"), (9_999, "extra_digits"))
+  slow = "{detour("p", steps, "b")};table b;0 11 strip 1 add 44 done"
+  expect by_rules("0 11 to p0;0 12 strip 1 add 44 done;{slow}", "011349601239")
+    == "{expected} [7, 2, 2]"
 }

@@ -40,6 +40,19 @@ pub const trimming = """
       155 any strip 3 type operator to t
   """
 
+// An extra digit takes a call past lines 6, 7 and 8, and line 2 then cuts it off.
+pub const bypassed = """
+  numbers
+    44 12 type national trim
+  switch s
+    origin o to t
+    table t
+      09 11 reject
+      0800 11 strip 1 add 44 type free done
+      08451234567 11 strip 11 add 02079460123 to t
+      0 11+ strip 1 add 44 done
+  """
+
 // Compiles tables for the origin "s/o", which starts in table a. A semicolon ends a line, and the
 // first line is line 1. Every number of 3 digits from 100 up is whole.
 pub fn small_plan(tables: Str) -> Plan {

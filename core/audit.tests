@@ -1,5 +1,5 @@
 import ../dialplan { normalize, normalize_on }
-import ../helpers { carrier, counting_tables, detour, renumbering, small_plan, trimming }
+import ../helpers { bypassed, carrier, counting_tables, detour, renumbering, small_plan, trimming }
 import ./compiler { compile }
 
 const clean = Findings { loops: [], unreachable: [], unmatched: [], too_many_steps: [] }
@@ -291,6 +291,13 @@ test "no number gets to a table on the days when calls use their last step to ge
 
 test "a plan that cuts extra digits has nothing wrong with it" {
   expect check(compile(trimming)) == clean
+}
+
+test "a call's rules decide it, though its extra digits change the answer" {
+  expect check(compile(bypassed)) == clean
+  expect check(
+    plan_of("numbers;1 3 type x;1 3 type y trim;switch s;origin o to t;table t;1 4 done")
+  ) == clean
 }
 
 test "a line that only cuts numbers decides their calls" {

@@ -82,6 +82,14 @@ class Billing(unittest.TestCase):
         self.assertEqual(billing("rate", "demo/faulty.plan", records=b"york/street,05512345678,1\n"), (
             1, [f"york/street,05512345678,1 -> set aside: loop of lines 10 14 [{trail}]"], ""))
 
+    def test_an_extra_digit_does_not_get_a_barred_call_billed(self):
+        path = self.plan(b"numbers\n44 12 type national trim\nswitch s\norigin o to t\n"
+                         b"table t\n09 11 reject\n0 11+ strip 1 add 44 done\n")
+        self.assertEqual(billing("rate", path, records=b"s/o,090987901231,60\n"), (1, [
+            "s/o,090987901231,60 -> set aside: extra digits change the answer"
+            " [7:4490987901231 2:449098790123 2:449098790123]",
+        ], ""))
+
     def test_checks_a_plan(self):
         self.assertEqual(billing("check", "demo/carrier.plan"), (0, ["no loops or unreachable rules"], ""))
         self.assertEqual(billing("check", "demo/faulty.plan"), (1, [
