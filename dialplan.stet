@@ -321,6 +321,23 @@ pub proof fn only_trim_cuts(plan: Plan, day: Day?, origin: [u8], dialed: [u8]) {
   bills_what_the_tables_say(plan, day, origin, dialed)
 }
 
+// Digits that are cut never change the billed number or type, or get a barred call billed. The call
+// without that many of its last digits is billed the same, and has none cut.
+pub proof fn cut_digits_change_no_bill(plan: Plan, day: Day?, origin: [u8], dialed: [u8]) {
+  require all_digits(dialed), dialed.size <= 32
+
+  spec answer = answer_for(plan, day, origin, dialed)
+  claim if answer.outcome is :standard(call)
+      and plan.origins.get(origin) is some(source)
+      and fate(plan, day, source.start, dialed, 10_000) is :done(whole) {
+    billed = call.number.bytes[1..]
+    kept = dialed.size - (whole.size - billed.size)
+    0 < kept <= dialed.size
+      and answer_for(plan, day, origin, dialed[..kept]).outcome == answer.outcome
+      and fate(plan, day, source.start, dialed[..kept], 10_000) == :done(billed)
+  }
+}
+
 // Nothing else is called a loop: however long the tables went on, the number would never get out.
 pub proof fn reported_loop_never_ends(
   plan: Plan,

@@ -236,8 +236,9 @@ fn Row.cuts(self, number: Str, has_plus: Bool) -> Bool {
     and @low <= number[..@low.size] <= @high
 }
 
-// Each step of the trail has a table's name, a line and the digits that it left.
-type Run { outcome: Text, trail: List<(Text, Int, Text)> }
+// Each step of the trail has a table's name, a line and the digits that it left. If the call is
+// billed, `unbilled` digits were cut from it.
+type Run { outcome: Text, trail: List<(Text, Int, Text)>, unbilled: Int = 0 }
 
 // These plans are too small to end after this many rules, if they haven't ended before.
 const patience = 150
@@ -246,11 +247,23 @@ const patience = 150
 type Visits = Map<Visit, Int?>
 data Visit { number: Text, has_plus: Bool, day: Text? }
 
+// A call that's cut is billed only if it's billed the same, with no cut, without those digits.
 fn Model.run(self, source: Source, dialed: Str, day: Text?, edit visits: List<Visits>) -> Run {
+  run = @follow(source, dialed, day, edit visits)
+  if run.unbilled == 0 { return run }
+  if run.unbilled < dialed.size {
+    shorter = @follow(source, dialed[..dialed.size - run.unbilled], day, edit visits)
+    if shorter.outcome == run.outcome and shorter.unbilled == 0 { return run }
+  }
+
+  Run { outcome: "extra_digits", trail: run.trail }
+}
+
+fn Model.follow(self, source: Source, dialed: Str, day: Text?, edit visits: List<Visits>) -> Run {
   var number: Text = dialed.trim_prefix("+")
   has_plus = dialed.starts_with("+")
   var at = if has_plus { source.numbers } else { source.start }
-  var trail = List<(Text, Int, Text)>(), call_type: Text? = none
+  var trail = List<(Text, Int, Text)>(), call_type: Text? = none, unbilled = 0
   while trail.size < patience {
     section = @sections[at]
     found = section.rows.first_where(row => {
@@ -267,6 +280,7 @@ fn Model.run(self, source: Source, dialed: Str, day: Text?, edit visits: List<Vi
     row = found else return Run { outcome: "no rule in {name}", trail }
     if day is none and row.has_dates() { return Run { outcome: "needs_date({row.line})", trail } }
     if row.cuts(number, has_plus) and row.most is some(most) {
+      unbilled += number.size - most
       number.truncate(most)
       trail.push((name, row.line, number))
       at = source.numbers
@@ -278,7 +292,7 @@ fn Model.run(self, source: Source, dialed: Str, day: Text?, edit visits: List<Vi
     trail.push((name, row.line, number))
     if row.rejects { return Run { outcome: "rejected({row.line})", trail } }
     if section.kind is :numbers {
-      return Run { outcome: "+{number} {call_type else row.call_type else "?"}", trail }
+      return Run { outcome: "+{number} {call_type else row.call_type else "?"}", trail, unbilled }
     }
 
     call_type = row.call_type else call_type
@@ -334,6 +348,7 @@ fn Tally.add(edit self, run: Run, is_first_origin: Bool) {
   if lookups is [cut, next] {
     @cutting.add(cut.1)
     @seen.add(if cut.1 == next.1 { "cut" } else { "cut for another line" })
+    if run.unbilled > 0 { @seen.add("cut and billed") }
   }
 
   if run.trail.get(patience - 1) is some((_, _, digits)) {
@@ -515,5 +530,13 @@ test "the random plans with `trim` of each shape have every kind of cut" {
   var seen = Set<Text>()
   for seed in 0..150 { seen.add_all(compare(shape, seed, is_dated, has_trim: true)) }
 
-  for kind in ["cut", "cut for another line", "line that only cuts"] { expect seen.has(kind) }
+  for kind in [
+    "cut",
+    "cut and billed",
+    "cut for another line",
+    "extra_digits",
+    "line that only cuts",
+  ] {
+    expect seen.has(kind)
+  }
 }
