@@ -1,8 +1,5 @@
 # Notes
 
-## Open question
-- **Should `trim` also cut a number that's given with a `+`?** Here it doesn't. The ticket says "however it was dialed", but a `+` is what marks a number as being in standard form, and the ticket doesn't lift rule 1. So such a number is looked up as if no line said `trim`. Under `447 12 type mobile trim`, `+44770090012345` comes back whole if another line lists it, and is otherwise set aside, while `0044770090012345` is cut.
-
 ## What must always hold
 1. A number that's already in standard form comes back unchanged.
 2. Nobody is billed for a guessed destination. A number that's incomplete or matches no rule is set aside.
@@ -14,6 +11,7 @@
 8. A call with a day gets exactly the answer and trail that it would get if the rules not in force were blank lines and the others had no dates.
 9. A call that's billed with no day would be billed the same on every day.
 10. Digits are cut only from the end of a number, and only by a line in force that says `trim`.
+11. Digits that are cut never change the billed number or type, or get a barred call billed.
 
 ## Other rules
 - Standard form needs a `+`. `442079460123` goes through its origin's tables like any other digits.
@@ -40,4 +38,5 @@
 - A loop's example may run out of steps before the loop shows. In a plan with dates, one that gets there in time is preferred.
 - A number that's cut gets no type from the line that cut it, unless that line also accepts what's left.
 - A cut doesn't count toward the 10,000 rewrites.
+- Extra digits are the reason only for a call that would otherwise be billed. Its trail still ends with the line that accepted what was left.
 - For an unreachable line's cause, a line with `trim` also matches the longer numbers that it would cut.

@@ -9,7 +9,7 @@ A library for a billing job in C. It compiles each switch's digit rewriting tabl
     dist/billing rate demo/carrier.plan < demo/calls.csv
     dist/billing check demo/faulty.plan
 
-`rate` prints a line for each call. Each step of the trail is a rule's line and the digits that it left.
+`rate` prints a line for each call. Each step of the trail is a rule's line and the digits that it left. A last record with no line end is taken as whole.
 
     london/acme,205,30 -> +442079460205 internal 0p [33:442079460205 24:442079460205]
     london/street,0207946,45 -> set aside: too short for line 15 [29:0207946]
@@ -48,6 +48,8 @@ switch london
     2-9  8    add 4420 done
     any  any  to national
 ```
+
+Indenting means nothing, so `numbers` below a switch is that switch's own.
 
 Lines must end with LF or CR LF. A plan with any other line break is refused, even if it's in a comment. Those are a lone CR, a form feed, a vertical tab, and U+0085, U+2028 or U+2029 in UTF-8.
 
@@ -116,7 +118,9 @@ A bad first day is refused, and the job exits with 2.
 
 ## Extra digits
 
-Callers often key more digits than a number has, such as a menu choice. A line of `numbers` may say `trim` after its type, and before any dates. It then also takes the numbers that begin with its digits and are longer than its greatest length, and cuts them to that length. The cut is a step in the trail. What's left is looked up in `numbers` from the top, the switch's own first, and is billed or set aside as usual.
+Callers often key more digits than a number has, such as a menu choice. A line of `numbers` may say `trim` after its type, and before any dates. It then also takes the numbers that begin with its digits and are longer than its greatest length, and cuts them to that length. The cut is a step in the trail. What's left is looked up in `numbers` from the top, the switch's own first, and may be set aside as usual.
+
+**Digits that are cut never change a bill.** The call is billed only if the same call, without that many of its last dialed digits, is billed as the same number and type with no cut. That call has the same origin and day, and 10,000 rewrites of its own, which aren't in the trail. If it isn't billed so, or no digit is left to dial, the cut call is set aside for `extra_digits`, which the demo prints as `extra digits change the answer`. So a menu digit can't take a call past `09 11 reject` or a freephone rule. To have such a rule decide the longer calls too, give it the length `11+`.
 
 This is demo/trimming.plan:
 
@@ -147,10 +151,11 @@ Line 3 cuts the first two of these calls. It then accepts what's left of the fir
     s/o,090987901234,60 -> set aside: line 4 needs a date [13:4490987901234]
     s/o,+44770090012345,60 -> set aside: no rule in numbers []
 
-- **A number that's given with a `+` is never cut.** It's looked up as if no line said `trim`. NOTES.md says why.
+- **A number that's given with a `+` is never cut.** It's looked up as if no line said `trim`, so it may be priced differently from the same digits after `00`, and a line that only such numbers reach is reachable.
+- **`trim` can't tell a caller's extra digits** from those that a mistaken rule or length leaves over.
 - **The tables have to pass the long number on,** so line 13 says `11+`. At most 32 digits may be dialed, counting the extra ones.
 - **The first line that takes a number decides,** so write lines for longer numbers above one that would cut them. A switch's own lines come before all the shared ones.
-- **For the check,** a line that cuts a call's number decides that call, even if another line accepts what's left.
+- **For the check,** a line that cuts a call's number decides that call, even if another line accepts what's left. The rules in a call's trail decide it even if its extra digits then change the answer.
 
 ## Calling it from C
 
@@ -209,7 +214,8 @@ A number *fits* a rule if it matches, or would match with more digits. It's *lis
 
 - **The first rule decides.** A compiled table finds the rule that reading it from top to bottom finds. So a billed number never slips past an earlier line of `numbers` that it fits, or past its switch's own to a shared one.
 - **A number with a `+` is never rewritten or cut.** From a known origin, it comes back unchanged if it's listed, and is set aside if it isn't.
-- **A number without a `+` is billed as what the tables make of it,** after any cut. That needs a known origin, at most 32 dialed digits, a `done` within 10,000 rewrites, and a result that's listed. Every such call is billed, and any other is set aside.
+- **A number without a `+` is billed as what the tables make of it,** after any cut. That needs a known origin, at most 32 dialed digits, a `done` within 10,000 rewrites, a result that's listed, and no extra digits that change the answer. Every such call is billed, and any other is set aside.
+- **Digits that are cut never change the billed number or type, or get a barred call billed.** If a call is cut and billed, then the same call without that many of its last digits is billed as the same number and type, with no cut.
 - **Digits are cut only from the end, and only by a line in force that says `trim`.** A number from the tables is cut exactly if the first line that takes it says `trim`, and it's too long for that line. It's cut once, to that line's greatest length. A plan without `trim` cuts nothing.
 - **A billed number** is a `+` and 1 to 15 digits, of which the first isn't 0. It comes back the same if it's given again with the same origin and day, though its call type may differ.
 - **The call type** is from the last rewriting rule that gave one, or else from the line of `numbers` that lists the billed number. It's always one of the plan's `call_types`.
@@ -220,7 +226,7 @@ A number *fits* a rule if it matches, or would match with more digits. It's *lis
 - **A call with a day is billed by the plan of that day.** It's billed exactly if it would be by a plan with just the rules in force and no dates, and with the same number, type and trail.
 - **A call that's billed with no day** gets the same answer and trail on every day.
 - **A call whose day can't be read** is set aside as a bad date with no trail, whatever its plan, origin and number. Which days can be read is only tested.
-- **`normalize` and `normalize_on` always answer,** after at most 10,000 rewrites, and never abort unless memory runs out.
+- **`normalize` and `normalize_on` always answer,** after at most 10,000 rewrites in the trail, and never abort unless memory runs out.
 
 The proofs start from the compiled plan, and don't show that it says what its text does. About compiling, they show just that no text compiles if it has a line break other than LF or CR LF, and that a plan is well formed: the tables that it names exist, a table's rules are in the order of their lines, and `numbers` has only international numbers. They stop at the library's answer, before the C interface and the demo.
 

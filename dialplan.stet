@@ -8,9 +8,9 @@ import ./core/compiler { compile }
 import ./core/days { Day, read_day }
 import ./core/lemmas
 import ./core/meaning {
-  all_digits, bare, comes_around, cutter, digits_after, fate, has_trim, is_cut, is_in_force, is_lap,
-  is_plan_of_day, is_route, is_true_reason, lacks_day, leads_to_numbers, listing, matches,
-  numbers_for, rewrites_in, trimmed, type_given,
+  all_digits, bare, comes_around, cutter, digits_after, fate, has_trim, is_changed_by_cut, is_cut,
+  is_in_force, is_lap, is_origin, is_plan_of_day, is_route, is_true_reason, lacks_day,
+  leads_to_numbers, listing, matches, numbers_for, rewrites_in, trimmed, type_as, type_given,
 }
 import ./core/plan { Origin, Plan, shared_numbers }
 import ./core/proofs/dates
@@ -140,12 +140,24 @@ pub fn answer_for(plan: Plan, day: Day?, origin: [u8], dialed: [u8]) -> Answer {
   match walk.finish(plan, day) {
     :done => {
       spec rewrites = walk.trail
+      proof lemmas.fate_of_route(plan, day, source.start, dialed, rewrites, :done)
+      proof lemmas.type_of_route(plan, day, source.start, dialed, rewrites, :done)
+      whole = walk.digits.size
       if trim(plan, day, source, edit walk) is some(reason) {
         return set_aside(reason, take walk.trail)
       }
 
       proof lemmas.done_is_last(plan, day, source.start, dialed, rewrites, walk.trail)
-      look_up(plan, day, source, walk.digits, take walk.trail, take walk.call_type)
+      cut = whole - walk.digits.size
+      answer = look_up(plan, day, source, walk.digits, take walk.trail, take walk.call_type)
+      if cut > 0
+          and answer.outcome is :standard(call)
+          and (cut >= dialed.size
+            or uncut_call(plan, day, source, dialed[..dialed.size - cut]) != call) {
+        return set_aside(:extra_digits, take answer.trail)
+      }
+
+      answer
     }
     :stopped(reason) => set_aside(reason, take walk.trail)
   }
@@ -195,6 +207,30 @@ fn trim(plan: Plan, day: Day?, origin: Origin, edit walk: Walk) -> Reason? {
   none
 }
 
+// What these digits would be billed as if no line said `trim`. If that's a number that a cut has
+// left, then no line would cut it, so the call is really billed so.
+fn uncut_call(plan: Plan, day: Day?, origin: Origin, dialed: [u8]) -> Call? {
+  proved require all_digits(dialed), is_origin(plan.tables, origin)
+  claim if fate(plan, day, origin.start, dialed, 10_000) is :done(digits)
+      and listing(plan, day, origin, digits) is not none {
+    result is some(call)
+      and call.number.bytes == ['+'] + digits
+      and call.call_type == type_as(plan, day, origin, dialed, digits)
+  } else {
+    result is none
+  }
+
+  var walk = Walk { table: origin.start, digits: try as_digits(dialed) }
+  end = walk.finish(plan, day)
+  proof lemmas.fate_of_walk(plan, day, origin.start, dialed, walk, end)
+  if end is not :done { return none }
+
+  proof lemmas.type_of_route(plan, day, origin.start, dialed, walk.trail, :done)
+  :standard(call) =
+    look_up(plan, day, origin, walk.digits, [], take walk.call_type).outcome else return none
+  call
+}
+
 // Accepts international digits only if the switch's `numbers`, or else the shared ones, say that
 // they're a whole number.
 fn look_up(
@@ -205,6 +241,9 @@ fn look_up(
   take trail: List<Step>,
   take call_type: Text?,
 ) -> Answer {
+  proved require is_origin(plan.tables, origin)
+  claim never panics
+
   proof lemmas.listed_is_international(plan, day, origin, digits.bytes)
   is_own = plan.table(origin.numbers).find(day, digits) is not none
   table = if is_own { origin.numbers } else { shared_numbers }
@@ -263,8 +302,8 @@ pub proof fn billed_type_is_announced(plan: Plan, day: Day?, origin: [u8], diale
 }
 
 // No good call is lost, and no other is billed. A dialed number is billed exactly if reading the
-// tables from top to bottom, and making any cut that's due, makes a listed number of it, and then
-// it's billed as that number.
+// tables from top to bottom, and making any cut that's due, makes a listed number of it, unless
+// its extra digits change the answer. Then it's billed as that number.
 pub proof fn bills_what_the_tables_say(plan: Plan, day: Day?, origin: [u8], dialed: [u8]) {
   require all_digits(dialed), dialed.size <= 32
 
@@ -272,8 +311,11 @@ pub proof fn bills_what_the_tables_say(plan: Plan, day: Day?, origin: [u8], dial
   claim if plan.origins.get(origin) is some(source) {
     if fate(plan, day, source.start, dialed, 10_000) is :done(whole)
         and trimmed(plan, day, source, whole) is some(digits)
-        and listing(plan, day, source, digits) is not none {
-      answer.outcome is :standard(call) and call.number.bytes == ['+'] + digits
+        and listing(plan, day, source, digits) is not none
+        and not is_changed_by_cut(plan, day, source, dialed) {
+      answer.outcome is :standard(call)
+        and call.number.bytes == ['+'] + digits
+        and call.call_type == type_as(plan, day, source, dialed, digits)
     } else {
       answer.outcome is :set_aside(_)
     }
@@ -281,14 +323,11 @@ pub proof fn bills_what_the_tables_say(plan: Plan, day: Day?, origin: [u8], dial
 
   if plan.origins.get(origin) is some(source) {
     match answer.outcome {
-      :standard(_) => lemmas.fate_of_route(
-        plan,
-        day,
-        source.start,
-        dialed,
-        rewrites_in(plan, day, source, dialed, answer.trail[..answer.trail.size - 1]),
-        :done,
-      )
+      :standard(_) => {
+        rewrites = rewrites_in(plan, day, source, dialed, answer.trail[..answer.trail.size - 1])
+        lemmas.fate_of_route(plan, day, source.start, dialed, rewrites, :done)
+        lemmas.type_of_route(plan, day, source.start, dialed, rewrites, :done)
+      }
       :set_aside(reason) =>
         lemmas.reason_rules_out_billing(plan, day, source, dialed, answer.trail, reason)
     }
@@ -319,6 +358,10 @@ pub proof fn only_trim_cuts(plan: Plan, day: Day?, origin: [u8], dialed: [u8]) {
   }
 
   bills_what_the_tables_say(plan, day, origin, dialed)
+  if plan.origins.get(origin) is some(source)
+      and fate(plan, day, source.start, dialed, 10_000) is :done(whole) {
+    lemmas.cutter_matches_what_is_left(plan, day, source, whole)
+  }
 }
 
 // Digits that are cut never change the billed number or type, or get a barred call billed. The call
@@ -335,6 +378,19 @@ pub proof fn cut_digits_change_no_bill(plan: Plan, day: Day?, origin: [u8], dial
     0 < kept <= dialed.size
       and answer_for(plan, day, origin, dialed[..kept]).outcome == answer.outcome
       and fate(plan, day, source.start, dialed[..kept], 10_000) == :done(billed)
+  }
+
+  if answer.outcome is :standard(call)
+      and plan.origins.get(origin) is some(source)
+      and fate(plan, day, source.start, dialed, 10_000) is :done(whole) {
+    bills_what_the_tables_say(plan, day, origin, dialed)
+    lemmas.one_cut_is_enough(plan, day, source, whole)
+    bills_what_the_tables_say(
+      plan,
+      day,
+      origin,
+      dialed[..dialed.size - (whole.size - (call.number.size - 1))],
+    )
   }
 }
 
@@ -426,9 +482,13 @@ proof fn billed_alike(
     dates.listing_carries_over(plan, day, other, other_day, source, call.number.bytes[1..])
     if not dialed.starts_with("+") {
       rewrites = rewrites_in(plan, day, source, dialed, answer.trail[..answer.trail.size - 1])
-      dates.cut_carries_over(plan, day, other, other_day, source, digits_after(dialed, rewrites))
+      whole = digits_after(dialed, rewrites)
+      dates.cut_carries_over(plan, day, other, other_day, source, whole)
       dates.route_carries_over(plan, day, other, other_day, source.start, dialed, rewrites, :done)
       lemmas.fate_of_route(other, other_day, source.start, dialed, rewrites, :done)
+      lemmas.fate_of_route(plan, day, source.start, dialed, rewrites, :done)
+      bills_what_the_tables_say(plan, day, origin, dialed)
+      dates.harmless_cut_carries_over(plan, day, other, other_day, source, dialed, whole)
       bills_what_the_tables_say(other, other_day, origin, dialed)
       if again.outcome is :standard(_) {
         dates.one_way_to_be_done(

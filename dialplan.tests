@@ -285,9 +285,9 @@ test "a number with a + is looked up as if no line said `trim`" {
 }
 
 test "a number is cut after the most rewrites, and though it has grown past 32 digits" {
-  tables = "table a;any any add 123 to p0;{detour("p", 9_998, "b")};table b;any any done"
+  tables = "table a;any any add 12 to p0;{detour("p", 9_998, "b")};table b;any any done"
   plan = compile("{tables};numbers;1 3 type t trim;switch s;origin o to a".replace(";", "\n"))
-  answer = normalize(plan, "s/o", "9".repeat(32))
+  answer = normalize(plan, "s/o", "3{"9".repeat(31)}")
   expect answer.outcome == :standard(Call { number: "+123", call_type: "t" })
   expect answer.trail.size == 10_002
 }

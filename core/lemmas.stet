@@ -3,13 +3,13 @@
 import ./days { Day }
 import ./meaning {
   all_digits, comes_around, comes_to, cutter, has_trim, digits_after, ends_in_lap, fate,
-  fewest_digits, fits, is_call_type, is_in_force, is_lap, is_origin, is_rewrite, is_route,
-  is_stopped_at_cut, is_stopped_by_dates, is_too_short, is_true_reason, is_under_way, listing,
-  matches, rewrites_in, rule_for, takes, trimmed, type_given,
+  fewest_digits, fits, is_call_type, is_changed_by_cut, is_in_force, is_lap, is_origin, is_rewrite,
+  is_route, is_stopped_at_cut, is_stopped_by_dates, is_too_short, is_true_reason, is_under_way,
+  listing, matches, rewrites_in, rule_for, takes, taking_section, trimmed, type_ahead, type_given,
 }
 import ./plan { Origin, Plan, TableId }
 import ./rule { Next, Pattern }
-import ./walk { Reason, Step }
+import ./walk { End, Reason, Step, Walk }
 
 // These two show that `fits` means what README.md says: the number matches, or would match with
 // more digits.
@@ -88,6 +88,15 @@ pub proof fn listed_is_international(plan: Plan, day: Day?, origin: Origin, digi
 pub proof fn one_cut_is_enough(plan: Plan, day: Day?, origin: Origin, number: [u8]) {
   claim if trimmed(plan, day, origin, number) is some(left) {
     cutter(plan, day, origin, left) is none
+  }
+}
+
+pub proof fn cutter_matches_what_is_left(plan: Plan, day: Day?, origin: Origin, number: [u8]) {
+  claim if cutter(plan, day, origin, number) is some(rule)
+      and trimmed(plan, day, origin, number) is some(left) {
+    plan.tables[taking_section(plan, day, origin, number)].rules.has(rule)
+      and is_in_force(rule, day)
+      and matches(rule.pattern, left)
   }
 }
 
@@ -391,10 +400,63 @@ pub proof fn fate_of_route(
   }
 }
 
+// A walk is done exactly if reading the tables for 10,000 steps is, and with the same digits.
+pub proof fn fate_of_walk(
+  plan: Plan,
+  day: Day?,
+  start: TableId,
+  dialed: [u8],
+  walk: Walk,
+  end: End,
+) {
+  require is_route(plan, day, start, dialed, walk.trail, walk.next(end)), walk.trail.size <= 10_000
+  require walk.digits.bytes == digits_after(dialed, walk.trail)
+  require if end is :stopped(reason) { walk.is_stopped_by(plan, day, reason) }
+  require if end is :stopped(:looping(lines)) { is_lap(walk.trail, lines) }
+
+  spec found = fate(plan, day, start, dialed, 10_000)
+  claim if end is :done { found == :done(walk.digits.bytes) } else { found is not :done(_) }
+
+  if walk.next(end) is :to(table) {
+    fate_follows_route(plan, day, start, dialed, walk.trail, table, 10_000)
+  } else {
+    fate_of_route(plan, day, start, dialed, walk.trail, walk.next(end))
+  }
+
+  if end is :stopped(:looping(lines)) {
+    lap_never_ends(plan, day, start, dialed, walk.trail, lines, 10_000)
+  }
+}
+
+// A route gives the type that reading the tables does, unless a rule after it gives another.
+pub proof fn type_of_route(
+  plan: Plan,
+  day: Day?,
+  start: TableId,
+  dialed: [u8],
+  trail: [Step],
+  next: Next,
+) {
+  require is_route(plan, day, start, dialed, trail, next), trail.size <= 10_000
+
+  spec given = type_given(plan, day, dialed, trail)
+  claim type_ahead(plan, day, start, dialed, 10_000)
+    == if next is :to(table) {
+      type_ahead(plan, day, table, digits_after(dialed, trail), 10_000 - trail.size) else given
+    } else {
+      given
+    }
+
+  if trail.last() is some(last) {
+    type_of_route(plan, day, start, dialed, trail[..trail.size - 1], :to(last.table))
+  }
+}
+
 spec fn is_billable(plan: Plan, day: Day?, origin: Origin, dialed: [u8]) -> Bool {
   fate(plan, day, origin.start, dialed, 10_000) is :done(whole)
     and trimmed(plan, day, origin, whole) is some(digits)
     and listing(plan, day, origin, digits) is not none
+    and not is_changed_by_cut(plan, day, origin, dialed)
 }
 
 // A call isn't billable if it comes to a table that has no rule that takes it, or that rejects
@@ -467,6 +529,6 @@ pub proof fn reason_rules_out_billing(
         fate_follows_route(plan, day, origin.start, dialed, trail, table, 10_000)
       }
     }
-    :unknown_origin | :not_a_number | :too_long | :bad_date => {}
+    :unknown_origin | :not_a_number | :too_long | :bad_date | :extra_digits => {}
   }
 }

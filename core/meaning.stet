@@ -17,7 +17,9 @@ spec fn is_line_break(text: [u8], at: Int) -> Bool {
 // Every line break is an LF or a CR LF.
 pub spec fn has_plain_line_ends(text: [u8]) -> Bool {
   every at in 0..text.size {
-    if is_line_break(text, at) { text[at] == '\n' or (text[at] == '\r' and text.get(at + 1) == '\n') }
+    if is_line_break(text, at) {
+      text[at] == '\n' or (text[at] == '\r' and text.get(at + 1) == '\n')
+    }
   }
 }
 
@@ -346,6 +348,16 @@ pub spec fn is_true_reason(
         and comes_to(plan, day, origin, dialed, earlier, last.table)
         and is_rewrite(plan, day, digits_after(bare(dialed), earlier), last, :reject)
     }
+    :extra_digits => {
+      last = trail.last() else return false
+      earlier = trail[..trail.size - 1]
+      not dialed.starts_with("+")
+        and leads_to_numbers(plan, day, origin, dialed, earlier)
+        and digits == digits_after(dialed, earlier)
+        and last.table == numbers_for(plan, day, origin, digits)
+        and listing(plan, day, origin, digits)?.line == last.line
+        and is_changed_by_cut(plan, day, origin, dialed)
+    }
     :looping(lines) => is_lap(trail, lines) and is_under_way(plan, day, origin.start, dialed, trail)
     :too_many_steps => {
       trail.size == 10_000
@@ -416,6 +428,36 @@ pub spec fn fate(plan: Plan, day: Day?, table: TableId, number: [u8], steps: Int
     :done => :done(rewritten)
     :reject => :stopped
   }
+}
+
+// The type from the last rule that gives one, on the way to a number's fate.
+pub spec fn type_ahead(plan: Plan, day: Day?, table: TableId, number: [u8], steps: Int) -> Text? {
+  decreases steps
+
+  if steps <= 0 { return none }
+  rule = try rule_for(plan, day, table, number)
+  if not takes(rule, day, number) { return none }
+  :to(next) = rule.next else return rule.call_type
+  type_ahead(plan, day, next, rule.add.bytes + number[rule.strip..], steps - 1) else rule.call_type
+}
+
+// The type that a call gets if it's billed as this number.
+pub spec fn type_as(plan: Plan, day: Day?, origin: Origin, dialed: [u8], number: [u8]) -> Text? {
+  type_ahead(plan, day, origin.start, dialed, 10_000)
+    else listing(plan, day, origin, number)?.call_type
+}
+
+// Digits are cut from the call's number. Without that many of its last dialed digits, none would be
+// left, or the tables wouldn't make just what's left of the number, or it would have another type.
+pub spec fn is_changed_by_cut(plan: Plan, day: Day?, origin: Origin, dialed: [u8]) -> Bool {
+  :done(whole) = fate(plan, day, origin.start, dialed, 10_000) else return false
+  left = trimmed(plan, day, origin, whole) else return false
+  cut = whole.size - left.size
+  if cut <= 0 { return false }
+  if cut >= dialed.size { return true }
+  shorter = dialed[..dialed.size - cut]
+  fate(plan, day, origin.start, shorter, 10_000) != :done(left)
+    or type_as(plan, day, origin, shorter, left) != type_as(plan, day, origin, dialed, left)
 }
 
 // The second plan is what the first would be if the rules that aren't in force on the day were

@@ -39,6 +39,9 @@ pub type Reason =
   | needs_date(Line)
   // Its day isn't a real one from 1900 to 9999, written as 2027-03-01.
   | bad_date
+  // Digits were cut from it, and without that many of its last dialed digits it wouldn't be billed,
+  // with no cut, as the same number and type.
+  | extra_digits
 
 pub type End = done | stopped(Reason)
 
@@ -136,7 +139,7 @@ pub spec fn Walk.is_stopped_by(self, plan: Plan, day: Day?, reason: Reason) -> B
     :rejected(line) => @trail.last()?.line == line
     :looping(_) => true
     :too_many_steps => @trail.size >= max_steps
-    :unknown_origin | :not_a_number | :too_long | :bad_date => false
+    :unknown_origin | :not_a_number | :too_long | :bad_date | :extra_digits => false
   }
 }
 

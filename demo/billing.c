@@ -153,6 +153,7 @@ static void print_reason(const dialplan_Plan *plan, const dialplan_Reason *reaso
     case dialplan_Reason_rejected: printf("rejected by line %" PRId64, reason->rejected); break;
     case dialplan_Reason_too_many_steps: printf("more than %d rewrites", dialplan_max_steps); break;
     case dialplan_Reason_needs_date: printf("line %" PRId64 " needs a date", reason->needs_date); break;
+    case dialplan_Reason_extra_digits: printf("extra digits change the answer"); break;
     case dialplan_Reason_no_rule: {
       dialplan_Str table = dialplan_Plan_table_name(plan, reason->no_rule).value;
       printf("no rule in %.*s", TEXT(table));

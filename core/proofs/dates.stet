@@ -3,8 +3,9 @@
 
 import ../days { Day }
 import ../meaning {
-  cutter, first_fit, first_taker, is_plan_of_day, is_route, lacks_day, listing, numbers_for,
-  rule_for, rules_of_day, taker_for, taking_section, trimmed, type_given, without_dates,
+  cutter, fate, first_fit, first_taker, is_changed_by_cut, is_plan_of_day, is_route, lacks_day,
+  listing, numbers_for, rule_for, rules_of_day, taker_for, takes, taking_section, trimmed,
+  type_ahead, type_given, without_dates,
 }
 import ../plan { Origin, Plan, TableId }
 import ../rule { Next, Rule }
@@ -20,19 +21,22 @@ spec fn is_followed(found: Rule?, day: Day?, other: Rule?, other_day: Day?) -> B
       and not lacks_day(same, other_day))
 }
 
+// A number's fate knows no limit on its length, but `every number: [u8]` would have one.
+spec data Number { digits: List<u8> }
+
 pub spec fn follows(plan: Plan, day: Day?, other: Plan, other_day: Day?) -> Bool {
   every table: TableId {
-    every number: [u8] {
+    every number: Number {
       is_followed(
-        rule_for(plan, day, table, number),
+        rule_for(plan, day, table, number.digits),
         day,
-        rule_for(other, other_day, table, number),
+        rule_for(other, other_day, table, number.digits),
         other_day,
       )
         and is_followed(
-          taker_for(plan, day, table, number),
+          taker_for(plan, day, table, number.digits),
           day,
-          taker_for(other, other_day, table, number),
+          taker_for(other, other_day, table, number.digits),
           other_day,
         )
     }
@@ -63,13 +67,14 @@ pub proof fn plan_of_day_follows(plan: Plan, day: Day, plain: Plan) {
   claim follows(plan, day, plain, none) and follows(plain, none, plan, day)
 
   prove every table: TableId {
-    every number: [u8] {
-      rule_for(plain, none, table, number) == rule_for(plan, day, table, number).map(without_dates)
-        and taker_for(plain, none, table, number)
-          == taker_for(plan, day, table, number).map(without_dates)
+    every number: Number {
+      digits = number.digits
+      rule_for(plain, none, table, digits) == rule_for(plan, day, table, digits).map(without_dates)
+        and taker_for(plain, none, table, digits)
+          == taker_for(plan, day, table, digits).map(without_dates)
     }
   } by {
-    if table < plan.tables.size { first_of_day(plan.tables[table].rules, day, number) }
+    if table < plan.tables.size { first_of_day(plan.tables[table].rules, day, number.digits) }
   }
 }
 
@@ -132,6 +137,62 @@ pub proof fn route_carries_over(
       trail[..trail.size - 1],
       :to(last.table),
     )
+  }
+}
+
+proof fn fate_carries_over(
+  plan: Plan,
+  day: Day?,
+  other: Plan,
+  other_day: Day?,
+  table: TableId,
+  number: Number,
+  steps: Int,
+) {
+  require follows(plan, day, other, other_day)
+
+  spec digits = number.digits
+  claim if fate(plan, day, table, digits, steps) is :done(_) {
+    fate(other, other_day, table, digits, steps) == fate(plan, day, table, digits, steps)
+      and type_ahead(other, other_day, table, digits, steps)
+        == type_ahead(plan, day, table, digits, steps)
+  }
+
+  decreases steps
+
+  if steps > 0 and rule_for(plan, day, table, digits) is some(rule) and takes(rule, day, digits) {
+    prove is_followed(rule, day, rule_for(other, other_day, table, digits), other_day)
+    :to(next) = rule.next else return
+    rewritten = Number { digits: rule.add.bytes + digits[rule.strip..] }
+    fate_carries_over(plan, day, other, other_day, next, rewritten, steps - 1)
+  }
+}
+
+pub proof fn harmless_cut_carries_over(
+  plan: Plan,
+  day: Day?,
+  other: Plan,
+  other_day: Day?,
+  origin: Origin,
+  dialed: [u8],
+  whole: [u8],
+) {
+  require follows(plan, day, other, other_day)
+  require fate(plan, day, origin.start, dialed, 10_000) == :done(whole)
+  claim if trimmed(plan, day, origin, whole) is some(left)
+      and listing(plan, day, origin, left) is not none
+      and not is_changed_by_cut(plan, day, origin, dialed) {
+    not is_changed_by_cut(other, other_day, origin, dialed)
+  }
+
+  left = trimmed(plan, day, origin, whole) else return
+  fate_carries_over(plan, day, other, other_day, origin.start, Number { digits: dialed }, 10_000)
+  cut_carries_over(plan, day, other, other_day, origin, whole)
+  listing_carries_over(plan, day, other, other_day, origin, left)
+  cut = whole.size - left.size
+  if 0 < cut < dialed.size {
+    shorter = Number { digits: dialed[..dialed.size - cut] }
+    fate_carries_over(plan, day, other, other_day, origin.start, shorter, 10_000)
   }
 }
 
