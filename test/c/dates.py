@@ -1,24 +1,16 @@
 """Compares what the C billing job, whose path is the argument, takes for large plans with and without their dates."""
 import re
-import subprocess
 import sys
-import tempfile
 import unittest
 from datetime import date, timedelta
-from pathlib import Path
+
+from measure import billing
 
 PROGRAM = sys.argv.pop(1)
 HEADINGS = ["numbers", "44 12 type national", "switch s", "origin o to t", "table t"]
 NATIONAL = "0 11 strip 1 add 44 done"
 NUMBERS = [f"0{8_000_000_000 + 173 * i}" for i in range(50_000)]
 CLEAN = ["no loops or unreachable rules"]
-
-# A child's peak memory counts its parent's at the fork, so a small process has to start the job.
-MEASURE = """
-import os, sys
-usage = os.wait4(os.spawnv(os.P_NOWAIT, sys.argv[1], sys.argv[1:]), 0)[2]
-print(usage.ru_utime + usage.ru_stime, usage.ru_maxrss)
-"""
 
 
 def day(i):
@@ -29,22 +21,12 @@ def redirects(dates):
     return [f"{number} 11 strip 11 add 02079460123 to t {dates(i)}" for i, number in enumerate(NUMBERS)] + [NATIONAL]
 
 
-def billing(command, text, records):
-    """Returns the lines that the job prints, its CPU time and its peak memory."""
-    with tempfile.TemporaryDirectory() as folder:
-        plan = Path(folder, "plan")
-        plan.write_text(text)
-        job = [sys.executable, "-S", "-c", MEASURE, PROGRAM, command, plan]
-        *lines, usage = subprocess.run(job, input=records, capture_output=True, text=True).stdout.splitlines()
-    return lines, *map(float, usage.split())
-
-
 class Dates(unittest.TestCase):
     def within_limits(self, command, rules, records=()):
         """Returns what the job prints. The dates may make it take at most five times the time and memory."""
         text, records = "\n".join(HEADINGS + rules), "\n".join(records)
-        lines, time, memory = billing(command, text, records)
-        _, plain_time, plain_memory = billing(command, re.sub(r" (from|until) \S+", "", text), records)
+        lines, time, memory = billing(PROGRAM, command, text, records)
+        _, plain_time, plain_memory = billing(PROGRAM, command, re.sub(r" (from|until) \S+", "", text), records)
         print(f"{command}: {time:.2f} s against {plain_time:.2f}, and {memory / plain_memory:.1f} times the memory")
         self.assertLessEqual(time / plain_time, 5)
         self.assertLessEqual(memory / plain_memory, 5)

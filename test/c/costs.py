@@ -1,0 +1,86 @@
+"""Compares what the C billing job, whose path is the argument, takes to check large plans and their plainer twins."""
+import math
+import random
+import re
+import sys
+import unittest
+from concurrent.futures import ThreadPoolExecutor
+from datetime import date, timedelta
+
+from measure import billing
+
+PROGRAM = sys.argv.pop(1)
+SWITCHES = range(100, 300)
+CLEAN = ["no loops or unreachable rules"]
+
+
+def national(redirects=50_000):
+    """Returns large.py's plan without its faults, as the lines under each switch's headings. The shared ones are at 0."""
+    rng = random.Random(1)
+    areas = rng.sample(range(500_000, 1_000_000), redirects * 2 // 5)
+    forwarded = rng.sample(range(10**9), redirects)
+    plan = {0: {
+        "numbers": ["44 12 type national", *(f"{area} 12 type international" for area in areas)],
+        "table national": [
+            "00 14 strip 2 done",
+            *(f"08{number:09} 11 strip 11 add 02{i:09} to national" for i, number in enumerate(forwarded)),
+            "0 11 strip 1 add 44 done",
+        ],
+    }}
+    for s in SWITCHES:
+        codes = [f"{200 + code} 3 strip 3 add 5550{code:03} type internal to public" for code in range(100)]
+        plan[s] = {
+            f"switch s{s}": ["origin street to public", "origin office to office"],
+            "numbers": [f"44{s} 12 type local"],
+            "table public": [f"2-9 7 add 44{s} done", "any any to national"],
+            "table office": ["9 any strip 1 to public", *codes],
+        }
+    return plan
+
+
+def text_of(plan):
+    return "\n".join(line for switch in plan.values() for heading, lines in switch.items() for line in [heading, *lines])
+
+
+def day(year, later):
+    return date(year, 1, 1) + timedelta(later)
+
+
+class Costs(unittest.TestCase):
+    def check(self, plan):
+        """Returns the report, which may take at most ten times the twin's time and five times its memory."""
+        text = text_of(plan)
+        _, twin_time, twin_memory = billing(PROGRAM, "check", self.twin(text))
+        report, time, memory = billing(PROGRAM, "check", text, most_seconds=math.ceil(11 * twin_time))
+        print(f"{time:.1f} s against {twin_time:.1f}, and {memory / twin_memory:.1f} times the memory", flush=True)
+        self.assertLessEqual(memory / twin_memory, 5)
+        self.assertLessEqual(time / twin_time, 10)
+        return report
+
+    def check_all(self, plans):
+        with ThreadPoolExecutor(3) as pool:
+            return list(pool.map(self.check, plans))
+
+    def assert_clean(self, *plans):
+        self.assertEqual(self.check_all(plans), [CLEAN] * len(plans))
+
+
+def barred(count):
+    return [f"08{i * (10**9 // count):09} 11 reject" for i in range(count)] + ["any any to national"]
+
+
+class Moves(Costs):
+    """Switches change tables in turn. In a twin, they all do so on one day."""
+
+    def twin(self, text):
+        return re.sub(r"\d{4}-\d\d-\d\d", "2027-01-01", text)
+
+    def test_one_switch_moves_each_day(self):
+        plan = national()
+        plan[0]["table barred"] = barred(5000)
+        for i, s in enumerate(SWITCHES):
+            plan[s]["table public"][1:] = [f"any any to national until {day(2027, i)}", "any any to barred"]
+        self.assert_clean(plan)
+
+
+unittest.main()
