@@ -46,6 +46,10 @@ def day(year, later):
     return date(year, 1, 1) + timedelta(later)
 
 
+def in_each_order(rng, items):
+    return [list(items), list(reversed(items)), rng.sample(items, len(items))]
+
+
 class Costs(unittest.TestCase):
     def check(self, plan):
         """Returns the report, which may take at most ten times the twin's time and five times its memory."""
@@ -81,6 +85,23 @@ class Moves(Costs):
         for i, s in enumerate(SWITCHES):
             plan[s]["table public"][1:] = [f"any any to national until {day(2027, i)}", "any any to barred"]
         self.assert_clean(plan)
+
+    def test_switches_move_in_any_order_and_by_ways_of_any_length(self):
+        rng = random.Random(1)
+        plans = []
+        for days in in_each_order(rng, range(len(SWITCHES))):
+            for dates in ["until {0}", "from {0}", "from {0} until {0}"]:
+                plan = national(5000)
+                tables = [f"barred{i}" for i in range(rng.choice([1, 10]))]
+                for table in tables:
+                    plan[0][f"table {table}"] = barred(1000 // len(tables))
+                longest = rng.choice([0, 5])
+                for s, later in zip(SWITCHES, days):
+                    way = [f"any any to t{i}\ntable t{i}" for i in range(rng.randint(0, longest))]
+                    direct = f"any any to national {dates.format(day(2027, later))}"
+                    plan[s]["table public"][1:] = [*way, direct, f"any any to {tables[s % len(tables)]}"]
+                plans.append(plan)
+        self.assert_clean(*plans)
 
 
 unittest.main()
