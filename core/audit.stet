@@ -15,8 +15,9 @@ part cuts
 
 import ./arrivals { Arrivals }
 import ./days { Day, Days, day_text, every_day, read_day }
+import ./periods { Period, Route }
 import ./plan { Origin, Plan, TableId, shared_numbers }
-import ./routes { Meeting, Period, Route, Routes }
+import ./routes { Leg, PlaceId, Routes }
 import ./rule { Digits, Line, Rule, max_digits }
 import ./syntax { max_standard_digits }
 import ./traps { Future, Traps }
@@ -77,18 +78,24 @@ export fn check_from(plan: Plan, first_day: [u8]) -> Findings fails Refusal {
 internal fn check_with(plan: Plan, days: Days, take traps: Traps) -> Findings {
   var survey = Survey { days, has_dates: plan.has_dates(), traps }
   for _, origin in plan.origins {
-    for length in 1..=max_digits { survey.start(plan, origin, :dialed, length) }
+    place = survey.routes.add_origin(origin.name, days)
+    for length in 1..=max_digits { survey.start(plan, place, :dialed, origin.start, length) }
 
     // Whatever the tables give to `numbers` could also have come with a +, though then it wouldn't
     // be cut.
-    for length in 1..=max_standard_digits { survey.start(plan, origin, :standard, length) }
+    for length in 1..=max_standard_digits {
+      survey.start(plan, place, :standard, origin.numbers, length)
+    }
   }
 
   // A group never gains a free digit, so in this order, none comes to a fork that's been split.
   for free in reverse 1..=max_digits { survey.split_forks(plan, free) }
 
   var findings = Findings {
-    loops: survey.loops.values(),
+    loops: survey.loops.map((_, lap) => Loop {
+      lines: lap.lines,
+      example: survey.example(lap.sample),
+    }),
     unreachable: survey.unreachable(plan),
     unmatched: survey.unmatched(),
     too_many_steps: survey.too_many_steps.values(),
@@ -109,28 +116,12 @@ type Group {
   days: Days,
   digits: Digits,
   free: Size,
-  // The calls that lead here, as they were when groups last met. Since then, they've taken `steps`
-  // more. Each dialed its route's front, and then `ending`.
-  routes: Frozen<Routes>,
+  // Where its calls began, or where groups last met. Since then, they've taken `steps` more. Each
+  // dialed the front of its route to that place, and then `ending`.
+  from: PlaceId,
   steps: Steps = 0,
   ending: Digits,
 } where free <= digits.size, free <= ending.size
-
-// A group whose calls begin here.
-fn Group.new(
-  origin: Str,
-  form: Form,
-  table: TableId,
-  days: Days,
-  digits: Digits,
-  free: Size,
-) -> Group {
-  require free <= digits.size
-
-  route = Route { origin }
-  routes = Frozen.of(Routes([Period { days, quickest: route, slowest: route }]))
-  Group { form, table, days, digits, free, routes, ending: digits }
-}
 
 fn Group.split(self) -> List<Group> {
   require @free > 0
@@ -141,49 +132,40 @@ fn Group.split(self) -> List<Group> {
     days: @days,
     digits: with_digit(@digits, @free, digit),
     free: @free - 1,
-    routes: @routes,
+    from: @from,
     steps: @steps,
     ending: with_digit(@ending, @free, digit),
   })
 }
 
-// The group's routes as far as here, with all the digits that aren't free.
-fn Group.periods(self) -> List<Period> {
-  @routes.extended(@days, @ending[..@ending.size - @free], @steps)
+// The group's way here, with all the digits that aren't free.
+fn Group.leg(self) -> Leg {
+  Leg { from: @from, days: @days, digits: @ending[..@ending.size - @free], steps: @steps }
 }
 
-fn Group.dialed_size(self, route: Route) -> Int { route.front.size + @ending.size }
+// Groups with the same numbers, which are waiting to be split. Most forks have just the first, and
+// no legs.
+type Fork { first: Group, legs: List<Leg> = [] }
 
-fn Group.example(self, route: Route, day: Day?) -> Example {
-  Example { origin: route.origin, dialed: "{route.front}{@ending}", day: day.map(day_text) }
-}
-
-// Of two calls that show a finding, the shorter is the better example.
-fn Group.is_better(self, route: Route, known: Example?) -> Bool {
-  @dialed_size(route) < (known else return true).dialed.size
-}
-
-// Groups with the same numbers, which are waiting to be split. Most forks have just the first.
-type Fork { first: Group, meeting: Meeting? = none }
-
-fn Fork.add(edit self, group: Group) {
-  if @meeting is none { @meeting = Meeting(@first.periods()) }
-  if edit @meeting is some(meeting) {
-    for period in group.periods() { meeting.add(period) }
-  }
+fn Fork.add(edit self, routes: Routes, group: Group) {
+  if @legs.is_empty() { @legs.push(@first.leg()) }
+  leg = group.leg()
+  if not routes.is_outdone(leg, @legs) { @legs.push(leg) }
 }
 
 // Makes one group of them all, or one for each run of days if there are days when none came.
-fn Fork.groups(self) -> List<Group> {
-  meeting = @meeting else return [@first]
-  meeting.runs().map(((days, routes)) => Group {
-    ..@first,
-    days,
-    routes: Frozen.of(routes),
-    steps: 0,
-    ending: "0".repeat(@first.free),
-  })
+fn Fork.groups(take self, edit routes: Routes) -> List<Group> {
+  Fork { first, legs } = take self
+  if legs.size <= 1 { return [first] }
+  ending: Digits = "0".repeat(first.free)
+  routes.meet(legs).map(((days, from)) => Group { ..first, days, from, steps: 0, ending })
 }
+
+// A call that shows a finding, and about how many digits it has. Its route is only looked for if
+// it's reported.
+type Sample { from: PlaceId, ending: Digits, day: Day, dialed: Int }
+
+type Lap { lines: List<Line>, sample: Sample }
 
 // Sets the first of the free digits.
 fn with_digit(digits: Digits, free: Size, digit: u8) -> Digits {
@@ -207,13 +189,14 @@ type Survey {
   numbers: TableId? = none,
   // The groups that are waiting to be split, by their count of free digits, table and prefix.
   forks: Map<Size, Map<(TableId, Size), Fork>> = Map(),
+  routes: Routes = Routes(),
   arrivals: Map<TableId, Arrivals> = Map(),
   traps: Traps,
   used: Set<Line> = Set(),
   // A call that's too short for the rule on each line.
-  incomplete: Map<Line, Example> = Map(),
+  incomplete: Map<Line, Sample> = Map(),
   // By the sorted lines, and by the origin's name.
-  loops: Map<List<Line>, Loop> = Map(),
+  loops: Map<List<Line>, Lap> = Map(),
   too_many_steps: Map<Text, Example> = Map(),
   // The loops whose example doesn't run out of steps on the way.
   shown_in_time: Set<List<Line>> = Set(),
@@ -223,19 +206,18 @@ type Survey {
   }
 
 // Sends off every number of one length from an origin.
-fn Survey.start(edit self, plan: Plan, origin: Origin, form: Form, length: Size) {
-  table = if form is :dialed { origin.start } else { origin.numbers }
+fn Survey.start(edit self, plan: Plan, from: PlaceId, form: Form, table: TableId, length: Size) {
   digits: Digits = "0".repeat(length)
   @arrive(plan, table, @days, digits, length)
-  @follow(plan, Group(origin.name, form, table, @days, digits, length))
+  @follow(plan, Group { form, table, days: @days, digits, free: length, from, ending: digits })
 }
 
 fn Survey.split_forks(edit self, plan: Plan, free: Size) {
   require free > 0
 
   forks = @forks.swap_remove(free) else return
-  for _, fork in forks {
-    for group in fork.groups() {
+  for _, fork in take forks {
+    for group in fork.groups(edit @routes) {
       for part in group.split() { @follow(plan, part) }
     }
   }
@@ -255,8 +237,9 @@ fn Survey.follow(edit self, plan: Plan, group: Group) {
 // there's nothing new to find. Returns the last of these days up to which it goes as on the first.
 fn Survey.follow_from(edit self, plan: Plan, group: Group, all_days: Days) -> Day {
   day = all_days.first
-  period = group.routes.on(day)
-  dialed = group.dialed_size(period.quickest)
+  most_steps = @routes.place(group.from).most_steps
+  dialed = @dialed(group)
+  var period: Period? = none
   var walk = Walk { table: group.table, digits: group.digits }, free = group.free, days = all_days
   loop {
     table = plan.table(walk.table)
@@ -269,7 +252,7 @@ fn Survey.follow_from(edit self, plan: Plan, group: Group, all_days: Days) -> Da
         days,
         digits: walk.digits,
         free,
-        routes: group.routes,
+        from: group.from,
         steps: min(steps, max_steps),
         ending: group.ending,
       })
@@ -279,13 +262,15 @@ fn Survey.follow_from(edit self, plan: Plan, group: Group, all_days: Days) -> Da
 
     if @has_dates { days = table.index.steady_days(days, walk.digits) }
 
-    // One day's routes can stand for the others' until some call is at its last step.
-    if group.routes.most_steps + steps + 1 >= max_steps {
-      days = days.before_an_end_of(period.days)
+    // The day's calls make no difference until one of them may be at its last step.
+    if period is none and most_steps + steps + 1 >= max_steps {
+      calls = @routes.period(group.from, day)
+      days = days.before_an_end_of(calls.days)
+      period = calls
     }
 
     if table.find(day, walk.digits) is some(rule) and size >= rule.pattern.shortest {
-      if not period.quickest.runs_out(steps) { @used.add(rule.line) }
+      if not all_run_out(period, steps) { @used.add(rule.line) }
       free = min(free, size - rule.strip)
     }
 
@@ -294,35 +279,58 @@ fn Survey.follow_from(edit self, plan: Plan, group: Group, all_days: Days) -> Da
       some(:stopped(:no_rule(id))) if group.form is :standard and id != shared_numbers => {
         walk.table = shared_numbers
       }
-      some(:done) if @numbers is some(id) and not period.quickest.runs_out(steps) => {
-        @look_up(plan, Group(period.quickest.origin, :rewritten, id, days, walk.digits, free))
+      some(:done) if @numbers is some(id) and not all_run_out(period, steps) => {
+        @look_up(plan, Group {
+          form: :rewritten,
+          table: id,
+          days,
+          digits: walk.digits,
+          free,
+          from: group.from,
+          ending: walk.digits,
+        })
+
         return days.last
       }
       some(end) => {
-        @record_end(group, day, steps, end)
+        @record_end(group, day, period, steps, end)
         if end is :stopped(:looping(lines))
             and Future.of_loop(plan, walk, lines.size, dialed) is some(future) {
-          @set_traps(plan, group, days, walk, future)
+          @set_traps(plan, group, period, days, walk, future)
         }
 
         return days.last
       }
     }
 
-    if not period.quickest.runs_out(group.steps + walk.trail.size) {
+    if not all_run_out(period, group.steps + walk.trail.size) {
       @arrive(plan, walk.table, days, walk.digits, free)
     }
 
     if @traps.find(walk, days, free, dialed) is some(future) {
-      @set_traps(plan, group, days, walk, future)
+      @set_traps(plan, group, period, days, walk, future)
       return days.last
     }
   }
 }
 
+// Whether none of a period's calls has a step left, once it has taken this many more. There's no
+// period if no call is near the limit.
+fn all_run_out(period: Period?, steps: Int) -> Bool {
+  period is some(calls) and calls.quickest.runs_out(steps)
+}
+
 // Later groups that go this way needn't be followed, if all the rules and arrivals on it are noted.
-fn Survey.set_traps(edit self, plan: Plan, group: Group, days: Days, walk: Walk, future: Future) {
-  if group.routes.on(days.first).quickest.runs_out(group.steps + walk.trail.size) { return }
+fn Survey.set_traps(
+  edit self,
+  plan: Plan,
+  group: Group,
+  period: Period?,
+  days: Days,
+  walk: Walk,
+  future: Future,
+) {
+  if all_run_out(period, group.steps + walk.trail.size) { return }
   @traps.add(plan, walk.trail, days, group.free, future)
 }
 
@@ -331,39 +339,59 @@ fn Survey.wait_at(edit self, prefix: Size, take group: Group) {
   edit waiting = @forks.get_or_insert(group.free, Map())
   key = (group.table, prefix)
   if edit waiting.get(key) is some(fork) {
-    fork.add(group)
+    fork.add(@routes, group)
   } else {
     waiting[key] = Fork { first: group }
   }
 }
 
 // Notes what became of a group on a day, in the table that it came to this many steps after its
-// routes.
-fn Survey.record_end(edit self, group: Group, day: Day, steps: Int, end: End) {
-  shown_day: Day? = if @has_dates { day } else { none }
-  Period { quickest, slowest, .. } = group.routes.on(day)
+// place.
+fn Survey.record_end(edit self, group: Group, day: Day, period: Period?, steps: Int, end: End) {
   if end is :stopped(:looping(lines)) {
     // In a plan with dates, a call that's sure to get this far is a better example than any other.
     key = Set.of(lines).keys().sorted()
-    is_shorter = group.is_better(quickest, @loops.get(key)?.example)
-    is_better = if @has_dates and quickest.runs_out(steps) {
+    is_shorter = @is_better(group, @loops.get(key)?.sample.dialed)
+    is_better = if @has_dates and all_run_out(period, steps) {
       is_shorter and not @shown_in_time.has(key)
     } else {
       @shown_in_time.add(key) or is_shorter
     }
 
-    if is_better {
-      @loops[key] = Loop { lines, example: group.example(quickest, shown_day) }
-    }
-  } else if slowest.runs_out(steps)
-      and group.is_better(slowest, @too_many_steps.get(slowest.origin)) {
-    @too_many_steps[slowest.origin] = group.example(slowest, shown_day)
+    if is_better { @loops[key] = Lap { lines, sample: @sample(group, day) } }
+  } else if period is some(calls) and calls.slowest.runs_out(steps) {
+    example = @example_by(calls.slowest, @sample(group, day))
+    edit known = @too_many_steps.get_or_insert(example.origin, example)
+    if example.dialed.size < known.dialed.size { known = example }
   }
 
   if end is :stopped(:incomplete(line))
-      and not quickest.runs_out(steps)
-      and group.is_better(quickest, @incomplete.get(line)) {
-    @incomplete[line] = group.example(quickest, shown_day)
+      and not all_run_out(period, steps)
+      and @is_better(group, @incomplete.get(line)?.dialed) {
+    @incomplete[line] = @sample(group, day)
+  }
+}
+
+fn Survey.dialed(self, group: Group) -> Int { @routes.place(group.from).dialed + group.ending.size }
+
+// Of two calls that show a finding, the shorter is the better example.
+fn Survey.is_better(self, group: Group, known: Int?) -> Bool {
+  @dialed(group) < (known else return true)
+}
+
+fn Survey.sample(self, group: Group, day: Day) -> Sample {
+  Sample { from: group.from, ending: group.ending, day, dialed: @dialed(group) }
+}
+
+fn Survey.example(self, sample: Sample) -> Example {
+  @example_by(@routes.route(sample.from, sample.day), sample)
+}
+
+fn Survey.example_by(self, route: Route, sample: Sample) -> Example {
+  Example {
+    origin: route.origin,
+    dialed: "{route.front}{sample.ending}",
+    day: if @has_dates { day_text(sample.day) } else { none },
   }
 }
 
@@ -374,8 +402,12 @@ fn Survey.arrive(edit self, plan: Plan, table: TableId, days: Days, digits: Digi
 }
 
 fn Survey.unmatched(self) -> List<Unmatched> {
-  found = @incomplete.map((line, example) => Unmatched { line, example })
-  found.filter(rule => not @used.has(rule.line)).sorted_by(rule => rule.line)
+  var found = List<Unmatched>()
+  for line, sample in @incomplete {
+    if not @used.has(line) { found.push(Unmatched { line, example: @example(sample) }) }
+  }
+
+  found.sorted_by(rule => rule.line)
 }
 
 fn Survey.unreachable(self, plan: Plan) -> List<Unreachable> {

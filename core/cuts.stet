@@ -57,7 +57,16 @@ fn lines_that_could_cut(plan: Plan, days: Days, unused: Set<Line>) -> Set<Line> 
   digits: Digits = "0".repeat(max_standard_digits + 1)
   for _, origin in plan.origins {
     if trims_among(plan, origin.numbers, unused).is_empty() { continue }
-    survey.look_up(plan, Group(origin.name, :rewritten, origin.numbers, days, digits, digits.size))
+    from = survey.routes.add_origin(origin.name, days)
+    survey.look_up(plan, Group {
+      form: :rewritten,
+      table: origin.numbers,
+      days,
+      digits,
+      free: digits.size,
+      from,
+      ending: digits,
+    })
   }
 
   for free in reverse 1..=digits.size { survey.split_forks(plan, free) }
@@ -84,7 +93,8 @@ fn find_takers(
 
   var survey = Survey { days, has_dates: plan.has_dates(), numbers, traps: Traps() }
   for origin in origins {
-    for length in 1..=max_digits { survey.start(plan, origin, :dialed, length) }
+    place = survey.routes.add_origin(origin.name, days)
+    for length in 1..=max_digits { survey.start(plan, place, :dialed, origin.start, length) }
   }
 
   for free in reverse 1..=max_digits {

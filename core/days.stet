@@ -45,3 +45,30 @@ pub fn Days.before(self, day: Day) -> Days? {
 pub fn Days.after(self, day: Day) -> Days? {
   if day < @last { Days { ..self, first: max(@first, day + 1) } } else { none }
 }
+
+// Any days, as runs that are in order and have days between them.
+pub type DaySet { pub readonly runs: List<Days> = [] }
+
+pub fn DaySet.new() -> DaySet { DaySet {} }
+
+// The position of the first run that doesn't end before this day.
+pub fn DaySet.position(self, day: Int) -> Size {
+  claim result <= @runs.size
+
+  @runs.partition_point(run => run.last < day)
+}
+
+// Returns whether any of the days is new.
+pub fn DaySet.add(edit self, days: Days) -> ignorable Bool {
+  at = @position(days.first - 1)
+  if @runs.get(at) is some(run) and run.has_all(days) { return false }
+
+  var joined = days
+  while @runs.get(at) is some(run) and run.first <= days.last + 1 {
+    joined = Days { first: min(joined.first, run.first), last: max(joined.last, run.last) }
+    _ = @runs.remove(at)
+  }
+
+  @runs.insert(at, joined)
+  true
+}

@@ -39,3 +39,20 @@ test "runs of days include both of their ends" {
   expect days.shared_with(Days { first: 5 }) == Days { first: 5, last: 5 }
   expect days.shared_with(each(Days { first: 6 }, Days { last: 2 })) is none
 }
+
+type Near = i32 where 1 <= it <= 12
+
+test "a set has just the days that were added, in as few runs as can be" (
+  ends: List<(Near, Near)>,
+) {
+  var set = DaySet(), added = Set<Day>()
+  all = List.filled_by(14, n => Day(n))
+  for (a, b) in ends {
+    days = Days { first: min(a, b), last: max(a, b) }
+    listed = all.filter(day => days.has(day))
+    expect set.add(days) == listed.any(day => not added.has(day))
+    added.extend(listed)
+    for day in all { expect set.runs.any(run => run.has(day)) == added.has(day) }
+    for at in 1..set.runs.size { expect set.runs[at - 1].last + 1 < set.runs[at].first }
+  }
+}

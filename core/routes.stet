@@ -1,114 +1,134 @@
-// The calls that lead to a group of numbers, which may differ from day to day.
+// The ways that calls take to the places where `check`'s groups meet.
 //
-// A large table may be reached by another call on each of a thousand days. `check` still goes
-// through it just once, with all of its groups sharing the list of those calls.
+// A large table may be reached by another call on each of a thousand days, and groups may meet at
+// each of its nodes. So a place only keeps the last leg of each way there. Each day's calls are
+// worked out from those for an example, or if some call may be running out of steps.
 
-import ./days { Day, Days }
+import ./days { Day, DaySet, Days }
+import ./periods { Period, Periods, Route }
 import ./rule { Digits }
-import ./walk { max_steps }
+import ./walk { Steps, max_steps }
 
-// A call, and how many of its `max_steps` it has used. It dialed `front`, and then the digits that
-// the group keeps.
-pub data Route { origin: Text, front: Digits = "", steps: Size = 0 }
+// Places are numbered in order, and every leg is from an earlier one.
+pub type PlaceId = Size
 
-// The routes that take the fewest steps and the most, on each of some days.
-pub data Period { days: Days, quickest: Route, slowest: Route }
+// On these days, calls go on from a place by dialing more digits and taking more steps.
+pub data Leg { from: PlaceId, days: Days, digits: Digits, steps: Steps }
 
-// Periods in order, with no day missing between them.
-pub type Routes { periods: List<Period>, pub readonly most_steps: Size }
-
-pub fn Routes.new(periods: [Period]) -> Routes {
-  var most_steps: Size = 0
-  for period in periods { most_steps = max(most_steps, period.slowest.steps) }
-  Routes { periods, most_steps }
+// An origin, which has no legs, or where groups met.
+pub type Place {
+  legs: List<Leg> = [],
+  // No call takes fewer steps to get here, or more.
+  fewest_steps: Steps = 0,
+  pub readonly most_steps: Steps = 0,
+  // Whether both of those are known to be taken on each of the place's days.
+  is_even: Bool = true,
+  // How many digits a call with the fewest steps has dialed.
+  pub readonly dialed: Size = 0,
 }
 
-fn position(periods: [Period], day: Day) -> Size {
-  claim result <= periods.size
+pub type Routes { places: List<Place> = [], worked_out: Map<PlaceId, Periods> = Map() }
 
-  periods.partition_point(period => period.days.last < day)
+pub fn Routes.new() -> Routes { Routes {} }
+
+pub fn Routes.place(self, id: PlaceId) -> read Place {
+  @places.get(id) else panic("places are never removed")
 }
 
-pub fn Routes.on(self, day: Day) -> read Period {
-  @periods.get(position(@periods, day)) else panic("a group has a route on each of its days")
+pub fn Routes.add_origin(edit self, origin: Str, days: Days) -> PlaceId {
+  id = @places.size
+  route = Route { origin }
+  @places.push(Place {})
+  @worked_out.get_or_insert(id, Periods()).add(Period { days, quickest: route, slowest: route })
+  id
 }
 
-// The routes on some of the days, once they've dialed more digits and taken more steps.
-pub fn Routes.extended(self, days: Days, digits: Digits, steps: Size) -> List<Period> {
-  var found = List<Period>()
-  for period in @periods[position(@periods, days.first)..] {
-    found.push(Period {
-      days: period.days.shared_with(days) else break,
-      quickest: period.quickest.extended(digits, steps),
-      slowest: period.slowest.extended(digits, steps),
-    })
+fn Routes.fewest_steps(self, leg: Leg) -> Steps {
+  min(@place(leg.from).fewest_steps + leg.steps, max_steps)
+}
+
+fn Routes.most_steps(self, leg: Leg) -> Steps {
+  min(@place(leg.from).most_steps + leg.steps, max_steps)
+}
+
+// Legs that are alike mostly come one after another, so only the latest few are compared.
+const compared_legs = 4
+
+// Whether it's plain that a new leg is neither the quickest nor the slowest way on any day.
+pub fn Routes.is_outdone(self, new: Leg, legs: [Leg]) -> Bool {
+  var has_as_quick = false, has_as_slow = false
+  for leg in legs.last_items(compared_legs) {
+    if not leg.days.has_all(new.days) or not @place(leg.from).is_even { continue }
+    if @fewest_steps(leg) <= @fewest_steps(new) { has_as_quick = true }
+    if @most_steps(leg) >= @most_steps(new) { has_as_slow = true }
   }
 
-  found
+  has_as_quick and has_as_slow
 }
 
-pub fn Route.extended(self, digits: Digits, steps: Size) -> Route {
-  Route { origin: @origin, front: "{@front}{digits}", steps: min(@steps + steps, max_steps) }
+// Adds the place where these legs meet, or one for each run of days if there are days with none.
+pub fn Routes.meet(edit self, take legs: List<Leg>) -> List<(Days, PlaceId)> {
+  var days = DaySet()
+  for leg in legs { days.add(leg.days) }
+
+  var by_run = days.runs.map(_ => List<Leg>())
+  for leg in take legs {
+    edit its_run = by_run.get(days.position(leg.days.first)) else panic("its days were added")
+    its_run.push(leg)
+  }
+
+  var met = List<(Days, PlaceId)>()
+  for at, its_legs in take by_run {
+    met.push((days.runs[at], @places.size))
+    @places.push(@meeting(days.runs[at], its_legs))
+  }
+
+  met
 }
 
-// Whether the call has no step left, once it has taken this many more.
-pub fn Route.runs_out(self, steps: Int) -> Bool { steps >= max_steps - @steps }
+fn Routes.meeting(self, days: Days, take legs: List<Leg>) -> Place {
+  quickest = legs.min_by(leg => @fewest_steps(leg)) else panic("each run has a leg")
+  slowest = legs.max_by(leg => @most_steps(leg)) else panic("each run has a leg")
+  Place {
+    fewest_steps: @fewest_steps(quickest),
+    most_steps: @most_steps(slowest),
+    is_even: legs.all(leg => leg.days == days and @place(leg.from).is_even),
+    dialed: Size.of(@place(quickest.from).dialed + quickest.digits.size)
+      else panic("no call dials more than 32 digits"),
+    legs,
+  }
+}
 
-// The routes of all the groups that have come to one place. Its periods are in order, but there may
-// be days between them.
-pub type Meeting { periods: List<Period> }
+// The calls that take the fewest steps and the most to get to a place, on one of its days.
+pub fn Routes.period(edit self, id: PlaceId, day: Day) -> Period {
+  @work_out(id)
+  @periods(id).on(day)
+}
 
-pub fn Meeting.new(take periods: List<Period>) -> Meeting { Meeting { periods } }
+fn Routes.periods(self, id: PlaceId) -> read Periods {
+  @worked_out.get(id) else panic("it was just worked out")
+}
 
-// Keeps the period's routes for the days that have none, or none as quick or as slow.
-pub fn Meeting.add(edit self, new: Period) {
-  var rest = new.days, at = position(@periods, rest.first)
-  loop {
-    days = rest.before_an_end_of(@periods.get(at)?.days else rest)
-    if @periods.get(at) is some(known) and known.days.has(days.first) {
-      is_quicker = new.quickest.steps < known.quickest.steps
-      is_slower = new.slowest.steps > known.slowest.steps
-      if is_quicker or is_slower {
-        at = @cut_out(at, days)
-        if is_quicker { @periods[at].quickest = new.quickest }
-        if is_slower { @periods[at].slowest = new.slowest }
-      }
-    } else {
-      @periods.insert(at, Period { ..new, days })
+fn Routes.work_out(edit self, id: PlaceId) {
+  if @worked_out.has(id) { return }
+
+  var periods = Periods()
+  for leg in copy @place(id).legs {
+    @work_out(leg.from)
+    for period in @periods(leg.from).extended(leg.days, leg.digits, leg.steps) {
+      periods.add(period)
     }
-
-    rest = rest.after(days.last) else return
-    at += 1
   }
+
+  @worked_out[id] = periods
 }
 
-// Gives some of a period's days a period of their own, and returns its position.
-fn Meeting.cut_out(edit self, at: Size, days: Days) -> Size {
-  require at < @periods.size
-  claim result < @periods.size
+// A call that gets to a place on one of its days. It's the quickest if `period` has been asked
+// about that place.
+pub fn Routes.route(self, id: PlaceId, day: Day) -> Route {
+  if @worked_out.get(id) is some(periods) { return periods.on(day).quickest }
 
-  whole = @periods[at].days
-  @periods[at].days = days
-  if whole.after(days.last) is some(later) {
-    @periods.insert(at + 1, Period { ..@periods[at], days: later })
-  }
-
-  earlier = whole.before(days.first) else return at
-  @periods.insert(at, Period { ..@periods[at], days: earlier })
-  at + 1
-}
-
-// Returns each unbroken run of days that have a route, with those routes.
-pub fn Meeting.runs(self) -> List<(Days, Routes)> {
-  var runs = List<(Days, Routes)>(), start: Size = 0
-  for at, period in @periods {
-    if @periods.get(at + 1)?.days.first == period.days.last + 1 { continue }
-    first = @periods[start].days.first
-    if first > period.days.last { panic("periods are in order") }
-    days = Days { first, last: period.days.last }
-    runs.push((days, Routes(@periods[start..=at])))
-    start = at + 1
-  }
-
-  runs
+  leg = @place(id).legs.min_by(leg => (not leg.days.has(day), @fewest_steps(leg)))
+    else panic("only an origin has no legs")
+  @route(leg.from, day).extended(leg.digits, leg.steps)
 }

@@ -1,45 +1,47 @@
-type Near = i32 where 1 <= it <= 8
-type Offer { ends: (Near, Near), quickest: Near, slowest: Near }
+type Near = i32 where 1 <= it <= 4
+type Sketch { from: u8, ends: (Near, Near), steps: Near }
 
-fn Offer.period(self, name: Int) -> Period {
-  Period {
-    days: Days { first: min(@ends.0, @ends.1), last: max(@ends.0, @ends.1) },
-    quickest: Route { origin: "{name}", steps: @quickest },
-    slowest: Route { origin: "{name}", steps: @slowest },
+// A place, with every call that gets there and its day.
+type Known { id: PlaceId, days: Days, calls: List<(Day, Route)> }
+
+test "a place has the quickest and the slowest of each day's calls" (meetings: List<List<Sketch>>) {
+  var routes = Routes()
+  week = Days { first: 1, last: 4 }
+  all_days: List<Day> = [1, 2, 3, 4]
+  starts = all_days.map(day => (day, Route { origin: "o" }))
+  var places: List<Known> = [Known { id: routes.add_origin("o", week), days: week, calls: starts }]
+  for sketches in meetings.first_items(5) {
+    var legs = List<Leg>(), calls = List<(Day, Route)>()
+    for at, sketch in sketches.first_items(8) {
+      from = places[Int(sketch.from) % places.size]
+      (a, b) = sketch.ends
+      days = from.days.shared_with(Days { first: min(a, b), last: max(a, b) }) else continue
+      leg = Leg { from: from.id, days, digits: "{at}", steps: sketch.steps }
+      for (day, route) in from.calls {
+        if days.has(day) { calls.push((day, route.extended(leg.digits, leg.steps))) }
+      }
+
+      if not routes.is_outdone(leg, legs) { legs.push(leg) }
+    }
+
+    met = routes.meet(legs)
+    for day in all_days {
+      expect met.count(run => run.0.has(day)) == min(calls.count(call => call.0 == day), 1)
+    }
+
+    for (days, id) in met { places.push(Known { id, days, calls }) }
   }
-}
 
-test "a meeting keeps each day's quickest and slowest routes, and no other day" (
-  offers: List<Offer>,
-) {
-  periods = List.filled_by(offers.size, at => offers[at].period(at))
-  var meeting = Meeting([])
-  for period in periods { meeting.add(period) }
+  for place in places {
+    for day in all_days.filter(day => place.days.has(day)) {
+      calls = place.calls.filter(call => call.0 == day).map(call => call.1)
+      expect calls.has(routes.route(place.id, day))
 
-  runs = meeting.runs()
-  for at in 1..runs.size { expect runs[at - 1].0.last + 1 < runs[at].0.first }
-  for day in List.filled_by(10, n => i32(n)) {
-    that_day = periods.filter(period => period.days.has(day))
-    expect runs.any(run => run.0.has(day)) == not that_day.is_empty()
-    (days, routes) = runs.first_where(run => run.0.has(day)) else continue
-    kept = routes.on(day)
-    expect kept.days.has(day)
-      and days.has_all(kept.days)
-      and kept.slowest.steps <= routes.most_steps
-    expect kept.quickest == that_day.min_by(period => period.quickest.steps)?.quickest
-    expect kept.slowest == that_day.min_by(period => -period.slowest.steps)?.slowest
+      period = routes.period(place.id, day)
+      expect period.quickest == calls.min_by(route => route.steps)
+      expect period.slowest == calls.min_by(route => -route.steps)
+      expect period.slowest.steps <= routes.place(place.id).most_steps
+      expect routes.route(place.id, day) == period.quickest
+    }
   }
-}
-
-test "routes are extended on just the days that are asked for" {
-  periods = [i32(1), 3, 5, 7].map(
-    first => Offer { ends: (first, first + 1), quickest: 1, slowest: 2 }.period(0)
-  )
-  extended = Routes(periods).extended(Days { first: 4, last: 5 }, "12", 9_999)
-  route = Route { origin: "0", front: "12", steps: 10_000 }
-  expect extended == [i32(4), 5].map(day => Period {
-    days: Days { first: day, last: day },
-    quickest: route,
-    slowest: route,
-  })
 }
