@@ -104,4 +104,27 @@ class Moves(Costs):
         self.assert_clean(*plans)
 
 
+def with_offices(dates, offices):
+    """Returns a plan whose redirects have these dates, and whose offices have these rules."""
+    plan = national(len(dates))
+    for i, its_dates in enumerate(dates, 1):
+        plan[0]["table national"][i] += f" {its_dates}"
+    for k, rules in enumerate(offices):
+        plan[SWITCHES[-1]][f"origin x{k} to x{k}"] = [f"table x{k}", *rules]
+    return plan
+
+
+class Offices(Costs):
+    """Many offices bar a prefix, and the redirects have dates. A twin has no dates."""
+
+    def twin(self, text):
+        return re.sub(r" (from|until) \S+", "", text)
+
+    def test_20_000_offices_bar_premium_calls(self):
+        offices = [["09 11 reject", "any any to national"]] * 20_000
+        yearly = [f"from {day(2017, i // 14)} until {day(2017, i // 14 + 364)}" for i in range(50_000)]
+        newest_first = [f"from {day(2024, 999 - i // 50)}" for i in range(50_000)]
+        self.assert_clean(with_offices(yearly, offices), with_offices(newest_first, offices))
+
+
 unittest.main()
