@@ -126,5 +126,19 @@ class Offices(Costs):
         newest_first = [f"from {day(2024, 999 - i // 50)}" for i in range(50_000)]
         self.assert_clean(with_offices(yearly, offices), with_offices(newest_first, offices))
 
+    def test_offices_bar_any_prefix_and_dates_come_in_any_order(self):
+        rng = random.Random(1)
+        plans = []
+        for days in in_each_order(rng, [i // 4 * 2 for i in range(5000)]):
+            for dates in ["from {0}", "until {0}", "from {0} until {0}", "from {0} until {1}"]:
+                width, office_dates = rng.randint(1, 3), rng.choice(["", "from {0}", "until {0}"])
+                offices = [[
+                    f"0{rng.randrange(8 * 10**width, 10**(width + 1)) // 10} 11 reject",
+                    f"any any to national {office_dates.format(day(2017, rng.choice(days)))}",
+                ] for _ in range(3000)]
+                redirects = [dates.format(day(2017, later), day(2017, later + 364)) for later in days]
+                plans.append(with_offices(redirects, offices))
+        self.assert_clean(*plans)
+
 
 unittest.main()
