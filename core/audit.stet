@@ -17,6 +17,7 @@ import ./arrivals { Arrivals }
 import ./days { Day, Days, day_text, every_day, read_day }
 import ./periods { Period, Route }
 import ./plan { Origin, Plan, TableId, shared_numbers }
+import ./repeats { Repeats, Spot }
 import ./routes { Leg, PlaceId, Routes }
 import ./rule { Digits, Line, Rule, max_digits }
 import ./syntax { max_standard_digits }
@@ -192,6 +193,7 @@ type Survey {
   routes: Routes = Routes(),
   arrivals: Map<TableId, Arrivals> = Map(),
   traps: Traps,
+  repeats: Repeats = Repeats(),
   used: Set<Line> = Set(),
   // A call that's too short for the rule on each line.
   incomplete: Map<Line, Sample> = Map(),
@@ -232,106 +234,134 @@ fn Survey.follow(edit self, plan: Plan, group: Group) {
   }
 }
 
+// A group on its way through the tables, on the first of some days.
+type Trip {
+  walk: Walk,
+  // The days on which it has gone the same way so far.
+  days: Days,
+  // That day's calls, once one of them may be at its last step. Until then they make no difference.
+  period: Period? = none,
+  // The spots where its rule depends on the day, with the steps that it took to get to each.
+  spots: List<(Spot, Size)> = [],
+}
+
+// Whether any of its calls has a step left, once it has taken this many since the group's place.
+fn Trip.has_step_left(self, steps: Int) -> Bool {
+  not (@period else return true).quickest.runs_out(steps)
+}
+
 // Moves a group on for as long as all of its numbers go the same way. It goes on even if its calls
-// have run out of steps, since that may be because of a loop. It stops at a trap, beyond which
-// there's nothing new to find. Returns the last of these days up to which it goes as on the first.
-fn Survey.follow_from(edit self, plan: Plan, group: Group, all_days: Days) -> Day {
-  day = all_days.first
+// have run out of steps, since that may be because of a loop. It stops at a trap or a repeat,
+// beyond which there's nothing new to find. Returns the last of these days up to which it goes as
+// on the first.
+fn Survey.follow_from(edit self, plan: Plan, group: Group, days: Days) -> Day {
+  day = days.first
   most_steps = @routes.place(group.from).most_steps
   dialed = @dialed(group)
-  var period: Period? = none
-  var walk = Walk { table: group.table, digits: group.digits }, free = group.free, days = all_days
+  var trip = Trip { walk: Walk { table: group.table, digits: group.digits }, days }
+  var free = group.free
   loop {
-    table = plan.table(walk.table)
-    size = walk.digits.size
-    steps = group.steps + walk.trail.size
-    if table.index.fork(day, walk.digits.bytes[..size - free], size) is some(prefix) {
-      @wait_at(prefix, Group {
-        form: group.form,
-        table: walk.table,
-        days,
-        digits: walk.digits,
-        free,
-        from: group.from,
-        steps: min(steps, max_steps),
-        ending: group.ending,
-      })
-
-      return days.last
+    table = plan.table(trip.walk.table)
+    size = trip.walk.digits.size
+    steps = group.steps + trip.walk.trail.size
+    fixed = trip.walk.digits.bytes[..size - free]
+    if table.index.fork(day, fixed, size) is some(prefix) {
+      @wait_at(prefix, group.after(trip, free))
+      return trip.days.last
     }
 
-    if @has_dates { days = table.index.steady_days(days, walk.digits) }
+    if @has_dates {
+      // Groups that were split in this table are all different.
+      node = if trip.walk.table == group.table { none } else { table.index.node_of(fixed) }
+      spot = node.map(at => Spot { table: trip.walk.table, node: at, free, dialed })
+      if spot is some(here)
+          and @repeats.find(here, day, most_steps + steps) is some((last, ahead)) {
+        trip.days = trip.days.before_an_end_of(Days { last })
+        @note_repeats(group, trip, ahead)
+        return trip.days.last
+      }
 
-    // The day's calls make no difference until one of them may be at its last step.
-    if period is none and most_steps + steps + 1 >= max_steps {
-      calls = @routes.period(group.from, day)
-      days = days.before_an_end_of(calls.days)
-      period = calls
+      steady = table.index.steady_days(trip.days, trip.walk.digits)
+      if spot is some(here) and (steady != trip.days or @repeats.has(here)) {
+        trip.spots.push((here, trip.walk.trail.size))
+      }
+
+      trip.days = steady
     }
 
-    if table.find(day, walk.digits) is some(rule) and size >= rule.pattern.shortest {
-      if not all_run_out(period, steps) { @used.add(rule.line) }
+    if trip.period is none and most_steps + steps + 1 >= max_steps {
+      period = @routes.period(group.from, day)
+      trip.days = trip.days.before_an_end_of(period.days)
+      trip.period = period
+    }
+
+    if table.find(day, trip.walk.digits) is some(rule) and size >= rule.pattern.shortest {
+      if trip.has_step_left(steps) { @used.add(rule.line) }
       free = min(free, size - rule.strip)
     }
 
-    match walk.advance(plan, day) {
+    match trip.walk.advance(plan, day) {
       none => {}
       some(:stopped(:no_rule(id))) if group.form is :standard and id != shared_numbers => {
-        walk.table = shared_numbers
+        trip.walk.table = shared_numbers
       }
-      some(:done) if @numbers is some(id) and not all_run_out(period, steps) => {
-        @look_up(plan, Group {
-          form: :rewritten,
-          table: id,
-          days,
-          digits: walk.digits,
-          free,
-          from: group.from,
-          ending: walk.digits,
-        })
-
-        return days.last
+      some(:done) if @numbers is some(id) and trip.has_step_left(steps) => {
+        @look_up(plan, Group { ..group.after(trip, free), form: :rewritten, table: id })
+        return trip.days.last
       }
       some(end) => {
-        @record_end(group, day, period, steps, end)
-        if end is :stopped(:looping(lines))
-            and Future.of_loop(plan, walk, lines.size, dialed) is some(future) {
-          @set_traps(plan, group, period, days, walk, future)
+        @record_end(group, trip, steps, end)
+        if end is :stopped(:looping(lines)) {
+          future = Future.of_loop(plan, trip.walk, lines.size, dialed) else return trip.days.last
+          @set_traps(plan, group, trip, future)
+        } else {
+          @note_repeats(group, trip, 0)
         }
 
-        return days.last
+        return trip.days.last
       }
     }
 
-    if not all_run_out(period, group.steps + walk.trail.size) {
-      @arrive(plan, walk.table, days, walk.digits, free)
+    if trip.has_step_left(group.steps + trip.walk.trail.size) {
+      @arrive(plan, trip.walk.table, trip.days, trip.walk.digits, free)
     }
 
-    if @traps.find(walk, days, free, dialed) is some(future) {
-      @set_traps(plan, group, period, days, walk, future)
-      return days.last
+    if @traps.find(trip.walk, trip.days, free, dialed) is some(future) {
+      @set_traps(plan, group, trip, future)
+      return trip.days.last
     }
   }
 }
 
-// Whether none of a period's calls has a step left, once it has taken this many more. There's no
-// period if no call is near the limit.
-fn all_run_out(period: Period?, steps: Int) -> Bool {
-  period is some(calls) and calls.quickest.runs_out(steps)
+// The group where a trip has taken it, with the digits that are still free.
+fn Group.after(self, trip: Trip, free: Size) -> Group {
+  require free <= @free, free <= trip.walk.digits.size
+
+  Group {
+    form: @form,
+    table: trip.walk.table,
+    days: trip.days,
+    digits: trip.walk.digits,
+    free,
+    from: @from,
+    steps: min(@steps + trip.walk.trail.size, max_steps),
+    ending: @ending,
+  }
 }
 
 // Later groups that go this way needn't be followed, if all the rules and arrivals on it are noted.
-fn Survey.set_traps(
-  edit self,
-  plan: Plan,
-  group: Group,
-  period: Period?,
-  days: Days,
-  walk: Walk,
-  future: Future,
-) {
-  if all_run_out(period, group.steps + walk.trail.size) { return }
-  @traps.add(plan, walk.trail, days, group.free, future)
+fn Survey.set_traps(edit self, plan: Plan, group: Group, trip: Trip, future: Future) {
+  if not trip.has_step_left(group.steps + trip.walk.trail.size) { return }
+  @traps.add(plan, trip.walk.trail, trip.days, group.free, future)
+  @note_repeats(group, trip, future.steps)
+}
+
+// The same goes for those that come to a trip's spots, if its calls have the steps that lie ahead.
+fn Survey.note_repeats(edit self, group: Group, trip: Trip, ahead: Steps) {
+  total = trip.walk.trail.size + ahead
+  if @routes.place(group.from).most_steps + group.steps + total < max_steps {
+    @repeats.add(trip.spots, trip.days, total)
+  }
 }
 
 // Keeps a group until it's time to split it, as one with any other that has the same numbers.
@@ -347,26 +377,27 @@ fn Survey.wait_at(edit self, prefix: Size, take group: Group) {
 
 // Notes what became of a group on a day, in the table that it came to this many steps after its
 // place.
-fn Survey.record_end(edit self, group: Group, day: Day, period: Period?, steps: Int, end: End) {
+fn Survey.record_end(edit self, group: Group, trip: Trip, steps: Int, end: End) {
+  day = trip.days.first
   if end is :stopped(:looping(lines)) {
     // In a plan with dates, a call that's sure to get this far is a better example than any other.
     key = Set.of(lines).keys().sorted()
     is_shorter = @is_better(group, @loops.get(key)?.sample.dialed)
-    is_better = if @has_dates and all_run_out(period, steps) {
+    is_better = if @has_dates and not trip.has_step_left(steps) {
       is_shorter and not @shown_in_time.has(key)
     } else {
       @shown_in_time.add(key) or is_shorter
     }
 
     if is_better { @loops[key] = Lap { lines, sample: @sample(group, day) } }
-  } else if period is some(calls) and calls.slowest.runs_out(steps) {
-    example = @example_by(calls.slowest, @sample(group, day))
+  } else if trip.period is some(period) and period.slowest.runs_out(steps) {
+    example = @example_by(period.slowest, @sample(group, day))
     edit known = @too_many_steps.get_or_insert(example.origin, example)
     if example.dialed.size < known.dialed.size { known = example }
   }
 
   if end is :stopped(:incomplete(line))
-      and not all_run_out(period, steps)
+      and trip.has_step_left(steps)
       and @is_better(group, @incomplete.get(line)?.dialed) {
     @incomplete[line] = @sample(group, day)
   }

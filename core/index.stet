@@ -258,3 +258,14 @@ pub fn Index.place(self, prefix: [u8]) -> (Size, Size) {
 
   (at, prefix.size)
 }
+
+// Returns the node that has just this prefix, if there is one.
+pub fn Index.node_of(self, prefix: [u8]) -> Size? {
+  var at: Size = 0
+  for byte in prefix {
+    at = @node(at).children[digit_value(byte)]
+    if at == 0 { return none }
+  }
+
+  at
+}

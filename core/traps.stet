@@ -21,7 +21,7 @@ pub type Future {
   // No table will read this many of its last digits.
   unread: Size,
   // Whatever those are, the loop shows within this many more steps.
-  steps: Steps,
+  pub readonly steps: Steps,
   // The length of a call that was followed all the way. A shorter one would be a better example.
   dialed: Int,
 }
