@@ -141,4 +141,28 @@ class Offices(Costs):
         self.assert_clean(*plans)
 
 
+def hidden_trims(plan):
+    """Returns the report that each line with `trim` is hidden by the one above it."""
+    lines = [(at, line) for at, line in enumerate(text_of(plan).splitlines(), 1) if " trim" in line]
+    return [text for at, line in lines
+            for text in [f"unreachable, because line {at - 1} is found first", f"  line {at}: {line}"]]
+
+
+class Trims(Costs):
+    """Some lines with `trim` accept no number themselves. A twin lacks that word."""
+
+    def twin(self, text):
+        return text.replace(" trim", "")
+
+    def test_switchboards_and_a_shared_line_and_unreachable_lines(self):
+        switchboards, shared, unreachable = national(), national(), national()
+        shared[0]["numbers"].insert(1, "44 12 type national trim")
+        shared[299]["table public"][0] = "2-9 7+ add 44299 done"
+        for s in SWITCHES:
+            switchboards[s]["numbers"].append(f"44{s}5550000 12 type local trim")
+            switchboards[s]["table public"][0] = f"2-9 7-8 add 44{s} done"
+            unreachable[s]["numbers"].append(f"44{s} 12 type local trim from 2027-04-01")
+        self.assertEqual(self.check_all([switchboards, shared, unreachable]), [CLEAN, CLEAN, hidden_trims(unreachable)])
+
+
 unittest.main()
