@@ -38,8 +38,8 @@ def national(redirects=50_000):
     return plan
 
 
-def text_of(plan):
-    return "\n".join(line for switch in plan.values() for heading, lines in switch.items() for line in [heading, *lines])
+def lines_of(plan):
+    return [(s, line) for s in plan for heading, lines in plan[s].items() for line in [heading, *lines]]
 
 
 def day(year, later):
@@ -53,7 +53,7 @@ def in_each_order(rng, items):
 class Costs(unittest.TestCase):
     def check(self, plan):
         """Returns the report, which may take at most ten times the twin's time and five times its memory."""
-        text = text_of(plan)
+        text = "\n".join(line for _, line in lines_of(plan))
         _, twin_time, twin_memory = billing(PROGRAM, "check", self.twin(text))
         report, time, memory = billing(PROGRAM, "check", text, most_seconds=math.ceil(11 * twin_time))
         print(f"{time:.1f} s against {twin_time:.1f}, and {memory / twin_memory:.1f} times the memory", flush=True)
@@ -141,11 +141,13 @@ class Offices(Costs):
         self.assert_clean(*plans)
 
 
-def hidden_trims(plan):
-    """Returns the report that each line with `trim` is hidden by the one above it."""
-    lines = [(at, line) for at, line in enumerate(text_of(plan).splitlines(), 1) if " trim" in line]
-    return [text for at, line in lines
-            for text in [f"unreachable, because line {at - 1} is found first", f"  line {at}: {line}"]]
+def hidden_trims(plan, switches):
+    """Returns the report that these switches' lines with `trim` are each hidden by the line above."""
+    report = []
+    for at, (switch, line) in enumerate(lines_of(plan), 1):
+        if switch in switches and " trim" in line:
+            report += [f"unreachable, because line {at - 1} is found first", f"  line {at}: {line}"]
+    return report
 
 
 class Trims(Costs):
@@ -162,7 +164,29 @@ class Trims(Costs):
             switchboards[s]["numbers"].append(f"44{s}5550000 12 type local trim")
             switchboards[s]["table public"][0] = f"2-9 7-8 add 44{s} done"
             unreachable[s]["numbers"].append(f"44{s} 12 type local trim from 2027-04-01")
-        self.assertEqual(self.check_all([switchboards, shared, unreachable]), [CLEAN, CLEAN, hidden_trims(unreachable)])
+        reports = self.check_all([switchboards, shared, unreachable])
+        self.assertEqual(reports, [CLEAN, CLEAN, hidden_trims(unreachable, SWITCHES)])
+
+    def test_long_numbers_come_through_the_large_table_from_any_switches(self):
+        rng = random.Random(1)
+        plans, reports = [], []
+        for order in in_each_order(rng, SWITCHES):
+            for count in [1, 100, 199]:
+                plan = national(5000)
+                plan[0]["table national"] = [rule.replace(" 11 ", " 11-12 ", 1) for rule in plan[0]["table national"]]
+                prefix = rng.choice(["44{0}", "44{0}555", "442", "448"])
+                plan[0]["numbers"].insert(1, "44 12 type national trim from 2027-04-01")
+                for s in SWITCHES:
+                    line = f"{prefix.format(s)} 12 type local"
+                    plan[s]["numbers"] = [line, f"{line} trim from 2027-04-01"]
+
+                # These send no long number, or only before their line is in force.
+                for s in order[:count]:
+                    early = rng.choice(["", "any any to national until 2027-03-31"])
+                    plan[s]["table public"][1:] = ["any 1-11 to national", early]
+                plans.append(plan)
+                reports.append(hidden_trims(plan, order[:count]))
+        self.assertEqual(self.check_all(plans), reports)
 
 
 unittest.main()
