@@ -48,6 +48,7 @@ pub fn Arrivals.lines_found(
   var found = Map<Line, Line>()
   for length in 1..=longest {
     came = in_order.filter(arrival => (arrival.lengths & bit(length)) != 0)
+    if came.is_empty() { continue }
     for rule in rules {
       if found.has(rule.line) { continue }
       (number, day) = number_matching(rule, came, length) else continue

@@ -14,9 +14,10 @@
 part cuts
 
 import ./arrivals { Arrivals }
-import ./days { Day, Days, day_text, every_day, read_day }
+import ./days { Day, DaySet, Days, day_text, every_day, read_day }
+import ./exits { Block, Blocks, Exits }
 import ./periods { Period, Route }
-import ./plan { Origin, Plan, TableId, shared_numbers }
+import ./plan { Origin, Plan, Table, TableId, shared_numbers }
 import ./repeats { Repeats, Spot }
 import ./routes { Leg, PlaceId, Routes }
 import ./rule { Digits, Line, Rule, max_digits }
@@ -89,8 +90,7 @@ internal fn check_with(plan: Plan, days: Days, take traps: Traps) -> Findings {
     }
   }
 
-  // A group never gains a free digit, so in this order, none comes to a fork that's been split.
-  for free in reverse 1..=max_digits { survey.split_forks(plan, free) }
+  survey.split_forks(plan)
 
   var findings = Findings {
     loops: survey.loops.map((_, lap) => Loop {
@@ -106,8 +106,7 @@ internal fn check_with(plan: Plan, days: Days, take traps: Traps) -> Findings {
   findings
 }
 
-// A `rewritten` number is one that the tables have passed to `numbers`.
-type Form = dialed | standard | rewritten
+type Form = dialed | standard
 
 // The numbers that differ from `digits` only in their last `free` digits, as they enter a table.
 // Rules only edit a number's front, so those are the last digits that were dialed too.
@@ -186,8 +185,8 @@ type Survey {
   // The days that are checked.
   days: Days,
   has_dates: Bool,
-  // The section into which groups are followed once they're done, in a search for cuts.
-  numbers: TableId? = none,
+  // This is only kept in a search for cuts.
+  exits: Exits? = none,
   // The groups that are waiting to be split, by their count of free digits, table and prefix.
   forks: Map<Size, Map<(TableId, Size), Fork>> = Map(),
   routes: Routes = Routes(),
@@ -214,20 +213,19 @@ fn Survey.start(edit self, plan: Plan, from: PlaceId, form: Form, table: TableId
   @follow(plan, Group { form, table, days: @days, digits, free: length, from, ending: digits })
 }
 
-fn Survey.split_forks(edit self, plan: Plan, free: Size) {
-  require free > 0
-
-  forks = @forks.swap_remove(free) else return
-  for _, fork in take forks {
-    for group in fork.groups(edit @routes) {
-      for part in group.split() { @follow(plan, part) }
+// A group never gains a free digit, so in this order, none comes to a fork that's been split.
+fn Survey.split_forks(edit self, plan: Plan) {
+  for free in reverse 1..=max_digits {
+    forks = @forks.swap_remove(free) else continue
+    for _, fork in take forks {
+      for group in fork.groups(edit @routes) {
+        for part in group.split() { @follow(plan, part) }
+      }
     }
   }
 }
 
 fn Survey.follow(edit self, plan: Plan, group: Group) {
-  if group.form is :rewritten { return @look_up(plan, group) }
-
   var days = group.days
   loop {
     days = days.after(@follow_from(plan, group, days)) else return
@@ -305,11 +303,15 @@ fn Survey.follow_from(edit self, plan: Plan, group: Group, days: Days) -> Day {
       some(:stopped(:no_rule(id))) if group.form is :standard and id != shared_numbers => {
         trip.walk.table = shared_numbers
       }
-      some(:done) if @numbers is some(id) and trip.has_step_left(steps) => {
-        @look_up(plan, Group { ..group.after(trip, free), form: :rewritten, table: id })
-        return trip.days.last
-      }
       some(end) => {
+        // An exit is never a repeat, since another switch's calls may come next.
+        if end is :done
+            and edit @exits is some(exits)
+            and exits.block(trip.walk.digits, free) is some(block) {
+          exits.add(group.from, block, min(steps, max_steps), trip.days)
+          return trip.days.last
+        }
+
         @record_end(group, trip, steps, end)
         if end is :stopped(:looping(lines)) {
           future = Future.of_loop(plan, trip.walk, lines.size, dialed) else return trip.days.last

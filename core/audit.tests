@@ -351,3 +351,31 @@ test "a line cuts a call that's done on its last step, but not one that has run 
   plan = plan_of("numbers;1 3 type x;1 3 type y trim;{tables};{detours};switch s;origin o to a")
   expect check(plan).unreachable.map(rule => rule.line) == if steps == 4998 { [] } else { [3, 9] }
 }
+
+// Gives the switches whose line with `trim` is unreachable. Each has a rule for its first table.
+fn never_cutting(shared: Str, rules: [Str]) -> List<Int> {
+  switches = List.filled_by(rules.size, at => {
+    "switch s{at};numbers;1 3 type x;1 3 type y trim from 2027-04-01;origin o to a;table a;{rules[at]}"
+  })
+
+  plan = plan_of("{shared};{switches.join(";")}")
+  check(plan).unreachable.map(rule => (rule.line - shared.count(";") - 1) / 7)
+}
+
+test "a switch's calls keep their own days after they've met another's" {
+  (early, late) = ("any 4 to b until 2027-03-31", "any 4 to b from 2027-03-01")
+  expect never_cutting("table b;12 4 done", [early, late, early]) == [0, 2]
+}
+
+test "a switch's calls keep their own steps after they've met another's" {
+  steps = each(4998, 4999)
+  detours = "{detour("p", 4999, "b")};{detour("q", steps, "c")}"
+  (quick, slow) = ("any 4 to b", "any 4 to p0")
+  expect never_cutting("table b;1 4 to q0;table c;any 4 done;{detours}", [slow, quick, slow])
+    == if steps == 4998 { [] } else { [0, 2] }
+}
+
+test "each switch's line cuts a number that they all send through a rule with dates" {
+  rule = "2 1 strip 1 add 1234 to b"
+  expect never_cutting("table b;1234 4 done from 2027-05-01", [rule, rule]) == []
+}

@@ -72,3 +72,15 @@ pub fn DaySet.add(edit self, days: Days) -> ignorable Bool {
   @runs.insert(at, joined)
   true
 }
+
+// The runs of days that are in both sets.
+pub fn DaySet.shared_with(self, other: DaySet) -> List<Days> {
+  var shared = List<Days>()
+  for run in @runs {
+    for other_run in other.runs[other.position(run.first)..] {
+      shared.push(run.shared_with(other_run) else break)
+    }
+  }
+
+  shared
+}

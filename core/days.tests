@@ -56,3 +56,13 @@ test "a set has just the days that were added, in as few runs as can be" (
     for at in 1..set.runs.size { expect set.runs[at - 1].last + 1 < set.runs[at].first }
   }
 }
+
+fn set_of(days: [Near]) -> DaySet {
+  var set = DaySet()
+  for day in days { set.add(Days { first: day, last: day }) }
+  set
+}
+
+test "two sets share the days that are in both" (a: List<Near>, b: List<Near>) {
+  expect set_of(a).shared_with(set_of(b)) == set_of(a.filter(day => b.has(day))).runs
+}

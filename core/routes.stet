@@ -17,7 +17,7 @@ pub data Leg { from: PlaceId, days: Days, digits: Digits, steps: Steps }
 
 // An origin, which has no legs, or where groups met.
 pub type Place {
-  legs: List<Leg> = [],
+  pub readonly legs: List<Leg> = [],
   // No call takes fewer steps to get here, or more.
   fewest_steps: Steps = 0,
   pub readonly most_steps: Steps = 0,
@@ -27,9 +27,14 @@ pub type Place {
   pub readonly dialed: Size = 0,
 }
 
-pub type Routes { places: List<Place> = [], worked_out: Map<PlaceId, Periods> = Map() }
+pub type Routes {
+  // Whether each origin's quickest ways are kept, and not just the quickest of all.
+  tells_origins_apart: Bool,
+  pub readonly places: List<Place> = [],
+  worked_out: Map<PlaceId, Periods> = Map(),
+}
 
-pub fn Routes.new() -> Routes { Routes {} }
+pub fn Routes.new(tells_origins_apart: Bool = false) -> Routes { Routes { tells_origins_apart } }
 
 pub fn Routes.place(self, id: PlaceId) -> read Place {
   @places.get(id) else panic("places are never removed")
@@ -58,6 +63,7 @@ const compared_legs = 4
 pub fn Routes.is_outdone(self, new: Leg, legs: [Leg]) -> Bool {
   var has_as_quick = false, has_as_slow = false
   for leg in legs.last_items(compared_legs) {
+    if @tells_origins_apart and leg.from != new.from { continue }
     if not leg.days.has_all(new.days) or not @place(leg.from).is_even { continue }
     if @fewest_steps(leg) <= @fewest_steps(new) { has_as_quick = true }
     if @most_steps(leg) >= @most_steps(new) { has_as_slow = true }

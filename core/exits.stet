@@ -1,0 +1,133 @@
+// Remembers the long numbers that leave the tables, to tell which of them a switch's calls bring.
+
+import sorted { SortedMap }
+import ./days { DaySet, Days }
+import ./plan { Table }
+import ./routes { PlaceId, Routes }
+import ./rule { Digits, Rule }
+import ./syntax { max_standard_digits }
+import ./walk { Steps, max_steps }
+
+// The numbers that have a prefix, and then `free` more digits.
+pub data Block { prefix: Digits, free: Size }
+
+pub fn Block.first_number(self) -> Digits {
+  claim result.size == @prefix.size + @free
+
+  @prefix + "0".repeat(@free)
+}
+
+pub fn Block.split(self) -> List<Block> {
+  free = Size.of(@free - 1) else panic("only a block with a free digit forks")
+  "0123456789".char_list().map(digit => Block { prefix: "{@prefix}{digit}", free })
+}
+
+// The days on which each block comes.
+pub type Blocks = Map<Block, DaySet>
+
+// The days on which calls get somewhere, for each count of steps that they take.
+type Ways { by_steps: List<(Steps, DaySet)> = [] }
+
+fn Ways.add(edit self, steps: Steps, days: Days) {
+  at = @by_steps.partition_point(way => way.0 < steps)
+  if @by_steps.get(at)?.0 != steps { @by_steps.insert(at, (steps, DaySet())) }
+  @by_steps[at].1.add(days)
+}
+
+// Drops the ways that are on no day the quickest.
+fn Ways.quickest(self) -> Ways {
+  var kept = Ways {}, seen = DaySet()
+  for (steps, days) in @by_steps {
+    for run in days.runs {
+      if seen.add(run) { kept.add(steps, run) }
+    }
+  }
+
+  kept
+}
+
+// Gives the steps and days of each call that comes this way, goes on by another, and has a step
+// left.
+fn Ways.each_through(self, onward: Ways, visit: fn(Steps, Days)) {
+  for (taken, days) in @by_steps {
+    for (more, later_days) in onward.by_steps {
+      if taken + more >= max_steps { break }
+      for run in days.shared_with(later_days) { visit(taken + more, run) }
+    }
+  }
+}
+
+// Where calls go from a place.
+type Onward { places: Map<PlaceId, Ways> = Map(), blocks: Map<Block, Ways> = Map() }
+
+pub type Exits {
+  // Every line of `numbers`. Only what those can tell apart is kept.
+  listed: Table,
+  // The lines that are asked about, by their greatest length.
+  wanted: Map<Size?, Table>,
+  // Just the places that lead to a number which one of those lines would cut.
+  onward: Map<PlaceId, Onward> = Map(),
+}
+
+pub fn Exits.new(take listed: List<Rule>, wanted: [Rule]) -> Exits {
+  by_length = wanted.group_by(rule => rule.pattern.longest)
+  Exits {
+    listed: Table("listed", listed),
+    wanted: Map.of_pairs(by_length.map((longest, rules) => (longest, Table("wanted", rules)))),
+  }
+}
+
+// The block with the numbers that differ from `digits` only in their last `free` digits. It's none
+// if no wanted line would cut any of them.
+pub fn Exits.block(self, digits: Digits, free: Size) -> Block? {
+  require free <= digits.size
+
+  fixed: Digits = digits[..digits.size - free]
+  is_wanted = @wanted.any((longest, lines) => {
+    longest is some(most) and digits.size > most and lines.find_with_trim(none, fixed) is not none
+  })
+
+  if not is_wanted { return none }
+
+  // No line can tell a greater length from this one, or reads further.
+  length = min(digits.size, max_standard_digits + 1)
+  width = min(@listed.index.place(fixed.bytes).1, length)
+  Block { prefix: fixed[..width], free: length - width }
+}
+
+// Notes that a block comes to a rule that says `done`, this many steps after a place.
+pub fn Exits.add(edit self, from: PlaceId, block: Block, steps: Steps, days: Days) {
+  @onward.get_or_insert(from, Onward {}).blocks.get_or_insert(block, Ways {}).add(steps, days)
+}
+
+// Adds the legs that lead to the blocks, once those have all been added.
+pub fn Exits.add_legs(edit self, routes: Routes) {
+  for id, place in reverse routes.places {
+    if not @onward.has(id) { continue }
+    for leg in place.legs {
+      edit places = @onward.get_or_insert(leg.from, Onward {}).places
+      places.get_or_insert(id, Ways {}).add(leg.steps, leg.days)
+    }
+  }
+}
+
+// What the calls that begin at a place on these days bring, before they run out of steps.
+pub fn Exits.brought_from(self, start: PlaceId, days: Days) -> Blocks {
+  var brought = Blocks(), waiting = SortedMap<PlaceId, Ways>()
+  waiting.get_or_insert(start, Ways {}).add(0, days)
+
+  // Legs only lead to later places, so all the ways to the first one are known.
+  while waiting.pop_first() is some(place) {
+    onward = @onward.get(place.key) else continue
+    here = place.value.quickest()
+    for id, ways in onward.places {
+      here.each_through(ways, (steps, run) => waiting.get_or_insert(id, Ways {}).add(steps, run))
+    }
+
+    for block, ways in onward.blocks {
+      here.each_through(ways, (_, run) => { brought.get_or_insert(block, DaySet()).add(run) })
+    }
+  }
+
+  brought
+}
