@@ -1,4 +1,5 @@
 """Times the check of the C billing job, whose path is the argument, on large tables with loops."""
+import math
 import os
 import random
 import subprocess
@@ -46,12 +47,21 @@ def random_loop(rng):
 class Loops(unittest.TestCase):
     def check_in_time(self, table, *loops):
         """Returns the report for the table with each loop after it, which may at most triple the time."""
-        with ThreadPoolExecutor() as pool:
-            (report, plain_time), *looping = pool.map(check, [table + loop for loop in ([], *loops)])
-        self.assertEqual(report, ["no loops or unreachable rules"])
-        for loop, (_, time) in zip(loops, looping):
-            self.assertLessEqual(time / plain_time, 3, loop)
-        return [report for report, _ in looping]
+        plans = [table + loop for loop in ([], *loops)]
+        least = [math.inf] * len(plans)
+
+        # The same run may take twice as long on a busy machine, so each plan's best of three counts.
+        for _ in range(3):
+            with ThreadPoolExecutor() as pool:
+                reports, times = zip(*pool.map(check, plans))
+            least = list(map(min, least, times))
+            if max(least) <= 3 * least[0]:
+                break
+
+        self.assertEqual(reports[0], ["no loops or unreachable rules"])
+        for loop, time in zip(loops, least[1:]):
+            self.assertLessEqual(time / least[0], 3, loop)
+        return list(reports[1:])
 
     def test_a_table_of_50_000_prefixes_whose_last_rule_adds_a_digit(self):
         one_rule = ["any any add 0 to a"]
