@@ -191,18 +191,18 @@ For a call with a day, use `dialplan_normalize_on`, whose last argument is the d
 
 Call `dialplan_check` whenever a plan changes, since one with loops or unreachable rules still compiles. `dialplan_check_from` also takes a first day. dist/c/dialplan.h describes every call, and demo/billing.c uses them all. Texts have no zero byte after them. Threads may share a plan. Running out of memory aborts the process, unless the call is inside `dialplan_TRY`.
 
-A number may grow without limit between tables, and its trail keeps every form of it. At worst, when each of 10,000 steps adds 32 digits, one call takes about 2.4 GB, and so does checking that plan.
+A number may grow without limit between tables, and its trail keeps every form of it. At worst, when each of 10,000 steps adds 32 digits, one call takes about 2.4 GB, and so does checking that plan. A call that's cut is also tried without its extra digits, and then the two may take about 3.2 GB.
 
 A plan of 92,000 lines compiles in well under a second, and is checked in about two. The demo prices about a million calls a second with its own plan.
 
-A table of 50,000 prefixes is checked in under two seconds. If its other numbers enter a loop that adds digits, that takes up to half as long again. 50,000 redirects that begin on 1,000 different days take at most half as long again to compile, check or rate as they do without dates, and about the same memory. These plans are still slow to check:
+A table of 50,000 prefixes is checked in under two seconds. If its other numbers enter a loop that adds digits, that takes up to twice as long. 50,000 redirects that begin on 1,000 different days take at most half as long again to compile, check or rate as they do without dates, and about the same memory. That holds with 20,000 offices that each bar a prefix too. Switches that move to another table on different days take about the same time and memory to check as if they moved together. These plans are still slow to check:
 
 - **A large table whose rules allow `any` length** takes four to ten times as long.
 - **A large table whose numbers take many steps** before they end, or while rules still read the digits that were dialed. The time grows with those steps. Padding them to 32 digits one at a time, or passing them unchanged around a loop of nine tables, takes six to nine times as long.
 - **A large table whose numbers come near the step limit,** as they do in a loop that adds digits and has a lap of over 100 steps. That can take thousands of times as long.
 - **A large table whose numbers all meet a rule that changes often.** They're followed once for each version. With 12 versions of its last rule, the check takes ten times as long, and with 100, over a hundred times. A table that's only reached on separate runs of days is likewise gone through once for each run, which takes as many times the memory too.
 - **A table whose rules change on tens of thousands of different days.** With 50,000, it takes 10 to 25 seconds.
-- **Lines with `trim` that accept no number themselves,** since others come first. To see whether they cut any, calls are followed again, which can take two to six times as long. If no call of a switch gets to such a line, that may take a pass for just that switch, so 200 such switches that share a large table take over a minute.
+- **Lines with `trim` that accept no number themselves,** since others come first. To see whether they cut any, calls are followed once more, which takes about twice as long. Each switch then goes through the long numbers that its calls bring for such lines. That can make it five times as long if hundreds of switches each bring tens of thousands that `numbers` tells apart, and it grows with both.
 
 ## What's proved
 
@@ -232,7 +232,7 @@ The proofs start from the compiled plan, and don't show that it says what its te
 
 ## What's checked at run time
 
-No index or sum in `compile` or `check` is out of range, which is proved. But they check a few things as they run, such as that a section, a table, a node or a day's route that's looked up exists, and they would abort if one failed.
+No index or sum in `compile` or `check` is out of range, which is proved. But they check a few things as they run, such as that a section, a table, a node, a place where calls meet or a day's route that's looked up exists, and they would abort if one failed.
 
 ## What's only tested
 
@@ -243,4 +243,4 @@ No index or sum in `compile` or `check` is out of range, which is proved. But th
 - That a number that grows forever soon comes around.
 - All that `dialplan_check` and `dialplan_check_from` report, including the cause of an unreachable rule and that deleting it changes no answer, and that they end.
 
-Besides examples, valid plans' answers and findings are compared with a slow model, on random plans and every number that they can tell apart (tests/model.tests). Those have up to three switches and six origins, shared tables, and ranges and numbers of up to 32 digits, though at most six of a number's digits vary. Those with dates change on up to four days, and are compared on each and with no day. Both kinds are tried with and without `trim`. On random plans whose calls come near the step limit, `check` is compared with `normalize` on every number (tests/step_limit.tests). core/traps.tests checks that its shortcut past known loops changes no finding. tests/memory.tests limits the memory that `check` takes for each rule. test/hosts.sh tests the C callers: with memory checks, on several threads, and with the large plan and a million calls. It checks that plan with 40,000 lines that say `trim` too. It also tests that a short loop that adds digits at most triples the time to check a large table, and that the dates of 50,000 redirects make nothing take over five times the time or memory.
+Besides examples, valid plans' answers and findings are compared with a slow model, on random plans and every number that they can tell apart (tests/model.tests). Those have up to three switches and six origins, shared tables, and ranges and numbers of up to 32 digits, though at most six of a number's digits vary. Those with dates change on up to four days, and are compared on each and with no day. Both kinds are tried with and without `trim`. On random plans whose calls come near the step limit, `check` is compared with `normalize` on every number (tests/step_limit.tests). core/traps.tests checks that its shortcut past known loops changes no finding, and core/repeats.tests has examples for its shortcut past numbers that it has followed. tests/memory.tests limits the memory that `check` takes for each rule. test/hosts.sh tests the C callers: with memory checks, on several threads, and with the large plan and a million calls. It checks that plan with 40,000 lines that say `trim` too. It also tests that a short loop that adds digits at most triples the time to check a large table, and that the dates of 50,000 redirects make nothing take over five times the time or memory. test/costs.sh checks large plans with lines that only cut, with switches that move in turn, and with many offices and dated redirects, in several orders. Each may take at most ten times the time, and five times the memory, of a twin without the `trim`, the different days or the dates.
