@@ -199,7 +199,7 @@ A table of 50,000 prefixes is checked in under two seconds. If its other numbers
 
 - **A large table whose rules allow `any` length** takes four to ten times as long.
 - **A large table whose numbers take many steps** before they end, or while rules still read the digits that were dialed. The time grows with those steps. Padding them to 32 digits one at a time, or passing them unchanged around a loop of nine tables, takes six to nine times as long.
-- **A large table whose numbers come near the step limit,** as they do in a loop that adds digits and has a lap of over 100 steps. That can take thousands of times as long.
+- **A large table whose numbers come near the step limit,** as they do in a loop that adds digits and has a lap of over 100 steps. That can take thousands of times as long. If other calls get there on each day, it can take many times the memory too.
 - **A large table whose numbers all meet a rule that changes often.** They're followed once for each version. With 12 versions of its last rule, the check takes ten times as long, and with 100, over a hundred times. A table that's only reached on separate runs of days is likewise gone through once for each run, which takes as many times the memory too.
 - **A table whose rules change on tens of thousands of different days.** With 50,000, it takes 10 to 25 seconds.
 - **Lines with `trim` that accept no number themselves,** since others come first. To see whether they cut any, calls are followed once more, which takes about twice as long. Each switch then goes through the long numbers that its calls bring for such lines. That can make it five times as long if hundreds of switches each bring tens of thousands that `numbers` tells apart, and it grows with both.
