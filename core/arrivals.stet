@@ -1,6 +1,7 @@
 // Remembers which numbers came to a table on which days, to tell why a rule of it was never used.
 
 import ./days { Day, Days }
+import ./index { NodeId, Reach }
 import ./plan { Table }
 import ./rule { Digits, Line, Rule, max_digits }
 
@@ -11,7 +12,7 @@ type Length = Int where 0 <= it <= longest
 
 // Only what the table's rules can tell apart is kept, which is at most two arrivals for each node
 // of its index and each run of days.
-pub type Arrivals { by_place: Map<(Size, Size, Days), Arrival> = Map() }
+pub type Arrivals { by_reach: Map<(NodeId, Size, Days), Arrival> = Map() }
 
 // Any digits may follow the prefix. There's a bit for each length that came.
 type Arrival { prefix: Digits, days: Days, lengths: u64 = 0 }
@@ -24,16 +25,17 @@ pub fn Arrivals.new() -> Arrivals { Arrivals {} }
 pub fn Arrivals.add(edit self, table: Table, days: Days, digits: Digits, free: Size) {
   require free <= digits.size
 
-  (node, width) = table.index.place(digits.bytes[..digits.size - free])
+  Reach { node, digits_read, .. } = table.index.reach(digits.bytes[..digits.size - free])
+  key = (node, digits_read, days)
   edit arrival =
-    @by_place.get_or_insert_by((node, width, days), () => Arrival { prefix: digits[..width], days })
+    @by_reach.get_or_insert_by(key, () => Arrival { prefix: digits[..digits_read], days })
   arrival.lengths |= bit(min(digits.size, longest))
 }
 
 // The runs of days on which any number came.
 pub fn Arrivals.days(self) -> Set<Days> {
   var runs = Set<Days>()
-  for _, arrival in @by_place { runs.add(arrival.days) }
+  for _, arrival in @by_reach { runs.add(arrival.days) }
   runs
 }
 
@@ -44,7 +46,7 @@ pub fn Arrivals.lines_found(
   rules: [Rule],
   find: fn(Day, Digits) -> Line?,
 ) -> Map<Line, Line> {
-  in_order = @by_place.values().sorted_by(arrival => arrival.prefix[..])
+  in_order = @by_reach.values().sorted_by(arrival => arrival.prefix[..])
   var found = Map<Line, Line>()
   for length in 1..=longest {
     came = in_order.filter(arrival => (arrival.lengths & bit(length)) != 0)

@@ -16,6 +16,7 @@ part cuts
 import ./arrivals { Arrivals }
 import ./days { Day, DaySet, Days, day_text, every_day, read_day }
 import ./exits { Block, Blocks, Exits }
+import ./index { NodeId, Reach }
 import ./periods { Period, Route }
 import ./plan { Origin, Plan, Table, TableId, shared_numbers }
 import ./repeats { Repeats, Spot }
@@ -187,8 +188,8 @@ type Survey {
   has_dates: Bool,
   // This is only kept in a search for cuts.
   exits: Exits? = none,
-  // The groups that are waiting to be split, by their count of free digits, table and prefix.
-  forks: Map<Size, Map<(TableId, Size), Fork>> = Map(),
+  // The groups that are waiting to be split, by their count of free digits, table and node.
+  forks: Map<Size, Map<(TableId, NodeId), Fork>> = Map(),
   routes: Routes = Routes(),
   arrivals: Map<TableId, Arrivals> = Map(),
   traps: Traps,
@@ -263,15 +264,20 @@ fn Survey.follow_from(edit self, plan: Plan, group: Group, days: Days) -> Day {
     size = trip.walk.digits.size
     steps = group.steps + trip.walk.trail.size
     fixed = trip.walk.digits.bytes[..size - free]
-    if table.index.fork(day, fixed, size) is some(prefix) {
-      @wait_at(prefix, group.after(trip, free))
+    if table.index.fork(day, fixed, size) is some(node) {
+      @wait_at(node, group.after(trip, free))
       return trip.days.last
     }
 
     if @has_dates {
       // Groups that were split in this table are all different.
-      node = if trip.walk.table == group.table { none } else { table.index.node_of(fixed) }
-      spot = node.map(at => Spot { table: trip.walk.table, node: at, free, dialed })
+      reach: Reach? = if trip.walk.table == group.table { none } else { table.index.reach(fixed) }
+      spot: Spot? = if reach is some(Reach { node, leaves_tree: false, .. }) {
+        Spot { table: trip.walk.table, node, free, dialed }
+      } else {
+        none
+      }
+
       if spot is some(here)
           and @repeats.find(here, day, most_steps + steps) is some((last, ahead)) {
         trip.days = trip.days.before_an_end_of(Days { last })
@@ -367,9 +373,9 @@ fn Survey.note_repeats(edit self, group: Group, trip: Trip, ahead: Steps) {
 }
 
 // Keeps a group until it's time to split it, as one with any other that has the same numbers.
-fn Survey.wait_at(edit self, prefix: Size, take group: Group) {
+fn Survey.wait_at(edit self, node: NodeId, take group: Group) {
   edit waiting = @forks.get_or_insert(group.free, Map())
-  key = (group.table, prefix)
+  key = (group.table, node)
   if edit waiting.get(key) is some(fork) {
     fork.add(@routes, group)
   } else {

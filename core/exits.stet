@@ -91,7 +91,7 @@ pub fn Exits.block(self, digits: Digits, free: Size) -> Block? {
 
   // No line can tell a greater length from this one, or reads further.
   length = min(digits.size, max_standard_digits + 1)
-  width = min(@listed.index.place(fixed.bytes).1, length)
+  width = min(@listed.index.reach(fixed.bytes).digits_read, length)
   Block { prefix: fixed[..width], free: length - width }
 }
 

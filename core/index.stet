@@ -11,6 +11,9 @@ import ./rule { Digits, Rule, max_digits }
 // A position in a table's list of rules.
 pub type Position = Size
 
+// A position in an index's list of nodes.
+pub type NodeId = Size
+
 // A tree with a node for each prefix that the rules tell apart. The root is node 0. Proofs also
 // know the rules that it was built from.
 pub type Index { nodes: List<Node>, pub readonly rules: ProofOnly<List<Rule>> = proof_only([]) }
@@ -23,7 +26,7 @@ pub spec fn Index.is_valid(self) -> Bool {
 
 type Node {
   // The node for each next digit. The root is nobody's child, so 0 means that there's none.
-  children: [Size; 10] = [0; 10],
+  children: [NodeId; 10] = [0; 10],
   // The rules whose range has every number with this prefix, in the table's order. A rule is left
   // out if the one before it here allows all of its lengths and days.
   entries: List<Entry> = [],
@@ -63,7 +66,9 @@ pub fn Index.of(rules: [Rule]) -> Index {
   index
 }
 
-fn Index.node(self, at: Size) -> edit Node { @nodes.get(at) else panic("nodes are never removed") }
+fn Index.node(self, at: NodeId) -> edit Node {
+  @nodes.get(at) else panic("nodes are never removed")
+}
 
 type Digit = Int where 0 <= it <= 9
 
@@ -75,7 +80,7 @@ const zeros: [u8; max_digits] = ['0'; max_digits]
 const nines: [u8; max_digits] = ['9'; max_digits]
 
 // Splits the range into whole prefixes below a node, so that 195-399 goes in 195 to 199, 2 and 3.
-fn Index.insert(edit self, at: Size, low: [u8], high: [u8], entry: Entry) {
+fn Index.insert(edit self, at: NodeId, low: [u8], high: [u8], entry: Entry) {
   spec range = Range { low, high }
   require low.size == high.size, low.size <= max_digits
   proved require is_sound(@nodes, @rules), at < @nodes.size, range.is_valid()
@@ -106,7 +111,7 @@ fn Index.insert(edit self, at: Size, low: [u8], high: [u8], entry: Entry) {
   }
 }
 
-fn Index.add_entry(edit self, at: Size, entry: Entry) {
+fn Index.add_entry(edit self, at: NodeId, entry: Entry) {
   proved require is_sound(@nodes, @rules), at < @nodes.size
   proved require entry.position == @rules.size - 1, is_entry_at(@rules, entry, @nodes[at].prefix)
   claim @rules == old @rules and is_sound(@nodes, @rules) and keeps(@nodes, old @nodes)
@@ -119,7 +124,7 @@ fn Index.add_entry(edit self, at: Size, entry: Entry) {
   if not is_hidden { node.entries.push(entry) }
 }
 
-fn Index.add_deeper(edit self, at: Size, entry: Entry) {
+fn Index.add_deeper(edit self, at: NodeId, entry: Entry) {
   proved require is_sound(@nodes, @rules), at < @nodes.size
   proved require entry.position == @rules.size - 1
   proved require is_deeper_than(@rules, entry, @nodes[at].prefix)
@@ -134,7 +139,7 @@ fn Index.add_deeper(edit self, at: Size, entry: Entry) {
 }
 
 // Returns a node's child for a digit, adding it if there's none yet.
-fn Index.child(edit self, at: Size, digit: Digit) -> Size {
+fn Index.child(edit self, at: NodeId, digit: Digit) -> NodeId {
   proved require is_sound(@nodes, @rules), at < @nodes.size
   claim @rules == old @rules and is_sound(@nodes, @rules) and keeps(@nodes, old @nodes)
   claim result != 0 and result == @nodes[at].children[digit]
@@ -150,7 +155,7 @@ fn Index.child(edit self, at: Size, digit: Digit) -> Size {
 
 // What a number's first digits say about its rule: the first rule whose range has them, and the
 // node that they lead to, if they don't leave the tree.
-type Descent { first: Position?, end: Size? }
+type Descent { first: Position?, end: NodeId? }
 
 fn Index.descend(self, day: Day?, prefix: [u8], length: Size) -> Descent {
   spec found = found_from(@nodes, day, 0, prefix, length)
@@ -161,7 +166,7 @@ fn Index.descend(self, day: Day?, prefix: [u8], length: Size) -> Descent {
       result.first
     }
 
-  var at: Size = 0, first = @node(0).first_for(day, length)
+  var at: NodeId = 0, first = @node(0).first_for(day, length)
   for depth, byte in prefix {
     invariant found == earlier(first, found_beyond(@nodes, day, at, prefix[depth..], length))
 
@@ -205,7 +210,7 @@ pub fn Index.steady_days(self, days: Days, number: Digits) -> Days {
   claim result.first == days.first and result.last <= days.last
 
   found = @find(days.first, number) else Int.max_value()
-  var steady = days, at: Size = 0
+  var steady = days, at: NodeId = 0
   for byte in number.bytes {
     steady = before_change(steady, @node(at).entries, found, number.size)
     at = @node(at).children[digit_value(byte)]
@@ -232,9 +237,9 @@ fn before_change(days: Days, entries: [Entry], found: Int, length: Size) -> Days
 }
 
 // Tells whether the rule for a number of this length may depend on the digits after its prefix. If
-// so, it returns an id for that prefix. If not, `find` gives one answer for all such numbers, and
-// so does `steady_days` from that day.
-pub fn Index.fork(self, day: Day, prefix: [u8], length: Size) -> Size? {
+// so, it returns that prefix's node. If not, `find` gives one answer for all such numbers, and so
+// does `steady_days` from that day.
+pub fn Index.fork(self, day: Day, prefix: [u8], length: Size) -> NodeId? {
   if prefix.size == length { return none }
   descent = @descend(day, prefix, length)
   end = try descent.end
@@ -243,29 +248,28 @@ pub fn Index.fork(self, day: Day, prefix: [u8], length: Size) -> Size? {
   if is_settled or length > deeper.longest { none } else { end }
 }
 
-// Returns the last node that a prefix leads to, and how many of its digits were read, counting one
-// that left the tree. No rule, even one that's hidden, tells apart prefixes that have the same
-// place.
-pub fn Index.place(self, prefix: [u8]) -> (Size, Size) {
-  claim result.1 <= prefix.size
-
-  var at: Size = 0
-  for depth, byte in prefix {
-    child = @node(at).children[digit_value(byte)]
-    if child == 0 { return (at, depth + 1) }
-    at = child
-  }
-
-  (at, prefix.size)
+// How far a prefix goes into the tree. No rule, even one that's hidden, tells apart prefixes that
+// have the same node and the same count of digits read.
+pub data Reach {
+  // The last node that it leads to.
+  node: NodeId,
+  // This counts a digit that leaves the tree.
+  digits_read: Size,
+  leaves_tree: Bool,
 }
 
-// Returns the node that has just this prefix, if there is one.
-pub fn Index.node_of(self, prefix: [u8]) -> Size? {
-  var at: Size = 0
-  for byte in prefix {
-    at = @node(at).children[digit_value(byte)]
-    if at == 0 { return none }
+pub fn Index.reach(self, prefix: [u8]) -> Reach {
+  claim result.digits_read <= prefix.size
+
+  var node: NodeId = 0
+  for depth, byte in prefix {
+    child = @node(node).children[digit_value(byte)]
+    if child == 0 {
+      return Reach { node, digits_read: depth + 1, leaves_tree: true }
+    }
+
+    node = child
   }
 
-  at
+  Reach { node, digits_read: prefix.size, leaves_tree: false }
 }

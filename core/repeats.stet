@@ -5,12 +5,13 @@
 // once.
 
 import ./days { Day, DaySet, Days }
+import ./index { NodeId }
 import ./plan { TableId }
 import ./walk { Steps, max_steps }
 
 // The numbers that have a node's prefix and then `free` more digits, for calls that dialed this
 // many. A shorter call would be a better example, so it isn't a repeat.
-pub data Spot { table: TableId, node: Size, free: Size, dialed: Int }
+pub data Spot { table: TableId, node: NodeId, free: Size, dialed: Int }
 
 pub type Repeats { followed: Map<Spot, Followed> = Map() }
 

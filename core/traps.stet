@@ -52,7 +52,7 @@ fn unread_by(plan: Plan, trail: [Step], at: Size) -> Size {
   claim result <= trail[at - 1].digits.size
 
   digits = trail[at - 1].digits
-  digits.size - plan.table(trail[at].table).index.place(digits.bytes).1
+  digits.size - plan.table(trail[at].table).index.reach(digits.bytes).digits_read
 }
 
 // Returns the walk's future if it's known, and is the same whatever its last `free` digits are.
