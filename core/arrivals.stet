@@ -1,5 +1,6 @@
 // Remembers which numbers came to a table on which days, to tell why a rule of it was never used.
 
+import ./block { Block }
 import ./days { Day, Days }
 import ./index { NodeId, Reach }
 import ./plan { Table }
@@ -21,15 +22,12 @@ fn bit(length: Length) -> u64 { u64(1) << length }
 
 pub fn Arrivals.new() -> Arrivals { Arrivals {} }
 
-// Adds the numbers that differ from `digits` only in their last `free` digits.
-pub fn Arrivals.add(edit self, table: Table, days: Days, digits: Digits, free: Size) {
-  require free <= digits.size
-
-  Reach { node, digits_read, .. } = table.index.reach(digits.bytes[..digits.size - free])
+pub fn Arrivals.add(edit self, table: Table, days: Days, block: Block) {
+  Reach { node, digits_read, .. } = table.index.reach(block.prefix())
   key = (node, digits_read, days)
   edit arrival =
-    @by_reach.get_or_insert_by(key, () => Arrival { prefix: digits[..digits_read], days })
-  arrival.lengths |= bit(min(digits.size, longest))
+    @by_reach.get_or_insert_by(key, () => Arrival { prefix: block.digits[..digits_read], days })
+  arrival.lengths |= bit(min(block.digits.size, longest))
 }
 
 // The runs of days on which any number came.

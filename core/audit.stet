@@ -14,8 +14,9 @@
 part cuts
 
 import ./arrivals { Arrivals }
+import ./block { Block, ten_digits }
 import ./days { Day, DaySet, Days, day_text, every_day, read_day }
-import ./exits { Block, Blocks, Exits }
+import ./exits { Blocks, Exits }
 import ./index { NodeId, Reach }
 import ./periods { Period, Route }
 import ./plan { Origin, Plan, Table, TableId, shared_numbers }
@@ -109,48 +110,34 @@ internal fn check_with(plan: Plan, days: Days, take traps: Traps) -> Findings {
 
 type Form = dialed | standard
 
-// The numbers that differ from `digits` only in their last `free` digits, as they enter a table.
-// Rules only edit a number's front, so those are the last digits that were dialed too.
+// A block as it enters a table. Rules only edit a number's front, so its free digits are the last
+// that were dialed too.
 type Group {
   form: Form,
   table: TableId,
-  days: Days,
-  digits: Digits,
-  free: Size,
-  // Where its calls began, or where groups last met. Since then, they've taken `steps` more. Each
-  // dialed the front of its route to that place, and then `ending`.
-  from: PlaceId,
-  steps: Steps = 0,
-  ending: Digits,
-} where free <= digits.size, free <= ending.size
-
-fn Group.split(self) -> List<Group> {
-  require @free > 0
-
-  "0123456789".bytes.map(digit => Group {
-    form: @form,
-    table: @table,
-    days: @days,
-    digits: with_digit(@digits, @free, digit),
-    free: @free - 1,
-    from: @from,
-    steps: @steps,
-    ending: with_digit(@ending, @free, digit),
-  })
+  block: Block,
+  // The way here from where its calls began, or where groups last met. Each call dialed the front
+  // of its route to that place, then the leg's digits, and then the block's free ones.
+  leg: Leg,
 }
 
-// The group's way here, with all the digits that aren't free.
-fn Group.leg(self) -> Leg {
-  Leg { from: @from, days: @days, digits: @ending[..@ending.size - @free], steps: @steps }
+// The group's calls whose first free digit is this one.
+fn Group.dialing(self, digit: u8) -> Group {
+  require @block.free > 0, digit is '0'..='9'
+
+  var digits: Text = ""
+  digits.reserve(@leg.digits.size + 1)
+  digits.add(@leg.digits)
+  digits.push(digit)
+  Group { form: @form, table: @table, block: @block.part(digit), leg: Leg { ..@leg, digits } }
 }
 
 // Groups with the same numbers, which are waiting to be split. Most forks have just the first, and
 // no legs.
 type Fork { first: Group, legs: List<Leg> = [] }
 
-fn Fork.add(edit self, routes: Routes, group: Group) {
-  if @legs.is_empty() { @legs.push(@first.leg()) }
-  leg = group.leg()
+fn Fork.add(edit self, routes: Routes, take leg: Leg) {
+  if @legs.is_empty() { @legs.push(@first.leg) }
   if not routes.is_outdone(leg, @legs) { @legs.push(leg) }
 }
 
@@ -158,8 +145,7 @@ fn Fork.add(edit self, routes: Routes, group: Group) {
 fn Fork.groups(take self, edit routes: Routes) -> List<Group> {
   Fork { first, legs } = take self
   if legs.size <= 1 { return [first] }
-  ending: Digits = "0".repeat(first.free)
-  routes.meet(legs).map(((days, from)) => Group { ..first, days, from, steps: 0, ending })
+  routes.meet(legs).map(((days, from)) => Group { ..first, leg: Leg { from, days } })
 }
 
 // A call that shows a finding, and about how many digits it has. Its route is only looked for if
@@ -167,20 +153,6 @@ fn Fork.groups(take self, edit routes: Routes) -> List<Group> {
 type Sample { from: PlaceId, ending: Digits, day: Day, dialed: Int }
 
 type Lap { lines: List<Line>, sample: Sample }
-
-// Sets the first of the free digits.
-fn with_digit(digits: Digits, free: Size, digit: u8) -> Digits {
-  require 0 < free <= digits.size, digit is '0'..='9'
-  claim result.size == digits.size
-
-  at = digits.size - free
-  var changed: Text = ""
-  changed.reserve(digits.size)
-  changed.add(digits[..at])
-  changed.push(digit)
-  changed.add(digits[at + 1..])
-  changed
-}
 
 type Survey {
   // The days that are checked.
@@ -204,14 +176,14 @@ type Survey {
   shown_in_time: Set<List<Line>> = Set(),
 }
   claim every free, waiting in @forks {
-    every _, fork in waiting { fork.first.free == free }
+    every _, fork in waiting { fork.first.block.free == free }
   }
 
 // Sends off every number of one length from an origin.
 fn Survey.start(edit self, plan: Plan, from: PlaceId, form: Form, table: TableId, length: Size) {
-  digits: Digits = "0".repeat(length)
-  @arrive(plan, table, @days, digits, length)
-  @follow(plan, Group { form, table, days: @days, digits, free: length, from, ending: digits })
+  block = Block("", length)
+  @arrive(plan, table, @days, block)
+  @follow(plan, Group { form, table, block, leg: Leg { from, days: @days } })
 }
 
 // A group never gains a free digit, so in this order, none comes to a fork that's been split.
@@ -220,14 +192,14 @@ fn Survey.split_forks(edit self, plan: Plan) {
     forks = @forks.swap_remove(free) else continue
     for _, fork in take forks {
       for group in fork.groups(edit @routes) {
-        for part in group.split() { @follow(plan, part) }
+        for digit in ten_digits { @follow(plan, group.dialing(digit)) }
       }
     }
   }
 }
 
 fn Survey.follow(edit self, plan: Plan, group: Group) {
-  var days = group.days
+  var days = group.leg.days
   loop {
     days = days.after(@follow_from(plan, group, days)) else return
   }
@@ -236,12 +208,20 @@ fn Survey.follow(edit self, plan: Plan, group: Group) {
 // A group on its way through the tables, on the first of some days.
 type Trip {
   walk: Walk,
+  // How many of the walk's last digits are still free.
+  free: Size,
   // The days on which it has gone the same way so far.
   days: Days,
   // That day's calls, once one of them may be at its last step. Until then they make no difference.
   period: Period? = none,
   // The spots where its rule depends on the day, with the steps that it took to get to each.
   spots: List<(Spot, Size)> = [],
+}
+
+inline fn Trip.block(self) -> Block {
+  require @free <= @walk.digits.size
+
+  Block { digits: @walk.digits, free: @free }
 }
 
 // Whether any of its calls has a step left, once it has taken this many since the group's place.
@@ -255,17 +235,17 @@ fn Trip.has_step_left(self, steps: Int) -> Bool {
 // on the first.
 fn Survey.follow_from(edit self, plan: Plan, group: Group, days: Days) -> Day {
   day = days.first
-  most_steps = @routes.place(group.from).most_steps
+  most_steps = @routes.place(group.leg.from).most_steps
   dialed = @dialed(group)
-  var trip = Trip { walk: Walk { table: group.table, digits: group.digits }, days }
-  var free = group.free
+  walk = Walk { table: group.table, digits: group.block.digits }
+  var trip = Trip { walk, free: group.block.free, days }
   loop {
     table = plan.table(trip.walk.table)
     size = trip.walk.digits.size
-    steps = group.steps + trip.walk.trail.size
-    fixed = trip.walk.digits.bytes[..size - free]
-    if table.index.fork(day, fixed, size) is some(node) {
-      @wait_at(node, group.after(trip, free))
+    steps = group.leg.steps + trip.walk.trail.size
+    fixed = trip.walk.digits.bytes[..size - trip.free]
+    if table.index.fork(day, trip.block()) is some(node) {
+      @wait_at(node, group.after(trip))
       return trip.days.last
     }
 
@@ -273,7 +253,7 @@ fn Survey.follow_from(edit self, plan: Plan, group: Group, days: Days) -> Day {
       // Groups that were split in this table are all different.
       reach: Reach? = if trip.walk.table == group.table { none } else { table.index.reach(fixed) }
       spot: Spot? = if reach is some(Reach { node, leaves_tree: false, .. }) {
-        Spot { table: trip.walk.table, node, free, dialed }
+        Spot { table: trip.walk.table, node, free: trip.free, dialed }
       } else {
         none
       }
@@ -294,14 +274,14 @@ fn Survey.follow_from(edit self, plan: Plan, group: Group, days: Days) -> Day {
     }
 
     if trip.period is none and most_steps + steps + 1 >= max_steps {
-      period = @routes.period(group.from, day)
+      period = @routes.period(group.leg.from, day)
       trip.days = trip.days.before_an_end_of(period.days)
       trip.period = period
     }
 
     if table.find(day, trip.walk.digits) is some(rule) and size >= rule.pattern.shortest {
       if trip.has_step_left(steps) { @used.add(rule.line) }
-      free = min(free, size - rule.strip)
+      trip.free = min(trip.free, size - rule.strip)
     }
 
     match trip.walk.advance(plan, day) {
@@ -313,8 +293,8 @@ fn Survey.follow_from(edit self, plan: Plan, group: Group, days: Days) -> Day {
         // An exit is never a repeat, since another switch's calls may come next.
         if end is :done
             and edit @exits is some(exits)
-            and exits.block(trip.walk.digits, free) is some(block) {
-          exits.add(group.from, block, min(steps, max_steps), trip.days)
+            and exits.as_listed(trip.block()) is some(block) {
+          exits.add(group.leg.from, block, min(steps, max_steps), trip.days)
           return trip.days.last
         }
 
@@ -330,54 +310,53 @@ fn Survey.follow_from(edit self, plan: Plan, group: Group, days: Days) -> Day {
       }
     }
 
-    if trip.has_step_left(group.steps + trip.walk.trail.size) {
-      @arrive(plan, trip.walk.table, trip.days, trip.walk.digits, free)
+    if trip.has_step_left(group.leg.steps + trip.walk.trail.size) {
+      @arrive(plan, trip.walk.table, trip.days, trip.block())
     }
 
-    if @traps.find(trip.walk, trip.days, free, dialed) is some(future) {
+    if @traps.find(trip.walk, trip.days, trip.block(), dialed) is some(future) {
       @set_traps(plan, group, trip, future)
       return trip.days.last
     }
   }
 }
 
-// The group where a trip has taken it, with the digits that are still free.
-fn Group.after(self, trip: Trip, free: Size) -> Group {
-  require free <= @free, free <= trip.walk.digits.size
+// The group where a trip has taken it. Free digits that were stripped count as zeros that were
+// dialed.
+fn Group.after(self, trip: Trip) -> Group {
+  require trip.free <= @block.free, trip.free <= trip.walk.digits.size
 
-  Group {
-    form: @form,
-    table: trip.walk.table,
+  leg = Leg {
+    from: @leg.from,
     days: trip.days,
-    digits: trip.walk.digits,
-    free,
-    from: @from,
-    steps: min(@steps + trip.walk.trail.size, max_steps),
-    ending: @ending,
+    digits: @leg.digits + "0".repeat(@block.free - trip.free),
+    steps: min(@leg.steps + trip.walk.trail.size, max_steps),
   }
+
+  Group { form: @form, table: trip.walk.table, block: trip.block(), leg }
 }
 
 // Later groups that go this way needn't be followed, if all the rules and arrivals on it are noted.
 fn Survey.set_traps(edit self, plan: Plan, group: Group, trip: Trip, future: Future) {
-  if not trip.has_step_left(group.steps + trip.walk.trail.size) { return }
-  @traps.add(plan, trip.walk.trail, trip.days, group.free, future)
+  if not trip.has_step_left(group.leg.steps + trip.walk.trail.size) { return }
+  @traps.add(plan, trip.walk.trail, trip.days, group.block, future)
   @note_repeats(group, trip, future.steps)
 }
 
 // The same goes for those that come to a trip's spots, if its calls have the steps that lie ahead.
 fn Survey.note_repeats(edit self, group: Group, trip: Trip, ahead: Steps) {
   total = trip.walk.trail.size + ahead
-  if @routes.place(group.from).most_steps + group.steps + total < max_steps {
+  if @routes.place(group.leg.from).most_steps + group.leg.steps + total < max_steps {
     @repeats.add(trip.spots, trip.days, total)
   }
 }
 
 // Keeps a group until it's time to split it, as one with any other that has the same numbers.
 fn Survey.wait_at(edit self, node: NodeId, take group: Group) {
-  edit waiting = @forks.get_or_insert(group.free, Map())
+  edit waiting = @forks.get_or_insert(group.block.free, Map())
   key = (group.table, node)
   if edit waiting.get(key) is some(fork) {
-    fork.add(@routes, group)
+    fork.add(@routes, take group.leg)
   } else {
     waiting[key] = Fork { first: group }
   }
@@ -411,7 +390,9 @@ fn Survey.record_end(edit self, group: Group, trip: Trip, steps: Int, end: End) 
   }
 }
 
-fn Survey.dialed(self, group: Group) -> Int { @routes.place(group.from).dialed + group.ending.size }
+fn Survey.dialed(self, group: Group) -> Int {
+  @routes.place(group.leg.from).dialed + group.leg.digits.size + group.block.free
+}
 
 // Of two calls that show a finding, the shorter is the better example.
 fn Survey.is_better(self, group: Group, known: Int?) -> Bool {
@@ -419,7 +400,12 @@ fn Survey.is_better(self, group: Group, known: Int?) -> Bool {
 }
 
 fn Survey.sample(self, group: Group, day: Day) -> Sample {
-  Sample { from: group.from, ending: group.ending, day, dialed: @dialed(group) }
+  Sample {
+    from: group.leg.from,
+    ending: group.leg.digits + "0".repeat(group.block.free),
+    day,
+    dialed: @dialed(group),
+  }
 }
 
 fn Survey.example(self, sample: Sample) -> Example {
@@ -434,10 +420,8 @@ fn Survey.example_by(self, route: Route, sample: Sample) -> Example {
   }
 }
 
-fn Survey.arrive(edit self, plan: Plan, table: TableId, days: Days, digits: Digits, free: Size) {
-  require free <= digits.size
-
-  @arrivals.get_or_insert(table, Arrivals()).add(plan.table(table), days, digits, free)
+fn Survey.arrive(edit self, plan: Plan, table: TableId, days: Days, block: Block) {
+  @arrivals.get_or_insert(table, Arrivals()).add(plan.table(table), days, block)
 }
 
 fn Survey.unmatched(self) -> List<Unmatched> {

@@ -41,7 +41,7 @@ fn Findings.takers(self, plan: Plan, days: Days) -> Takers {
     brought = exits.brought_from(start, days)
     own = lines_that_cut(plan.table(numbers), brought, (block, run) => {
       passed_on.get_or_insert(block, DaySet()).add(run)
-      if not unsent.is_empty() { arrivals.add(shared, run, block.first_number(), block.free) }
+      if not unsent.is_empty() { arrivals.add(shared, run, block) }
     })
 
     cutting.add_all(own)
@@ -99,16 +99,15 @@ fn lines_that_cut(section: Table, blocks: Blocks, pass_on: fn(Block, Days)) -> S
   }
 
   while waiting.pop_front() is some((block, days)) {
-    number = block.first_number()
-    if index.fork(days.first, block.prefix.bytes, number.size) is not none {
-      for part in block.split() { waiting.push_back((part, days)) }
+    if index.fork(days.first, block) is not none {
+      for digit in ten_digits { waiting.push_back((block.part(digit), days)) }
       continue
     }
 
-    steady = index.steady_days(days, number)
+    steady = index.steady_days(days, block.digits)
     if days.after(steady.last) is some(later) { waiting.push_back((block, later)) }
-    if section.find_with_trim(days.first, number) is some(rule) {
-      if rule.pattern.is_too_long(number.size) { lines.add(rule.line) }
+    if section.find_with_trim(days.first, block.digits) is some(rule) {
+      if rule.pattern.is_too_long(block.digits.size) { lines.add(rule.line) }
     } else {
       pass_on(block, steady)
     }

@@ -1,26 +1,13 @@
 // Remembers the long numbers that leave the tables, to tell which of them a switch's calls bring.
 
 import sorted { SortedMap }
+import ./block { Block }
 import ./days { DaySet, Days }
 import ./plan { Table }
 import ./routes { PlaceId, Routes }
 import ./rule { Digits, Rule }
 import ./syntax { max_standard_digits }
 import ./walk { Steps, max_steps }
-
-// The numbers that have a prefix, and then `free` more digits.
-pub data Block { prefix: Digits, free: Size }
-
-pub fn Block.first_number(self) -> Digits {
-  claim result.size == @prefix.size + @free
-
-  @prefix + "0".repeat(@free)
-}
-
-pub fn Block.split(self) -> List<Block> {
-  free = Size.of(@free - 1) else panic("only a block with a free digit forks")
-  "0123456789".char_list().map(digit => Block { prefix: "{@prefix}{digit}", free })
-}
 
 // The days on which each block comes.
 pub type Blocks = Map<Block, DaySet>
@@ -77,22 +64,20 @@ pub fn Exits.new(take listed: List<Rule>, wanted: [Rule]) -> Exits {
   }
 }
 
-// The block with the numbers that differ from `digits` only in their last `free` digits. It's none
-// if no wanted line would cut any of them.
-pub fn Exits.block(self, digits: Digits, free: Size) -> Block? {
-  require free <= digits.size
-
-  fixed: Digits = digits[..digits.size - free]
+// Gives a block that `numbers` can't tell from this one, with only the digits that it reads. It's
+// none if no wanted line would cut any of the numbers.
+pub fn Exits.as_listed(self, block: Block) -> Block? {
+  prefix: Digits = block.prefix()
+  size = block.digits.size
   is_wanted = @wanted.any((longest, lines) => {
-    longest is some(most) and digits.size > most and lines.find_with_trim(none, fixed) is not none
+    longest is some(most) and size > most and lines.find_with_trim(none, prefix) is not none
   })
 
   if not is_wanted { return none }
 
   // No line can tell a greater length from this one, or reads further.
-  length = min(digits.size, max_standard_digits + 1)
-  width = min(@listed.index.reach(fixed.bytes).digits_read, length)
-  Block { prefix: fixed[..width], free: length - width }
+  length = min(size, max_standard_digits + 1)
+  Block(prefix[..min(@listed.index.reach(prefix).digits_read, length)], length)
 }
 
 // Notes that a block comes to a rule that says `done`, this many steps after a place.

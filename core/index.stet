@@ -3,6 +3,7 @@
 
 part proofs/index
 
+import ./block { Block }
 import ./days { Day, Days }
 import ./lemmas { between_zeros_and_nines }
 import ./meaning { all_digits, begins_within, first_fit, fits, is_in_force }
@@ -236,12 +237,15 @@ fn before_change(days: Days, entries: [Entry], found: Int, length: Size) -> Days
   steady
 }
 
-// Tells whether the rule for a number of this length may depend on the digits after its prefix. If
-// so, it returns that prefix's node. If not, `find` gives one answer for all such numbers, and so
-// does `steady_days` from that day.
-pub fn Index.fork(self, day: Day, prefix: [u8], length: Size) -> NodeId? {
-  if prefix.size == length { return none }
-  descent = @descend(day, prefix, length)
+// Tells whether the rule for a block's numbers may depend on their free digits. If so, it returns
+// the node of their prefix. If not, `find` gives one answer for them all, and so does `steady_days`
+// from that day.
+pub fn Index.fork(self, day: Day, block: Block) -> NodeId? {
+  claim if result is not none { block.free > 0 }
+
+  if block.free == 0 { return none }
+  length = block.digits.size
+  descent = @descend(day, block.prefix(), length)
   end = try descent.end
   deeper = try @node(end).deeper
   is_settled = descent.first is some(first) and first < deeper.position

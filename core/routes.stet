@@ -13,7 +13,7 @@ import ./walk { Steps, max_steps }
 pub type PlaceId = Size
 
 // On these days, calls go on from a place by dialing more digits and taking more steps.
-pub data Leg { from: PlaceId, days: Days, digits: Digits, steps: Steps }
+pub data Leg { from: PlaceId, days: Days, digits: Digits = "", steps: Steps = 0 }
 
 // An origin, which has no legs, or where groups met.
 pub type Place {

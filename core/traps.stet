@@ -3,6 +3,7 @@
 // A loop that adds digits takes dozens of laps to show, but it soon buries what was dialed where no
 // table reads it. From there on, all numbers with the same length and front go the same way.
 
+import ./block { Block }
 import ./days { Days }
 import ./plan { Plan, TableId }
 import ./rule { Digits, max_digits }
@@ -55,24 +56,25 @@ fn unread_by(plan: Plan, trail: [Step], at: Size) -> Size {
   digits.size - plan.table(trail[at].table).index.reach(digits.bytes).digits_read
 }
 
-// Returns the walk's future if it's known, and is the same whatever its last `free` digits are.
-pub fn Traps.find(self, walk: Walk, days: Days, free: Size, dialed: Int) -> Future? {
-  Trap { front, future } = try @latest.get((walk.table, walk.digits.size, days))
-  is_caught = free <= future.unread
+// Returns the future of a block that a walk has brought to its table, if that's known and is the
+// same for all of its numbers.
+pub fn Traps.find(self, walk: Walk, days: Days, block: Block, dialed: Int) -> Future? {
+  Trap { front, future } = try @latest.get((walk.table, block.digits.size, days))
+  is_caught = block.free <= future.unread
     and dialed >= future.dialed
     and walk.trail.size + future.steps <= max_steps
-    and walk.digits.starts_with(front)
+    and block.digits.starts_with(front)
   if is_caught { future } else { none }
 }
 
-// Sets traps back along a trail that has this future. It stops where all but the `free` digits are
-// read, since a trap there would be for just this group.
-pub fn Traps.add(edit self, plan: Plan, trail: [Step], days: Days, free: Size, future: Future) {
+// Sets traps back along a block's trail, which has this future. It stops where all but the free
+// digits are read, since a trap there would be for just this block.
+pub fn Traps.add(edit self, plan: Plan, trail: [Step], days: Days, block: Block, future: Future) {
   var unread = future.unread
   for at in reverse 1..trail.size {
     steps = Steps.of(trail.size - at + future.steps) else return
     unread = min(unread, unread_by(plan, trail, at))
-    if unread <= free { return }
+    if unread <= block.free { return }
     if at > @kept_steps { continue }
 
     digits = trail[at - 1].digits
