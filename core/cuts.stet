@@ -6,36 +6,40 @@
 
 part of audit
 
-// For a line with `trim`, the line that's found for some number that it would take. If it's ever
-// the line itself, then it's that.
-type Takers = Map<Line, Line>
+// What the long numbers that leave the tables show about the lines with `trim`.
+type Cuts {
+  // The lines that cut some call's number.
+  cutting: Set<Line> = Set(),
+  // For a line that only long numbers match, the line that's found for one of them.
+  hidden_by: Map<Line, Line> = Map(),
+}
 
 // Drops the lines that cut a number, and corrects the cause of those that only long numbers match.
 // No line of `numbers` is ever `unmatched`, since a number with a + could always be completed.
 fn Findings.allow_for_cuts(edit self, plan: Plan, days: Days) {
-  takers = @takers(plan, days)
-  @unreachable.retain(rule => takers.get(rule.line) != rule.line)
+  cuts = @find_cuts(plan, days)
+  @unreachable.retain(rule => not cuts.cutting.has(rule.line))
   for edit rule in @unreachable {
-    if rule.cause is :never_sent and takers.get(rule.line) is some(line) {
+    if rule.cause is :never_sent and cuts.hidden_by.get(rule.line) is some(line) {
       rule.cause = :hidden_by(line)
     }
   }
 }
 
-// Gives the takers that change any of these findings.
-fn Findings.takers(self, plan: Plan, days: Days) -> Takers {
+// Looks only for the cuts that could change one of these findings.
+fn Findings.find_cuts(self, plan: Plan, days: Days) -> Cuts {
   unused = @lines_with(cause => cause is not :ended)
   never_sent = @lines_with(cause => cause is :never_sent)
   switches = plan.origins.values().group_by(origin => origin.numbers)
   shared = plan.table(shared_numbers)
   listed = shared.rules + switches.keys().flat_map(numbers => plan.table(numbers).rules)
   wanted = trims_among(listed, unused)
-  if wanted.is_empty() { return Takers() }
+  if wanted.is_empty() { return Cuts {} }
 
   // Every number with a + gets to a switch's own section, so only a shared line's cause can change.
   unsent = trims_among(shared.rules, never_sent).map(rule => rule.widened())
   (exits, starts) = find_exits(plan, days, switches, Exits(listed, wanted))
-  var takers = Takers(), cutting = Set<Line>(), passed_on = Blocks()
+  var cuts = Cuts {}, passed_on = Blocks()
   for numbers, start in starts {
     var arrivals = Arrivals()
     brought = exits.brought_from(start, days)
@@ -44,15 +48,14 @@ fn Findings.takers(self, plan: Plan, days: Days) -> Takers {
       if not unsent.is_empty() { arrivals.add(shared, run, block) }
     })
 
-    cutting.add_all(own)
+    cuts.cutting.add_all(own)
     found = arrivals.lines_found(unsent, (day, number) => shared.find_with_trim(day, number)?.line)
-    for line, taker in found { takers[line] = taker }
+    for line, first in found { cuts.hidden_by[line] = first }
   }
 
   // The shared lines are the same for every switch, so they're only gone through once.
-  cutting.add_all(lines_that_cut(shared, passed_on, (_, _) => {}))
-  for line in cutting { takers[line] = line }
-  takers
+  cuts.cutting.add_all(lines_that_cut(shared, passed_on, (_, _) => {}))
+  cuts
 }
 
 fn Findings.lines_with(self, is_wanted: fn(Cause) -> Bool) -> Set<Line> {
