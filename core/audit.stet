@@ -17,15 +17,16 @@ import ./arrivals { Arrivals }
 import ./block { Block, ten_digits }
 import ./days { Day, DaySet, Days, day_text, every_day, read_day }
 import ./exits { Blocks, Exits }
-import ./index { NodeId, Reach }
-import ./periods { Period, Route }
+import ./index { NodeId }
+import ./periods { Route }
 import ./plan { Origin, Plan, Table, TableId, shared_numbers }
-import ./repeats { Repeats, Spot }
+import ./repeats { Repeat, Repeats, Spot }
 import ./routes { Leg, PlaceId, Routes }
 import ./rule { Digits, Line, Rule, max_digits }
 import ./syntax { max_standard_digits }
 import ./traps { Future, Traps }
-import ./walk { End, Steps, Walk, max_steps }
+import ./trip { Ending, Form, Group, Trip }
+import ./walk { Steps, max_steps }
 
 // A call that shows a finding, when it's given to `normalize_on`. If the plan has no dates, it has
 // no day, and is for `normalize`.
@@ -108,30 +109,6 @@ internal fn check_with(plan: Plan, days: Days, take traps: Traps) -> Findings {
   findings
 }
 
-type Form = dialed | standard
-
-// A block as it enters a table. Rules only edit a number's front, so its free digits are the last
-// that were dialed too.
-type Group {
-  form: Form,
-  table: TableId,
-  block: Block,
-  // The way here from where its calls began, or where groups last met. Each call dialed the front
-  // of its route to that place, then the leg's digits, and then the block's free ones.
-  leg: Leg,
-}
-
-// The group's calls whose first free digit is this one.
-fn Group.dialing(self, digit: u8) -> Group {
-  require @block.free > 0, digit is '0'..='9'
-
-  var digits: Text = ""
-  digits.reserve(@leg.digits.size + 1)
-  digits.add(@leg.digits)
-  digits.push(digit)
-  Group { form: @form, table: @table, block: @block.part(digit), leg: Leg { ..@leg, digits } }
-}
-
 // Groups with the same numbers, which are waiting to be split. Most forks have just the first, and
 // no legs.
 type Fork { first: Group, legs: List<Leg> = [] }
@@ -150,9 +127,16 @@ fn Fork.groups(take self, edit routes: Routes) -> List<Group> {
 
 // A call that shows a finding, and about how many digits it has. Its route is only looked for if
 // it's reported.
-type Sample { from: PlaceId, ending: Digits, day: Day, dialed: Int }
+type Sample { from: PlaceId, last_digits: Digits, day: Day, dialed: Int }
 
-type Lap { lines: List<Line>, sample: Sample }
+fn Sample.new(trip: Trip) -> Sample {
+  Group { leg, block, .. } = trip.group
+  last_digits: Digits = leg.digits + "0".repeat(block.free)
+  Sample { from: leg.from, last_digits, day: trip.days.first, dialed: trip.dialed }
+}
+
+// A loop's call is late if it runs out of steps on the way. That only counts in a plan with dates.
+type Lap { lines: List<Line>, sample: Sample, is_late: Bool }
 
 type Survey {
   // The days that are checked.
@@ -172,8 +156,6 @@ type Survey {
   // By the sorted lines, and by the origin's name.
   loops: Map<List<Line>, Lap> = Map(),
   too_many_steps: Map<Text, Example> = Map(),
-  // The loops whose example doesn't run out of steps on the way.
-  shown_in_time: Set<List<Line>> = Set(),
 }
   claim every free, waiting in @forks {
     every _, fork in waiting { fork.first.block.free == free }
@@ -198,156 +180,114 @@ fn Survey.split_forks(edit self, plan: Plan) {
   }
 }
 
+// Follows a group on its first day, and again from each day when it may go another way.
 fn Survey.follow(edit self, plan: Plan, group: Group) {
   var days = group.leg.days
   loop {
-    days = days.after(@follow_from(plan, group, days)) else return
+    var trip = Trip(group, @routes.place(group.leg.from), days)
+    match @travel(plan, edit trip) {
+      :fork(node) => @wait_at(node, trip.group_here())
+      :end(ending) => @end(plan, trip, ending)
+      :trap(future) => @remember_loop(plan, trip, future)
+      :repeat(repeat) => {
+        trip.end_with(repeat.days)
+        @note_repeats(trip, repeat.steps)
+      }
+    }
+
+    days = days.after(trip.days.last) else return
   }
 }
 
-// A group on its way through the tables, on the first of some days.
-type Trip {
-  walk: Walk,
-  // How many of the walk's last digits are still free.
-  free: Size,
-  // The days on which it has gone the same way so far.
-  days: Days,
-  // That day's calls, once one of them may be at its last step. Until then they make no difference.
-  period: Period? = none,
-  // The spots where its rule depends on the day, with the steps that it took to get to each.
-  spots: List<(Spot, Size)> = [],
-}
+// Why a trip goes no further. Beyond a trap or a repeat, there's nothing new to find.
+type Stop = fork(NodeId) | end(Ending) | trap(Future) | repeat(Repeat)
 
-inline fn Trip.block(self) -> Block {
-  require @free <= @walk.digits.size
-
-  Block { digits: @walk.digits, free: @free }
-}
-
-// Whether any of its calls has a step left, once it has taken this many since the group's place.
-fn Trip.has_step_left(self, steps: Int) -> Bool {
-  not (@period else return true).quickest.runs_out(steps)
-}
-
-// Moves a group on for as long as all of its numbers go the same way. It goes on even if its calls
-// have run out of steps, since that may be because of a loop. It stops at a trap or a repeat,
-// beyond which there's nothing new to find. Returns the last of these days up to which it goes as
-// on the first.
-fn Survey.follow_from(edit self, plan: Plan, group: Group, days: Days) -> Day {
-  day = days.first
-  most_steps = @routes.place(group.leg.from).most_steps
-  dialed = @dialed(group)
-  walk = Walk { table: group.table, digits: group.block.digits }
-  var trip = Trip { walk, free: group.block.free, days }
+// Moves a trip on for as long as all of its numbers go the same way. It goes on even if its calls
+// have run out of steps, since that may be because of a loop.
+fn Survey.travel(edit self, plan: Plan, edit trip: Trip) -> Stop {
   loop {
-    table = plan.table(trip.walk.table)
-    size = trip.walk.digits.size
-    steps = group.leg.steps + trip.walk.trail.size
-    fixed = trip.walk.digits.bytes[..size - trip.free]
-    if table.index.fork(day, trip.block()) is some(node) {
-      @wait_at(node, group.after(trip))
-      return trip.days.last
-    }
+    if trip.fork(plan) is some(node) { return :fork(node) }
 
-    if @has_dates {
-      // Groups that were split in this table are all different.
-      reach: Reach? = if trip.walk.table == group.table { none } else { table.index.reach(fixed) }
-      spot: Spot? = if reach is some(Reach { node, leaves_tree: false, .. }) {
-        Spot { table: trip.walk.table, node, free: trip.free, dialed }
-      } else {
-        none
-      }
+    spot = if @has_dates { trip.spot(plan) } else { none }
+    if @find_repeat(trip, spot) is some(repeat) { return :repeat(repeat) }
 
-      if spot is some(here)
-          and @repeats.find(here, day, most_steps + steps) is some((last, ahead)) {
-        trip.days = trip.days.before_an_end_of(Days { last })
-        @note_repeats(group, trip, ahead)
-        return trip.days.last
-      }
-
-      steady = table.index.steady_days(trip.days, trip.walk.digits)
-      if spot is some(here) and (steady != trip.days or @repeats.has(here)) {
-        trip.spots.push((here, trip.walk.trail.size))
-      }
-
-      trip.days = steady
-    }
-
-    if trip.period is none and most_steps + steps + 1 >= max_steps {
-      period = @routes.period(group.leg.from, day)
-      trip.days = trip.days.before_an_end_of(period.days)
-      trip.period = period
-    }
-
-    if table.find(day, trip.walk.digits) is some(rule) and size >= rule.pattern.shortest {
-      if trip.has_step_left(steps) { @used.add(rule.line) }
-      trip.free = min(trip.free, size - rule.strip)
-    }
-
-    match trip.walk.advance(plan, day) {
-      none => {}
-      some(:stopped(:no_rule(id))) if group.form is :standard and id != shared_numbers => {
-        trip.walk.table = shared_numbers
-      }
-      some(end) => {
-        // An exit is never a repeat, since another switch's calls may come next.
-        if end is :done
-            and edit @exits is some(exits)
-            and exits.as_listed(trip.block()) is some(block) {
-          exits.add(group.leg.from, block, min(steps, max_steps), trip.days)
-          return trip.days.last
-        }
-
-        @record_end(group, trip, steps, end)
-        if end is :stopped(:looping(lines)) {
-          future = Future.of_loop(plan, trip.walk, lines.size, dialed) else return trip.days.last
-          @set_traps(plan, group, trip, future)
-        } else {
-          @note_repeats(group, trip, 0)
-        }
-
-        return trip.days.last
-      }
-    }
-
-    if trip.has_step_left(group.leg.steps + trip.walk.trail.size) {
-      @arrive(plan, trip.walk.table, trip.days, trip.block())
-    }
-
-    if @traps.find(trip.walk, trip.days, trip.block(), dialed) is some(future) {
-      @set_traps(plan, group, trip, future)
-      return trip.days.last
-    }
+    if @has_dates { @allow_for_dates(plan, edit trip, spot) }
+    @allow_for_step_limit(edit trip)
+    if @take_step(plan, edit trip) is some(ending) { return :end(ending) }
+    if @find_trap(trip) is some(future) { return :trap(future) }
   }
 }
 
-// The group where a trip has taken it. Free digits that were stripped count as zeros that were
-// dialed.
-fn Group.after(self, trip: Trip) -> Group {
-  require trip.free <= @block.free, trip.free <= trip.walk.digits.size
-
-  leg = Leg {
-    from: @leg.from,
-    days: trip.days,
-    digits: @leg.digits + "0".repeat(@block.free - trip.free),
-    steps: min(@leg.steps + trip.walk.trail.size, max_steps),
+fn Survey.take_step(edit self, plan: Plan, edit trip: Trip) -> Ending? {
+  ending = trip.advance(plan, line => { @used.add(line) })
+  if ending is none and trip.has_step_left() {
+    @arrive(plan, trip.walk.table, trip.days, trip.block())
   }
 
-  Group { form: @form, table: trip.walk.table, block: trip.block(), leg }
+  ending
+}
+
+// Keeps just the days on which the current table has the same rule for the trip.
+fn Survey.allow_for_dates(self, plan: Plan, edit trip: Trip, spot: Spot?) {
+  steady = plan.table(trip.walk.table).index.steady_days(trip.days, trip.walk.digits)
+  if spot is some(here) and (steady != trip.days or @repeats.has(here)) { trip.pass(here) }
+  trip.end_with(steady)
+}
+
+// Works out that day's calls, once one of them may be at its last step.
+fn Survey.allow_for_step_limit(edit self, edit trip: Trip) {
+  if trip.period is none and trip.most_steps() + 1 >= max_steps {
+    trip.keep_to(@routes.period(trip.group.leg.from, trip.days.first))
+  }
+}
+
+fn Survey.end(edit self, plan: Plan, trip: Trip, ending: Ending) {
+  proved require if ending.end is :stopped(:looping(lines)) { lines.size < trip.walk.trail.size }
+
+  // An exit is never a repeat, since another switch's calls may come next.
+  if ending.end is :done
+      and edit @exits is some(exits)
+      and exits.as_listed(trip.block()) is some(block) {
+    exits.add(trip.group.leg.from, block, ending.steps, trip.days)
+    return
+  }
+
+  @note_ending(trip, ending)
+  if ending.end is :stopped(:looping(lines)) {
+    future = Future.of_loop(plan, trip.walk, lines.size, trip.dialed) else return
+    @remember_loop(plan, trip, future)
+  } else {
+    @note_repeats(trip, 0)
+  }
+}
+
+// Shortcuts
+
+fn Survey.find_trap(self, trip: Trip) -> Future? {
+  @traps.find(trip.walk, trip.days, trip.block(), trip.dialed)
+}
+
+fn Survey.find_repeat(self, trip: Trip, spot: Spot?) -> Repeat? {
+  @repeats.find(try spot, trip.days.first, trip.most_steps())
+}
+
+// A trip that's bound for a loop leaves both kinds of shortcut.
+fn Survey.remember_loop(edit self, plan: Plan, trip: Trip, future: Future) {
+  @set_traps(plan, trip, future)
+  @note_repeats(trip, future.steps)
 }
 
 // Later groups that go this way needn't be followed, if all the rules and arrivals on it are noted.
-fn Survey.set_traps(edit self, plan: Plan, group: Group, trip: Trip, future: Future) {
-  if not trip.has_step_left(group.leg.steps + trip.walk.trail.size) { return }
-  @traps.add(plan, trip.walk.trail, trip.days, group.block, future)
-  @note_repeats(group, trip, future.steps)
+fn Survey.set_traps(edit self, plan: Plan, trip: Trip, future: Future) {
+  if trip.has_step_left() {
+    @traps.add(plan, trip.walk.trail, trip.days, trip.group.block, future)
+  }
 }
 
 // The same goes for those that come to a trip's spots, if its calls have the steps that lie ahead.
-fn Survey.note_repeats(edit self, group: Group, trip: Trip, ahead: Steps) {
-  total = trip.walk.trail.size + ahead
-  if @routes.place(group.leg.from).most_steps + group.leg.steps + total < max_steps {
-    @repeats.add(trip.spots, trip.days, total)
+fn Survey.note_repeats(edit self, trip: Trip, ahead: Steps) {
+  if trip.most_steps() + ahead < max_steps {
+    @repeats.add(trip.spots, trip.days, trip.walk.trail.size + ahead)
   }
 }
 
@@ -362,50 +302,38 @@ fn Survey.wait_at(edit self, node: NodeId, take group: Group) {
   }
 }
 
-// Notes what became of a group on a day, in the table that it came to this many steps after its
-// place.
-fn Survey.record_end(edit self, group: Group, trip: Trip, steps: Int, end: End) {
-  day = trip.days.first
-  if end is :stopped(:looping(lines)) {
-    // In a plan with dates, a call that's sure to get this far is a better example than any other.
-    key = Set.of(lines).keys().sorted()
-    is_shorter = @is_better(group, @loops.get(key)?.sample.dialed)
-    is_better = if @has_dates and not trip.has_step_left(steps) {
-      is_shorter and not @shown_in_time.has(key)
-    } else {
-      @shown_in_time.add(key) or is_shorter
-    }
-
-    if is_better { @loops[key] = Lap { lines, sample: @sample(group, day) } }
-  } else if trip.period is some(period) and period.slowest.runs_out(steps) {
-    example = @example_by(period.slowest, @sample(group, day))
-    edit known = @too_many_steps.get_or_insert(example.origin, example)
-    if example.dialed.size < known.dialed.size { known = example }
+fn Survey.note_ending(edit self, trip: Trip, ending: Ending) {
+  if ending.end is :stopped(:looping(lines)) {
+    @note_loop(trip, lines, is_late: @has_dates and not ending.is_in_time)
+  } else if trip.period is some(period) and period.slowest.runs_out(ending.steps) {
+    @note_too_many_steps(@example_by(period.slowest, Sample(trip)))
   }
 
-  if end is :stopped(:incomplete(line))
-      and trip.has_step_left(steps)
-      and @is_better(group, @incomplete.get(line)?.dialed) {
-    @incomplete[line] = @sample(group, day)
+  if ending.end is :stopped(:incomplete(line)) and ending.is_in_time {
+    @note_incomplete(trip, line)
   }
 }
 
-fn Survey.dialed(self, group: Group) -> Int {
-  @routes.place(group.leg.from).dialed + group.leg.digits.size + group.block.free
-}
-
-// Of two calls that show a finding, the shorter is the better example.
-fn Survey.is_better(self, group: Group, known: Int?) -> Bool {
-  @dialed(group) < (known else return true)
-}
-
-fn Survey.sample(self, group: Group, day: Day) -> Sample {
-  Sample {
-    from: group.leg.from,
-    ending: group.leg.digits + "0".repeat(group.block.free),
-    day,
-    dialed: @dialed(group),
+// Of two calls that show a finding, the shorter is the better example. For a loop, it matters more
+// that the call isn't late.
+fn Survey.note_loop(edit self, trip: Trip, lines: [Line], is_late: Bool) {
+  key = Set.of(lines).keys().sorted()
+  if @loops.get(key) is some(known)
+      and (known.is_late, known.sample.dialed) <= (is_late, trip.dialed) {
+    return
   }
+
+  @loops[key] = Lap { lines, sample: Sample(trip), is_late }
+}
+
+fn Survey.note_incomplete(edit self, trip: Trip, line: Line) {
+  if @incomplete.get(line) is some(known) and known.dialed <= trip.dialed { return }
+  @incomplete[line] = Sample(trip)
+}
+
+fn Survey.note_too_many_steps(edit self, take example: Example) {
+  edit known = @too_many_steps.get_or_insert(example.origin, example)
+  if example.dialed.size < known.dialed.size { known = example }
 }
 
 fn Survey.example(self, sample: Sample) -> Example {
@@ -415,7 +343,7 @@ fn Survey.example(self, sample: Sample) -> Example {
 fn Survey.example_by(self, route: Route, sample: Sample) -> Example {
   Example {
     origin: route.origin,
-    dialed: "{route.front}{sample.ending}",
+    dialed: "{route.front}{sample.last_digits}",
     day: if @has_dates { day_text(sample.day) } else { none },
   }
 }

@@ -22,12 +22,14 @@ pub fn Repeats.new() -> Repeats { Repeats {} }
 
 pub fn Repeats.has(self, spot: Spot) -> Bool { @followed.has(spot) }
 
-// If there's nothing new to find on this day, for a call that has taken up to this many steps,
-// returns the last day up to which that's so, and the most steps that lie ahead.
-pub fn Repeats.find(self, spot: Spot, day: Day, taken: Int) -> (Day, Steps)? {
+// Days on which there's nothing new to find beyond a spot, and the most steps that lie ahead.
+pub data Repeat { days: Days, steps: Steps }
+
+// Finds the repeat for a call on this day that has taken up to this many steps.
+pub fn Repeats.find(self, spot: Spot, day: Day, taken: Int) -> Repeat? {
   Followed { days, steps } = try @followed.get(spot)
   run = try days.runs.get(days.position(day))
-  if run.has(day) and taken < max_steps - steps { (run.last, steps) } else { none }
+  if run.has(day) and taken < max_steps - steps { Repeat { days: run, steps } } else { none }
 }
 
 // Notes a walk of `total` steps, which passed each spot after some of them.
