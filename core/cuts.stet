@@ -74,21 +74,16 @@ fn find_exits(
   switches: Map<TableId, List<Origin>>,
   take exits: Exits,
 ) -> (Exits, Map<TableId, PlaceId>) {
-  routes = Routes(tells_origins_apart: true)
-  var survey = Survey { days, has_dates: plan.has_dates(), exits, routes, traps: Traps() }
-  var starts = Map<TableId, PlaceId>()
+  var search = Search(plan, days, exits, Traps()), starts = Map<TableId, PlaceId>()
   for numbers, origins in switches {
     // No example is needed, so a switch's origins can count as one.
-    start = survey.routes.add_origin(plan.table(numbers).name, days)
+    start = search.add_origin(plan.table(numbers).name)
     starts[numbers] = start
-    for origin in origins {
-      for length in 1..=max_digits { survey.start(plan, start, :dialed, origin.start, length) }
-    }
+    for origin in origins { search.send(plan, start, :dialed, origin.start) }
   }
 
-  survey.split_forks(plan)
-  var found = survey.exits.take() else panic("a survey keeps its exits")
-  found.add_legs(survey.routes)
+  var (found, routes) = search.finish(plan)
+  found.add_legs(routes)
   (found, starts)
 }
 

@@ -6,7 +6,9 @@ import ./days { DaySet, Days }
 import ./plan { Table }
 import ./routes { PlaceId, Routes }
 import ./rule { Digits, Rule }
+import ./search { Observer, Revisit }
 import ./syntax { max_standard_digits }
+import ./trip { Ending, Trip }
 import ./walk { Steps, max_steps }
 
 // The days on which each block comes.
@@ -66,7 +68,7 @@ pub fn Exits.new(take listed: List<Rule>, wanted: [Rule]) -> Exits {
 
 // Gives a block that `numbers` can't tell from this one, with only the digits that it reads. It's
 // none if no wanted line would cut any of the numbers.
-pub fn Exits.as_listed(self, block: Block) -> Block? {
+fn Exits.as_listed(self, block: Block) -> Block? {
   prefix: Digits = block.prefix()
   size = block.digits.size
   is_wanted = @wanted.any((longest, lines) => {
@@ -80,9 +82,17 @@ pub fn Exits.as_listed(self, block: Block) -> Block? {
   Block(prefix[..min(@listed.index.reach(prefix).digits_read, length)], length)
 }
 
-// Notes that a block comes to a rule that says `done`, this many steps after a place.
-pub fn Exits.add(edit self, from: PlaceId, block: Block, steps: Steps, days: Days) {
-  @onward.get_or_insert(from, Onward {}).blocks.get_or_insert(block, Ways {}).add(steps, days)
+// It asks which switches' calls bring each number, so one switch's call can't stand for another's.
+pub Exits is Observer {
+  tells_origins_apart = true
+
+  fn note_ending(edit self, trip: Trip, ending: Ending) -> Revisit {
+    if ending.end is not :done { return :needless }
+    block = @as_listed(trip.block()) else return :needless
+    edit blocks = @onward.get_or_insert(trip.group.leg.from, Onward {}).blocks
+    blocks.get_or_insert(block, Ways {}).add(ending.steps, trip.days)
+    :needed
+  }
 }
 
 // Adds the legs that lead to the blocks, once those have all been added.

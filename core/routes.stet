@@ -27,14 +27,9 @@ pub type Place {
   pub readonly dialed: Size = 0,
 }
 
-pub type Routes {
-  // Whether each origin's quickest ways are kept, and not just the quickest of all.
-  tells_origins_apart: Bool,
-  pub readonly places: List<Place> = [],
-  worked_out: Map<PlaceId, Periods> = Map(),
-}
+pub type Routes { pub readonly places: List<Place> = [], worked_out: Map<PlaceId, Periods> = Map() }
 
-pub fn Routes.new(tells_origins_apart: Bool = false) -> Routes { Routes { tells_origins_apart } }
+pub fn Routes.new() -> Routes { Routes {} }
 
 pub fn Routes.place(self, id: PlaceId) -> read Place {
   @places.get(id) else panic("places are never removed")
@@ -59,11 +54,12 @@ fn Routes.most_steps(self, leg: Leg) -> Steps {
 // Legs that are alike mostly come one after another, so only the latest few are compared.
 const compared_legs = 4
 
-// Whether it's plain that a new leg is neither the quickest nor the slowest way on any day.
-pub fn Routes.is_outdone(self, new: Leg, legs: [Leg]) -> Bool {
+// Whether it's plain that a new leg is neither the quickest nor the slowest way on any day. To tell
+// origins apart, it's only compared with legs from the same place.
+pub fn Routes.is_outdone(self, new: Leg, legs: [Leg], tells_origins_apart: Bool) -> Bool {
   var has_as_quick = false, has_as_slow = false
   for leg in legs.last_items(compared_legs) {
-    if @tells_origins_apart and leg.from != new.from { continue }
+    if tells_origins_apart and leg.from != new.from { continue }
     if not leg.days.has_all(new.days) or not @place(leg.from).is_even { continue }
     if @fewest_steps(leg) <= @fewest_steps(new) { has_as_quick = true }
     if @most_steps(leg) >= @most_steps(new) { has_as_slow = true }

@@ -21,7 +21,7 @@ test "a place has the quickest and the slowest of each day's calls" (meetings: L
         if days.has(day) { calls.push((day, route.extended(leg.digits, leg.steps))) }
       }
 
-      if not routes.is_outdone(leg, legs) { legs.push(leg) }
+      if not routes.is_outdone(leg, legs, tells_origins_apart: false) { legs.push(leg) }
     }
 
     met = routes.meet(legs)
