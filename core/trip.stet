@@ -80,21 +80,27 @@ pub fn Trip.new(group: Group, place: Place, days: Days) -> Trip {
 // Uses the current table's rule, and reports its line if any call gets to use it. Returns none if
 // the numbers go on to another table.
 pub fn Trip.advance(edit self, plan: Plan, note_use: fn(Line)) -> Ending? {
-  (day, size) = (@days.first, @walk.digits.size)
-  (steps, is_in_time) = (@steps(), @has_step_left())
-  found = plan.table(@walk.table).find(day, @walk.digits)
-  if found is some(rule) and size >= rule.pattern.shortest {
-    if is_in_time { note_use(rule.line) }
-    @free = min(@free, size - rule.strip)
-  }
+  (steps, is_in_time, taken) = (@steps(), @has_step_left(), @walk.trail.size)
+  @free = @free_after_rule(plan)
+  stop = @walk.advance(plan, @days.first)
+  if is_in_time and @walk.trail.get(taken) is some(step) { note_use(step.line) }
 
-  end = try @walk.advance(plan, day)
+  end = try stop
   if @group.form is :standard and end is :stopped(:no_rule(table)) and table != shared_numbers {
     @walk.table = shared_numbers
     return none
   }
 
   Ending { end, steps, is_in_time }
+}
+
+// How many free digits the current table's rule doesn't strip.
+fn Trip.free_after_rule(self, plan: Plan) -> Size {
+  if @free == 0 { return 0 }
+
+  size = @walk.digits.size
+  rule = plan.table(@walk.table).find(@days.first, @walk.digits) else return @free
+  if size < rule.pattern.shortest { @free } else { min(@free, size - rule.strip) }
 }
 
 // Where it is
