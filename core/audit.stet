@@ -7,9 +7,8 @@ import ./arrivals { Arrivals }
 import ./block { Block, ten_digits }
 import ./days { Day, DaySet, Days, day_text, every_day, read_day }
 import ./exits { Blocks, Exits }
-import ./periods { Route }
 import ./plan { Origin, Plan, Table, TableId, shared_numbers }
-import ./routes { PlaceId, Routes }
+import ./routes { PlaceId, Route, Routes }
 import ./rule { Digits, Line, Rule }
 import ./search { Observer, Revisit, Search }
 import ./traps { Traps }

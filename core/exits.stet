@@ -15,17 +15,17 @@ import ./walk { Steps, max_steps }
 pub type Blocks = Map<Block, DaySet>
 
 // The days on which calls get somewhere, for each count of steps that they take.
-type Ways { by_steps: List<(Steps, DaySet)> = [] }
+type Timings { by_steps: List<(Steps, DaySet)> = [] }
 
-fn Ways.add(edit self, steps: Steps, days: Days) {
-  at = @by_steps.partition_point(way => way.0 < steps)
+fn Timings.add(edit self, steps: Steps, days: Days) {
+  at = @by_steps.partition_point(timing => timing.0 < steps)
   if @by_steps.get(at)?.0 != steps { @by_steps.insert(at, (steps, DaySet())) }
   @by_steps[at].1.add(days)
 }
 
-// Drops the ways that are on no day the quickest.
-fn Ways.quickest(self) -> Ways {
-  var kept = Ways {}, seen = DaySet()
+// Drops the timings that are on no day the quickest.
+fn Timings.quickest(self) -> Timings {
+  var kept = Timings {}, seen = DaySet()
   for (steps, days) in @by_steps {
     for run in days.runs {
       if seen.add(run) { kept.add(steps, run) }
@@ -35,9 +35,9 @@ fn Ways.quickest(self) -> Ways {
   kept
 }
 
-// Gives the steps and days of each call that comes this way, goes on by another, and has a step
-// left.
-fn Ways.each_through(self, onward: Ways, visit: fn(Steps, Days)) {
+// Gives the steps and days of each call that comes with one of these timings, goes on with one of
+// the others, and has a step left.
+fn Timings.each_through(self, onward: Timings, visit: fn(Steps, Days)) {
   for (taken, days) in @by_steps {
     for (more, later_days) in onward.by_steps {
       if taken + more >= max_steps { break }
@@ -47,7 +47,7 @@ fn Ways.each_through(self, onward: Ways, visit: fn(Steps, Days)) {
 }
 
 // Where calls go from a place.
-type Onward { places: Map<PlaceId, Ways> = Map(), blocks: Map<Block, Ways> = Map() }
+type Onward { places: Map<PlaceId, Timings> = Map(), blocks: Map<Block, Timings> = Map() }
 
 pub type Exits {
   // Every line of `numbers`. Only what those can tell apart is kept.
@@ -90,7 +90,7 @@ pub Exits is Observer {
     if ending.end is not :done { return :needless }
     block = @as_listed(trip.block()) else return :needless
     edit blocks = @onward.get_or_insert(trip.group.leg.from, Onward {}).blocks
-    blocks.get_or_insert(block, Ways {}).add(ending.steps, trip.days)
+    blocks.get_or_insert(block, Timings {}).add(ending.steps, trip.days)
     :needed
   }
 }
@@ -101,26 +101,29 @@ pub fn Exits.add_legs(edit self, routes: Routes) {
     if not @onward.has(id) { continue }
     for leg in place.legs {
       edit places = @onward.get_or_insert(leg.from, Onward {}).places
-      places.get_or_insert(id, Ways {}).add(leg.steps, leg.days)
+      places.get_or_insert(id, Timings {}).add(leg.steps, leg.days)
     }
   }
 }
 
 // What the calls that begin at a place on these days bring, before they run out of steps.
 pub fn Exits.brought_from(self, start: PlaceId, days: Days) -> Blocks {
-  var brought = Blocks(), waiting = SortedMap<PlaceId, Ways>()
-  waiting.get_or_insert(start, Ways {}).add(0, days)
+  var brought = Blocks(), waiting = SortedMap<PlaceId, Timings>()
+  waiting.get_or_insert(start, Timings {}).add(0, days)
 
   // Legs only lead to later places, so all the ways to the first one are known.
   while waiting.pop_first() is some(place) {
     onward = @onward.get(place.key) else continue
     here = place.value.quickest()
-    for id, ways in onward.places {
-      here.each_through(ways, (steps, run) => waiting.get_or_insert(id, Ways {}).add(steps, run))
+    for id, timings in onward.places {
+      here.each_through(
+        timings,
+        (steps, run) => waiting.get_or_insert(id, Timings {}).add(steps, run),
+      )
     }
 
-    for block, ways in onward.blocks {
-      here.each_through(ways, (_, run) => { brought.get_or_insert(block, DaySet()).add(run) })
+    for block, timings in onward.blocks {
+      here.each_through(timings, (_, run) => { brought.get_or_insert(block, DaySet()).add(run) })
     }
   }
 

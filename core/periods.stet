@@ -2,12 +2,8 @@
 // day.
 
 import ./days { Day, Days }
+import ./routes { Route }
 import ./rule { Digits }
-import ./walk { max_steps }
-
-// A call, and how many of its `max_steps` it has used. It dialed `front`, and then the digits that
-// the group keeps.
-pub data Route { origin: Text, front: Digits = "", steps: Size = 0 }
 
 // The routes that take the fewest steps and the most, on each of some days.
 pub data Period { days: Days, quickest: Route, slowest: Route }
@@ -40,13 +36,6 @@ pub fn Periods.extended(self, days: Days, digits: Digits, steps: Size) -> List<P
 
   found
 }
-
-pub fn Route.extended(self, digits: Digits, steps: Size) -> Route {
-  Route { origin: @origin, front: "{@front}{digits}", steps: min(@steps + steps, max_steps) }
-}
-
-// Whether the call has no step left, once it has taken this many more.
-pub fn Route.runs_out(self, steps: Int) -> Bool { steps >= max_steps - @steps }
 
 // Keeps the period's routes for the days that have none, or none as quick or as slow.
 pub fn Periods.add(edit self, new: Period) {

@@ -1,11 +1,18 @@
 // The ways that calls take to the places where `check`'s groups meet.
 //
+// - A Place is an origin, or where groups with the same numbers met.
+// - A Leg leads on from one place. It's shared by all the calls that go on from there that way.
+// - A Route is one call's whole way from its origin to a place, and is made by joining legs.
+// - Routes has every place and the legs between them, and works out a Route when it's asked.
+// - A Trip (trip.stet) is a group that's being followed now. It lengthens the group's leg.
+// - Timings (exits.stet) sum up many legs or routes by just their steps and days.
+//
 // A large table may be reached by another call on each of a thousand days, and groups may meet at
-// each of its nodes. So a place only keeps the last leg of each way there. Each day's calls are
+// each of its nodes. So a place only keeps the last leg of each route there. Each day's routes are
 // worked out from those for an example, or if some call may be running out of steps.
 
 import ./days { Day, DaySet, Days }
-import ./periods { Period, Periods, Route }
+import ./periods { Period, Periods }
 import ./rule { Digits }
 import ./walk { Steps, max_steps }
 
@@ -26,6 +33,16 @@ pub type Place {
   // How many digits a call with the fewest steps has dialed.
   pub readonly dialed: Size = 0,
 }
+
+// A call that gets to a place by dialing `front`, and how many of its `max_steps` it has used.
+pub data Route { origin: Text, front: Digits = "", steps: Size = 0 }
+
+pub fn Route.extended(self, digits: Digits, steps: Size) -> Route {
+  Route { origin: @origin, front: "{@front}{digits}", steps: min(@steps + steps, max_steps) }
+}
+
+// Whether the call has no step left, once it has taken this many more.
+pub fn Route.runs_out(self, steps: Int) -> Bool { steps >= max_steps - @steps }
 
 pub type Routes { pub readonly places: List<Place> = [], worked_out: Map<PlaceId, Periods> = Map() }
 
