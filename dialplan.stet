@@ -6,14 +6,18 @@ must only panic explicitly
 import ./core/audit
 import ./core/compiler { compile }
 import ./core/days { Day, read_day }
-import ./core/lemmas
 import ./core/meaning {
   all_digits, bare, comes_around, cutter, digits_after, fate, has_trim, is_changed_by_cut, is_cut,
   is_in_force, is_lap, is_origin, is_plan_of_day, is_route, is_true_reason, lacks_day,
   leads_to_numbers, listing, matches, numbers_for, rewrites_in, trimmed, type_as, type_given,
 }
 import ./core/plan { Origin, Plan, shared_numbers }
+import ./core/proofs/cuts
 import ./core/proofs/dates
+import ./core/proofs/laps
+import ./core/proofs/patterns
+import ./core/proofs/reasons
+import ./core/proofs/trails
 import ./core/rule { Digits, max_digits }
 import ./core/walk { Reason, Step, Walk, max_steps }
 
@@ -140,14 +144,14 @@ pub fn answer_for(plan: Plan, day: Day?, origin: [u8], dialed: [u8]) -> Answer {
   match walk.finish(plan, day) {
     :done => {
       spec rewrites = walk.trail
-      proof lemmas.fate_of_route(plan, day, source.start, dialed, rewrites, :done)
-      proof lemmas.type_of_route(plan, day, source.start, dialed, rewrites, :done)
+      proof trails.fate_of_route(plan, day, source.start, dialed, rewrites, :done)
+      proof trails.type_of_route(plan, day, source.start, dialed, rewrites, :done)
       whole = walk.digits.size
       if trim(plan, day, source, edit walk) is some(reason) {
         return set_aside(reason, take walk.trail)
       }
 
-      proof lemmas.done_is_last(plan, day, source.start, dialed, rewrites, walk.trail)
+      proof cuts.done_is_last(plan, day, source.start, dialed, rewrites, walk.trail)
       cut = whole - walk.digits.size
       answer = look_up(plan, day, source, walk.digits, take walk.trail, take walk.call_type)
       if cut > 0
@@ -222,10 +226,10 @@ fn uncut_call(plan: Plan, day: Day?, origin: Origin, dialed: [u8]) -> Call? {
 
   var walk = Walk { table: origin.start, digits: try as_digits(dialed) }
   end = walk.finish(plan, day)
-  proof lemmas.fate_of_walk(plan, day, origin.start, dialed, walk, end)
+  proof trails.fate_of_walk(plan, day, origin.start, dialed, walk, end)
   if end is not :done { return none }
 
-  proof lemmas.type_of_route(plan, day, origin.start, dialed, walk.trail, :done)
+  proof trails.type_of_route(plan, day, origin.start, dialed, walk.trail, :done)
   :standard(call) =
     look_up(plan, day, origin, walk.digits, [], take walk.call_type).outcome else return none
   call
@@ -244,7 +248,7 @@ fn look_up(
   proved require is_origin(plan.tables, origin)
   claim never panics
 
-  proof lemmas.listed_is_international(plan, day, origin, digits.bytes)
+  proof patterns.listed_is_international(plan, day, origin, digits.bytes)
   is_own = plan.table(origin.numbers).find(day, digits) is not none
   table = if is_own { origin.numbers } else { shared_numbers }
   rule = plan.table(table).find(day, digits) else return set_aside(:no_rule(table), trail)
@@ -285,8 +289,8 @@ pub proof fn no_line_is_passed_over(plan: Plan, day: Day?, origin: [u8], dialed:
 
   if answer.outcome is :standard(call) and plan.origins.get(origin) is some(source) {
     billed = answer.trail[answer.trail.size - 1]
-    lemmas.found_no_later(plan, day, source.numbers, call.number.bytes[1..], more)
-    lemmas.found_no_later(plan, day, billed.table, call.number.bytes[1..], more)
+    patterns.found_no_later(plan, day, source.numbers, call.number.bytes[1..], more)
+    patterns.found_no_later(plan, day, billed.table, call.number.bytes[1..], more)
   }
 }
 
@@ -297,7 +301,7 @@ pub proof fn billed_type_is_announced(plan: Plan, day: Day?, origin: [u8], diale
 
   if answer.outcome is :standard(_) and plan.origins.get(origin) is some(source) {
     rewrites = rewrites_in(plan, day, source, dialed, answer.trail[..answer.trail.size - 1])
-    lemmas.given_type_is_named(plan, day, dialed, rewrites)
+    trails.given_type_is_named(plan, day, dialed, rewrites)
   }
 }
 
@@ -325,11 +329,11 @@ pub proof fn bills_what_the_tables_say(plan: Plan, day: Day?, origin: [u8], dial
     match answer.outcome {
       :standard(_) => {
         rewrites = rewrites_in(plan, day, source, dialed, answer.trail[..answer.trail.size - 1])
-        lemmas.fate_of_route(plan, day, source.start, dialed, rewrites, :done)
-        lemmas.type_of_route(plan, day, source.start, dialed, rewrites, :done)
+        trails.fate_of_route(plan, day, source.start, dialed, rewrites, :done)
+        trails.type_of_route(plan, day, source.start, dialed, rewrites, :done)
       }
       :set_aside(reason) =>
-        lemmas.reason_rules_out_billing(plan, day, source, dialed, answer.trail, reason)
+        reasons.reason_rules_out_billing(plan, day, source, dialed, answer.trail, reason)
     }
   }
 }
@@ -360,7 +364,7 @@ pub proof fn only_trim_cuts(plan: Plan, day: Day?, origin: [u8], dialed: [u8]) {
   bills_what_the_tables_say(plan, day, origin, dialed)
   if plan.origins.get(origin) is some(source)
       and fate(plan, day, source.start, dialed, 10_000) is :done(whole) {
-    lemmas.cutter_matches_what_is_left(plan, day, source, whole)
+    cuts.cutter_matches_what_is_left(plan, day, source, whole)
   }
 }
 
@@ -384,7 +388,7 @@ pub proof fn cut_digits_change_no_bill(plan: Plan, day: Day?, origin: [u8], dial
       and plan.origins.get(origin) is some(source)
       and fate(plan, day, source.start, dialed, 10_000) is :done(whole) {
     bills_what_the_tables_say(plan, day, origin, dialed)
-    lemmas.one_cut_is_enough(plan, day, source, whole)
+    cuts.one_cut_is_enough(plan, day, source, whole)
     bills_what_the_tables_say(
       plan,
       day,
@@ -409,7 +413,7 @@ pub proof fn reported_loop_never_ends(
   }
 
   if answer.outcome is :set_aside(:looping(lines)) and plan.origins.get(origin) is some(source) {
-    lemmas.lap_never_ends(plan, day, source.start, dialed, answer.trail, lines, steps)
+    laps.lap_never_ends(plan, day, source.start, dialed, answer.trail, lines, steps)
   }
 }
 
@@ -430,7 +434,7 @@ pub proof fn no_lap_is_missed(
   if answer.outcome is :set_aside(:too_many_steps)
       and plan.origins.get(origin) is some(source)
       and comes_around(answer.trail, first, last) {
-    lemmas.lap_lasts_to_the_end(plan, day, source.start, dialed, answer.trail, first, last)
+    laps.lap_lasts_to_the_end(plan, day, source.start, dialed, answer.trail, first, last)
   }
 }
 
@@ -485,8 +489,8 @@ proof fn billed_alike(
       whole = digits_after(dialed, rewrites)
       dates.cut_carries_over(plan, day, other, other_day, source, whole)
       dates.route_carries_over(plan, day, other, other_day, source.start, dialed, rewrites, :done)
-      lemmas.fate_of_route(other, other_day, source.start, dialed, rewrites, :done)
-      lemmas.fate_of_route(plan, day, source.start, dialed, rewrites, :done)
+      trails.fate_of_route(other, other_day, source.start, dialed, rewrites, :done)
+      trails.fate_of_route(plan, day, source.start, dialed, rewrites, :done)
       bills_what_the_tables_say(plan, day, origin, dialed)
       dates.harmless_cut_carries_over(plan, day, other, other_day, source, dialed, whole)
       bills_what_the_tables_say(other, other_day, origin, dialed)

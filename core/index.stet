@@ -5,8 +5,8 @@ part proofs/index
 
 import ./block { Block }
 import ./days { Day, Days }
-import ./lemmas { between_zeros_and_nines }
 import ./meaning { all_digits, begins_within, first_fit, fits, is_in_force }
+import ./proofs/patterns { between_zeros_and_nines }
 import ./rule { Digits, Rule, max_digits }
 
 // A position in a table's list of rules.
