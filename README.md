@@ -65,7 +65,7 @@ A rule is `DIGITS LENGTH [strip COUNT] [add DIGITS] [type NAME] NEXT [from DAY] 
 
 A line of `numbers` is `DIGITS LENGTH type NAME [trim]` or `DIGITS LENGTH reject`, with a length of at most 15, and may have dates too. Every number has to be accepted there. One that's given with a `+` goes straight there, and is never rewritten.
 
-**The first rule that a number matches, or would match with more digits, decides.** If the number is too short for that rule, it's set aside as incomplete, so a number that was cut off can't fall through to a rule that was meant for others. So write rules for short numbers first, as `999` is above.
+**The first rule that a number matches, or would match with more digits, decides.** If the number is too short for that rule, it's set aside as incomplete, so it can't fall through to a rule that was meant for others. So write rules for short numbers first, as `999` is above.
 
 ## Dates
 

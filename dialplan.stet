@@ -8,8 +8,8 @@ import ./core/compiler { compile }
 import ./core/days { Day, read_day }
 import ./core/meaning {
   all_digits, bare, comes_around, cutter, digits_after, fate, has_trim, is_changed_by_cut, is_cut,
-  is_in_force, is_lap, is_origin, is_plan_of_day, is_route, is_true_reason, lacks_day,
-  leads_to_numbers, listing, matches, numbers_for, rewrites_in, trimmed, type_as, type_given,
+  is_in_force, is_origin, is_plan_of_day, is_route, is_true_reason, lacks_day, leads_to_numbers,
+  listing, matches, numbers_for, rewrites_in, trimmed, type_as, type_given,
 }
 import ./core/plan { Origin, Plan, shared_numbers }
 import ./core/proofs/cuts
@@ -127,13 +127,6 @@ pub fn answer_for(plan: Plan, day: Day?, origin: [u8], dialed: [u8]) -> Answer {
   claim never panics
   claim result.trail.size <= max_steps + if has_trim(plan) { 2 } else { 1 }
 
-  // **Real loop.** The number went through the reported rules, and came around again.
-  claim if result.outcome is :set_aside(:looping(lines)) {
-    plan.origins.get(origin) is some(source) and is_lap(result.trail, lines) and any table: Size {
-      is_route(plan, day, source.start, dialed, result.trail, :to(table))
-    }
-  }
-
   source = plan.origins.get(origin) else return set_aside(:unknown_origin, [])
   after_plus = dialed.strip_prefix("+")
   digits = as_digits(after_plus else dialed) else return set_aside(:not_a_number, [])
@@ -142,27 +135,7 @@ pub fn answer_for(plan: Plan, day: Day?, origin: [u8], dialed: [u8]) -> Answer {
 
   var walk = Walk { table: source.start, digits }
   match walk.finish(plan, day) {
-    :done => {
-      spec rewrites = walk.trail
-      proof trails.fate_of_route(plan, day, source.start, dialed, rewrites, :done)
-      proof trails.type_of_route(plan, day, source.start, dialed, rewrites, :done)
-      whole = walk.digits.size
-      if trim(plan, day, source, edit walk) is some(reason) {
-        return set_aside(reason, take walk.trail)
-      }
-
-      proof cuts.done_is_last(plan, day, source.start, dialed, rewrites, walk.trail)
-      cut = whole - walk.digits.size
-      answer = look_up(plan, day, source, walk.digits, take walk.trail, take walk.call_type)
-      if cut > 0
-          and answer.outcome is :standard(call)
-          and (cut >= dialed.size
-            or uncut_call(plan, day, source, dialed[..dialed.size - cut]) != call) {
-        return set_aside(:extra_digits, take answer.trail)
-      }
-
-      answer
-    }
+    :done => cut_and_look_up(plan, day, source, dialed, walk)
     :stopped(reason) => set_aside(reason, take walk.trail)
   }
 }
@@ -171,6 +144,86 @@ fn as_digits(bytes: [u8]) -> Digits? { Digits.of(try bytes.utf8()) }
 
 fn set_aside(take reason: Reason, take trail: List<Step>) -> Answer {
   Answer { outcome: :set_aside(reason), trail }
+}
+
+// Accepts international digits only if the switch's `numbers`, or else the shared ones, say that
+// they're a whole number.
+fn look_up(
+  plan: Plan,
+  day: Day?,
+  origin: Origin,
+  digits: Digits,
+  take trail: List<Step>,
+  take call_type: Text?,
+) -> Answer {
+  proved require is_origin(plan.tables, origin)
+  claim never panics
+
+  proof patterns.listed_is_international(plan, day, origin, digits.bytes)
+  is_own = plan.table(origin.numbers).find(day, digits) is not none
+  table = if is_own { origin.numbers } else { shared_numbers }
+  rule = plan.table(table).find(day, digits) else return set_aside(:no_rule(table), trail)
+  if rule.needs_date(day) { return set_aside(:needs_date(rule.line), trail) }
+  if digits.size < rule.pattern.shortest { return set_aside(:incomplete(rule.line), trail) }
+
+  trail.push(Step { table, line: rule.line, digits })
+  if rule.next is :reject { return set_aside(:rejected(rule.line), trail) }
+  listed_type = rule.call_type else panic("a line of `numbers` has a type unless it rejects")
+  Answer {
+    outcome: :standard(Call { number: "+{digits}", call_type: call_type else listed_type }),
+    trail,
+  }
+}
+
+// Extra digits
+
+// Answers a call that the tables are done with. Most calls come here, so it's inline.
+inline fn cut_and_look_up(
+  plan: Plan,
+  day: Day?,
+  origin: Origin,
+  dialed: [u8],
+  take walk: Walk,
+) -> Answer {
+  proved require all_digits(dialed), is_origin(plan.tables, origin)
+  proved require is_route(plan, day, origin.start, dialed, walk.trail, :done)
+  proved require walk.trail.size <= max_steps, walk.digits.bytes == digits_after(dialed, walk.trail)
+  proved require walk.call_type == type_given(plan, day, dialed, walk.trail)
+
+  spec rewrites = walk.trail
+  proof trails.fate_of_route(plan, day, origin.start, dialed, rewrites, :done)
+  proof trails.type_of_route(plan, day, origin.start, dialed, rewrites, :done)
+  uncut_size = walk.digits.size
+  if trim(plan, day, origin, edit walk) is some(reason) {
+    return set_aside(reason, take walk.trail)
+  }
+
+  proof cuts.done_is_last(plan, day, origin.start, dialed, rewrites, walk.trail)
+  extra_count = uncut_size - walk.digits.size
+  answer = look_up(plan, day, origin, walk.digits, take walk.trail, take walk.call_type)
+  :standard(call) = answer.outcome else return answer
+  if extra_digits_change_bill(plan, day, origin, dialed, extra_count, call) {
+    return set_aside(:extra_digits, take answer.trail)
+  }
+
+  answer
+}
+
+// Extra digits could take a call past a rule that bars it, redirects it or gives it a type. So if
+// some were cut, the call without that many of its last dialed digits has to be billed the same.
+fn extra_digits_change_bill(
+  plan: Plan,
+  day: Day?,
+  origin: Origin,
+  dialed: [u8],
+  extra_count: Size,
+  billed: Call,
+) -> Bool {
+  proved require all_digits(dialed), is_origin(plan.tables, origin)
+
+  if extra_count == 0 { return false }
+  extra_count >= dialed.size
+    or uncut_call(plan, day, origin, dialed[..dialed.size - extra_count]) != billed
 }
 
 // Cuts the number if the line of `numbers` that takes it is for shorter ones, or gives a reason to
@@ -235,34 +288,7 @@ fn uncut_call(plan: Plan, day: Day?, origin: Origin, dialed: [u8]) -> Call? {
   call
 }
 
-// Accepts international digits only if the switch's `numbers`, or else the shared ones, say that
-// they're a whole number.
-fn look_up(
-  plan: Plan,
-  day: Day?,
-  origin: Origin,
-  digits: Digits,
-  take trail: List<Step>,
-  take call_type: Text?,
-) -> Answer {
-  proved require is_origin(plan.tables, origin)
-  claim never panics
-
-  proof patterns.listed_is_international(plan, day, origin, digits.bytes)
-  is_own = plan.table(origin.numbers).find(day, digits) is not none
-  table = if is_own { origin.numbers } else { shared_numbers }
-  rule = plan.table(table).find(day, digits) else return set_aside(:no_rule(table), trail)
-  if rule.needs_date(day) { return set_aside(:needs_date(rule.line), trail) }
-  if digits.size < rule.pattern.shortest { return set_aside(:incomplete(rule.line), trail) }
-
-  trail.push(Step { table, line: rule.line, digits })
-  if rule.next is :reject { return set_aside(:rejected(rule.line), trail) }
-  listed_type = rule.call_type else panic("a line of `numbers` has a type unless it rejects")
-  Answer {
-    outcome: :standard(Call { number: "+{digits}", call_type: call_type else listed_type }),
-    trail,
-  }
-}
+// What follows for callers
 
 // A billed number that's given again from the same origin and day is billed as the same number.
 pub proof fn billed_number_comes_back(plan: Plan, day: Day?, origin: [u8], dialed: [u8]) {
@@ -273,7 +299,7 @@ pub proof fn billed_number_comes_back(plan: Plan, day: Day?, origin: [u8], diale
 }
 
 // A billed number never slips past a line of `numbers` in force that was meant for it, or for a
-// longer number that it was cut from. That could be a `reject` line, or its switch's own.
+// longer number that begins with it. That could be a `reject` line, or its switch's own.
 pub proof fn no_line_is_passed_over(plan: Plan, day: Day?, origin: [u8], dialed: [u8], more: [u8]) {
   spec answer = answer_for(plan, day, origin, dialed)
   claim if answer.outcome is :standard(call) and plan.origins.get(origin) is some(source) {

@@ -55,7 +55,7 @@ test "the trail has each rule, with its table and the digits that it left" {
   ]
 }
 
-test "a number that was cut short doesn't fall through to a later rule" {
+test "an incomplete number doesn't fall through to a later rule" {
   plan = small_plan("table a; 1 5 strip 2 done; any 3 done")
   expect normalize(plan, "s/o", "123").outcome == :set_aside(:incomplete(2))
   expect normalize(plan, "s/o", "223").outcome is :standard(_)

@@ -27,7 +27,7 @@ test "a rule is unreachable if no table passes on its digits or its length" {
   expect check(small_plan(tables)).unmatched.map(rule => rule.line) == [7]
 }
 
-test "a rule isn't unreachable if it keeps a number that was cut short from being billed" {
+test "a rule isn't unreachable if it keeps an incomplete number from being billed" {
   plan = small_plan("table a; 0 4 strip 1 to b; table b; 1 5 strip 2 done; any 3 done")
   expect normalize(plan, "s/o", "0123").outcome == :set_aside(:incomplete(4))
   expect check(plan).unreachable == []

@@ -55,7 +55,7 @@ pub proof fn between_zeros_and_nines(digits: [u8]) {
   if digits.size > 0 { between_zeros_and_nines(digits[1..]) }
 }
 
-// A number that's cut short doesn't fall through to a rule below the one for the whole number.
+// An incomplete number doesn't fall through to a rule below the one for the whole number.
 pub proof fn found_no_later(plan: Plan, day: Day?, table: TableId, number: [u8], more: [u8]) {
   require table < plan.tables.size
   claim every rule in plan.tables[table].rules {
