@@ -1,7 +1,12 @@
 #!/bin/sh
-# Builds the C billing job, and limits what it takes to check large plans. It runs in the package's folder.
+# Limits what the C billing job takes to check large plans. It runs in the package's folder.
+#
+# It's apart from hosts.sh because a script in test/ should take under a minute, and together they
+# would take longer.
 set -eu
 
-stet build --lib c dialplan.stet -o dist/costs
-cc -O2 -iquote dist/costs demo/billing.c dist/costs/dialplan_rt.c dist/costs/libdialplan.a -pthread -o dist/billing-costs
-python3 -B test/c/costs.py dist/billing-costs
+out=dist/costs
+. test/c/build.sh
+
+caller demo/billing.c billing
+python3 -B test/c/costs.py "$out/billing"

@@ -1,25 +1,18 @@
 #!/bin/sh
-# Builds the library for C, and tests it through its callers. It runs in the package's folder.
+# Tests the library through its C callers. It runs in the package's folder.
 set -eu
 
-stet build --lib c dialplan.stet -o dist/c
-
-# Compiles a caller, with any more flags after its source and its output.
-caller() {
-  source=$1 output=$2
-  shift 2
-  cc -O2 -Wall -Wextra -Werror "$@" -iquote dist/c "$source" \
-    dist/c/dialplan_rt.c dist/c/libdialplan.a -pthread -o "$output"
-}
+out=dist/hosts
+. test/c/build.sh
 
 # The sanitizers catch a result that's leaked, or freed twice.
-caller demo/billing.c dist/billing-checked -fsanitize=address,undefined -fno-sanitize-recover=all
-python3 -B test/c/billing.py dist/billing-checked
+caller demo/billing.c billing-checked -fsanitize=address,undefined -fno-sanitize-recover=all
+python3 -B test/c/billing.py "$out/billing-checked"
 
-caller test/c/threads.c dist/threads -fsanitize=address
-dist/threads
+caller test/c/threads.c threads -fsanitize=address
+"$out/threads"
 
-caller demo/billing.c dist/billing
-python3 -B test/c/large.py dist/billing
-python3 -B test/c/loops.py dist/billing
-python3 -B test/c/dates.py dist/billing
+caller demo/billing.c billing
+python3 -B test/c/large.py "$out/billing"
+python3 -B test/c/loops.py "$out/billing"
+python3 -B test/c/dates.py "$out/billing"

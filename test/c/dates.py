@@ -1,16 +1,13 @@
 """Compares what the C billing job, whose path is the argument, takes for large plans with and without their dates."""
 import re
-import sys
 import unittest
 from datetime import date, timedelta
 
-from measure import billing
+from measure import CLEAN, billing
 
-PROGRAM = sys.argv.pop(1)
 HEADINGS = ["numbers", "44 12 type national", "switch s", "origin o to t", "table t"]
 NATIONAL = "0 11 strip 1 add 44 done"
 NUMBERS = [f"0{8_000_000_000 + 173 * i}" for i in range(50_000)]
-CLEAN = ["no loops or unreachable rules"]
 
 
 def day(i):
@@ -24,13 +21,12 @@ def redirects(dates):
 class Dates(unittest.TestCase):
     def within_limits(self, command, rules, records=()):
         """Returns what the job prints. The dates may make it take at most five times the time and memory."""
-        text, records = "\n".join(HEADINGS + rules), "\n".join(records)
-        lines, time, memory = billing(PROGRAM, command, text, records)
-        _, plain_time, plain_memory = billing(PROGRAM, command, re.sub(r" (from|until) \S+", "", text), records)
-        print(f"{command}: {time:.2f} s against {plain_time:.2f}, and {memory / plain_memory:.1f} times the memory")
-        self.assertLessEqual(time / plain_time, 5)
-        self.assertLessEqual(memory / plain_memory, 5)
-        return lines
+        text = "\n".join(HEADINGS + rules)
+        run = billing(command, text, records)
+        time, memory = run.against(billing(command, re.sub(r" (from|until) \S+", "", text), records))
+        self.assertLessEqual(time, 5)
+        self.assertLessEqual(memory, 5)
+        return run.lines
 
     def test_50_000_redirects_that_begin_on_1000_days(self):
         rules = redirects(lambda i: f"from {day(i)}")

@@ -1,25 +1,17 @@
 """Times the check of the C billing job, whose path is the argument, on large tables with loops."""
 import math
-import os
 import random
-import subprocess
-import sys
-import tempfile
 import unittest
 from concurrent.futures import ThreadPoolExecutor
 
-PROGRAM = sys.argv.pop(1)
+from measure import CLEAN, billing
+
 HEADINGS = ["numbers", "44 12 type national", "switch s", "origin o to a", "table a"]
 
 
 def check(rules):
-    """Returns the report's lines and the CPU time, which a busy machine changes less than the clock's."""
-    with tempfile.NamedTemporaryFile("w") as plan:
-        plan.write("\n".join(HEADINGS + rules))
-        plan.flush()
-        with subprocess.Popen([PROGRAM, "check", plan.name], stdout=subprocess.PIPE, text=True) as job:
-            report = job.stdout.read().splitlines()
-            return report, os.wait4(job.pid, 0)[2].ru_utime
+    run = billing("check", "\n".join(HEADINGS + rules))
+    return run.lines, run.user_seconds
 
 
 def random_digits(rng, count):
@@ -58,7 +50,7 @@ class Loops(unittest.TestCase):
             if max(least) <= 3 * least[0]:
                 break
 
-        self.assertEqual(reports[0], ["no loops or unreachable rules"])
+        self.assertEqual(reports[0], CLEAN)
         for loop, time in zip(loops, least[1:]):
             self.assertLessEqual(time / least[0], 3, loop)
         return list(reports[1:])
