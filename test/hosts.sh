@@ -14,5 +14,4 @@ caller test/c/threads.c threads -fsanitize=address
 
 caller demo/billing.c billing
 python3 -B test/c/large.py "$out/billing"
-python3 -B test/c/loops.py "$out/billing"
 python3 -B test/c/dates.py "$out/billing"

@@ -1,5 +1,4 @@
 """Times the check of the C billing job, whose path is the argument, on large tables with loops."""
-import math
 import random
 import unittest
 from concurrent.futures import ThreadPoolExecutor
@@ -8,10 +7,13 @@ from measure import CLEAN, billing
 
 HEADINGS = ["numbers", "44 12 type national", "switch s", "origin o to a", "table a"]
 
+# The same run may take twice as long on a busy machine, so each plan's best of this many counts.
+RUNS = 3
 
-def check(rules):
-    run = billing("check", "\n".join(HEADINGS + rules))
-    return run.lines, run.user_seconds
+
+def check_side_by_side(plans):
+    with ThreadPoolExecutor() as pool:
+        return list(pool.map(lambda rules: billing("check", "\n".join(HEADINGS + rules)), plans))
 
 
 def random_digits(rng, count):
@@ -40,20 +42,14 @@ class Loops(unittest.TestCase):
     def check_in_time(self, table, *loops):
         """Returns the report for the table with each loop after it, which may at most triple the time."""
         plans = [table + loop for loop in ([], *loops)]
-        least = [math.inf] * len(plans)
+        rounds = [check_side_by_side(plans) for _ in range(RUNS)]
+        plain_time, *times = [min(run.user_seconds for run in runs) for runs in zip(*rounds)]
+        plain_report, *reports = [run.lines for run in rounds[0]]
 
-        # The same run may take twice as long on a busy machine, so each plan's best of three counts.
-        for _ in range(3):
-            with ThreadPoolExecutor() as pool:
-                reports, times = zip(*pool.map(check, plans))
-            least = list(map(min, least, times))
-            if max(least) <= 3 * least[0]:
-                break
-
-        self.assertEqual(reports[0], CLEAN)
-        for loop, time in zip(loops, least[1:]):
-            self.assertLessEqual(time / least[0], 3, loop)
-        return list(reports[1:])
+        self.assertEqual(plain_report, CLEAN)
+        for loop, time in zip(loops, times):
+            self.assertLessEqual(time / plain_time, 3, loop)
+        return reports
 
     def test_a_table_of_50_000_prefixes_whose_last_rule_adds_a_digit(self):
         one_rule = ["any any add 0 to a"]
