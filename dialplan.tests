@@ -1,46 +1,65 @@
-import ./helpers { bypassed, carrier, counting_tables, detour, renumbering, small_plan, trimming }
+import ./helpers {
+  bypassed, carrier, counting_tables, detour, plan_of, renumbering, small_plan, trimming,
+}
 
-// Gives the outcome in a few words, with a rule's text in place of its line.
-fn outcome(origin: Str, dialed: Str) -> Text {
-  plan = compile(carrier)
-  match normalize(plan, origin, dialed).outcome {
+// Makes a call by a plan's text, and gives its outcome and the lines of its trail.
+fn summary(text: Str, dialed: Str, origin: Str = "s/o", day: Str? = none) -> Text {
+  plan = plan_of(text)
+  answer = if day is some(today) {
+    normalize_on(plan, origin, dialed, today)
+  } else {
+    normalize(plan, origin, dialed)
+  }
+
+  outcome = match answer.outcome {
     :standard(call) => "{call.number} {call.call_type}"
-    :set_aside(:incomplete(line)) => "too short for {plan.line_text(line) else "?"}"
-    :set_aside(:rejected(line)) => "rejected by {plan.line_text(line) else "?"}"
     :set_aside(:no_rule(table)) => "no rule in {plan.table_name(table) else "?"}"
     :set_aside(reason) => "{reason}"
   }
+
+  "{outcome} {answer.trail.map(step => step.line)}"
 }
 
 test "every way to dial a number gives one standard form and one type" {
   dialed = each("79460123", "02079460123", "00442079460123", "128002079460123", "+442079460123")
-  expect outcome("london/street", dialed) == "+442079460123 local"
+  expect summary(carrier, dialed, "london/street").starts_with("+442079460123 local [")
 }
 
-test outcome {
-  "leeds/street", "02079460123"         => "+442079460123 national"
-  "leeds/street", "4960123"             => "+441134960123 local"
-  "leeds/street", "1280128007700900123" => "+447700900123 mobile"
-  "leeds/street", "1550012025550123"    => "+12025550123 operator"
-  "london/acme", "349"                  => "+442079460349 internal"
-  "london/acme", "0"                    => "+442079460200 internal"
-  "london/acme", "979460123"            => "+442079460123 local"
-  "london/acme", "350"                  => "no rule in london/acme"
-  "london/acme", "9"                    => "too short for 999 3 reject"
-  "london/acme", "9999"                 => "rejected by 999 3 reject"
-  "london/street", "7946012"            => "too short for 2-9 8 add 4420 done"
-  "london/street", "794601234"          => "no rule in national"
-  "london/street", "0033123"            => "too short for 33 11 type international"
-  "london/street", "+44207946012"       => "too short for 4420 12 type local"
-  "london/street", "+4420794601234"     => "no rule in numbers"
-  "london/street", "07012345678"        => "rejected by 4470 12 reject"
-  "london/street", ""                   => "too short for 999 3 reject"
-  "london/street", "+"                  => "too short for 4420 12 type local"
-  "london/street", "020 7946 0123"      => "not_a_number"
-  "london/street", "++442079460123"     => "not_a_number"
-  "london/street", "1".repeat(32)       => "no rule in national"
-  "london/street", "1".repeat(33)       => "too_long"
-  "london", "+442079460123"             => "unknown_origin"
+test summary {
+  carrier, "02079460123", "leeds/street"         => "+442079460123 national [45, 15, 8]"
+  carrier, "4960123", "leeds/street"             => "+441134960123 local [44, 40]"
+  carrier, "1280128007700900123", "leeds/street" => "+447700900123 mobile [45, 16, 16, 15, 5]"
+  carrier, "1550012025550123", "leeds/street"    => "+12025550123 operator [45, 17, 14, 9]"
+  carrier, "349", "london/acme"                  => "+442079460349 internal [33, 24]"
+  carrier, "0", "london/acme"                    => "+442079460200 internal [32, 33, 24]"
+  carrier, "979460123", "london/acme"            => "+442079460123 local [34, 28, 24]"
+  carrier, "350", "london/acme"                  => "no rule in london/acme []"
+  carrier, "9", "london/acme"                    => "incomplete(27) [34]"
+  carrier, "9999", "london/acme"                 => "rejected(27) [34, 27]"
+  carrier, "7946012", "london/street"            => "incomplete(28) []"
+  carrier, "794601234", "london/street"          => "no rule in national [29]"
+  carrier, "0033123", "london/street"            => "incomplete(10) [29, 14]"
+  carrier, "+44207946012", "london/street"       => "incomplete(24) []"
+  carrier, "+4420794601234", "london/street"     => "no rule in numbers []"
+  carrier, "07012345678", "london/street"        => "rejected(4) [29, 15, 4]"
+  carrier, "", "london/street"                   => "incomplete(27) []"
+  carrier, "+", "london/street"                  => "incomplete(24) []"
+  carrier, "020 7946 0123", "london/street"      => "not_a_number []"
+  carrier, "++442079460123", "london/street"     => "not_a_number []"
+  carrier, "1".repeat(32), "london/street"       => "no rule in national [29]"
+  carrier, "1".repeat(33), "london/street"       => "too_long []"
+  carrier, "+442079460123", "london"             => "unknown_origin []"
+}
+
+test "the lines that those reasons name have their rules' text" {
+  plan = compile(carrier)
+  expect [4, 10, 24, 27, 28].map(line => plan.line_text(line) else "?") == [
+    "4470 12 reject",
+    "33 11 type international",
+    "4420 12 type local",
+    "999 3 reject",
+    "2-9 8 add 4420 done",
+  ]
 }
 
 test "the trail has each rule, with its table and the digits that it left" {
@@ -67,8 +86,8 @@ test "the last rule that gives a type decides it" {
 }
 
 test "a billed number that's given again has the type from `numbers`" {
-  expect outcome("london/acme", "205") == "+442079460205 internal"
-  expect outcome("london/acme", "+442079460205") == "+442079460205 local"
+  expect summary(carrier, "205", "london/acme") == "+442079460205 internal [33, 24]"
+  expect summary(carrier, "+442079460205", "london/acme") == "+442079460205 local [24]"
 }
 
 test "a number may have exactly the most rewrites, and no more" {
@@ -164,29 +183,13 @@ test "tables that count for years are stopped, and not called a loop" {
   expect answer.outcome == :set_aside(:too_many_steps) and answer.trail.size == 10_000
 }
 
-// Gives the outcome, and the lines of the trail.
-fn summary(plan: Plan, answer: Answer) -> Text {
-  what = match answer.outcome {
-    :standard(call) => "{call.number} {call.call_type}"
-    :set_aside(:no_rule(table)) => "no rule in {plan.table_name(table) else "?"}"
-    :set_aside(reason) => "{reason}"
-  }
-
-  "{what} {answer.trail.map(step => step.line)}"
-}
-
-fn with_no_day(dialed: Str) -> Text {
-  plan = compile(renumbering)
-  summary(plan, normalize(plan, "s/o", dialed))
-}
-
-test with_no_day {
-  "01134960123"   => "+441134960123 national [12, 4]"
-  "02079460123"   => "needs_date(8) [12]"
-  "79460123"      => "needs_date(11) []"
-  "794"           => "needs_date(10) []"
-  "+447012345678" => "needs_date(2) []"
-  "+4470"         => "needs_date(2) []"
+test "a call with no day is set aside if a rule that's found for it has dates" {
+  expect summary(renumbering, "01134960123") == "+441134960123 national [12, 4]"
+  expect summary(renumbering, "02079460123") == "needs_date(8) [12]"
+  expect summary(renumbering, "79460123") == "needs_date(11) []"
+  expect summary(renumbering, "794") == "needs_date(10) []"
+  expect summary(renumbering, "+447012345678") == "needs_date(2) []"
+  expect summary(renumbering, "+4470") == "needs_date(2) []"
 }
 
 test "a rule needs a date even if its dates leave out no day" {
@@ -194,22 +197,17 @@ test "a rule needs a date even if its dates leave out no day" {
   expect normalize(plan, "s/o", "123").outcome == :set_aside(:needs_date(2))
 }
 
-fn on_day(dialed: Str, day: Str) -> Text {
-  plan = compile(renumbering)
-  summary(plan, normalize_on(plan, "s/o", dialed, day))
-}
-
-test on_day {
-  "9460123", "2027-03-14"       => "+442079460123 national [10, 4]"
-  "9460123", "2027-03-15"       => "incomplete(11) []"
-  "79460123", "2027-03-15"      => "+442079460123 local [11, 8]"
-  "79460123", "2027-03-14"      => "no rule in s/t []"
-  "+447012345678", "2027-03-31" => "+447012345678 mobile [2]"
-  "+447012345678", "2027-04-01" => "+447012345678 premium [3]"
-  "+442079460123", "1900-01-01" => "+442079460123 national [4]"
-  "+4420", "2027-03-14"         => "incomplete(4) []"
-  "+4420", "9999-12-31"         => "incomplete(8) []"
-  "01134960123", "2028-02-29"   => "+441134960123 national [12, 4]"
+test "a call with a day is answered by the rules in force" {
+  expect summary(renumbering, "9460123", day: "2027-03-14") == "+442079460123 national [10, 4]"
+  expect summary(renumbering, "9460123", day: "2027-03-15") == "incomplete(11) []"
+  expect summary(renumbering, "79460123", day: "2027-03-15") == "+442079460123 local [11, 8]"
+  expect summary(renumbering, "79460123", day: "2027-03-14") == "no rule in s/t []"
+  expect summary(renumbering, "+447012345678", day: "2027-03-31") == "+447012345678 mobile [2]"
+  expect summary(renumbering, "+447012345678", day: "2027-04-01") == "+447012345678 premium [3]"
+  expect summary(renumbering, "+442079460123", day: "1900-01-01") == "+442079460123 national [4]"
+  expect summary(renumbering, "+4420", day: "2027-03-14") == "incomplete(4) []"
+  expect summary(renumbering, "+4420", day: "9999-12-31") == "incomplete(8) []"
+  expect summary(renumbering, "01134960123", day: "2028-02-29") == "+441134960123 national [12, 4]"
 }
 
 test "a bad day comes before any other reason, whatever the plan" {
@@ -222,71 +220,60 @@ test "a bad day comes before any other reason, whatever the plan" {
 test "`from` and `until` are usable as names" {
   numbers = "numbers;44 12 type until until 2027-12-31"
   switch = "switch s;origin o to from;table from;0 11 strip 1 add 44 done"
-  plan = compile("{numbers};{switch}".replace(";", "\n"))
-  expect summary(plan, normalize_on(plan, "s/o", "01134960123", "2027-12-31"))
-    == "+441134960123 until [6, 2]"
+  text = "{numbers};{switch}"
+  expect summary(text, "01134960123", day: "2027-12-31") == "+441134960123 until [6, 2]"
 }
 
-fn with_trim(dialed: Str) -> Text {
-  plan = compile(trimming)
-  summary(plan, normalize(plan, "s/o", dialed))
-}
-
-test with_trim {
-  "0770090012345"               => "+447700900123 mobile [13, 3, 3]"
-  "07700900123"                 => "+447700900123 mobile [13, 3]"
-  "020794601239"                => "+442079460123 local [13, 10, 10]"
-  "155020794601239"             => "+442079460123 operator [14, 13, 10, 10]"
-  "011349601239"                => "no rule in numbers [13]"
-  "0049301234567890"            => "+4930123456789 international [12, 6, 6]"
-  "00493012345678"              => "+493012345678 international [12, 6]"
-  "004930123"                   => "incomplete(6) [12]"
-  "070123456789"                => "rejected(2) [13, 3, 2]"
-  "090987901234"                => "needs_date(4) [13]"
-  "07700900123{"0".repeat(21)}" => "+447700900123 mobile [13, 3, 3]"
-  "07700900123{"0".repeat(22)}" => "too_long []"
+test "a number is cut if the line that takes it says `trim`" {
+  expect summary(trimming, "0770090012345") == "+447700900123 mobile [13, 3, 3]"
+  expect summary(trimming, "07700900123") == "+447700900123 mobile [13, 3]"
+  expect summary(trimming, "020794601239") == "+442079460123 local [13, 10, 10]"
+  expect summary(trimming, "155020794601239") == "+442079460123 operator [14, 13, 10, 10]"
+  expect summary(trimming, "011349601239") == "no rule in numbers [13]"
+  expect summary(trimming, "0049301234567890") == "+4930123456789 international [12, 6, 6]"
+  expect summary(trimming, "00493012345678") == "+493012345678 international [12, 6]"
+  expect summary(trimming, "004930123") == "incomplete(6) [12]"
+  expect summary(trimming, "070123456789") == "rejected(2) [13, 3, 2]"
+  expect summary(trimming, "090987901234") == "needs_date(4) [13]"
+  expect summary(trimming, "07700900123{"0".repeat(21)}") == "+447700900123 mobile [13, 3, 3]"
+  expect summary(trimming, "07700900123{"0".repeat(22)}") == "too_long []"
 }
 
 test "a line cuts only on its own days" {
-  plan = compile(trimming)
-  expect summary(plan, normalize_on(plan, "s/o", "090987901234", "2027-04-01"))
-    == "+449098790123 premium [13, 4, 4]"
-  expect summary(plan, normalize_on(plan, "s/o", "090987901234", "2027-03-31"))
-    == "no rule in numbers [13]"
+  expect summary(trimming, "090987901234", day: "2027-04-01") == "+449098790123 premium [13, 4, 4]"
+  expect summary(trimming, "090987901234", day: "2027-03-31") == "no rule in numbers [13]"
 }
 
 // The shared lines begin at line 4, after a rule on line 2 that passes on any number.
-fn by_numbers(shared: Str, own: Str, dialed: Str) -> Text {
-  text = "table t;any any done;numbers;{shared};switch s;origin o to t;numbers;{own}"
-  plan = compile(text.replace(";", "\n"))
-  summary(plan, normalize(plan, "s/o", dialed))
+fn with_numbers(shared: Str, own: Str = "") -> Text {
+  "table t;any any done;numbers;{shared};switch s;origin o to t;numbers;{own}"
 }
 
 test "what's left is looked up from the top, the switch's own lines first" {
-  expect by_numbers("1 3 type a;1 3 type b trim", "", "1234") == "+123 a [2, 5, 4]"
-  expect by_numbers("1 3 type a trim", "12 3 type b", "1234") == "+123 b [2, 4, 8]"
-  expect by_numbers("1 3 type a from 2027-04-01;1 3 type b trim", "", "1234")
+  expect summary(with_numbers("1 3 type a;1 3 type b trim"), "1234") == "+123 a [2, 5, 4]"
+  expect summary(with_numbers("1 3 type a trim", own: "12 3 type b"), "1234") == "+123 b [2, 4, 8]"
+  expect summary(with_numbers("1 3 type a from 2027-04-01;1 3 type b trim"), "1234")
     == "needs_date(4) [2, 5]"
 }
 
 test "the first line that takes a long number decides whether it's cut" {
-  expect by_numbers("1 3 type a trim;1 4 type b", "", "1234") == "+123 a [2, 4, 4]"
-  expect by_numbers("1 4 type b", "1 3 type a trim", "1234") == "+123 a [2, 8, 8]"
-  expect by_numbers("1 4 type b;1 3 type a trim", "", "1234") == "+1234 b [2, 4]"
-  expect by_numbers("1 3 type a trim", "1 5 type b", "1234") == "incomplete(8) [2]"
-  expect by_numbers("1 3 type a trim;1 2 type b trim", "", "1234") == "+123 a [2, 4, 4]"
+  expect summary(with_numbers("1 3 type a trim;1 4 type b"), "1234") == "+123 a [2, 4, 4]"
+  expect summary(with_numbers("1 4 type b", own: "1 3 type a trim"), "1234") == "+123 a [2, 8, 8]"
+  expect summary(with_numbers("1 4 type b;1 3 type a trim"), "1234") == "+1234 b [2, 4]"
+  expect summary(with_numbers("1 3 type a trim", own: "1 5 type b"), "1234") == "incomplete(8) [2]"
+  expect summary(with_numbers("1 3 type a trim;1 2 type b trim"), "1234") == "+123 a [2, 4, 4]"
 }
 
 test "a number with a + is looked up as if no line said `trim`" {
-  expect with_trim("+447700900123") == "+447700900123 mobile [3]"
-  expect with_trim(each("+44770090012345", "+4490987901234")) == "no rule in numbers []"
-  expect by_numbers("1 3 type a trim;1 4 type b", "", "+1234") == "+1234 b [5]"
-  expect by_numbers("1 4 type b", "1 3 type a trim", "+1234") == "+1234 b [4]"
+  expect summary(trimming, "+447700900123") == "+447700900123 mobile [3]"
+  expect summary(trimming, each("+44770090012345", "+4490987901234")) == "no rule in numbers []"
+  expect summary(with_numbers("1 3 type a trim;1 4 type b"), "+1234") == "+1234 b [5]"
+  expect summary(with_numbers("1 4 type b", own: "1 3 type a trim"), "+1234") == "+1234 b [4]"
 }
 
 test "a number is cut after the most rewrites, and though it has grown past 32 digits" {
   tables = "table a;any any add 12 to p0;{detour("p", 9_998, "b")};table b;any any done"
-  plan = compile("{tables};numbers;1 3 type t trim;switch s;origin o to a".replace(";", "\n"))
+  plan = plan_of("{tables};numbers;1 3 type t trim;switch s;origin o to a")
   answer = normalize(plan, "s/o", "3{"9".repeat(31)}")
   expect answer.outcome == :standard(Call { number: "+123", call_type: "t" })
   expect answer.trail.size == 10_002
@@ -294,61 +281,53 @@ test "a number is cut after the most rewrites, and though it has grown past 32 d
 
 test "`trim` is usable as a name" {
   switch = "switch s;origin o to trim;table trim;0 11+ strip 1 add 44 done"
-  plan = compile("numbers;44 12 type trim trim;{switch}".replace(";", "\n"))
-  expect summary(plan, normalize(plan, "s/o", "011349601239")) == "+441134960123 trim [6, 2, 2]"
-}
-
-// A semicolon in the plan's text ends a line.
-fn by_plan(text: Str, dialed: Str) -> Text {
-  plan = compile(text.replace(";", "\n"))
-  summary(plan, normalize(plan, "s/o", dialed))
+  text = "numbers;44 12 type trim trim;{switch}"
+  expect summary(text, "011349601239") == "+441134960123 trim [6, 2, 2]"
 }
 
 test "a call is set aside if its extra digits take it past a table's rule" {
   dialed = each("080012345671", "090987901231", "084512345671", "09098790123456")
-  expect by_plan(bypassed, dialed) == "extra_digits [9, 2, 2]"
-  expect by_plan(bypassed, "011349601239") == "+441134960123 national [9, 2, 2]"
+  expect summary(bypassed, dialed) == "extra_digits [9, 2, 2]"
+  expect summary(bypassed, "011349601239") == "+441134960123 national [9, 2, 2]"
 }
 
 test "a table's rule that allows for extra digits decides their calls too" {
   text = bypassed.replace(" 11 reject", " 11+ reject").replace(" 11 strip", " 11+ strip")
-  expect by_plan(text, "090987901231") == "rejected(6) [6]"
-  expect by_plan(text, "080012345671") == "+448001234567 free [7, 2, 2]"
-  expect by_plan(text, "084512345671") == "+442079460123 national [8, 9, 2, 2]"
+  expect summary(text, "090987901231") == "rejected(6) [6]"
+  expect summary(text, "080012345671") == "+448001234567 free [7, 2, 2]"
+  expect summary(text, "084512345671") == "+442079460123 national [8, 9, 2, 2]"
 }
 
 test "the call without its extra digits has the same day, or none" {
-  plan = compile(bypassed.replace("free done", "free done from 2027-04-01"))
-  expect summary(plan, normalize_on(plan, "s/o", "080012345671", "2027-03-31"))
-    == "+448001234567 national [9, 2, 2]"
-  expect summary(plan, normalize_on(plan, "s/o", "080012345671", "2027-04-01"))
-    == "extra_digits [9, 2, 2]"
-  expect summary(plan, normalize(plan, "s/o", "080012345671")) == "extra_digits [9, 2, 2]"
+  text = bypassed.replace("free done", "free done from 2027-04-01")
+  expect summary(text, "080012345671", day: "2027-03-31") == "+448001234567 national [9, 2, 2]"
+  expect summary(text, "080012345671", day: "2027-04-01") == "extra_digits [9, 2, 2]"
+  expect summary(text, "080012345671") == "extra_digits [9, 2, 2]"
 }
 
 // The rules begin at line 6, and line 2 cuts their numbers.
-fn by_rules(rules: Str, dialed: Str) -> Text {
-  by_plan("numbers;44 12 type national trim;switch s;origin o to t;table t;{rules}", dialed)
+fn with_rules(rules: Str) -> Text {
+  "numbers;44 12 type national trim;switch s;origin o to t;table t;{rules}"
 }
 
 test "a call is set aside if the digits that are cut came from a rule" {
   rules = "2 1 strip 1 add 44207946020599 done;3 3-4 strip 3 add 4420794603009 done"
-  expect by_rules(rules, "2") == "extra_digits [6, 2, 2]"
-  expect by_rules(rules, each("300", "3000")) == "extra_digits [7, 2, 2]"
+  expect summary(with_rules(rules), "2") == "extra_digits [6, 2, 2]"
+  expect summary(with_rules(rules), each("300", "3000")) == "extra_digits [7, 2, 2]"
 
   both_cut = "3 3 strip 3 add 4420794603009 done;3 4 strip 4 add 4420794603009 done"
-  expect by_rules(both_cut, "3000") == "extra_digits [7, 2, 2]"
+  expect summary(with_rules(both_cut), "3000") == "extra_digits [7, 2, 2]"
 }
 
 test "extra digits may take a call another way, if its number and type are the same" {
   (short, long) = each(("type national", ""), ("", "type national"))
   rules = "0 11 strip 1 add 44 {short} done;0 12 strip 1 add 44 {long} done"
-  expect by_rules(rules, "011349601239") == "+441134960123 national [7, 2, 2]"
+  expect summary(with_rules(rules), "011349601239") == "+441134960123 national [7, 2, 2]"
 }
 
 test "the call without its extra digits has 10,000 rewrites of its own" {
   (steps, expected) = each((9_998, "+441134960123 national"), (9_999, "extra_digits"))
   slow = "{detour("p", steps, "b")};table b;0 11 strip 1 add 44 done"
-  expect by_rules("0 11 to p0;0 12 strip 1 add 44 done;{slow}", "011349601239")
+  expect summary(with_rules("0 11 to p0;0 12 strip 1 add 44 done;{slow}"), "011349601239")
     == "{expected} [7, 2, 2]"
 }

@@ -4,41 +4,13 @@ import random
 import ./core/compiler { compile }
 import ./core/plan { Plan }
 
-pub const carrier: [u8] = embed "demo/carrier.plan"
+pub const carrier: Str = embed "demo/carrier.plan"
 
 // Local numbers gain a digit in the middle of March, and a range changes its type at the end.
-pub const renumbering = """
-  numbers
-    4470 12 type mobile until 2027-03-31
-    4470 12 type premium from 2027-04-01
-    44 12 type national
-  switch s
-    origin o to t
-    numbers
-      4420 12 type local from 2027-03-15
-    table t
-      2-9 7 add 44207 done until 2027-03-14
-      2-9 8 add 4420 done from 2027-03-15
-      0 11 strip 1 add 44 done
-  """
+pub const renumbering: Str = embed "demo/renumbering.plan"
 
 // Lines 3, 4, 6 and 10 cut off the digits that were dialed after a number.
-pub const trimming = """
-  numbers
-    4470 12 reject
-    447 12 type mobile trim
-    449 12 type premium trim from 2027-04-01
-    441-443 12 type national
-    49 8-13 type international trim
-  switch s
-    origin o to t
-    numbers
-      4420 12 type local trim
-    table t
-      00 any strip 2 done
-      0 11+ strip 1 add 44 done
-      155 any strip 3 type operator to t
-  """
+pub const trimming: Str = embed "demo/trimming.plan"
 
 // An extra digit takes a call past lines 6, 7 and 8, and line 2 then cuts it off.
 pub const bypassed = """
@@ -53,10 +25,13 @@ pub const bypassed = """
       0 11+ strip 1 add 44 done
   """
 
-// Compiles tables for the origin "s/o", which starts in table a. A semicolon ends a line, and the
-// first line is line 1. Every number of 3 digits from 100 up is whole.
+// Compiles a plan in which a semicolon also ends a line.
+pub fn plan_of(text: Str) -> Plan { compile(text.replace(";", "\n")) }
+
+// Does the same with tables for the origin "s/o", which starts in table a. Their first line is
+// line 1. Every number of 3 digits from 100 up is whole.
 pub fn small_plan(tables: Str) -> Plan {
-  compile("{tables}; numbers; 1-9 3 type t; switch s; origin o to a".replace(";", "\n"))
+  plan_of("{tables}; numbers; 1-9 3 type t; switch s; origin o to a")
 }
 
 // Table a passes the number down 30 levels, and each level visits the next one twice. The digits

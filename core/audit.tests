@@ -1,5 +1,7 @@
 import ../dialplan { normalize, normalize_on }
-import ../helpers { bypassed, carrier, counting_tables, detour, renumbering, small_plan, trimming }
+import ../helpers {
+  bypassed, carrier, counting_tables, detour, plan_of, renumbering, small_plan, trimming,
+}
 import ./compiler { compile }
 
 const clean = Findings { loops: [], unreachable: [], unmatched: [], too_many_steps: [] }
@@ -61,13 +63,13 @@ test "tables that only lead to each other are unused, and no call can loop in th
 
 test "a shared line of numbers is reached if any switch leaves it uncovered" {
   text = "numbers; 44 5 type x; table a; switch s; origin o to a; numbers; 4 5 type y"
-  expect check(compile(text.replace(";", "\n"))).unreachable.map(rule => rule.line) == [2]
-  expect check(compile("{text}; switch t; origin o to a".replace(";", "\n"))).unreachable == []
+  expect check(plan_of(text)).unreachable.map(rule => rule.line) == [2]
+  expect check(plan_of("{text}; switch t; origin o to a")).unreachable == []
 }
 
 test "the shortest and longest standard numbers are reached" {
   text = "numbers; 1 1 type x; 1 15 type x; table a; switch s; origin o to a"
-  expect check(compile(text.replace(";", "\n"))).unreachable == []
+  expect check(plan_of(text)).unreachable == []
 }
 
 test "a line of numbers that only a + number reaches is in use, at every length" {
@@ -75,7 +77,7 @@ test "a line of numbers that only a + number reaches is in use, at every length"
   numbers = "numbers;{"882".first_bytes(length)} {length} type international"
   switch = "switch s;origin o to t;table t;any any reject"
   text = each("{numbers};{switch}", "{switch};{numbers}")
-  expect check(compile(text.replace(";", "\n"))) == clean
+  expect check(plan_of(text)) == clean
 }
 
 test "a loop that only one number enters is found, with that number" {
@@ -93,7 +95,7 @@ test "each loop is reported once, however many numbers enter it" {
 test "a number that grows for many laps and then gets out isn't in a loop" {
   headings = "numbers;44 12 type national;switch s;origin o to a;table a"
   rules = "00 1-29 add 0 to a;00 30 strip 20 add 44 done;1 10 add 00 to a"
-  plan = compile("{headings};{rules}".replace(";", "\n"))
+  plan = plan_of("{headings};{rules}")
   expect check(plan) == clean
 
   answer = normalize(plan, "s/o", "1134960123")
@@ -109,7 +111,7 @@ test "tables that count for years are reported, and not as a loop" {
 
 test "each origin that runs out of steps is reported, with a call that does" {
   switch = "switch s; origin o to b; origin p to c; table b; 12 2 to a; table c; 345 3 to a"
-  plan = compile("{counting_tables()}; {switch}".replace(";", "\n"))
+  plan = plan_of("{counting_tables()}; {switch}")
   expect check(plan).too_many_steps
     == [Example { origin: "s/o", dialed: "12" }, Example { origin: "s/p", dialed: "345" }]
 }
@@ -144,7 +146,7 @@ test "a call with exactly the most rewrites isn't reported" {
 fn check_late_short_call(steps: Size) -> Findings {
   chain = List.filled_by(steps - 1, i => "table t{i + 1};any 1 to t{i + 2}").join(";")
   text = "switch s;origin o to t1;{chain};table t{steps};1 1 to last;table last;any 2 reject"
-  check(compile(text.replace(";", "\n")))
+  check(plan_of(text))
 }
 
 test "a rule that calls are too short for is unreachable if they've run out of steps by then" {
@@ -160,7 +162,7 @@ test "a rule that calls are too short for is unreachable if they've run out of s
 
 test "unreachable rules are in the order of their lines, wherever `numbers` stands" {
   text = "table a; 1 any done; 1 any done; numbers; 1 1 type t; 1 1 type t; switch s; origin o to a"
-  expect check(compile(text.replace(";", "\n"))).unreachable.map(rule => rule.line) == [3, 6]
+  expect check(plan_of(text)).unreachable.map(rule => rule.line) == [3, 6]
 }
 
 test "a short call is the example, though longer ones are followed first" {
@@ -168,8 +170,6 @@ test "a short call is the example, though longer ones are followed first" {
   expect findings.loops.map(found => found.example.dialed) == ["4"]
   expect findings.unmatched.map(rule => rule.example.dialed) == ["5"]
 }
-
-fn plan_of(text: Str) -> Plan { compile(text.replace(";", "\n")) }
 
 test "a renumbering has nothing wrong with it" { expect check(compile(renumbering)) == clean }
 

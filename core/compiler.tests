@@ -1,5 +1,5 @@
 import ../dialplan { Call, normalize }
-import ../helpers { carrier, renumbering, trimming }
+import ../helpers { carrier, plan_of, renumbering, trimming }
 
 const two_switches = """
   numbers
@@ -51,7 +51,7 @@ test "a byte order mark, tabs, CR LF and a comment in Latin-1 are accepted" {
 
 // A semicolon stands for the end of a line.
 fn mistake(text: Str) -> Text {
-  _ = compile(text.replace(";", "\n")) catch e { return "{e}" }
+  _ = plan_of(text) catch e { return "{e}" }
   "none"
 }
 
@@ -80,8 +80,8 @@ test mistake {
 test "a rule's bad dates are a mistake at its line" {
   ending =
     each("from 2027-04-31", "from 2027-04-02 until 2027-04-01", "until 2027-04-02 from 2027-04-01")
-  expect compile("{renumbering} {ending}") fails Mistake { line: 12, .. }
-  expect mistake("{renumbering} from 2027-04-01 until 2027-04-01") == "none"
+  expect compile("{renumbering.trim_end()} {ending}") fails Mistake { line: 12, .. }
+  expect mistake("{renumbering.trim_end()} from 2027-04-01 until 2027-04-01") == "none"
 }
 
 test "headings and origins take no dates" {
@@ -111,7 +111,7 @@ const premium_plan = "numbers;# premium rate\r449 12 type premium;44 12 type nat
   + "switch s;origin o to t;table t;0 11 strip 1 add 44 done"
 
 test "a CR with no LF after it is refused, before any other mistake" {
-  only_crs = carrier.utf8_lossy().replace("\n", "\r")
+  only_crs = carrier.replace("\n", "\r")
   expect mistake(premium_plan) == "line 2: lines must end with LF or CR LF"
   expect mistake(only_crs) == "line 1: lines must end with LF or CR LF"
   expect mistake("table;# note\r") == "line 2: lines must end with LF or CR LF"
@@ -133,7 +133,7 @@ test "a line break that only some editors show is refused, before any other mist
 }
 
 test "a comment may have characters that share bytes with those line breaks" {
-  plan = compile(premium_plan.replace("\r", " Århus … €;").replace(";", "\n"))
+  plan = plan_of(premium_plan.replace("\r", " Århus … €;"))
   expect normalize(plan, "s/o", "09098790123").outcome
     == :standard(Call { number: "+449098790123", call_type: "premium" })
 

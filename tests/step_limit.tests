@@ -3,10 +3,9 @@
 
 import random { Rng }
 import ../core/audit { Example, check }
-import ../core/compiler { compile }
 import ../core/plan { Plan }
 import ../dialplan { Outcome, normalize, normalize_on }
-import ../helpers { with_random_dates }
+import ../helpers { plan_of, with_random_dates }
 
 const tables = 5
 const origins = 2
@@ -48,7 +47,7 @@ fn random_plan(seed: Int, is_dated: Bool) -> Text {
     text.add("table t{table}\n{wasting_rules.replace("HERE", "t{table}")}\n")
     var rules = List.filled_by(rng.between(1, 3), _ => random_rule(edit rng, table)).join(";")
     if is_dated { rules = with_random_dates(rules, rng.below(1_000_000)) }
-    text.add("{rules.replace(";", "\n")}\n")
+    text.add("{rules}\n")
   }
 
   text
@@ -61,7 +60,7 @@ fn outcome_of(plan: Plan, example: Example) -> Outcome {
 
 // Returns whether any call ran out of steps.
 fn compare(seed: Int, is_dated: Bool) -> Bool {
-  plan = compile(random_plan(seed, is_dated))
+  plan = plan_of(random_plan(seed, is_dated))
   numbers = List.filled_by(10, n => "{n}") + List.filled_by(100, n => n.zero_pad(2))
   days = List.filled_by(if is_dated { 5 } else { 1 }, n => "2027-03-0{n + 1}")
   var reached = Set<Int>(), has_run_out = false
