@@ -20,6 +20,8 @@ fn summary(text: Str, dialed: Str, origin: Str = "s/o", day: Str? = none) -> Tex
   "{outcome} {answer.trail.map(step => step.line)}"
 }
 
+// Numbers, types and trails
+
 test "every way to dial a number gives one standard form and one type" {
   dialed = each("79460123", "02079460123", "00442079460123", "128002079460123", "+442079460123")
   expect summary(carrier, dialed, "london/street").starts_with("+442079460123 local [")
@@ -90,17 +92,7 @@ test "a billed number that's given again has the type from `numbers`" {
   expect summary(carrier, "+442079460205", "london/acme") == "+442079460205 local [24]"
 }
 
-test "a number may have exactly the most rewrites, and no more" {
-  count = each(10_000, 10_001)
-  links = List.filled_by(count - 2, i => "table t{i}; any any to t{i + 1}").join(";")
-  plan = small_plan("table a; any any to t0; {links}; table t{count - 2}; any any done")
-  outcome = normalize(plan, "s/o", "123").outcome
-  expect if count == 10_000 {
-    outcome is :standard(_)
-  } else {
-    outcome == :set_aside(:too_many_steps)
-  }
-}
+// Loops
 
 // Gives the lines of the loop that the number enters, from the lowest on, or none.
 fn loop_lines(tables: Str, dialed: Str) -> List<Int>? {
@@ -171,17 +163,7 @@ test "a loop of a few rules is reported though its lap is long" {
   expect loop_lines(steady, "4")?.size == 4 * 1057 + 1
 }
 
-test "a ring is reported if the call comes around by its last step" {
-  count = each(9_999, 10_000)
-  ring = List.filled_by(count, i => "{10_000 + i} 5 strip 5 add {10_000 + (i + 1) % count} to a")
-  expect loop_lines("table a; {ring.join(";")}", "15000")
-    == if count == 9_999 { List.filled_by(count, i => i + 2) } else { none }
-}
-
-test "tables that count for years are stopped, and not called a loop" {
-  answer = normalize(small_plan(counting_tables()), "s/o", "999")
-  expect answer.outcome == :set_aside(:too_many_steps) and answer.trail.size == 10_000
-}
+// Dates
 
 test "a call with no day is set aside if a rule that's found for it has dates" {
   expect summary(renumbering, "01134960123") == "+441134960123 national [12, 4]"
@@ -223,6 +205,8 @@ test "`from` and `until` are usable as names" {
   text = "{numbers};{switch}"
   expect summary(text, "01134960123", day: "2027-12-31") == "+441134960123 until [6, 2]"
 }
+
+// Cuts
 
 test "a number is cut if the line that takes it says `trim`" {
   expect summary(trimming, "0770090012345") == "+447700900123 mobile [13, 3, 3]"
@@ -271,19 +255,13 @@ test "a number with a + is looked up as if no line said `trim`" {
   expect summary(with_numbers("1 4 type b", own: "1 3 type a trim"), "+1234") == "+1234 b [4]"
 }
 
-test "a number is cut after the most rewrites, and though it has grown past 32 digits" {
-  tables = "table a;any any add 12 to p0;{detour("p", 9_998, "b")};table b;any any done"
-  plan = plan_of("{tables};numbers;1 3 type t trim;switch s;origin o to a")
-  answer = normalize(plan, "s/o", "3{"9".repeat(31)}")
-  expect answer.outcome == :standard(Call { number: "+123", call_type: "t" })
-  expect answer.trail.size == 10_002
-}
-
 test "`trim` is usable as a name" {
   switch = "switch s;origin o to trim;table trim;0 11+ strip 1 add 44 done"
   text = "numbers;44 12 type trim trim;{switch}"
   expect summary(text, "011349601239") == "+441134960123 trim [6, 2, 2]"
 }
+
+// Extra digits that change the answer
 
 test "a call is set aside if its extra digits take it past a table's rule" {
   dialed = each("080012345671", "090987901231", "084512345671", "09098790123456")
@@ -323,6 +301,40 @@ test "extra digits may take a call another way, if its number and type are the s
   (short, long) = each(("type national", ""), ("", "type national"))
   rules = "0 11 strip 1 add 44 {short} done;0 12 strip 1 add 44 {long} done"
   expect summary(with_rules(rules), "011349601239") == "+441134960123 national [7, 2, 2]"
+}
+
+// The step limit
+
+test "a number may have exactly the most rewrites, and no more" {
+  count = each(10_000, 10_001)
+  links = List.filled_by(count - 2, i => "table t{i}; any any to t{i + 1}").join(";")
+  plan = small_plan("table a; any any to t0; {links}; table t{count - 2}; any any done")
+  outcome = normalize(plan, "s/o", "123").outcome
+  expect if count == 10_000 {
+    outcome is :standard(_)
+  } else {
+    outcome == :set_aside(:too_many_steps)
+  }
+}
+
+test "a ring is reported if the call comes around by its last step" {
+  count = each(9_999, 10_000)
+  ring = List.filled_by(count, i => "{10_000 + i} 5 strip 5 add {10_000 + (i + 1) % count} to a")
+  expect loop_lines("table a; {ring.join(";")}", "15000")
+    == if count == 9_999 { List.filled_by(count, i => i + 2) } else { none }
+}
+
+test "tables that count for years are stopped, and not called a loop" {
+  answer = normalize(small_plan(counting_tables()), "s/o", "999")
+  expect answer.outcome == :set_aside(:too_many_steps) and answer.trail.size == 10_000
+}
+
+test "a number is cut after the most rewrites, and though it has grown past 32 digits" {
+  tables = "table a;any any add 12 to p0;{detour("p", 9_998, "b")};table b;any any done"
+  plan = plan_of("{tables};numbers;1 3 type t trim;switch s;origin o to a")
+  answer = normalize(plan, "s/o", "3{"9".repeat(31)}")
+  expect answer.outcome == :standard(Call { number: "+123", call_type: "t" })
+  expect answer.trail.size == 10_002
 }
 
 test "the call without its extra digits has 10,000 rewrites of its own" {

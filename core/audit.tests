@@ -6,11 +6,17 @@ import ./compiler { compile }
 
 const clean = Findings { loops: [], unreachable: [], unmatched: [], too_many_steps: [] }
 
-test "the demo's plan has nothing wrong with it" { expect check(compile(carrier)) == clean }
-
 fn unreachable(tables: Str) -> Text {
   check(small_plan(tables)).unreachable.map(rule => "{rule.line} {rule.cause}").join(", ")
 }
+
+fn only_unreachable(rules: [(Line, Cause)]) -> Findings {
+  Findings { ..clean, unreachable: rules.map(((line, cause)) => Unreachable { line, cause }) }
+}
+
+// Unreachable and unmatched rules
+
+test "the demo's plan has nothing wrong with it" { expect check(compile(carrier)) == clean }
 
 test "a rule is hidden by one earlier rule, or by several together" {
   expect unreachable("table a; 1 any done; 12 any done") == "3 hidden_by(2)"
@@ -80,6 +86,13 @@ test "a line of numbers that only a + number reaches is in use, at every length"
   expect check(plan_of(text)) == clean
 }
 
+test "unreachable rules are in the order of their lines, wherever `numbers` stands" {
+  text = "table a; 1 any done; 1 any done; numbers; 1 1 type t; 1 1 type t; switch s; origin o to a"
+  expect check(plan_of(text)).unreachable.map(rule => rule.line) == [3, 6]
+}
+
+// Loops
+
 test "a loop that only one number enters is found, with that number" {
   plan = small_plan("table a; 9 any strip 1 to b; table b; 0123456789 10 add 9 to a")
   [found] = check(plan).loops else panic("expected one loop")
@@ -102,6 +115,182 @@ test "a number that grows for many laps and then gets out isn't in a loop" {
   expect answer.outcome is :standard(call) and call.number == "+441134960123"
   expect answer.trail.map(step => step.line) == [8] + List.filled(18, 6) + [7, 2]
 }
+
+test "a short call is the example, though longer ones are followed first" {
+  findings = check(small_plan("table a; 4 any to a; 5 1-9 to b; table b; any 10 done"))
+  expect findings.loops.map(found => found.example.dialed) == ["4"]
+  expect findings.unmatched.map(rule => rule.example.dialed) == ["5"]
+}
+
+// Dates
+
+test "a renumbering has nothing wrong with it" { expect check(compile(renumbering)) == clean }
+
+test "a loop is reported only if its rules are in force on one day" {
+  text = "switch s;origin o to a;table a;1 1 to b until 2027-03-31;table b;1 1 to a from"
+  example = Example { origin: "s/o", dialed: "1", day: "2027-03-31" }
+  expect check(plan_of("{text} 2027-03-31"))
+    == Findings { ..clean, loops: [Loop { lines: [4, 6], example }] }
+  expect check(plan_of("{text} 2027-04-01"))
+    == Findings { ..clean, unreachable: [Unreachable { line: 6, cause: :unused_table }] }
+}
+
+test "a loop that comes and goes is reported once" {
+  gaps = "1 1 done from 2027-01-01 until 2027-01-31; 1 1 done from 2027-03-01 until 2027-03-31"
+  expect check(small_plan("table a; {gaps}; 1 1 to a")).loops.map(found => found.lines) == [[4]]
+}
+
+fn rejections(second_from: Str) -> Plan {
+  rules = "1 1 reject until 2027-03-31;1 1 reject from {second_from};1 1 reject"
+  plan_of("switch s;origin o to t;table t;{rules}")
+}
+
+test "a rule is hidden only if earlier rules leave it no day" {
+  expect check(rejections("2027-04-01"))
+    == Findings { ..clean, unreachable: [Unreachable { line: 6, cause: :hidden_by(4) }] }
+  expect check(rejections("2027-04-02")) == clean
+}
+
+test "a cause is true on the rule's own days" {
+  (before, after) = ("until 2027-03-31", "from 2027-04-01")
+  expect unreachable("table a; 1 3 done {before}; 1 3 done {after}; 1 3 done {after}")
+    == "4 hidden_by(3)"
+  expect unreachable("table a; 1 3 to b {before}; 2 3 to b; table b; any 3 done; 1 3 done {after}")
+    == "6 never_sent"
+  expect unreachable("table a; 1 3 to b {before}; table b; any 3 done; 1 3 done {after}")
+    == "5 unused_table"
+}
+
+test "a rule that's only too long for the numbers of some days is in use" {
+  entry = "table a; 1 2 to b from 2027-03-01 until 2027-03-31"
+  expect check(small_plan("{entry}; 1 3 to b; table b; 1 3 done")) == clean
+
+  example = Example { origin: "s/o", dialed: "1", day: "2027-03-01" }
+  expect check(small_plan("table a; 1 1 to b from 2027-03-01; table b; 1 3 done")).unmatched
+    == [Unmatched { line: 4, example }]
+}
+
+test "the first and last days of all are checked" {
+  (dates, day) = each(("until 1900-01-01", "1900-01-01"), ("from 9999-12-31", "9999-12-31"))
+  findings = check(small_plan("table a; 1 1 to a {dates}"))
+  expect findings.loops.map(found => found.example.day) == [day]
+}
+
+// A first day
+
+test "a rule that ended before the first day is unreachable" {
+  plan = compile(renumbering)
+  expect check_from(plan, each("1900-01-01", "2027-03-14")) == clean
+  expect check_from(plan, "2027-03-31") == only_unreachable([(10, :ended)])
+  expect check_from(plan, each("2027-04-01", "9999-12-31"))
+    == only_unreachable([(2, :ended), (10, :ended)])
+}
+
+test "a bad first day is refused" {
+  day = each("2027-13-01", "2027-4-1", "1899-12-31", "")
+  expect check_from(compile(each(renumbering, "")), day) fails :bad_first_day
+}
+
+test "a rule isn't hidden by one that has ended" {
+  expect check_from(rejections("2027-04-01"), "2027-04-01")
+    == only_unreachable([(4, :ended), (6, :hidden_by(5))])
+}
+
+test "having ended comes before any other cause" {
+  ended = "2 1 done until 2027-03-31"
+  plan = small_plan("table a; 1 1 to b; 2 1 done; {ended}; table b; {ended}; table c; {ended}")
+  expect check_from(plan, "2027-04-01") == only_unreachable([(4, :ended), (6, :ended), (8, :ended)])
+}
+
+test "no finding is from before the first day" {
+  plan = small_plan("table a; 1 1 to b until 2027-03-31; table b; 1 1 to a")
+  expect check_from(plan, "2027-03-30").loops.map(found => found.example.day) == ["2027-03-30"]
+  expect check_from(plan, "2027-04-01") == only_unreachable([(2, :ended), (4, :unused_table)])
+}
+
+test "a first day changes no finding of a plan without dates" {
+  plan = small_plan("table a; 1 1 to a; 1 1 done; 2 1 to b; table b; 2 2 done")
+  expect check_from(plan, "2027-04-01") == check(plan)
+}
+
+// Cuts
+
+test "a plan that cuts extra digits has nothing wrong with it" {
+  expect check(compile(trimming)) == clean
+}
+
+test "a call's rules decide it, though its extra digits change the answer" {
+  expect check(compile(bypassed)) == clean
+  expect check(
+    plan_of("numbers;1 3 type x;1 3 type y trim;switch s;origin o to t;table t;1 4 done")
+  ) == clean
+}
+
+test "a line that only cuts numbers decides their calls" {
+  numbers = "numbers;44 12 type national;44 12 type national trim"
+  text = "{numbers};switch s;origin o to t;table t;0 11+ strip 1 add 44 done"
+  answer = normalize(plan_of(text), "s/o", "011349601239")
+  expect answer.outcome is :standard(call) and call.number == "+441134960123"
+  expect answer.trail.map(step => step.line) == [7, 3, 2]
+  expect check(plan_of(text)) == clean
+
+  // Without the +, the table passes on no number that's too long.
+  expect check(plan_of(text.replace(each(" trim", "+"), "")))
+    == only_unreachable([(3, :hidden_by(2))])
+}
+
+test "a switch's line cuts only what that switch's calls bring through a shared table" {
+  own = "numbers;1 3 type x;1 3 type y trim"
+  first = "switch s;origin o to a;{own};table a;any 1-3 to t"
+  plan = plan_of("table t;12 any done;{first};switch u;origin o to t;{own}")
+  expect check(plan) == only_unreachable([(7, :hidden_by(6))])
+}
+
+test "a shared line cuts if any one switch both passes on a long number and has no line for it" {
+  shared = "numbers;1 3 type x;1 3 type y trim;table t;1 4 done"
+  text = "{shared};switch s;origin o to t;numbers;1 4 type z;switch u;origin o to a;table a"
+  expect check(plan_of("{text};1 3 done")) == only_unreachable([(3, :hidden_by(2))])
+  expect check(plan_of("{text};1 4 to t")) == clean
+}
+
+test "a line is hidden by one that takes the long numbers that come for it" {
+  text = "numbers;1 4 type x;1 3 type y trim;switch s;origin o to t;numbers;1 3 type z;table t"
+  expect check(plan_of("{text};1 3 done")) == only_unreachable([(3, :never_sent)])
+  expect check(plan_of("{text};1 4 done")) == only_unreachable([(3, :hidden_by(2))])
+  expect check(plan_of("{text};1 5 done")) == clean
+}
+
+test "a line cuts only if long numbers come on a checked day when it's in force" {
+  text =
+    "numbers;1 3 type x;1 3 type y trim from 2027-04-01;switch s;origin o to t;table t;1 4 done"
+  hidden = (3, Cause.hidden_by(2))
+  expect check(plan_of("{text} until 2027-04-01")) == clean
+  expect check(plan_of("{text} until 2027-03-31")) == only_unreachable([hidden])
+  expect check_from(plan_of("{text} until 2027-04-01"), "2027-04-02")
+    == only_unreachable([hidden, (7, :ended)])
+}
+
+// Gives the switches whose line with `trim` is unreachable. Each has a rule for its first table.
+fn never_cutting(shared: Str, rules: [Str]) -> List<Int> {
+  switches = List.filled_by(rules.size, at => {
+    "switch s{at};numbers;1 3 type x;1 3 type y trim from 2027-04-01;origin o to a;table a;{rules[at]}"
+  })
+
+  plan = plan_of("{shared};{switches.join(";")}")
+  check(plan).unreachable.map(rule => (rule.line - shared.count(";") - 1) / 7)
+}
+
+test "a switch's calls keep their own days after they've met another's" {
+  (early, late) = ("any 4 to b until 2027-03-31", "any 4 to b from 2027-03-01")
+  expect never_cutting("table b;12 4 done", [early, late, early]) == [0, 2]
+}
+
+test "each switch's line cuts a number that they all send through a rule with dates" {
+  rule = "2 1 strip 1 add 1234 to b"
+  expect never_cutting("table b;1234 4 done from 2027-05-01", [rule, rule]) == []
+}
+
+// The step limit
 
 test "tables that count for years are reported, and not as a loop" {
   findings = check(small_plan(counting_tables()))
@@ -160,69 +349,6 @@ test "a rule that calls are too short for is unreachable if they've run out of s
   }
 }
 
-test "unreachable rules are in the order of their lines, wherever `numbers` stands" {
-  text = "table a; 1 any done; 1 any done; numbers; 1 1 type t; 1 1 type t; switch s; origin o to a"
-  expect check(plan_of(text)).unreachable.map(rule => rule.line) == [3, 6]
-}
-
-test "a short call is the example, though longer ones are followed first" {
-  findings = check(small_plan("table a; 4 any to a; 5 1-9 to b; table b; any 10 done"))
-  expect findings.loops.map(found => found.example.dialed) == ["4"]
-  expect findings.unmatched.map(rule => rule.example.dialed) == ["5"]
-}
-
-test "a renumbering has nothing wrong with it" { expect check(compile(renumbering)) == clean }
-
-test "a loop is reported only if its rules are in force on one day" {
-  text = "switch s;origin o to a;table a;1 1 to b until 2027-03-31;table b;1 1 to a from"
-  example = Example { origin: "s/o", dialed: "1", day: "2027-03-31" }
-  expect check(plan_of("{text} 2027-03-31"))
-    == Findings { ..clean, loops: [Loop { lines: [4, 6], example }] }
-  expect check(plan_of("{text} 2027-04-01"))
-    == Findings { ..clean, unreachable: [Unreachable { line: 6, cause: :unused_table }] }
-}
-
-test "a loop that comes and goes is reported once" {
-  gaps = "1 1 done from 2027-01-01 until 2027-01-31; 1 1 done from 2027-03-01 until 2027-03-31"
-  expect check(small_plan("table a; {gaps}; 1 1 to a")).loops.map(found => found.lines) == [[4]]
-}
-
-fn rejections(second_from: Str) -> Plan {
-  rules = "1 1 reject until 2027-03-31;1 1 reject from {second_from};1 1 reject"
-  plan_of("switch s;origin o to t;table t;{rules}")
-}
-
-test "a rule is hidden only if earlier rules leave it no day" {
-  expect check(rejections("2027-04-01"))
-    == Findings { ..clean, unreachable: [Unreachable { line: 6, cause: :hidden_by(4) }] }
-  expect check(rejections("2027-04-02")) == clean
-}
-
-test "a cause is true on the rule's own days" {
-  (before, after) = ("until 2027-03-31", "from 2027-04-01")
-  expect unreachable("table a; 1 3 done {before}; 1 3 done {after}; 1 3 done {after}")
-    == "4 hidden_by(3)"
-  expect unreachable("table a; 1 3 to b {before}; 2 3 to b; table b; any 3 done; 1 3 done {after}")
-    == "6 never_sent"
-  expect unreachable("table a; 1 3 to b {before}; table b; any 3 done; 1 3 done {after}")
-    == "5 unused_table"
-}
-
-test "a rule that's only too long for the numbers of some days is in use" {
-  entry = "table a; 1 2 to b from 2027-03-01 until 2027-03-31"
-  expect check(small_plan("{entry}; 1 3 to b; table b; 1 3 done")) == clean
-
-  example = Example { origin: "s/o", dialed: "1", day: "2027-03-01" }
-  expect check(small_plan("table a; 1 1 to b from 2027-03-01; table b; 1 3 done")).unmatched
-    == [Unmatched { line: 4, example }]
-}
-
-test "the first and last days of all are checked" {
-  (dates, day) = each(("until 1900-01-01", "1900-01-01"), ("from 9999-12-31", "9999-12-31"))
-  findings = check(small_plan("table a; 1 1 to a {dates}"))
-  expect findings.loops.map(found => found.example.day) == [day]
-}
-
 test "a call is reported on a day when it runs out of steps" {
   entry = "table a; any 3 to p0 from 2027-03-01 until 2027-03-31; any 3 to b"
   tables =
@@ -232,45 +358,6 @@ test "a call is reported on a day when it runs out of steps" {
 
   // Line 8's only day is one when calls come the long way.
   expect findings.unreachable.map(rule => rule.line) == [8]
-}
-
-fn only_unreachable(rules: [(Line, Cause)]) -> Findings {
-  Findings { ..clean, unreachable: rules.map(((line, cause)) => Unreachable { line, cause }) }
-}
-
-test "a rule that ended before the first day is unreachable" {
-  plan = compile(renumbering)
-  expect check_from(plan, each("1900-01-01", "2027-03-14")) == clean
-  expect check_from(plan, "2027-03-31") == only_unreachable([(10, :ended)])
-  expect check_from(plan, each("2027-04-01", "9999-12-31"))
-    == only_unreachable([(2, :ended), (10, :ended)])
-}
-
-test "a bad first day is refused" {
-  day = each("2027-13-01", "2027-4-1", "1899-12-31", "")
-  expect check_from(compile(each(renumbering, "")), day) fails :bad_first_day
-}
-
-test "a rule isn't hidden by one that has ended" {
-  expect check_from(rejections("2027-04-01"), "2027-04-01")
-    == only_unreachable([(4, :ended), (6, :hidden_by(5))])
-}
-
-test "having ended comes before any other cause" {
-  ended = "2 1 done until 2027-03-31"
-  plan = small_plan("table a; 1 1 to b; 2 1 done; {ended}; table b; {ended}; table c; {ended}")
-  expect check_from(plan, "2027-04-01") == only_unreachable([(4, :ended), (6, :ended), (8, :ended)])
-}
-
-test "no finding is from before the first day" {
-  plan = small_plan("table a; 1 1 to b until 2027-03-31; table b; 1 1 to a")
-  expect check_from(plan, "2027-03-30").loops.map(found => found.example.day) == ["2027-03-30"]
-  expect check_from(plan, "2027-04-01") == only_unreachable([(2, :ended), (4, :unused_table)])
-}
-
-test "a first day changes no finding of a plan without dates" {
-  plan = small_plan("table a; 1 1 to a; 1 1 done; 2 1 to b; table b; 2 2 done")
-  expect check_from(plan, "2027-04-01") == check(plan)
 }
 
 test "a loop's example is on a day when the call gets there in time" {
@@ -289,61 +376,6 @@ test "no number gets to a table on the days when calls use their last step to ge
     == "8 unused_table"
 }
 
-test "a plan that cuts extra digits has nothing wrong with it" {
-  expect check(compile(trimming)) == clean
-}
-
-test "a call's rules decide it, though its extra digits change the answer" {
-  expect check(compile(bypassed)) == clean
-  expect check(
-    plan_of("numbers;1 3 type x;1 3 type y trim;switch s;origin o to t;table t;1 4 done")
-  ) == clean
-}
-
-test "a line that only cuts numbers decides their calls" {
-  numbers = "numbers;44 12 type national;44 12 type national trim"
-  text = "{numbers};switch s;origin o to t;table t;0 11+ strip 1 add 44 done"
-  answer = normalize(plan_of(text), "s/o", "011349601239")
-  expect answer.outcome is :standard(call) and call.number == "+441134960123"
-  expect answer.trail.map(step => step.line) == [7, 3, 2]
-  expect check(plan_of(text)) == clean
-
-  // Without the +, the table passes on no number that's too long.
-  expect check(plan_of(text.replace(each(" trim", "+"), "")))
-    == only_unreachable([(3, :hidden_by(2))])
-}
-
-test "a switch's line cuts only what that switch's calls bring through a shared table" {
-  own = "numbers;1 3 type x;1 3 type y trim"
-  first = "switch s;origin o to a;{own};table a;any 1-3 to t"
-  plan = plan_of("table t;12 any done;{first};switch u;origin o to t;{own}")
-  expect check(plan) == only_unreachable([(7, :hidden_by(6))])
-}
-
-test "a shared line cuts if any one switch both passes on a long number and has no line for it" {
-  shared = "numbers;1 3 type x;1 3 type y trim;table t;1 4 done"
-  text = "{shared};switch s;origin o to t;numbers;1 4 type z;switch u;origin o to a;table a"
-  expect check(plan_of("{text};1 3 done")) == only_unreachable([(3, :hidden_by(2))])
-  expect check(plan_of("{text};1 4 to t")) == clean
-}
-
-test "a line is hidden by one that takes the long numbers that come for it" {
-  text = "numbers;1 4 type x;1 3 type y trim;switch s;origin o to t;numbers;1 3 type z;table t"
-  expect check(plan_of("{text};1 3 done")) == only_unreachable([(3, :never_sent)])
-  expect check(plan_of("{text};1 4 done")) == only_unreachable([(3, :hidden_by(2))])
-  expect check(plan_of("{text};1 5 done")) == clean
-}
-
-test "a line cuts only if long numbers come on a checked day when it's in force" {
-  text =
-    "numbers;1 3 type x;1 3 type y trim from 2027-04-01;switch s;origin o to t;table t;1 4 done"
-  hidden = (3, Cause.hidden_by(2))
-  expect check(plan_of("{text} until 2027-04-01")) == clean
-  expect check(plan_of("{text} until 2027-03-31")) == only_unreachable([hidden])
-  expect check_from(plan_of("{text} until 2027-04-01"), "2027-04-02")
-    == only_unreachable([hidden, (7, :ended)])
-}
-
 test "a line cuts a call that's done on its last step, but not one that has run out" {
   steps = each(4998, 4999)
   tables = "table a; any 4 to p0; table b; 1 4 to q0; table c; any 4 done"
@@ -352,30 +384,10 @@ test "a line cuts a call that's done on its last step, but not one that has run 
   expect check(plan).unreachable.map(rule => rule.line) == if steps == 4998 { [] } else { [3, 9] }
 }
 
-// Gives the switches whose line with `trim` is unreachable. Each has a rule for its first table.
-fn never_cutting(shared: Str, rules: [Str]) -> List<Int> {
-  switches = List.filled_by(rules.size, at => {
-    "switch s{at};numbers;1 3 type x;1 3 type y trim from 2027-04-01;origin o to a;table a;{rules[at]}"
-  })
-
-  plan = plan_of("{shared};{switches.join(";")}")
-  check(plan).unreachable.map(rule => (rule.line - shared.count(";") - 1) / 7)
-}
-
-test "a switch's calls keep their own days after they've met another's" {
-  (early, late) = ("any 4 to b until 2027-03-31", "any 4 to b from 2027-03-01")
-  expect never_cutting("table b;12 4 done", [early, late, early]) == [0, 2]
-}
-
 test "a switch's calls keep their own steps after they've met another's" {
   steps = each(4998, 4999)
   detours = "{detour("p", 4999, "b")};{detour("q", steps, "c")}"
   (quick, slow) = ("any 4 to b", "any 4 to p0")
   expect never_cutting("table b;1 4 to q0;table c;any 4 done;{detours}", [slow, quick, slow])
     == if steps == 4998 { [] } else { [0, 2] }
-}
-
-test "each switch's line cuts a number that they all send through a rule with dates" {
-  rule = "2 1 strip 1 add 1234 to b"
-  expect never_cutting("table b;1234 4 done from 2027-05-01", [rule, rule]) == []
 }
