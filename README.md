@@ -1,32 +1,47 @@
 # dialplan
 
-A library for a billing job in C. It compiles each switch's digit rewriting tables, and turns a dialed number and its origin into one international number, with its call type and the trail of rules that made it. A number that's incomplete or matches no rule is set aside, with the reason. Rules may have dates, so that each call is billed by the tables of its day. It also finds a plan's loops and unreachable rules. Prices stay with the caller.
+Call records reach billing with numbers as they were dialed, such as local forms, operator prefixes and office short codes. This library lets a billing job in C turn each into one international number, with its call type and the trail of rules that made it. A number that's incomplete or matches no rule is set aside with the reason, and prices stay with the caller.
 
-## Try it
+The rules come from a *plan*, a text file with each switch's digit rewriting tables. The library also checks a plan for loops and unreachable rules.
+
+## Rate some calls
+
+Build the library and the demo's billing job:
 
     stet release dialplan.stet --lib c -o dist/c
     cc -O2 -iquote dist/c demo/billing.c dist/c/libdialplan.a -pthread -o dist/billing
-    dist/billing rate demo/carrier.plan < demo/calls.csv
-    dist/billing check demo/faulty.plan
 
-`rate` prints a line for each call. Each step of the trail is a rule's line and the digits that it left. A last record with no line end is taken as whole.
+The job reads a record of `ORIGIN,NUMBER,SECONDS` from each line, even a last one with no line end. It prints the number, type and price, and then the trail. Each step there is a rule's line and the digits that it left.
 
+    $ dist/billing rate demo/carrier.plan < demo/calls.csv
+    london/street,79460123,90 -> +442079460123 local 4p [28:442079460123 24:442079460123]
+    london/street,+442079460123,90 -> +442079460123 local 4p [24:442079460123]
+    leeds/street,128002079460123,90 -> +442079460123 national 8p [45:128002079460123 16:02079460123 15:442079460123 8:442079460123]
     london/acme,205,30 -> +442079460205 internal 0p [33:442079460205 24:442079460205]
+    london/acme,90012025550123,61 -> +12025550123 international 50p [34:0012025550123 29:0012025550123 14:12025550123 9:12025550123]
     london/street,0207946,45 -> set aside: too short for line 15 [29:0207946]
+    london/acme,555,10 -> set aside: no rule in london/acme []
 
-`check` prints each loop, with a call that enters it, and each unreachable rule, with the cause.
+## Check a plan
 
+A plan with loops or unreachable rules still compiles, so check it whenever it changes.
+
+    $ dist/billing check demo/faulty.plan
     loop, as when york/street dials 05500000000
       line 14: 4455 12 strip 2 add 0 to public
       line 10: 0 11 strip 1 add 44 to routing
     unreachable, because line 10 is found first
       line 11: 0800 11 strip 1 add 44 type free done
+    unreachable, because no such number gets to its table
+      line 16: 33 11 done
+    unreachable, because no number gets to its table
+      line 19: any any done
 
-An unreachable rule is safe to delete. A rule that numbers get to but are always too short for isn't, since they would then fall through to later rules, so `check` lists that apart, with such a call.
+An unreachable rule is safe to delete. A rule that numbers get to but are always too short for isn't, since they would then fall through to later rules, so the check lists that apart. It also reports calls that need more than 10,000 rewrites.
 
-Both exit with 1 here, since they found something that needs attention.
+The job exits with 0 if all is well, 1 if it set a call aside or has a finding, and 2 if it couldn't do its work.
 
-## Writing a plan
+## Write a plan
 
 ```text
 numbers                           # The whole international numbers, without the +.
@@ -49,10 +64,6 @@ switch london
     any  any  to national
 ```
 
-Indenting means nothing, so `numbers` below a switch is that switch's own.
-
-Lines must end with LF or CR LF. A plan with any other line break is refused, even if it's in a comment. Those are a lone CR, a form feed, a vertical tab, and U+0085, U+2028 or U+2029 in UTF-8.
-
 A rule is `DIGITS LENGTH [strip COUNT] [add DIGITS] [type NAME] NEXT [from DAY] [until DAY]`, in that order.
 
 | Part | What it is |
@@ -63,15 +74,15 @@ A rule is `DIGITS LENGTH [strip COUNT] [add DIGITS] [type NAME] NEXT [from DAY] 
 | `type` | The call type, in place of the one from `numbers`. The last rule to give one decides |
 | `NEXT` | `to TABLE` passes the result on, `done` passes it to `numbers`, and `reject` sets the call aside |
 
-A line of `numbers` is `DIGITS LENGTH type NAME [trim]` or `DIGITS LENGTH reject`, with a length of at most 15, and may have dates too. Every number has to be accepted there. One that's given with a `+` goes straight there, and is never rewritten.
+A number *fits* a rule if it matches, or would match with more digits. **The first rule that it fits decides.** If it's too short for that rule, it's set aside as incomplete. So write rules for short numbers first, as `999` is above.
 
-**The first rule that a number matches, or would match with more digits, decides.** If the number is too short for that rule, it's set aside as incomplete, so it can't fall through to a rule that was meant for others. So write rules for short numbers first, as `999` is above.
+Every billed number has to be accepted by a line of `numbers`. That's `DIGITS LENGTH type NAME [trim]` or `DIGITS LENGTH reject`, with a length of at most 15. A number with a `+` goes straight there. At most 32 digits may be dialed, and a call gets at most 10,000 rewrites.
 
-## Dates
+Indenting means nothing, so `numbers` below a switch is that switch's own. Lines end with LF or CR LF. A lone CR, a form feed, a vertical tab, or U+0085, U+2028 or U+2029 in UTF-8 is refused, even in a comment.
 
-A rule, or a line of `numbers`, may end with `from DAY`, `until DAY`, or both in that order. It's *in force* on those days, both ends included, and a missing end is open. A DAY is a real day from 1900-01-01 to 9999-12-31, written exactly like those. Headings and origins take no dates.
+### Dates
 
-In demo/renumbering.plan, local numbers gain a digit on 15 March, and a mobile range becomes premium on 1 April:
+A rule, or a line of `numbers`, may end with `from DAY`, `until DAY` or both. It's *in force* on those days, both ends included, and a missing end is open. A DAY is a real day from 1900-01-01 to 9999-12-31, written exactly like those. Headings and origins take no dates. This is demo/renumbering.plan:
 
 ```text
 numbers
@@ -88,7 +99,7 @@ switch s
     0 11 strip 1 add 44 done
 ```
 
-A record may give its day as a fourth field.
+A record may give its day as a fourth field, and then only the rules in force count. With no day, they all count, but the call is set aside if a rule that's found for it has dates, even one that it's too short for. A bad or empty day comes before any other reason.
 
     $ dist/billing rate demo/renumbering.plan < demo/renumbering.csv
     s/o,9460123,60,2027-03-14 -> +442079460123 national 4p [10:442079460123 4:442079460123]
@@ -98,13 +109,7 @@ A record may give its day as a fourth field.
     s/o,01134960123,60 -> +441134960123 national 4p [12:441134960123 4:441134960123]
     s/o,01134960123,60,2027-02-29 -> set aside: bad date []
 
-- **With a day,** a rule that isn't in force is as if it weren't there.
-- **With no day,** rules are read as if all were in force, but the call is set aside if a rule that's found for it has dates, even one that it's too short for.
-- **With a bad day,** even an empty one, the call is set aside before any other reason.
-
-One check covers every day, so a coming change can be checked ahead of time. A loop is reported only if a call can enter it on some one day, and a rule is unreachable only if it decides no call on any day. If the plan has dates, each example has a day, as in `as when s/o dials 1 on 2027-03-31`.
-
-Once earlier bills are closed, give the check a first day. Then only that day and later ones count, and the rules that have ended are listed. Deleting those does change the answers for earlier days.
+One check covers every day. It reports a loop that a call can enter on some one day, and a rule that decides no call on any. If the plan has dates, each example has a day. Given a first day, it counts only that day and later ones, and lists the rules that have ended. Deleting those changes the answers for earlier days. A bad first day is refused.
 
     $ dist/billing check demo/renumbering.plan
     no loops or unreachable rules
@@ -114,15 +119,9 @@ Once earlier bills are closed, give the check a first day. Then only that day an
     unreachable, because it ended before 2027-04-01
       line 10: 2-9 7 add 44207 done until 2027-03-14
 
-A bad first day is refused, and the job exits with 2.
+### Extra digits
 
-## Extra digits
-
-Callers often key more digits than a number has, such as a menu choice. A line of `numbers` may say `trim` after its type, and before any dates. It then also takes the numbers that begin with its digits and are longer than its greatest length, and cuts them to that length. The cut is a step in the trail. What's left is looked up in `numbers` from the top, the switch's own first, and may be set aside as usual.
-
-**Digits that are cut never change a bill.** The call is billed only if the same call, without that many of its last dialed digits, is billed as the same number and type with no cut. That call has the same origin and day, and 10,000 rewrites of its own, which aren't in the trail. If it isn't billed so, or no digit is left to dial, the cut call is set aside for `extra_digits`, which the demo prints as `extra digits change the answer`. So a menu digit can't take a call past `09 11 reject` or a freephone rule. To have such a rule decide the longer calls too, give it the length `11+`.
-
-This is demo/trimming.plan:
+Callers often key more digits than a number has, such as a menu choice. A line of `numbers` with `trim` also takes longer numbers that begin with its digits, and *cuts* them to its greatest length. The cut is a step in the trail. What's left is looked up in `numbers` from the top, and may be set aside as usual. This is demo/trimming.plan:
 
 ```text
 numbers
@@ -141,7 +140,7 @@ switch s
     155 any strip 3 type operator to t
 ```
 
-Line 3 cuts the first two of these calls. It then accepts what's left of the first, and line 2 rejects the second.
+The tables have to pass the long number on, so line 13 says `11+`.
 
     $ dist/billing rate demo/trimming.plan < demo/trimming.csv
     s/o,0770090012345,60 -> +447700900123 mobile 10p [13:44770090012345 3:447700900123 3:447700900123]
@@ -151,13 +150,12 @@ Line 3 cuts the first two of these calls. It then accepts what's left of the fir
     s/o,090987901234,60 -> set aside: line 4 needs a date [13:4490987901234]
     s/o,+44770090012345,60 -> set aside: no rule in numbers []
 
-- **A number that's given with a `+` is never cut.** It's looked up as if no line said `trim`, so it may be priced differently from the same digits after `00`, and a line that only such numbers reach is reachable.
-- **`trim` can't tell a caller's extra digits** from those that a mistaken rule or length leaves over.
-- **The tables have to pass the long number on,** so line 13 says `11+`. At most 32 digits may be dialed, counting the extra ones.
-- **The first line that takes a number decides,** so write lines for longer numbers above one that would cut them. A switch's own lines come before all the shared ones.
-- **For the check,** a line that cuts a call's number decides that call, even if another line accepts what's left. The rules in a call's trail decide it even if its extra digits then change the answer.
+- **A cut never changes a bill.** The call is tried again without that many of its last dialed digits, with the same origin and day, and 10,000 rewrites of its own that aren't in the trail. Unless a digit is left, and that call is billed as the same number and type with no cut, the first is set aside for `extra_digits`. So a menu digit can't take a call past `09 11 reject`. Write `11+` to have such a rule decide the longer calls too.
+- **A number with a `+` is never cut.** It's looked up as if no line said `trim`, so it may be priced differently from the same digits after `00`.
+- **The first line that takes a number decides,** so write lines for longer numbers above one that would cut them. `trim` can't tell a caller's extra digits from those that a mistaken rule or length leaves over.
+- **For the check,** a line is reachable even if it only cuts, or only `+` numbers reach it. The rules in a trail count even if extra digits then set the call aside.
 
-## Calling it from C
+## Call it from C
 
 ```c
 #include <stdio.h>
@@ -187,60 +185,55 @@ int main(void) {
 }
 ```
 
-For a call with a day, use `dialplan_normalize_on`, whose last argument is the day as it stands in the record.
+For a call with a day, use `dialplan_normalize_on`, and pass the day as it stands in the record. To check a plan, use `dialplan_check`, or `dialplan_check_from` with a first day. dist/c/dialplan.h describes every call, and demo/billing.c uses them all.
 
-Call `dialplan_check` whenever a plan changes, since one with loops or unreachable rules still compiles. `dialplan_check_from` also takes a first day. dist/c/dialplan.h describes every call, and demo/billing.c uses them all. Texts have no zero byte after them. Threads may share a plan. Running out of memory aborts the process, unless the call is inside `dialplan_TRY`.
-
-A number may grow without limit between tables, and its trail keeps every form of it. At worst, when each of 10,000 steps adds 32 digits, one call takes about 2.4 GB, and so does checking that plan. A call that's cut is also tried without its extra digits, and then the two may take about 3.2 GB.
-
-A plan of 92,000 lines compiles in well under a second, and is checked in about two. The demo prices about a million calls a second with its own plan.
-
-A table of 50,000 prefixes is checked in under two seconds. If its other numbers enter a loop that adds digits, that takes up to twice as long. 50,000 redirects that begin on 1,000 different days take at most half as long again to compile, check or rate as they do without dates, and about the same memory. That holds with 20,000 offices that each bar a prefix too. Switches that move to another table on different days take about the same time and memory to check as if they moved together. These plans are still slow to check:
-
-- **A large table whose rules allow `any` length** takes four to ten times as long.
-- **A large table whose numbers take many steps** before they end, or while rules still read the digits that were dialed. The time grows with those steps. Padding them to 32 digits one at a time, or passing them unchanged around a loop of nine tables, takes six to nine times as long.
-- **A large table whose numbers come near the step limit,** as they do in a loop that adds digits and has a lap of over 100 steps. That can take thousands of times as long. If other calls get there on each day, it can take many times the memory too.
-- **A large table whose numbers all meet a rule that changes often.** They're followed once for each version. With 12 versions of its last rule, the check takes ten times as long, and with 100, over a hundred times. A table that's only reached on separate runs of days is likewise gone through once for each run, which takes as many times the memory too.
-- **A table whose rules change on tens of thousands of different days.** With 50,000, it takes 10 to 25 seconds.
-- **Lines with `trim` that accept no number themselves,** since others come first. To see whether they cut any, calls are followed once more, which takes about twice as long. Each switch then goes through the long numbers that its calls bring for such lines. That can make it five times as long if hundreds of switches each bring tens of thousands that `numbers` tells apart, and it grows with both.
+Texts have no zero byte after them. Threads may share a plan. Running out of memory aborts the process, unless the call is inside `dialplan_TRY`.
 
 ## What's proved
 
-These are about the answers of `normalize` and `normalize_on`. What `check` reports is only tested.
+These hold for the answers of `normalize` and `normalize_on`, for every compiled plan, origin and dialed number, with a day or without. A number is *listed* if the first line of `numbers` that it fits, its switch's own first, matches it, doesn't say `reject`, and doesn't need a day that the call lacks.
 
-They hold for every compiled plan, origin and dialed number. If the call has a day, only the rules in force count. If it has none, they all count, but the call is set aside when the one that's found for it has dates.
-
-A number *fits* a rule if it matches, or would match with more digits. It's *listed* if the first line of `numbers` that it fits, reading its switch's own first, matches it and doesn't say `reject`.
-
-- **The first rule decides.** A compiled table finds the rule that reading it from top to bottom finds. So a billed number never slips past an earlier line of `numbers` that it fits, or past its switch's own to a shared one.
+- **The first rule decides,** as if the table were read from top to bottom. So a billed number never slips past an earlier line of `numbers` that it fits.
 - **A number with a `+` is never rewritten or cut.** From a known origin, it comes back unchanged if it's listed, and is set aside if it isn't.
-- **A number without a `+` is billed as what the tables make of it,** after any cut. That needs a known origin, at most 32 dialed digits, a `done` within 10,000 rewrites, a result that's listed, and no extra digits that change the answer. Every such call is billed, and any other is set aside.
-- **Digits that are cut never change the billed number or type, or get a barred call billed.** If a call is cut and billed, then the same call without that many of its last digits is billed as the same number and type, with no cut.
-- **Digits are cut only from the end, and only by a line in force that says `trim`.** A number from the tables is cut exactly if the first line that takes it says `trim`, and it's too long for that line. It's cut once, to that line's greatest length. A plan without `trim` cuts nothing.
-- **A billed number** is a `+` and 1 to 15 digits, of which the first isn't 0. It comes back the same if it's given again with the same origin and day, though its call type may differ.
-- **The call type** is from the last rewriting rule that gave one, or else from the line of `numbers` that lists the billed number. It's always one of the plan's `call_types`.
-- **The trail** is an unbroken chain from the dialed digits, whether the call is billed or set aside. Each step has the line of the first rule that took the number, and the digits that this rule makes of it. No two rules share a line. For a `+` number that's billed, it's proved that the trail ends with the line that lists it, but only tested that it has no other step.
+- **Any other number is billed as what the tables make of it,** after any cut. It's billed exactly if it has a known origin, at most 32 digits, a `done` within 10,000 rewrites, a listed result, and no extra digits that change the answer.
+- **A billed number** is a `+` and 1 to 15 digits, of which the first isn't 0. It comes back the same if it's given again with the same origin and day, though its type may differ.
+- **The call type** is from the last rewriting rule that gave one, or else from the line that lists the billed number. It's always one of the plan's `call_types`.
+- **The trail** is an unbroken chain from the dialed digits, even if the call is set aside. Each step has the line of the first rule that took the number, and the digits that it made. No two rules share a line.
 - **The reason** for setting a call aside is true, and the line or table that it names is the one that stopped the call.
-- **A call that's set aside for a loop is really in one.** It went through the reported rules in that order and came back to the same rule, and it would never get out.
-- **A call that comes around within 10,000 rewrites is never given up as too many steps.** It *comes around* if one rule leaves it the same digits twice. A number that has grown counts too, if its first 33 digits are the same, and one more for each digit that it shrank by in between. A loop that takes longer to show may be reported as too many steps.
-- **A call with a day is billed by the plan of that day.** It's billed exactly if it would be by a plan with just the rules in force and no dates, and with the same number, type and trail.
-- **A call that's billed with no day** gets the same answer and trail on every day.
-- **A call whose day can't be read** is set aside as a bad date with no trail, whatever its plan, origin and number. Which days can be read is only tested.
-- **`normalize` and `normalize_on` always answer,** after at most 10,000 rewrites in the trail, and never abort unless memory runs out.
+- **A call that's set aside for a loop** went through the reported rules in that order, came back to the same rule, and would never get out.
+- **A call that comes around within 10,000 rewrites is never given up as too many steps.** It *comes around* if one rule leaves it the same digits twice. A number that has grown counts too, if its first 33 digits are the same, and one more for each digit that it shrank by in between.
+- **A number is cut** exactly if it comes from the tables, and the first line in force that takes it says `trim` and is for shorter numbers. It's cut once, at its end, to that line's greatest length.
+- **If a call is cut and billed,** then without that many of its last digits it's billed as the same number and type, with no cut.
+- **A call with a day** is billed exactly if it would be by a plan with just the rules in force and no dates, and with the same number, type and trail. One that's billed with no day gets the same answer and trail on every day. One whose day can't be read is set aside as a bad date, with no trail.
+- **There's always an answer,** with at most 10,000 rewrites in the trail. These two calls never abort unless memory runs out.
 
-The proofs start from the compiled plan, and don't show that it says what its text does. About compiling, they show just that no text compiles if it has a line break other than LF or CR LF, and that a plan is well formed: the tables that it names exist, a table's rules are in the order of their lines, and `numbers` has only international numbers. They stop at the library's answer, before the C interface and the demo.
+Compiling is proved to refuse line breaks other than LF and CR LF, and to give a well-formed plan: the tables that it names exist, a table's rules are in the order of their lines, and `numbers` has only international numbers.
 
-## What's checked at run time
-
-No index or sum in `compile` or `check` is out of range, which is proved. But they check a few things as they run, such as that a section, a table, a node, a place where calls meet or a day's route that's looked up exists, and they would abort if one failed.
+No index or sum in `compile` or `check` is out of range. But they test a few things as they run, such as that a table or a node that's looked up exists, and would abort if one failed.
 
 ## What's only tested
 
-- Reading a plan's text: that each line becomes the rule that it describes, with its `trim` and dates and in the right table, and that an origin gets the right table and its own switch's `numbers`. Also the mistakes that are reported.
-- The text and the name that `line_text` and `table_name` give for a line or a table in an answer.
-- That exactly the real days from 1900 to 9999 are read, and in the calendar's order. The test tries them all.
-- That a call that's set aside on a day has exactly the reason and trail that the plan of that day would give.
-- That a number that grows forever soon comes around.
-- All that `dialplan_check` and `dialplan_check_from` report, including the cause of an unreachable rule and that deleting it changes no answer, and that they end.
+- **All that the check reports is only tested,** including causes and examples, that deleting an unreachable rule changes no answer, and that the check ends.
+- **So is reading a plan:** that each rule and origin means what its text says, which days can be read and their order, the mistakes that are reported, and what `line_text` and `table_name` give.
+- **So are three things about calls.** A billed `+` number's trail has no step but the line that lists it. A call that's set aside on a day has the reason and trail that the plan of that day would give. A number that grows forever soon comes around.
+- **So are the C interface and the demo,** with memory checks and on several threads, and the time and memory that large plans take.
 
-Besides examples, valid plans' answers and findings are compared with a slow model, on random plans and every number that they can tell apart (tests/model.tests). Those have up to three switches and six origins, shared tables, and ranges and numbers of up to 32 digits, though at most six of a number's digits vary. Those with dates change on up to four days, and are compared on each and with no day. Both kinds are tried with and without `trim`. On random plans whose calls come near the step limit, `check` is compared with `normalize` on every number (tests/step_limit.tests). core/traps.tests checks that its shortcut past known loops changes no finding, and core/repeats.tests has examples for its shortcut past numbers that it has followed. tests/memory.tests limits the memory that `check` takes for each rule. test/hosts.sh tests the C callers: with memory checks, on several threads, and with the large plan and a million calls. It checks that plan with 40,000 lines that say `trim` too. It also tests that a short loop that adds digits at most triples the time to check a large table, and that the dates of 50,000 redirects make nothing take over five times the time or memory. test/costs.sh checks large plans with lines that only cut, with switches that move in turn, and with many offices and dated redirects, in several orders. Each may take at most ten times the time, and five times the memory, of a twin without the `trim`, the different days or the dates.
+Besides examples, the tests compare answers and findings with a slow model, on small random plans and every number that those can tell apart. `stet prove --thorough` runs the proofs, and `stet test --thorough --scripts` runs the tests.
+
+## Time and memory
+
+The demo prices about a million calls a second. A plan of 92,000 lines compiles in well under a second, and is checked in about two. A loop that adds digits to a large table's other numbers can double the check's time. If 50,000 redirects begin on 1,000 different days, compiling, checking and rating take at most half as long again, and about the same memory, even with 20,000 offices that each bar a prefix. Switches that move to another table in turn cost about as much to check as if they moved together.
+
+A number may grow without limit between tables, and its trail keeps every form of it. If each of 10,000 steps adds 32 digits, one call takes about 2.4 GB, and so does the check. A call that's cut may take 3.2 GB.
+
+Large plans of these kinds are slow to check:
+
+| What the plan has | What the check takes |
+|-|-|
+| A large table whose rules allow `any` length | Four to ten times as long |
+| Numbers that take many steps before they end, or while rules still read the dialed digits | More for each step. Padding to 32 digits one at a time, or a loop of nine tables, takes six to nine times as long |
+| Numbers that come near the step limit, as in a loop that adds digits with a lap of over 100 steps | Up to thousands of times as long, and many times the memory if other calls get there on each day |
+| A rule that every number meets, in many dated versions | Ten times as long with 12 versions, and over a hundred times with 100 |
+| A table that's reached only on separate runs of days | Its time and memory again for each run |
+| Rules that change on 50,000 different days | 10 to 25 seconds |
+| Lines with `trim` that accept no number themselves, since others come first | About twice as long. It grows with the switches times the different long numbers that each brings, and is five times for hundreds with tens of thousands each |

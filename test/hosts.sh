@@ -9,6 +9,12 @@ out=dist/hosts
 caller demo/billing.c billing-checked -fsanitize=address,undefined -fno-sanitize-recover=all
 python3 -B test/c/billing.py "$out/billing-checked"
 
+# The C example in README.md has to run as it's shown.
+sed -n '/^```c$/,/^```$/p' README.md | grep -v '^```' > "$out/example.c"
+caller "$out/example.c" example -fsanitize=address
+number=$("$out/example")
+test "$number" = +442079460123
+
 caller test/c/threads.c threads -fsanitize=address
 "$out/threads"
 

@@ -213,7 +213,7 @@ class Billing(unittest.TestCase):
         self.assertIn(Path(RENUMBERING).read_text(), readme)
         self.assertIn(Path("demo/trimming.plan").read_text(), readme)
         runs = re.findall(r"^    \$ dist/billing (.+?)(?: < (.+))?\n((?:    [^$].*\n)+)", readme, re.M)
-        self.assertEqual(len(runs), 4)
+        self.assertEqual(len(runs), 6)
         for args, records, shown in runs:
             _, lines, errors = billing(*args.split(), records=Path(records).read_bytes() if records else b"")
             self.assertEqual((lines, errors), ([line[4:] for line in shown.splitlines()], ""))
