@@ -9,6 +9,7 @@ pub data Block { digits: Digits, free: Size } where free <= digits.size
 // The numbers of this length that begin with a prefix.
 pub fn Block.new(prefix: Digits, length: Size) -> Block {
   require prefix.size <= length
+  claim result.digits.size == length and result.digits.size == prefix.size + result.free
 
   free = length - prefix.size
   Block { digits: prefix + "0".repeat(free), free }
