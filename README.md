@@ -205,7 +205,7 @@ These hold for the answers of `normalize` and `normalize_on`, for every compiled
 - **A number is cut** exactly if it comes from the tables, and the first line in force that takes it says `trim` and is for shorter numbers. It's cut once, at its end, to that line's greatest length.
 - **If a call is cut and billed,** then without that many of its last digits it's billed as the same number and type, with no cut.
 - **A call with a day** is billed exactly if it would be by a plan with just the rules in force and no dates, and with the same number, type and trail. One that's billed with no day gets the same answer and trail on every day. One whose day can't be read is set aside as a bad date, with no trail.
-- **There's always an answer,** with at most 10,000 rewrites in the trail. These two calls never abort unless memory runs out.
+- **There's always an answer,** with at most 10,000 rewrites in the trail. Neither function aborts unless memory runs out.
 
 Compiling is proved to refuse line breaks other than LF and CR LF, and to give a well-formed plan: the tables that it names exist, a table's rules are in the order of their lines, and `numbers` has only international numbers.
 

@@ -149,6 +149,7 @@ fn Search.allow_for_step_limit(edit self, edit trip: Trip) {
   }
 }
 
+// Tells the observer how a trip ended, and leaves shortcuts for later groups if it allows that.
 fn Search.end(edit self, plan: Plan, trip: Trip, ending: Ending) {
   proved require if ending.end is :stopped(:looping(lines)) { lines.size < trip.walk.trail.size }
 

@@ -140,6 +140,7 @@ pub fn Trip.group_here(self) -> Group {
 // Gives up the days from where these next begin or end.
 pub fn Trip.end_with(edit self, days: Days) { @days = @days.before_an_end_of(days) }
 
+// Notes that the trip's rule here depends on the day.
 pub fn Trip.pass(edit self, spot: Spot) { @spots.push((spot, @walk.trail.size)) }
 
 // Its steps
