@@ -16,6 +16,8 @@ pub type Table {
   pub readonly name: Text,
   pub readonly rules: List<Rule>,
   pub readonly index: Index,
+  // None of its rules strips more digits than this.
+  pub readonly most_stripped: Size,
   // The index of the widened rules. It's none if no line says `trim`.
   widened: Index?,
 }
@@ -36,7 +38,8 @@ pub fn Table.new(name: Str, take rules: List<Rule>) -> Table {
     none
   }
 
-  Table { name, rules, index, widened }
+  most_stripped = rules.max_by(rule => rule.strip)?.strip else 0
+  Table { name, rules, index, most_stripped, widened }
 }
 
 // Returns the first rule in force that the number matches, or would match if it were longer. With

@@ -96,10 +96,13 @@ pub fn Trip.advance(edit self, plan: Plan, note_use: fn(Line)) -> Ending? {
 
 // How many free digits the current table's rule doesn't strip.
 fn Trip.free_after_rule(self, plan: Plan) -> Size {
-  if @free == 0 { return 0 }
-
+  table = plan.table(@walk.table)
   size = @walk.digits.size
-  rule = plan.table(@walk.table).find(@days.first, @walk.digits) else return @free
+
+  // The walk finds the rule too, so it's only looked up here if it could matter.
+  if @free == 0 or size - @free >= table.most_stripped { return @free }
+
+  rule = table.find(@days.first, @walk.digits) else return @free
   if size < rule.pattern.shortest { @free } else { min(@free, size - rule.strip) }
 }
 
