@@ -189,6 +189,9 @@ inline fn cut_and_look_up(
   proved require is_route(plan, day, origin.start, dialed, walk.trail, :done)
   proved require walk.trail.size <= max_steps, walk.digits.bytes == digits_after(dialed, walk.trail)
   proved require walk.call_type == type_given(plan, day, dialed, walk.trail)
+  claim if result.outcome is :set_aside(reason) {
+    is_true_reason(plan, day, origin, dialed, result.trail, reason)
+  }
 
   spec rewrites = walk.trail
   proof trails.fate_of_route(plan, day, origin.start, dialed, rewrites, :done)
@@ -199,6 +202,11 @@ inline fn cut_and_look_up(
   }
 
   proof cuts.done_is_last(plan, day, origin.start, dialed, rewrites, walk.trail)
+
+  // Every reason from here on rests on this.
+  prove leads_to_numbers(plan, day, origin, dialed, walk.trail)
+    and walk.digits.bytes == digits_after(dialed, walk.trail)
+
   extra_count = uncut_size - walk.digits.size
   answer = look_up(plan, day, origin, walk.digits, take walk.trail, take walk.call_type)
   :standard(call) = answer.outcome else return answer

@@ -16,12 +16,13 @@ pub type Table {
   pub readonly name: Text,
   pub readonly rules: List<Rule>,
   pub readonly index: Index,
-  // None of its rules strips more digits than this.
+  // The most digits that one of its rules strips.
   pub readonly most_stripped: Size,
   // The index of the widened rules. It's none if no line says `trim`.
   widened: Index?,
 }
   claim @index.is_valid() and @index.rules == @rules
+  claim every rule in @rules { rule.strip <= @most_stripped }
   claim if @widened is some(index) {
     index.is_valid() and index.rules == @rules.map(rule => rule.widened())
   } else {
